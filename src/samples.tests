@@ -1,0 +1,34 @@
+// Builds rows for generated tests.
+
+pub table Letter | text: Str {
+  cultivated     | "A"
+  wild           | "B"
+  both           | "H"
+  unknown        | "-"
+}
+
+// Most repeats are short, so that lone letters are common. The rest cross or fill whole blocks.
+pub type Repeat = once(Letter) | twice(Letter) | many(Letter, u8)
+
+pub fn row_of(repeats: [Repeat]) -> Text {
+  var row = ""
+  for repeat in repeats {
+    row += match repeat {
+      :once(letter) => letter.text.repeat(1)
+      :twice(letter) => letter.text.repeat(2)
+      :many(letter, count) => letter.text.repeat(count)
+    }
+  }
+
+  row
+}
+
+// Returns every row of this many letters.
+pub fn all_rows(size: Size) -> List<Text> {
+  var rows: List<Text> = [""]
+  for _ in 0..size {
+    rows = rows.flat_map(row => Letter.all.map(letter => "{row}{letter.text}"))
+  }
+
+  rows
+}
