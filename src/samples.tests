@@ -1,4 +1,5 @@
-// Builds rows for generated tests.
+// Builds rows and maps for tests.
+import ./genome { Genome }
 
 pub table Letter | text: Str {
   cultivated     | "A"
@@ -31,4 +32,10 @@ pub fn all_rows(size: Size) -> List<Text> {
   }
 
   rows
+}
+
+pub fn genome_of(map: Str) -> Genome {
+  var genome = Genome()
+  for line in map.lines() { genome.add_line(line) }
+  genome
 }

@@ -1,0 +1,23 @@
+// Splits the lines of the input files.
+
+const blank = ascii_set(" \t")
+
+// Returns a line's first word and all that follows it, without the spaces and tabs around them.
+pub fn cut(line: [u8]) -> ([u8], [u8]) {
+  trimmed = line.trim_chars(blank)
+  end = trimmed.find_in_or_end(blank)
+  (trimmed[..end], trimmed[trimmed.skip(end, blank)..])
+}
+
+// Returns none for a word that wouldn't be safe to print in a report.
+pub fn name_of(word: [u8]) -> Str? {
+  name = try word.utf8()
+  if name.chars.any(char => char.is_unsafe_to_print()) { none } else { name }
+}
+
+expect cut(" a \t b c ") == ("a".bytes, "b c".bytes)
+expect cut("a") == ("a".bytes, "".bytes)
+expect cut(" \t") == ("".bytes, "".bytes)
+expect name_of("Solanum-ü#7") == "Solanum-ü#7"
+expect name_of([0xff]) is none
+expect name_of([0x1b]) is none

@@ -1,0 +1,71 @@
+// The map of tested positions, which says what each letter of a row stands for.
+import ./fields
+
+// A place on a chromosome, in bases.
+pub type Position = Int where it >= 0
+
+pub type Chromosome {
+  pub readonly name: Text,
+  pub readonly positions: List<Position>,
+  pub readonly offset: Size,  // How many letters of a row come before this chromosome's.
+}
+  claim @positions.size > 0
+  claim every i in 1..@positions.size { @positions[i - 1] < @positions[i] }
+
+// Returns this chromosome's part of a whole row.
+pub fn Chromosome.letters(self, row: [u8]) -> [u8] {
+  require @offset + @positions.size <= row.size
+
+  row[@offset..@offset + @positions.size]
+}
+
+pub type Genome {
+  pub readonly chromosomes: List<Chromosome> = [],
+  pub readonly tested: Size = 0,  // How many letters a row has.
+  pub readonly bases: Int = 0,    // From each chromosome's first position to its last, inclusive.
+  names: Set<Text> = Set(),
+}
+
+pub table Problem | message: Str {
+  bad_line        | "expected a chromosome and a position, which is a whole number of bases"
+  bad_name        | "the chromosome's name isn't printable UTF-8"
+  not_rising      | "the position isn't above the one before it"
+  scattered       | "a chromosome's positions have to be listed together"
+  too_long        | "the map spans more bases than can be counted"
+}
+
+pub fn Genome.new() -> Genome { Genome {} }
+
+pub fn parse_position(digits: [u8]) -> Position? { Position.of(try digits.parse_digits(10)) }
+
+// Adds a line of the map, such as "chr1 1500". A blank line adds nothing.
+pub fn Genome.add_line(edit self, line: [u8]) {
+  (word, digits) = fields.cut(line)
+  if word.is_empty() { return }
+  position = parse_position(digits) else fail Problem.bad_line
+
+  if @chromosomes.last() is some(last) and last.name.bytes == word {
+    @extend_last(position)
+  } else {
+    @start_chromosome(fields.name_of(word) else fail Problem.bad_name, position)
+  }
+
+  @tested += 1
+}
+
+fn Genome.start_chromosome(edit self, name: Str, position: Position) {
+  if @names.has(name) { fail Problem.scattered }
+  @bases = @bases.checked_add(1) else fail Problem.too_long
+  @names.add(name)
+  @chromosomes.push(Chromosome { name, positions: [position], offset: @tested })
+}
+
+fn Genome.extend_last(edit self, position: Position) {
+  require @chromosomes.size > 0
+
+  edit positions = @chromosomes[@chromosomes.size - 1].positions
+  previous = positions[positions.size - 1]
+  if position <= previous { fail Problem.not_rising }
+  @bases = @bases.checked_add(position - previous) else fail Problem.too_long
+  positions.push(position)
+}
