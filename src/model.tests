@@ -1,6 +1,7 @@
 // The plain scan. It's written from the words of the rules, goes one letter at a time, and calls
 // nothing of the program's.
 import ./letters { Parent }
+import ./samples { position }
 import ./segments { Lone, Scan, Segment }
 
 fn parent(letter: u8) -> Parent {
@@ -44,4 +45,41 @@ pub fn scan(row: [u8]) -> Scan {
   }
 
   found
+}
+
+// Returns the lines for a seedling named s, on the chromosome c of `samples.map_of`.
+pub fn listing(row: [u8]) -> Text {
+  found = scan(row).segments
+  [first, ..] = found else return line(row, "unknown", 0, row.size - 1)
+  last = found[found.size - 1]
+
+  var out = ""
+  if first.first > 0 { out += line(row, "unknown", 0, first.first - 1) }
+  for at, segment in found {
+    if at > 0 {
+      out += line(row, "change", found[at - 1].last, segment.first)
+    }
+
+    out += line(row, segment.parent.name, segment.first, segment.last)
+  }
+
+  if last.last < row.size - 1 { out += line(row, "unknown", last.last + 1, row.size - 1) }
+  out
+}
+
+fn line(row: [u8], kind: Str, first: Int, last: Int) -> Text {
+  var agreeing = 0, unknown = 0, lones = List<Text>()
+  for index in first..=last {
+    at = position(index)
+    if row[index] == '-' {
+      unknown += 1
+    } else if is_lone(row, index) {
+      lones.push("s c lone-{parent(row[index]).name} {at} {at} - - -\n")
+    } else if parent(row[index]).name == kind {
+      agreeing += 1
+    }
+  }
+
+  "s c {kind} {position(first)} {position(last)} {agreeing} {unknown} {lones.size}\n"
+    + lones.join("")
 }

@@ -39,3 +39,10 @@ pub fn genome_of(map: Str) -> Genome {
   for line in map.lines() { genome.add_line(line) }
   genome
 }
+
+// Returns the lines of a map for one chromosome, with uneven gaps between its positions.
+pub fn map_of(chromosome: Str, size: Size) -> Text {
+  List.filled_by(size, index => "{chromosome} {position(index)}\n").join("")
+}
+
+pub fn position(index: Int) -> Int { 10 + 10 * index + index * index % 7 }
