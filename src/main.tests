@@ -1,0 +1,64 @@
+// These tests run the real main on a simulated machine.
+import server/scenarios { CommandResult, run_command, write_file }
+
+const map = "c 10\nc 20\nc 30\nc 40\nc 50\nd 10\nd 20\n"
+
+fn with_tool(scene: fn()) {
+  scenarios.run(main, autostart: false, files: [("map", map)], scene)
+}
+
+// Tables are written here with spaces, and printed with tabs.
+fn tabbed(lines: Str) -> Text { lines.replace(" ", "\t") + "\n" }
+
+test "segments reads a file or standard input, with any line ending" with scenarios {
+  rows = each("a AAAHHAA\nb -------\n", "a AAAHHAA\r\n\r\nb -------")
+  stdout = tabbed("""
+    seedling chromosome kind from to agreeing unknown lone
+    a c cultivated 10 30 3 0 0
+    a c change 30 40 0 0 0
+    a c both 40 50 2 0 0
+    a d cultivated 10 20 2 0 0
+    b c unknown 10 50 0 5 0
+    b d unknown 10 20 0 2 0
+    """)
+  with_tool(() => {
+    write_file("rows", rows)
+    expect run_command("segments map rows") == CommandResult { stdout }
+    expect run_command("segments map -", input: rows) == CommandResult { stdout }
+  })
+}
+
+test "a bad row ends the listing, with its line number" with scenarios {
+  (rows, message) = each(
+    ("\na AAA", "the row has 3 letters, but the map needs 7"),
+    ("\na AAAAAAN", "letter 7 isn't A, B, H or -"),
+  )
+  with_tool(() => {
+    write_file("rows", rows)
+    expect run_command("segments map rows") == CommandResult {
+      exit_code: 1,
+      stdout: listing.header,
+      stderr: "segfind: rows, line 2: {message}\n",
+    }
+  })
+}
+
+test "a bad map is refused" with scenarios {
+  (text, message) = each(
+    ("c 2\nc 1", "map, line 2: the position isn't above the one before it"),
+    ("\n", "map lists no positions"),
+  )
+  with_tool(() => {
+    write_file("map", text)
+    expect run_command("segments map -")
+      == CommandResult { exit_code: 1, stderr: "segfind: {message}\n" }
+  })
+}
+
+test "a missing file or operand exits with 2" with scenarios {
+  with_tool(() => {
+    expect run_command("segments x -")
+      == CommandResult { exit_code: 2, stderr: "segfind: \"x\": no such file or folder\n" }
+    expect run_command("segments map").exit_code == 2
+  })
+}
