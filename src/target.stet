@@ -1,0 +1,44 @@
+// The region that the breeder wants from the wild parent, and its place on the map.
+import ./genome { Chromosome, Genome, Position, parse_position }
+
+pub type Target {
+  pub readonly chromosome: Chromosome,
+  pub readonly number: Size,  // The chromosome's index in the map.
+  pub readonly from: Position,
+  pub readonly to: Position,
+  pub readonly left: Size,   // The index of the last tested position at or before `from`.
+  pub readonly right: Size,  // The index of the first one at or after `to`.
+}
+  claim @from <= @to and @left <= @right < @chromosome.positions.size
+  claim every i in 0..@chromosome.positions.size {
+    (i <= @left) == (@chromosome.positions[i] <= @from)
+      and (i >= @right) == (@chromosome.positions[i] >= @to)
+  }
+
+pub table Problem | message: LogLine {
+  bad_form        | "--target has to be CHROMOSOME:POSITION or CHROMOSOME:FROM-TO"
+  backward        | "--target ends before it starts"
+  not_in_map      | "--target names a chromosome that isn't in the map"
+  untested        | "--target has to lie within its chromosome's tested positions"
+}
+
+// Reads a target such as "chr3:1500" or "chr3:1500-1900". Both ends are part of it.
+pub fn parse(genome: Genome, text: Str) -> Target {
+  (name, some(range)) = text.cut_last(':') else fail Problem.bad_form
+  (start, end) = range.cut('-')
+  from = parse_position(start) else fail Problem.bad_form
+  to = parse_position(end else start) else fail Problem.bad_form
+  if from > to { fail Problem.backward }
+
+  number = genome.chromosomes.find_where(each => each.name == name) else fail Problem.not_in_map
+  locate(genome.chromosomes[number], number, from, to) else fail Problem.untested
+}
+
+// Returns none unless there's a tested position on each side, since no reading could support it.
+fn locate(chromosome: Chromosome, number: Size, from: Position, to: Position) -> Target? {
+  require from <= to
+
+  left = try chromosome.positions.find_last_where(position => position <= from)
+  right = try chromosome.positions.find_where(position => position >= to)
+  Target { chromosome, number, from, to, left, right }
+}
