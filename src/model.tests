@@ -83,3 +83,17 @@ fn line(row: [u8], kind: Str, first: Int, last: Int) -> Text {
   "s c {kind} {position(first)} {position(last)} {agreeing} {unknown} {lones.size}\n"
     + lones.join("")
 }
+
+// Whether two of `readings` have the target between them, and no other known reading.
+pub fn is_spanned(row: [u8], from: Int, to: Int, readings: [u8]) -> Bool {
+  for i in 0..row.size {
+    if not readings.has(row[i]) or position(i) > from { continue }
+    for j in i + 1..row.size {
+      if row[j] == '-' { continue }
+      if not readings.has(row[j]) { break }
+      if position(j) >= to { return true }
+    }
+  }
+
+  false
+}

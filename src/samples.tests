@@ -1,5 +1,6 @@
 // Builds rows and maps for tests.
 import ./genome { Genome }
+import ./target { Target }
 
 pub table Letter | text: Str {
   cultivated     | "A"
@@ -46,3 +47,15 @@ pub fn map_of(chromosome: Str, size: Size) -> Text {
 }
 
 pub fn position(index: Int) -> Int { 10 + 10 * index + index * index % 7 }
+
+// Returns each target that starts and ends on one of these positions, or just after one.
+pub fn all_targets(size: Size) -> List<Target> {
+  genome = genome_of(map_of("c", size))
+  ends = List.filled_by(2 * size - 1, half => position(half / 2) + half % 2)
+  var targets = List<Target>()
+  for at, from in ends {
+    for to in ends[at..] { targets.push(target.parse(genome, "c:{from}-{to}")) }
+  }
+
+  targets
+}

@@ -1,0 +1,80 @@
+// Decides whether a seedling's readings support the wild region at the target.
+//
+// This reads the letters and not the segments. A segment looks past a lone cultivated letter, but
+// one at the target is a reason to test the plant again before it's crossed.
+import ./letters
+import ./target { Target }
+
+pub type Verdict =
+  | recommended  // The readings say that the whole target has a wild copy.
+  | unclear      // They're missing there, or disagree, or there's only one.
+  | cultivated   // They say that none of it has.
+
+// `row` has the letters of the target's chromosome.
+pub fn judge(row: [u8], target: Target) -> Verdict {
+  require row.size == target.chromosome.positions.size
+
+  // A seedling is recommended exactly when known readings support the wild region.
+  claim (result == :recommended) == any i in 0..row.size {
+    any j in i + 1..row.size { wild_readings_span(row, target, i, j) }
+  }
+
+  // Nobody is sent to cross a plant that read as cultivated inside the target.
+  claim every i in 0..row.size {
+    if target.from <= target.chromosome.positions[i] <= target.to and row[i] == 'A' {
+      result != :recommended
+    }
+  }
+
+  if is_supported(row, target.left, target.right, wild: true) { return :recommended }
+  if is_supported(row, target.left, target.right, wild: false) { :cultivated } else { :unclear }
+}
+
+// The readings at i and j are wild, the target is between them, and so is no other kind of reading.
+spec fn wild_readings_span(row: [u8], target: Target, i: Int, j: Int) -> Bool {
+  row[i] is 'B' | 'H'
+    and row[j] is 'B' | 'H'
+    and target.chromosome.positions[i] <= target.from
+    and target.to <= target.chromosome.positions[j]
+    and every k in i..j { row[k] is 'B' | 'H' | '-' }
+}
+
+// Whether two different readings, and all the known ones between them, agree on whether there's a
+// wild copy from `left` to `right`.
+fn is_supported(row: [u8], left: Size, right: Size, wild: Bool) -> Bool {
+  require left <= right < row.size
+
+  first = known_before(row, left + 1) else return false
+  last = known_from(row, right) else return false
+  for index in first..=last {
+    if row[index] != letters.unknown and not says(row[index], wild) { return false }
+  }
+
+  if first < last { return true }
+
+  // The target is a single tested position, so a neighbor has to confirm its reading.
+  (known_before(row, first) is some(before) and says(row[before], wild))
+    or (known_from(row, last + 1) is some(after) and says(row[after], wild))
+}
+
+fn says(letter: u8, wild: Bool) -> Bool {
+  if wild { letter == letters.wild or letter == letters.both } else { letter == letters.cultivated }
+}
+
+fn known_before(row: [u8], end: Size) -> Size? {
+  require end <= row.size
+
+  for index in reverse 0..end {
+    if row[index] != letters.unknown { return index }
+  }
+
+  none
+}
+
+fn known_from(row: [u8], start: Size) -> Size? {
+  for index in start..row.size {
+    if row[index] != letters.unknown { return index }
+  }
+
+  none
+}
