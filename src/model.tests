@@ -1,5 +1,6 @@
 // The plain scan. It's written from the words of the rules, goes one letter at a time, and calls
 // nothing of the program's.
+import ./burden { Burden, Change }
 import ./letters { Parent }
 import ./samples { position }
 import ./segments { Lone, Scan, Segment }
@@ -96,4 +97,37 @@ pub fn is_spanned(row: [u8], from: Int, to: Int, readings: [u8]) -> Bool {
   }
 
   false
+}
+
+// Measures a seedling with one chromosome, by walking out from the target one base at a time.
+pub fn burden(row: [u8], from: Int, to: Int) -> Burden {
+  start = position(0)
+  end = position(row.size - 1)
+  var is_cultivated = List.filled(end + 1, false)
+  for segment in scan(row).segments {
+    for base in position(segment.first)..=position(segment.last) {
+      is_cultivated[base] = segment.parent == :cultivated
+    }
+  }
+
+  var low = from, high = to
+  while low > start and not is_cultivated[low - 1] { low -= 1 }
+  while high < end and not is_cultivated[high + 1] { high += 1 }
+
+  var wild = List<Int>()
+  for index, letter in row {
+    if letter is 'B' | 'H' and not is_lone(row, index) and low <= position(index) <= high {
+      wild.push(position(index))
+    }
+  }
+
+  wild_to = wild[wild.size - 1]
+  Burden {
+    drag_max: high - low - (to - from),
+    drag_min: wild_to - wild[0] - (to - from),
+    elsewhere_max: is_cultivated[start..low].count(is_clean => not is_clean)
+      + is_cultivated[high + 1..].count(is_clean => not is_clean),
+    left: if low > start { Change { after: low - 1, before: wild[0] } } else { none },
+    right: if high < end { Change { after: wild_to, before: high + 1 } } else { none },
+  }
 }
