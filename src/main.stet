@@ -4,13 +4,27 @@ import io
 import system
 import ./genome { Genome }
 import ./listing
+import ./ranking { Ranking }
 import ./seedlings { Roster, Seedling }
+import ./target { Target }
 
-// Finds which stretches of each seedling's chromosomes came from which parent.
+// Finds which stretches of each seedling's chromosomes came from which parent, and picks the best
+// plants for the next cross. MAP has a line such as "chr1 1500" for each tested position.
+// SEEDLINGS, or - for standard input, has a name and a row of letters on each line: A for
+// cultivated, B for wild, H for both and - for unknown.
 type Command =
-  | segments(map: cli.File, seedlings: cli.FileOrDash)  // list each seedling's segments
+  | segments(map: cli.File, seedlings: cli.FileOrDash)    // list each seedling's segments
+  | rank(map: cli.File, seedlings: cli.FileOrDash, Rank)  // put those with the least drag first
+
+data Rank {
+  target: Text,  // the wild region to keep, such as chr3:1500 or chr3:1500-1900
+  top: Top?,     // print only the best N that are recommended
+}
+
+type Top = Size where it >= 1
 
 Command is cli.Cli
+Rank is cli.Cli { target as "--target REGION", top as "--top N" }
 
 // The input was read, but something in it is wrong.
 type BadInput { message: Text }
@@ -58,9 +72,21 @@ fn list_segments(genome: Genome, file: cli.FileOrDash) {
   })
 }
 
+// Prints nothing until every row is read, since a ranking of only some could pick the wrong plant.
+fn rank(genome: Genome, file: cli.FileOrDash, place: Target, top: Size?) {
+  var ranking = Ranking()
+  each_seedling(genome, file, seedling => ranking.add(genome, place, seedling))
+  io.with_stdout(add => add(ranking.report(top)))
+  if not ranking.has_candidates() { Log.line("segfind: no seedling is recommended") }
+}
+
 fn run(command: Command) {
   match command {
     :segments(map, file) => list_segments(read_map(map), file)
+    :rank(map, file, options) => {
+      genome = read_map(map)
+      rank(genome, file, target.parse(genome, options.target), options.top)
+    }
   }
 }
 
@@ -69,6 +95,7 @@ fn main() -> u8 {
   run(command) catch e {
     return match e {
       BadInput(bad) => io.report(1, "segfind: {system.unquoted_line(bad.message)}")
+      target.Problem(problem) => io.report(2, "segfind: {problem.message}")
       io.Error(reason) => io.report(2, "segfind: {reason}")
     }
   }

@@ -62,3 +62,51 @@ test "a missing file or operand exits with 2" with scenarios {
     expect run_command("segments map").exit_code == 2
   })
 }
+
+const rank_header = "rank seedling verdict drag_max drag_min elsewhere_max left_change right_change"
+
+test "rank puts the best first, and gives the others' verdicts" with scenarios {
+  input = "lone AAHAAAA\nlong HHHHAAA\nnone AAAAAHH\nbest AAHHA-A\n"
+  best = "{rank_header}\n1 best recommended 28 10 10 20-30 40-50"
+  rest = """
+    2 long recommended 39 30 0 - 40-50
+    - lone unclear - - - - -
+    - none cultivated - - - - -
+    """
+  with_tool(() => {
+    expect run_command("rank map - --target c:30", input: input)
+      == CommandResult { stdout: tabbed(best) + tabbed(rest) }
+    expect run_command("rank map - --target c:30 --top 1", input: input)
+      == CommandResult { stdout: tabbed(best) }
+  })
+}
+
+test "rank says so if no seedling is recommended" with scenarios {
+  with_tool(() => {
+    expect run_command("rank map - --target c:30 --top 5", input: each("", "a AAHAAAA"))
+      == CommandResult {
+        stdout: tabbed(rank_header),
+        stderr: "segfind: no seedling is recommended\n",
+      }
+  })
+}
+
+test "rank prints nothing if a later row is bad" with scenarios {
+  with_tool(() => {
+    expect run_command("rank map - --target c:30", input: "a HHHHHHH\na AAAAAAA") == CommandResult {
+      exit_code: 1,
+      stderr: "segfind: -, line 2: there's already a seedling named a\n",
+    }
+  })
+}
+
+test "a bad target or option exits with 2" with scenarios {
+  with_tool(() => {
+    expect run_command("rank map - --target c:51") == CommandResult {
+      exit_code: 2,
+      stderr: "segfind: --target has to lie within its chromosome's tested positions\n",
+    }
+
+    expect run_command(each("rank map -", "rank map - --target c:30 --top 0")).exit_code == 2
+  })
+}
