@@ -4,7 +4,7 @@ import io
 import system
 import ./genome { Genome }
 import ./listing
-import ./ranking { Ranking }
+import ./ranking { Ranking, Top }
 import ./seedlings { Roster, Seedling }
 import ./target { Target }
 
@@ -20,8 +20,6 @@ data Rank {
   target: Text,  // the wild region to keep, such as chr3:1500 or chr3:1500-1900
   top: Top?,     // print only the best N that are recommended
 }
-
-type Top = Size where it >= 1
 
 Command is cli.Cli
 Rank is cli.Cli { target as "--target REGION", top as "--top N" }
@@ -73,7 +71,7 @@ fn list_segments(genome: Genome, file: cli.FileOrDash) {
 }
 
 // Prints nothing until every row is read, since a ranking of only some could pick the wrong plant.
-fn rank(genome: Genome, file: cli.FileOrDash, place: Target, top: Size?) {
+fn rank(genome: Genome, file: cli.FileOrDash, place: Target, top: Top?) {
   var ranking = Ranking()
   each_seedling(genome, file, seedling => ranking.add(genome, place, seedling))
   io.with_stdout(add => add(ranking.report(top)))

@@ -8,6 +8,8 @@ import ./verdict { Verdict }
 const header =
   "rank\tseedling\tverdict\tdrag_max\tdrag_min\telsewhere_max\tleft_change\tright_change\n"
 
+pub type Top = Int where it >= 1
+
 type Candidate { name: Text, burden: Burden }
 type SetAside { name: Text, verdict: Verdict }
 
@@ -56,7 +58,7 @@ fn Ranking.best_first(self) -> List<Candidate> {
 }
 
 // Returns a table of every seedling, or of just the `top` best that are recommended.
-pub fn Ranking.report(self, top: Size?) -> Text {
+pub fn Ranking.report(self, top: Top?) -> Text {
   var out = copy header
   ranked = @best_first()
   for at, candidate in ranked.first_items(top else ranked.size) {

@@ -3,7 +3,7 @@ import ./seedlings { Roster }
 
 // Returns the names in the report. A row has five letters for c, with the target at the third, and
 // then two for d.
-fn names(rows: [Str], top: Size? = none) -> List<Text> {
+fn names(rows: [Str], top: Top? = none) -> List<Text> {
   genome = samples.genome_of("c 10\nc 20\nc 30\nc 40\nc 90\nd 10\nd 900")
   place = target.parse(genome, "c:30")
   var roster = Roster(), ranking = Ranking()
