@@ -110,3 +110,31 @@ test "a bad target or option exits with 2" with scenarios {
     expect run_command(each("rank map -", "rank map - --target c:30 --top 0")).exit_code == 2
   })
 }
+
+// Changes one byte, or cuts the text off there.
+fn damaged(text: Str, at: u8, new_byte: u8?) -> List<u8> {
+  var bytes = copy text.bytes
+  index = Int(at) % bytes.size
+  if new_byte is some(byte) { bytes[index] = byte } else { bytes.truncate(index) }
+  bytes
+}
+
+test "damaged input is read or refused, and never crashes the program" (
+  in_map: Bool,
+  at: u8,
+  new_byte: u8?,
+  ranks: Bool,
+) with scenarios {
+  rows = "a AHHH-AA\nb HAHHBB-\n"
+  with_tool(() => {
+    write_file("rows", rows)
+    if in_map {
+      write_file("map", damaged(map, at, new_byte))
+    } else {
+      write_file("rows", damaged(rows, at, new_byte))
+    }
+
+    ran = run_command(if ranks { "rank map rows --target c:30" } else { "segments map rows" })
+    expect ran.exit_code == 0 or (ran.exit_code <= 2 and ran.stderr.starts_with("segfind: "))
+  })
+}
