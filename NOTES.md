@@ -16,6 +16,19 @@ SPEC.md is a brief. These are the guesses that the owner is most likely to want 
 2. A change of parent is reported as lying between two known positions, on one chromosome.
 3. Segments and counts equal those from a plain scan, one letter at a time.
 4. A lone letter is always flagged, and never makes a segment of its own.
-5. No seedling is ranked above one with less wild material around the target, and what the readings
-   leave open counts against it.
+5. No seedling is ranked above one with less wild material around the target, taking the worst that
+   each one's segments allow.
 6. A row that doesn't fit the map is refused. It's never skipped or shifted.
+
+## Other rules
+- A chromosome's first and last known readings are never lone, so a segment there may have only one.
+- Lone letters are judged by the readings as given. In `AAHAHH` both middle letters are lone, and the
+  change lies between the second letter and the fifth.
+- Amounts of wild material ignore lone letters, and stop at each chromosome's outermost tested
+  positions. Unknowns inside a cultivated segment count as cultivated, and all others as wild.
+- Seedlings that tie stay in the order of the input, as do those that aren't recommended.
+- A target has to lie within its chromosome's tested positions, and includes both its ends.
+- If no seedling is recommended, `rank` says so on standard error, and exits with 0.
+- At a bad row, `rank` prints no table, while `segments` has already printed the rows before it.
+- Two seedlings can't share a name. A name is one word of printable UTF-8.
+- Blank lines are skipped. There are no headers or comments, since a plant may be named `#12`.
