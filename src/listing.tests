@@ -30,11 +30,13 @@ test "a listing has segments, changes, lone letters and unknown ends" {
 test "each line says what a plain count of its letters does" (repeats: List<Repeat>) {
   row = samples.row_of(repeats)
   if row.is_empty() { return }  // A chromosome has at least one position.
-  expect listed(samples.map_of("c", row.size), row) == model.listing(row)
+  expect listed(samples.map_of("c", row.size), row)
+    == model.listing(row, "s c", samples.positions(row.size))
 }
 
 test "so does each line for every short row" {
   for row in samples.all_rows(each(1..=5)) {
-    expect listed(samples.map_of("c", row.size), row) == model.listing(row)
+    expect listed(samples.map_of("c", row.size), row)
+      == model.listing(row, "s c", samples.positions(row.size))
   }
 }

@@ -1,5 +1,7 @@
 // These tests run the real main on a simulated machine.
 import server/scenarios { CommandResult, run_command, write_file }
+import ./crosses
+import ./plain
 
 const map = "c 10\nc 20\nc 30\nc 40\nc 50\nd 10\nd 20\n"
 
@@ -136,5 +138,41 @@ test "damaged input is read or refused, and never crashes the program" (
 
     ran = run_command(if ranks { "rank map rows --target c:30" } else { "segments map rows" })
     expect ran.exit_code == 0 or (ran.exit_code <= 2 and ran.stderr.starts_with("segfind: "))
+  })
+}
+
+test "segments prints what the plain version does" (count: u8) with scenarios {
+  cross = crosses.any_cross(count % 16)
+  found = plain.read(cross.genome, cross.rows)
+  with_tool(() => {
+    write_file("map", cross.map)
+    write_file("rows", cross.rows)
+    expect run_command("segments map rows") == CommandResult {
+      exit_code: if found.fault is none { 0 } else { 1 },
+      stdout: listing.header + plain.listing(cross.genome, found.seedlings),
+      stderr: found.fault.map(fault => "segfind: rows, {fault}\n") else "",
+    }
+  })
+}
+
+test "rank prints what the plain version does" (count: u8, few: u8?) with scenarios {
+  cross = crosses.any_cross(count % 32)
+  found = plain.read(cross.genome, cross.rows)
+  top = few.map(number => 1 + Int(number) % 4)
+  option = top.map(number => " --top {number}") else ""
+  with_tool(() => {
+    write_file("map", cross.map)
+    write_file("rows", cross.rows)
+    ran = run_command("rank map rows --target {cross.target}{option}")
+    if found.fault is some(fault) {
+      expect ran == CommandResult { exit_code: 1, stderr: "segfind: rows, {fault}\n" }
+    } else {
+      place = target.parse(cross.genome, cross.target)
+      lines = plain.ranking(cross.genome, found.seedlings, place, top)
+      expect ran == CommandResult {
+        stdout: tabbed(rank_header) + lines,
+        stderr: if lines.starts_with("1\t") { "" } else { "segfind: no seedling is recommended\n" },
+      }
+    }
   })
 }

@@ -1,6 +1,7 @@
 // The plain scan. It's written from the words of the rules, goes one letter at a time, and calls
 // nothing of the program's.
 import ./burden { Burden, Change }
+import ./genome { Position }
 import ./letters { Parent }
 import ./samples { position }
 import ./segments { Lone, Scan, Segment }
@@ -48,51 +49,57 @@ pub fn scan(row: [u8]) -> Scan {
   found
 }
 
-// Returns the lines for a seedling named s, on the chromosome c of `samples.map_of`.
-pub fn listing(row: [u8]) -> Text {
+// Returns one chromosome's lines, each starting with the label, and with spaces for tabs.
+pub fn listing(row: [u8], label: Str, positions: [Position]) -> Text {
   found = scan(row).segments
-  [first, ..] = found else return line(row, "unknown", 0, row.size - 1)
+  [first, ..] = found else return line(row, label, positions, "unknown", 0, row.size - 1)
   last = found[found.size - 1]
 
   var out = ""
-  if first.first > 0 { out += line(row, "unknown", 0, first.first - 1) }
-  for at, segment in found {
-    if at > 0 {
-      out += line(row, "change", found[at - 1].last, segment.first)
-    }
-
-    out += line(row, segment.parent.name, segment.first, segment.last)
+  if first.first > 0 {
+    out += line(row, label, positions, "unknown", 0, first.first - 1)
   }
 
-  if last.last < row.size - 1 { out += line(row, "unknown", last.last + 1, row.size - 1) }
+  for at, segment in found {
+    if at > 0 {
+      out += line(row, label, positions, "change", found[at - 1].last, segment.first)
+    }
+
+    out += line(row, label, positions, segment.parent.name, segment.first, segment.last)
+  }
+
+  if last.last < row.size - 1 {
+    out += line(row, label, positions, "unknown", last.last + 1, row.size - 1)
+  }
+
   out
 }
 
-fn line(row: [u8], kind: Str, first: Int, last: Int) -> Text {
+fn line(row: [u8], label: Str, positions: [Position], kind: Str, first: Int, last: Int) -> Text {
   var agreeing = 0, unknown = 0, lones = List<Text>()
   for index in first..=last {
-    at = position(index)
+    at = positions[index]
     if row[index] == '-' {
       unknown += 1
     } else if is_lone(row, index) {
-      lones.push("s c lone-{parent(row[index]).name} {at} {at} - - -\n")
+      lones.push("{label} lone-{parent(row[index]).name} {at} {at} - - -\n")
     } else if parent(row[index]).name == kind {
       agreeing += 1
     }
   }
 
-  "s c {kind} {position(first)} {position(last)} {agreeing} {unknown} {lones.size}\n"
+  "{label} {kind} {positions[first]} {positions[last]} {agreeing} {unknown} {lones.size}\n"
     + lones.join("")
 }
 
 // Whether two of `readings` have the target between them, and no other known reading.
-pub fn is_spanned(row: [u8], from: Int, to: Int, readings: [u8]) -> Bool {
+pub fn is_spanned(row: [u8], positions: [Position], from: Int, to: Int, readings: [u8]) -> Bool {
   for i in 0..row.size {
-    if not readings.has(row[i]) or position(i) > from { continue }
+    if not readings.has(row[i]) or positions[i] > from { continue }
     for j in i + 1..row.size {
       if row[j] == '-' { continue }
       if not readings.has(row[j]) { break }
-      if position(j) >= to { return true }
+      if positions[j] >= to { return true }
     }
   }
 

@@ -1,5 +1,5 @@
 // Builds rows and maps for tests.
-import ./genome { Genome }
+import ./genome { Genome, Position }
 import ./target { Target }
 
 pub table Letter | text: Str {
@@ -47,6 +47,10 @@ pub fn map_of(chromosome: Str, size: Size) -> Text {
 }
 
 pub fn position(index: Int) -> Int { 10 + 10 * index + index * index % 7 }
+
+pub fn positions(size: Size) -> List<Position> {
+  List.filled_by(size, index => Position(position(index)))
+}
 
 // Returns each target that starts and ends on one of these positions, or just after one.
 pub fn all_targets(size: Size) -> List<Target> {

@@ -32,12 +32,13 @@ test "cultivated readings on both sides rule the wild region out" {
 
 test "every short row and target gets the plain verdict" {
   size = each(1..=5)
+  positions = samples.positions(size)
   targets = samples.all_targets(size)
   for row in samples.all_rows(size) {
     for place in targets {
       found = judge(row, place)
-      expect (found == :recommended) == model.is_spanned(row, place.from, place.to, "BH")
-      expect (found == :cultivated) == model.is_spanned(row, place.from, place.to, "A")
+      expect (found == :recommended) == model.is_spanned(row, positions, place.from, place.to, "BH")
+      expect (found == :cultivated) == model.is_spanned(row, positions, place.from, place.to, "A")
     }
   }
 }

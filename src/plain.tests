@@ -1,0 +1,120 @@
+// The plain version of both commands. It takes one line at a time, keeps whole names and records,
+// and gets its segments from the plain scan. It shares only the map and the target with the
+// program.
+import ./burden { Burden, Change }
+import ./genome { Chromosome, Genome }
+import ./model
+import ./target { Target }
+
+pub data Seedling { name: Text, row: List<u8> }
+
+// The seedlings before the first bad line, and that line's number and fault, if there is one.
+pub data Population { seedlings: List<Seedling>, fault: Text? }
+
+pub fn read(genome: Genome, file: [u8]) -> Population {
+  var seedlings = List<Seedling>(), names = Set<Text>()
+  for at, line in (file.strip_prefix("\u{feff}") else file).lines() {
+    trimmed = line.trim_chars(ascii_set(" \t"))
+    if trimmed.is_empty() { continue }
+    word = trimmed[..trimmed.find_where(byte => byte is ' ' | '\t') else trimmed.size]
+    row = trimmed[word.size..].trim_chars(ascii_set(" \t"))
+    if fault_in(genome, names, word, row) is some(fault) {
+      return Population { seedlings, fault: "line {at + 1}: {fault}" }
+    }
+
+    names.add(word.utf8_lossy())
+    seedlings.push(Seedling { name: word.utf8_lossy(), row })
+  }
+
+  Population { seedlings, fault: none }
+}
+
+fn fault_in(genome: Genome, names: Set<Text>, word: [u8], row: [u8]) -> Text? {
+  name = word.utf8() else "\u{0}"
+  if name.chars.any(char => char.is_unsafe_to_print()) {
+    return "the seedling's name isn't printable UTF-8"
+  }
+
+  if names.has(name) { return "there's already a seedling named {name}" }
+  if row.size != genome.tested {
+    return "the row has {row.size.with_noun("letter", "letters")}, but the map needs {genome.tested}"
+  }
+
+  index = try row.find_where(letter => letter is not 'A' | 'B' | 'H' | '-')
+  "letter {index + 1} isn't A, B, H or -"
+}
+
+fn letters_of(chromosome: Chromosome, row: [u8]) -> [u8] {
+  row[chromosome.offset..chromosome.offset + chromosome.positions.size]
+}
+
+// Returns the lines that `segments` prints under its header.
+pub fn listing(genome: Genome, seedlings: [Seedling]) -> Text {
+  var out = ""
+  for seedling in seedlings {
+    for chromosome in genome.chromosomes {
+      label = "{seedling.name} {chromosome.name}"
+      out += model.listing(letters_of(chromosome, seedling.row), label, chromosome.positions)
+    }
+  }
+
+  out.replace(" ", "\t")
+}
+
+// Measures a recommended seedling from its segments.
+pub fn burden(genome: Genome, row: [u8], place: Target) -> Burden {
+  positions = place.chromosome.positions
+  segments = model.scan(letters_of(place.chromosome, row)).segments
+  before = segments.find_last_where(each => each.parent == :cultivated and each.last < place.left)
+  after = segments.find_where(each => each.parent == :cultivated and each.first > place.right)
+  wild_from = positions[segments[if before is some(at) { at + 1 } else { 0 }].first]
+  wild_to = positions[segments[(after else segments.size) - 1].last]
+  left = before.map(at => Change { after: positions[segments[at].last], before: wild_from })
+  right = after.map(at => Change { after: wild_to, before: positions[segments[at].first] })
+  widest_from = if left is some(change) { change.after + 1 } else { positions[0] }
+  widest_to = if right is some(change) { change.before - 1 } else { positions[positions.size - 1] }
+
+  var elsewhere_max = genome.bases - (widest_to - widest_from + 1)
+  for chromosome in genome.chromosomes {
+    for segment in model.scan(letters_of(chromosome, row)).segments {
+      if segment.parent != :cultivated { continue }
+      elsewhere_max -= chromosome.positions[segment.last] - chromosome.positions[segment.first] + 1
+    }
+  }
+
+  Burden {
+    drag_max: (place.from - widest_from) + (widest_to - place.to),
+    drag_min: (place.from - wild_from) + (wild_to - place.to),
+    elsewhere_max,
+    left,
+    right,
+  }
+}
+
+// Returns the lines that `rank` prints under its header.
+pub fn ranking(genome: Genome, seedlings: [Seedling], place: Target, top: Int?) -> Text {
+  positions = place.chromosome.positions
+  var ranked = List<(Text, Burden)>(), others = ""
+  for seedling in seedlings {
+    letters = letters_of(place.chromosome, seedling.row)
+    if model.is_spanned(letters, positions, place.from, place.to, "BH") {
+      ranked.push((seedling.name, burden(genome, seedling.row, place)))
+    } else if top is none {
+      is_cultivated = model.is_spanned(letters, positions, place.from, place.to, "A")
+      others += "- {seedling.name} {if is_cultivated { "cultivated" } else { "unclear" }} - - - - -\n"
+    }
+  }
+
+  ranked.sort_by(((_, found)) => (found.drag_max, found.elsewhere_max))
+  var out = ""
+  for at, (name, found) in ranked.first_items(top else ranked.size) {
+    out += "{at + 1} {name} recommended {found.drag_max} {found.drag_min} {found.elsewhere_max}"
+    out += " {change_text(found.left)} {change_text(found.right)}\n"
+  }
+
+  (out + others).replace(" ", "\t")
+}
+
+fn change_text(change: Change?) -> Text {
+  if change is some(known) { "{known.after}-{known.before}" } else { "-" }
+}
