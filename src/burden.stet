@@ -1,6 +1,6 @@
 // Measures the unwanted wild material that a recommended seedling would bring to the next cross.
 import ./genome { Genome, Position }
-import ./seedlings { Seedling }
+import ./segments { Seedling }
 import ./target { Target }
 
 // The parent changes somewhere between these two known positions.

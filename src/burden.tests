@@ -1,12 +1,9 @@
 import ./model
 import ./samples { Repeat }
-import ./seedlings { Roster }
 import ./verdict
 
 fn measured(genome: Genome, row: Str, place: Target) -> Burden {
-  var roster = Roster()
-  line = "s {row}"
-  measure(genome, roster.read(genome, line) else panic("the line isn't blank"), place)
+  measure(genome, segments.scan_seedling(genome, "s", row) else panic("the row is valid"), place)
 }
 
 // The row has two letters for b, and then seven for c, whose fourth is at the target.

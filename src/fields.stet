@@ -1,6 +1,6 @@
 // Splits the lines of the input files.
 
-const blank = ascii_set(" \t")
+pub const blank = ascii_set(" \t")
 
 // Returns a line's first word and all that follows it, without the spaces and tabs around them.
 pub fn cut(line: [u8]) -> ([u8], [u8]) {

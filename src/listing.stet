@@ -1,7 +1,6 @@
 // Writes a seedling's segments, changes of parent and lone letters as lines of a table.
 import ./genome { Chromosome, Genome }
-import ./seedlings { Seedling }
-import ./segments { Lone, Scan, Segment }
+import ./segments { Lone, Scan, Seedling, Segment }
 
 pub const header = "seedling\tchromosome\tkind\tfrom\tto\tagreeing\tunknown\tlone\n"
 

@@ -1,14 +1,23 @@
 import ./model
 import ./samples { Repeat }
-import ./seedlings { Roster }
 
 // Returns the listing for a seedling named s, with spaces for tabs.
 fn listed(map: Str, row: Str) -> Text {
   genome = samples.genome_of(map)
-  var roster = Roster(), out = ""
-  line = "s {row}"
-  write(edit out, genome, roster.read(genome, line) else panic("the line isn't blank"))
+  var out = ""
+  write(edit out, genome, segments.scan_seedling(genome, "s", row) else panic("the row is valid"))
   out.replace("\t", " ")
+}
+
+test "each chromosome is scanned by itself" {
+  // Read straight through, the H would be a lone letter.
+  expect listed("1 10\n1 20\n2 10\n2 20", "AHAA") == """
+    s 1 cultivated 10 10 1 0 0
+    s 1 change 10 20 0 0 0
+    s 1 both 20 20 1 0 0
+    s 2 cultivated 10 20 2 0 0
+
+    """
 }
 
 test "a listing has segments, changes, lone letters and unknown ends" {

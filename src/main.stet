@@ -1,11 +1,13 @@
-// The command line and the files. No other module uses a port.
+// The command line, the map's file and the output.
 import cli
 import io
 import system
 import ./genome { Genome }
 import ./listing
+import ./pieces
 import ./ranking { Ranking, Top }
-import ./seedlings { Roster, Seedling }
+import ./seedlings { Register, Roll }
+import ./segments { Seedling }
 import ./target { Target }
 
 // Finds which stretches of each seedling's chromosomes came from which parent, and picks the best
@@ -45,35 +47,38 @@ fn read_map(file: cli.File) -> Genome {
   genome
 }
 
-// Only one row is held in memory at a time.
-fn each_seedling(genome: Genome, file: cli.FileOrDash, handle: fn(Seedling) fails io.Error) {
-  var roster = Roster(), line_number = 0
-  io.reader_or_stdin(file.path()).each_line(line => {
-    line_number += 1
-    found = roster.read(genome, line) catch problem {
-      fail bad_line(file.text(), line_number, problem.message())
-    }
+// Calls `handle` for each seedling of a piece, and prints what it wrote for those that are
+// accepted.
+fn each_seedling(genome: Genome, file: cli.FileOrDash, handle: fn(edit Text, Seedling)) {
+  seed = Random.bytes(8).load_le64(0) | 1
+  var register = Register(seed, 0)
+  pieces.each(file.path(), text => {
+    var roll = Roll(), out = "", ends: List<Size> = [0]
+    roll.read(text, genome.tested, found => {
+      name = text[found.name_start..found.name_end].utf8() else panic("a name is UTF-8")
+      row = text[found.row_start..found.row_start + genome.tested]
+      handle(edit out, segments.scan_seedling(genome, name, row) else return false)
+      ends.push(out.size)
+      true
+    })
 
-    if found is some(seedling) { handle(seedling) }
+    bad = register.add(roll.close(seed))
+    io.with_stdout(add => add(out[..ends[bad?.accepted else (ends.size - 1)]]))
+    if bad is some(line) {
+      fail bad_line(file.text(), line.number, line.problem.message())
+    }
   })
 }
 
 fn list_segments(genome: Genome, file: cli.FileOrDash) {
-  io.with_stdout(add => {
-    add(listing.header)
-    var lines = ""
-    each_seedling(genome, file, seedling => {
-      lines.clear()
-      listing.write(edit lines, genome, seedling)
-      add(lines)
-    })
-  })
+  io.with_stdout(add => add(listing.header))
+  each_seedling(genome, file, (edit out, seedling) => listing.write(edit out, genome, seedling))
 }
 
 // Prints nothing until every row is read, since a ranking of only some could pick the wrong plant.
 fn rank(genome: Genome, file: cli.FileOrDash, place: Target, top: Top?) {
   var ranking = Ranking()
-  each_seedling(genome, file, seedling => ranking.add(genome, place, seedling))
+  each_seedling(genome, file, (_, seedling) => ranking.add(genome, place, seedling))
   io.with_stdout(add => add(ranking.report(top)))
   if not ranking.has_candidates() { Log.line("segfind: no seedling is recommended") }
 }

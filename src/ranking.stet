@@ -1,7 +1,7 @@
 // Ranks the recommended seedlings, and sets the others aside.
 import ./burden { Burden, Change }
 import ./genome { Genome }
-import ./seedlings { Seedling }
+import ./segments { Seedling }
 import ./target { Target }
 import ./verdict { Verdict }
 

@@ -1,14 +1,15 @@
 import ./samples
-import ./seedlings { Roster }
 
 // Returns the names in the report. A row has five letters for c, with the target at the third, and
 // then two for d.
 fn names(rows: [Str], top: Top? = none) -> List<Text> {
   genome = samples.genome_of("c 10\nc 20\nc 30\nc 40\nc 90\nd 10\nd 900")
   place = target.parse(genome, "c:30")
-  var roster = Roster(), ranking = Ranking()
-  for row in rows {
-    ranking.add(genome, place, roster.read(genome, row) else panic("the line isn't blank"))
+  var ranking = Ranking()
+  for line in rows {
+    (name, row) = line.cut(' ')
+    seedling = segments.scan_seedling(genome, name, row else "") else panic("the row is valid")
+    ranking.add(genome, place, seedling)
   }
 
   report = ranking.report(top)

@@ -1,32 +1,62 @@
-import ./samples
+// Reads each text as a piece, with four letters to a row. Returns the seedlings, or the bad line.
+fn read(pieces: [Str]) -> List<Text> {
+  var register = Register(1, 0), found = List<Text>()
+  for piece in pieces {
+    var roll = Roll()
+    roll.read(piece, 4, seedling => {
+      Seedling { name_start, name_end, row_start } = seedling
+      row = piece.bytes[row_start..row_start + 4]
+      if not blocks.are_letters(row, 4) { return false }
+      found.push("{piece[name_start..name_end]}={row.utf8_lossy()}")
+      true
+    })
 
-fn segment_counts(lines: Str) -> List<Int> {
-  genome = samples.genome_of("1 10\n1 20\n2 10\n2 20")
-  var roster = Roster(), counts = List<Int>()
-  for line in lines.lines() {
-    seedling = roster.read(genome, line) else continue
-    for scan in seedling.scans { counts.push(scan.segments.size) }
+    if register.add(roll.close(1)) is some(bad) { fail bad }
   }
 
-  counts
+  found
 }
 
-test "each chromosome is scanned by itself" {
-  // Read straight through, the H would be a lone letter.
-  expect segment_counts("a AHAA\n\n b\t--HH ") == [2, 1, 0, 1]
+fn problem(lines: Str) -> Problem? {
+  _ = read([lines]) catch bad { return bad.problem }
+  none
+}
+
+test "a line may have spaces, tabs and either ending" {
+  expect read(["a AHAA\n\n b\t--HH \nc\tBBBB\r\nü AAAA"])
+    == ["a=AHAA", "b=--HH", "c=BBBB", "ü=AAAA"]
+}
+
+test "a name may fill a block, or more" {
+  name = "n".repeat(each(63, 64, 65))
+  expect read(["{name} AHAA\n"]) == ["{name}=AHAA"]
 }
 
 test "a row has to have a letter for each position" {
-  expect segment_counts("a") fails :wrong_size(0, 4)
-  expect segment_counts("a AAA") fails :wrong_size(3, 4)
-  expect segment_counts("a AAAAA") fails :wrong_size(5, 4)
+  end = each("", "\n")
+  expect problem("a{end}") == :wrong_size(0, 4)
+  expect problem("a AAA{end}") == :wrong_size(3, 4)
+  expect problem("a AAAAA{end}") == :wrong_size(5, 4)
+}
+
+test "two short lines don't pass for one row" {
+  expect problem("a AA\nH\n") == :wrong_size(2, 4)
+  expect problem("a AAA\r\n") == :wrong_size(3, 4)
 }
 
 test "a bad letter is counted from the start of the row" {
-  expect segment_counts(each("a AAaA", "a AA A", "a AANA")) fails :bad_letter(2)
+  expect problem(each("a AAaA", "a AA A", "a AANA") + each("", "\n")) == :bad_letter(2)
 }
 
 test "a name is printable, and used once" {
-  expect segment_counts("\u{1b} AAAA") fails Problem.bad_name
-  expect segment_counts("a AAAA\nb AAAA\na HHHH") fails :repeated_name("a")
+  expect problem(each("\u{1b} AAAA", "a\u{7f} AAAA\n")) == :bad_name
+  expect problem("a AAAA\nb AAAA\na " + each("HHHH", "H", "????")) == :repeated_name("a")
+}
+
+test "a bad line's number counts the blank lines, and those of earlier pieces" {
+  expect read(["a AAAA\n\n", "\nb AAAA\n\na AAAA\n\nc ?"]) fails BadLine {
+    number: 6,
+    problem: :repeated_name("a"),
+    accepted: 1,
+  }
 }

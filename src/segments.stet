@@ -1,4 +1,5 @@
 // Turns one chromosome's runs into segments, setting aside the lone letters.
+import ./genome { Genome }
 import ./letters { Parent }
 import ./runs { Run }
 
@@ -48,6 +49,18 @@ pub fn scan(row: [u8]) -> Scan {
   }
 
   Scan { segments, lones }
+}
+
+// `scans` has one item for each chromosome of the map.
+pub data Seedling { name: Str, row: [u8], scans: List<Scan> }
+
+// Returns none if the row has a byte that isn't a letter.
+pub fn scan_seedling(genome: Genome, name: Str, row: [u8]) -> Seedling? {
+  scans = genome.chromosomes.map(chromosome => scan(chromosome.letters(row))) catch _ {
+    return none
+  }
+
+  Seedling { name, row, scans }
 }
 
 spec fn is_change(row: [u8], before: Segment, after: Segment) -> Bool {

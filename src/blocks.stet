@@ -1,0 +1,86 @@
+// Takes text 64 bytes at a time, as one vector.
+import hint
+import masks
+import ./letters
+
+pub const block_size = 64
+
+pub type Block = [u8; block_size]
+
+// Returns the bytes from `at` on, and zeros for any that lie past the text's end.
+pub inline fn block_at(text: [u8], at: Size) -> Block {
+  require at <= text.size
+
+  var block = [u8(0); block_size]
+  if at + block_size <= text.size {
+    block.copy_from(text[at..at + block_size])
+  } else {
+    block = padded(text[at..])
+  }
+
+  block
+}
+
+fn padded(rest: [u8]) -> Block {
+  require rest.size < block_size
+
+  hint.no_inline()
+  var block = [u8(0); block_size]
+  block[..rest.size].copy_from(rest)
+  block
+}
+
+// Returns a mask of the lowest `count` bits.
+pub inline fn bits_below(count: Int) -> u64 {
+  require 0 <= count < 64
+
+  (u64(1) << count) - 1
+}
+
+// Each letter has its own low four bits. No other entry has the low bits of its index.
+const letter_by_low_bits: [u8; 16] = [
+  1,
+  letters.cultivated,
+  letters.wild,
+  0,
+  0,
+  0,
+  0,
+  0,
+  letters.both,
+  0,
+  0,
+  0,
+  0,
+  letters.unknown,
+  0,
+  0,
+]
+
+// This is 0 for a letter, and for no other byte.
+inline fn flaw(byte: u8) -> u8 { byte ^ letter_by_low_bits[Int(byte & 15)] }
+
+// Returns whether the text starts with `count` letters, and passes each block of them to `visit`
+// with its number. The last block is never full, so it has up to 64 bytes that don't belong.
+pub inline fn check_letters(text: [u8], count: Size, visit: fn(Size, Block)) -> Bool {
+  require count <= text.size
+
+  whole = count / block_size
+  var flaws = [u8(0); block_size], block = [u8(0); block_size]
+  for number in 0..whole {
+    block.copy_from(text[number * block_size..(number + 1) * block_size])
+    for k in 0..block_size { flaws[k] |= flaw(block[k]) }
+    visit(number, block)
+  }
+
+  last = block_at(text, whole * block_size)
+  visit(whole, last)
+  last_flaws = masks.bitmask_x64(k => flaw(last[k]) != 0) & bits_below(count % block_size)
+  (masks.bitmask_x64(k => flaws[k] != 0) | last_flaws) == 0
+}
+
+pub inline fn are_letters(text: [u8], count: Size) -> Bool {
+  require count <= text.size
+
+  check_letters(text, count, (_, _) => {})
+}
