@@ -4,9 +4,10 @@ import io
 import system
 import ./genome { Genome }
 import ./listing
-import ./pieces
+import ./pieces { Piece }
+import ./population
 import ./ranking { Ranking, Top }
-import ./seedlings { Register, Roll }
+import ./seedlings { BadLine, Roll }
 import ./segments { Seedling }
 import ./target { Target }
 
@@ -47,51 +48,71 @@ fn read_map(file: cli.File) -> Genome {
   genome
 }
 
-// Calls `handle` for each seedling of a piece, and prints what it wrote for those that are
-// accepted.
-fn each_seedling(genome: Genome, file: cli.FileOrDash, handle: fn(edit Text, Seedling)) {
-  seed = Random.bytes(8).load_le64(0) | 1
-  var register = Register(seed, 0)
-  pieces.each(file.path(), text => {
-    var roll = Roll(), out = "", ends: List<Size> = [0]
-    roll.read(text, genome.tested, found => {
-      name = text[found.name_start..found.name_end].utf8() else panic("a name is UTF-8")
-      row = text[found.row_start..found.row_start + genome.tested]
-      handle(edit out, segments.scan_seedling(genome, name, row) else return false)
-      ends.push(out.size)
-      true
-    })
-
-    bad = register.add(roll.close(seed))
-    io.with_stdout(add => add(out[..ends[bad?.accepted else (ends.size - 1)]]))
-    if bad is some(line) {
-      fail bad_line(file.text(), line.number, line.problem.message())
-    }
-  })
+fn each_seedling(genome: Genome, piece: Piece, edit roll: Roll, handle: fn(Seedling)) {
+  piece.read(text => roll.read(text, genome.tested, found => {
+    name = text[found.name_start..found.name_end].utf8() else panic("a name is UTF-8")
+    row = text[found.row_start..found.row_start + genome.tested]
+    handle(segments.scan_seedling(genome, name, row) else return false)
+    true
+  }))
 }
 
+// A piece's lines wait in memory for their turn, and can be several times its size.
+const listing_piece = 64 << 10
+const ranking_piece = 1 << 20
+
 fn list_segments(genome: Genome, file: cli.FileOrDash) {
-  io.with_stdout(add => add(listing.header))
-  each_seedling(genome, file, (edit out, seedling) => listing.write(edit out, genome, seedling))
+  io.write_stdout(listing.header)
+  _ = population.fold(
+    genome,
+    file.path(),
+    listing_piece,
+    (),
+    (piece, edit roll) => {
+      var out = "", ends: List<Size> = [0]
+      each_seedling(genome, piece, edit roll, seedling => {
+        listing.write(edit out, genome, seedling)
+        ends.push(out.size)
+      })
+
+      (out, ends)
+    },
+    (_, take found, accepted) => io.write_stdout(found.0[..found.1[accepted]]),
+  )
 }
 
 // Prints nothing until every row is read, since a ranking of only some could pick the wrong plant.
 fn rank(genome: Genome, file: cli.FileOrDash, place: Target, top: Top?) {
-  var ranking = Ranking()
-  each_seedling(genome, file, (_, seedling) => ranking.add(genome, place, seedling))
-  io.with_stdout(add => add(ranking.report(top)))
+  (ranking, _) = population.fold(
+    genome,
+    file.path(),
+    ranking_piece,
+    Ranking(),
+    (piece, edit roll) => {
+      var found = Ranking()
+      each_seedling(genome, piece, edit roll, seedling => found.add(genome, place, seedling))
+      found
+    },
+    (edit all, take found, _) => all.append(found),
+  )
+
+  io.write_stdout(ranking.report(top))
   if not ranking.has_candidates() { Log.line("segfind: no seedling is recommended") }
 }
 
 fn run(command: Command) {
+  (:segments(map, file) | :rank(map, file, _)) = command
+  genome = read_map(map)
   match command {
-    :segments(map, file) => list_segments(read_map(map), file)
-    :rank(map, file, options) => {
-      genome = read_map(map)
-      rank(genome, file, target.parse(genome, options.target), options.top)
-    }
+    :segments(_, _) => list_segments(genome, file)
+    :rank(_, _, options) => rank(genome, file, target.parse(genome, options.target), options.top)
+  } catch BadLine(bad) {
+    fail bad_line(file.text(), bad.number, bad.problem.message())
   }
 }
+
+// A program that's killed for writing to a closed pipe ends with this, and says nothing.
+const closed_pipe = 141
 
 fn main() -> u8 {
   command = cli.read<Command>("segfind") catch e { return cli.report(e) }
@@ -99,6 +120,7 @@ fn main() -> u8 {
     return match e {
       BadInput(bad) => io.report(1, "segfind: {system.unquoted_line(bad.message)}")
       target.Problem(problem) => io.report(2, "segfind: {problem.message}")
+      io.Error { reason: :closed, .. } => closed_pipe
       io.Error(reason) => io.report(2, "segfind: {reason}")
     }
   }

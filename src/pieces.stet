@@ -1,7 +1,136 @@
-// Reads a file of lines in pieces.
+// Shares a file of lines among the cores, in *pieces* of whole lines.
+import cores
 import io
 
 const byte_order_mark = "\u{feff}"
+
+// These are in bytes, and only affect speed and memory.
+pub data Sizes {
+  piece: Size where it > 0,
+  buffer: Size where it > 0,  // How much is read at a time. It should fit in a core's own cache.
+  line: Size,                 // A guess at a line's length.
+}
+
+pub type Input = file(io.File, size: Size) | stream(io.Reader)
+
+// Opens standard input if there's no path.
+pub fn open(path: Path?) -> Input {
+  if path is none and io.open_stdin() is some(file) {
+    size = file.size()
+    return if size > 0 { :file(file, size) } else { :stream(file.into_reader()) }
+  }
+
+  // Some files, such as those in /proc, have lines though their size is 0.
+  reader = io.reader_or_stdin(path)
+  if path is some(name) and reader.size() is some(size) and size > 0 {
+    return :file(io.open(name), size)
+  }
+
+  :stream(reader)
+}
+
+pub fn Input.size(self) -> Size? {
+  if self is :file(_, size) { size } else { none }
+}
+
+// A file's piece has the lines that start in a range of its bytes. They aren't read until they're
+// needed, so each core reads its own.
+type Range { file: read io.File, file_size: Size, start: Size, end: Size, sizes: Sizes }
+
+pub type Piece = range(Range) | lines([u8])
+
+// Calls `work` on each piece, on any core, and passes the results to `add` in order.
+pub inline fn fold<S: Owned, R: Copy + Owned, E: Copy>(
+  take input: Input,
+  sizes: Sizes,
+  take initial: S,
+  work: concurrent fn(Piece) -> R fails E | io.Error,
+  add: concurrent fn(edit S, take R) fails E | io.Error,
+) -> S {
+  match take input {
+    :file(file, file_size) => cores.fold(
+      List.filled_by(file_size.ceil_div(sizes.piece), number => number * sizes.piece),
+      :in_order,
+      initial,
+      start => work(:range(Range {
+        file,
+        file_size,
+        start,
+        end: min(start + sizes.piece, file_size),
+        sizes,
+      })),
+      add,
+    )
+    :stream(reader) => cores.fold_stream(
+      Stream { reader },
+      Stream.next,
+      :in_order,
+      initial,
+      lines => work(:lines(lines)),
+      add,
+    ).0
+  }
+}
+
+// Passes the piece's lines to `visit`, several at a time, with their endings.
+pub fn Piece.read(self, visit: fn([u8])) {
+  match self {
+    :lines(lines) => visit(lines)
+    :range(range) => range.read(visit)
+  }
+}
+
+// How far past a line's guessed end to read.
+const margin = 256
+
+fn Range.read(self, visit: fn([u8])) {
+  var buffer = List.filled(min(@sizes.buffer, @file_size), u8(0))
+
+  // The buffer holds the file from `at` to `filled`. Only the byte before the range says whether
+  // a line starts with it.
+  var at = max(@start - 1, 0), filled = at, is_at_line = @start == 0
+  while at < @end {
+    held = filled - at
+    if 2 * held > buffer.size { buffer.grow_to(2 * held, 0) }
+    wanted_end = if filled < @end {
+      @end + margin
+    } else {
+      at + max(@sizes.line, 2 * held) + margin
+    }
+
+    filled = min(min(wanted_end, at + buffer.size), @file_size)
+    if @file.read_at(at + held, edit buffer[held..filled - at]) < filled - at - held {
+      fail @file.error(:busy)  // It has become shorter.
+    }
+
+    text = buffer[..filled - at]
+    var from = 0
+    if not is_at_line {
+      newline = text.find('\n')
+      is_at_line = newline is not none
+      from = (newline else (text.size - 1)) + 1
+    }
+
+    to = if at + from < @end { max(from, @whole_lines(text, at, held)) } else { from }
+    if from < to {
+      visit(if at + from == 0 { without_mark(text[..to]) } else { text[from..to] })
+    }
+
+    buffer.copy_items(to, 0, filled - at - to)
+    at += to
+  }
+}
+
+// Returns where the last of the range's whole lines ends, or 0 if none does. The text starts at
+// `at` in the file, and its first `searched` bytes have no newline.
+fn Range.whole_lines(self, text: [u8], at: Size, searched: Size) -> Int {
+  last = min(@end - 1 - at, text.size)
+  if text[last..].find('\n') is some(newline) { return last + newline + 1 }
+  if at + text.size == @file_size { return text.size }
+  if text[searched..].find_last('\n') is some(newline) { searched + newline + 1 } else { 0 }
+}
+
+fn without_mark(text: [u8]) -> [u8] { text.strip_prefix(byte_order_mark) else text }
 
 // Input that has to be read in order.
 type Stream {
@@ -15,7 +144,7 @@ fn Stream.next(edit self) -> List<u8>? {
   var lines = @unfinished.take()
   while @reader.next() is some(chunk) {
     end = chunk.find_last('\n')
-    lines.append(chunk)
+    lines.extend(chunk)
     if end is some(at) {
       @unfinished = lines.split_off(lines.size - chunk.size + at + 1)
       break
@@ -27,10 +156,4 @@ fn Stream.next(edit self) -> List<u8>? {
   }
 
   if lines.is_empty() { none } else { lines }
-}
-
-// Reads standard input if there's no path.
-pub fn each<E>(path: Path?, visit: fn([u8]) fails E | io.Error) {
-  var stream = Stream { reader: io.reader_or_stdin(path) }
-  while stream.next() is some(lines) { visit(lines) }
 }

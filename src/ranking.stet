@@ -37,6 +37,12 @@ pub fn Ranking.add(edit self, genome: Genome, target: Target, seedling: Seedling
   }
 }
 
+// Adds the seedlings that come next in the input.
+pub fn Ranking.append(edit self, take later: Ranking) {
+  @candidates.append(take later.candidates)
+  @set_aside.append(take later.set_aside)
+}
+
 pub fn Ranking.has_candidates(self) -> Bool { not @candidates.is_empty() }
 
 // The worst case decides, so that a gap in the readings can't pass for a close change of parent.

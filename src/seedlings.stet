@@ -123,7 +123,12 @@ fn problem_in(word: [u8], row: [u8], tested: Size) -> Problem? {
 }
 
 // A roll that has all of its piece.
-pub type ClosedRoll { entrants: Entrants, accepted: Size, blanks: List<Size>, problem: Problem? }
+pub type ClosedRoll {
+  entrants: Entrants,
+  pub readonly accepted: Size,
+  blanks: List<Size>,
+  problem: Problem?,
+}
 
 // The seed has to be the register's.
 pub fn Roll.close(take self, seed: u64) -> ClosedRoll {

@@ -1,0 +1,65 @@
+import sim
+import system { FakeDisk }
+
+with Fs, Disk, FileInfo, FileControl = FakeDisk.new()
+
+// Returns each text that was visited, in order.
+fn texts(take input: Input, sizes: Sizes) -> List<List<u8>> {
+  fold(
+    input,
+    sizes,
+    List<List<u8>>(),
+    piece => {
+      var found = List<List<u8>>()
+      piece.read(text => found.push(text))
+      found
+    },
+    (edit all, take found) => all.append(found),
+  )
+}
+
+test "every line is read once, whole and in order, however the file is cut" (
+  lines: List<u8>,
+  piece: u8,
+  buffer: u8,
+  is_stream: Bool,
+) {
+  longest = sim.one_of([2, 10, 1000])
+  text = lines.map(size => "x".repeat(4 * Int(size) % longest)).join("\n")
+  Fs.files["rows"] = concat([sim.one_of(["", byte_order_mark]), text])
+  input: Input = if is_stream { :stream(io.reader("rows")) } else { open("rows") }
+  sizes = Sizes {
+    piece: 1 + text.size / 50 + Int(piece) % sim.one_of([4, 256]),
+    buffer: 1 + Int(buffer),
+    line: Sim.below(300),
+  }
+
+  found = texts(input, sizes)
+  expect found.flatten() == text.bytes
+  expect found.first_items(max(found.size - 1, 0)).all(part => part.ends_with("\n"))
+}
+
+test "only the first line loses a byte order mark" {
+  Fs.files["rows"] = copy "\u{feff}a\n\u{feff}b\n".bytes
+  expect texts(open("rows"), Sizes { piece: each(1..12), buffer: each(1, 2, 20), line: 0 })
+      .flatten()
+    == "a\n\u{feff}b\n".bytes
+}
+
+test "a file that shrinks isn't taken for a shorter one" {
+  Fs.files["rows"] = copy "a\nb\n".bytes
+  expect texts(:file(io.open("rows"), 6), Sizes {
+    piece: each(2, 9),
+    buffer: 9,
+    line: 0,
+  }) fails io.Error { reason: :busy, .. }
+}
+
+test "cores that work at the same time keep the lines in order" {
+  text = "one\ntwo\nthree\nfour\nfive\n"
+  Fs.files["rows"] = copy text.bytes
+  simulate(() => {
+    found = texts(open("rows"), Sizes { piece: 5, buffer: 4, line: 4 }) catch _ { return }
+    expect found.flatten() == text.bytes
+  })
+}

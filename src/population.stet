@@ -1,0 +1,51 @@
+// Reads a whole file of seedlings on all the cores, as far as its first bad line.
+import io
+import ./genome { Genome }
+import ./names { Roster }
+import ./pieces { Piece, Sizes }
+import ./seedlings { Register, Roll }
+
+// A piece is long enough that few of its lines cross its ends, which two cores have to read.
+const rows_in_piece = 64
+const largest_piece = 4 << 20
+const buffer_size = 256 << 10
+
+// A guess at how many bytes a line has besides its letters.
+const name_size = 8
+
+// Calls `work` on each piece, which has to read it into the roll. The results go to `add` in order,
+// with how many of the piece's seedlings are accepted. Then this fails, if that isn't all its
+// lines.
+pub inline fn fold<S: Owned, R: Copy + Owned>(
+  genome: Genome,
+  path: Path?,
+  smallest_piece: Size,
+  take initial: S,
+  work: concurrent fn(Piece, edit Roll) -> R fails io.Error,
+  add: concurrent fn(edit S, take R, Size) fails io.Error,
+) -> (S, Roster) {
+  input = pieces.open(path)
+  line = genome.tested + name_size
+  piece = max(smallest_piece, min(rows_in_piece * line, largest_piece))
+  seed = Random.bytes(8).load_le64(0) | 1
+  register = Register(seed, (input.size() else 0) / line)
+  (total, done) = pieces.fold(
+    input,
+    Sizes { piece, buffer: min(buffer_size, piece + 2 * line), line },
+    (initial, register),
+    lines => {
+      var roll = Roll()
+      found = work(lines, edit roll)
+      (found, roll.close(seed))
+    },
+    (edit so_far, take result) => {
+      (found, roll) = take result
+      accepted = roll.accepted
+      bad = so_far.1.add(roll)
+      add(edit so_far.0, found, bad?.accepted else accepted)
+      if bad is some(refused) { fail refused }
+    },
+  )
+
+  (total, done.roster)
+}
