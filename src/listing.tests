@@ -1,12 +1,19 @@
+import sim
+import ./crosses
 import ./model
+import ./plain
 import ./samples { Repeat }
+
+fn listing_of(genome: Genome, text: [u8]) -> Text {
+  listing = Listing(genome)
+  var roll = Roll(), scan = listing.new_scan(), lines = Lines { sheet: Sheet(0), ends: [0] }
+  listing.read(text, edit roll, edit scan, edit lines)
+  lines.sheet.text().utf8_lossy()
+}
 
 // Returns the listing for a seedling named s, with spaces for tabs.
 fn listed(map: Str, row: Str) -> Text {
-  genome = samples.genome_of(map)
-  var out = ""
-  write(edit out, genome, segments.scan_seedling(genome, "s", row) else panic("the row is valid"))
-  out.replace("\t", " ")
+  listing_of(samples.genome_of(map), "s {row}\n").replace("\t", " ")
 }
 
 test "each chromosome is scanned by itself" {
@@ -48,4 +55,19 @@ test "so does each line for every short row" {
     expect listed(samples.map_of("c", row.size), row)
       == model.listing(row, "s c", samples.positions(row.size))
   }
+}
+
+test "rows that share a batch, or fill several, don't affect each other" (size: u8) {
+  genome = samples.genome_of(samples.map_of("c", 1 + size % 70))
+  rows = List.filled_by(5, _ => crosses.any_letters(genome.tested))
+  lines = List.filled_by(530, at => "s{at} {rows[Sim.below(rows.size)]}\n").join("")
+  expect listing_of(genome, lines) == plain.listing(genome, plain.read(genome, lines).seedlings)
+}
+
+test "names and positions may just fit their cells, or just not" {
+  position = 10.pow(14) - each(0, 1)
+  chromosome = "c".repeat(each(13, 14))
+  genome = samples.genome_of("{chromosome} 1\n{chromosome} 2\n{chromosome} {position}")
+  line = "{"s".repeat(each(32, 33))} {each("HAH", "AAH")}\n"
+  expect listing_of(genome, line) == plain.listing(genome, plain.read(genome, line).seedlings)
 }

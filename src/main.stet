@@ -3,7 +3,8 @@ import cli
 import io
 import system
 import ./genome { Genome }
-import ./listing
+import ./listing { Lines, Listing }
+import ./sheet { Sheet }
 import ./pieces { Piece }
 import ./population
 import ./ranking { Ranking, Top }
@@ -63,21 +64,18 @@ const ranking_piece = 1 << 20
 
 fn list_segments(genome: Genome, file: cli.FileOrDash) {
   io.write_stdout(listing.header)
+  prepared = Listing(genome)
   _ = population.fold(
     genome,
     file.path(),
     listing_piece,
     (),
     (piece, edit roll) => {
-      var out = "", ends: List<Size> = [0]
-      each_seedling(genome, piece, edit roll, seedling => {
-        listing.write(edit out, genome, seedling)
-        ends.push(out.size)
-      })
-
-      (out, ends)
+      var scan = prepared.new_scan(), lines = Lines { sheet: Sheet(1 << 20), ends: [0] }
+      piece.read(text => prepared.read(text, edit roll, edit scan, edit lines))
+      lines
     },
-    (_, take found, accepted) => io.write_stdout(found.0[..found.1[accepted]]),
+    (_, take lines, accepted) => io.write_stdout(lines.sheet.text()[..lines.ends[accepted]]),
   )
 }
 

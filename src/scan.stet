@@ -1,0 +1,365 @@
+// Finds the lone letters and the segments of a batch of rows, with a bit for each letter.
+//
+// Vector comparisons turn the letters into bit masks, which lie end to end in lists of words. One
+// subtraction then carries every reading of a word past the unknowns that follow it, and the same
+// on reversed bits carries it backward. That gives each letter its known neighbors, 512 at a time.
+import masks
+import cpu/simd512
+import ./blocks { bits_below, block_size }
+import ./genome { Genome }
+
+// How many words a vector has. Each list has that many spare ones before the first row.
+const lanes = 8
+
+// Short rows are scanned together, up to this many words.
+const batch_words = 512
+
+// Where the rows and chromosomes are in a batch. A row's words have at least one bit to spare, and
+// those count as one more chromosome, of unknowns.
+pub type Layout {
+  pub readonly tested: Size,
+  pub readonly row_words: Size,
+  pub readonly rows: Size,  // How many fit.
+  starts: List<u64>,        // Each chromosome's first letter.
+  ends: List<u64>,          // Its last.
+}
+
+pub fn Layout.new(genome: Genome) -> Layout {
+  row_words = genome.tested / block_size + 1
+  rows = max(1, batch_words / row_words)
+  var starts = List.filled(lanes + (rows * row_words).round_up(64) + 1, u64(0))
+  var ends = copy starts
+  for row in 0..=rows {
+    row_start = block_size * (lanes + row * row_words)
+    mark_boundary(edit starts, edit ends, row_start)
+    if row == rows { break }
+    for chromosome in genome.chromosomes {
+      mark_boundary(
+        edit starts,
+        edit ends,
+        row_start + chromosome.offset + chromosome.positions.size,
+      )
+    }
+  }
+
+  Layout { tested: genome.tested, row_words, rows, starts, ends }
+}
+
+fn mark_boundary(edit starts: [u64], edit ends: [u64], bit: Size) {
+  starts[bit / 64] |= u64(1) << (bit % 64)
+  ends[(bit - 1) / 64] |= u64(1) << ((bit - 1) % 64)
+}
+
+pub inline fn Layout.first_word(self, row: Size) -> Size { lanes + row * @row_words }
+
+// Two bits for each letter. A is only `pure`, H is only `wild`, B is both and an unknown is
+// neither.
+type Readings { pure: List<u64>, wild: List<u64> }
+
+// A *stretch* is a segment, or the unknowns at an end of a chromosome.
+pub type Scan {
+  pub readonly layout: read Layout,
+  pub readonly rows: Size = 0,
+  letters: Readings,
+  trusted: Readings,  // The readings that aren't lone.
+  pub readonly lones: List<u64>,
+  pub readonly members: List<u64>,  // The trusted readings, and the unknowns at the ends.
+  pub readonly firsts: List<u64>,   // Each stretch's first member.
+  pub readonly changes: List<u64>,  // The firsts that follow a change of parent.
+}
+
+pub fn Scan.new(layout: Layout) -> Scan {
+  words = List.filled(layout.starts.size, u64(0))
+  Scan {
+    layout,
+    letters: Readings { pure: words, wild: words },
+    trusted: Readings { pure: words, wild: words },
+    lones: words,
+    members: words,
+    firsts: words,
+    changes: words,
+  }
+}
+
+pub inline fn Scan.is_full(self) -> Bool { @rows == @layout.rows }
+
+pub fn Scan.clear(edit self) { @rows = 0 }
+
+// Adds the row that the text starts with. Returns false if it has a byte that isn't a letter.
+pub inline fn Scan.add(edit self, text: [u8]) -> Bool {
+  require not @is_full()
+
+  start = @layout.first_word(@rows)
+  last = @layout.tested / block_size
+  edit pure = @letters.pure[start..start + last + 1]
+  edit wild = @letters.wild[start..start + last + 1]
+  is_valid = blocks.check_letters(text, @layout.tested, (number, block) => {
+    // Of the four letters, only A and B lack this bit, and only B and H the next.
+    pure[number] = masks.bitmask_x64(k => block[k] & 8 == 0)
+    wild[number] = masks.bitmask_x64(k => block[k] & 1 == 0)
+  })
+
+  pure[last] &= bits_below(@layout.tested % block_size)
+  wild[last] &= bits_below(@layout.tested % block_size)
+  @rows += Int(is_valid)
+  is_valid
+}
+
+// Fills in the masks for the rows that have been added.
+pub fn Scan.find_stretches(edit self) {
+  @find_lones()
+  with_neighbors(@trusted, @layout, @rows, around => {
+    mark_firsts(around, @members, edit @firsts, edit @changes)
+  })
+}
+
+fn Scan.find_lones(edit self) {
+  with_neighbors(@letters, @layout, @rows, around => {
+    mark_lones(around, edit @trusted.pure, edit @trusted.wild, edit @lones, edit @members)
+  })
+}
+
+// All that it takes to find each letter's known neighbors, up to the word `end`. `before` is the
+// readings as they look from the next word, and `after` as they do from the one before.
+type Around {
+  end: Size,
+  starts: [u64],
+  ends: [u64],
+  pure: [u64],
+  wild: [u64],
+  pure_before: [u64],
+  wild_before: [u64],
+  pure_after: [u64],
+  wild_after: [u64],
+}
+  where end < starts.size,
+    ends.size == starts.size,
+    pure.size == starts.size,
+    wild.size == starts.size,
+    pure_before.size == starts.size,
+    wild_before.size == starts.size,
+    pure_after.size == starts.size,
+    wild_after.size == starts.size
+
+// A word only looks at the two beside it. That's enough unless one is all unknown, which is rare.
+inline fn with_neighbors(readings: Readings, layout: Layout, rows: Size, pass: fn(Around)) {
+  end = layout.first_word(rows)
+  if has_empty_word(readings.pure[..end], readings.wild[..end], layout.starts[..end]) {
+    (before, after) = bridged(readings, layout, end)
+    pass(around(readings, before, after, layout, end))
+  } else {
+    pass(around(readings, readings, readings, layout, end))
+  }
+}
+
+inline fn around(
+  own: Readings,
+  before: Readings,
+  after: Readings,
+  layout: Layout,
+  end: Size,
+) -> Around {
+  Around {
+    end: end.round_up(lanes),
+    starts: layout.starts,
+    ends: layout.ends,
+    pure: own.pure,
+    wild: own.wild,
+    pure_before: before.pure,
+    wild_before: before.wild,
+    pure_after: after.pure,
+    wild_after: after.wild,
+  }
+}
+
+// Nothing has to be handed on through a word in which a chromosome starts.
+simd fn has_empty_word(pure: [u64], wild: [u64], starts: [u64]) -> Bool {
+  require wild.size == pure.size, starts.size == pure.size
+
+  simd512.enable()
+  var empty: u64 = 0
+  for at in lanes..pure.size {
+    empty |= if pure[at] | wild[at] | starts[at] == 0 { 1 } else { 0 }
+  }
+
+  empty != 0
+}
+
+// Returns two copies in which each empty word has the nearest reading before it, or after it.
+fn bridged(readings: Readings, layout: Layout, end: Size) -> (Readings, Readings) {
+  var before = copy readings, after = copy readings
+  for at in lanes..end {
+    if readings.pure[at] | readings.wild[at] | layout.starts[at] != 0 { continue }
+    stops = before.pure[at - 1] | before.wild[at - 1] | layout.starts[at - 1]
+    before.pure[at] = highest(before.pure[at - 1], stops)
+    before.wild[at] = highest(before.wild[at - 1], stops)
+  }
+
+  for at in reverse lanes..end {
+    if readings.pure[at] | readings.wild[at] | layout.ends[at] != 0 { continue }
+    stops = after.pure[at + 1] | after.wild[at + 1] | layout.ends[at + 1]
+    after.pure[at] = lowest(after.pure[at + 1], stops)
+    after.wild[at] = lowest(after.wild[at + 1], stops)
+  }
+
+  (before, after)
+}
+
+// In these four, `stops` has the known readings, and the first letter of each chromosome in the
+// direction of travel. `marks` is some of those readings.
+//
+// Returns the letters whose nearest stop below them is marked. `carry` is 1 if the last one before
+// the word is. Subtracting the bit above a mark borrows from the next stop, and flips all between.
+inline fn carried_up(marks: u64, stops: u64, carry: u64) -> u64 {
+  (stops -% (marks <<% 1) -% carry) ^ stops
+}
+
+// Returns the letters whose nearest stop above them is marked.
+inline fn carried_down(marks: u64, stops: u64, carry: u64) -> u64 {
+  carried_up(marks.reverse_bits(), stops.reverse_bits(), carry).reverse_bits()
+}
+
+// Each of these returns 1 if that stop is marked, and otherwise 0.
+inline fn highest(marks: u64, stops: u64) -> u64 {
+  if marks > marks ^ stops { 1 } else { 0 }
+}
+
+inline fn lowest(marks: u64, stops: u64) -> u64 {
+  if marks & (0 -% stops) != 0 { 1 } else { 0 }
+}
+
+// Returns `pure` and `wild` for the reading before each letter of a word, on the same chromosome.
+inline fn Around.previous(self, at: Size) -> (u64, u64) {
+  require 0 < at < @end
+
+  stops = @pure[at] | @wild[at] | @starts[at]
+  (pure, wild) = (@pure_before[at - 1], @wild_before[at - 1])
+  earlier = pure | wild | @starts[at - 1]
+  (
+    carried_up(@pure[at], stops, highest(pure, earlier)) & ~@starts[at],
+    carried_up(@wild[at], stops, highest(wild, earlier)) & ~@starts[at],
+  )
+}
+
+// Returns the same for the reading after each letter.
+inline fn Around.next(self, at: Size) -> (u64, u64) {
+  require at < @end
+
+  stops = @pure[at] | @wild[at] | @ends[at]
+  (pure, wild) = (@pure_after[at + 1], @wild_after[at + 1])
+  later = pure | wild | @ends[at + 1]
+  (
+    carried_down(@pure[at], stops, lowest(pure, later)) & ~@ends[at],
+    carried_down(@wild[at], stops, lowest(wild, later)) & ~@ends[at],
+  )
+}
+
+// Neighbors count even if they're lone themselves, so the answer is the same from either end.
+simd fn mark_lones(
+  letters: Around,
+  edit trusted_pure: [u64],
+  edit trusted_wild: [u64],
+  edit lones: [u64],
+  edit members: [u64],
+) {
+  require letters.end <= trusted_pure.size, letters.end <= trusted_wild.size
+  require letters.end <= lones.size, letters.end <= members.size
+
+  simd512.enable()
+  for at in lanes..letters.end {
+    (pure, wild) = (letters.pure[at], letters.wild[at])
+    (pure_before, wild_before) = letters.previous(at)
+    (pure_after, wild_after) = letters.next(at)
+    inner = (pure_before | wild_before) & (pure_after | wild_after)
+    agree = ~((pure_before ^ pure_after) | (wild_before ^ wild_after))
+    lone = (pure | wild) & inner & agree & ((pure ^ pure_before) | (wild ^ wild_before))
+    trusted_pure[at] = pure & ~lone
+    trusted_wild[at] = wild & ~lone
+    lones[at] = lone
+    members[at] = ((pure | wild) & ~lone) | ~inner
+  }
+}
+
+simd fn mark_firsts(trusted: Around, members: [u64], edit firsts: [u64], edit changes: [u64]) {
+  require trusted.end <= members.size, trusted.end <= firsts.size, trusted.end <= changes.size
+
+  simd512.enable()
+  for at in lanes..trusted.end {
+    (pure, wild) = (trusted.pure[at], trusted.wild[at])
+    (pure_before, wild_before) = trusted.previous(at)
+    segments = (pure | wild) & ((pure ^ pure_before) | (wild ^ wild_before))
+    outer = members[at] & ~(pure | wild)
+    outer_before = members[at - 1] & ~(trusted.pure[at - 1] | trusted.wild[at - 1])
+    firsts[at] = segments | (outer & (trusted.starts[at] | ~((outer <<% 1) | (outer_before >> 63))))
+    changes[at] = segments & (pure_before | wild_before)
+  }
+}
+
+// Calls `visit` with the index and the value of each of the rows' words that isn't 0.
+pub inline fn Scan.each_word(self, mask: [u64], visit: fn(Size, u64)) {
+  end = @layout.first_word(@rows)
+  for start in lanes..end by 64 {
+    words = mask[start..start + 64]
+    var busy = masks.bitmask_x64(k => words[k] != 0)
+    if end - start < 64 { busy &= bits_below(end - start) }
+    while busy != 0 {
+      at = masks.first_set_bit(busy)
+      visit(start + at, words[at])
+      busy = masks.clear_first_set_bit(busy)
+    }
+  }
+}
+
+// These are indexes in the row. The next stretch starts at `next`, which may be the row's end.
+pub data Stretch {
+  chromosome: Size,
+  first: Size,
+  last: Size,
+  members: Size,
+  next: Size,
+  is_changing: Bool,  // Whether the parent changes between `last` and `next`.
+}
+
+// Calls `visit` with each of a row's stretches, in order.
+pub inline fn Scan.each_stretch(self, row: Size, visit: fn(Stretch)) {
+  start = @layout.first_word(row)
+  end = start + @layout.row_words
+  (firsts, all_members) = (@firsts[start..end], @members[start..end])
+  var chromosome: Size = 0, first: Size = 0, counted: Size = 0
+  for at in 0..firsts.size {
+    var members = all_members[at], nexts = firsts[at] & ~u64(Int(at == 0))
+    if nexts != 0 {
+      (starts, changes) = (@layout.starts[start + at], @changes[start + at])
+      loop {
+        bit = nexts.trailing_zeros() & 63
+        own = members & ~nexts & (nexts - 1)
+        last = if own != 0 { 64 * at + own.bit_width() - 1 } else { last_bit(all_members[..at]) }
+        next = 64 * at + bit
+        is_changing = changes >> bit & 1 != 0
+        visit(Stretch {
+          chromosome,
+          first,
+          last,
+          members: counted + own.count_ones(),
+          next,
+          is_changing,
+        })
+
+        chromosome += Int(starts >> bit & 1)
+        (first, counted) = (next, 0)
+        members ^= own
+        nexts = masks.clear_first_set_bit(nexts)
+        if nexts == 0 { break }
+      }
+    }
+
+    counted += members.count_ones()
+  }
+}
+
+// Returns the highest bit that's set. There has to be one.
+inline fn last_bit(words: [u64]) -> Size {
+  var at = words.size - 1
+  while words[at] == 0 { at -= 1 }
+  64 * at + words[at].bit_width() - 1
+}

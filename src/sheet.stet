@@ -1,0 +1,111 @@
+// Writes the lines of a table, with a few wide stores for each.
+//
+// A store may run past the end of its text, into room that the next one overwrites.
+import hint
+
+pub type Sheet { bytes: List<u8> = [], pub readonly size: Size = 0 }
+
+// The room is zeroed a little at a time, so that it's in the cache when it's written.
+const growth = 8 << 10
+
+pub fn Sheet.new(expected: Size) -> Sheet {
+  var sheet = Sheet {}
+  sheet.bytes.reserve(expected)
+  sheet
+}
+
+pub fn Sheet.text(self) -> [u8] { @bytes[..@size] }
+
+// `fill` gets `room` bytes to write in, and returns how many to keep.
+pub inline fn Sheet.write(edit self, room: Size, fill: fn(edit [u8]) -> Size) {
+  if @size + room > @bytes.size { @grow(room) }
+  @size += fill(edit @bytes[@size..@size + room])
+}
+
+fn Sheet.grow(edit self, room: Size) {
+  claim @size == old @size, @size + room <= @bytes.size
+
+  hint.no_inline()
+  @bytes.grow_to(@size + room + growth, 0)
+}
+
+pub inline fn Sheet.add(edit self, text: [u8]) {
+  @write(text.size, (edit room) => {
+    room.copy_from(text)
+    text.size
+  })
+}
+
+pub fn Sheet.add_number(edit self, number: Int, then: u8) {
+  @write(number_room, (edit room) => put_number(edit room, 0, number, then))
+}
+
+// A text that's shorter than n bytes. The last byte is its size.
+pub data Cell<n> { bytes: [u8; n] }
+
+pub fn cell_of<n>(text: [u8]) -> Cell<n> {
+  require text.size < n
+
+  var bytes = [u8(0); n]
+  bytes[..text.size].copy_from(text)
+  bytes[n - 1] = u8(text.size)
+  Cell { bytes }
+}
+
+// The number has to have at most 14 digits.
+pub inline fn number_cell(number: Int, then: u8) -> Cell<16> {
+  var room = [u8(0); number_room]
+  size = put_number(edit room, 0, number, then)
+  cell_of<16>(room[..size])
+}
+
+// Each of these returns where the text ends.
+pub inline fn put<n>(edit room: [u8], at: Size, cell: Cell<n>) -> Size {
+  room[at..at + n].copy_from(cell.bytes)
+  at + cell.bytes[n - 1]
+}
+
+pub const number_room = 24
+
+// Writes a number in decimal, and one more byte after it.
+pub inline fn put_number(edit room: [u8], at: Size, number: Int, then: u8) -> Size {
+  end = if number < eight_digits {
+    put_digits(edit room, at, number)
+  } else if number < eight_digits * eight_digits {
+    put_eight(edit room, put_digits(edit room, at, number / eight_digits), number % eight_digits)
+  } else {
+    high = put_digits(edit room, at, number / eight_digits / eight_digits)
+    middle = put_eight(edit room, high, number / eight_digits % eight_digits)
+    put_eight(edit room, middle, number % eight_digits)
+  }
+
+  room[end] = then
+  end + 1
+}
+
+const eight_digits = 100_000_000
+const zeros: u64 = 0x3030_3030_3030_3030
+
+type Digits = Int where 0 <= it < eight_digits
+
+inline fn put_eight(edit room: [u8], at: Size, number: Digits) -> Size {
+  room.store_le64(at, spread(number) | zeros)
+  at + 8
+}
+
+inline fn put_digits(edit room: [u8], at: Size, number: Digits) -> Size {
+  digits = spread(number)
+  leading = (digits | 1 << 56).trailing_zeros() / 8
+  room.store_le64(at, (digits | zeros) >> (8 * leading))
+  at + 8 - leading
+}
+
+// Returns a digit in each byte, with the first lowest. Each step halves every group of digits at
+// once, and divides by multiplying. The groups can't overflow, so nothing really wraps.
+inline fn spread(number: Digits) -> u64 {
+  fours = u64(number / 10_000) | u64(number % 10_000) << 32
+  hundreds = (fours *% 10_486) >> 20 & 0x7f_0000_007f
+  twos = hundreds | (fours -% hundreds *% 100) <<% 16
+  tens = (twos *% 103) >> 10 & 0x000f_000f_000f_000f
+  tens | (twos -% tens *% 10) <<% 8
+}
