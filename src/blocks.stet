@@ -37,6 +37,29 @@ pub inline fn bits_below(count: Int) -> u64 {
   (u64(1) << count) - 1
 }
 
+// Returns the highest set bit in start..end, or start - 1 if there's none. Where that range is in
+// one word, no branch depends on the bits.
+pub inline fn bit_before(words: [u64], start: Size, end: Size) -> Int {
+  var at = end / 64, word = words[at] & bits_below(end % 64)
+  while at > start / 64 and word == 0 {
+    at -= 1
+    word = words[at]
+  }
+
+  max(64 * at + word.bit_width(), start) - 1
+}
+
+// Returns the lowest set bit in start..end, or `end` if there's none.
+pub inline fn bit_from(words: [u64], start: Size, end: Size) -> Int {
+  var at = start / 64, word = words[at] & ~bits_below(start % 64)
+  while at < end / 64 and word == 0 {
+    at += 1
+    word = words[at]
+  }
+
+  min(64 * at + word.trailing_zeros(), end)
+}
+
 // Each letter has its own low four bits. No other entry has the low bits of its index.
 const letter_by_low_bits: [u8; 16] = [
   1,

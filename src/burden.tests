@@ -3,7 +3,10 @@ import ./samples { Repeat }
 import ./verdict
 
 fn measured(genome: Genome, row: Str, place: Target) -> Burden {
-  measure(genome, segments.scan_seedling(genome, "s", row) else panic("the row is valid"), place)
+  gauge = Gauge(genome, place)
+  var scan = Scan(gauge.layout)
+  expect scan.add(row)
+  gauge.measure(edit scan)[0].burden(place)
 }
 
 // The row has two letters for b, and then seven for c, whose fourth is at the target.

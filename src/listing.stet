@@ -97,7 +97,7 @@ simd fn Listing.write_batch(
 
   // The last is past every row, so that there's always a next one.
   var lones = List<Size>()
-  scan.each_word(scan.lones, (at, word) => {
+  scan.each_word(scan.lones, scan.lones, (at, word, _) => {
     var left = word
     while left != 0 {
       lones.push(64 * at + masks.first_set_bit(left))

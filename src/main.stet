@@ -5,11 +5,11 @@ import system
 import ./genome { Genome }
 import ./listing { Lines, Listing }
 import ./sheet { Sheet }
-import ./pieces { Piece }
 import ./population
 import ./ranking { Ranking, Top }
-import ./seedlings { BadLine, Roll }
-import ./segments { Seedling }
+import ./seedlings { BadLine }
+import ./scan { Scan }
+import ./burden { Gauge }
 import ./target { Target }
 
 // Finds which stretches of each seedling's chromosomes came from which parent, and picks the best
@@ -49,15 +49,6 @@ fn read_map(file: cli.File) -> Genome {
   genome
 }
 
-fn each_seedling(genome: Genome, piece: Piece, edit roll: Roll, handle: fn(Seedling)) {
-  piece.read(text => roll.read(text, genome.tested, found => {
-    name = text[found.name_start..found.name_end].utf8() else panic("a name is UTF-8")
-    row = text[found.row_start..found.row_start + genome.tested]
-    handle(segments.scan_seedling(genome, name, row) else return false)
-    true
-  }))
-}
-
 // A piece's lines wait in memory for their turn, and can be several times its size.
 const listing_piece = 64 << 10
 const ranking_piece = 1 << 20
@@ -81,14 +72,15 @@ fn list_segments(genome: Genome, file: cli.FileOrDash) {
 
 // Prints nothing until every row is read, since a ranking of only some could pick the wrong plant.
 fn rank(genome: Genome, file: cli.FileOrDash, place: Target, top: Top?) {
+  gauge = Gauge(genome, place)
   (ranking, _) = population.fold(
     genome,
     file.path(),
     ranking_piece,
     Ranking(),
     (piece, edit roll) => {
-      var found = Ranking()
-      each_seedling(genome, piece, edit roll, seedling => found.add(genome, place, seedling))
+      var found = Ranking(), scan = Scan(gauge.layout)
+      piece.read(text => found.read(gauge, text, edit roll, edit scan))
       found
     },
     (edit all, take found, _) => all.append(found),

@@ -2,11 +2,17 @@
 // nothing of the program's.
 import ./burden { Burden, Change }
 import ./genome { Position }
-import ./letters { Parent }
 import ./samples { position }
-import ./segments { Lone, Scan, Segment }
 
-fn parent(letter: u8) -> Parent {
+// Where the two copies of a stretch of chromosome came from.
+pub type Parent = cultivated | wild | both
+
+// `first` and `last` are the indexes of the outermost readings that agree.
+pub data Segment { parent: Parent, first: Size, last: Size, readings: Size }
+pub data Lone { parent: Parent, index: Size }
+pub data Found { segments: List<Segment>, lones: List<Lone> }
+
+pub fn parent(letter: u8) -> Parent {
   match letter {
     'A' => :cultivated
     'B' => :wild
@@ -23,8 +29,8 @@ pub fn is_lone(row: [u8], index: Int) -> Bool {
   left == right and left != row[index]
 }
 
-pub fn scan(row: [u8]) -> Scan {
-  var found = Scan { segments: [], lones: [] }
+pub fn scan(row: [u8]) -> Found {
+  var found = Found { segments: [], lones: [] }
   for index, letter in row {
     if letter == '-' { continue }
     if is_lone(row, index) {

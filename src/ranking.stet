@@ -1,8 +1,9 @@
 // Ranks the recommended seedlings, and sets the others aside.
-import ./burden { Burden, Change }
-import ./genome { Genome }
-import ./segments { Seedling }
-import ./target { Target }
+import cpu/simd512
+import ./blocks
+import ./burden { Burden, Change, Gauge }
+import ./scan { Scan }
+import ./seedlings { Roll }
 import ./verdict { Verdict }
 
 const header =
@@ -18,23 +19,36 @@ pub type Ranking { candidates: List<Candidate> = [], set_aside: List<SetAside> =
 
 pub fn Ranking.new() -> Ranking { Ranking {} }
 
-pub fn Ranking.add(edit self, genome: Genome, target: Target, seedling: Seedling) {
-  // A seedling becomes a candidate if it's recommended, and only then.
-  claim if verdict.judge(target.chromosome.letters(seedling.row), target) == :recommended {
-    @candidates.size == old @candidates.size + 1
-      and @candidates[..@candidates.size - 1] == old @candidates
-      and @candidates[@candidates.size - 1].name == seedling.name
-  } else {
-    @candidates == old @candidates
+// Reads whole lines of seedlings. Only those that are recommended are scanned and measured.
+pub simd fn Ranking.read(edit self, gauge: Gauge, text: [u8], edit roll: Roll, edit scan: Scan) {
+  simd512.enable()
+  var batch = List<Text>()
+  tested = gauge.layout.tested
+  roll.read(text, tested, seedling => {
+    row = text[seedling.row_start..]
+    name = text[seedling.name_start..seedling.name_end].utf8_lossy()
+    judged = verdict.judge(gauge.target.chromosome.letters(row), gauge.target)
+    if judged == :recommended {
+      if not scan.add(row) { return false }
+      batch.push(name)
+      if scan.is_full() { @add_batch(gauge, batch.take(), edit scan) }
+    } else {
+      if not blocks.are_letters(row, tested) { return false }
+      @set_aside.push(SetAside { name, verdict: judged })
+    }
+
+    true
+  })
+
+  if not batch.is_empty() { @add_batch(gauge, batch, edit scan) }
+}
+
+fn Ranking.add_batch(edit self, gauge: Gauge, names: [Text], edit scan: Scan) {
+  for at, measure in gauge.measure(edit scan) {
+    @candidates.push(Candidate { name: names[at], burden: measure.burden(gauge.target) })
   }
 
-  judged = verdict.judge(target.chromosome.letters(seedling.row), target)
-  if judged == :recommended {
-    measured = burden.measure(genome, seedling, target)
-    @candidates.push(Candidate { name: seedling.name, burden: measured })
-  } else {
-    @set_aside.push(SetAside { name: seedling.name, verdict: judged })
-  }
+  scan.clear()
 }
 
 // Adds the seedlings that come next in the input.

@@ -1,17 +1,14 @@
 import ./samples
+import ./target
 
 // Returns the names in the report. A row has five letters for c, with the target at the third, and
 // then two for d.
 fn names(rows: [Str], top: Top? = none) -> List<Text> {
   genome = samples.genome_of("c 10\nc 20\nc 30\nc 40\nc 90\nd 10\nd 900")
   place = target.parse(genome, "c:30")
-  var ranking = Ranking()
-  for line in rows {
-    (name, row) = line.cut(' ')
-    seedling = segments.scan_seedling(genome, name, row else "") else panic("the row is valid")
-    ranking.add(genome, place, seedling)
-  }
-
+  gauge = Gauge(genome, place)
+  var ranking = Ranking(), roll = Roll(), scan = Scan(gauge.layout)
+  ranking.read(gauge, rows.join("\n"), edit roll, edit scan)
   report = ranking.report(top)
   report.lines()[1..].map(line => copy (line.split('\t').get(1) else panic("a line has a name")))
 }

@@ -63,9 +63,10 @@ pub type Scan {
   letters: Readings,
   trusted: Readings,  // The readings that aren't lone.
   pub readonly lones: List<u64>,
-  pub readonly members: List<u64>,  // The trusted readings, and the unknowns at the ends.
-  pub readonly firsts: List<u64>,   // Each stretch's first member.
-  pub readonly changes: List<u64>,  // The firsts that follow a change of parent.
+  members: List<u64>,              // The trusted readings, and the unknowns at the ends.
+  pub readonly firsts: List<u64>,  // The first member of each stretch that was looked for.
+  pub readonly lasts: List<u64>,   // The last, after `find_cultivated`.
+  changes: List<u64>,              // The firsts that follow a change, after `find_stretches`.
 }
 
 pub fn Scan.new(layout: Layout) -> Scan {
@@ -77,6 +78,7 @@ pub fn Scan.new(layout: Layout) -> Scan {
     lones: words,
     members: words,
     firsts: words,
+    lasts: words,
     changes: words,
   }
 }
@@ -105,11 +107,21 @@ pub inline fn Scan.add(edit self, text: [u8]) -> Bool {
   is_valid
 }
 
-// Fills in the masks for the rows that have been added.
+pub inline fn Scan.trusted_wild(self) -> [u64] { @trusted.wild }
+
+// Finds the lone letters and all the stretches of the rows that have been added.
 pub fn Scan.find_stretches(edit self) {
   @find_lones()
   with_neighbors(@trusted, @layout, @rows, around => {
     mark_firsts(around, @members, edit @firsts, edit @changes)
+  })
+}
+
+// Finds just their cultivated segments.
+pub fn Scan.find_cultivated(edit self) {
+  @find_lones()
+  with_neighbors(@trusted, @layout, @rows, around => {
+    mark_cultivated(around, edit @firsts, edit @lasts)
   })
 }
 
@@ -228,30 +240,25 @@ inline fn lowest(marks: u64, stops: u64) -> u64 {
   if marks & (0 -% stops) != 0 { 1 } else { 0 }
 }
 
-// Returns `pure` and `wild` for the reading before each letter of a word, on the same chromosome.
-inline fn Around.previous(self, at: Size) -> (u64, u64) {
+// Returns the letters of a word whose previous reading, on the same chromosome, is one that `pick`
+// picks from `pure` and `wild`.
+inline fn Around.previous(self, at: Size, pick: fn(u64, u64) -> u64) -> u64 {
   require 0 < at < @end
 
-  stops = @pure[at] | @wild[at] | @starts[at]
   (pure, wild) = (@pure_before[at - 1], @wild_before[at - 1])
-  earlier = pure | wild | @starts[at - 1]
-  (
-    carried_up(@pure[at], stops, highest(pure, earlier)) & ~@starts[at],
-    carried_up(@wild[at], stops, highest(wild, earlier)) & ~@starts[at],
-  )
+  carry = highest(pick(pure, wild), pure | wild | @starts[at - 1])
+  stops = @pure[at] | @wild[at] | @starts[at]
+  carried_up(pick(@pure[at], @wild[at]), stops, carry) & ~@starts[at]
 }
 
-// Returns the same for the reading after each letter.
-inline fn Around.next(self, at: Size) -> (u64, u64) {
+// Returns those whose next reading is.
+inline fn Around.next(self, at: Size, pick: fn(u64, u64) -> u64) -> u64 {
   require at < @end
 
-  stops = @pure[at] | @wild[at] | @ends[at]
   (pure, wild) = (@pure_after[at + 1], @wild_after[at + 1])
-  later = pure | wild | @ends[at + 1]
-  (
-    carried_down(@pure[at], stops, lowest(pure, later)) & ~@ends[at],
-    carried_down(@wild[at], stops, lowest(wild, later)) & ~@ends[at],
-  )
+  carry = lowest(pick(pure, wild), pure | wild | @ends[at + 1])
+  stops = @pure[at] | @wild[at] | @ends[at]
+  carried_down(pick(@pure[at], @wild[at]), stops, carry) & ~@ends[at]
 }
 
 // Neighbors count even if they're lone themselves, so the answer is the same from either end.
@@ -268,8 +275,10 @@ simd fn mark_lones(
   simd512.enable()
   for at in lanes..letters.end {
     (pure, wild) = (letters.pure[at], letters.wild[at])
-    (pure_before, wild_before) = letters.previous(at)
-    (pure_after, wild_after) = letters.next(at)
+    (pure_before, wild_before) =
+      (letters.previous(at, (bits, _) => bits), letters.previous(at, (_, bits) => bits))
+    (pure_after, wild_after) =
+      (letters.next(at, (bits, _) => bits), letters.next(at, (_, bits) => bits))
     inner = (pure_before | wild_before) & (pure_after | wild_after)
     agree = ~((pure_before ^ pure_after) | (wild_before ^ wild_after))
     lone = (pure | wild) & inner & agree & ((pure ^ pure_before) | (wild ^ wild_before))
@@ -286,7 +295,8 @@ simd fn mark_firsts(trusted: Around, members: [u64], edit firsts: [u64], edit ch
   simd512.enable()
   for at in lanes..trusted.end {
     (pure, wild) = (trusted.pure[at], trusted.wild[at])
-    (pure_before, wild_before) = trusted.previous(at)
+    (pure_before, wild_before) =
+      (trusted.previous(at, (bits, _) => bits), trusted.previous(at, (_, bits) => bits))
     segments = (pure | wild) & ((pure ^ pure_before) | (wild ^ wild_before))
     outer = members[at] & ~(pure | wild)
     outer_before = members[at - 1] & ~(trusted.pure[at - 1] | trusted.wild[at - 1])
@@ -295,16 +305,28 @@ simd fn mark_firsts(trusted: Around, members: [u64], edit firsts: [u64], edit ch
   }
 }
 
-// Calls `visit` with the index and the value of each of the rows' words that isn't 0.
-pub inline fn Scan.each_word(self, mask: [u64], visit: fn(Size, u64)) {
+simd fn mark_cultivated(trusted: Around, edit firsts: [u64], edit lasts: [u64]) {
+  require trusted.end <= firsts.size, trusted.end <= lasts.size
+
+  simd512.enable()
+  for at in lanes..trusted.end {
+    cultivated = trusted.pure[at] & ~trusted.wild[at]
+    firsts[at] = cultivated & ~trusted.previous(at, (pure, wild) => pure & ~wild)
+    lasts[at] = cultivated & ~trusted.next(at, (pure, wild) => pure & ~wild)
+  }
+}
+
+// Calls `visit` with the index of each of the rows' words in which either mask has a bit, and with
+// the two masks' words.
+pub inline fn Scan.each_word(self, one: [u64], other: [u64], visit: fn(Size, u64, u64)) {
   end = @layout.first_word(@rows)
   for start in lanes..end by 64 {
-    words = mask[start..start + 64]
-    var busy = masks.bitmask_x64(k => words[k] != 0)
+    (ones, others) = (one[start..start + 64], other[start..start + 64])
+    var busy = masks.bitmask_x64(k => ones[k] | others[k] != 0)
     if end - start < 64 { busy &= bits_below(end - start) }
     while busy != 0 {
       at = masks.first_set_bit(busy)
-      visit(start + at, words[at])
+      visit(start + at, ones[at], others[at])
       busy = masks.clear_first_set_bit(busy)
     }
   }
@@ -333,7 +355,12 @@ pub inline fn Scan.each_stretch(self, row: Size, visit: fn(Stretch)) {
       loop {
         bit = nexts.trailing_zeros() & 63
         own = members & ~nexts & (nexts - 1)
-        last = if own != 0 { 64 * at + own.bit_width() - 1 } else { last_bit(all_members[..at]) }
+        last = if own != 0 {
+          64 * at + own.bit_width() - 1
+        } else {
+          blocks.bit_before(all_members, 0, 64 * at)
+        }
+
         next = 64 * at + bit
         is_changing = changes >> bit & 1 != 0
         visit(Stretch {
@@ -355,11 +382,4 @@ pub inline fn Scan.each_stretch(self, row: Size, visit: fn(Stretch)) {
 
     counted += members.count_ones()
   }
-}
-
-// Returns the highest bit that's set. There has to be one.
-inline fn last_bit(words: [u64]) -> Size {
-  var at = words.size - 1
-  while words[at] == 0 { at -= 1 }
-  64 * at + words[at].bit_width() - 1
 }

@@ -48,6 +48,13 @@ test "a bad letter is counted from the start of the row" {
   expect problem(each("a AAaA", "a AA A", "a AANA") + each("", "\n")) == :bad_letter(2)
 }
 
+test "the first byte that isn't a letter is the one that's reported" {
+  for byte in 0..=255 {
+    if "ABH-\n".bytes.has(u8(byte)) { continue }
+    expect problem_in("a", ['A', u8(byte), 'A', '?'], 4) == :bad_letter(1)
+  }
+}
+
 test "a name is printable, and used once" {
   expect problem(each("\u{1b} AAAA", "a\u{7f} AAAA\n")) == :bad_name
   expect problem("a AAAA\nb AAAA\na " + each("HHHH", "H", "????")) == :repeated_name("a")
