@@ -1,15 +1,14 @@
 // The command line, the map's file and the output.
 import cli
+import cores
 import io
 import system
 import ./genome { Genome }
 import ./listing { Lines, Listing }
 import ./sheet { Sheet }
 import ./population
-import ./ranking { Ranking, Top }
+import ./ranking { Contest, Entries, Ranking, Top }
 import ./seedlings { BadLine }
-import ./scan { Scan }
-import ./burden { Gauge }
 import ./target { Target }
 
 // Finds which stretches of each seedling's chromosomes came from which parent, and picks the best
@@ -72,22 +71,31 @@ fn list_segments(genome: Genome, file: cli.FileOrDash) {
 
 // Prints nothing until every row is read, since a ranking of only some could pick the wrong plant.
 fn rank(genome: Genome, file: cli.FileOrDash, place: Target, top: Top?) {
-  gauge = Gauge(genome, place)
-  (ranking, _) = population.fold(
+  contest = Contest(genome, place, top)
+  var (ranked, roster) = population.fold(
     genome,
     file.path(),
     ranking_piece,
     Ranking(),
     (piece, edit roll) => {
-      var found = Ranking(), scan = Scan(gauge.layout)
-      piece.read(text => found.read(gauge, text, edit roll, edit scan))
-      found
+      var entries = Entries(), scan = contest.new_scan()
+      piece.read(text => contest.read(text, edit roll, edit scan, edit entries))
+      entries
     },
-    (edit all, take found, _) => all.append(found),
+    (edit so_far, take entries, _) => so_far.add(entries),
   )
 
-  io.write_stdout(ranking.report(top))
-  if not ranking.has_candidates() { Log.line("segfind: no seedling is recommended") }
+  sections = ranked.finish(contest)
+  io.write_stdout(ranking.header)
+  cores.fold(
+    sections,
+    :in_order,
+    (),
+    section => ranked.write(contest, roster.groups, section),
+    (_, take lines) => io.write_stdout(lines.text()),
+  )
+
+  if not ranked.has_candidates() { Log.line("segfind: no seedling is recommended") }
 }
 
 fn run(command: Command) {

@@ -64,14 +64,14 @@ fn run_end(runs: [u8], start: Size) -> Size {
   end
 }
 
-// Calls `visit` with each name's index, all of the name but its last byte, and that byte.
-pub inline fn Names.each(self, visit: fn(Size, [u8], u8)) {
+// Calls `visit` with each name's index, a text that starts with its *stem*, the stem's size and the
+// name's last byte, which is all that the stem lacks.
+pub inline fn Names.each(self, visit: fn(Size, [u8], Size, u8)) {
   var start: Size = 0, index: Size = 0
   while start < @runs.size {
     end = run_end(@runs, start)
-    stem = @runs[start..end - 1]
     for last in @runs[end - 1]..=@runs[end - 1] + @runs[end] {
-      visit(index, stem, last)
+      visit(index, @runs[start..], end - 1 - start, last)
       index += 1
     }
 
@@ -83,15 +83,17 @@ pub fn Names.at(self, wanted: Size) -> List<u8> {
   require wanted < @size
 
   var name = List<u8>()
-  @each((index, stem, last) => if index == wanted { name = concat([stem, [last]]) })
+  @each((index, text, size, last) => if index == wanted { name = concat([text[..size], [last]]) })
   name
 }
 
 // Returns how many of the names are this one, of those before the index `end`.
 fn Names.count_before(self, end: Size, name: [u8]) -> Int {
   var count = 0
-  @each((index, stem, last) => {
-    count += Int(index < end and name[name.size - 1] == last and name[..name.size - 1] == stem)
+  @each((index, text, size, last) => {
+    count += Int(
+      index < end and name[name.size - 1] == last and name[..name.size - 1] == text[..size]
+    )
   })
 
   count
@@ -100,7 +102,8 @@ fn Names.count_before(self, end: Size, name: [u8]) -> Int {
 // The seed should be random, so that nobody can choose names whose hashes collide.
 fn Names.hashes(self, seed: u64) -> List<u64> {
   var hashes = List.filled(@size, u64(0))
-  @each((index, stem, last) => {
+  @each((index, text, size, last) => {
+    stem = text[..size]
     var hash = seed, at: Size = 0
     while at + 8 <= stem.size {
       hash = mix(hash ^ stem.load_le64(at), seed)

@@ -42,7 +42,7 @@ fn any_words(count: Size) -> List<Text> {
 test "names come back as they were added" (count: u8) {
   words = any_words(count) + List.filled_by(200, at => "x{Char.of(u32(0x100 + at)) else 'x'}")
   var found = List<List<u8>>()
-  names_of(words).each((_, stem, last) => found.push(concat([stem, [last]])))
+  names_of(words).each((_, text, size, last) => found.push(concat([text[..size], [last]])))
   expect found == words.map(word => copy word.bytes)
 }
 

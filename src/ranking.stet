@@ -1,101 +1,178 @@
 // Ranks the recommended seedlings, and sets the others aside.
+import hint
 import cpu/simd512
 import ./blocks
 import ./burden { Burden, Change, Gauge }
+import ./candidates { Candidates, Format }
+import ./genome { Genome }
+import ./names { Names }
 import ./scan { Scan }
-import ./seedlings { Roll }
+import ./seedlings { Roll, Seedling }
+import ./sheet { Sheet, cell_of, put, put_number, put_start }
+import ./target { Target }
 import ./verdict { Verdict }
 
-const header =
+pub const header =
   "rank\tseedling\tverdict\tdrag_max\tdrag_min\telsewhere_max\tleft_change\tright_change\n"
 
 pub type Top = Int where it >= 1
 
-type Candidate { name: Text, burden: Burden }
-type SetAside { name: Text, verdict: Verdict }
+// What's being asked for, and all that's prepared for it.
+pub type Contest { target: read Target, gauge: Gauge, format: Format, top: Top? }
 
-// Both lists are in the order of the input.
-pub type Ranking { candidates: List<Candidate> = [], set_aside: List<SetAside> = [] }
+pub fn Contest.new(genome: Genome, target: Target, top: Top?) -> Contest {
+  Contest { target, gauge: Gauge(genome, target), format: Format(genome, target), top }
+}
 
-pub fn Ranking.new() -> Ranking { Ranking {} }
+pub fn Contest.new_scan(self) -> Scan { Scan(@gauge.layout) }
+
+// One piece's seedlings. It has a verdict for each, unless only the top is wanted.
+pub type Entries { candidates: Candidates = Candidates(), verdicts: List<Verdict> = [] }
+
+pub fn Entries.new() -> Entries { Entries {} }
 
 // Reads whole lines of seedlings. Only those that are recommended are scanned and measured.
-pub simd fn Ranking.read(edit self, gauge: Gauge, text: [u8], edit roll: Roll, edit scan: Scan) {
+pub simd fn Contest.read(
+  self,
+  text: [u8],
+  edit roll: Roll,
+  edit scan: Scan,
+  edit entries: Entries,
+) {
   simd512.enable()
-  var batch = List<Text>()
-  tested = gauge.layout.tested
+  var batch = List<Seedling>()
+  tested = @gauge.layout.tested
   roll.read(text, tested, seedling => {
     row = text[seedling.row_start..]
-    name = text[seedling.name_start..seedling.name_end].utf8_lossy()
-    judged = verdict.judge(gauge.target.chromosome.letters(row), gauge.target)
+    judged = verdict.judge(@target.chromosome.letters(row), @target)
     if judged == :recommended {
       if not scan.add(row) { return false }
-      batch.push(name)
-      if scan.is_full() { @add_batch(gauge, batch.take(), edit scan) }
-    } else {
-      if not blocks.are_letters(row, tested) { return false }
-      @set_aside.push(SetAside { name, verdict: judged })
+      batch.push(seedling)
+      if scan.is_full() {
+        @enter_batch(text, edit batch, edit scan, edit entries.candidates)
+      }
+    } else if not blocks.are_letters(row, tested) {
+      return false
     }
 
+    if @top is none { entries.verdicts.push(judged) }
     true
   })
 
-  if not batch.is_empty() { @add_batch(gauge, batch, edit scan) }
+  if not batch.is_empty() {
+    @enter_batch(text, edit batch, edit scan, edit entries.candidates)
+  }
 }
 
-fn Ranking.add_batch(edit self, gauge: Gauge, names: [Text], edit scan: Scan) {
-  for at, measure in gauge.measure(edit scan) {
-    @candidates.push(Candidate { name: names[at], burden: measure.burden(gauge.target) })
+simd fn Contest.enter_batch(
+  self,
+  text: [u8],
+  edit batch: List<Seedling>,
+  edit scan: Scan,
+  edit entered: Candidates,
+) {
+  hint.no_inline()
+  simd512.enable()
+  for at, measure in @gauge.measure(edit scan) {
+    Seedling { name_start, name_end, .. } = batch[at]
+    entered.add(@format, measure, text[name_start..], name_end - name_start)
   }
 
+  batch.clear()
   scan.clear()
 }
 
-// Adds the seedlings that come next in the input.
-pub fn Ranking.append(edit self, take later: Ranking) {
-  @candidates.append(take later.candidates)
-  @set_aside.append(take later.set_aside)
+// `verdicts` has a list for each of the roster's groups of names.
+pub type Ranking { candidates: Candidates = Candidates(), verdicts: List<List<Verdict>> = [] }
+
+pub fn Ranking.new() -> Ranking { Ranking {} }
+
+// Adds the next piece's seedlings.
+pub fn Ranking.add(edit self, take entries: Entries) {
+  @candidates.append(entries.candidates)
+  if entries.verdicts.is_empty() { return }
+  entries.verdicts.shrink_to_fit()
+  @verdicts.push(take entries.verdicts)
 }
 
-pub fn Ranking.has_candidates(self) -> Bool { not @candidates.is_empty() }
+pub fn Ranking.has_candidates(self) -> Bool { @candidates.size() > 0 }
 
-// The worst case decides, so that a gap in the readings can't pass for a close change of parent.
-fn is_better(a: Burden, b: Burden) -> Bool {
-  a.drag_max < b.drag_max or (a.drag_max == b.drag_max and a.elsewhere_max < b.elsewhere_max)
-}
+// Some of the table's lines, which a core can write by itself.
+pub type Section = ranked(start: Size, end: Size) | set_aside(group: Size)
 
-// Ties stay in the order of the input.
-fn Ranking.best_first(self) -> List<Candidate> {
-  // No candidate is lost or added, and none is above one with less drag.
-  claim is_permutation(result, @candidates)
-  claim every i in 0..result.size {
-    every j in i + 1..result.size { result[i].burden.drag_max <= result[j].burden.drag_max }
+const lines_in_section = 2048
+
+// Sorts the candidates, and returns the sections of a table of every seedling, or of just the `top`
+// best that are recommended.
+pub fn Ranking.finish(edit self, contest: Contest) -> List<Section> {
+  @candidates.sort(contest.format)
+  count = min(@candidates.size(), contest.top else @candidates.size())
+  var sections = List<Section>()
+  for start in 0..count by lines_in_section {
+    sections.push(:ranked(start, min(start + lines_in_section, count)))
   }
 
-  var ranked = copy @candidates
-  ranked.sort_with((a, b) => is_better(a.burden, b.burden))
-  ranked
+  for group in 0..@verdicts.size { sections.push(:set_aside(group)) }
+  sections
 }
 
-// Returns a table of every seedling, or of just the `top` best that are recommended.
-pub fn Ranking.report(self, top: Top?) -> Text {
-  var out = copy header
-  ranked = @best_first()
-  for at, candidate in ranked.first_items(top else ranked.size) {
-    Burden { drag_max, drag_min, elsewhere_max, left, right } = candidate.burden
-    out.add("{at + 1}\t{candidate.name}\trecommended\t{drag_max}\t{drag_min}\t{elsewhere_max}")
-    out.add("\t{change_text(left)}\t{change_text(right)}\n")
-  }
-
-  if top is none {
-    for other in @set_aside {
-      out.add("-\t{other.name}\t{other.verdict.name}\t-\t-\t-\t-\t-\n")
-    }
+pub fn Ranking.write(self, contest: Contest, names: [Names], section: Section) -> Sheet {
+  var out = Sheet(256 << 10)
+  match section {
+    :ranked(start, end) => write_ranked(edit out, contest, @candidates, start, end)
+    :set_aside(group) => write_set_aside(edit out, names[group], @verdicts[group])
   }
 
   out
 }
 
-fn change_text(change: Change?) -> Text {
-  if change is some(known) { "{known.after}-{known.before}" } else { "-" }
+// This is enough for all of a line but its name.
+const line_room = 512
+
+const recommended = cell_of<16>("\trecommended\t")
+
+simd fn write_ranked(
+  edit out: Sheet,
+  contest: Contest,
+  ranked: Candidates,
+  start: Size,
+  end: Size,
+) {
+  simd512.enable()
+  ranked.each(contest.format, start, end, (index, measure, name, name_size) => {
+    Burden { drag_max, drag_min, elsewhere_max, left, right } = measure.burden(contest.target)
+    out.write(line_room + name_size, (edit room) => {
+      var at = put_number(edit room, 0, index + 1, '\t')
+      at = put(edit room, put_start(edit room, at, name, name_size), recommended)
+      at = put_number(edit room, at, drag_max, '\t')
+      at = put_number(edit room, at, drag_min, '\t')
+      at = put_number(edit room, at, elsewhere_max, '\t')
+      put_change(edit room, put_change(edit room, at, left, '\t'), right, '\n')
+    })
+  })
+}
+
+inline fn put_change(edit room: [u8], at: Size, change: Change?, then: u8) -> Size {
+  if change is some(known) {
+    return put_number(edit room, put_number(edit room, at, known.after, '-'), known.before, then)
+  }
+
+  room[at] = '-'
+  room[at + 1] = then
+  at + 2
+}
+
+const line_ends: List<sheet.Cell<32>> =
+  Verdict.all.map(each => cell_of<32>("\t{each.name}\t-\t-\t-\t-\t-\n"))
+
+simd fn write_set_aside(edit out: Sheet, names: Names, verdicts: [Verdict]) {
+  names.each((index, stem, stem_size, last) => out.write(line_room + stem_size, (edit room) => {
+    room[..2].copy_from("-\t")
+    at = put_start(edit room, 2, stem, stem_size)
+    room[at] = last
+
+    // The verdict is hard to predict, so every line is written, and then kept or not.
+    end = put(edit room, at + 1, line_ends[Int(verdicts[index])])
+    end * Int(verdicts[index] != :recommended)
+  }))
 }

@@ -1,16 +1,34 @@
+import ./crosses
+import ./plain
 import ./samples
+import ./seedlings { Register }
 import ./target
+
+// Reads each text as a piece, and returns the lines under the header.
+fn report_of(genome: Genome, pieces: [Text], place: Target, top: Top?) -> Text {
+  contest = Contest(genome, place, top)
+  var ranking = Ranking(), register = Register(1, 0), report = ""
+  for piece in pieces {
+    var entries = Entries(), roll = Roll(), scan = contest.new_scan()
+    contest.read(piece, edit roll, edit scan, edit entries)
+    expect register.add(roll.close(1)) is none
+    ranking.add(entries)
+  }
+
+  for section in ranking.finish(contest) {
+    report += ranking.write(contest, register.roster.groups, section).text().utf8_lossy()
+  }
+
+  report
+}
 
 // Returns the names in the report. A row has five letters for c, with the target at the third, and
 // then two for d.
 fn names(rows: [Str], top: Top? = none) -> List<Text> {
   genome = samples.genome_of("c 10\nc 20\nc 30\nc 40\nc 90\nd 10\nd 900")
   place = target.parse(genome, "c:30")
-  gauge = Gauge(genome, place)
-  var ranking = Ranking(), roll = Roll(), scan = Scan(gauge.layout)
-  ranking.read(gauge, rows.join("\n"), edit roll, edit scan)
-  report = ranking.report(top)
-  report.lines()[1..].map(line => copy (line.split('\t').get(1) else panic("a line has a name")))
+  report = report_of(genome, rows.map(row => "{row}\n"), place, top)
+  report.lines().map(line => copy (line.split('\t').get(1) else panic("a line has a name")))
 }
 
 test "drag is measured in bases, and comes before wild material elsewhere" {
@@ -31,4 +49,29 @@ test "seedlings that aren't recommended come last, and never fill the top" {
   expect names(rows) == ["good", "wild", "lone", "none"]
   expect names(rows, top: 1) == ["good"]
   expect names(rows, top: 3) == ["good", "wild"]
+}
+
+test "the table is the plain version's, however the file is cut" (count: u8, size: u8, few: u8?) {
+  cross = crosses.any_cross(count % 64)
+  found = plain.read(cross.genome, cross.rows).seedlings
+  lines = found.map(seedling => "{seedling.name} {seedling.row.utf8_lossy()}\n\n")
+  pieces = lines.chunks(1 + size % 16).map(piece => piece.join("")) + ["\n"]
+  place = target.parse(cross.genome, cross.target)
+  top = few.map(number => Top(1 + number % 4))
+  expect report_of(cross.genome, pieces, place, top)
+    == plain.ranking(cross.genome, found, place, top)
+}
+
+test "so is one that takes several batches and sections" {
+  genome = samples.genome_of(samples.map_of("c", 6) + samples.map_of("d", 2))
+  place = target.parse(genome, "c:{samples.position(2)}")
+  rows = samples.all_rows(6)[..lines_in_section + 100]
+  text = List
+    .filled_by(rows.size + 9, at => {
+      row = rows[at * 31 % rows.size]
+      "{"n".repeat(at % 70)}{at} {row[..2]}{if at < 9 { "AA" } else { "HH" }}{row[2..]}\n"
+    })
+    .join("")
+  expect report_of(genome, [text], place, none)
+    == plain.ranking(genome, plain.read(genome, text).seedlings, place, none)
 }

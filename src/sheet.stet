@@ -16,6 +16,9 @@ pub fn Sheet.new(expected: Size) -> Sheet {
 
 pub fn Sheet.text(self) -> [u8] { @bytes[..@size] }
 
+// Returns the text, and then whatever room the writes have left after it.
+pub inline fn Sheet.with_room(self) -> [u8] { @bytes }
+
 // `fill` gets `room` bytes to write in, and returns how many to keep.
 pub inline fn Sheet.write(edit self, room: Size, fill: fn(edit [u8]) -> Size) {
   if @size + room > @bytes.size { @grow(room) }
@@ -63,6 +66,17 @@ pub inline fn number_cell(number: Int, then: u8) -> Cell<16> {
 pub inline fn put<n>(edit room: [u8], at: Size, cell: Cell<n>) -> Size {
   room[at..at + n].copy_from(cell.bytes)
   at + cell.bytes[n - 1]
+}
+
+// Writes the first `size` bytes of the text.
+pub inline fn put_start(edit room: [u8], at: Size, text: [u8], size: Size) -> Size {
+  if size <= 32 <= text.size {
+    room[at..at + 32].copy_from(text[..32])
+  } else {
+    room[at..at + size].copy_from(text[..size])
+  }
+
+  at + size
 }
 
 pub const number_room = 24
