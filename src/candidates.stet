@@ -141,6 +141,16 @@ pub fn Candidates.sort(edit self, format: Format) {
   parallel.parts(edit @keys, bounds, (_, edit keys) => sorter.finish(edit keys, bits))
 }
 
+// Leaves the best, in order.
+pub simd fn Candidates.keep_best(edit self, format: Format, count: Size) {
+  require count <= @size()
+
+  @sort(format)
+  var best = Candidates()
+  @each(format, 0, count, (_, measure, name, size) => best.add(format, measure, name, size))
+  self = best
+}
+
 pub fn Candidates.drag_at(self, format: Format, index: Size) -> Int {
   measure = format.measure(@records.with_room()[Int(@keys[index])..])
   burden.drag_between(format.target, measure.start, measure.end)

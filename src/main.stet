@@ -5,7 +5,9 @@ import io
 import system
 import ./genome { Genome }
 import ./listing { Lines, Listing }
+import ./sieve { Sieve }
 import ./sheet { Sheet }
+import ./names { Roster }
 import ./population
 import ./ranking { Contest, Entries, Ranking, Top }
 import ./seedlings { BadLine }
@@ -69,22 +71,39 @@ fn list_segments(genome: Genome, file: cli.FileOrDash) {
   )
 }
 
+// The cores share the narrowest sieve so far. One that's out of date only passes more seedlings.
+locked port Latest = LatestSieve
+
+port type LatestSieve { sieve: Sieve? = none }
+
+pub fn LatestSieve.get(self) -> Sieve? { @sieve }
+
+pub fn LatestSieve.set(edit self, sieve: Sieve) { @sieve = sieve }
+
+fn read_entries(genome: Genome, file: cli.FileOrDash, contest: Contest) -> (Ranking, Roster) {
+  with Latest = LatestSieve {} {
+    population.fold(
+      genome,
+      file.path(),
+      ranking_piece,
+      Ranking(),
+      (piece, edit roll) => {
+        var entries = Entries(), scan = contest.new_scan()
+        sieve = Latest.get()
+        piece.read(text => contest.read(sieve, text, edit roll, edit scan, edit entries))
+        entries
+      },
+      (edit so_far, take entries, _) => if so_far.add(contest, entries) is some(sieve) {
+        Latest.set(sieve)
+      },
+    )
+  }
+}
+
 // Prints nothing until every row is read, since a ranking of only some could pick the wrong plant.
 fn rank(genome: Genome, file: cli.FileOrDash, place: Target, top: Top?) {
   contest = Contest(genome, place, top)
-  var (ranked, roster) = population.fold(
-    genome,
-    file.path(),
-    ranking_piece,
-    Ranking(),
-    (piece, edit roll) => {
-      var entries = Entries(), scan = contest.new_scan()
-      piece.read(text => contest.read(text, edit roll, edit scan, edit entries))
-      entries
-    },
-    (edit so_far, take entries, _) => so_far.add(entries),
-  )
-
+  var (ranked, roster) = read_entries(genome, file, contest)
   sections = ranked.finish(contest)
   io.write_stdout(ranking.header)
   cores.fold(

@@ -9,6 +9,7 @@ import ./names { Names }
 import ./scan { Scan }
 import ./seedlings { Roll, Seedling }
 import ./sheet { Sheet, cell_of, put, put_number, put_start }
+import ./sieve { Sieve }
 import ./target { Target }
 import ./verdict { Verdict }
 
@@ -31,9 +32,11 @@ pub type Entries { candidates: Candidates = Candidates(), verdicts: List<Verdict
 
 pub fn Entries.new() -> Entries { Entries {} }
 
-// Reads whole lines of seedlings. Only those that are recommended are scanned and measured.
+// Reads whole lines of seedlings. Only those that are recommended and pass the sieve, if there is
+// one, are scanned and measured. The others' letters are just checked.
 pub simd fn Contest.read(
   self,
+  sieve: Sieve?,
   text: [u8],
   edit roll: Roll,
   edit scan: Scan,
@@ -44,6 +47,7 @@ pub simd fn Contest.read(
   tested = @gauge.layout.tested
   roll.read(text, tested, seedling => {
     row = text[seedling.row_start..]
+    if sieve is some(narrow) and not narrow.passes(row) { return blocks.are_letters(row, tested) }
     judged = verdict.judge(@target.chromosome.letters(row), @target)
     if judged == :recommended {
       if not scan.add(row) { return false }
@@ -82,17 +86,26 @@ simd fn Contest.enter_batch(
   scan.clear()
 }
 
-// `verdicts` has a list for each of the roster's groups of names.
-pub type Ranking { candidates: Candidates = Candidates(), verdicts: List<List<Verdict>> = [] }
+pub type Ranking {
+  candidates: Candidates = Candidates(),
+  verdicts: List<List<Verdict>> = [],  // A list for each of the roster's groups of names.
+}
 
 pub fn Ranking.new() -> Ranking { Ranking {} }
 
-// Adds the next piece's seedlings.
-pub fn Ranking.add(edit self, take entries: Entries) {
+// Adds the next piece's seedlings. If only the top is wanted, it drops the rest from time to time,
+// and then returns a sieve for seedlings that could still get in.
+pub fn Ranking.add(edit self, contest: Contest, take entries: Entries) -> Sieve? {
   @candidates.append(entries.candidates)
-  if entries.verdicts.is_empty() { return }
-  entries.verdicts.shrink_to_fit()
-  @verdicts.push(take entries.verdicts)
+  if not entries.verdicts.is_empty() {
+    entries.verdicts.shrink_to_fit()
+    @verdicts.push(take entries.verdicts)
+  }
+
+  top = try contest.top
+  if @candidates.size() / 2 < top { return none }
+  @candidates.keep_best(contest.format, top)
+  Sieve(contest.target, @candidates.drag_at(contest.format, top - 1))
 }
 
 pub fn Ranking.has_candidates(self) -> Bool { @candidates.size() > 0 }

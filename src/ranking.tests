@@ -7,12 +7,12 @@ import ./target
 // Reads each text as a piece, and returns the lines under the header.
 fn report_of(genome: Genome, pieces: [Text], place: Target, top: Top?) -> Text {
   contest = Contest(genome, place, top)
-  var ranking = Ranking(), register = Register(1, 0), report = ""
+  var ranking = Ranking(), register = Register(1, 0), report = "", sieve: Sieve? = none
   for piece in pieces {
     var entries = Entries(), roll = Roll(), scan = contest.new_scan()
-    contest.read(piece, edit roll, edit scan, edit entries)
+    contest.read(sieve, piece, edit roll, edit scan, edit entries)
     expect register.add(roll.close(1)) is none
-    ranking.add(entries)
+    sieve = ranking.add(contest, entries) else sieve
   }
 
   for section in ranking.finish(contest) {
@@ -49,6 +49,25 @@ test "seedlings that aren't recommended come last, and never fill the top" {
   expect names(rows) == ["good", "wild", "lone", "none"]
   expect names(rows, top: 1) == ["good"]
   expect names(rows, top: 3) == ["good", "wild"]
+}
+
+test "seedlings that tie stay in order when the rest are dropped" {
+  rows: List<Str> = ["a HHHHHHH", "d AHHAAAA", "c AHHAAAA", "b HHHHHHH", "e AHHAAAA", "f AHHAAAH"]
+  expect names(rows, top: 2) == ["d", "c"]
+  expect names(rows + ["g AHHAA-A", "h AHHAAAA"], top: 3) == ["d", "c", "e"]
+}
+
+test "a later seedling with the same drag can still get in" {
+  expect names(["a AHHAAHH", "b AHHAAHH", "c AHHAAAA"], top: 1) == ["c"]
+}
+
+test "a row that the sieve holds back still has its letters checked" {
+  genome = samples.genome_of("c 10\nc 20\nc 30\nc 40")
+  place = target.parse(genome, "c:25")
+  contest = Contest(genome, place, 1)
+  var entries = Entries(), roll = Roll(), scan = contest.new_scan(), register = Register(1, 0)
+  contest.read(Sieve(place, 28), "a AAA?\n", edit roll, edit scan, edit entries)
+  expect register.add(roll.close(1))?.problem == :bad_letter(3)
 }
 
 test "the table is the plain version's, however the file is cut" (count: u8, size: u8, few: u8?) {
