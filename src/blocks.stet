@@ -5,23 +5,23 @@ import ./letters
 
 pub const block_size = 64
 
-pub type Block = [u8; block_size]
-
-// Returns the bytes from `at` on, and zeros for any that lie past the text's end.
-pub inline fn block_at(text: [u8], at: Size) -> Block {
+// Returns what `use` makes of the 64 bytes from `at` on, with zeros for any past the text's end.
+inline fn with_block<T: Owned>(text: [u8], at: Size, use: fn([u8]) -> T) -> T {
   require at <= text.size
 
-  var block = [u8(0); block_size]
-  if at + block_size <= text.size {
-    block.copy_from(text[at..at + block_size])
-  } else {
-    block = padded(text[at..])
-  }
-
-  block
+  if at + block_size <= text.size { return use(text[at..at + block_size]) }
+  hint.cold_path()
+  use(padded(text[at..]))
 }
 
-fn padded(rest: [u8]) -> Block {
+// Returns a bit for each of those bytes that passes the test.
+pub inline fn mask_at(text: [u8], at: Size, test: fn(u8) -> Bool) -> u64 {
+  require at <= text.size
+
+  with_block(text, at, block => masks.bitmask_x64(k => test(block[k])))
+}
+
+fn padded(rest: [u8]) -> [u8; block_size] {
   require rest.size < block_size
 
   hint.no_inline()
@@ -60,6 +60,13 @@ pub inline fn bit_from(words: [u64], start: Size, end: Size) -> Int {
   min(64 * at + word.trailing_zeros(), end)
 }
 
+// Returns how many bits are set in start..end.
+pub inline fn count_bits(words: [u64], start: Size, end: Size) -> Int {
+  var count = (words[end / 64] & bits_below(end % 64)).count_ones()
+  for word in words[start / 64..end / 64] { count += word.count_ones() }
+  count - (words[start / 64] & bits_below(start % 64)).count_ones()
+}
+
 // Each letter has its own low four bits. No other entry has the low bits of its index.
 const letter_by_low_bits: [u8; 16] = [
   1,
@@ -85,20 +92,22 @@ inline fn flaw(byte: u8) -> u8 { byte ^ letter_by_low_bits[Int(byte & 15)] }
 
 // Returns whether the text starts with `count` letters, and passes each block of them to `visit`
 // with its number. The last block is never full, so it has up to 64 bytes that don't belong.
-pub inline fn check_letters(text: [u8], count: Size, visit: fn(Size, Block)) -> Bool {
+pub inline fn check_letters(text: [u8], count: Size, visit: fn(Size, [u8])) -> Bool {
   require count <= text.size
 
   whole = count / block_size
-  var flaws = [u8(0); block_size], block = [u8(0); block_size]
+  var flaws = [u8(0); block_size]
   for number in 0..whole {
-    block.copy_from(text[number * block_size..(number + 1) * block_size])
+    block = text[number * block_size..(number + 1) * block_size]
     for k in 0..block_size { flaws[k] |= flaw(block[k]) }
     visit(number, block)
   }
 
-  last = block_at(text, whole * block_size)
-  visit(whole, last)
-  last_flaws = masks.bitmask_x64(k => flaw(last[k]) != 0) & bits_below(count % block_size)
+  last_flaws = with_block(text, whole * block_size, block => {
+    visit(whole, block)
+    masks.bitmask_x64(k => flaw(block[k]) != 0) & bits_below(count % block_size)
+  })
+
   (masks.bitmask_x64(k => flaws[k] != 0) | last_flaws) == 0
 }
 

@@ -1,11 +1,13 @@
 // Writes seedlings' segments, changes of parent and lone letters as lines of a table.
+//
+// Most of a line's text is made once for all the seedlings, in cells that take one store each.
 import hint
 import masks
 import cpu/simd512
-import ./blocks
+import ./blocks { bit_before, bits_below, count_bits }
 import ./genome { Genome }
 import ./letters
-import ./scan { Layout, Scan, Stretch }
+import ./scan { Layout, Scan }
 import ./seedlings { Roll, Seedling }
 import ./sheet { Cell, Sheet, cell_of, put, put_number }
 
@@ -16,41 +18,52 @@ const kinds: [Str; 8] = [
   "unknown", "cultivated", "both", "wild", "change", "lone-cultivated", "lone-both", "lone-wild",
 ]
 
+const unknown = 0
 const change = 4
 
 type Kind = u8 where it < 8
 
-const kind_of_letter: List<Kind> = List.filled_by(256, byte => match u8(byte) {
+inline fn kind_of(letter: u8) -> Kind { kinds_by_letter[letter] }
+
+const kinds_by_letter: List<Kind> = List.filled_by(256, byte => match u8(byte) {
   letters.cultivated => 1
   letters.both => 2
   letters.wild => 3
-  else => 0
+  else => unknown
 })
 
-// The counts of a short stretch with no lone letter, by its agreeing letters and its unknowns.
+// A name that's no longer than this takes one store.
+const name_room = 32
+
+// A stretch is *short* if it and the change after it have fewer letters than this, and no lone one.
 const few = 32
 
-const small_counts: List<Cell<16>> =
+// The last three fields of a short stretch's line, by its agreeing letters and its unknowns.
+const short_counts: List<Cell<16>> =
   List.filled_by(few * few, at => cell_of<16>("{at % few}\t{at / few}\t0\n"))
 
-// The text that lines have in common, which is made once for all the seedlings.
+const no_counts = cell_of<16>("-\t-\t-\n")
+
+// Short stretches are only common on a small map, whose heads fit in the cache.
+const most_heads = 2048
+
+// Each list is empty if any of its texts is too long for a cell.
 pub type Listing {
   genome: read Genome,
   layout: Layout,
-  // These two are empty if anything is too long for its cell.
-  labels: List<Cell<32>> = [],     // Each chromosome's name, with each kind.
-  positions: List<Cell<16>> = [],  // Each letter's position.
+  labels: List<Cell<32>> = [],      // Each chromosome's name, with each kind.
+  positions: List<Cell<16>> = [],   // Each letter's position, and then a few spare cells.
+  heads: List<[Cell<32>; 8]> = [],  // Each letter's labels with its position, and spare ones.
 }
 
 pub fn Listing.new(genome: Genome) -> Listing {
   var listing = Listing { genome, layout: Layout(genome) }
-  if genome.chromosomes.any(
-    each => each.name.size > 13 or each.positions[each.positions.size - 1] >= 10.pow(14)
-  ) {
-    return listing
-  }
+  longest_name = genome.chromosomes.map(each => each.name.size).max() else 0
+  digits =
+    genome.chromosomes.map(each => "{each.positions[each.positions.size - 1]}".size).max() else 0
+  if longest_name + "\t\tlone-cultivated\t".size >= 32 or digits + 1 >= 16 { return listing }
 
-  listing.positions.reserve_exact(genome.tested + 1)
+  listing.positions.reserve_exact(genome.tested + few)
   for chromosome in genome.chromosomes {
     for kind in kinds {
       listing.labels.push(cell_of<32>("\t{chromosome.name}\t{kind}\t"))
@@ -61,176 +74,213 @@ pub fn Listing.new(genome: Genome) -> Listing {
     }
   }
 
-  listing.positions.push(no_counts)  // A change after the last letter is written, but never kept.
+  listing.positions.grow_by(few, no_counts)
+  if genome.tested <= most_heads and longest_name + digits + "\t\tcultivated\t\t".size < 32 {
+    listing.heads = heads_of(genome)
+  }
+
   listing
+}
+
+fn heads_of(genome: Genome) -> List<[Cell<32>; 8]> {
+  var heads = List.filled(genome.tested + few, [cell_of<32>(""); 8])
+  for chromosome in genome.chromosomes {
+    for index, position in chromosome.positions {
+      for kind in unknown..=change {
+        heads[chromosome.offset + index][kind] =
+          cell_of<32>("\t{chromosome.name}\t{kinds[kind]}\t{position}\t")
+      }
+    }
+  }
+
+  heads
 }
 
 // One piece's lines. `ends` has where they end after each number of seedlings, from 0.
 pub data Lines { sheet: Sheet, ends: List<Size> }
 
+// The seedlings that are waiting to be listed together, and room for what's found in them.
+pub type Batch {
+  scan: Scan,
+  seedlings: List<Seedling> = [],
+  firsts: List<Size> = [],  // The bit of each stretch's first letter, and of each row's end.
+  lones: List<Size> = [],
+}
+
+pub fn Listing.new_batch(self) -> Batch { Batch { scan: Scan(@layout) } }
+
 // Reads whole lines of seedlings, and lists them.
-pub simd fn Listing.read(self, text: [u8], edit roll: Roll, edit scan: Scan, edit lines: Lines) {
+pub simd fn Listing.read(self, text: [u8], edit roll: Roll, edit batch: Batch, edit lines: Lines) {
   simd512.enable()
-  var batch = List<Seedling>()
   roll.read(text, @layout.tested, seedling => {
-    if not scan.add(text[seedling.row_start..]) { return false }
-    batch.push(seedling)
-    if scan.is_full() { @write_batch(text, edit batch, edit scan, edit lines) }
+    if not batch.scan.add(text[seedling.row_start..]) { return false }
+    batch.seedlings.push(seedling)
+    if batch.scan.is_full() { @write_batch(text, edit batch, edit lines) }
     true
   })
 
-  if not batch.is_empty() { @write_batch(text, edit batch, edit scan, edit lines) }
+  if batch.scan.rows > 0 { @write_batch(text, edit batch, edit lines) }
 }
 
-pub fn Listing.new_scan(self) -> Scan { Scan(@layout) }
+// How many of a batch's `firsts` and `lones` have been dealt with.
+type Progress { firsts: Size = 0, lones: Size = 0 }
 
-simd fn Listing.write_batch(
-  self,
-  text: [u8],
-  edit batch: List<Seedling>,
-  edit scan: Scan,
-  edit lines: Lines,
-) {
+simd fn Listing.write_batch(self, text: [u8], edit batch: Batch, edit lines: Lines) {
   hint.no_inline()
   simd512.enable()
-  scan.find_stretches()
+  batch.scan.find_stretches()
+  batch.scan.list_bits(batch.scan.firsts, 8, edit batch.firsts)
+  batch.scan.list_bits(batch.scan.lones, 2, edit batch.lones)
 
-  // The last is past every row, so that there's always a next one.
-  var lones = List<Size>()
-  scan.each_word(scan.lones, scan.lones, (at, word, _) => {
-    var left = word
-    while left != 0 {
-      lones.push(64 * at + masks.first_set_bit(left))
-      left = masks.clear_first_set_bit(left)
-    }
-  })
-
-  lones.push(64 * scan.lones.size)
-
-  var written: Size = 0
-  for at, seedling in batch {
-    name = text[seedling.name_start..seedling.name_end]
+  var done = Progress {}
+  for at, seedling in batch.seedlings {
+    name_size = seedling.name_end - seedling.name_start
     row = Row {
       listing: self,
-      name,
-      name_cell: blocks.block_at(text, seedling.name_start),
-      is_short: name.size <= 32 and not @labels.is_empty(),
-      letters: text[seedling.row_start..seedling.row_start + @layout.tested],
+      batch,
+      name: text[seedling.name_start..],
+      name_size,
+      has_cells: name_size <= name_room <= text.size - seedling.name_start
+        and not @labels.is_empty(),
+      letters: text[seedling.row_start..],
       first_bit: 64 * @layout.first_word(at),
-      lones,
     }
 
-    scan.each_stretch(at, stretch => {
-      if not row.write_quickly(edit lines.sheet, stretch, lones[written]) {
-        written = row.write(edit lines.sheet, stretch, written)
-      }
-    })
+    loop {
+      done.firsts = row.write_short_stretches(edit lines.sheet, done)
+      if batch.firsts[done.firsts] == row.first_bit + @layout.tested { break }
+      done = row.write_stretch(edit lines.sheet, done)
+    }
 
+    done.firsts += 1
     lines.ends.push(lines.sheet.size)
   }
 
-  batch.clear()
-  scan.clear()
+  batch.seedlings.clear()
+  batch.scan.clear()
 }
 
+// `name` and `letters` run on to the end of the text.
 type Row {
   listing: read Listing,
+  batch: read Batch,
   name: [u8],
-  name_cell: blocks.Block,
-  is_short: Bool,  // Whether all of its lines' text is in cells.
+  name_size: Size,
+  has_cells: Bool,  // Whether its name, labels and positions each take one store.
   letters: [u8],
   first_bit: Size,
-  lones: [Size],  // The bits of the whole batch's lone letters.
 }
 
 // This is enough for two lines whatever their cells' sizes say, so the stores need no tests.
-const room_size = 4096
+const room_size = 2048
 
-// Writes a short stretch with no lone letter, and the change after it. Returns false for any other.
-inline fn Row.write_quickly(self, edit out: Sheet, stretch: Stretch, next_lone: Size) -> Bool {
-  Stretch { chromosome, first, last, members, next, is_changing } = stretch
-  if not @is_short or next - first >= few or next_lone < @first_bit + next { return false }
+// Writes the stretches that come next for as long as they're short, each with the change after it.
+// Returns the new count of those that are done.
+simd fn Row.write_short_stretches(self, edit out: Sheet, done: Progress) -> Size {
+  hint.no_inline()
+  simd512.enable()
+  (heads, positions) = (@listing.heads[..], @listing.positions[..])
+  (firsts, changes) = (@batch.firsts[..], @batch.scan.changes[..])
+  (row, first_bit, name_size) = (@letters, @first_bit, @name_size)
+  limit = min(@listing.layout.tested, @batch.lones[done.lones] - first_bit)
+  if not @has_cells
+      or name_size > name_room
+      or limit + few > min(row.size, min(heads.size, positions.size)) {
+    return done.firsts
+  }
 
-  kind = kind_of_letter[@letters[first]]
-  agreeing = members * Int(kind != 0)
-  labels = @listing.labels.chunk(chromosome, 8)
-  positions = @listing.positions
-  out.write(room_size, (edit room) => {
-    var at = put(edit room, @put_name(edit room, 0), labels[kind])
-    at = put(edit room, put(edit room, at, positions[first]), positions[last])
-    end = put(edit room, at, small_counts[agreeing + few * (last + 1 - first - agreeing)])
+  var name = [u8(0); name_room], index = done.firsts
+  name.copy_from(@name[..name_room])
+  var first: Size = firsts[index] - first_bit
+  out.write_some((edit all_room) => {
+    var size: Size = 0
+    while size + room_size <= all_room.size {
+      next_bit = firsts[index + 1]
+      next = next_bit - first_bit
+      if next > limit or next <= first or next - first >= few { break }
 
-    // Whether there's a change is hard to predict, so it's always written, and then kept or not.
-    at = put(edit room, @put_name(edit room, end), labels[change])
-    at = put(edit room, put(edit room, at, positions[last]), positions[next])
-    at = put(edit room, at, small_counts[few * (next - last - 1)])
-    end + (at - end) * Int(is_changing)
+      letter = row[first]
+      kind = kind_of(letter)
+      same = u64(masks.bitmask_x32(k => row[first + k] == letter)) & bits_below(next - first)
+      span = u32.wrap(same >> 1).bit_width() & (few - 1)
+      agreeing = if kind == unknown { 0 } else { same.count_ones() }
+      last = first + span
+
+      edit room = all_room[size..size + room_size]
+      room[..name_room].copy_from(name)
+      var at = put(edit room, put(edit room, name_size, heads[first][kind]), positions[last])
+      end = put(edit room, at, short_counts[agreeing + few * (span + 1 - agreeing)])
+
+      // Whether there's a change is hard to predict, so it's always written, and then kept or not.
+      room[end..end + name_room].copy_from(name)
+      at = put(edit room, put(edit room, end + name_size, heads[last][change]), positions[next])
+      at = put(edit room, at, short_counts[few * (next - last - 1)])
+      size += if changes[next_bit / 64] >> (next_bit % 64) & 1 != 0 { at } else { end }
+      (first, index) = (next, index + 1)
+    }
+
+    size
   })
 
-  true
+  index
 }
 
-inline fn Row.put_name(self, edit room: [u8], at: Size) -> Size {
-  room[at..at + 32].copy_from(@name_cell[..32])
-  at + @name.size
-}
-
-// Writes any stretch, and the change after it. `written` counts the batch's lone letters that have
-// been written, and the result is its new value.
-simd fn Row.write(self, edit out: Sheet, stretch: Stretch, written: Size) -> Size {
+// Writes the next stretch, whatever it's like, and the change after it.
+simd fn Row.write_stretch(self, edit out: Sheet, done: Progress) -> Progress {
   hint.no_inline()
-  Stretch { chromosome, first, last, members, next, is_changing } = stretch
-  kind = kind_of_letter[@letters[first]]
-  agreeing = if kind == 0 { 0 } else { members }
-  inside = @write_line(
-    edit out,
-    Line { chromosome, kind, first, last },
-    agreeing,
-    last + 1 - first,
-    written,
-  )
-  if not is_changing { return inside }
+  simd512.enable()
+  scan = @batch.scan
+  (first_bit, next_bit) = (@batch.firsts[done.firsts], @batch.firsts[done.firsts + 1])
+  (first, next) = (first_bit - @first_bit, next_bit - @first_bit)
+  last = bit_before(scan.members, first_bit, next_bit) - @first_bit
+  chromosome = @listing.layout.chromosome_of(first)
+  kind = kind_of(@letters[first])
+  agreeing = count_bits(scan.members, first_bit, next_bit) * Int(kind != unknown)
 
-  // The readings at both ends of a change are counted in their segments.
-  @write_line(
-    edit out,
-    Line { chromosome, kind: change, first: last, last: next },
-    0,
-    next - last - 1,
-    inside,
-  )
+  line = Line { chromosome, kind, first, last }
+  var lones = @write_line(edit out, line, agreeing, last + 1 - first, done.lones)
+  if scan.changes[next_bit / 64] >> (next_bit % 64) & 1 != 0 {
+    // The readings at both ends of a change are counted in their segments.
+    between = Line { chromosome, kind: change, first: last, last: next }
+    lones = @write_line(edit out, between, 0, next - last - 1, lones)
+  }
+
+  Progress { firsts: done.firsts + 1, lones }
 }
 
 type Line { chromosome: Size, kind: Kind, first: Size, last: Size }
 
-// Writes a line that counts `size` letters, and then a line for each lone letter among them.
+// Writes a line that counts `size` letters, and then a line for each lone letter among them. `done`
+// counts the batch's lone letters that have been written, and the result is its new value.
 inline fn Row.write_line(
   self,
   edit out: Sheet,
   line: Line,
   agreeing: Int,
   size: Int,
-  written: Size,
+  done: Size,
 ) -> Size {
-  var end = written
-  while @lones[end] <= @first_bit + line.last { end += 1 }
-  lone_count = end - written
+  var end = done
+  while @batch.lones[end] <= @first_bit + line.last {
+    @listing.positions.prefetch(@batch.lones[end] - @first_bit)
+    end += 1
+  }
+
+  lones = @batch.lones[done..end]
   @write_with(edit out, line, (edit room, start) => {
     var at = put_number(edit room, start, agreeing, '\t')
-    at = put_number(edit room, at, size - agreeing - lone_count, '\t')
-    put_number(edit room, at, lone_count, '\n')
+    at = put_number(edit room, at, size - agreeing - lones.size, '\t')
+    put_number(edit room, at, lones.size, '\n')
   })
 
-  for bit in @lones[written..end] {
+  for bit in lones {
     at = bit - @first_bit
-    lone = Line { ..line, kind: change + kind_of_letter[@letters[at]], first: at, last: at }
+    lone = Line { ..line, kind: change + kind_of(@letters[at]), first: at, last: at }
     @write_with(edit out, lone, (edit room, start) => put(edit room, start, no_counts))
   }
 
   end
 }
-
-const no_counts = cell_of<16>("-\t-\t-\n")
 
 inline fn Row.write_with(
   self,
@@ -238,24 +288,24 @@ inline fn Row.write_with(
   line: Line,
   put_counts: fn(edit [u8], Size) -> Size,
 ) {
-  if not @is_short {
-    @write_long_start(edit out, line)
+  if not @has_cells {
+    @write_start_slowly(edit out, line)
     return out.write(room_size, (edit room) => put_counts(edit room, 0))
   }
 
   positions = @listing.positions
   out.write(room_size, (edit room) => {
-    var at =
-      put(edit room, @put_name(edit room, 0), @listing.labels[8 * line.chromosome + line.kind])
+    room[..name_room].copy_from(@name[..name_room])
+    var at = put(edit room, u8(@name_size), @listing.labels[8 * line.chromosome + line.kind])
     at = put(edit room, put(edit room, at, positions[line.first]), positions[line.last])
     put_counts(edit room, at)
   })
 }
 
-fn Row.write_long_start(self, edit out: Sheet, line: Line) {
+fn Row.write_start_slowly(self, edit out: Sheet, line: Line) {
   hint.no_inline()
   chromosome = @listing.genome.chromosomes[line.chromosome]
-  for field in [@name, chromosome.name.bytes, kinds[line.kind].bytes] {
+  for field in [@name[..@name_size], chromosome.name.bytes, kinds[line.kind].bytes] {
     out.add(field)
     out.add("\t")
   }

@@ -6,14 +6,18 @@ import ./samples { Repeat }
 
 fn listing_of(genome: Genome, text: [u8]) -> Text {
   listing = Listing(genome)
-  var roll = Roll(), scan = listing.new_scan(), lines = Lines { sheet: Sheet(0), ends: [0] }
-  listing.read(text, edit roll, edit scan, edit lines)
+  var roll = Roll(), batch = listing.new_batch(), lines = Lines { sheet: Sheet(0), ends: [0] }
+  lines.sheet.write(room_size, _ => 0)
+  listing.read(text, edit roll, edit batch, edit lines)
   lines.sheet.text().utf8_lossy()
 }
 
+// The quickest ways to write a line need some more text after the row.
+const padding = "\n".repeat(64)
+
 // Returns the listing for a seedling named s, with spaces for tabs.
 fn listed(map: Str, row: Str) -> Text {
-  listing_of(samples.genome_of(map), "s {row}\n").replace("\t", " ")
+  listing_of(samples.genome_of(map), "s {row}\n{padding}").replace("\t", " ")
 }
 
 test "each chromosome is scanned by itself" {
@@ -65,9 +69,9 @@ test "rows that share a batch, or fill several, don't affect each other" (size: 
 }
 
 test "names and positions may just fit their cells, or just not" {
-  position = 10.pow(14) - each(0, 1)
-  chromosome = "c".repeat(each(13, 14))
+  position = 10.pow(each(8, 14)) - each(0, 1)
+  chromosome = "c".repeat(each(9, 13, 14))
   genome = samples.genome_of("{chromosome} 1\n{chromosome} 2\n{chromosome} {position}")
-  line = "{"s".repeat(each(32, 33))} {each("HAH", "AAH")}\n"
+  line = "{"s".repeat(each(32, 33))} {each("HAH", "AAH")}\n{each("", padding)}"
   expect listing_of(genome, line) == plain.listing(genome, plain.read(genome, line).seedlings)
 }

@@ -63,8 +63,8 @@ fn list_segments(genome: Genome, file: cli.FileOrDash) {
     listing_piece,
     (),
     (piece, edit roll) => {
-      var scan = prepared.new_scan(), lines = Lines { sheet: Sheet(1 << 20), ends: [0] }
-      piece.read(text => prepared.read(text, edit roll, edit scan, edit lines))
+      var batch = prepared.new_batch(), lines = Lines { sheet: Sheet(1 << 20), ends: [0] }
+      piece.read(text => prepared.read(text, edit roll, edit batch, edit lines))
       lines
     },
     (_, take lines, accepted) => io.write_stdout(lines.sheet.text()[..lines.ends[accepted]]),

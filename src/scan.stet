@@ -22,6 +22,7 @@ pub type Layout {
   pub readonly rows: Size,  // How many fit.
   starts: List<u64>,        // Each chromosome's first letter.
   ends: List<u64>,          // Its last.
+  chromosomes: List<Size>,  // For each word of a row, how many chromosomes start before it.
 }
 
 pub fn Layout.new(genome: Genome) -> Layout {
@@ -42,7 +43,12 @@ pub fn Layout.new(genome: Genome) -> Layout {
     }
   }
 
-  Layout { tested: genome.tested, row_words, rows, starts, ends }
+  var chromosomes: List<Size> = [0]
+  for at in 0..row_words {
+    chromosomes.push(chromosomes[at] + starts[lanes + at].count_ones())
+  }
+
+  Layout { tested: genome.tested, row_words, rows, starts, ends, chromosomes }
 }
 
 fn mark_boundary(edit starts: [u64], edit ends: [u64], bit: Size) {
@@ -51,6 +57,11 @@ fn mark_boundary(edit starts: [u64], edit ends: [u64], bit: Size) {
 }
 
 pub inline fn Layout.first_word(self, row: Size) -> Size { lanes + row * @row_words }
+
+// Returns the index in the map of a letter's chromosome.
+pub inline fn Layout.chromosome_of(self, letter: Size) -> Size {
+  @chromosomes[letter / 64] + (@starts[lanes + letter / 64] <<% (63 - letter % 64)).count_ones() - 1
+}
 
 // Two bits for each letter. A is only `pure`, H is only `wild`, B is both and an unknown is
 // neither.
@@ -63,10 +74,10 @@ pub type Scan {
   letters: Readings,
   trusted: Readings,  // The readings that aren't lone.
   pub readonly lones: List<u64>,
-  members: List<u64>,              // The trusted readings, and the unknowns at the ends.
-  pub readonly firsts: List<u64>,  // The first member of each stretch that was looked for.
-  pub readonly lasts: List<u64>,   // The last, after `find_cultivated`.
-  changes: List<u64>,              // The firsts that follow a change, after `find_stretches`.
+  pub readonly members: List<u64>,  // The trusted readings, and the unknowns at the ends.
+  pub readonly firsts: List<u64>,   // The first member of each stretch that was looked for.
+  pub readonly lasts: List<u64>,    // The last, after `find_cultivated`.
+  pub readonly changes: List<u64>,  // The firsts that follow a change, after `find_stretches`.
 }
 
 pub fn Scan.new(layout: Layout) -> Scan {
@@ -332,54 +343,28 @@ pub inline fn Scan.each_word(self, one: [u64], other: [u64], visit: fn(Size, u64
   }
 }
 
-// These are indexes in the row. The next stretch starts at `next`, which may be the row's end.
-pub data Stretch {
-  chromosome: Size,
-  first: Size,
-  last: Size,
-  members: Size,
-  next: Size,
-  is_changing: Bool,  // Whether the parent changes between `last` and `next`.
-}
-
-// Calls `visit` with each of a row's stretches, in order.
-pub inline fn Scan.each_stretch(self, row: Size, visit: fn(Stretch)) {
-  start = @layout.first_word(row)
-  end = start + @layout.row_words
-  (firsts, all_members) = (@firsts[start..end], @members[start..end])
-  var chromosome: Size = 0, first: Size = 0, counted: Size = 0
-  for at in 0..firsts.size {
-    var members = all_members[at], nexts = firsts[at] & ~u64(Int(at == 0))
-    if nexts != 0 {
-      (starts, changes) = (@layout.starts[start + at], @changes[start + at])
-      loop {
-        bit = nexts.trailing_zeros() & 63
-        own = members & ~nexts & (nexts - 1)
-        last = if own != 0 {
-          64 * at + own.bit_width() - 1
-        } else {
-          blocks.bit_before(all_members, 0, 64 * at)
-        }
-
-        next = 64 * at + bit
-        is_changing = changes >> bit & 1 != 0
-        visit(Stretch {
-          chromosome,
-          first,
-          last,
-          members: counted + own.count_ones(),
-          next,
-          is_changing,
-        })
-
-        chromosome += Int(starts >> bit & 1)
-        (first, counted) = (next, 0)
-        members ^= own
-        nexts = masks.clear_first_set_bit(nexts)
-        if nexts == 0 { break }
-      }
+// Fills the start of the list with the mask's bits in the rows' words, and then one that's past
+// them all. `usual` is how many it writes for a word whether or not they're there, to save a
+// branch.
+pub inline fn Scan.list_bits(self, mask: [u64], usual: Size, edit bits: List<Size>) {
+  var count: Size = 0
+  @each_word(mask, mask, (at, word, _) => {
+    if bits.size <= count + 64 { bits.grow_by(512, 0) }
+    edit room = bits[count..count + 64]
+    var left = word
+    for k in 0..usual {
+      room[k] = 64 * at + masks.first_set_bit(left)
+      left = masks.clear_first_set_bit(left)
     }
 
-    counted += members.count_ones()
-  }
+    for k in usual..word.count_ones() {
+      room[k] = 64 * at + masks.first_set_bit(left)
+      left = masks.clear_first_set_bit(left)
+    }
+
+    count += word.count_ones()
+  })
+
+  bits.grow_to(count + 1, 0)
+  bits[count] = 64 * mask.size
 }

@@ -9,9 +9,15 @@ fn scan(row: Str) -> Found {
   var batch = Scan(layout)
   expect batch.add(row)
   batch.find_stretches()
-  batch.each_stretch(0, stretch => {
-    Stretch { first, last, members, next, is_changing, .. } = stretch
-    if row[first] == '-' { return }
+  var firsts = List<Size>()
+  batch.list_bits(batch.firsts, 2, edit firsts)
+  origin = 64 * lanes
+  for at in 0..(firsts.find(origin + row.size) else panic("a row's end is listed")) {
+    (first, next) = (firsts[at] - origin, firsts[at + 1] - origin)
+    last = blocks.bit_before(batch.members, origin + first, origin + next) - origin
+    members = blocks.count_bits(batch.members, origin + first, origin + next)
+    is_changing = blocks.count_bits(batch.changes, origin + next, origin + next + 1) == 1
+    if row[first] == '-' { continue }
     found.segments.push(Segment {
       parent: model.parent(row[first]),
       first,
@@ -24,7 +30,7 @@ fn scan(row: Str) -> Found {
     if is_changing {
       expect last < next and row[last] != '-' and row[last] != row[next]
     }
-  })
+  }
 
   for index in 0..row.size {
     if batch.lones[lanes + index / 64] >> (index % 64) & 1 != 0 {

@@ -4,7 +4,7 @@
 // Roll. A Register then takes the rolls in order, to count the lines and refuse a repeated name.
 import hint
 import masks
-import ./blocks { block_size }
+import ./blocks
 import ./fields
 import ./names { Entrants, Names, Roster }
 
@@ -74,8 +74,7 @@ type Line { seedling: Seedling, end: Size }
 inline fn usual_line(text: [u8], at: Size, tested: Size) -> Line? {
   require at < text.size
 
-  block = blocks.block_at(text, at)
-  name_end = at + masks.first_set_bit(masks.bitmask_x64(k => block[k] -% '!' > '~' - '!'))
+  name_end = at + masks.first_set_bit(blocks.mask_at(text, at, byte => byte -% '!' > '~' - '!'))
   row_end = name_end + 1 + tested
   if name_end == at or row_end >= text.size or text[name_end] is not ' ' | '\t' { return none }
 

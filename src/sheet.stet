@@ -25,6 +25,11 @@ pub inline fn Sheet.write(edit self, room: Size, fill: fn(edit [u8]) -> Size) {
   @size += fill(edit @bytes[@size..@size + room])
 }
 
+// The same, with whatever room there is already.
+pub inline fn Sheet.write_some(edit self, fill: fn(edit [u8]) -> Size) {
+  @size += fill(edit @bytes[@size..])
+}
+
 fn Sheet.grow(edit self, room: Size) {
   claim @size == old @size, @size + room <= @bytes.size
 
@@ -64,8 +69,9 @@ pub inline fn number_cell(number: Int, then: u8) -> Cell<16> {
 
 // Each of these returns where the text ends.
 pub inline fn put<n>(edit room: [u8], at: Size, cell: Cell<n>) -> Size {
+  end = at + cell.bytes[n - 1]
   room[at..at + n].copy_from(cell.bytes)
-  at + cell.bytes[n - 1]
+  end
 }
 
 // Writes the first `size` bytes of the text.

@@ -1,5 +1,4 @@
 // Tells from a few letters that a seedling can't be among the best, so that it needn't be measured.
-import masks
 import ./blocks { bits_below, block_size }
 import ./burden { drag_between }
 import ./letters
@@ -45,8 +44,7 @@ pub inline fn Sieve.passes(self, row: [u8]) -> Bool {
 inline fn has_cultivated(row: [u8], span: Span) -> Bool {
   var found: u64 = 0, at = span.start
   loop {
-    block = blocks.block_at(row, at)
-    cultivated = masks.bitmask_x64(k => block[k] == letters.cultivated)
+    cultivated = blocks.mask_at(row, at, letter => letter == letters.cultivated)
     if span.end - at < block_size { return found | (cultivated & bits_below(span.end - at)) != 0 }
     found |= cultivated
     at += block_size
