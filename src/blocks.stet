@@ -90,6 +90,9 @@ const letter_by_low_bits: [u8; 16] = [
 // This is 0 for a letter, and for no other byte.
 inline fn flaw(byte: u8) -> u8 { byte ^ letter_by_low_bits[Int(byte & 15)] }
 
+// How many blocks ahead the text is fetched into the nearest cache.
+const lookahead = 16
+
 // Returns whether the text starts with `count` letters, and passes each block of them to `visit`
 // with its number. The last block is never full, so it has up to 64 bytes that don't belong.
 pub inline fn check_letters(text: [u8], count: Size, visit: fn(Size, [u8])) -> Bool {
@@ -99,6 +102,7 @@ pub inline fn check_letters(text: [u8], count: Size, visit: fn(Size, [u8])) -> B
   var flaws = [u8(0); block_size]
   for number in 0..whole {
     block = text[number * block_size..(number + 1) * block_size]
+    text.prefetch((number + lookahead) * block_size)
     for k in 0..block_size { flaws[k] |= flaw(block[k]) }
     visit(number, block)
   }

@@ -94,6 +94,12 @@ inline fn Format.measure(self, record: [u8]) -> Measure {
 // How many keys ahead a record is fetched from memory.
 const lookahead = 16
 
+// A short record, and the loads that run past its end, may lie in two of the cache's lines.
+inline fn prefetch(records: [u8], offset: u64) {
+  records.prefetch(Int.wrap(offset))
+  records.prefetch(Int.wrap(offset +% 48))
+}
+
 // Calls `visit` with the index and the measure of each candidate in start..end, and with its name
 // as `add` takes it.
 pub inline fn Candidates.each(
@@ -105,15 +111,15 @@ pub inline fn Candidates.each(
 ) {
   (keys, records) = (@keys[..end], @records.with_room())
   for index in start..end {
-    if keys.get(index + lookahead) is some(later) { records.prefetch(Int.wrap(later)) }
+    if keys.get(index + lookahead) is some(later) { prefetch(records, later) }
     record = records[Int(keys[index])..]
     name = record[4 * format.index.bytes + format.elsewhere.bytes..]
-    short_size = masks.first_set_bit(masks.bitmask_x64(k => name[..64][k] == 0))
+    short_size = masks.first_set_bit(masks.bitmask_x32(k => name[..32][k] == 0))
     visit(
       index,
       format.measure(record),
       name,
-      if short_size < 64 { short_size } else { name.find_or_end(0) },
+      if short_size < 32 { short_size } else { name.find_or_end(0) },
     )
   }
 }
@@ -170,7 +176,7 @@ inline fn Sorter.left_over(self, bits: Int) -> Int { max(bits - (64 - @offset.bi
 fn Sorter.fill(self, edit keys: [u64], bits: Int) {
   (shift, low_bits) = (@left_over(bits), @format.elsewhere.bits)
   for index in 0..keys.size {
-    if keys.get(index + lookahead) is some(later) { @records.prefetch(Int(later & @offset.mask)) }
+    if keys.get(index + lookahead) is some(later) { prefetch(@records, later & @offset.mask) }
     offset = keys[index] & @offset.mask
     measure = @format.measure(@records[Int(offset)..])
     drag = u64(burden.drag_between(@format.target, measure.start, measure.end))
@@ -193,6 +199,12 @@ fn Sorter.finish(self, edit keys: [u64], bits: Int) {
     highest = keys[start] | @offset.mask
     var end = start + 1
     while end < keys.size and keys[end] <= highest { end += 1 }
+
+    // `fill` only looks ahead within its own keys.
+    for at in max(start + lookahead, end)..min(end + lookahead, keys.size) {
+      prefetch(@records, keys[at] & @offset.mask)
+    }
+
     if end - start > 1 {
       @fill(edit keys[start..end], rest)
       numbers.sort_u64s(edit keys[start..end])

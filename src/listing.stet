@@ -22,10 +22,11 @@ const unknown = 0
 const change = 4
 
 type Kind = u8 where it < 8
+type LetterKind = u8 where it < change
 
-inline fn kind_of(letter: u8) -> Kind { kinds_by_letter[letter] }
+inline fn kind_of(letter: u8) -> LetterKind { kinds_by_letter[letter] }
 
-const kinds_by_letter: List<Kind> = List.filled_by(256, byte => match u8(byte) {
+const kinds_by_letter: List<LetterKind> = List.filled_by(256, byte => match u8(byte) {
   letters.cultivated => 1
   letters.both => 2
   letters.wild => 3
@@ -44,6 +45,9 @@ const short_counts: List<Cell<16>> =
 
 const no_counts = cell_of<16>("-\t-\t-\n")
 
+// The fields between the name and the second position, for each kind of line but a lone letter's.
+type Heads = [Cell<32>; change + 1]
+
 // Short stretches are only common on a small map, whose heads fit in the cache.
 const most_heads = 2048
 
@@ -51,9 +55,9 @@ const most_heads = 2048
 pub type Listing {
   genome: read Genome,
   layout: Layout,
-  labels: List<Cell<32>> = [],      // Each chromosome's name, with each kind.
-  positions: List<Cell<16>> = [],   // Each letter's position, and then a few spare cells.
-  heads: List<[Cell<32>; 8]> = [],  // Each letter's labels with its position, and spare ones.
+  labels: List<Cell<32>> = [],     // Each chromosome's name, with each kind.
+  positions: List<Cell<16>> = [],  // For each letter, and then a few spare ones.
+  heads: List<Heads> = [],         // The same.
 }
 
 pub fn Listing.new(genome: Genome) -> Listing {
@@ -61,7 +65,7 @@ pub fn Listing.new(genome: Genome) -> Listing {
   longest_name = genome.chromosomes.map(each => each.name.size).max() else 0
   digits =
     genome.chromosomes.map(each => "{each.positions[each.positions.size - 1]}".size).max() else 0
-  if longest_name + "\t\tlone-cultivated\t".size >= 32 or digits + 1 >= 16 { return listing }
+  if longest_name + "\t\tlone-cultivated\t".size > 32 or digits + 1 > 16 { return listing }
 
   listing.positions.reserve_exact(genome.tested + few)
   for chromosome in genome.chromosomes {
@@ -75,15 +79,15 @@ pub fn Listing.new(genome: Genome) -> Listing {
   }
 
   listing.positions.grow_by(few, no_counts)
-  if genome.tested <= most_heads and longest_name + digits + "\t\tcultivated\t\t".size < 32 {
+  if genome.tested <= most_heads and longest_name + digits + "\t\tcultivated\t\t".size <= 32 {
     listing.heads = heads_of(genome)
   }
 
   listing
 }
 
-fn heads_of(genome: Genome) -> List<[Cell<32>; 8]> {
-  var heads = List.filled(genome.tested + few, [cell_of<32>(""); 8])
+fn heads_of(genome: Genome) -> List<Heads> {
+  var heads = List.filled(genome.tested + few, [cell_of<32>(""); change + 1])
   for chromosome in genome.chromosomes {
     for index, position in chromosome.positions {
       for kind in unknown..=change {
@@ -146,6 +150,11 @@ simd fn Listing.write_batch(self, text: [u8], edit batch: Batch, edit lines: Lin
       first_bit: 64 * @layout.first_word(at),
     }
 
+    if @heads.is_empty() {
+      row.prefetch_positions(batch.firsts[done.firsts..])
+      row.prefetch_positions(batch.lones[done.lones..])
+    }
+
     loop {
       done.firsts = row.write_short_stretches(edit lines.sheet, done)
       if batch.firsts[done.firsts] == row.first_bit + @layout.tested { break }
@@ -169,6 +178,14 @@ type Row {
   has_cells: Bool,  // Whether its name, labels and positions each take one store.
   letters: [u8],
   first_bit: Size,
+}
+
+// Reading the file keeps pushing a large map out of the cache.
+inline fn Row.prefetch_positions(self, bits: [Size]) {
+  for bit in bits {
+    if bit >= @first_bit + @listing.layout.tested { break }
+    @listing.positions.prefetch(bit - @first_bit)
+  }
 }
 
 // This is enough for two lines whatever their cells' sizes say, so the stores need no tests.
@@ -261,10 +278,7 @@ inline fn Row.write_line(
   done: Size,
 ) -> Size {
   var end = done
-  while @batch.lones[end] <= @first_bit + line.last {
-    @listing.positions.prefetch(@batch.lones[end] - @first_bit)
-    end += 1
-  }
+  while @batch.lones[end] <= @first_bit + line.last { end += 1 }
 
   lones = @batch.lones[done..end]
   @write_with(edit out, line, (edit room, start) => {

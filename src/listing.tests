@@ -69,8 +69,8 @@ test "rows that share a batch, or fill several, don't affect each other" (size: 
 }
 
 test "names and positions may just fit their cells, or just not" {
-  position = 10.pow(each(8, 14)) - each(0, 1)
-  chromosome = "c".repeat(each(9, 13, 14))
+  position = 10.pow(each(8, 15)) - each(0, 1)
+  chromosome = "c".repeat(each(10, 14, 15))
   genome = samples.genome_of("{chromosome} 1\n{chromosome} 2\n{chromosome} {position}")
   line = "{"s".repeat(each(32, 33))} {each("HAH", "AAH")}\n{each("", padding)}"
   expect listing_of(genome, line) == plain.listing(genome, plain.read(genome, line).seedlings)

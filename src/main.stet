@@ -6,7 +6,7 @@ import system
 import ./genome { Genome }
 import ./listing { Lines, Listing }
 import ./sieve { Sieve }
-import ./sheet { Sheet }
+import ./spares { Pile, Spares }
 import ./names { Roster }
 import ./population
 import ./ranking { Contest, Entries, Ranking, Top }
@@ -51,7 +51,7 @@ fn read_map(file: cli.File) -> Genome {
 }
 
 // A piece's lines wait in memory for their turn, and can be several times its size.
-const listing_piece = 64 << 10
+const listing_piece = 32 << 10
 const ranking_piece = 1 << 20
 
 fn list_segments(genome: Genome, file: cli.FileOrDash) {
@@ -63,11 +63,11 @@ fn list_segments(genome: Genome, file: cli.FileOrDash) {
     listing_piece,
     (),
     (piece, edit roll) => {
-      var batch = prepared.new_batch(), lines = Lines { sheet: Sheet(1 << 20), ends: [0] }
+      var batch = prepared.new_batch(), lines = Lines { sheet: Spares.get(), ends: [0] }
       piece.read(text => prepared.read(text, edit roll, edit batch, edit lines))
       lines
     },
-    (_, take lines, accepted) => io.write_stdout(lines.sheet.text()[..lines.ends[accepted]]),
+    (_, take lines, accepted) => spares.print(take lines.sheet, lines.ends[accepted]),
   )
 }
 
@@ -110,8 +110,11 @@ fn rank(genome: Genome, file: cli.FileOrDash, place: Target, top: Top?) {
     sections,
     :in_order,
     (),
-    section => ranked.write(contest, roster.groups, section),
-    (_, take lines) => io.write_stdout(lines.text()),
+    section => ranked.write(contest, roster.groups, section, Spares.get()),
+    (_, take lines) => {
+      size = lines.size
+      spares.print(lines, size)
+    },
   )
 
   if not ranked.has_candidates() { Log.line("segfind: no seedling is recommended") }
@@ -133,7 +136,7 @@ const closed_pipe = 141
 
 fn main() -> u8 {
   command = cli.read<Command>("segfind") catch e { return cli.report(e) }
-  run(command) catch e {
+  with Spares = Pile() { run(command) } catch e {
     return match e {
       BadInput(bad) => io.report(1, "segfind: {system.unquoted_line(bad.message)}")
       target.Problem(problem) => io.report(2, "segfind: {problem.message}")

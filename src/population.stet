@@ -8,7 +8,10 @@ import ./seedlings { Register, Roll }
 // A piece is long enough that few of its lines cross its ends, which two cores have to read.
 const rows_in_piece = 64
 const largest_piece = 4 << 20
-const buffer_size = 256 << 10
+
+// A buffer is a little longer than some whole lines, so that little is left over after each read.
+const buffer_size = 160 << 10
+const spare_bytes = 1024
 
 // A guess at how many bytes a line has besides its letters.
 const name_size = 8
@@ -31,7 +34,7 @@ pub inline fn fold<S: Owned, R: Copy + Owned>(
   register = Register(seed, (input.size() else 0) / line)
   (total, done) = pieces.fold(
     input,
-    Sizes { piece, buffer: min(buffer_size, piece + 2 * line), line },
+    Sizes { piece, buffer: max(min(buffer_size, piece) / line, 1) * line + spare_bytes, line },
     (initial, register),
     lines => {
       var roll = Roll()

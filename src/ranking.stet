@@ -129,8 +129,14 @@ pub fn Ranking.finish(edit self, contest: Contest) -> List<Section> {
   sections
 }
 
-pub fn Ranking.write(self, contest: Contest, names: [Names], section: Section) -> Sheet {
-  var out = Sheet(256 << 10)
+// Returns the sheet with the section's lines added. `names` is the roster's groups.
+pub fn Ranking.write(
+  self,
+  contest: Contest,
+  names: [Names],
+  section: Section,
+  take out: Sheet,
+) -> Sheet {
   match section {
     :ranked(start, end) => write_ranked(edit out, contest, @candidates, start, end)
     :set_aside(group) => write_set_aside(edit out, names[group], @verdicts[group])

@@ -16,7 +16,7 @@ fn report_of(genome: Genome, pieces: [Text], place: Target, top: Top?) -> Text {
   }
 
   for section in ranking.finish(contest) {
-    report += ranking.write(contest, register.roster.groups, section).text().utf8_lossy()
+    report += ranking.write(contest, register.roster.groups, section, Sheet(0)).text().utf8_lossy()
   }
 
   report

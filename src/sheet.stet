@@ -19,6 +19,8 @@ pub fn Sheet.text(self) -> [u8] { @bytes[..@size] }
 // Returns the text, and then whatever room the writes have left after it.
 pub inline fn Sheet.with_room(self) -> [u8] { @bytes }
 
+pub fn Sheet.clear(edit self) { @size = 0 }
+
 // `fill` gets `room` bytes to write in, and returns how many to keep.
 pub inline fn Sheet.write(edit self, room: Size, fill: fn(edit [u8]) -> Size) {
   if @size + room > @bytes.size { @grow(room) }
@@ -48,19 +50,18 @@ pub fn Sheet.add_number(edit self, number: Int, then: u8) {
   @write(number_room, (edit room) => put_number(edit room, 0, number, then))
 }
 
-// A text that's shorter than n bytes. The last byte is its size.
-pub data Cell<n> { bytes: [u8; n] }
+// A text of up to n bytes.
+pub data Cell<n> { bytes: [u8; n], size: u8 }
 
 pub fn cell_of<n>(text: [u8]) -> Cell<n> {
-  require text.size < n
+  require text.size <= n
 
   var bytes = [u8(0); n]
   bytes[..text.size].copy_from(text)
-  bytes[n - 1] = u8(text.size)
-  Cell { bytes }
+  Cell { bytes, size: u8(text.size) }
 }
 
-// The number has to have at most 14 digits.
+// The number has to have at most 15 digits.
 pub inline fn number_cell(number: Int, then: u8) -> Cell<16> {
   var room = [u8(0); number_room]
   size = put_number(edit room, 0, number, then)
@@ -69,9 +70,8 @@ pub inline fn number_cell(number: Int, then: u8) -> Cell<16> {
 
 // Each of these returns where the text ends.
 pub inline fn put<n>(edit room: [u8], at: Size, cell: Cell<n>) -> Size {
-  end = at + cell.bytes[n - 1]
   room[at..at + n].copy_from(cell.bytes)
-  end
+  at + cell.size
 }
 
 // Writes the first `size` bytes of the text.
