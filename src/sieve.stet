@@ -8,7 +8,8 @@ import ./target { Target }
 type Span { start: Size, end: Size }
 
 // To be recommended, a seedling can't read as cultivated `inside` the target. To have little drag,
-// it has to do so in a span on each side, unless the chromosome ends soon enough there.
+// it needs a cultivated segment in a span on each side, unless the chromosome ends soon enough
+// there.
 pub type Sieve { inside: Span, before: Span?, after: Span? }
 
 // The sieve passes every recommended seedling whose `drag_max` is at most `limit`, and some others.
@@ -36,17 +37,28 @@ pub fn Sieve.new(target: Target, limit: Int) -> Sieve {
 
 // Each test alone is hard to predict, so all three are made.
 pub inline fn Sieve.passes(self, row: [u8]) -> Bool {
-  before = if @before is some(span) { has_cultivated(row, span) } else { true }
-  after = if @after is some(span) { has_cultivated(row, span) } else { true }
-  before & after & (not has_cultivated(row, @inside))
+  before = if @before is some(span) { may_have_segment(row, span) } else { true }
+  after = if @after is some(span) { may_have_segment(row, span) } else { true }
+  before & after & (not has_any(row, @inside, (cultivated, _) => cultivated))
 }
 
-inline fn has_cultivated(row: [u8], span: Span) -> Bool {
+// An A right between two Hs is lone, so it isn't in a segment.
+inline fn may_have_segment(row: [u8], span: Span) -> Bool {
+  has_any(row, span, (cultivated, both) => cultivated & ~((both <<% 1) & (both >> 1)))
+}
+
+// Whether `pick` picks any bit, from the masks of the As and the Hs in each block of the span.
+inline fn has_any(row: [u8], span: Span, pick: fn(u64, u64) -> u64) -> Bool {
   var found: u64 = 0, at = span.start
   loop {
     cultivated = blocks.mask_at(row, at, letter => letter == letters.cultivated)
-    if span.end - at < block_size { return found | (cultivated & bits_below(span.end - at)) != 0 }
-    found |= cultivated
+    both = blocks.mask_at(row, at, letter => letter == letters.both)
+    if span.end - at < block_size {
+      inside = bits_below(span.end - at)
+      return found | pick(cultivated & inside, both & inside) != 0
+    }
+
+    found |= pick(cultivated, both)
     at += block_size
   }
 }

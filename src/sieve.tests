@@ -29,3 +29,10 @@ test "a row that's cultivated at the target, or wild too far from it, is held ba
   expect Sieve(place, 28).passes("H" + "HAHHAH")
   expect not Sieve(place, 28).passes("H" + each("AHHHAA", "AAHHHA", "AAAHAA"))
 }
+
+test "a lone letter doesn't get a row through, but a chromosome's first reading does" {
+  genome = samples.genome_of("b 1\nc 5\nc 10\nc 20\nc 30\nc 40\nc 50\nc 60")
+  sieve = Sieve(target.parse(genome, "c:45"), 53)
+  expect not sieve.passes("H" + "HHAHHHA")
+  expect sieve.passes("H" + "AHHHHHA")
+}
