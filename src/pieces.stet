@@ -13,24 +13,30 @@ pub data Sizes {
 
 pub type Input = file(io.File, size: Size) | stream(io.Reader)
 
+// A small file is read as a stream. That also suits those in /proc and /sys, whose sizes are wrong.
+const largest_small_file = 32 << 10
+
 // Opens standard input if there's no path.
 pub fn open(path: Path?) -> Input {
   if path is none and io.open_stdin() is some(file) {
     size = file.size()
-    return if size > 0 { :file(file, size) } else { :stream(file.into_reader()) }
+    return if size > largest_small_file { :file(file, size) } else { :stream(file.into_reader()) }
   }
 
-  // Some files, such as those in /proc, have lines though their size is 0.
   reader = io.reader_or_stdin(path)
-  if path is some(name) and reader.size() is some(size) and size > 0 {
+  if path is some(name) and reader.size() is some(size) and size > largest_small_file {
     return :file(io.open(name), size)
   }
 
   :stream(reader)
 }
 
+// Returns none for a pipe or a terminal.
 pub fn Input.size(self) -> Size? {
-  if self is :file(_, size) { size } else { none }
+  match self {
+    :file(_, size) => size
+    :stream(reader) => reader.size()
+  }
 }
 
 // A file's piece has the lines that start in a range of its bytes. They aren't read until they're

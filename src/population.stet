@@ -1,4 +1,5 @@
 // Reads a whole file of seedlings on all the cores, as far as its first bad line.
+import cores
 import io
 import ./genome { Genome }
 import ./names { Roster }
@@ -8,6 +9,9 @@ import ./seedlings { Register, Roll }
 // A piece is long enough that few of its lines cross its ends, which two cores have to read.
 const rows_in_piece = 64
 const largest_piece = 4 << 20
+
+// Each of these makes at least a line of a listing, and those wait in memory for their turn.
+const chromosomes_in_piece = 16 << 10
 
 // A buffer is a little longer than some whole lines, so that little is left over after each read.
 const buffer_size = 160 << 10
@@ -29,7 +33,12 @@ pub inline fn fold<S: Owned, R: Copy + Owned>(
 ) -> (S, Roster) {
   input = pieces.open(path)
   line = genome.tested + name_size
-  piece = max(smallest_piece, min(rows_in_piece * line, largest_piece))
+  rows = (chromosomes_in_piece / genome.chromosomes.size).clamp(1, rows_in_piece)
+  piece = max(smallest_piece, min(rows * line, largest_piece))
+
+  // Starting the other cores would take longer than the work.
+  if input.size() is some(size) and size <= smallest_piece { cores.at_most(1) }
+
   seed = Random.bytes(8).load_le64(0) | 1
   register = Register(seed, (input.size() else 0) / line)
   (total, done) = pieces.fold(

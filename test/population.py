@@ -3,16 +3,18 @@
 
 The other tests run vector code a lane at a time, so this is where the real instructions are tried.
 """
+import functools
 import os
 import random
 import subprocess
 
+PROGRAM = os.environ["PROGRAM"]
 rng = random.Random(1)
 PARENTS = {"A": "cultivated", "B": "wild", "H": "both"}
 
 
 def run(*arguments, rows):
-    command = [os.environ["PROGRAM"], *arguments]
+    command = [PROGRAM, *arguments]
     done = subprocess.run(command, input=rows, text=True, capture_output=True, check=True)
     return [line.split("\t") for line in done.stdout.splitlines()[1:]]
 
@@ -106,5 +108,95 @@ def test_the_best_of_a_large_population_is_found():
     assert len(order) > 100 and order == sorted(order)
 
 
+def write_panel(count, name):
+    """Writes a map of short chromosomes and a file that takes many pieces. Returns its lines."""
+    chromosomes = {f"c{number}": sorted(rng.sample(range(10**8), 20)) for number in range(4)}
+    write_map(chromosomes)
+    pools = [[simulate(20, 0.02, 0.05) for _ in range(200)] for _ in chromosomes]
+    lines = [f"{name(at)} {''.join(map(rng.choice, pools))}\n" for at in range(count)]
+    with open("rows", "w") as file:
+        file.writelines(lines)
+    return chromosomes, lines
+
+
+def plain_entry(scans, chromosomes, letters, start, end):
+    """Returns a line of the ranking without its rank and name, for a target on c1."""
+    positions = chromosomes["c1"]
+    known = [(position, letter) for position, letter in zip(positions, letters) if letter != "-"]
+    before = [letter for position, letter in known if position < start][-1:]
+    after = [letter for position, letter in known if position > end][:1]
+    span = {*before, *after, *(letter for position, letter in known if start < position < end)}
+    if not (before and after) or ("A" in span and len(span) > 1):
+        return ["unclear", *"-----"]
+    if "A" in span:
+        return ["cultivated", *"-----"]
+
+    cultivated = {name: [s[1:3] for s in scans[name] if s[0] == "cultivated"] for name in scans}
+    left = max((last for _, last in cultivated["c1"] if last < start), default=None)
+    right = min((first for first, _ in cultivated["c1"] if first > end), default=None)
+    low = positions[0] if left is None else left + 1
+    high = positions[-1] if right is None else right - 1
+    wild = [at for s in scans["c1"] if s[0] in ("wild", "both") for at in s[1:3] if low <= at <= high]
+    bases = sum(each[-1] - each[0] + 1 for each in chromosomes.values())
+    clean = sum(last - first + 1 for each in cultivated.values() for first, last in each)
+    return [
+        "recommended",
+        high - low - (end - start),
+        wild[-1] - wild[0] - (end - start),
+        bases - clean - (high - low + 1),
+        "-" if left is None else f"{left}-{wild[0]}",
+        "-" if right is None else f"{wild[-1]}-{right}",
+    ]
+
+
+def test_cores_that_share_a_file_match_the_plain_version():
+    """The names don't rise, and there are enough ties and candidates to be sorted in parts."""
+    chromosomes, lines = write_panel(60_000, lambda at: f"p{at * 7919 % 60_000}")
+    start, end = chromosomes["c1"][9] + 1, chromosomes["c1"][10] + 1
+    scan = functools.cache(lambda name, letters: plain_scan(letters, chromosomes[name]))
+    listing, entries = [], []
+    for name, row in map(str.split, lines):
+        scans = {each: scan(each, row[20 * at : 20 * at + 20]) for at, each in enumerate(chromosomes)}
+        listing += [[name, each, *map(str, line)] for each in scans for line in scans[each]]
+        entries.append([name, *plain_entry(scans, chromosomes, row[20:40], start, end)])
+    best = sorted((e for e in entries if e[1] == "recommended"), key=lambda e: (e[2], e[4]))
+    ranking = [list(map(str, [at + 1, *entry])) for at, entry in enumerate(best)]
+    ranking += [["-", *entry] for entry in entries if entry[1] != "recommended"]
+
+    assert len(best) > 20_000
+    assert run("segments", "map", "rows", rows="") == listing
+    rank = ["rank", "map", "rows", "--target", f"c1:{start}-{end}"]
+    assert run(*rank, rows="") == ranking
+    for top in [1, 20, 5000]:
+        assert run(*rank, "--top", str(top), rows="") == ranking[:top]
+    with open("rows") as file:
+        done = subprocess.run([PROGRAM, *rank[:2], "-", *rank[3:]], stdin=file, capture_output=True)
+    assert [line.split("\t") for line in done.stdout.decode().splitlines()[1:]] == ranking
+
+
+def test_the_first_bad_line_ends_a_listing_that_cores_share():
+    _, lines = write_panel(20_000, lambda at: f"p{at}")
+    lines[15_000], lines[15_900] = lines[3], "worse\n"
+    before = run("segments", "map", "-", rows="".join(lines[:15_000]))
+    with open("rows", "w") as file:
+        file.writelines(lines)
+    done = subprocess.run([PROGRAM, "segments", "map", "rows"], text=True, capture_output=True)
+    assert done.returncode == 1
+    assert done.stderr == "segfind: rows, line 15001: there's already a seedling named p3\n"
+    assert [line.split("\t") for line in done.stdout.splitlines()[1:]] == before
+
+
+def test_a_closed_pipe_ends_it_quietly():
+    write_panel(20_000, lambda at: f"p{at}")
+    pipe = subprocess.PIPE
+    with subprocess.Popen([PROGRAM, "segments", "map", "rows"], stdout=pipe, stderr=pipe) as child:
+        child.stdout.readline()
+        child.stdout.close()
+        assert (child.stderr.read(), child.wait()) == (b"", 141)
+
+
 test_segments_match_a_plain_scan()
 test_the_best_of_a_large_population_is_found()
+test_cores_that_share_a_file_match_the_plain_version()
+test_the_first_bad_line_ends_a_listing_that_cores_share()
+test_a_closed_pipe_ends_it_quietly()
