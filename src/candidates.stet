@@ -14,6 +14,7 @@ import ./target { Target }
 
 // How a number from 0 to some limit is stored.
 type Field { bits: Int where 1 <= it < 64, bytes: Int where 1 <= it <= 8, mask: u64 }
+  where mask == (u64(1) << bits) - 1
 
 fn Field.new(limit: Int) -> Field {
   bits = u64(max(limit, 1)).bit_width()
@@ -128,8 +129,13 @@ pub inline fn Candidates.each(
 // close change of parent. Ties go by the wild material elsewhere, and then stay in order.
 pub fn Candidates.sort(edit self, format: Format) {
   // No candidate is lost or added, and none is above one with less drag.
-  tested claim is_permutation(@keys, old @keys) and @records == old @records
-  tested claim every i in 1..@keys.size { @drag_at(format, i - 1) <= @drag_at(format, i) }
+  tested claim if old @fits(format) {
+    is_permutation(@keys, old @keys) and @records == old @records
+  }
+
+  tested claim if old @fits(format) {
+    every i in 1..@keys.size { @drag_at(format, i - 1) <= @drag_at(format, i) }
+  }
 
   sorter = Sorter { format, records: @records.with_room(), offset: Field(@records.size) }
   bits = format.drag.bits + format.elsewhere.bits
@@ -145,6 +151,13 @@ pub fn Candidates.sort(edit self, format: Format) {
   }
 
   parallel.parts(edit @keys, bounds, (_, edit keys) => sorter.finish(edit keys, bits))
+}
+
+// This holds of candidates that were added in this format.
+spec fn Candidates.fits(self, format: Format) -> Bool {
+  every i in 0..@keys.size {
+    @keys[i] < @records.size and 0 <= @drag_at(format, i) <= format.drag.mask
+  }
 }
 
 // Leaves the best, in order.

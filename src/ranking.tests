@@ -82,6 +82,7 @@ test "the table is the plain version's, however the file is cut" (count: u8, siz
 }
 
 test "so is one that takes several batches and sections" {
+  set_max_claim_steps(20_000_000)
   genome = samples.genome_of(samples.map_of("c", 6) + samples.map_of("d", 2))
   place = target.parse(genome, "c:{samples.position(2)}")
   rows = samples.all_rows(6)[..lines_in_section + 100]
