@@ -1,5 +1,4 @@
 // Takes text 64 bytes at a time, as one vector.
-import hint
 import masks
 import ./letters
 
@@ -10,7 +9,6 @@ inline fn with_block<T: Owned>(text: [u8], at: Size, use: fn([u8]) -> T) -> T {
   require at <= text.size
 
   if at + block_size <= text.size { return use(text[at..at + block_size]) }
-  hint.cold_path()
   use(padded(text[at..]))
 }
 
@@ -24,7 +22,6 @@ pub inline fn mask_at(text: [u8], at: Size, test: fn(u8) -> Bool) -> u64 {
 fn padded(rest: [u8]) -> [u8; block_size] {
   require rest.size < block_size
 
-  hint.no_inline()
   var block = [u8(0); block_size]
   block[..rest.size].copy_from(rest)
   block

@@ -1,7 +1,6 @@
 // Writes seedlings' segments, changes of parent and lone letters as lines of a table.
 //
 // Most of a line's text is made once for all the seedlings, in cells that take one store each.
-import hint
 import masks
 import cpu/simd512
 import ./blocks { bit_before, bits_below, count_bits }
@@ -130,7 +129,6 @@ pub simd fn Listing.read(self, text: [u8], edit roll: Roll, edit batch: Batch, e
 type Progress { firsts: Size = 0, lones: Size = 0 }
 
 simd fn Listing.write_batch(self, text: [u8], edit batch: Batch, edit lines: Lines) {
-  hint.no_inline()
   simd512.enable()
   batch.scan.find_stretches()
   batch.scan.list_bits(batch.scan.firsts, 8, edit batch.firsts)
@@ -194,7 +192,6 @@ const room_size = 2048
 // Writes the stretches that come next for as long as they're short, each with the change after it.
 // Returns the new count of those that are done.
 simd fn Row.write_short_stretches(self, edit out: Sheet, done: Progress) -> Size {
-  hint.no_inline()
   simd512.enable()
   (heads, positions) = (@listing.heads[..], @listing.positions[..])
   (firsts, changes) = (@batch.firsts[..], @batch.scan.changes[..])
@@ -244,7 +241,6 @@ simd fn Row.write_short_stretches(self, edit out: Sheet, done: Progress) -> Size
 
 // Writes the next stretch, whatever it's like, and the change after it.
 simd fn Row.write_stretch(self, edit out: Sheet, done: Progress) -> Progress {
-  hint.no_inline()
   simd512.enable()
   scan = @batch.scan
   (first_bit, next_bit) = (@batch.firsts[done.firsts], @batch.firsts[done.firsts + 1])
@@ -317,7 +313,6 @@ inline fn Row.write_with(
 }
 
 fn Row.write_start_slowly(self, edit out: Sheet, line: Line) {
-  hint.no_inline()
   chromosome = @listing.genome.chromosomes[line.chromosome]
   for field in [@name[..@name_size], chromosome.name.bytes, kinds[line.kind].bytes] {
     out.add(field)

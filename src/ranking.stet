@@ -1,5 +1,4 @@
 // Ranks the recommended seedlings, and sets the others aside.
-import hint
 import cpu/simd512
 import ./blocks
 import ./burden { Burden, Change, Gauge }
@@ -75,7 +74,6 @@ simd fn Contest.enter_batch(
   edit scan: Scan,
   edit entered: Candidates,
 ) {
-  hint.no_inline()
   simd512.enable()
   for at, measure in @gauge.measure(edit scan) {
     Seedling { name_start, name_end, .. } = batch[at]

@@ -2,7 +2,6 @@
 //
 // A file is read in *pieces* of whole lines, which don't depend on each other. Each piece fills a
 // Roll. A Register then takes the rolls in order, to count the lines and refuse a repeated name.
-import hint
 import masks
 import ./blocks
 import ./fields
@@ -88,7 +87,6 @@ inline fn usual_line(text: [u8], at: Size, tested: Size) -> Line? {
 fn Roll.any_line(edit self, text: [u8], at: Size, tested: Size) -> Line? {
   require at < text.size
 
-  hint.no_inline()
   (whole, rest) = text[at..].cut('\n')
   line = if rest is none { whole } else { whole.strip_suffix("\r") else whole }
   (word, row) = fields.cut(line)

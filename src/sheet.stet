@@ -1,7 +1,6 @@
 // Writes the lines of a table, with a few wide stores for each.
 //
 // A store may run past the end of its text, into room that the next one overwrites.
-import hint
 
 pub type Sheet { bytes: List<u8> = [], pub readonly size: Size = 0 }
 
@@ -35,7 +34,6 @@ pub inline fn Sheet.write_some(edit self, fill: fn(edit [u8]) -> Size) {
 fn Sheet.grow(edit self, room: Size) {
   claim @size == old @size, @size + room <= @bytes.size
 
-  hint.no_inline()
   @bytes.grow_to(@size + room + growth, 0)
 }
 
