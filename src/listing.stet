@@ -38,25 +38,37 @@ const name_room = 32
 // A stretch is *short* if it and the change after it have fewer letters than this, and no lone one.
 const few = 32
 
-// The last three fields of a short stretch's line, by its agreeing letters and its unknowns.
-const short_counts: List<Cell<16>> =
-  List.filled_by(few * few, at => cell_of<16>("{at % few}\t{at / few}\t0\n"))
+// The last three fields of a short stretch's line, by its letters after the first, and then by how
+// many agree.
+const short_counts: List<[Cell<16>; few + 1]> = List.filled_by(few, span => {
+  var counts = [no_counts; few + 1]
+  for agreeing in 0..=span + 1 {
+    counts[agreeing] = cell_of<16>("{agreeing}\t{span + 1 - agreeing}\t0\n")
+  }
+
+  counts
+})
+
+// The same for a change, by its unknowns.
+const change_counts: List<Cell<16>> =
+  List.filled_by(few, unknowns => cell_of<16>("0\t{unknowns}\t0\n"))
 
 const no_counts = cell_of<16>("-\t-\t-\n")
 
-// The fields between the name and the second position, for each kind of line but a lone letter's.
-type Heads = [Cell<32>; change + 1]
+// All that a short stretch's lines take from one letter of the map. A head is the fields between
+// the name and the second position, and there's one for each kind of line but a lone letter's.
+type Place { heads: [Cell<32>; change + 1], position: Cell<16> }
 
-// Short stretches are only common on a small map, whose heads fit in the cache.
-const most_heads = 2048
+// Short stretches are only common on a small map, whose places fit in the cache.
+const most_places = 2048
 
 // Each list is empty if any of its texts is too long for a cell.
 pub type Listing {
   genome: read Genome,
   layout: Layout,
   labels: List<Cell<32>> = [],     // Each chromosome's name, with each kind.
-  positions: List<Cell<16>> = [],  // For each letter, and then a few spare ones.
-  heads: List<Heads> = [],         // The same.
+  positions: List<Cell<16>> = [],  // For each letter.
+  places: List<Place> = [],        // For each letter, and then a few spare ones.
 }
 
 pub fn Listing.new(genome: Genome) -> Listing {
@@ -66,7 +78,7 @@ pub fn Listing.new(genome: Genome) -> Listing {
     genome.chromosomes.map(each => "{each.positions[each.positions.size - 1]}".size).max() else 0
   if longest_name + "\t\tlone-cultivated\t".size > 32 or digits + 1 > 16 { return listing }
 
-  listing.positions.reserve_exact(genome.tested + few)
+  listing.positions.reserve_exact(genome.tested)
   for chromosome in genome.chromosomes {
     for kind in kinds {
       listing.labels.push(cell_of<32>("\t{chromosome.name}\t{kind}\t"))
@@ -77,26 +89,27 @@ pub fn Listing.new(genome: Genome) -> Listing {
     }
   }
 
-  listing.positions.grow_by(few, no_counts)
-  if genome.tested <= most_heads and longest_name + digits + "\t\tcultivated\t\t".size <= 32 {
-    listing.heads = heads_of(genome)
+  if genome.tested <= most_places and longest_name + digits + "\t\tcultivated\t\t".size <= 32 {
+    listing.places = places_of(genome)
   }
 
   listing
 }
 
-fn heads_of(genome: Genome) -> List<Heads> {
-  var heads = List.filled(genome.tested + few, [cell_of<32>(""); change + 1])
+fn places_of(genome: Genome) -> List<Place> {
+  spare = Place { heads: [cell_of<32>(""); change + 1], position: no_counts }
+  var places = List.filled(genome.tested + few, spare)
   for chromosome in genome.chromosomes {
     for index, position in chromosome.positions {
+      edit place = places[chromosome.offset + index]
+      place.position = sheet.number_cell(position, '\t')
       for kind in unknown..=change {
-        heads[chromosome.offset + index][kind] =
-          cell_of<32>("\t{chromosome.name}\t{kinds[kind]}\t{position}\t")
+        place.heads[kind] = cell_of<32>("\t{chromosome.name}\t{kinds[kind]}\t{position}\t")
       }
     }
   }
 
-  heads
+  places
 }
 
 // One piece's lines. `ends` has where they end after each number of seedlings, from 0.
@@ -148,7 +161,7 @@ simd fn Listing.write_batch(self, text: [u8], edit batch: Batch, edit lines: Lin
       first_bit: 64 * @layout.first_word(at),
     }
 
-    if @heads.is_empty() {
+    if @places.is_empty() {
       row.prefetch_positions(batch.firsts[done.firsts..])
       row.prefetch_positions(batch.lones[done.lones..])
     }
@@ -193,13 +206,11 @@ const room_size = 2048
 // Returns the new count of those that are done.
 simd fn Row.write_short_stretches(self, edit out: Sheet, done: Progress) -> Size {
   simd512.enable()
-  (heads, positions) = (@listing.heads[..], @listing.positions[..])
+  places = @listing.places[..]
   (firsts, changes) = (@batch.firsts[..], @batch.scan.changes[..])
   (row, first_bit, name_size) = (@letters, @first_bit, @name_size)
   limit = min(@listing.layout.tested, @batch.lones[done.lones] - first_bit)
-  if not @has_cells
-      or name_size > name_room
-      or limit + few > min(row.size, min(heads.size, positions.size)) {
+  if not @has_cells or name_size > name_room or limit + few > min(row.size, places.size) {
     return done.firsts
   }
 
@@ -211,24 +222,28 @@ simd fn Row.write_short_stretches(self, edit out: Sheet, done: Progress) -> Size
     while size + room_size <= all_room.size {
       next_bit = firsts[index + 1]
       next = next_bit - first_bit
-      if next > limit or next <= first or next - first >= few { break }
+      if next > limit or not (0 < next - first < few) { break }
 
       letter = row[first]
       kind = kind_of(letter)
-      same = u64(masks.bitmask_x32(k => row[first + k] == letter)) & bits_below(next - first)
-      span = u32.wrap(same >> 1).bit_width() & (few - 1)
+      same = masks.bitmask_x32(k => row[first + k] == letter) & u32.wrap(bits_below(next - first))
+      span = (same | 1).bit_width() - 1
       agreeing = if kind == unknown { 0 } else { same.count_ones() }
-      last = first + span
+      last = places[first + span]
 
       edit room = all_room[size..size + room_size]
       room[..name_room].copy_from(name)
-      var at = put(edit room, put(edit room, name_size, heads[first][kind]), positions[last])
-      end = put(edit room, at, short_counts[agreeing + few * (span + 1 - agreeing)])
+      var at = put(edit room, put(edit room, name_size, places[first].heads[kind]), last.position)
+      end = put(edit room, at, short_counts[span][agreeing])
 
       // Whether there's a change is hard to predict, so it's always written, and then kept or not.
       room[end..end + name_room].copy_from(name)
-      at = put(edit room, put(edit room, end + name_size, heads[last][change]), positions[next])
-      at = put(edit room, at, short_counts[few * (next - last - 1)])
+      at = put(
+        edit room,
+        put(edit room, end + name_size, last.heads[change]),
+        places[next].position,
+      )
+      at = put(edit room, at, change_counts[next - first - span - 1])
       size += if changes[next_bit / 64] >> (next_bit % 64) & 1 != 0 { at } else { end }
       (first, index) = (next, index + 1)
     }
