@@ -55,22 +55,35 @@ as a most and a least. Plants are ranked by `drag_max`, and then by `elsewhere_m
 many other bases may be wild. NOTES.md has the finer rules.
 
 ## Speed
-The scan compares 64 letters at a time, and holds one row in memory. On one core, 20,000 seedlings
-of 50,400 letters (1 GB) took 0.4 s to rank and 0.8 s to list. A million seedlings of 240 letters
-took 1.9 s and 4.3 s.
+The cores share a file in pieces, and the scan works on 512 letters at a time. Set `STET_CORES` to
+use fewer cores. These are times and peak memory on 4 cores with AVX-512, for a file in the system's
+cache and output to /dev/null. Without AVX-512 they take up to 60% longer.
+
+| Seedlings | `rank` | `rank --top 20` | `segments` |
+|-|-|-|-|
+| 100,000 of 50,400 letters (5 GB) | 0.29 s, 9 MB | 0.23 s, 5 MB | 0.44 s, 11 MB |
+| 2,000,000 of 240 letters (500 MB) | 0.11 s, 39 MB | 0.04 s, 6 MB | 0.36 s, 10 MB |
+
+- Just reading the 5 GB takes 0.2 s. The panel's listing is 3 GB, and takes 1 to 2 s to send to a
+  file or a pipe. Input from a pipe is only as fast as the pipe.
+- Those seedlings are numbered in order. Other names take up to 0.07 s and 40 MB more on the panel.
+- `segments` holds the lines of up to four pieces for each core, and a piece is at least one row.
+  So if each row makes hundreds of MB of lines, use one core.
 
 ## What's proved, and what's tested
 Proved, for every input:
-- Given a chromosome's letters, a seedling is recommended exactly when the table above says so, and
-  never if it has an `A` inside the target. Only recommended seedlings are ranked.
-- Sorting them loses none, and puts none above one with a smaller `drag_max`.
-- A row is only accepted if it has as many letters as the map's count of positions, and each
-  chromosome's positions rise.
+- Given a chromosome's letters, the verdict is `recommended` exactly when the table above says so,
+  and never if there's an `A` inside the target.
+- Each chromosome's positions rise.
 
-Only tested, against plain versions that take one letter or one base at a time:
+Only tested, against plain versions that take one line, one letter or one base at a time:
 - The vector scan, and so the segments, the lone letters, the counts, and that each change lies
-  between two known positions. The built program is compared with a plain scan too.
+  between two known positions.
 - The amounts of drag and of wild material elsewhere, and the other two verdicts.
+- That only recommended seedlings are ranked, that sorting loses none and puts them in order, and
+  that `--top` skips none of the best.
+- Cutting a file into pieces, and refusing a repeated name or a row that doesn't fit the map.
+- All that both commands print, on generated files. The built program is compared too.
 
-Reading the files and the target, cutting a row into chromosomes, breaking ties and printing the
-ranking are tested by examples. Indexes and sums that aren't proved are checked at run time.
+Reading the map and the target is tested by examples. Indexes and sums that aren't proved are checked
+at run time.

@@ -5,12 +5,12 @@ import io
 import system
 import ./genome { Genome }
 import ./listing { Lines, Listing }
-import ./sieve { Sieve }
-import ./spares { Pile, Spares }
 import ./names { Roster }
 import ./population
 import ./ranking { Contest, Entries, Ranking, Top }
 import ./seedlings { BadLine }
+import ./sieve { Sieve }
+import ./spares { Pile, Spares }
 import ./target { Target }
 
 // Finds which stretches of each seedling's chromosomes came from which parent, and picks the best
