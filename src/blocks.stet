@@ -21,6 +21,9 @@ pub inline fn mask_at(text: [u8], at: Size, test: fn(u8) -> Bool) -> u64 {
 
 fn padded(rest: [u8]) -> [u8; block_size] {
   require rest.size < block_size
+  claim every k in 0..block_size {
+    result[k] == if k < rest.size { rest[k] } else { 0 }
+  }
 
   var block = [u8(0); block_size]
   block[..rest.size].copy_from(rest)
@@ -30,6 +33,7 @@ fn padded(rest: [u8]) -> [u8; block_size] {
 // Returns a mask of the lowest `count` bits.
 pub inline fn bits_below(count: Int) -> u64 {
   require 0 <= count < 64
+  claim every k in 0..64 { has_bit(result, k) == (k < count) }
 
   (u64(1) << count) - 1
 }
@@ -85,7 +89,11 @@ const letter_by_low_bits: [u8; 16] = [
 ]
 
 // This is 0 for a letter, and for no other byte.
-inline fn flaw(byte: u8) -> u8 { byte ^ letter_by_low_bits[Int(byte & 15)] }
+inline fn flaw(byte: u8) -> u8 {
+  claim (result == 0) == letters.is_letter(byte)
+
+  byte ^ letter_by_low_bits[Int(byte & 15)]
+}
 
 // How many blocks ahead the text is fetched into the nearest cache.
 const lookahead = 16
@@ -94,10 +102,14 @@ const lookahead = 16
 // with its number. The last block is never full, so it has up to 64 bytes that don't belong.
 pub inline fn check_letters(text: [u8], count: Size, visit: fn(Size, [u8])) -> Bool {
   require count <= text.size
+  claim result == letters.starts_with_letters(text, count)
 
   whole = count / block_size
   var flaws = [u8(0); block_size]
   for number in 0..whole {
+    invariant (every k in 0..block_size { flaws[k] == 0 })
+      == letters.starts_with_letters(text, number * block_size)
+
     block = text[number * block_size..(number + 1) * block_size]
     text.prefetch((number + lookahead) * block_size)
     for k in 0..block_size { flaws[k] |= flaw(block[k]) }
@@ -114,6 +126,7 @@ pub inline fn check_letters(text: [u8], count: Size, visit: fn(Size, [u8])) -> B
 
 pub inline fn are_letters(text: [u8], count: Size) -> Bool {
   require count <= text.size
+  claim result == letters.starts_with_letters(text, count)
 
   check_letters(text, count, (_, _) => {})
 }

@@ -1,4 +1,5 @@
 // Splits the lines of the input files.
+import ./rules/file { is_printable }
 
 pub const blank = ascii_set(" \t")
 
@@ -11,6 +12,8 @@ pub fn cut(line: [u8]) -> ([u8], [u8]) {
 
 // Returns none for a word that wouldn't be safe to print in a report.
 pub fn name_of(word: [u8]) -> Str? {
+  claim (result is not none) == is_printable(word)
+
   name = try word.utf8()
   if name.chars.any(char => char.is_unsafe_to_print()) { none } else { name }
 }

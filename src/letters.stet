@@ -4,3 +4,10 @@ pub const cultivated: u8 = 'A'
 pub const wild: u8 = 'B'
 pub const both: u8 = 'H'
 pub const unknown: u8 = '-'
+
+pub spec fn is_letter(byte: u8) -> Bool { byte is 'A' | 'B' | 'H' | '-' }
+
+// The text starts with `count` letters.
+pub spec fn starts_with_letters(text: [u8], count: Int) -> Bool {
+  count <= text.size and every i in 0..count { is_letter(text[i]) }
+}

@@ -127,13 +127,26 @@ pub fn Listing.new_batch(self) -> Batch { Batch { scan: Scan(@layout) } }
 
 // Reads whole lines of seedlings, and lists them.
 pub simd fn Listing.read(self, text: [u8], edit roll: Roll, edit batch: Batch, edit lines: Lines) {
+  require roll.tested == @layout.tested, batch.scan.layout.tested == @layout.tested
+
+  // The roll gets just the seedlings that a plain reader would, and the same bad line.
+  claim roll.contents() == (old roll).outcome(text, 0)
+
   simd512.enable()
-  roll.read(text, @layout.tested, seedling => {
-    if not batch.scan.add(text[seedling.row_start..]) { return false }
-    batch.seedlings.push(seedling)
+  var at: Size = 0
+  while roll.next(text, edit at) is some(line) {
+    invariant roll.outcome(text, at) == (old roll).outcome(text, 0)
+    invariant roll.tested == @layout.tested == batch.scan.layout.tested
+
+    if not batch.scan.add(text[line.seedling.row_start..]) {
+      roll.refuse(text, at)
+      continue
+    }
+
+    roll.accept(text, edit at, line)
+    batch.seedlings.push(line.seedling)
     if batch.scan.is_full() { @write_batch(text, edit batch, edit lines) }
-    true
-  })
+  }
 
   if batch.scan.rows > 0 { @write_batch(text, edit batch, edit lines) }
 }

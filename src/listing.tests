@@ -6,7 +6,9 @@ import ./samples { Repeat }
 
 fn listing_of(genome: Genome, text: [u8]) -> Text {
   listing = Listing(genome)
-  var roll = Roll(), batch = listing.new_batch(), lines = Lines { sheet: Sheet(0), ends: [0] }
+  var roll = Roll(genome.tested)
+  var batch = listing.new_batch()
+  var lines = Lines { sheet: Sheet(0), ends: [0] }
   lines.sheet.write(room_size, _ => 0)
   listing.read(text, edit roll, edit batch, edit lines)
   lines.sheet.text().utf8_lossy()

@@ -46,7 +46,7 @@ pub inline fn fold<S: Owned, R: Copy + Owned>(
     Sizes { piece, buffer: max(min(buffer_size, piece) / line, 1) * line + spare_bytes, line },
     (initial, register),
     lines => {
-      var roll = Roll()
+      var roll = Roll(genome.tested)
       found = work(lines, edit roll)
       (found, roll.close(seed))
     },

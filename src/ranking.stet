@@ -41,30 +41,45 @@ pub simd fn Contest.read(
   edit scan: Scan,
   edit entries: Entries,
 ) {
+  require roll.tested == @gauge.layout.tested == scan.layout.tested
+
+  // The roll gets just the seedlings that a plain reader would, and the same bad line.
+  claim roll.contents() == (old roll).outcome(text, 0)
+
   simd512.enable()
-  var batch = List<Seedling>()
-  tested = @gauge.layout.tested
-  roll.read(text, tested, seedling => {
-    row = text[seedling.row_start..]
-    if sieve is some(narrow) and not narrow.passes(row) { return blocks.are_letters(row, tested) }
-    judged = verdict.judge(@target.chromosome.letters(row), @target)
+  var batch = List<Seedling>(), at: Size = 0
+  tested = roll.tested
+  while roll.next(text, edit at) is some(line) {
+    invariant roll.outcome(text, at) == (old roll).outcome(text, 0)
+    invariant roll.tested == tested == scan.layout.tested
+
+    row = text[line.seedling.row_start..]
+    judged = @judge(sieve, row)
+    is_valid = if judged == :recommended { scan.add(row) } else { blocks.are_letters(row, tested) }
+    if not is_valid {
+      roll.refuse(text, at)
+      continue
+    }
+
+    roll.accept(text, edit at, line)
+    if @top is none and judged is some(found) { entries.verdicts.push(found) }
     if judged == :recommended {
-      if not scan.add(row) { return false }
-      batch.push(seedling)
+      batch.push(line.seedling)
       if scan.is_full() {
         @enter_batch(text, edit batch, edit scan, edit entries.candidates)
       }
-    } else if not blocks.are_letters(row, tested) {
-      return false
     }
-
-    if @top is none { entries.verdicts.push(judged) }
-    true
-  })
+  }
 
   if not batch.is_empty() {
     @enter_batch(text, edit batch, edit scan, edit entries.candidates)
   }
+}
+
+// Returns none if the sieve holds the row back.
+inline fn Contest.judge(self, sieve: Sieve?, row: [u8]) -> Verdict? {
+  if sieve is some(narrow) and not narrow.passes(row) { return none }
+  verdict.judge(@target.chromosome.letters(row), @target)
 }
 
 simd fn Contest.enter_batch(

@@ -7,6 +7,7 @@ import masks
 import cpu/simd512
 import ./blocks { bits_below, block_size }
 import ./genome { Genome }
+import ./letters { starts_with_letters }
 
 // How many words a vector has. Each list has that many spare ones before the first row.
 const lanes = 8
@@ -101,6 +102,7 @@ pub fn Scan.clear(edit self) { @rows = 0 }
 // Adds the row that the text starts with. Returns false if it has a byte that isn't a letter.
 pub inline fn Scan.add(edit self, text: [u8]) -> Bool {
   require not @is_full()
+  claim result == starts_with_letters(text, @layout.tested)
 
   start = @layout.first_word(@rows)
   last = @layout.tested / block_size
@@ -274,22 +276,22 @@ inline fn Around.next(self, at: Size, pick: fn(u64, u64) -> u64) -> u64 {
 
 // Neighbors count even if they're lone themselves, so the answer is the same from either end.
 simd fn mark_lones(
-  letters: Around,
+  given: Around,
   edit trusted_pure: [u64],
   edit trusted_wild: [u64],
   edit lones: [u64],
   edit members: [u64],
 ) {
-  require letters.end <= trusted_pure.size, letters.end <= trusted_wild.size
-  require letters.end <= lones.size, letters.end <= members.size
+  require given.end <= trusted_pure.size, given.end <= trusted_wild.size
+  require given.end <= lones.size, given.end <= members.size
 
   simd512.enable()
-  for at in lanes..letters.end {
-    (pure, wild) = (letters.pure[at], letters.wild[at])
+  for at in lanes..given.end {
+    (pure, wild) = (given.pure[at], given.wild[at])
     (pure_before, wild_before) =
-      (letters.previous(at, (bits, _) => bits), letters.previous(at, (_, bits) => bits))
+      (given.previous(at, (bits, _) => bits), given.previous(at, (_, bits) => bits))
     (pure_after, wild_after) =
-      (letters.next(at, (bits, _) => bits), letters.next(at, (_, bits) => bits))
+      (given.next(at, (bits, _) => bits), given.next(at, (_, bits) => bits))
     inner = (pure_before | wild_before) & (pure_after | wild_after)
     agree = ~((pure_before ^ pure_after) | (wild_before ^ wild_after))
     lone = (pure | wild) & inner & agree & ((pure ^ pure_before) | (wild ^ wild_before))

@@ -5,10 +5,28 @@
 import masks
 import ./blocks
 import ./fields
+import ./letters { starts_with_letters }
 import ./names { Entrants, Names, Roster }
+import ./rules/file { Contents, Plant, is_printable, line_at, next_line, plant_on }
+
+part proofs/seedlings
 
 // Where a seedling's name and letters are, in the text that's being read.
 pub data Seedling { name_start: Size, name_end: Size, row_start: Size }
+
+pub spec fn Seedling.is_in(self, text: [u8], tested: Int) -> Bool {
+  @name_start < @name_end <= text.size and 0 <= tested <= text.size - @row_start
+}
+
+pub spec fn Seedling.has_letters(self, text: [u8], tested: Int) -> Bool {
+  @is_in(text, tested) and starts_with_letters(text[@row_start..], tested)
+}
+
+pub spec fn Seedling.plant(self, text: [u8], tested: Int) -> Plant {
+  require @is_in(text, tested)
+
+  Plant { name: text[@name_start..@name_end], letters: text[@row_start..@row_start + tested] }
+}
 
 pub type Problem =
   | bad_name
@@ -28,82 +46,152 @@ pub fn Problem.message(self) -> Text {
 
 // What one piece has apart from letters, up to its first bad line.
 pub type Roll {
-  names: Names = Names(),  // They include the bad line's, if it's printable.
+  pub readonly tested: Size,  // How many letters a row needs.
+  names: Names = Names(),     // They include the bad line's, if it's printable.
   accepted: Size = 0,
   blanks: List<Size> = [],   // For each blank line, how many seedlings come before it.
   problem: Problem? = none,  // What's wrong with the line after the last seedling.
+  pub readonly plants: ProofOnly<List<Plant>> = proof_only([]),
+}
+  claim @accepted == @plants.size
+  // Every row that's accepted has a letter for each tested position.
+  claim every plant in @plants { plant.fits(@tested) }
+
+pub fn Roll.new(tested: Size) -> Roll { Roll { tested } }
+
+pub spec fn Roll.contents(self) -> Contents {
+  Contents { plants: @plants, has_bad_line: @problem is not none }
 }
 
-pub fn Roll.new() -> Roll { Roll {} }
+// What the roll should have once it has read the text from `at` on.
+pub spec fn Roll.outcome(self, text: [u8], at: Int) -> Contents {
+  require 0 <= at
 
-// Reads more of the piece's lines, such as "plant7 AAH-HB", and passes each seedling to `accept`.
+  @contents().read_on(text, at, @tested)
+}
+
+// Moves `at` to the next line that has a seedling, such as "plant7 AAH-HB". Returns none at the end
+// of the text, or at a bad line.
 //
-// Checking the letters costs as much as scanning them, so `accept` does both at once. If the first
-// `tested` bytes of the row aren't all letters, it has to return false and keep nothing.
-pub inline fn Roll.read(edit self, text: [u8], tested: Size, accept: fn(Seedling) -> Bool) {
-  if @problem is not none { return }
-  var at: Size = 0, is_usual = true
-  while at < text.size {
-    line = (if is_usual { usual_line(text, at, tested) } else { none })
-      else @any_line(text, at, tested)
-      else return
+// Checking the letters costs as much as scanning them, so the caller does both at once. It then
+// calls `accept` if the row starts with `tested` letters, and otherwise `refuse`.
+pub inline fn Roll.next(edit self, text: [u8], edit at: Size) -> Line? {
+  claim @plants == old @plants and @tested == old @tested
+  claim @outcome(text, at) == (old self).outcome(text, old at)
+  claim if result is some(line) {
+    not @contents().has_bad_line and line.is_at(text, at, @tested)
+  } else {
+    @contents() == @outcome(text, at)
+  }
 
-    seedling = line.seedling
-    if seedling.name_start < seedling.name_end {
-      if not accept(seedling) {
-        if not is_usual { panic("the letters of an unusual line have been checked") }
-        is_usual = false
-        continue
-      }
+  spec outcome = @outcome(text, at)
+  while at < text.size and @problem is none {
+    invariant @plants == old @plants and @tested == old @tested and @outcome(text, at) == outcome
 
-      @names.add(text[seedling.name_start..seedling.name_end])
-      @accepted += 1
-    }
-
+    line = usual_line(text, at, @tested) else @any_line(text, at) else return none
+    if line.seedling.name_start < line.seedling.name_end { return line }
     at = line.end
-    is_usual = true
+  }
+
+  none
+}
+
+// Adds the line's seedling, and moves `at` past it.
+pub inline fn Roll.accept(edit self, text: [u8], edit at: Size, line: Line) {
+  proved require not @contents().has_bad_line and line.is_at(text, at, @tested)
+  proved require line.seedling.has_letters(text, @tested)
+  claim @plants == old @plants + [line.seedling.plant(text, @tested)] and @tested == old @tested
+  claim @outcome(text, at) == (old self).outcome(text, old at)
+
+  @names.add(text[line.seedling.name_start..line.seedling.name_end])
+  @accepted += 1
+  @plants = proof_only(@plants + [line.seedling.plant(text, @tested)])
+  at = line.end
+}
+
+// Notes what's wrong with the line, after which `next` finds no more.
+pub fn Roll.refuse(edit self, text: [u8], at: Size) {
+  require at < text.size
+  claim @plants == old @plants and @tested == old @tested
+  claim @outcome(text, at) == (old self).outcome(text, at)
+
+  if @problem is none and @any_line(text, at) is not none {
+    panic("a line with a byte that isn't a letter in its row is bad")
   }
 }
 
 // The name is empty if the line is blank. `end` is where the next line starts.
-type Line { seedling: Seedling, end: Size }
+pub type Line { pub readonly seedling: Seedling, end: Size }
+
+// This is the line that starts at `at`, provided that its row turns out to be letters.
+pub spec fn Line.is_at(self, text: [u8], at: Int, tested: Int) -> Bool {
+  0 <= at < text.size
+    and @seedling.is_in(text, tested)
+    and if @seedling.has_letters(text, tested) {
+      plant_on(line_at(text, at)) == @seedling.plant(text, tested)
+        and @seedling.plant(text, tested).fits(tested)
+        and @end == next_line(text, at)
+    }
+}
 
 // Guesses that a line has an ASCII name, one space or tab, and then the right number of letters.
 // If those do turn out to be letters, the line can't have ended any sooner.
 inline fn usual_line(text: [u8], at: Size, tested: Size) -> Line? {
   require at < text.size
+  claim if result is some(line) { line.is_at(text, at, tested) }
 
   name_end = at + masks.first_set_bit(blocks.mask_at(text, at, byte => byte -% '!' > '~' - '!'))
   row_end = name_end + 1 + tested
   if name_end == at or row_end >= text.size or text[name_end] is not ' ' | '\t' { return none }
 
   seedling = Seedling { name_start: at, name_end, row_start: name_end + 1 }
+  prove every i in at..name_end { '!' <= text[i] <= '~' }
+  proof usual_line_is_right(text, seedling, tested)
   if text[row_end] == '\n' { return Line { seedling, end: row_end + 1 } }
   if text[row_end] != '\r' or text.get(row_end + 1) != '\n' { return none }
   Line { seedling, end: row_end + 2 }
 }
 
 // Reads a line of any shape, and checks all of it. Returns none if it's bad.
-fn Roll.any_line(edit self, text: [u8], at: Size, tested: Size) -> Line? {
+fn Roll.any_line(edit self, text: [u8], at: Size) -> Line? {
   require at < text.size
+  spec plant = plant_on(line_at(text, at))
+  claim @plants == old @plants and @tested == old @tested
+  claim if result is some(line) {
+    @problem == old @problem
+      and if plant.name.is_empty() {
+        line.seedling.name_start == line.seedling.name_end and line.end == next_line(text, at)
+      } else {
+        line.is_at(text, at, @tested) and line.seedling.has_letters(text, @tested)
+      }
+  } else {
+    @problem is not none and not plant.name.is_empty() and not plant.fits(@tested)
+  }
 
-  (whole, rest) = text[at..].cut('\n')
-  line = if rest is none { whole } else { whole.strip_suffix("\r") else whole }
-  (word, row) = fields.cut(line)
-  if word.is_empty() {
+  end = at + text[at..].find_or_end('\n')
+  line = text[at..end - Int(at < end < text.size and text[end - 1] == '\r')]
+  name_start = line.skip(0, fields.blank)
+  name_end = name_start + line[name_start..].find_in_or_end(fields.blank)
+  row_start = line.skip(name_end, fields.blank)
+  (name, row) = (line[name_start..name_end], line[row_start..].trim_end_chars(fields.blank))
+  prove line == line_at(text, at)
+  prove name_end == line.skip_out(name_start, fields.blank)
+  prove plant == Plant { name, letters: row }
+  if name.is_empty() {
     @blanks.push(@accepted)
-  } else if problem_in(word, row, tested) is some(problem) {
-    if problem is not :bad_name { @names.add(word) }
+  } else if problem_in(name, row, @tested) is some(problem) {
+    if problem is not :bad_name { @names.add(name) }
     @problem = problem
     return none
   }
 
-  name_start = at + line.skip(0, fields.blank)
-  name_end = name_start + word.size
-  row_start = at + line.skip(name_end - at, fields.blank)
   Line {
-    seedling: Seedling { name_start, name_end, row_start },
-    end: text.size - (rest?.size else 0),
+    seedling: Seedling {
+      name_start: at + name_start,
+      name_end: at + name_end,
+      row_start: at + row_start,
+    },
+    end: min(end + 1, text.size),
   }
 }
 
@@ -112,6 +200,7 @@ const letter_set = ascii_set("ABH-")
 fn problem_in(word: [u8], row: [u8], tested: Size) -> Problem? {
   // A row is only accepted if it has a letter for each tested position.
   claim if result is none { row.size == tested }
+  claim (result is none) == Plant { name: word, letters: row }.fits(tested)
 
   if fields.name_of(word) is none { return :bad_name }
   if row.size != tested { return :wrong_size(row.size, tested) }
@@ -129,7 +218,7 @@ pub type ClosedRoll {
 
 // The seed has to be the register's.
 pub fn Roll.close(take self, seed: u64) -> ClosedRoll {
-  Roll { names, accepted, blanks, problem } = take self
+  Roll { names, accepted, blanks, problem, .. } = take self
   ClosedRoll { entrants: Entrants(names, seed), accepted, blanks, problem }
 }
 

@@ -2,14 +2,17 @@
 fn read(pieces: [Str]) -> List<Text> {
   var register = Register(1, 0), found = List<Text>()
   for piece in pieces {
-    var roll = Roll()
-    roll.read(piece, 4, seedling => {
-      Seedling { name_start, name_end, row_start } = seedling
+    var roll = Roll(4), at: Size = 0
+    while roll.next(piece, edit at) is some(line) {
+      Seedling { name_start, name_end, row_start } = line.seedling
       row = piece.bytes[row_start..row_start + 4]
-      if not blocks.are_letters(row, 4) { return false }
-      found.push("{piece[name_start..name_end]}={row.utf8_lossy()}")
-      true
-    })
+      if blocks.are_letters(row, 4) {
+        roll.accept(piece, edit at, line)
+        found.push("{piece[name_start..name_end]}={row.utf8_lossy()}")
+      } else {
+        roll.refuse(piece, at)
+      }
+    }
 
     if register.add(roll.close(1)) is some(bad) { fail bad }
   }
