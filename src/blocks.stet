@@ -30,6 +30,11 @@ fn padded(rest: [u8]) -> [u8; block_size] {
   block
 }
 
+// Words that lie end to end make one long mask.
+pub spec fn is_set(words: [u64], bit: Int) -> Bool {
+  0 <= bit < 64 * words.size and has_bit(words[bit / 64], bit % 64)
+}
+
 // Returns a mask of the lowest `count` bits.
 pub inline fn bits_below(count: Int) -> u64 {
   require 0 <= count < 64

@@ -12,6 +12,8 @@ pub type Chromosome {
   claim @positions.size > 0
   claim every i in 1..@positions.size { @positions[i - 1] < @positions[i] }
 
+pub spec fn Chromosome.end(self) -> Int { @offset + @positions.size }
+
 // Returns this chromosome's part of a whole row.
 pub fn Chromosome.letters(self, row: [u8]) -> [u8] {
   require @offset + @positions.size <= row.size
@@ -25,6 +27,15 @@ pub type Genome {
   pub readonly bases: Int = 0,    // From each chromosome's first position to its last, inclusive.
   names: Set<Text> = Set(),
 }
+  // The chromosomes share out a row's letters, in order.
+  claim every n in 0..@chromosomes.size {
+    @chromosomes[n].offset == if n == 0 { 0 } else { @chromosomes[n - 1].end() }
+  }
+  claim @tested == if @chromosomes.last() is some(last) { last.end() } else { 0 }
+  claim every chromosome in @chromosomes { chromosome.end() <= @tested }
+  claim every n in 0..@chromosomes.size {
+    every m in 0..n { @chromosomes[m].end() <= @chromosomes[n].offset }
+  }
 
 pub table Problem | message: Str {
   bad_line        | "expected a chromosome and a position, which is a whole number of bases"
@@ -49,8 +60,6 @@ pub fn Genome.add_line(edit self, line: [u8]) {
   } else {
     @start_chromosome(fields.name_of(word) else fail Problem.bad_name, position)
   }
-
-  @tested += 1
 }
 
 fn Genome.start_chromosome(edit self, name: Str, position: Position) {
@@ -58,6 +67,7 @@ fn Genome.start_chromosome(edit self, name: Str, position: Position) {
   @bases = @bases.checked_add(1) else fail Problem.too_long
   @names.add(name)
   @chromosomes.push(Chromosome { name, positions: [position], offset: @tested })
+  @tested += 1
 }
 
 fn Genome.extend_last(edit self, position: Position) {
@@ -68,4 +78,5 @@ fn Genome.extend_last(edit self, position: Position) {
   if position <= previous { fail Problem.not_rising }
   @bases = @bases.checked_add(position - previous) else fail Problem.too_long
   positions.push(position)
+  @tested += 1
 }

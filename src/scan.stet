@@ -5,9 +5,12 @@
 // on reversed bits carries it backward. That gives each letter its known neighbors, 512 at a time.
 import masks
 import cpu/simd512
-import ./blocks { bits_below, block_size }
+import ./blocks { bits_below, block_size, is_set }
 import ./genome { Genome }
-import ./letters { starts_with_letters }
+import ./letters { is_letter, starts_with_letters }
+import ./rules/strand { Strand, starts_of }
+
+part proofs/layout
 
 // How many words a vector has. Each list has that many spare ones before the first row.
 const lanes = 8
@@ -21,27 +24,48 @@ pub type Layout {
   pub readonly tested: Size,
   pub readonly row_words: Size,
   pub readonly rows: Size,  // How many fit.
-  starts: List<u64>,        // Each chromosome's first letter.
-  ends: List<u64>,          // Its last.
+  starts: List<u64>,  // Each chromosome's first letter.
+  ends: List<u64>,  // Its last.
   chromosomes: List<Size>,  // For each word of a row, how many chromosomes start before it.
+  pub readonly map: ProofOnly<List<Bool>>,  // Whether each letter starts a chromosome.
 }
+  claim @row_words == @tested / block_size + 1 and @map.size == @tested
+  claim every row in 0..@rows { has_starts(@starts, @origin(row), @row_words, @map) }
+  claim is_set(@starts, @origin(@rows)) and is_boundary(@map, 0)
+  claim are_ends(@ends, @starts)
 
 pub fn Layout.new(genome: Genome) -> Layout {
+  claim result.tested == genome.tested and result.map == starts_of(genome)
+
   row_words = genome.tested / block_size + 1
   rows = max(1, batch_words / row_words)
   var starts = List.filled(lanes + (rows * row_words).round_up(64) + 1, u64(0))
   var ends = copy starts
-  for row in 0..=rows {
-    row_start = block_size * (lanes + row * row_words)
-    mark_boundary(edit starts, edit ends, row_start)
-    if row == rows { break }
-    for chromosome in genome.chromosomes {
-      mark_boundary(
-        edit starts,
-        edit ends,
-        row_start + chromosome.offset + chromosome.positions.size,
-      )
+  spec map = starts_of(genome)
+  for row in 0..rows {
+    invariant are_ends(ends, starts)
+    invariant every earlier in 0..row {
+      has_starts(starts, origin_of(row_words, earlier), row_words, map)
     }
+
+    invariant every bit in origin_of(row_words, row)..64 * starts.size { not is_set(starts, bit) }
+
+    spec before = starts
+    mark_row(edit starts, edit ends, genome, block_size * (lanes + row * row_words))
+    prove every earlier in 0..row {
+      has_starts(starts, origin_of(row_words, earlier), row_words, map)
+    } by {
+      rows_are_apart(row_words, earlier, row)
+    }
+
+    proof rows_are_apart(row_words, row, row + 1)
+  }
+
+  mark_boundary(edit starts, edit ends, block_size * (lanes + rows * row_words))
+  prove every row in 0..rows {
+    has_starts(starts, origin_of(row_words, row), row_words, map)
+  } by {
+    rows_are_apart(row_words, row, rows)
   }
 
   var chromosomes: List<Size> = [0]
@@ -49,13 +73,60 @@ pub fn Layout.new(genome: Genome) -> Layout {
     chromosomes.push(chromosomes[at] + starts[lanes + at].count_ones())
   }
 
-  Layout { tested: genome.tested, row_words, rows, starts, ends, chromosomes }
+  map_starts: ProofOnly<List<Bool>> = proof_only(map)
+  Layout { tested: genome.tested, row_words, rows, starts, ends, chromosomes, map: map_starts }
+}
+
+fn mark_row(edit starts: [u64], edit ends: [u64], genome: Genome, origin: Size) {
+  proved require are_ends(ends, starts)
+  claim are_ends(ends, starts)
+  claim every bit in 0..64 * starts.size {
+    is_set(starts, bit) == (is_set(old starts, bit) or is_boundary(starts_of(genome), bit - origin))
+  }
+
+  claim origin + genome.tested < 64 * starts.size
+
+  for number, chromosome in genome.chromosomes {
+    invariant are_ends(ends, starts)
+    invariant every bit in 0..64 * starts.size {
+      is_set(starts, bit)
+        == (is_set(old starts, bit)
+          or any n in 0..number { genome.chromosomes[n].offset == bit - origin })
+    }
+
+    mark_boundary(edit starts, edit ends, origin + chromosome.offset)
+  }
+
+  mark_boundary(edit starts, edit ends, origin + genome.tested)
 }
 
 fn mark_boundary(edit starts: [u64], edit ends: [u64], bit: Size) {
-  starts[bit / 64] |= u64(1) << (bit % 64)
-  ends[(bit - 1) / 64] |= u64(1) << ((bit - 1) % 64)
+  require bit > 0
+  proved require are_ends(ends, starts)
+  claim are_ends(ends, starts) and bit < 64 * starts.size
+  claim every other in 0..64 * starts.size {
+    is_set(starts, other) == (is_set(old starts, other) or other == bit)
+  }
+
+  set_bit(edit starts, bit)
+  set_bit(edit ends, bit - 1)
 }
+
+fn set_bit(edit words: [u64], bit: Size) {
+  claim bit < 64 * words.size
+  claim every other in 0..64 * words.size {
+    is_set(words, other) == (is_set(old words, other) or other == bit)
+  }
+
+  words[bit / 64] |= u64(1) << (bit % 64)
+}
+
+// The bit of a row's first letter.
+pub spec fn Layout.origin(self, row: Int) -> Int { origin_of(@row_words, row) }
+
+pub spec fn origin_of(row_words: Int, row: Int) -> Int { 64 * (lanes + row * row_words) }
+
+pub spec fn Layout.strand(self, row: [u8]) -> Strand { Strand { letters: row, starts: @map } }
 
 pub inline fn Layout.first_word(self, row: Size) -> Size { lanes + row * @row_words }
 
