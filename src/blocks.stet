@@ -105,7 +105,7 @@ const lookahead = 16
 
 // Returns whether the text starts with `count` letters, and passes each block of them to `visit`
 // with its number. The last block is never full, so it has up to 64 bytes that don't belong.
-pub inline fn check_letters(text: [u8], count: Size, visit: fn(Size, [u8])) -> Bool {
+pub inline fn check_letters(text: [u8], count: Size, visit: fn(Int, [u8])) -> Bool {
   require count <= text.size
   claim result == letters.starts_with_letters(text, count)
 

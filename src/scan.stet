@@ -10,7 +10,7 @@ import ./genome { Genome }
 import ./letters { is_letter, starts_with_letters }
 import ./rules/strand { Strand, starts_of }
 
-part proofs/layout
+part proofs/layout, proofs/neighbors, proofs/scan
 
 // How many words a vector has. Each list has that many spare ones before the first row.
 const lanes = 8
@@ -139,6 +139,17 @@ pub inline fn Layout.chromosome_of(self, letter: Size) -> Size {
 // neither.
 type Readings { pure: List<u64>, wild: List<u64> }
 
+// Some of the readings.
+type Pick = pure | wild | cultivated
+
+inline fn Pick.from(self, pure: u64, wild: u64) -> u64 {
+  match self {
+    :pure => pure
+    :wild => wild
+    :cultivated => pure & ~wild
+  }
+}
+
 // A *stretch* is a segment, or the unknowns at an end of a chromosome.
 pub type Scan {
   pub readonly layout: read Layout,
@@ -147,12 +158,28 @@ pub type Scan {
   trusted: Readings,  // The readings that aren't lone.
   pub readonly lones: List<u64>,
   pub readonly members: List<u64>,  // The trusted readings, and the unknowns at the ends.
-  pub readonly firsts: List<u64>,   // The first member of each stretch that was looked for.
-  pub readonly lasts: List<u64>,    // The last, after `find_cultivated`.
+  pub readonly firsts: List<u64>,  // The first member of each stretch that was looked for.
+  pub readonly lasts: List<u64>,  // The last, after `find_cultivated`.
   pub readonly changes: List<u64>,  // The firsts that follow a change, after `find_stretches`.
+  pub readonly added: ProofOnly<List<List<u8>>> = proof_only([]),  // Each row's letters.
 }
+  claim @rows == @added.size <= @layout.rows
+  claim @letters.pure.size == @letters.wild.size == @layout.starts.size
+  claim @trusted.pure.size == @trusted.wild.size == @layout.starts.size
+  claim every row in 0..@rows {
+    @added[row].size == @layout.tested
+      and has_letters(
+        @letters.pure,
+        @letters.wild,
+        @layout.origin(row),
+        @layout.row_words,
+        @added[row],
+      )
+  }
 
 pub fn Scan.new(layout: Layout) -> Scan {
+  claim result.layout == layout and result.rows == 0
+
   words = List.filled(layout.starts.size, u64(0))
   Scan {
     layout,
@@ -168,51 +195,150 @@ pub fn Scan.new(layout: Layout) -> Scan {
 
 pub inline fn Scan.is_full(self) -> Bool { @rows == @layout.rows }
 
-pub fn Scan.clear(edit self) { @rows = 0 }
+pub fn Scan.clear(edit self) {
+  claim @rows == 0 and @layout == old @layout
+
+  @rows = 0
+  @added = proof_only([])
+}
 
 // Adds the row that the text starts with. Returns false if it has a byte that isn't a letter.
 pub inline fn Scan.add(edit self, text: [u8]) -> Bool {
   require not @is_full()
-  claim result == starts_with_letters(text, @layout.tested)
+  claim result == starts_with_letters(text, @layout.tested) and @layout == old @layout
+  claim @added == if result { old @added + [text[..@layout.tested]] } else { old @added }
 
   start = @layout.first_word(@rows)
-  last = @layout.tested / block_size
-  edit pure = @letters.pure[start..start + last + 1]
-  edit wild = @letters.wild[start..start + last + 1]
-  is_valid = blocks.check_letters(text, @layout.tested, (number, block) => {
+  end = start + @layout.tested / block_size + 1
+  spec (pure, wild) = (@letters.pure, @letters.wild)
+  is_valid =
+    split(text, @layout.tested, edit @letters.pure[start..end], edit @letters.wild[start..end])
+  prove every row in 0..@rows {
+    has_letters(@letters.pure, @letters.wild, @layout.origin(row), @layout.row_words, @added[row])
+  } by {
+    rows_are_apart(@layout.row_words, row, @rows)
+  }
+
+  prove if is_valid {
+    has_letters(
+      @letters.pure,
+      @letters.wild,
+      @layout.origin(@rows),
+      @layout.row_words,
+      text[..@layout.tested],
+    )
+  }
+
+  @added = proof_only(if is_valid { @added + [text[..@layout.tested]] } else { @added })
+  @rows += Int(is_valid)
+  is_valid
+}
+
+// Splits the first `count` letters into their two masks, or returns false if they aren't letters.
+inline fn split(text: [u8], count: Size, edit pure: [u64], edit wild: [u64]) -> Bool {
+  require pure.size == count / block_size + 1, wild.size == pure.size
+  claim result == starts_with_letters(text, count)
+  claim if result { has_letters(pure, wild, 0, pure.size, text[..count]) }
+
+  is_valid = blocks.check_letters(text, count, (number, block) => {
+    invariant every done in 0..number { has_bits_of(text, count, done, pure[done], wild[done]) }
+
     // Of the four letters, only A and B lack this bit, and only B and H the next.
     pure[number] = masks.bitmask_x64(k => block[k] & 8 == 0)
     wild[number] = masks.bitmask_x64(k => block[k] & 1 == 0)
   })
 
-  pure[last] &= bits_below(@layout.tested % block_size)
-  wild[last] &= bits_below(@layout.tested % block_size)
-  @rows += Int(is_valid)
+  last = count / block_size
+  prove every done in 0..last + 1 { has_bits_of(text, count, done, pure[done], wild[done]) }
+  pure[last] &= bits_below(count % block_size)
+  wild[last] &= bits_below(count % block_size)
   is_valid
 }
 
 pub inline fn Scan.trusted_wild(self) -> [u64] { @trusted.wild }
 
+pub spec fn Scan.strand(self, row: Int) -> Strand {
+  require 0 <= row < @rows
+
+  @layout.strand(@added[row])
+}
+
+// The masks say what the plain scan does of each bit of the row's words.
+pub spec fn Scan.has_stretches(self, row: Int) -> Bool {
+  require 0 <= row < @rows
+
+  (strand, origin) = (@strand(row), @layout.origin(row))
+  every bit in origin..origin + 64 * @layout.row_words {
+    is_set(@lones, bit) == strand.is_lone(bit - origin)
+      and is_set(@members, bit) == strand.is_member(bit - origin)
+      and is_set(@firsts, bit) == strand.starts_stretch(bit - origin)
+      and is_set(@changes, bit) == strand.follows_change(bit - origin)
+  }
+}
+
+pub spec fn Scan.has_cultivated(self, row: Int) -> Bool {
+  require 0 <= row < @rows
+
+  (strand, origin) = (@strand(row), @layout.origin(row))
+  every bit in origin..origin + 64 * @layout.row_words {
+    is_set(@firsts, bit) == strand.starts_cultivated(bit - origin)
+      and is_set(@lasts, bit) == strand.ends_cultivated(bit - origin)
+      and is_set(@trusted.wild, bit) == strand.is_wild(bit - origin)
+  }
+}
+
 // Finds the lone letters and all the stretches of the rows that have been added.
 pub fn Scan.find_stretches(edit self) {
+  claim @added == old @added and @layout == old @layout
+  claim every row in 0..@rows { @has_stretches(row) }
+
   @find_lones()
-  with_neighbors(@trusted, @layout, @rows, around => {
-    mark_firsts(around, @members, edit @firsts, edit @changes)
+  whole: ProofOnly<Strand> = proof_only(@whole())
+  with_neighbors(@trusted, @layout, @rows, proof_only(whole.trusted()), around => {
+    mark_firsts(around, whole, @members, edit @firsts, edit @changes)
   })
+
+  prove @whole() == whole
+  prove every row in 0..@rows { @has_stretches(row) } by { row_has_stretches(self, row) }
 }
 
 // Finds just their cultivated segments.
 pub fn Scan.find_cultivated(edit self) {
+  claim @added == old @added and @layout == old @layout
+  claim every row in 0..@rows { @has_cultivated(row) }
+
   @find_lones()
-  with_neighbors(@trusted, @layout, @rows, around => {
-    mark_cultivated(around, edit @firsts, edit @lasts)
+  whole: ProofOnly<Strand> = proof_only(@whole())
+  with_neighbors(@trusted, @layout, @rows, proof_only(whole.trusted()), around => {
+    mark_cultivated(around, whole, edit @firsts, edit @lasts)
   })
+
+  prove @whole() == whole
+  prove every row in 0..@rows { @has_cultivated(row) } by { row_has_cultivated(self, row) }
 }
 
 fn Scan.find_lones(edit self) {
-  with_neighbors(@letters, @layout, @rows, around => {
+  claim @added == old @added and @layout == old @layout
+  claim spells(@whole().trusted(), @trusted.pure, @trusted.wild, @layout.starts, @layout.ends)
+  claim has_lones(@whole(), words_in(@whole()), @trusted.pure, @trusted.wild, @lones, @members)
+
+  spec whole = @whole()
+  proof whole_is_spelled(self)
+  with_neighbors(@letters, @layout, @rows, proof_only(whole), around => {
     mark_lones(around, edit @trusted.pure, edit @trusted.wild, edit @lones, edit @members)
   })
+
+  prove @whole() == whole
+  prove every at in lanes..words_in(whole) {
+    is_word(
+      whole.trusted(),
+      at,
+      @trusted.pure[at],
+      @trusted.wild[at],
+      @layout.starts[at],
+      @layout.ends[at],
+    )
+  }
 }
 
 // All that it takes to find each letter's known neighbors, up to the word `end`. `before` is the
@@ -227,6 +353,7 @@ type Around {
   wild_before: [u64],
   pure_after: [u64],
   wild_after: [u64],
+  strand: ProofOnly<Strand>,  // The whole batch, as one long row.
 }
   where end < starts.size,
     ends.size == starts.size,
@@ -236,15 +363,32 @@ type Around {
     wild_before.size == starts.size,
     pure_after.size == starts.size,
     wild_after.size == starts.size
+  claim words_in(@strand) <= @end and spells(@strand, @pure, @wild, @starts, @ends)
+  claim every at in lanes..words_in(@strand) {
+    comes_before(@strand, at, @pure_before[at - 1], @wild_before[at - 1], @starts[at - 1])
+  }
+  claim every at in lanes..words_in(@strand) {
+    comes_after(@strand, at, @pure_after[at + 1], @wild_after[at + 1], @ends[at + 1])
+  }
 
 // A word only looks at the two beside it. That's enough unless one is all unknown, which is rare.
-inline fn with_neighbors(readings: Readings, layout: Layout, rows: Size, pass: fn(Around)) {
+inline fn with_neighbors(
+  readings: Readings,
+  layout: Layout,
+  rows: Size,
+  strand: ProofOnly<Strand>,
+  pass: fn(Around),
+) {
+  proved require spells(strand, readings.pure, readings.wild, layout.starts, layout.ends)
+  proved require strand.letters.size == layout.origin(rows)
+
   end = layout.first_word(rows)
   if has_empty_word(readings.pure[..end], readings.wild[..end], layout.starts[..end]) {
-    (before, after) = bridged(readings, layout, end)
-    pass(around(readings, before, after, layout, end))
+    (before, after) = bridged(readings, layout, end, strand)
+    pass(around(readings, before, after, layout, end, strand))
   } else {
-    pass(around(readings, readings, readings, layout, end))
+    proof full_words_suffice(strand, readings.pure, readings.wild, layout.starts, layout.ends)
+    pass(around(readings, readings, readings, layout, end, strand))
   }
 }
 
@@ -254,7 +398,14 @@ inline fn around(
   after: Readings,
   layout: Layout,
   end: Size,
+  strand: ProofOnly<Strand>,
 ) -> Around {
+  proved require end == words_in(strand)
+    and spells(strand, own.pure, own.wild, layout.starts, layout.ends)
+  proved require before.lead_up_to(strand, layout.starts, end)
+  proved require after.follow_from(strand, layout.ends, lanes)
+  claim result.strand == strand
+
   Around {
     end: end.round_up(lanes),
     starts: layout.starts,
@@ -265,16 +416,20 @@ inline fn around(
     wild_before: before.wild,
     pure_after: after.pure,
     wild_after: after.wild,
+    strand,
   }
 }
 
 // Nothing has to be handed on through a word in which a chromosome starts.
 simd fn has_empty_word(pure: [u64], wild: [u64], starts: [u64]) -> Bool {
   require wild.size == pure.size, starts.size == pure.size
+  claim result or every at in lanes..pure.size { pure[at] | wild[at] | starts[at] != 0 }
 
   simd512.enable()
   var empty: u64 = 0
   for at in lanes..pure.size {
+    invariant empty != 0 or every done in lanes..at { pure[done] | wild[done] | starts[done] != 0 }
+
     empty |= if pure[at] | wild[at] | starts[at] == 0 { 1 } else { 0 }
   }
 
@@ -282,20 +437,61 @@ simd fn has_empty_word(pure: [u64], wild: [u64], starts: [u64]) -> Bool {
 }
 
 // Returns two copies in which each empty word has the nearest reading before it, or after it.
-fn bridged(readings: Readings, layout: Layout, end: Size) -> (Readings, Readings) {
+fn bridged(
+  readings: Readings,
+  layout: Layout,
+  end: Size,
+  strand: ProofOnly<Strand>,
+) -> (Readings, Readings) {
+  proved require end == words_in(strand)
+  proved require spells(strand, readings.pure, readings.wild, layout.starts, layout.ends)
+  claim result.0.lead_up_to(strand, layout.starts, end)
+  claim result.1.follow_from(strand, layout.ends, lanes)
+
   var before = copy readings, after = copy readings
   for at in lanes..end {
+    invariant before.lead_up_to(strand, layout.starts, min(at + 1, end))
+    invariant every later in at..end {
+      before.pure[later] == readings.pure[later] and before.wild[later] == readings.wild[later]
+    }
+
+    proof word_before(
+      strand,
+      at,
+      readings.pure[at],
+      readings.wild[at],
+      layout.starts[at],
+      layout.ends[at],
+    )
     if readings.pure[at] | readings.wild[at] | layout.starts[at] != 0 { continue }
     stops = before.pure[at - 1] | before.wild[at - 1] | layout.starts[at - 1]
     before.pure[at] = highest(before.pure[at - 1], stops)
     before.wild[at] = highest(before.wild[at - 1], stops)
+    proof one_bit_is_handed_on(before.pure[at], before.wild[at])
+    prove comes_before(strand, at + 1, before.pure[at], before.wild[at], layout.starts[at])
   }
 
   for at in reverse lanes..end {
+    invariant after.follow_from(strand, layout.ends, max(at - 1, lanes))
+    invariant every earlier in lanes..at {
+      after.pure[earlier] == readings.pure[earlier]
+        and after.wild[earlier] == readings.wild[earlier]
+    }
+
+    proof word_after(
+      strand,
+      at,
+      readings.pure[at],
+      readings.wild[at],
+      layout.starts[at],
+      layout.ends[at],
+    )
     if readings.pure[at] | readings.wild[at] | layout.ends[at] != 0 { continue }
     stops = after.pure[at + 1] | after.wild[at + 1] | layout.ends[at + 1]
     after.pure[at] = lowest(after.pure[at + 1], stops)
     after.wild[at] = lowest(after.wild[at + 1], stops)
+    proof one_bit_is_handed_on(after.pure[at], after.wild[at])
+    prove comes_after(strand, at - 1, after.pure[at], after.wild[at], layout.ends[at])
   }
 
   (before, after)
@@ -324,25 +520,50 @@ inline fn lowest(marks: u64, stops: u64) -> u64 {
   if marks & (0 -% stops) != 0 { 1 } else { 0 }
 }
 
-// Returns the letters of a word whose previous reading, on the same chromosome, is one that `pick`
-// picks from `pure` and `wild`.
-inline fn Around.previous(self, at: Size, pick: fn(u64, u64) -> u64) -> u64 {
+// Returns the letters of a word whose previous reading, on the same chromosome, is one of those.
+inline fn Around.previous(self, at: Size, pick: Pick) -> u64 {
   require 0 < at < @end
+  claim if lanes <= at < words_in(@strand) {
+    every k in 0..64 { has_bit(result, k) == pick.has(@strand.before(64 * at + k)) }
+  }
 
   (pure, wild) = (@pure_before[at - 1], @wild_before[at - 1])
-  carry = highest(pick(pure, wild), pure | wild | @starts[at - 1])
+  carry = highest(pick.from(pure, wild), pure | wild | @starts[at - 1])
   stops = @pure[at] | @wild[at] | @starts[at]
-  carried_up(pick(@pure[at], @wild[at]), stops, carry) & ~@starts[at]
+  carried = carried_up(pick.from(@pure[at], @wild[at]), stops, carry)
+  proof if lanes <= at < words_in(@strand) {
+    picks_highest(pick, pure, wild, @starts[at - 1])
+    prove every k in 0..64 {
+      (has_bit(carried, k) and not has_bit(@starts[at], k)) == pick.has(@strand.before(64 * at + k))
+    } by {
+      carries_up(@strand, at, @pure[at], @wild[at], @starts[at], @ends[at], pick, carry, k)
+    }
+  }
+
+  carried & ~@starts[at]
 }
 
 // Returns those whose next reading is.
-inline fn Around.next(self, at: Size, pick: fn(u64, u64) -> u64) -> u64 {
+inline fn Around.next(self, at: Size, pick: Pick) -> u64 {
   require at < @end
+  claim if lanes <= at < words_in(@strand) {
+    every k in 0..64 { has_bit(result, k) == pick.has(@strand.after(64 * at + k)) }
+  }
 
   (pure, wild) = (@pure_after[at + 1], @wild_after[at + 1])
-  carry = lowest(pick(pure, wild), pure | wild | @ends[at + 1])
+  carry = lowest(pick.from(pure, wild), pure | wild | @ends[at + 1])
   stops = @pure[at] | @wild[at] | @ends[at]
-  carried_down(pick(@pure[at], @wild[at]), stops, carry) & ~@ends[at]
+  carried = carried_down(pick.from(@pure[at], @wild[at]), stops, carry)
+  proof if lanes <= at < words_in(@strand) {
+    picks_lowest(pick, pure, wild, @ends[at + 1])
+    prove every k in 0..64 {
+      (has_bit(carried, k) and not has_bit(@ends[at], k)) == pick.has(@strand.after(64 * at + k))
+    } by {
+      carries_down(@strand, at, @pure[at], @wild[at], @starts[at], @ends[at], pick, carry, k)
+    }
+  }
+
+  carried & ~@ends[at]
 }
 
 // Neighbors count even if they're lone themselves, so the answer is the same from either end.
@@ -355,14 +576,22 @@ simd fn mark_lones(
 ) {
   require given.end <= trusted_pure.size, given.end <= trusted_wild.size
   require given.end <= lones.size, given.end <= members.size
+  claim has_lones(given.strand, words_in(given.strand), trusted_pure, trusted_wild, lones, members)
 
   simd512.enable()
   for at in lanes..given.end {
+    invariant has_lones(
+      given.strand,
+      min(at, words_in(given.strand)),
+      trusted_pure,
+      trusted_wild,
+      lones,
+      members,
+    )
+
     (pure, wild) = (given.pure[at], given.wild[at])
-    (pure_before, wild_before) =
-      (given.previous(at, (bits, _) => bits), given.previous(at, (_, bits) => bits))
-    (pure_after, wild_after) =
-      (given.next(at, (bits, _) => bits), given.next(at, (_, bits) => bits))
+    (pure_before, wild_before) = (given.previous(at, :pure), given.previous(at, :wild))
+    (pure_after, wild_after) = (given.next(at, :pure), given.next(at, :wild))
     inner = (pure_before | wild_before) & (pure_after | wild_after)
     agree = ~((pure_before ^ pure_after) | (wild_before ^ wild_after))
     lone = (pure | wild) & inner & agree & ((pure ^ pure_before) | (wild ^ wild_before))
@@ -370,33 +599,77 @@ simd fn mark_lones(
     trusted_wild[at] = wild & ~lone
     lones[at] = lone
     members[at] = ((pure | wild) & ~lone) | ~inner
+    prove if at < words_in(given.strand) {
+      is_lones_word(given.strand, at, trusted_pure[at], trusted_wild[at], lones[at], members[at])
+    } by {
+      neighbors_are_letters(given.strand, at)
+    }
   }
 }
 
-simd fn mark_firsts(trusted: Around, members: [u64], edit firsts: [u64], edit changes: [u64]) {
+simd fn mark_firsts(
+  trusted: Around,
+  given: ProofOnly<Strand>,
+  members: [u64],
+  edit firsts: [u64],
+  edit changes: [u64],
+) {
   require trusted.end <= members.size, trusted.end <= firsts.size, trusted.end <= changes.size
+  spec is_given = trusted.strand == given.trusted()
+    and words_in(given) <= members.size
+    and every at in lanes..words_in(given) { is_members_word(given, at, members[at]) }
+  claim if is_given {
+    every at in lanes..words_in(given) { is_firsts_word(given, at, firsts[at], changes[at]) }
+  }
 
   simd512.enable()
   for at in lanes..trusted.end {
+    invariant if is_given {
+      every done in lanes..min(at, words_in(given)) {
+        is_firsts_word(given, done, firsts[done], changes[done])
+      }
+    }
+
     (pure, wild) = (trusted.pure[at], trusted.wild[at])
-    (pure_before, wild_before) =
-      (trusted.previous(at, (bits, _) => bits), trusted.previous(at, (_, bits) => bits))
+    (pure_before, wild_before) = (trusted.previous(at, :pure), trusted.previous(at, :wild))
     segments = (pure | wild) & ((pure ^ pure_before) | (wild ^ wild_before))
     outer = members[at] & ~(pure | wild)
     outer_before = members[at - 1] & ~(trusted.pure[at - 1] | trusted.wild[at - 1])
     firsts[at] = segments | (outer & (trusted.starts[at] | ~((outer <<% 1) | (outer_before >> 63))))
     changes[at] = segments & (pure_before | wild_before)
+    proof if is_given and at < words_in(given) {
+      neighbors_are_letters(trusted.strand, at)
+      prove every k in 0..64 { has_bit(segments, k) == given.starts_segment(64 * at + k) }
+      prove every k in 0..64 { has_bit(outer, k) == given.is_outer(64 * at + k) }
+      prove at == lanes or has_bit(outer_before, 63) == given.is_outer(64 * at - 1)
+      prove is_firsts_word(given, at, firsts[at], changes[at])
+    }
   }
 }
 
-simd fn mark_cultivated(trusted: Around, edit firsts: [u64], edit lasts: [u64]) {
+simd fn mark_cultivated(
+  trusted: Around,
+  given: ProofOnly<Strand>,
+  edit firsts: [u64],
+  edit lasts: [u64],
+) {
   require trusted.end <= firsts.size, trusted.end <= lasts.size
+  spec is_given = trusted.strand == given.trusted()
+  claim if is_given {
+    every at in lanes..words_in(given) { is_cultivated_word(given, at, firsts[at], lasts[at]) }
+  }
 
   simd512.enable()
   for at in lanes..trusted.end {
+    invariant if is_given {
+      every done in lanes..min(at, words_in(given)) {
+        is_cultivated_word(given, done, firsts[done], lasts[done])
+      }
+    }
+
     cultivated = trusted.pure[at] & ~trusted.wild[at]
-    firsts[at] = cultivated & ~trusted.previous(at, (pure, wild) => pure & ~wild)
-    lasts[at] = cultivated & ~trusted.next(at, (pure, wild) => pure & ~wild)
+    firsts[at] = cultivated & ~trusted.previous(at, :cultivated)
+    lasts[at] = cultivated & ~trusted.next(at, :cultivated)
   }
 }
 

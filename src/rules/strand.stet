@@ -1,11 +1,16 @@
 // The plain scan, one letter at a time. Only claims use this.
 import ../genome { Genome }
+import ../letters { is_letter }
 
 // A row's letters, and whether each is the first of a chromosome.
 pub spec data Strand { letters: [u8], starts: [Bool] }
 
 pub spec fn starts_of(genome: Genome) -> [Bool] {
   range_list(0, genome.tested).map(i => genome.chromosomes.any(each => each.offset == i))
+}
+
+pub spec fn Strand.is_of_letters(self) -> Bool {
+  every letter in @letters { is_letter(letter) }
 }
 
 // What follows the row is one more chromosome, of unknowns.
@@ -18,6 +23,7 @@ pub spec fn Strand.is_start(self, i: Int) -> Bool {
 // The nearest known reading before i on its chromosome, or - if there's none.
 pub spec fn Strand.before(self, i: Int) -> u8 {
   decreases i
+  claim if @is_of_letters() { is_letter(result) }
 
   if @is_start(i) { return '-' }
   if @at(i - 1) != '-' { @at(i - 1) } else { @before(i - 1) }
@@ -26,6 +32,7 @@ pub spec fn Strand.before(self, i: Int) -> u8 {
 // The nearest after it.
 pub spec fn Strand.after(self, i: Int) -> u8 {
   decreases @letters.size - i
+  claim if @is_of_letters() { is_letter(result) }
 
   if @is_start(i + 1) or i >= @letters.size { return '-' }
   if @at(i + 1) != '-' { @at(i + 1) } else { @after(i + 1) }
@@ -61,9 +68,15 @@ pub spec fn Strand.starts_segment(self, i: Int) -> Bool {
   @trusted().at(i) != '-' and @trusted().at(i) != @trusted().before(i)
 }
 
-pub spec fn Strand.ends_segment(self, i: Int) -> Bool {
-  @trusted().at(i) != '-' and @trusted().at(i) != @trusted().after(i)
+pub spec fn Strand.starts_cultivated(self, i: Int) -> Bool {
+  @trusted().at(i) == 'A' and @trusted().before(i) != 'A'
 }
+
+pub spec fn Strand.ends_cultivated(self, i: Int) -> Bool {
+  @trusted().at(i) == 'A' and @trusted().after(i) != 'A'
+}
+
+pub spec fn Strand.is_wild(self, i: Int) -> Bool { @trusted().at(i) is 'B' | 'H' }
 
 pub spec fn Strand.starts_stretch(self, i: Int) -> Bool {
   @starts_segment(i) or (@is_outer(i) and (@is_start(i) or not @is_outer(i - 1)))
@@ -72,4 +85,22 @@ pub spec fn Strand.starts_stretch(self, i: Int) -> Bool {
 // A segment starts at i, and isn't its chromosome's first.
 pub spec fn Strand.follows_change(self, i: Int) -> Bool {
   @starts_segment(i) and @trusted().before(i) != '-'
+}
+
+pub proof fn Strand.looks_back_past(self, from: Int, to: Int) {
+  require from <= to
+  require every i in from..to { @at(i) == '-' and not @is_start(i + 1) }
+  decreases to - from
+  claim @before(to) == @before(from)
+
+  if from < to { @looks_back_past(from, to - 1) }
+}
+
+pub proof fn Strand.looks_on_past(self, from: Int, to: Int) {
+  require from <= to
+  require every i in from + 1..to + 1 { @at(i) == '-' and not @is_start(i) }
+  decreases to - from
+  claim @after(from) == @after(to)
+
+  if from < to { @looks_on_past(from + 1, to) }
 }
