@@ -46,24 +46,52 @@ pub inline fn bits_below(count: Int) -> u64 {
 // Returns the highest set bit in start..end, or start - 1 if there's none. Where that range is in
 // one word, no branch depends on the bits.
 pub inline fn bit_before(words: [u64], start: Size, end: Size) -> Int {
+  claim if start <= end {
+    start - 1 <= result < end
+      and (result < start or is_set(words, result))
+      and every bit in result + 1..end { not is_set(words, bit) }
+  }
+
   var at = end / 64, word = words[at] & bits_below(end % 64)
   while at > start / 64 and word == 0 {
+    invariant 0 <= at <= end / 64 and (start > end or at >= start / 64)
+    invariant every k in 0..64 {
+      has_bit(word, k) == (64 * at + k < end and is_set(words, 64 * at + k))
+    }
+
+    invariant every bit in 64 * at + 64..end { not is_set(words, bit) }
+
     at -= 1
     word = words[at]
   }
 
+  prove word == 0 or has_bit(word, word.bit_width() - 1) by bits
+  prove every k in 0..64 { k < word.bit_width() or not has_bit(word, k) } by bits
   max(64 * at + word.bit_width(), start) - 1
 }
 
 // Returns the lowest set bit in start..end, or `end` if there's none.
 pub inline fn bit_from(words: [u64], start: Size, end: Size) -> Int {
+  claim if start <= end {
+    start <= result <= end
+      and (result == end or is_set(words, result))
+      and every bit in start..result { not is_set(words, bit) }
+  }
+
   var at = start / 64, word = words[at] & ~bits_below(start % 64)
   while at < end / 64 and word == 0 {
+    invariant at >= start / 64 and (start > end or at <= end / 64)
+    invariant every k in 0..64 {
+      has_bit(word, k) == (64 * at + k >= start and is_set(words, 64 * at + k))
+    }
+
+    invariant every bit in start..64 * at { not is_set(words, bit) }
+
     at += 1
     word = words[at]
   }
 
-  min(64 * at + word.trailing_zeros(), end)
+  min(64 * at + masks.first_set_bit(word), end)
 }
 
 // Returns how many bits are set in start..end.

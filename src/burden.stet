@@ -1,10 +1,15 @@
 // Measures the unwanted wild material that a recommended seedling would bring to the next cross.
 import masks
 import cpu/simd512
-import ./blocks { bit_before, bit_from }
+import ./blocks { bit_before, bit_from, is_set }
 import ./genome { Genome, Position }
+import ./rules/drag { Amounts, Reach, first_of, last_of, reach_in, widest_drag }
+import ./rules/strand { Strand, starts_of }
 import ./scan { Layout, Scan }
 import ./target { Target }
+import ./verdict { is_recommended, wild_readings_span }
+
+part proofs/burden
 
 // The parent changes somewhere between these two known positions.
 pub data Change { after: Position, before: Position }
@@ -18,6 +23,16 @@ pub data Burden {
   right: Change?,
 }
 
+pub spec fn Burden.amounts(self) -> Amounts {
+  Amounts {
+    drag_max: @drag_max,
+    drag_min: @drag_min,
+    elsewhere_max: @elsewhere_max,
+    left: if @left is some(change) { (Int(change.after), Int(change.before)) } else { none },
+    right: if @right is some(change) { (Int(change.after), Int(change.before)) } else { none },
+  }
+}
+
 // A burden in fewer bits. The first four are indexes on the target's chromosome.
 pub data Measure {
   start: Size,  // The letters in start..end lie between the cultivated segments on each side.
@@ -27,9 +42,15 @@ pub data Measure {
   elsewhere_max: Int,
 }
 
+pub spec fn Measure.reach(self) -> Reach {
+  Reach { start: @start, end: @end, first_wild: @first_wild, last_wild: @last_wild }
+}
+
 // Returns the drag if the letters in start..end may all be wild. Nothing is known beyond the tested
 // positions, for any seedling, so the count stops there.
 pub inline fn drag_between(target: Target, start: Size, end: Size) -> Int {
+  claim result == widest_drag(target, start, end)
+
   positions = target.chromosome.positions
   from = positions[max(start - 1, 0)] + Int(start > 0)
   to = positions[min(end, positions.size - 1)] - Int(end < positions.size)
@@ -37,6 +58,8 @@ pub inline fn drag_between(target: Target, start: Size, end: Size) -> Int {
 }
 
 pub inline fn Measure.burden(self, target: Target) -> Burden {
+  claim result.amounts() == @reach().amounts(target, @elsewhere_max)
+
   positions = target.chromosome.positions
   (wild_from, wild_to) = (positions[@first_wild], positions[@last_wild])
   Burden {
@@ -62,11 +85,16 @@ type Weights = [u64; 65]
 pub type Gauge {
   pub readonly layout: Layout,
   pub readonly target: read Target,
-  bases: Int,
+  pub readonly genome: read Genome,
   weights: List<Weights>,  // For each word of a row.
 }
+  claim @target.is_on(@genome)
+  claim @layout.tested == @genome.tested and @layout.map == starts_of(@genome)
 
 pub fn Gauge.new(genome: Genome, target: Target) -> Gauge {
+  proved require target.is_on(genome)
+  claim identical(result.genome, genome) and result.target == target
+
   layout = Layout(genome)
   var weights = List.filled(layout.row_words, [u64(0); 65])
   for chromosome in genome.chromosomes {
@@ -76,31 +104,59 @@ pub fn Gauge.new(genome: Genome, target: Target) -> Gauge {
     }
   }
 
-  Gauge { layout, target, bases: genome.bases, weights }
+  Gauge { layout, target, genome, weights }
 }
 
 // Measures each of the scan's rows. They have to be recommended, which puts the target inside a
 // stretch of wild segments.
 pub simd fn Gauge.measure(self, edit scan: Scan) -> List<Measure> {
+  proved require scan.layout == @layout
+  claim scan.added == old scan.added and scan.layout == @layout and result.size == scan.rows
+  claim every row in 0..scan.rows {
+    if is_recommended(scan.added[row], @target) {
+      result[row].reach() == reach_in(scan.strand(row), @target)
+    }
+  }
+
   simd512.enable()
   scan.find_cultivated()
   cultivated = @cultivated_bases(scan)
+  List.filled_by(scan.rows, row => @measure_row(scan, row, Int(cultivated[row])))
+}
+
+inline fn Gauge.measure_row(self, scan: Scan, row: Size, cultivated: Int) -> Measure {
+  spec is_scanned = scan.layout == @layout and row < scan.rows and scan.has_cultivated(row)
+  claim if is_scanned and is_recommended(scan.added[row], @target) {
+    result.reach() == reach_in(scan.strand(row), @target)
+  }
+
   target = @target
   size = target.chromosome.positions.size
-  (firsts, lasts, wild) = (scan.firsts[..], scan.lasts[..], scan.trusted_wild())
-  List.filled_by(scan.rows, row => {
-    origin = 64 * @layout.first_word(row) + target.chromosome.offset
-    start = bit_before(lasts, origin, origin + target.left) + 1 - origin
-    end = bit_from(firsts, origin + target.right + 1, origin + size) - origin
-    stretch = drag_between(target, start, end) + (target.to - target.from) + 1
-    Measure {
-      start,
-      end,
-      first_wild: bit_from(wild, origin + start, origin + size) - origin,
-      last_wild: bit_before(wild, origin, origin + end) - origin,
-      elsewhere_max: @bases - Int(cultivated[row]) - stretch,
+  wild = scan.trusted_wild()
+  origin = 64 * @layout.first_word(row) + target.chromosome.offset
+  start = bit_before(scan.lasts, origin, origin + target.left) + 1 - origin
+  end = bit_from(scan.firsts, origin + target.right + 1, origin + size) - origin
+  first_wild = bit_from(wild, origin + start, origin + size) - origin
+  last_wild = bit_before(wild, origin, origin + end) - origin
+  proof if is_scanned and is_recommended(scan.added[row], @target) {
+    strand = scan.strand(row)
+    offset = target.chromosome.offset
+    reach = reach_in(strand, target)
+    reach_ends_at_segments(@genome, target, strand)
+    prove every i in offset..offset + size {
+      is_set(scan.lasts, origin + i - offset) == strand.ends_cultivated(i)
+        and is_set(scan.firsts, origin + i - offset) == strand.starts_cultivated(i)
+        and is_set(wild, origin + i - offset) == strand.is_wild(i)
     }
-  })
+
+    prove start == reach.start
+    prove end == reach.end
+    prove first_wild == reach.first_wild
+    prove last_wild == reach.last_wild
+  }
+
+  stretch = drag_between(target, start, end) + (target.to - target.from) + 1
+  Measure { start, end, first_wild, last_wild, elsewhere_max: @genome.bases - cultivated - stretch }
 }
 
 // Returns each row's bases in cultivated segments. That's the sum of their last positions, less the

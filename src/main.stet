@@ -90,7 +90,12 @@ fn read_entries(genome: Genome, file: cli.FileOrDash, contest: Contest) -> (Rank
       (piece, edit roll) => {
         var entries = Entries(), scan = contest.new_scan()
         sieve = Latest.get()
-        piece.read(text => contest.read(sieve, text, edit roll, edit scan, edit entries))
+        piece.read(text => {
+          invariant contest.is_ready(scan)
+
+          contest.read(sieve, text, edit roll, edit scan, edit entries)
+        })
+
         entries
       },
       (edit so_far, take entries, _) => if so_far.add(contest, entries) is some(sieve) {
@@ -102,6 +107,8 @@ fn read_entries(genome: Genome, file: cli.FileOrDash, contest: Contest) -> (Rank
 
 // Prints nothing until every row is read, since a ranking of only some could pick the wrong plant.
 fn rank(genome: Genome, file: cli.FileOrDash, place: Target, top: Top?) {
+  proved require place.is_on(genome)
+
   contest = Contest(genome, place, top)
   var (ranked, roster) = read_entries(genome, file, contest)
   sections = ranked.finish(contest)

@@ -19,12 +19,23 @@ pub type Top = Int where it >= 1
 
 // What's being asked for, and all that's prepared for it.
 pub type Contest { target: read Target, gauge: Gauge, format: Format, top: Top? }
+  claim @target == @gauge.target
 
 pub fn Contest.new(genome: Genome, target: Target, top: Top?) -> Contest {
+  proved require target.is_on(genome)
+
   Contest { target, gauge: Gauge(genome, target), format: Format(genome, target), top }
 }
 
-pub fn Contest.new_scan(self) -> Scan { Scan(@gauge.layout) }
+pub fn Contest.new_scan(self) -> Scan {
+  claim @is_ready(result)
+
+  Scan(@gauge.layout)
+}
+
+pub spec fn Contest.is_ready(self, scan: Scan) -> Bool {
+  scan.layout == @gauge.layout and scan.rows == 0
+}
 
 // One piece's seedlings. It has a verdict for each, unless only the top is wanted.
 pub type Entries { candidates: Candidates = Candidates(), verdicts: List<Verdict> = [] }
@@ -41,7 +52,9 @@ pub simd fn Contest.read(
   edit scan: Scan,
   edit entries: Entries,
 ) {
-  require roll.tested == @gauge.layout.tested == scan.layout.tested
+  require roll.tested == @gauge.layout.tested
+  proved require @is_ready(scan)
+  claim @is_ready(scan)
 
   // The roll gets just the seedlings that a plain reader would, and the same bad line.
   claim roll.contents() == (old roll).outcome(text, 0)
@@ -51,7 +64,7 @@ pub simd fn Contest.read(
   tested = roll.tested
   while roll.next(text, edit at) is some(line) {
     invariant roll.outcome(text, at) == (old roll).outcome(text, 0)
-    invariant roll.tested == tested == scan.layout.tested
+    invariant roll.tested == tested and scan.layout == @gauge.layout and scan.rows == batch.size
 
     row = text[line.seedling.row_start..]
     judged = @judge(sieve, row)
@@ -89,6 +102,9 @@ simd fn Contest.enter_batch(
   edit scan: Scan,
   edit entered: Candidates,
 ) {
+  proved require scan.layout == @gauge.layout
+  claim @is_ready(scan) and batch.is_empty()
+
   simd512.enable()
   for at, measure in @gauge.measure(edit scan) {
     Seedling { name_start, name_end, .. } = batch[at]

@@ -168,6 +168,7 @@ pub type Scan {
   claim @trusted.pure.size == @trusted.wild.size == @layout.starts.size
   claim every row in 0..@rows {
     @added[row].size == @layout.tested
+      and @layout.strand(@added[row]).is_of_letters()
       and has_letters(
         @letters.pure,
         @letters.wild,

@@ -22,8 +22,14 @@ pub table Problem | message: LogLine {
   untested        | "--target has to lie within its chromosome's tested positions"
 }
 
+pub spec fn Target.is_on(self, genome: Genome) -> Bool {
+  genome.chromosomes.get(@number) == @chromosome
+}
+
 // Reads a target such as "chr3:1500" or "chr3:1500-1900". Both ends are part of it.
 pub fn parse(genome: Genome, text: Str) -> Target {
+  claim if succeeds { result.is_on(genome) }
+
   (name, some(range)) = text.cut_last(':') else fail Problem.bad_form
   (start, end) = range.cut('-')
   from = parse_position(start) else fail Problem.bad_form

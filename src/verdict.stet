@@ -30,8 +30,17 @@ pub fn judge(row: [u8], target: Target) -> Verdict {
   if is_supported(row, target.left, target.right, wild: false) { :cultivated } else { :unclear }
 }
 
+// `whole` is a whole row.
+pub spec fn is_recommended(whole: [u8], target: Target) -> Bool {
+  if target.chromosome.end() > whole.size { return false }
+  row = whole[target.chromosome.offset..target.chromosome.end()]
+  any i in 0..row.size {
+    any j in i + 1..row.size { wild_readings_span(row, target, i, j) }
+  }
+}
+
 // The readings at i and j are wild, the target is between them, and so is no other kind of reading.
-spec fn wild_readings_span(row: [u8], target: Target, i: Int, j: Int) -> Bool {
+pub spec fn wild_readings_span(row: [u8], target: Target, i: Int, j: Int) -> Bool {
   row[i] is 'B' | 'H'
     and row[j] is 'B' | 'H'
     and target.chromosome.positions[i] <= target.from

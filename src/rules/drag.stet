@@ -1,0 +1,73 @@
+// How much wild material a recommended seedling has, by the plain scan. Only claims use this.
+import ../target { Target }
+import ./strand { Strand }
+
+// Indexes on the target's chromosome. The letters in start..end lie between the nearest cultivated
+// readings on each side of the target, and the other two are the outermost wild readings there.
+// Lone letters don't count as readings.
+pub spec data Reach { start: Int, end: Int, first_wild: Int, last_wild: Int }
+
+pub spec fn reach_in(strand: Strand, target: Target) -> Reach {
+  offset = target.chromosome.offset
+  trusted = strand.trusted()
+  start = last_of(trusted, "A", offset, offset + target.left) + 1
+  end = first_of(trusted, "A", offset + target.right + 1, target.chromosome.end())
+  Reach {
+    start: start - offset,
+    end: end - offset,
+    first_wild: first_of(trusted, "BH", start, end) - offset,
+    last_wild: last_of(trusted, "BH", start, end) - offset,
+  }
+}
+
+// The first of these letters in start..end, or `end` if there's none.
+pub spec fn first_of(strand: Strand, letters: [u8], start: Int, end: Int) -> Int {
+  decreases end - start
+  claim min(start, end) <= result <= end and (result == end or letters.has(strand.at(result)))
+  claim every i in start..result { not letters.has(strand.at(i)) }
+
+  if start >= end { return end }
+  if letters.has(strand.at(start)) { start } else { first_of(strand, letters, start + 1, end) }
+}
+
+// The last of them, or start - 1 if there's none.
+pub spec fn last_of(strand: Strand, letters: [u8], start: Int, end: Int) -> Int {
+  decreases end - start
+  claim start - 1 <= result < max(start, end) and (result < start or letters.has(strand.at(result)))
+  claim every i in result + 1..end { not letters.has(strand.at(i)) }
+
+  if start >= end { return start - 1 }
+  if letters.has(strand.at(end - 1)) { end - 1 } else { last_of(strand, letters, start, end - 1) }
+}
+
+pub spec fn position_at(target: Target, i: Int) -> Int { target.chromosome.positions.get(i) else 0 }
+
+// The wild stretch may run from just after one cultivated reading to just before the other. With
+// none on a side, it stops at the outermost tested position.
+pub spec fn widest_drag(target: Target, start: Int, end: Int) -> Int {
+  size = target.chromosome.positions.size
+  from = if start > 0 { position_at(target, start - 1) + 1 } else { position_at(target, 0) }
+  to = if end < size { position_at(target, end) - 1 } else { position_at(target, size - 1) }
+  (target.from - from) + (to - target.to)
+}
+
+// What the table gives for a recommended seedling. A change is the two positions that it's between.
+pub spec data Amounts {
+  drag_max: Int,
+  drag_min: Int,
+  elsewhere_max: Int,
+  left: (Int, Int)?,
+  right: (Int, Int)?,
+}
+
+pub spec fn Reach.amounts(self, target: Target, elsewhere_max: Int) -> Amounts {
+  (wild_from, wild_to) = (position_at(target, @first_wild), position_at(target, @last_wild))
+  has_right = @end < target.chromosome.positions.size
+  Amounts {
+    drag_max: widest_drag(target, @start, @end),
+    drag_min: (target.from - wild_from) + (wild_to - target.to),
+    elsewhere_max,
+    left: if @start > 0 { (position_at(target, @start - 1), wild_from) } else { none },
+    right: if has_right { (wild_to, position_at(target, @end)) } else { none },
+  }
+}
