@@ -94,6 +94,32 @@ pub inline fn bit_from(words: [u64], start: Size, end: Size) -> Int {
   min(64 * at + masks.first_set_bit(word), end)
 }
 
+pub spec fn ones_below(word: u64, end: Int) -> Int {
+  decreases end
+
+  if end <= 0 { 0 } else { ones_below(word, end - 1) + Int(has_bit(word, end - 1)) }
+}
+
+pub proof fn ones_are_counted(word: u64, end: Int) {
+  require 0 <= end <= 64
+  decreases end
+  claim ones_below(word, end)
+    == (if end == 64 { word } else { word & bits_below(end) }).count_ones()
+
+  if end > 0 {
+    ones_are_counted(word, end - 1)
+    one_more_bit(word, end - 1)
+  }
+}
+
+proof fn one_more_bit(word: u64, k: Int) {
+  require 0 <= k < 64
+  claim (if k == 63 { word } else { word & bits_below(k + 1) }).count_ones()
+      == (word & bits_below(k)).count_ones() + Int(has_bit(word, k)) by {
+    cases k
+  }
+}
+
 // Returns how many bits are set in start..end.
 pub inline fn count_bits(words: [u64], start: Size, end: Size) -> Int {
   var count = (words[end / 64] & bits_below(end % 64)).count_ones()

@@ -1,15 +1,17 @@
 // Measures the unwanted wild material that a recommended seedling would bring to the next cross.
 import masks
 import cpu/simd512
-import ./blocks { bit_before, bit_from, is_set }
+import ./blocks { bit_before, bit_from, is_set, ones_are_counted, ones_below }
 import ./genome { Genome, Position }
-import ./rules/drag { Amounts, Reach, first_of, last_of, reach_in, widest_drag }
+import ./rules/drag {
+  Amounts, Reach, amounts_of, first_of, is_in_cultivated, last_of, reach_in, widest_drag,
+}
 import ./rules/strand { Strand, starts_of }
-import ./scan { Layout, Scan }
+import ./scan { Layout, Scan, rows_are_apart }
 import ./target { Target }
 import ./verdict { is_recommended, wild_readings_span }
 
-part proofs/burden
+part proofs/burden, proofs/bases
 
 // The parent changes somewhere between these two known positions.
 pub data Change { after: Position, before: Position }
@@ -46,6 +48,10 @@ pub spec fn Measure.reach(self) -> Reach {
   Reach { start: @start, end: @end, first_wild: @first_wild, last_wild: @last_wild }
 }
 
+pub spec fn Measure.amounts(self, target: Target) -> Amounts {
+  @reach().amounts(target, @elsewhere_max)
+}
+
 // Returns the drag if the letters in start..end may all be wild. Nothing is known beyond the tested
 // positions, for any seedling, so the count stops there.
 pub inline fn drag_between(target: Target, start: Size, end: Size) -> Int {
@@ -58,7 +64,7 @@ pub inline fn drag_between(target: Target, start: Size, end: Size) -> Int {
 }
 
 pub inline fn Measure.burden(self, target: Target) -> Burden {
-  claim result.amounts() == @reach().amounts(target, @elsewhere_max)
+  claim result.amounts() == @amounts(target)
 
   positions = target.chromosome.positions
   (wild_from, wild_to) = (positions[@first_wild], positions[@last_wild])
@@ -90,6 +96,7 @@ pub type Gauge {
 }
   claim @target.is_on(@genome)
   claim @layout.tested == @genome.tested and @layout.map == starts_of(@genome)
+  claim @weights.size == @layout.row_words and has_positions(@weights, @genome, @genome.tested)
 
 pub fn Gauge.new(genome: Genome, target: Target) -> Gauge {
   proved require target.is_on(genome)
@@ -97,8 +104,18 @@ pub fn Gauge.new(genome: Genome, target: Target) -> Gauge {
 
   layout = Layout(genome)
   var weights = List.filled(layout.row_words, [u64(0); 65])
-  for chromosome in genome.chromosomes {
+  for number, chromosome in genome.chromosomes {
+    invariant weights.size == layout.row_words
+    invariant has_positions(
+      weights,
+      genome,
+      if number == 0 { 0 } else { genome.chromosomes[number - 1].end() },
+    )
+
     for index, position in chromosome.positions {
+      invariant weights.size == layout.row_words
+      invariant has_positions(weights, genome, chromosome.offset + index)
+
       letter = chromosome.offset + index
       weights[letter / 64][letter % 64] = u64(position)
     }
@@ -114,7 +131,7 @@ pub simd fn Gauge.measure(self, edit scan: Scan) -> List<Measure> {
   claim scan.added == old scan.added and scan.layout == @layout and result.size == scan.rows
   claim every row in 0..scan.rows {
     if is_recommended(scan.added[row], @target) {
-      result[row].reach() == reach_in(scan.strand(row), @target)
+      result[row].amounts(@target) == amounts_of(@genome, @target, scan.added[row])
     }
   }
 
@@ -129,6 +146,12 @@ inline fn Gauge.measure_row(self, scan: Scan, row: Size, cultivated: Int) -> Mea
   claim if is_scanned and is_recommended(scan.added[row], @target) {
     result.reach() == reach_in(scan.strand(row), @target)
   }
+
+  claim result.elsewhere_max
+    == @genome.bases
+      - cultivated
+      - widest_drag(@target, result.start, result.end)
+      - (@target.to - @target.from + 1)
 
   target = @target
   size = target.chromosome.positions.size
@@ -162,25 +185,62 @@ inline fn Gauge.measure_row(self, scan: Scan, row: Size, cultivated: Int) -> Mea
 // Returns each row's bases in cultivated segments. That's the sum of their last positions, less the
 // sum of their first, plus their count. A sum may wrap around, but the difference is exact.
 inline fn Gauge.cultivated_bases(self, scan: Scan) -> List<u64> {
-  var bases = List.filled(scan.rows, u64(0))
+  proved require scan.layout == @layout and every row in 0..scan.rows { scan.has_cultivated(row) }
+  claim result.size == scan.rows
+  claim every row in 0..scan.rows {
+    result[row] == drag.cultivated_bases(@genome, scan.strand(row), @genome.tested)
+  }
+
+  var bases = List.filled(scan.rows, u64(0)), words = scan.busy_words(scan.firsts, scan.lasts)
   var row: Size = 0, row_start = @layout.first_word(0)
-  scan.each_word(scan.firsts, scan.lasts, (at, firsts, lasts) => {
+  loop {
+    invariant words.one == scan.firsts and words.other == scan.lasts
+    invariant 64 * words.end == @layout.origin(scan.rows)
+    invariant 64 * row_start == @layout.origin(row) and row_start <= words.done
+    invariant @has_sums(scan, bases, words.done)
+
+    spec done = words.done
+    next = words.next()
+    proof idle_words_add_nothing(self, scan, bases, done, next else words.end)
+    at = next else break
     while at >= row_start + @weights.size {
+      invariant 64 * row_start == @layout.origin(row) and row_start <= at
+
       (row, row_start) = (row + 1, row_start + @weights.size)
     }
 
-    weights = @weights[at - row_start]
+    (weights, firsts, lasts) = (@weights[at - row_start], scan.firsts[at], scan.lasts[at])
+    spec before = bases
     bases[row] +%= sum_of(weights, lasts) -% sum_of(weights, firsts) +% u64(lasts.count_ones())
-  })
+    proof word_is_added(self, scan, before, bases, row, at, at - row_start)
+  }
+
+  prove every each in 0..scan.rows {
+    bases[each] == drag.cultivated_bases(@genome, scan.strand(each), @genome.tested)
+  } by {
+    rows_are_apart(@layout.row_words, each, scan.rows)
+    edges_add_up(@genome, scan.strand(each), 64 * @layout.row_words)
+  }
 
   bases
 }
 
 // A word's count of bits is hard to predict, so this takes several whether or not they're there.
 inline fn sum_of(weights: Weights, word: u64) -> u64 {
+  claim if weights[64] == 0 { result == wrapped(weighed(weights, word, 64)) }
+
   var sum: u64 = 0, left = word
   loop {
+    invariant if weights[64] == 0 {
+      wrapped(sum + weighed(weights, left, 64)) == wrapped(weighed(weights, word, 64))
+    }
+
     for _ in 0..6 {
+      invariant if weights[64] == 0 {
+        wrapped(sum + weighed(weights, left, 64)) == wrapped(weighed(weights, word, 64))
+      }
+
+      proof lowest_bit_is_taken(weights, left, 64)
       sum +%= weights[masks.first_set_bit(left)]
       left = masks.clear_first_set_bit(left)
     }

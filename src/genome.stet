@@ -26,13 +26,31 @@ pub type Genome {
   pub readonly tested: Size = 0,  // How many letters a row has.
   pub readonly bases: Int = 0,    // From each chromosome's first position to its last, inclusive.
   names: Set<Text> = Set(),
+  pub readonly positions: ProofOnly<List<Int>> = proof_only([]),  // For each letter of a row.
+  pub readonly steps: ProofOnly<List<Int>> = proof_only([]),      // How many bases each one adds.
 }
+  claim @positions.size == @steps.size == @tested and @bases == @steps.sum()
+  claim every chromosome in @chromosomes { chromosome.end() <= @tested }
+  claim every chromosome in @chromosomes {
+    every i in 0..chromosome.positions.size {
+      @positions[chromosome.offset + i] == chromosome.positions[i]
+    }
+  }
+  claim every i in 0..@tested {
+    @steps[i] >= 1
+      and @positions[i] >= 0
+      and @steps[i]
+        == if i == 0 or @chromosomes.any(each => each.offset == i) {
+          1
+        } else {
+          @positions[i] - @positions[i - 1]
+        }
+  }
   // The chromosomes share out a row's letters, in order.
   claim every n in 0..@chromosomes.size {
     @chromosomes[n].offset == if n == 0 { 0 } else { @chromosomes[n - 1].end() }
   }
   claim @tested == if @chromosomes.last() is some(last) { last.end() } else { 0 }
-  claim every chromosome in @chromosomes { chromosome.end() <= @tested }
   claim every n in 0..@chromosomes.size {
     every m in 0..n { @chromosomes[m].end() <= @chromosomes[n].offset }
   }
@@ -67,6 +85,7 @@ fn Genome.start_chromosome(edit self, name: Str, position: Position) {
   @bases = @bases.checked_add(1) else fail Problem.too_long
   @names.add(name)
   @chromosomes.push(Chromosome { name, positions: [position], offset: @tested })
+  (@positions, @steps) = (proof_only(@positions + [position]), proof_only(@steps + [1]))
   @tested += 1
 }
 
@@ -78,5 +97,7 @@ fn Genome.extend_last(edit self, position: Position) {
   if position <= previous { fail Problem.not_rising }
   @bases = @bases.checked_add(position - previous) else fail Problem.too_long
   positions.push(position)
+  @positions = proof_only(@positions + [position])
+  @steps = proof_only(@steps + [position - previous])
   @tested += 1
 }

@@ -674,28 +674,74 @@ simd fn mark_cultivated(
   }
 }
 
-// Calls `visit` with the index of each of the rows' words in which either mask has a bit, and with
-// the two masks' words.
-pub inline fn Scan.each_word(self, one: [u64], other: [u64], visit: fn(Size, u64, u64)) {
-  end = @layout.first_word(@rows)
-  for start in lanes..end by 64 {
-    (ones, others) = (one[start..start + 64], other[start..start + 64])
-    var busy = masks.bitmask_x64(k => ones[k] | others[k] != 0)
-    if end - start < 64 { busy &= bits_below(end - start) }
-    while busy != 0 {
-      at = masks.first_set_bit(busy)
-      visit(start + at, ones[at], others[at])
-      busy = masks.clear_first_set_bit(busy)
-    }
+// Finds the rows' words in which either of two masks has a bit, 64 words at a time.
+pub type BusyWords {
+  pub readonly one: [u64],
+  pub readonly other: [u64],
+  pub readonly end: Size,
+  scanned: Size = lanes,  // Where the words that `busy` stands for end.
+  busy: u64 = 0,
+  pub readonly done: ProofOnly<Int> = proof_only(lanes),  // The word after the last that it gave.
+}
+  claim lanes <= @done <= @end and @scanned - 64 <= @done <= @scanned
+  claim every k in 0..64 {
+    has_bit(@busy, k) == (@done <= @scanned - 64 + k < @end and @is_busy(@scanned - 64 + k))
   }
+
+pub spec fn BusyWords.is_busy(self, at: Int) -> Bool {
+  (@one.get(at) else 0) != 0 or (@other.get(at) else 0) != 0
+}
+
+pub inline fn Scan.busy_words(self, one: [u64], other: [u64]) -> BusyWords {
+  claim result.one == one and result.other == other
+  claim 64 * result.done == @layout.origin(0) and 64 * result.end == @layout.origin(@rows)
+
+  BusyWords { one, other, end: @layout.first_word(@rows) }
+}
+
+pub inline fn BusyWords.next(edit self) -> Size? {
+  claim @one == old @one and @other == old @other and @end == old @end
+  claim if result is some(at) { old @done <= at < @end and @done == at + 1 }
+  claim every at in old @done..(result else @end) { not @is_busy(at) }
+
+  while @busy == 0 {
+    invariant @one == old @one and @other == old @other and @end == old @end
+    invariant lanes <= old @done <= @done <= @end and @scanned - 64 <= @done <= @scanned
+    invariant every at in old @done..@done { not @is_busy(at) }
+    invariant every k in 0..64 {
+      has_bit(@busy, k) == (@done <= @scanned - 64 + k < @end and @is_busy(@scanned - 64 + k))
+    }
+
+    start = @scanned
+    prove every at in @done..min(start, @end) { not @is_busy(at) } by {
+      prove not has_bit(@busy, at - start + 64)
+    }
+
+    if start >= @end { return none }
+    (ones, others) = (@one[start..start + 64], @other[start..start + 64])
+    @busy = masks.bitmask_x64(k => ones[k] | others[k] != 0)
+    if @end - start < 64 { @busy &= bits_below(@end - start) }
+    @scanned = start + 64
+    @done = proof_only(start)
+  }
+
+  at = @scanned - 64 + masks.first_set_bit(@busy)
+  prove every skipped in @done..at { not @is_busy(skipped) } by {
+    prove not has_bit(@busy, skipped - @scanned + 64)
+  }
+
+  @busy = masks.clear_first_set_bit(@busy)
+  @done = proof_only(at + 1)
+  at
 }
 
 // Fills the start of the list with the mask's bits in the rows' words, and then one that's past
 // them all. `usual` is how many it writes for a word whether or not they're there, to save a
 // branch.
 pub inline fn Scan.list_bits(self, mask: [u64], usual: Size, edit bits: List<Size>) {
-  var count: Size = 0
-  @each_word(mask, mask, (at, word, _) => {
+  var count: Size = 0, words = @busy_words(mask, mask)
+  while words.next() is some(at) {
+    word = mask[at]
     if bits.size <= count + 64 { bits.grow_by(512, 0) }
     edit room = bits[count..count + 64]
     var left = word
@@ -710,7 +756,7 @@ pub inline fn Scan.list_bits(self, mask: [u64], usual: Size, edit bits: List<Siz
     }
 
     count += word.count_ones()
-  })
+  }
 
   bits.grow_to(count + 1, 0)
   bits[count] = 64 * mask.size

@@ -1,6 +1,7 @@
 // How much wild material a recommended seedling has, by the plain scan. Only claims use this.
+import ../genome { Genome }
 import ../target { Target }
-import ./strand { Strand }
+import ./strand { Strand, starts_of }
 
 // Indexes on the target's chromosome. The letters in start..end lie between the nearest cultivated
 // readings on each side of the target, and the other two are the outermost wild readings there.
@@ -70,4 +71,33 @@ pub spec fn Reach.amounts(self, target: Target, elsewhere_max: Int) -> Amounts {
     left: if @start > 0 { (position_at(target, @start - 1), wild_from) } else { none },
     right: if has_right { (wild_to, position_at(target, @end)) } else { none },
   }
+}
+
+// The bases between the letter before i and i are in a cultivated segment.
+pub spec fn is_in_cultivated(strand: Strand, i: Int) -> Bool {
+  trusted = strand.trusted()
+  trusted.before(i) == 'A'
+    and (trusted.at(i) == 'A' or (trusted.at(i) == '-' and trusted.after(i) == 'A'))
+}
+
+// How many bases are in cultivated segments, as far as the first `count` letters.
+pub spec fn cultivated_bases(genome: Genome, strand: Strand, count: Int) -> Int {
+  require count <= genome.tested
+  decreases count
+
+  if count <= 0 { return 0 }
+  i = count - 1
+  cultivated_bases(genome, strand, i)
+    + if is_in_cultivated(strand, i) { genome.steps[i] } else { Int(strand.starts_cultivated(i)) }
+}
+
+// `letters` is a whole row.
+pub spec fn amounts_of(genome: Genome, target: Target, letters: [u8]) -> Amounts {
+  strand = Strand { letters, starts: starts_of(genome) }
+  reach = reach_in(strand, target)
+  around_target = widest_drag(target, reach.start, reach.end) + (target.to - target.from + 1)
+  reach.amounts(
+    target,
+    genome.bases - cultivated_bases(genome, strand, genome.tested) - around_target,
+  )
 }
