@@ -52,6 +52,14 @@ pub spec fn Measure.amounts(self, target: Target) -> Amounts {
   @reach().amounts(target, @elsewhere_max)
 }
 
+pub spec fn Measure.is_within(self, index: Int, bases: Int) -> Bool {
+  @start <= index
+    and @end <= index
+    and @first_wild <= index
+    and @last_wild <= index
+    and @elsewhere_max <= bases
+}
+
 // Returns the drag if the letters in start..end may all be wild. Nothing is known beyond the tested
 // positions, for any seedling, so the count stops there.
 pub inline fn drag_between(target: Target, start: Size, end: Size) -> Int {
@@ -129,6 +137,10 @@ pub fn Gauge.new(genome: Genome, target: Target) -> Gauge {
 pub simd fn Gauge.measure(self, edit scan: Scan) -> List<Measure> {
   proved require scan.layout == @layout
   claim scan.added == old scan.added and scan.layout == @layout and result.size == scan.rows
+  claim every measure in result {
+    measure.is_within(@target.chromosome.positions.size, @genome.bases)
+  }
+
   claim every row in 0..scan.rows {
     if is_recommended(scan.added[row], @target) {
       result[row].amounts(@target) == amounts_of(@genome, @target, scan.added[row])
@@ -145,6 +157,10 @@ inline fn Gauge.measure_row(self, scan: Scan, row: Size, cultivated: Int) -> Mea
   spec is_scanned = scan.layout == @layout and row < scan.rows and scan.has_cultivated(row)
   claim if is_scanned and is_recommended(scan.added[row], @target) {
     result.reach() == reach_in(scan.strand(row), @target)
+  }
+
+  claim if cultivated >= 0 {
+    result.is_within(@target.chromosome.positions.size, @genome.bases)
   }
 
   claim result.elsewhere_max

@@ -9,78 +9,97 @@ import sorted/numbers
 import ./blocks { bits_below }
 import ./burden { Measure }
 import ./genome { Genome }
+import ./rules/drag { Reach, widest_drag }
+import ./rules/order { Entry }
 import ./sheet { Sheet }
 import ./target { Target }
+
+part proofs/records
 
 // How a number from 0 to some limit is stored.
 type Field { bits: Int where 1 <= it < 64, bytes: Int where 1 <= it <= 8, mask: u64 }
   where mask == (u64(1) << bits) - 1
+  claim @bits <= 8 * @bytes
 
 fn Field.new(limit: Int) -> Field {
+  claim limit <= result.mask
+
   bits = u64(max(limit, 1)).bit_width()
   Field { bits, bytes: bits.ceil_div(8), mask: bits_below(bits) }
 }
 
-inline fn Field.read(self, record: [u8], at: Size) -> Int { Int(record.load_le64(at) & @mask) }
+inline fn Field.read(self, record: [u8], at: Size) -> Int {
+  claim result == @value(record, at)
 
-pub type Format { target: read Target, index: Field, drag: Field, elsewhere: Field }
+  Int(record.load_le64(at) & @mask)
+}
+
+// This overwrites up to 7 bytes after the field.
+inline fn Field.write(self, edit record: [u8], at: Size, number: Int) {
+  proved require number <= @mask
+  claim @value(record, at) == number and record[..at] == (old record)[..at]
+
+  record.store_le64(at, u64(number))
+}
+
+pub type Format { index: Field, elsewhere: Field }
 
 pub fn Format.new(genome: Genome, target: Target) -> Format {
-  size = target.chromosome.positions.size
-  Format {
-    target,
-    index: Field(size),
-    drag: Field(burden.drag_between(target, 0, size)),
-    elsewhere: Field(genome.bases),
-  }
+  claim result.takes(genome, target)
+
+  Format { index: Field(target.chromosome.positions.size), elsewhere: Field(genome.bases) }
 }
+
+// It has room for any measure on this map.
+pub spec fn Format.takes(self, genome: Genome, target: Target) -> Bool {
+  target.chromosome.positions.size <= @index.mask and genome.bases <= @elsewhere.mask
+}
+
+pub spec fn Format.fits(self, measure: Measure) -> Bool {
+  measure.is_within(@index.mask, @elsewhere.mask)
+}
+
+inline fn Format.name_start(self) -> Size { 4 * @index.bytes + @elsewhere.bytes }
 
 // There are at least this many bytes from the start of any record, for wide loads and stores.
 const record_room = 128
 
-// Records are in the order of the input, where they tie.
-pub type Candidates { records: Sheet = Sheet(0), keys: List<u64> = [] }
+// Writes a record, and returns its size.
+inline fn Format.put(self, edit record: [u8], candidate: Candidate) -> Size {
+  require record.size >= record_room
+  proved require @fits(candidate.measure)
+  claim @has_record(record, result, 0) and @record_at(record, 0) == candidate.record()
 
-pub fn Candidates.new() -> Candidates { Candidates {} }
+  (measure, step) = (candidate.measure, @index.bytes)
+  @index.write(edit record, 0, measure.start)
+  spec with_start = record
+  @index.write(edit record, step, measure.end)
+  spec with_end = record
+  @index.write(edit record, 2 * step, measure.first_wild)
+  spec with_first = record
+  @index.write(edit record, 3 * step, measure.last_wild)
+  spec with_last = record
+  @elsewhere.write(edit record, 4 * step, measure.elsewhere_max)
+  spec with_elsewhere = record
+  end = sheet.put_start(edit record, @name_start(), candidate.text, candidate.name_size)
+  record[end] = 0
+  proof {
+    same_value(@index, with_start, 0, record, 0)
+    same_value(@index, with_end, step, record, step)
+    same_value(@index, with_first, 2 * step, record, 2 * step)
+    same_value(@index, with_last, 3 * step, record, 3 * step)
+    same_value(@elsewhere, with_elsewhere, 4 * step, record, 4 * step)
+    prove record[@name_start()..end] == candidate.text[..candidate.name_size]
+    prove record[@name_start()..].find_or_end(0) == candidate.name_size
+  }
 
-pub inline fn Candidates.size(self) -> Size { @keys.size }
-
-// The name is the first `name_size` bytes of the text.
-pub inline fn Candidates.add(
-  edit self,
-  format: Format,
-  measure: Measure,
-  text: [u8],
-  name_size: Size,
-) {
-  @keys.push(u64(@records.size))
-  step = format.index.bytes
-  @records.write(record_room + name_size, (edit record) => {
-    record.store_le64(0, u64(measure.start))
-    record.store_le64(step, u64(measure.end))
-    record.store_le64(2 * step, u64(measure.first_wild))
-    record.store_le64(3 * step, u64(measure.last_wild))
-    record.store_le64(4 * step, u64(measure.elsewhere_max))
-    end = sheet.put_start(edit record, 4 * step + format.elsewhere.bytes, text, name_size)
-    record[end] = 0
-    end + 1
-  })
-}
-
-// Adds those that come next in the input.
-pub fn Candidates.append(edit self, later: Candidates) {
-  (first, offset) = (@keys.size, u64(@records.size))
-  @keys.extend(later.keys)
-  for edit key in @keys[first..] { key += offset }
-  size = later.records.size
-  @records.write(size + record_room, (edit room) => {
-    room[..size].copy_from(later.records.text())
-    size
-  })
+  end + 1
 }
 
 inline fn Format.measure(self, record: [u8]) -> Measure {
   require record.size >= record_room
+  claim result.reach() == @record_at(record, 0).reach
+  claim result.elsewhere_max == @record_at(record, 0).elsewhere_max and @fits(result)
 
   step = @index.bytes
   Measure {
@@ -89,6 +108,122 @@ inline fn Format.measure(self, record: [u8]) -> Measure {
     first_wild: @index.read(record, 2 * step),
     last_wild: @index.read(record, 3 * step),
     elsewhere_max: @elsewhere.read(record, 4 * step),
+  }
+}
+
+// The name is the first `name_size` bytes of the text, which runs on so that it can take wide
+// loads.
+pub type Candidate {
+  pub readonly measure: Measure,
+  pub readonly text: [u8],
+  pub readonly name_size: Size,
+}
+  claim @name_size <= @text.size and not @text[..@name_size].has(0)
+
+pub inline fn Candidate.new(measure: Measure, text: [u8], name_size: Size) -> Candidate {
+  proved require name_size <= text.size and not text[..name_size].has(0)
+
+  Candidate { measure, text, name_size }
+}
+
+// All that a record says.
+pub spec data Record { name: [u8], reach: Reach, elsewhere_max: Int }
+
+pub spec fn Candidate.record(self) -> Record {
+  Record {
+    name: @text[..@name_size],
+    reach: @measure.reach(),
+    elsewhere_max: @measure.elsewhere_max,
+  }
+}
+
+pub spec fn Record.entry(self, target: Target) -> Entry {
+  Entry { name: @name, amounts: @reach.amounts(target, @elsewhere_max) }
+}
+
+pub type Candidates { pub readonly format: Format, records: Sheet = Sheet(0), keys: List<u64> = [] }
+  // Every candidate fits the format.
+  claim @records.size <= @records.with_room().size
+  claim every key in @keys { @format.has_record(@records.with_room(), @records.size, key) }
+
+pub fn Candidates.new(format: Format) -> Candidates {
+  claim result.format == format and result.size() == 0
+
+  Candidates { format }
+}
+
+pub inline fn Candidates.size(self) -> Size { @keys.size }
+
+// The records, in the order of their keys.
+pub spec fn Candidates.stored(self) -> [Record] {
+  @keys.map(key => @format.record_at(@records.with_room(), key))
+}
+
+pub spec fn Candidates.listed(self, target: Target) -> [Entry] {
+  @stored().map(record => record.entry(target))
+}
+
+// The keys are still in the order that they were added.
+pub spec fn Candidates.is_unsorted(self) -> Bool {
+  every j in 0..@keys.size {
+    every i in 0..j { @keys[i] < @keys[j] }
+  }
+}
+
+pub inline fn Candidates.add(edit self, candidate: Candidate) {
+  proved require @format.fits(candidate.measure)
+  claim @stored() == (old self).stored() + [candidate.record()] and @format == old @format
+  claim if (old self).is_unsorted() { @is_unsorted() }
+
+  (format, offset) = (@format, @records.size)
+  spec before = @records.with_room()
+  spec var written = before
+  @records.write(record_room + candidate.name_size, (edit record) => {
+    size = format.put(edit record, candidate)
+    spec written = record
+    size
+  })
+
+  spec (bytes, size) = (@records.with_room(), @records.size)
+  proof {
+    record_is_moved(format, written, size - offset, 0, bytes, size, offset)
+    prove every key in @keys { format.is_kept(before, key, bytes, size, 0) } by {
+      record_is_moved(format, before, offset, key, bytes, size, 0)
+    }
+  }
+
+  @keys.push(u64(offset))
+}
+
+// Adds those that come next in the input.
+pub fn Candidates.append(edit self, later: Candidates) {
+  require later.format == @format
+  claim @stored() == (old self).stored() + later.stored() and @format == old @format
+  claim if (old self).is_unsorted() and later.is_unsorted() { @is_unsorted() }
+
+  (first, offset) = (@keys.size, @records.size)
+  spec before = @records.with_room()
+  size = later.records.size
+  @records.write(size + record_room, (edit room) => {
+    room[..size].copy_from(later.records.text())
+    size
+  })
+
+  spec bytes = @records.with_room()
+  prove every key in @keys { @format.is_kept(before, key, bytes, offset + size, 0) } by {
+    record_is_moved(@format, before, offset, key, bytes, offset + size, 0)
+  }
+
+  prove every key in later.keys {
+    @format.is_kept(later.records.with_room(), key, bytes, offset + size, offset)
+  } by {
+    record_is_moved(@format, later.records.with_room(), size, key, bytes, offset + size, offset)
+  }
+
+  @keys.extend(later.keys)
+  for edit key in @keys[first..] { key += u64(offset) }
+  prove every i in 0..@keys.size {
+    @keys[i] == if i < first { Int((old @keys)[i]) } else { later.keys[i - first] + offset }
   }
 }
 
@@ -101,44 +236,37 @@ inline fn prefetch(records: [u8], offset: u64) {
   records.prefetch(Int.wrap(offset +% 48))
 }
 
-// Calls `visit` with the index and the measure of each candidate in start..end, and with its name
-// as `add` takes it.
-pub inline fn Candidates.each(
-  self,
-  format: Format,
-  start: Size,
-  end: Size,
-  visit: fn(Size, Measure, [u8], Size),
-) {
-  (keys, records) = (@keys[..end], @records.with_room())
-  for index in start..end {
-    if keys.get(index + lookahead) is some(later) { prefetch(records, later) }
-    record = records[Int(keys[index])..]
-    name = record[4 * format.index.bytes + format.elsewhere.bytes..]
-    short_size = masks.first_set_bit(masks.bitmask_x32(k => name[..32][k] == 0))
-    visit(
-      index,
-      format.measure(record),
-      name,
-      if short_size < 32 { short_size } else { name.find_or_end(0) },
-    )
-  }
+// It's quickest to take the candidates in order.
+pub inline fn Candidates.at(self, index: Size) -> Candidate {
+  require index < @size()
+  claim result.record() == @stored()[index] and @format.fits(result.measure)
+
+  records = @records.with_room()
+  if @keys.get(index + lookahead) is some(later) { prefetch(records, later) }
+  record = records[Int(@keys[index])..]
+  text = record[@format.name_start()..]
+  short_size = masks.first_set_bit(masks.bitmask_x32(k => text[..32][k] == 0))
+  name_size = if short_size < 32 { short_size } else { text.find_or_end(0) }
+  prove name_size == text.find_or_end(0)
+  proof record_starts_slice(@format, records, @keys[index])
+  Candidate { measure: @format.measure(record), text, name_size }
 }
 
 // Puts the least drag first. The worst case decides, so that a gap in the readings can't pass for a
 // close change of parent. Ties go by the wild material elsewhere, and then stay in order.
-pub fn Candidates.sort(edit self, format: Format) {
-  // No candidate is lost or added, and none is above one with less drag.
-  tested claim if old @fits(format) {
-    is_permutation(@keys, old @keys) and @records == old @records
+pub fn Candidates.sort(edit self, target: Target) {
+  tested claim is_permutation(@keys, old @keys) and @records == old @records
+  tested claim every i in 1..@keys.size { @drag_at(target, i - 1) <= @drag_at(target, i) }
+
+  drag = Field(burden.drag_between(target, 0, target.chromosome.positions.size))
+  sorter = Sorter {
+    format: @format,
+    target,
+    records: @records.with_room(),
+    offset: Field(@records.size),
   }
 
-  tested claim if old @fits(format) {
-    every i in 1..@keys.size { @drag_at(format, i - 1) <= @drag_at(format, i) }
-  }
-
-  sorter = Sorter { format, records: @records.with_room(), offset: Field(@records.size) }
-  bits = format.drag.bits + format.elsewhere.bits
+  bits = drag.bits + @format.elsewhere.bits
   @keys.parallel_chunks(keys_in_part, (_, edit keys) => sorter.fill(edit keys, bits))
   numbers.sort_u64s(edit @keys)
 
@@ -153,26 +281,22 @@ pub fn Candidates.sort(edit self, format: Format) {
   parallel.parts(edit @keys, bounds, (_, edit keys) => sorter.finish(edit keys, bits))
 }
 
-// This holds of candidates that were added in this format.
-spec fn Candidates.fits(self, format: Format) -> Bool {
-  every i in 0..@keys.size {
-    @keys[i] < @records.size and 0 <= @drag_at(format, i) <= format.drag.mask
-  }
-}
-
 // Leaves the best, in order.
-pub simd fn Candidates.keep_best(edit self, format: Format, count: Size) {
+pub simd fn Candidates.keep_best(edit self, target: Target, count: Size) {
   require count <= @size()
 
-  @sort(format)
-  var best = Candidates()
-  @each(format, 0, count, (_, measure, name, size) => best.add(format, measure, name, size))
+  @sort(target)
+  var best = Candidates(@format)
+  for index in 0..count { best.add(@at(index)) }
   self = best
 }
 
-pub fn Candidates.drag_at(self, format: Format, index: Size) -> Int {
-  measure = format.measure(@records.with_room()[Int(@keys[index])..])
-  burden.drag_between(format.target, measure.start, measure.end)
+pub fn Candidates.drag_at(self, target: Target, index: Size) -> Int {
+  require index < @size()
+  claim result == @listed(target)[index].amounts.drag_max
+
+  measure = @at(index).measure
+  burden.drag_between(target, measure.start, measure.end)
 }
 
 // How many keys a core takes at a time.
@@ -180,7 +304,7 @@ const keys_in_part = 16 << 10
 
 // A candidate's *score* is the bits of its drag, and then those of its wild material elsewhere. It
 // may not all fit in a key, so keys are sorted by its top bits, and those that tie by the next.
-type Sorter { format: Format, records: [u8], offset: Field }
+type Sorter { format: Format, target: read Target, records: [u8], offset: Field }
 
 // How many of a score's low bits are left over, if a key takes what it can of the lowest `bits`.
 inline fn Sorter.left_over(self, bits: Int) -> Int { max(bits - (64 - @offset.bits), 0) }
@@ -192,7 +316,7 @@ fn Sorter.fill(self, edit keys: [u64], bits: Int) {
     if keys.get(index + lookahead) is some(later) { prefetch(@records, later & @offset.mask) }
     offset = keys[index] & @offset.mask
     measure = @format.measure(@records[Int(offset)..])
-    drag = u64(burden.drag_between(@format.target, measure.start, measure.end))
+    drag = u64(burden.drag_between(@target, measure.start, measure.end))
     digit = if shift >= low_bits {
       drag >> (shift - low_bits)
     } else {

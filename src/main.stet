@@ -86,9 +86,9 @@ fn read_entries(genome: Genome, file: cli.FileOrDash, contest: Contest) -> (Rank
       genome,
       file.path(),
       ranking_piece,
-      Ranking(),
+      Ranking(contest),
       (piece, edit roll) => {
-        var entries = Entries(), scan = contest.new_scan()
+        var entries = Entries(contest), scan = contest.new_scan()
         sieve = Latest.get()
         piece.read(text => {
           invariant contest.is_ready(scan)

@@ -2,7 +2,7 @@
 import cpu/simd512
 import ./blocks
 import ./burden { Burden, Change, Gauge }
-import ./candidates { Candidates, Format }
+import ./candidates { Candidate, Candidates, Format }
 import ./genome { Genome }
 import ./names { Names }
 import ./scan { Scan }
@@ -19,7 +19,7 @@ pub type Top = Int where it >= 1
 
 // What's being asked for, and all that's prepared for it.
 pub type Contest { target: read Target, gauge: Gauge, format: Format, top: Top? }
-  claim @target == @gauge.target
+  claim @target == @gauge.target and @format.takes(@gauge.genome, @target)
 
 pub fn Contest.new(genome: Genome, target: Target, top: Top?) -> Contest {
   proved require target.is_on(genome)
@@ -38,9 +38,11 @@ pub spec fn Contest.is_ready(self, scan: Scan) -> Bool {
 }
 
 // One piece's seedlings. It has a verdict for each, unless only the top is wanted.
-pub type Entries { candidates: Candidates = Candidates(), verdicts: List<Verdict> = [] }
+pub type Entries { candidates: Candidates, verdicts: List<Verdict> = [] }
 
-pub fn Entries.new() -> Entries { Entries {} }
+pub fn Entries.new(contest: Contest) -> Entries {
+  Entries { candidates: Candidates(contest.format) }
+}
 
 // Reads whole lines of seedlings. Only those that are recommended and pass the sieve, if there is
 // one, are scanned and measured. The others' letters are just checked.
@@ -52,7 +54,7 @@ pub simd fn Contest.read(
   edit scan: Scan,
   edit entries: Entries,
 ) {
-  require roll.tested == @gauge.layout.tested
+  require roll.tested == @gauge.layout.tested, entries.candidates.format == @format
   proved require @is_ready(scan)
   claim @is_ready(scan)
 
@@ -65,6 +67,8 @@ pub simd fn Contest.read(
   while roll.next(text, edit at) is some(line) {
     invariant roll.outcome(text, at) == (old roll).outcome(text, 0)
     invariant roll.tested == tested and scan.layout == @gauge.layout and scan.rows == batch.size
+    invariant entries.candidates.format == @format
+    invariant every seedling in batch { seedling.is_named(text) }
 
     row = text[line.seedling.row_start..]
     judged = @judge(sieve, row)
@@ -102,13 +106,16 @@ simd fn Contest.enter_batch(
   edit scan: Scan,
   edit entered: Candidates,
 ) {
-  proved require scan.layout == @gauge.layout
-  claim @is_ready(scan) and batch.is_empty()
+  proved require scan.layout == @gauge.layout and entered.format == @format
+  proved require every seedling in batch { seedling.is_named(text) }
+  claim @is_ready(scan) and batch.is_empty() and entered.format == @format
 
   simd512.enable()
   for at, measure in @gauge.measure(edit scan) {
+    invariant entered.format == @format
+
     Seedling { name_start, name_end, .. } = batch[at]
-    entered.add(@format, measure, text[name_start..], name_end - name_start)
+    entered.add(Candidate(measure, text[name_start..], name_end - name_start))
   }
 
   batch.clear()
@@ -116,11 +123,13 @@ simd fn Contest.enter_batch(
 }
 
 pub type Ranking {
-  candidates: Candidates = Candidates(),
+  candidates: Candidates,
   verdicts: List<List<Verdict>> = [],  // A list for each of the roster's groups of names.
 }
 
-pub fn Ranking.new() -> Ranking { Ranking {} }
+pub fn Ranking.new(contest: Contest) -> Ranking {
+  Ranking { candidates: Candidates(contest.format) }
+}
 
 // Adds the next piece's seedlings. If only the top is wanted, it drops the rest from time to time,
 // and then returns a sieve for seedlings that could still get in.
@@ -133,8 +142,8 @@ pub fn Ranking.add(edit self, contest: Contest, take entries: Entries) -> Sieve?
 
   top = try contest.top
   if @candidates.size() / 2 < top { return none }
-  @candidates.keep_best(contest.format, top)
-  Sieve(contest.target, @candidates.drag_at(contest.format, top - 1))
+  @candidates.keep_best(contest.target, top)
+  Sieve(contest.target, @candidates.drag_at(contest.target, top - 1))
 }
 
 pub fn Ranking.has_candidates(self) -> Bool { @candidates.size() > 0 }
@@ -147,7 +156,7 @@ const lines_in_section = 2048
 // Sorts the candidates, and returns the sections of a table of every seedling, or of just the `top`
 // best that are recommended.
 pub fn Ranking.finish(edit self, contest: Contest) -> List<Section> {
-  @candidates.sort(contest.format)
+  @candidates.sort(contest.target)
   count = min(@candidates.size(), contest.top else @candidates.size())
   var sections = List<Section>()
   for start in 0..count by lines_in_section {
@@ -187,17 +196,18 @@ simd fn write_ranked(
   end: Size,
 ) {
   simd512.enable()
-  ranked.each(contest.format, start, end, (index, measure, name, name_size) => {
+  for index in start..end {
+    Candidate { measure, text, name_size } = ranked.at(index)
     Burden { drag_max, drag_min, elsewhere_max, left, right } = measure.burden(contest.target)
     out.write(line_room + name_size, (edit room) => {
       var at = put_number(edit room, 0, index + 1, '\t')
-      at = put(edit room, put_start(edit room, at, name, name_size), recommended)
+      at = put(edit room, put_start(edit room, at, text, name_size), recommended)
       at = put_number(edit room, at, drag_max, '\t')
       at = put_number(edit room, at, drag_min, '\t')
       at = put_number(edit room, at, elsewhere_max, '\t')
       put_change(edit room, put_change(edit room, at, left, '\t'), right, '\n')
     })
-  })
+  }
 }
 
 inline fn put_change(edit room: [u8], at: Size, change: Change?, then: u8) -> Size {

@@ -7,9 +7,9 @@ import ./target
 // Reads each text as a piece, and returns the lines under the header.
 fn report_of(genome: Genome, pieces: [Text], place: Target, top: Top?) -> Text {
   contest = Contest(genome, place, top)
-  var ranking = Ranking(), register = Register(1, 0), report = "", sieve: Sieve? = none
+  var ranking = Ranking(contest), register = Register(1, 0), report = "", sieve: Sieve? = none
   for piece in pieces {
-    var entries = Entries(), roll = Roll(genome.tested), scan = contest.new_scan()
+    var entries = Entries(contest), roll = Roll(genome.tested), scan = contest.new_scan()
     contest.read(sieve, piece, edit roll, edit scan, edit entries)
     expect register.add(roll.close(1)) is none
     sieve = ranking.add(contest, entries) else sieve
@@ -65,7 +65,7 @@ test "a row that the sieve holds back still has its letters checked" {
   genome = samples.genome_of("c 10\nc 20\nc 30\nc 40")
   place = target.parse(genome, "c:25")
   contest = Contest(genome, place, 1)
-  var entries = Entries()
+  var entries = Entries(contest)
   var roll = Roll(genome.tested)
   var scan = contest.new_scan()
   var register = Register(1, 0)

@@ -18,6 +18,11 @@ pub spec fn Seedling.is_in(self, text: [u8], tested: Int) -> Bool {
   @name_start < @name_end <= text.size and 0 <= tested <= text.size - @row_start
 }
 
+// A record ends a name with a 0, so the name can't have one.
+pub spec fn Seedling.is_named(self, text: [u8]) -> Bool {
+  @name_start < @name_end <= text.size and not text[@name_start..@name_end].has(0)
+}
+
 pub spec fn Seedling.has_letters(self, text: [u8], tested: Int) -> Bool {
   @is_in(text, tested) and starts_with_letters(text[@row_start..], tested)
 }
@@ -100,6 +105,10 @@ pub inline fn Roll.next(edit self, text: [u8], edit at: Size) -> Line? {
 pub inline fn Roll.accept(edit self, text: [u8], edit at: Size, line: Line) {
   proved require not @contents().has_bad_line and line.is_at(text, at, @tested)
   proved require line.seedling.has_letters(text, @tested)
+  claim line.seedling.is_named(text) by {
+    printable_has_no_zero(line.seedling.plant(text, @tested).name)
+  }
+
   claim @plants == old @plants + [line.seedling.plant(text, @tested)] and @tested == old @tested
   claim @outcome(text, at) == (old self).outcome(text, old at)
 

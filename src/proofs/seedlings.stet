@@ -35,3 +35,14 @@ proof fn ascii_is_printable(name: [u8]) {
   utf8_ascii(name)
   if name.size > 0 { ascii_is_printable(name[1..]) }
 }
+
+proof fn printable_has_no_zero(name: [u8]) {
+  require is_printable(name)
+  claim not name.has(0)
+
+  if name.find(0) is some(at) {
+    utf8_chars_cut(name, at)
+    prove utf8_chars(name[at..])[0] == 0
+    prove utf8_chars(name)[utf8_chars(name[..at]).size] == 0
+  }
+}
