@@ -64,6 +64,7 @@ pub spec fn Measure.is_within(self, index: Int, bases: Int) -> Bool {
 // positions, for any seedling, so the count stops there.
 pub inline fn drag_between(target: Target, start: Size, end: Size) -> Int {
   claim result == widest_drag(target, start, end)
+  claim result <= widest_drag(target, 0, target.chromosome.positions.size)
 
   positions = target.chromosome.positions
   from = positions[max(start - 1, 0)] + Int(start > 0)

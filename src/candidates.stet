@@ -10,11 +10,11 @@ import ./blocks { bits_below }
 import ./burden { Measure }
 import ./genome { Genome }
 import ./rules/drag { Reach, widest_drag }
-import ./rules/order { Entry }
+import ./rules/order { Entry, entry_goes_at, ranked }
 import ./sheet { Sheet }
 import ./target { Target }
 
-part proofs/records
+part proofs/records, proofs/sorting
 
 // How a number from 0 to some limit is stored.
 type Field { bits: Int where 1 <= it < 64, bytes: Int where 1 <= it <= 8, mask: u64 }
@@ -255,30 +255,34 @@ pub inline fn Candidates.at(self, index: Size) -> Candidate {
 // Puts the least drag first. The worst case decides, so that a gap in the readings can't pass for a
 // close change of parent. Ties go by the wild material elsewhere, and then stay in order.
 pub fn Candidates.sort(edit self, target: Target) {
-  tested claim is_permutation(@keys, old @keys) and @records == old @records
-  tested claim every i in 1..@keys.size { @drag_at(target, i - 1) <= @drag_at(target, i) }
+  // No candidate is lost or added, and none is above one with less drag.
+  claim is_permutation(@listed(target), (old self).listed(target)) and @format == old @format
+  claim every j in 0..@size() {
+    every i in 0..j {
+      @listed(target)[i].amounts.drag_max <= @listed(target)[j].amounts.drag_max
+    }
+  }
 
-  drag = Field(burden.drag_between(target, 0, target.chromosome.positions.size))
+  // The order is exactly that of a plain sort.
+  claim if (old self).is_unsorted() { @listed(target) == ranked((old self).listed(target)) }
+
   sorter = Sorter {
     format: @format,
     target,
     records: @records.with_room(),
+    drag: Field(burden.drag_between(target, 0, target.chromosome.positions.size)),
     offset: Field(@records.size),
   }
 
-  bits = drag.bits + @format.elsewhere.bits
-  @keys.parallel_chunks(keys_in_part, (_, edit keys) => sorter.fill(edit keys, bits))
-  numbers.sort_u64s(edit @keys)
-
-  // A part can't end among keys that tie.
-  var bounds: List<Int> = [0]
-  while bounds[bounds.size - 1] < @keys.size {
-    last = min(bounds[bounds.size - 1] + keys_in_part, @keys.size) - 1
-    highest = @keys[last] | sorter.offset.mask
-    bounds.push(@keys.partition_point(key => key <= highest))
+  spec keys = @keys
+  prove @listed(target) == sorter.entries(keys)
+  sorter.sort(edit @keys)
+  proof {
+    permutation_has_same_items(@keys, keys)
+    sorted_keys_rank_entries(sorter, keys, @keys)
   }
 
-  parallel.parts(edit @keys, bounds, (_, edit keys) => sorter.finish(edit keys, bits))
+  prove @listed(target) == sorter.entries(@keys)
 }
 
 // Leaves the best, in order.
@@ -304,52 +308,173 @@ const keys_in_part = 16 << 10
 
 // A candidate's *score* is the bits of its drag, and then those of its wild material elsewhere. It
 // may not all fit in a key, so keys are sorted by its top bits, and those that tie by the next.
-type Sorter { format: Format, target: read Target, records: [u8], offset: Field }
+type Sorter { format: Format, target: read Target, records: [u8], drag: Field, offset: Field }
+  claim widest_drag(@target, 0, @target.chromosome.positions.size) <= @drag.mask
 
 // How many of a score's low bits are left over, if a key takes what it can of the lowest `bits`.
 inline fn Sorter.left_over(self, bits: Int) -> Int { max(bits - (64 - @offset.bits), 0) }
 
+// Sorts keys that are just offsets by their scores, and then by themselves.
+fn Sorter.sort(self, edit keys: [u64]) {
+  proved require every key in keys { key <= @offset.mask }
+  claim is_permutation(keys, old keys) and @is_sorted(keys)
+
+  bits = @drag.bits + @format.elsewhere.bits
+  keys.parallel_chunks(keys_in_part, (first, edit part) => {
+    invariant keys.size == (old keys).size
+    invariant every i in 0..keys.size { @offset_in(keys[i]) == (old keys)[i] }
+    invariant every i in 0..min(first, keys.size) { @is_filled(keys[i], bits) }
+
+    @fill(edit part, bits)
+  })
+
+  prove @offsets(keys) == old keys
+  prove every key in keys { @top(key, bits) == 0 } by { score_fits(self, key) }
+  @sort_filled(edit keys, bits)
+  spec (filled, rest) = (keys, @left_over(bits))
+
+  // A part can't end among keys that tie.
+  var bounds: List<Int> = [0]
+  while bounds[bounds.size - 1] < keys.size {
+    invariant bounds.size > 0 and bounds[0] == 0
+    invariant every j in 0..bounds.size {
+      every i in 0..j { bounds[i] <= bounds[j] }
+    }
+
+    invariant every bound in bounds { @is_cut(filled, bound, rest) }
+
+    last = min(bounds[bounds.size - 1] + keys_in_part, keys.size) - 1
+    highest = keys[last] | @offset.mask
+    bound = keys.partition_point(key => key <= highest)
+    proof ties_end_at(self, filled, rest, last, bound)
+    bounds.push(bound)
+  }
+
+  parallel.parts(edit keys, bounds, (number, edit part) => {
+    invariant keys.size == filled.size and 0 <= number < bounds.size
+    invariant keys[bounds[number]..] == filled[bounds[number]..]
+    invariant every done in 0..number { @has_part(keys, filled, bounds[done], bounds[done + 1]) }
+
+    spec (before, start, end) = (keys, bounds[number], bounds[number + 1])
+    prove part == filled[start..end]
+    prove @are_ready(part, rest)
+    @finish(edit part, bits)
+    prove keys[start..end] == part
+    prove every done in 0..number { @has_part(keys, filled, bounds[done], bounds[done + 1]) } by {
+      parts_are_kept(self, before, keys, filled, bounds[done], bounds[done + 1])
+    }
+  })
+
+  proof parts_make_whole(self, keys, filled, bounds, rest, bounds.size - 1)
+  proof offsets_are_themselves(self, keys)
+}
+
 // Puts in each key what it can take of the lowest `bits` of its score.
 fn Sorter.fill(self, edit keys: [u64], bits: Int) {
+  claim every i in 0..keys.size {
+    @offset_in(keys[i]) == @offset_in((old keys)[i]) and @is_filled(keys[i], bits)
+  }
+
   (shift, low_bits) = (@left_over(bits), @format.elsewhere.bits)
   for index in 0..keys.size {
+    invariant every i in 0..keys.size { @offset_in(keys[i]) == @offset_in((old keys)[i]) }
+    invariant every i in 0..index { @is_filled(keys[i], bits) }
+
     if keys.get(index + lookahead) is some(later) { prefetch(@records, later & @offset.mask) }
     offset = keys[index] & @offset.mask
     measure = @format.measure(@records[Int(offset)..])
     drag = u64(burden.drag_between(@target, measure.start, measure.end))
-    digit = if shift >= low_bits {
-      drag >> (shift - low_bits)
-    } else {
-      (drag <<% (low_bits - shift)) | (u64(measure.elsewhere_max) >> shift)
-    }
+    digit = digit_of(drag, u64(measure.elsewhere_max), low_bits, shift)
 
     // The bits that are shifted out are the same in all of these keys.
     keys[index] = (digit <<% @offset.bits) | offset
+    proof {
+      record_starts_slice(@format, @records, offset)
+      prove @score(offset) == (Int(drag) << low_bits) + measure.elsewhere_max
+      key_has_parts(digit, offset, @offset.bits)
+      low_bits_remain(@score(offset) >> shift, 64 - @offset.bits)
+      prove @offset_in(keys[index]) == offset and @is_filled(keys[index], bits)
+    }
   }
+}
+
+// Returns 64 bits of a score, from `shift` up.
+inline fn digit_of(drag: u64, elsewhere: u64, low_bits: Int, shift: Int) -> u64 {
+  proved require 0 < low_bits < 64 and elsewhere < 1 << low_bits and shift >= 0
+  claim result == (((Int(drag) << low_bits) + elsewhere) >> shift) % (1 << 64)
+
+  proof score_is_shifted(drag, elsewhere, low_bits, shift)
+  if shift >= low_bits { return drag >> (shift - low_bits) }
+  proof parts_are_joined(drag, elsewhere >> shift, low_bits - shift)
+  (drag <<% (low_bits - shift)) | (elsewhere >> shift)
+}
+
+// Sorts keys whose scores only differ in their lowest `bits`, by what `fill` has put in them.
+inline fn Sorter.sort_filled(self, edit keys: [u64], bits: Int) {
+  spec is_filled = @all_tie(old keys, bits) and every key in old keys { @is_filled(key, bits) }
+  claim if is_filled {
+    is_permutation(@offsets(keys), @offsets(old keys)) and @are_ready(keys, @left_over(bits))
+  }
+
+  numbers.sort_u64s(edit keys)
+  proof if is_filled { filled_keys_are_ready(self, old keys, keys, bits) }
 }
 
 // Sorts the ties among keys that `fill` has filled and are in order, and leaves just the offsets.
 fn Sorter.finish(self, edit keys: [u64], bits: Int) {
+  spec filled = old keys
+  spec is_ready = @are_ready(filled, @left_over(bits))
+  claim if is_ready {
+    @is_sorting(keys, filled) and every key in keys { key <= @offset.mask }
+  }
+
   rest = @left_over(bits)
   var start: Size = 0
   while rest > 0 and start < keys.size {
+    invariant start <= keys.size and keys[start..] == filled[start..] and (rest > 0 or start == 0)
+    invariant if is_ready {
+      @is_cut(filled, start, rest) and @is_sorting(keys[..start], filled[..start])
+    }
+
     highest = keys[start] | @offset.mask
     var end = start + 1
-    while end < keys.size and keys[end] <= highest { end += 1 }
+    while end < keys.size and keys[end] <= highest {
+      invariant start < end <= keys.size and (end == start + 1 or filled[end - 1] <= highest)
+
+      end += 1
+    }
 
     // `fill` only looks ahead within its own keys.
     for at in max(start + lookahead, end)..min(end + lookahead, keys.size) {
       prefetch(@records, keys[at] & @offset.mask)
     }
 
-    if end - start > 1 {
-      @fill(edit keys[start..end], rest)
-      numbers.sort_u64s(edit keys[start..end])
-      @finish(edit keys[start..end], rest)
+    spec done = keys[..start]
+    proof if is_ready { ties_end_at(self, filled, rest, start, end) }
+    prove keys[start..end] == filled[start..end]
+    if end - start > 1 { @sort_ties(edit keys[start..end], rest) }
+    proof if is_ready {
+      prove keys[..start] == done and @is_sorting(keys[start..end], filled[start..end])
+      sortings_join(self, keys, filled, rest, start, end)
     }
 
     start = end
   }
 
+  proof if is_ready and rest == 0 { ready_keys_are_sorted(self, filled) }
+  prove if is_ready { @is_sorting(keys, filled) }
+  spec sorted = keys
   for edit key in keys { key &= @offset.mask }
+  prove keys == @offsets(sorted)
+  proof if is_ready { offsets_are_sorted_too(self, sorted) }
+}
+
+fn Sorter.sort_ties(self, edit keys: [u64], bits: Int) {
+  claim if @all_tie(old keys, bits) { @is_sorting(keys, old keys) }
+
+  @fill(edit keys, bits)
+  prove @offsets(keys) == @offsets(old keys)
+  prove if @all_tie(old keys, bits) { @all_tie(keys, bits) }
+  @sort_filled(edit keys, bits)
+  @finish(edit keys, bits)
 }

@@ -3,3 +3,45 @@ import ./drag { Amounts }
 
 // A recommended seedling's line of the table.
 pub spec data Entry { name: [u8], amounts: Amounts }
+
+// Rule 5: the least drag at worst comes first, and then the least wild material elsewhere.
+pub spec fn Entry.is_ahead_of(self, other: Entry) -> Bool {
+  (own, its) = (@amounts, other.amounts)
+  own.drag_max < its.drag_max
+    or (own.drag_max == its.drag_max and own.elsewhere_max < its.elsewhere_max)
+}
+
+// Each entry in turn moves up past just those that it's ahead of, so ties stay in order.
+pub spec fn ranked(entries: [Entry]) -> [Entry] {
+  claim result.size == entries.size and is_permutation(result, entries) and is_in_order(result)
+
+  last = entries.last() else return []
+  with_entry(ranked(entries[..entries.size - 1]), last)
+}
+
+pub spec fn with_entry(table: [Entry], entry: Entry) -> [Entry] {
+  claim result.size == table.size + 1 and is_permutation(result, table + [entry])
+  claim every each in result { each == entry or table.has(each) }
+  claim if is_in_order(table) { is_in_order(result) }
+
+  if table.last() is some(last) and entry.is_ahead_of(last) {
+    with_entry(table[..table.size - 1], entry) + [last]
+  } else {
+    table + [entry]
+  }
+}
+
+pub spec fn is_in_order(table: [Entry]) -> Bool {
+  every j in 0..table.size {
+    every i in 0..j { not table[j].is_ahead_of(table[i]) }
+  }
+}
+
+pub proof fn entry_goes_at(table: [Entry], entry: Entry, at: Int) {
+  require 0 <= at <= table.size, at == 0 or not entry.is_ahead_of(table[at - 1])
+  require every i in at..table.size { entry.is_ahead_of(table[i]) }
+  decreases table.size
+  claim with_entry(table, entry) == table[..at] + [entry] + table[at..]
+
+  if at < table.size { entry_goes_at(table[..table.size - 1], entry, at) }
+}
