@@ -88,12 +88,11 @@ fn read_entries(genome: Genome, file: cli.FileOrDash, contest: Contest) -> (Rank
       ranking_piece,
       Ranking(contest),
       (piece, edit roll) => {
-        var entries = Entries(contest), scan = contest.new_scan()
-        sieve = Latest.get()
+        var entries = Entries(contest, Latest.get()), scan = contest.new_scan()
         piece.read(text => {
           invariant contest.is_ready(scan)
 
-          contest.read(sieve, text, edit roll, edit scan, edit entries)
+          contest.read(text, edit roll, edit scan, edit entries)
         })
 
         entries

@@ -4,13 +4,19 @@ import ./blocks
 import ./burden { Burden, Change, Gauge }
 import ./candidates { Candidate, Candidates, Format }
 import ./genome { Genome }
+import ./letters { starts_with_letters }
 import ./names { Names }
+import ./rules/drag { amounts_of }
+import ./rules/file { Plant }
+import ./rules/order { Entry, entries_of, entry_of, up_to }
 import ./scan { Scan }
 import ./seedlings { Roll, Seedling }
 import ./sheet { Sheet, cell_of, put, put_number, put_start }
 import ./sieve { Sieve }
 import ./target { Target }
-import ./verdict { Verdict }
+import ./verdict { Verdict, is_recommended }
+
+part proofs/ranking
 
 pub const header =
   "rank\tseedling\tverdict\tdrag_max\tdrag_min\telsewhere_max\tleft_change\tright_change\n"
@@ -38,17 +44,44 @@ pub spec fn Contest.is_ready(self, scan: Scan) -> Bool {
 }
 
 // One piece's seedlings. It has a verdict for each, unless only the top is wanted.
-pub type Entries { candidates: Candidates, verdicts: List<Verdict> = [] }
+pub type Entries { sieve: Sieve?, candidates: Candidates, verdicts: List<Verdict> = [] }
 
-pub fn Entries.new(contest: Contest) -> Entries {
-  Entries { candidates: Candidates(contest.format) }
+pub fn Entries.new(contest: Contest, sieve: Sieve?) -> Entries {
+  claim if contest.takes(sieve) { result.are_of(contest, []) }
+
+  Entries { sieve, candidates: Candidates(contest.format) }
+}
+
+pub spec fn Contest.takes(self, sieve: Sieve?) -> Bool {
+  if sieve is some(narrow) { narrow.target == @target and @top is not none } else { true }
+}
+
+pub spec fn Contest.entries(self, plants: [Plant]) -> [Entry] {
+  entries_of(@gauge.genome, @target, plants)
+}
+
+// The candidates are just the recommended plants, in order, each under its own name and with the
+// plain scan's amounts. With a sieve, that's only said of those within its limit.
+pub spec fn Entries.are_of(self, contest: Contest, plants: [Plant]) -> Bool {
+  @candidates.is_unsorted()
+    and contest.takes(@sieve)
+    and up_to(@candidates.listed(contest.target), @sieve?.limit)
+      == up_to(contest.entries(plants), @sieve?.limit)
+    and contest.has_verdicts(@verdicts, plants)
+}
+
+// Just the other plants are set aside, unless only the top is wanted.
+pub spec fn Contest.has_verdicts(self, verdicts: [Verdict], plants: [Plant]) -> Bool {
+  if @top is not none { return verdicts.is_empty() }
+  verdicts.size == plants.size and every i in 0..plants.size {
+    (verdicts[i] == :recommended) == is_recommended(plants[i].letters, @target)
+  }
 }
 
 // Reads whole lines of seedlings. Only those that are recommended and pass the sieve, if there is
 // one, are scanned and measured. The others' letters are just checked.
 pub simd fn Contest.read(
   self,
-  sieve: Sieve?,
   text: [u8],
   edit roll: Roll,
   edit scan: Scan,
@@ -56,19 +89,32 @@ pub simd fn Contest.read(
 ) {
   require roll.tested == @gauge.layout.tested, entries.candidates.format == @format
   proved require @is_ready(scan)
-  claim @is_ready(scan)
+  spec was_right = (old entries).are_of(self, (old roll).plants)
+  claim @is_ready(scan) and roll.tested == (old roll).tested
 
   // The roll gets just the seedlings that a plain reader would, and the same bad line.
   claim roll.contents() == (old roll).outcome(text, 0)
 
+  // A seedling is entered exactly when it's recommended, under its own name.
+  claim if was_right { entries.are_of(self, roll.plants) }
+
   simd512.enable()
   var batch = List<Seedling>(), at: Size = 0
-  tested = roll.tested
+  (tested, sieve) = (roll.tested, entries.sieve)
   while roll.next(text, edit at) is some(line) {
     invariant roll.outcome(text, at) == (old roll).outcome(text, 0)
-    invariant roll.tested == tested and scan.layout == @gauge.layout and scan.rows == batch.size
-    invariant entries.candidates.format == @format
-    invariant every seedling in batch { seedling.is_named(text) }
+    invariant roll.tested == tested
+      and entries.candidates.format == @format
+      and entries.sieve == sieve
+    invariant @has_batch(text, batch, scan)
+    invariant if was_right {
+      entries.candidates.is_unsorted() and @has_verdicts(entries.verdicts, roll.plants)
+    }
+
+    invariant if was_right {
+      up_to(entries.candidates.listed(@target) + @waiting(text, batch), sieve?.limit)
+        == up_to(@entries(roll.plants), sieve?.limit)
+    }
 
     row = text[line.seedling.row_start..]
     judged = @judge(sieve, row)
@@ -76,6 +122,21 @@ pub simd fn Contest.read(
     if not is_valid {
       roll.refuse(text, at)
       continue
+    }
+
+    spec plant = line.seedling.plant(text, tested)
+    prove plant.letters == row[..tested]
+    proof if was_right {
+      plant_is_entered(
+        self,
+        sieve?.limit,
+        entries.candidates.listed(@target),
+        text,
+        batch,
+        roll.plants,
+        line.seedling,
+        judged == :recommended,
+      )
     }
 
     roll.accept(text, edit at, line)
@@ -95,7 +156,25 @@ pub simd fn Contest.read(
 
 // Returns none if the sieve holds the row back.
 inline fn Contest.judge(self, sieve: Sieve?, row: [u8]) -> Verdict? {
+  spec genome = @gauge.genome
+  spec tested = genome.tested
+  proved require tested <= row.size
+  claim if result is some(found) {
+    (found == :recommended) == is_recommended(row[..tested], @target)
+  }
+
+  claim if result is none {
+    sieve is some(narrow)
+      and if @takes(sieve)
+          and starts_with_letters(row, tested)
+          and is_recommended(row[..tested], @target) {
+            amounts_of(genome, @target, row[..tested]).drag_max > narrow.limit
+          }
+  }
+
   if sieve is some(narrow) and not narrow.passes(row) { return none }
+  prove @target.chromosome.letters(row)
+    == row[..tested][@target.chromosome.offset..@target.chromosome.end()]
   verdict.judge(@target.chromosome.letters(row), @target)
 }
 
@@ -106,16 +185,23 @@ simd fn Contest.enter_batch(
   edit scan: Scan,
   edit entered: Candidates,
 ) {
-  proved require scan.layout == @gauge.layout and entered.format == @format
-  proved require every seedling in batch { seedling.is_named(text) }
+  proved require @has_batch(text, batch, scan) and entered.format == @format
   claim @is_ready(scan) and batch.is_empty() and entered.format == @format
+  claim entered.listed(@target) == (old entered).listed(@target) + @waiting(text, old batch)
+  claim if (old entered).is_unsorted() { entered.is_unsorted() }
 
   simd512.enable()
   for at, measure in @gauge.measure(edit scan) {
     invariant entered.format == @format
+      and (entered.is_unsorted() or not (old entered).is_unsorted())
+    invariant entered.listed(@target) == (old entered).listed(@target) + @waiting(text, batch)[..at]
 
     Seedling { name_start, name_end, .. } = batch[at]
-    entered.add(Candidate(measure, text[name_start..], name_end - name_start))
+    candidate = Candidate(measure, text[name_start..], name_end - name_start)
+    prove candidate.record().entry(@target) == @waiting(text, batch)[at]
+    spec before = entered.listed(@target)
+    entered.add(candidate)
+    prove entered.listed(@target) == before + [candidate.record().entry(@target)]
   }
 
   batch.clear()

@@ -9,8 +9,8 @@ fn report_of(genome: Genome, pieces: [Text], place: Target, top: Top?) -> Text {
   contest = Contest(genome, place, top)
   var ranking = Ranking(contest), register = Register(1, 0), report = "", sieve: Sieve? = none
   for piece in pieces {
-    var entries = Entries(contest), roll = Roll(genome.tested), scan = contest.new_scan()
-    contest.read(sieve, piece, edit roll, edit scan, edit entries)
+    var entries = Entries(contest, sieve), roll = Roll(genome.tested), scan = contest.new_scan()
+    contest.read(piece, edit roll, edit scan, edit entries)
     expect register.add(roll.close(1)) is none
     sieve = ranking.add(contest, entries) else sieve
   }
@@ -65,11 +65,11 @@ test "a row that the sieve holds back still has its letters checked" {
   genome = samples.genome_of("c 10\nc 20\nc 30\nc 40")
   place = target.parse(genome, "c:25")
   contest = Contest(genome, place, 1)
-  var entries = Entries(contest)
+  var entries = Entries(contest, Sieve(place, 28))
   var roll = Roll(genome.tested)
   var scan = contest.new_scan()
   var register = Register(1, 0)
-  contest.read(Sieve(place, 28), "a AAA?\n", edit roll, edit scan, edit entries)
+  contest.read("a AAA?\n", edit roll, edit scan, edit entries)
   expect register.add(roll.close(1))?.problem == :bad_letter(3)
 }
 

@@ -62,7 +62,12 @@ pub type Roll {
   // Every row that's accepted has a letter for each tested position.
   claim every plant in @plants { plant.fits(@tested) }
 
-pub fn Roll.new(tested: Size) -> Roll { Roll { tested } }
+pub fn Roll.new(tested: Size) -> Roll {
+  claim result.tested == tested
+    and result.contents() == Contents { plants: [], has_bad_line: false }
+
+  Roll { tested }
+}
 
 pub spec fn Roll.contents(self) -> Contents {
   Contents { plants: @plants, has_bad_line: @problem is not none }

@@ -1,8 +1,34 @@
 // The order of the table. Only claims use this.
-import ./drag { Amounts }
+import ../genome { Genome }
+import ../target { Target }
+import ../verdict { is_recommended }
+import ./drag { Amounts, amounts_of }
+import ./file { Plant }
 
 // A recommended seedling's line of the table.
 pub spec data Entry { name: [u8], amounts: Amounts }
+
+// Just the recommended plants are entered, each under its own name and with its own amounts.
+pub spec fn entries_of(genome: Genome, target: Target, plants: [Plant]) -> [Entry] {
+  plants
+    .filter(plant => is_recommended(plant.letters, target))
+    .map(plant => entry_of(genome, target, plant))
+}
+
+pub spec fn entry_of(genome: Genome, target: Target, plant: Plant) -> Entry {
+  opaque
+
+  Entry { name: plant.name, amounts: amounts_of(genome, target, plant.letters) }
+}
+
+// Leaves out those whose drag is over the limit, if there is one.
+pub spec fn up_to(entries: [Entry], limit: Int?) -> [Entry] {
+  entries.filter(entry => entry.is_within(limit))
+}
+
+pub spec fn Entry.is_within(self, limit: Int?) -> Bool {
+  @amounts.drag_max <= (limit else @amounts.drag_max)
+}
 
 // Rule 5: the least drag at worst comes first, and then the least wild material elsewhere.
 pub spec fn Entry.is_ahead_of(self, other: Entry) -> Bool {
