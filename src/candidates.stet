@@ -288,10 +288,20 @@ pub fn Candidates.sort(edit self, target: Target) {
 // Leaves the best, in order.
 pub simd fn Candidates.keep_best(edit self, target: Target, count: Size) {
   require count <= @size()
+  claim @is_unsorted() and @format == old @format and @size() == count
+  claim if (old self).is_unsorted() {
+    @listed(target) == order.best((old self).listed(target), count)
+  }
 
   @sort(target)
   var best = Candidates(@format)
-  for index in 0..count { best.add(@at(index)) }
+  for index in 0..count {
+    invariant best.is_unsorted() and best.format == @format and best.stored() == @stored()[..index]
+
+    best.add(@at(index))
+  }
+
+  prove best.listed(target) == @listed(target)[..count]
   self = best
 }
 

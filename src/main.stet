@@ -7,7 +7,7 @@ import ./genome { Genome }
 import ./listing { Lines, Listing }
 import ./names { Roster }
 import ./population
-import ./ranking { Contest, Entries, Ranking, Top }
+import ./ranking { Contest, Ranking, Top }
 import ./seedlings { BadLine }
 import ./sieve { Sieve }
 import ./spares { Pile, Spares }
@@ -87,16 +87,7 @@ fn read_entries(genome: Genome, file: cli.FileOrDash, contest: Contest) -> (Rank
       file.path(),
       ranking_piece,
       Ranking(contest),
-      (piece, edit roll) => {
-        var entries = Entries(contest, Latest.get()), scan = contest.new_scan()
-        piece.read(text => {
-          invariant contest.is_ready(scan)
-
-          contest.read(text, edit roll, edit scan, edit entries)
-        })
-
-        entries
-      },
+      (piece, edit roll) => contest.read_piece(piece, Latest.get(), edit roll),
       (edit so_far, take entries, _) => if so_far.add(contest, entries) is some(sieve) {
         Latest.set(sieve)
       },

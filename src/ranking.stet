@@ -6,9 +6,11 @@ import ./candidates { Candidate, Candidates, Format }
 import ./genome { Genome }
 import ./letters { starts_with_letters }
 import ./names { Names }
+import ./pieces { Piece }
+import ./proofs/top { is_full, limit_is_safe, piece_is_added, top_of_top }
 import ./rules/drag { amounts_of }
 import ./rules/file { Plant }
-import ./rules/order { Entry, entries_of, entry_of, up_to }
+import ./rules/order { Entry, best, entries_of, entry_of, up_to }
 import ./scan { Scan }
 import ./seedlings { Roll, Seedling }
 import ./sheet { Sheet, cell_of, put, put_number, put_start }
@@ -44,10 +46,16 @@ pub spec fn Contest.is_ready(self, scan: Scan) -> Bool {
 }
 
 // One piece's seedlings. It has a verdict for each, unless only the top is wanted.
-pub type Entries { sieve: Sieve?, candidates: Candidates, verdicts: List<Verdict> = [] }
+pub type Entries {
+  sieve: Sieve?,
+  candidates: Candidates,
+  verdicts: List<Verdict> = [],
+  pub readonly plants: ProofOnly<List<Plant>> = proof_only([]),
+}
 
 pub fn Entries.new(contest: Contest, sieve: Sieve?) -> Entries {
-  claim if contest.takes(sieve) { result.are_of(contest, []) }
+  claim if contest.takes(sieve) { result.are_right(contest) }
+  claim result.plants == [] and result.sieve == sieve
 
   Entries { sieve, candidates: Candidates(contest.format) }
 }
@@ -62,12 +70,12 @@ pub spec fn Contest.entries(self, plants: [Plant]) -> [Entry] {
 
 // The candidates are just the recommended plants, in order, each under its own name and with the
 // plain scan's amounts. With a sieve, that's only said of those within its limit.
-pub spec fn Entries.are_of(self, contest: Contest, plants: [Plant]) -> Bool {
+pub spec fn Entries.are_right(self, contest: Contest) -> Bool {
+  limit = @sieve?.limit
   @candidates.is_unsorted()
     and contest.takes(@sieve)
-    and up_to(@candidates.listed(contest.target), @sieve?.limit)
-      == up_to(contest.entries(plants), @sieve?.limit)
-    and contest.has_verdicts(@verdicts, plants)
+    and up_to(@candidates.listed(contest.target), limit) == up_to(contest.entries(@plants), limit)
+    and contest.has_verdicts(@verdicts, @plants)
 }
 
 // Just the other plants are set aside, unless only the top is wanted.
@@ -76,6 +84,21 @@ pub spec fn Contest.has_verdicts(self, verdicts: [Verdict], plants: [Plant]) -> 
   verdicts.size == plants.size and every i in 0..plants.size {
     (verdicts[i] == :recommended) == is_recommended(plants[i].letters, @target)
   }
+}
+
+pub fn Contest.read_piece(self, piece: Piece, sieve: Sieve?, edit roll: Roll) -> Entries {
+  spec is_new = @takes(sieve) and (old roll).plants.is_empty()
+  claim if succeeds and is_new { result.are_right(self) and result.plants == roll.plants }
+
+  var entries = Entries(self, sieve), scan = @new_scan()
+  piece.read(text => {
+    invariant @is_ready(scan)
+    invariant if is_new { entries.are_right(self) and entries.plants == roll.plants }
+
+    @read(text, edit roll, edit scan, edit entries)
+  })
+
+  entries
 }
 
 // Reads whole lines of seedlings. Only those that are recommended and pass the sieve, if there is
@@ -89,14 +112,15 @@ pub simd fn Contest.read(
 ) {
   require roll.tested == @gauge.layout.tested, entries.candidates.format == @format
   proved require @is_ready(scan)
-  spec was_right = (old entries).are_of(self, (old roll).plants)
+  spec was_right = (old entries).are_right(self) and (old entries).plants == (old roll).plants
   claim @is_ready(scan) and roll.tested == (old roll).tested
 
   // The roll gets just the seedlings that a plain reader would, and the same bad line.
   claim roll.contents() == (old roll).outcome(text, 0)
 
   // A seedling is entered exactly when it's recommended, under its own name.
-  claim if was_right { entries.are_of(self, roll.plants) }
+  claim if was_right { entries.are_right(self) }
+  claim entries.plants == roll.plants
 
   simd512.enable()
   var batch = List<Seedling>(), at: Size = 0
@@ -149,6 +173,7 @@ pub simd fn Contest.read(
     }
   }
 
+  entries.plants = proof_only(roll.plants)
   if not batch.is_empty() {
     @enter_batch(text, edit batch, edit scan, edit entries.candidates)
   }
@@ -211,16 +236,56 @@ simd fn Contest.enter_batch(
 pub type Ranking {
   candidates: Candidates,
   verdicts: List<List<Verdict>> = [],  // A list for each of the roster's groups of names.
+  limit: Int? = none,                  // That of the narrowest sieve that it has returned.
+  pub readonly plants: ProofOnly<List<Plant>> = proof_only([]),
 }
 
 pub fn Ranking.new(contest: Contest) -> Ranking {
+  claim result.is_right(contest) and result.plants == []
+
   Ranking { candidates: Candidates(contest.format) }
 }
 
+// Whatever has been skipped or dropped, the candidates have the same top as all the plants do.
+pub spec fn Ranking.is_right(self, contest: Contest) -> Bool {
+  top = best(@candidates.listed(contest.target), contest.top)
+  @candidates.is_unsorted()
+    and top == best(contest.entries(@plants), contest.top)
+    and if @limit is some(limit) { is_full(top, contest.top, limit) }
+}
+
 // Adds the next piece's seedlings. If only the top is wanted, it drops the rest from time to time,
-// and then returns a sieve for seedlings that could still get in.
+// and then returns a sieve for seedlings that could still get in. The piece may have been read with
+// any sieve that this has returned, however long ago.
 pub fn Ranking.add(edit self, contest: Contest, take entries: Entries) -> Sieve? {
+  require if entries.sieve is some(sieve) { @limit is some(limit) and limit <= sieve.limit }
+  spec was_right = (old self).is_right(contest) and (old entries).are_right(contest)
+  claim @plants == old @plants + entries.plants and contest.takes(result)
+  claim if was_right { @is_right(contest) }
+
+  // The limit never rises, so the `require` holds for every sieve so far.
+  claim if result is some(sieve) { @limit == sieve.limit } else { @limit == old @limit }
+  claim if was_right and old @limit is some(before) { @limit is some(now) and now <= before }
+
+  spec (kept, sifted) =
+    (@candidates.listed(contest.target), entries.candidates.listed(contest.target))
+  proof if was_right {
+    piece_is_added(
+      kept,
+      contest.entries(@plants),
+      sifted,
+      contest.entries(entries.plants),
+      contest.top,
+      entries.sieve?.limit,
+    )
+    if @limit is some(limit) { limit_is_safe(kept, sifted, contest.top, limit) }
+    prove contest.entries(@plants + entries.plants)
+      == contest.entries(@plants) + contest.entries(entries.plants)
+  }
+
+  @plants = proof_only(@plants + entries.plants)
   @candidates.append(entries.candidates)
+  prove @candidates.listed(contest.target) == kept + sifted
   if not entries.verdicts.is_empty() {
     entries.verdicts.shrink_to_fit()
     @verdicts.push(take entries.verdicts)
@@ -228,8 +293,11 @@ pub fn Ranking.add(edit self, contest: Contest, take entries: Entries) -> Sieve?
 
   top = try contest.top
   if @candidates.size() / 2 < top { return none }
+  proof top_of_top(kept + sifted, top)
   @candidates.keep_best(contest.target, top)
-  Sieve(contest.target, @candidates.drag_at(contest.target, top - 1))
+  limit = @candidates.drag_at(contest.target, top - 1)
+  @limit = limit
+  Sieve(contest.target, limit)
 }
 
 pub fn Ranking.has_candidates(self) -> Bool { @candidates.size() > 0 }
@@ -242,15 +310,38 @@ const lines_in_section = 2048
 // Sorts the candidates, and returns the sections of a table of every seedling, or of just the `top`
 // best that are recommended.
 pub fn Ranking.finish(edit self, contest: Contest) -> List<Section> {
-  @candidates.sort(contest.target)
-  count = min(@candidates.size(), contest.top else @candidates.size())
-  var sections = List<Section>()
-  for start in 0..count by lines_in_section {
-    sections.push(:ranked(start, min(start + lines_in_section, count)))
+  // The ranked lines are the first `top` of the table that a plain sort of every recommended
+  // seedling would give.
+  claim if (old self).is_right(contest) {
+    result.flat_map(section => @entries_in(contest, section))
+      == best(contest.entries(old @plants), contest.top)
   }
 
-  for group in 0..@verdicts.size { sections.push(:set_aside(group)) }
+  @candidates.sort(contest.target)
+  spec table = @candidates.listed(contest.target)
+  count = min(@candidates.size(), contest.top else @candidates.size())
+  var sections = List<Section>(), start: Size = 0
+  while start < count {
+    invariant start <= count
+      and sections.flat_map(section => @entries_in(contest, section)) == table[..start]
+
+    end = min(start + lines_in_section, count)
+    sections.push(:ranked(start, end))
+    start = end
+  }
+
+  for group in 0..@verdicts.size {
+    invariant sections.flat_map(section => @entries_in(contest, section)) == table[..count]
+
+    sections.push(:set_aside(group))
+  }
+
   sections
+}
+
+pub spec fn Ranking.entries_in(self, contest: Contest, section: Section) -> [Entry] {
+  table = @candidates.listed(contest.target)
+  if section is :ranked(start, end) and start <= end <= table.size { table[start..end] } else { [] }
 }
 
 // Returns the sheet with the section's lines added. `names` is the roster's groups.

@@ -4,15 +4,18 @@ import ./samples
 import ./seedlings { Register }
 import ./target
 
-// Reads each text as a piece, and returns the lines under the header.
-fn report_of(genome: Genome, pieces: [Text], place: Target, top: Top?) -> Text {
+// Reads each text as a piece, and returns the lines under the header. As on a core that started
+// early, a piece may get a sieve that's up to `lag` pieces out of date.
+fn report_of(genome: Genome, pieces: [Text], place: Target, top: Top?, lag: Size = 0) -> Text {
   contest = Contest(genome, place, top)
-  var ranking = Ranking(contest), register = Register(1, 0), report = "", sieve: Sieve? = none
-  for piece in pieces {
+  var ranking = Ranking(contest), register = Register(1, 0), report = ""
+  var sieves: List<Sieve?> = [none]
+  for at, piece in pieces {
+    sieve = sieves[max(at - at * at % (lag + 1), 0)]
     var entries = Entries(contest, sieve), roll = Roll(genome.tested), scan = contest.new_scan()
     contest.read(piece, edit roll, edit scan, edit entries)
     expect register.add(roll.close(1)) is none
-    sieve = ranking.add(contest, entries) else sieve
+    sieves.push(ranking.add(contest, entries) else sieves[at])
   }
 
   for section in ranking.finish(contest) {
@@ -81,6 +84,16 @@ test "the table is the plain version's, however the file is cut" (count: u8, siz
   place = target.parse(cross.genome, cross.target)
   top = few.map(number => Top(1 + number % 4))
   expect report_of(cross.genome, pieces, place, top)
+    == plain.ranking(cross.genome, found, place, top)
+}
+
+test "so is the top, from sieves that are out of date" (count: u8, lag: u8, few: u8) {
+  cross = crosses.any_cross(count % 64)
+  found = plain.read(cross.genome, cross.rows).seedlings
+  pieces = found.map(seedling => "{seedling.name} {seedling.row.utf8_lossy()}\n")
+  place = target.parse(cross.genome, cross.target)
+  top = Top(1 + few % 4)
+  expect report_of(cross.genome, pieces, place, top, lag: lag % 16)
     == plain.ranking(cross.genome, found, place, top)
 }
 

@@ -63,6 +63,13 @@ pub spec fn is_in_order(table: [Entry]) -> Bool {
   }
 }
 
+// The first lines of the full table, or all of them if there's no `top`.
+pub spec fn best(entries: [Entry], top: Int?) -> [Entry] { start_of(ranked(entries), top) }
+
+pub spec fn start_of(table: [Entry], top: Int?) -> [Entry] {
+  table[..min(max(top else table.size, 0), table.size)]
+}
+
 pub proof fn entry_goes_at(table: [Entry], entry: Entry, at: Int) {
   require 0 <= at <= table.size, at == 0 or not entry.is_ahead_of(table[at - 1])
   require every i in at..table.size { entry.is_ahead_of(table[i]) }
