@@ -143,7 +143,6 @@ pub spec fn Record.entry(self, target: Target) -> Entry {
 
 pub type Candidates { pub readonly format: Format, records: Sheet = Sheet(0), keys: List<u64> = [] }
   // Every candidate fits the format.
-  claim @records.size <= @records.with_room().size
   claim every key in @keys { @format.has_record(@records.with_room(), @records.size, key) }
 
 pub fn Candidates.new(format: Format) -> Candidates {

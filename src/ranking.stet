@@ -10,10 +10,10 @@ import ./pieces { Piece }
 import ./proofs/top { is_full, limit_is_safe, piece_is_added, top_of_top }
 import ./rules/drag { amounts_of }
 import ./rules/file { Plant }
-import ./rules/order { Entry, best, entries_of, entry_of, up_to }
+import ./rules/order { Entry, best, change_field, entries_of, entry_of, lines_of, up_to }
 import ./scan { Scan }
 import ./seedlings { Roll, Seedling }
-import ./sheet { Sheet, cell_of, put, put_number, put_start }
+import ./sheet { Sheet, cell_of, is_put, put, put_number, put_start }
 import ./sieve { Sieve }
 import ./target { Target }
 import ./verdict { Verdict, is_recommended }
@@ -352,6 +352,10 @@ pub fn Ranking.write(
   section: Section,
   take out: Sheet,
 ) -> Sheet {
+  claim if section is :ranked(start, end) and start <= end {
+    result.text() == (old out).text() + lines_of(@entries_in(contest, section), start + 1)
+  }
+
   match section {
     :ranked(start, end) => write_ranked(edit out, contest, @candidates, start, end)
     :set_aside(group) => write_set_aside(edit out, names[group], @verdicts[group])
@@ -372,22 +376,48 @@ simd fn write_ranked(
   start: Size,
   end: Size,
 ) {
+  spec table = ranked.listed(contest.target)
+  claim if start < end {
+    end <= table.size and out.text() == (old out).text() + lines_of(table[start..end], start + 1)
+  } else {
+    out.text() == (old out).text()
+  }
+
   simd512.enable()
   for index in start..end {
-    Candidate { measure, text, name_size } = ranked.at(index)
-    Burden { drag_max, drag_min, elsewhere_max, left, right } = measure.burden(contest.target)
-    out.write(line_room + name_size, (edit room) => {
-      var at = put_number(edit room, 0, index + 1, '\t')
-      at = put(edit room, put_start(edit room, at, text, name_size), recommended)
-      at = put_number(edit room, at, drag_max, '\t')
-      at = put_number(edit room, at, drag_min, '\t')
-      at = put_number(edit room, at, elsewhere_max, '\t')
-      put_change(edit room, put_change(edit room, at, left, '\t'), right, '\n')
-    })
+    invariant index == start or index <= table.size
+    invariant out.text()
+      == (old out).text()
+        + lines_of(if index == start { [] } else { table[start..index] }, start + 1)
+
+    candidate = ranked.at(index)
+    write_line(edit out, index + 1, candidate, candidate.measure.burden(contest.target))
+    prove table[index]
+      == Entry { name: candidate.record().name, amounts: candidate.measure.amounts(contest.target) }
+    prove table[start..index + 1][..index - start] == table[start..index]
   }
 }
 
+inline fn write_line(edit out: Sheet, rank: Int, candidate: Candidate, burden: Burden) {
+  spec line = Entry { name: candidate.record().name, amounts: burden.amounts() }.line(rank)
+  claim out.text() == (old out).text() + line
+
+  out.write(line_room + candidate.name_size, (edit room) => {
+    var at = put_number(edit room, 0, rank, '\t')
+    at = put(edit room, put_start(edit room, at, candidate.text, candidate.name_size), recommended)
+    at = put_number(edit room, at, burden.drag_max, '\t')
+    at = put_number(edit room, at, burden.drag_min, '\t')
+    at = put_number(edit room, at, burden.elsewhere_max, '\t')
+    at = put_change(edit room, put_change(edit room, at, burden.left, '\t'), burden.right, '\n')
+    prove room[..at] == line
+    at
+  })
+}
+
 inline fn put_change(edit room: [u8], at: Size, change: Change?, then: u8) -> Size {
+  spec pair = if change is some(known) { some((Int(known.after), Int(known.before))) } else { none }
+  claim is_put(old room, at, change_field(pair, then), room, result)
+
   if change is some(known) {
     return put_number(edit room, put_number(edit room, at, known.after, '-'), known.before, then)
   }

@@ -70,6 +70,36 @@ pub spec fn start_of(table: [Entry], top: Int?) -> [Entry] {
   table[..min(max(top else table.size, 0), table.size)]
 }
 
+// The lines of some entries, the first of which has this rank.
+pub spec fn lines_of(entries: [Entry], rank: Int) -> [u8] {
+  last = entries.last() else return []
+  lines_of(entries[..entries.size - 1], rank) + last.line(rank + entries.size - 1)
+}
+
+pub spec fn Entry.line(self, rank: Int) -> [u8] {
+  opaque
+
+  Amounts { drag_max, drag_min, elsewhere_max, left, right } = @amounts
+  field(rank, '\t')
+    + @name
+    + "\trecommended\t".bytes
+    + field(drag_max, '\t')
+    + field(drag_min, '\t')
+    + field(elsewhere_max, '\t')
+    + change_field(left, '\t')
+    + change_field(right, '\n')
+}
+
+pub spec fn field(number: Int, then: u8) -> [u8] { signed_decimal(number) + [then] }
+
+pub spec fn change_field(change: (Int, Int)?, then: u8) -> [u8] {
+  if change is some((after, before)) {
+    field(after, '-') + field(before, then)
+  } else {
+    ['-', then]
+  }
+}
+
 pub proof fn entry_goes_at(table: [Entry], entry: Entry, at: Int) {
   require 0 <= at <= table.size, at == 0 or not entry.is_ahead_of(table[at - 1])
   require every i in at..table.size { entry.is_ahead_of(table[i]) }
