@@ -120,10 +120,44 @@ proof fn one_more_bit(word: u64, k: Int) {
   }
 }
 
+pub spec fn set_below(words: [u64], end: Int) -> Int {
+  decreases end
+
+  if end <= 0 { 0 } else { set_below(words, end - 1) + Int(is_set(words, end - 1)) }
+}
+
+proof fn word_is_counted(words: [u64], at: Int, end: Int) {
+  require 0 <= at < words.size, 0 <= end <= 64
+  decreases end
+  claim set_below(words, 64 * at + end) == set_below(words, 64 * at) + ones_below(words[at], end)
+
+  if end > 0 { word_is_counted(words, at, end - 1) }
+}
+
 // Returns how many bits are set in start..end.
 pub inline fn count_bits(words: [u64], start: Size, end: Size) -> Int {
+  claim result == set_below(words, end) - set_below(words, start)
+
   var count = (words[end / 64] & bits_below(end % 64)).count_ones()
-  for word in words[start / 64..end / 64] { count += word.count_ones() }
+  spec last = count
+  for done, word in words[start / 64..end / 64] {
+    invariant count
+      == last + set_below(words, 64 * (start / 64 + done)) - set_below(words, 64 * (start / 64))
+
+    count += word.count_ones()
+    proof {
+      word_is_counted(words, start / 64 + done, 64)
+      ones_are_counted(word, 64)
+    }
+  }
+
+  proof {
+    word_is_counted(words, start / 64, start % 64)
+    ones_are_counted(words[start / 64], start % 64)
+    word_is_counted(words, end / 64, end % 64)
+    ones_are_counted(words[end / 64], end % 64)
+  }
+
   count - (words[start / 64] & bits_below(start % 64)).count_ones()
 }
 

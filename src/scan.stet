@@ -5,12 +5,12 @@
 // on reversed bits carries it backward. That gives each letter its known neighbors, 512 at a time.
 import masks
 import cpu/simd512
-import ./blocks { bits_below, block_size, is_set }
+import ./blocks { bits_below, block_size, is_set, ones_are_counted, ones_below }
 import ./genome { Genome }
 import ./letters { is_letter, starts_with_letters }
 import ./rules/strand { Strand, starts_of }
 
-part proofs/layout, proofs/neighbors, proofs/scan
+part proofs/layout, proofs/neighbors, proofs/scan, proofs/bit_lists
 
 // How many words a vector has. Each list has that many spare ones before the first row.
 const lanes = 8
@@ -32,7 +32,8 @@ pub type Layout {
   claim @row_words == @tested / block_size + 1 and @map.size == @tested
   claim every row in 0..@rows { has_starts(@starts, @origin(row), @row_words, @map) }
   claim is_set(@starts, @origin(@rows)) and is_boundary(@map, 0)
-  claim are_ends(@ends, @starts)
+  claim are_ends(@ends, @starts) and @rows > 0
+  claim every at in 0..@chromosomes.size { @chromosomes[at] == boundaries_below(@map, 64 * at) }
 
 pub fn Layout.new(genome: Genome) -> Layout {
   claim result.tested == genome.tested and result.map == starts_of(genome)
@@ -68,9 +69,17 @@ pub fn Layout.new(genome: Genome) -> Layout {
     rows_are_apart(row_words, row, rows)
   }
 
+  prove has_starts(starts, origin_of(row_words, 0), row_words, map)
   var chromosomes: List<Size> = [0]
   for at in 0..row_words {
+    invariant chromosomes.size == at + 1
+    invariant every done in 0..at + 1 { chromosomes[done] == boundaries_below(map, 64 * done) }
+
     chromosomes.push(chromosomes[at] + starts[lanes + at].count_ones())
+    proof {
+      starts_are_counted(starts, row_words, map, at, 64)
+      ones_are_counted(starts[lanes + at], 64)
+    }
   }
 
   map_starts: ProofOnly<List<Bool>> = proof_only(map)
@@ -132,6 +141,15 @@ pub inline fn Layout.first_word(self, row: Size) -> Size { lanes + row * @row_wo
 
 // Returns the index in the map of a letter's chromosome.
 pub inline fn Layout.chromosome_of(self, letter: Size) -> Size {
+  claim if letter < @tested { result == chromosome_number(@map, letter) }
+
+  proof if letter < @tested {
+    prove has_starts(@starts, @origin(0), @row_words, @map)
+    rows_are_apart(@row_words, 0, @rows)
+    starts_are_counted(@starts, @row_words, @map, letter / 64, letter % 64 + 1)
+    shifted_ones(@starts[lanes + letter / 64], letter % 64)
+  }
+
   @chromosomes[letter / 64] + (@starts[lanes + letter / 64] <<% (63 - letter % 64)).count_ones() - 1
 }
 
@@ -739,25 +757,71 @@ pub inline fn BusyWords.next(edit self) -> Size? {
 // them all. `usual` is how many it writes for a word whether or not they're there, to save a
 // branch.
 pub inline fn Scan.list_bits(self, mask: [u64], usual: Size, edit bits: List<Size>) {
+  claim if @layout.origin(@rows) <= 64 * mask.size {
+    lists_bits(bits, 0, mask, @layout.origin(0), @layout.origin(@rows))
+  }
+
   var count: Size = 0, words = @busy_words(mask, mask)
-  while words.next() is some(at) {
+  loop {
+    invariant words.one == mask and words.other == mask and 64 * words.end == @layout.origin(@rows)
+    invariant is_chain(bits, count, mask, 64 * words.done)
+
+    spec done = words.done
+    next = words.next()
+    prove every bit in 64 * done..64 * (next else words.end) { not is_set(mask, bit) } by {
+      prove not words.is_busy(bit / 64)
+    }
+
+    prove is_chain(bits, count, mask, 64 * (next else words.end))
+    at = next else break
     word = mask[at]
+    spec before = bits
     if bits.size <= count + 64 { bits.grow_by(512, 0) }
-    edit room = bits[count..count + 64]
-    var left = word
-    for k in 0..usual {
-      room[k] = 64 * at + masks.first_set_bit(left)
-      left = masks.clear_first_set_bit(left)
-    }
-
-    for k in usual..word.count_ones() {
-      room[k] = 64 * at + masks.first_set_bit(left)
-      left = masks.clear_first_set_bit(left)
-    }
-
+    list_word(edit bits[count..count + 64], 64 * at, word, usual)
+    prove bits[..count] == before[..count]
+    proof word_is_listed(before, bits, count, mask, at, word.count_ones())
     count += word.count_ones()
   }
 
+  spec listed = bits
   bits.grow_to(count + 1, 0)
   bits[count] = 64 * mask.size
+  proof if 64 * words.end <= 64 * mask.size {
+    prove every i in 0..count { bits[i] == listed[i] }
+    prove is_chain(bits, count, mask, 64 * words.end)
+    chain_is_list(bits, count, mask, 64 * words.end, 0)
+  }
+}
+
+inline fn list_word(edit room: [Size], first_bit: Size, word: u64, usual: Size) {
+  require room.size == 64
+  claim every k in 0..word.count_ones() { room[k] == first_bit + nth_bit(word, k) }
+
+  var left = word
+  for k in 0..usual {
+    invariant left == without_lowest(word, k)
+    invariant k <= 64 and every done in 0..k { room[done] == first_bit + nth_bit(word, done) }
+
+    room[k] = first_bit + masks.first_set_bit(left)
+    left = masks.clear_first_set_bit(left)
+  }
+
+  for k in usual..word.count_ones() {
+    invariant left == without_lowest(word, k)
+    invariant k <= 64 and every done in 0..k { room[done] == first_bit + nth_bit(word, done) }
+
+    room[k] = first_bit + masks.first_set_bit(left)
+    left = masks.clear_first_set_bit(left)
+  }
+}
+
+// From `index` on, the list has just the mask's bits in from..end, and then one that's past them.
+pub spec fn lists_bits(bits: [Size], index: Int, mask: [u64], from: Int, end: Int) -> Bool {
+  decreases bits.size - index
+
+  0 <= index < bits.size
+    and from <= bits[index]
+    and (every bit in from..min(bits[index], end) { not is_set(mask, bit) })
+    and (bits[index] >= end
+      or (is_set(mask, bits[index]) and lists_bits(bits, index + 1, mask, bits[index] + 1, end)))
 }

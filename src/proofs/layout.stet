@@ -19,3 +19,64 @@ pub proof fn rows_are_apart(row_words: Int, earlier: Int, later: Int) {
   claim origin_of(row_words, earlier) + 64 * row_words <= origin_of(row_words, later)
   claim origin_of(row_words, earlier) + 64 * row_words == origin_of(row_words, earlier + 1)
 }
+
+// Each bit that starts a chromosome counts toward `chromosomes`.
+proof fn starts_are_counted(starts: [u64], row_words: Int, map: [Bool], at: Int, end: Int) {
+  require has_starts(starts, 64 * lanes, row_words, map), 0 <= at < row_words, 0 <= end <= 64
+  require lanes + at < starts.size
+  decreases end
+  claim boundaries_below(map, 64 * at + end)
+    == boundaries_below(map, 64 * at) + ones_below(starts[lanes + at], end)
+
+  if end > 0 {
+    starts_are_counted(starts, row_words, map, at, end - 1)
+    prove has_bit(starts[lanes + at], end - 1) == is_set(starts, 64 * (lanes + at) + end - 1)
+  }
+}
+
+spec fn boundaries_below(map: [Bool], end: Int) -> Int {
+  decreases end
+
+  if end <= 0 {
+    0
+  } else {
+    boundaries_below(map, end - 1) + Int(is_boundary(map, end - 1))
+  }
+}
+
+proof fn shifted_ones(word: u64, k: Int) {
+  require 0 <= k < 64
+  claim (word <<% (63 - k)).count_ones() == ones_below(word, k + 1)
+
+  ones_are_counted(word, k + 1)
+  prove (word <<% (63 - k)).count_ones()
+      == (if k == 63 { word } else { word & bits_below(k + 1) }).count_ones() by {
+    cases k
+  }
+}
+
+pub proof fn letter_is_in_chromosome(genome: Genome, letter: Int) {
+  require 0 <= letter < genome.tested
+  decreases letter
+
+  spec number = chromosome_number(starts_of(genome), letter)
+  claim 0 <= number < genome.chromosomes.size
+    and genome.chromosomes[number].offset <= letter < genome.chromosomes[number].end()
+
+  if letter > 0 {
+    letter_is_in_chromosome(genome, letter - 1)
+    before = chromosome_number(starts_of(genome), letter - 1)
+    if letter == genome.chromosomes[before].end() {
+      prove genome.chromosomes[before + 1].offset == letter
+      prove starts_of(genome)[letter]
+    } else {
+      prove not starts_of(genome)[letter]
+    }
+  } else {
+    prove genome.chromosomes[0].offset == 0 and starts_of(genome)[0]
+  }
+}
+
+pub spec fn chromosome_number(map: [Bool], letter: Int) -> Int {
+  boundaries_below(map, letter + 1) - 1
+}
