@@ -4,11 +4,16 @@
 import masks
 import cpu/simd512
 import ./blocks { bit_before, bits_below, count_bits }
-import ./genome { Genome }
+import ./genome { Chromosome, Genome }
 import ./letters
+import ./rules/lines as rules { chromosome_name, counts_text, kind_name, label, position_field }
+import ./rules/order { field }
+import ./rules/strand { starts_of }
 import ./scan { Layout, Scan }
 import ./seedlings { Roll, Seedling }
 import ./sheet { Cell, Sheet, cell_of, put, put_number }
+
+part proofs/cells
 
 pub const header = "seedling\tchromosome\tkind\tfrom\tto\tagreeing\tunknown\tlone\n"
 
@@ -23,7 +28,13 @@ const change = 4
 type Kind = u8 where it < 8
 type LetterKind = u8 where it < change
 
-inline fn kind_of(letter: u8) -> LetterKind { kinds_by_letter[letter] }
+inline fn kind_of(letter: u8) -> LetterKind {
+  claim word_for(result) == kind_name(letter)
+    and (result == unknown) == (letter is not 'A' | 'B' | 'H')
+  claim result == unknown or word_for(change + result) == "lone-".bytes + kind_name(letter)
+
+  kinds_by_letter[letter]
+}
 
 const kinds_by_letter: List<LetterKind> = List.filled_by(256, byte => match u8(byte) {
   letters.cultivated => 1
@@ -40,18 +51,59 @@ const few = 32
 
 // The last three fields of a short stretch's line, by its letters after the first, and then by how
 // many agree.
-const short_counts: List<[Cell<16>; few + 1]> = List.filled_by(few, span => {
+type ShortCounts { by_span: List<[Cell<16>; few + 1]> }
+  claim every span in 0..@by_span.size {
+    span < few and every agreeing in 0..span + 2 {
+      @by_span[span][agreeing].text() == counts_text(agreeing, span + 1 - agreeing, 0)
+    }
+  }
+
+const short_counts = ShortCounts()
+
+fn ShortCounts.new() -> ShortCounts {
+  ShortCounts { by_span: List.filled_by(few, span => counts_of_stretches(span)) }
+}
+
+fn counts_of_stretches(span: Size) -> [Cell<16>; few + 1] {
+  require span < few
+  claim every agreeing in 0..span + 2 {
+    result[agreeing].text() == counts_text(agreeing, span + 1 - agreeing, 0)
+  }
+
   var counts = [no_counts; few + 1]
-  for agreeing in 0..=span + 1 {
-    counts[agreeing] = cell_of<16>("{agreeing}\t{span + 1 - agreeing}\t0\n")
+  for agreeing in 0..span + 2 {
+    invariant every done in 0..agreeing {
+      counts[done].text() == counts_text(done, span + 1 - done, 0)
+    }
+
+    counts[agreeing] = counts_cell(agreeing, span + 1 - agreeing)
   }
 
   counts
-})
+}
 
 // The same for a change, by its unknowns.
-const change_counts: List<Cell<16>> =
-  List.filled_by(few, unknowns => cell_of<16>("0\t{unknowns}\t0\n"))
+const change_counts = List.filled_by(few, unknowns => counts_cell(0, unknowns))
+
+fn counts_cell(agreeing: Int, unknowns: Int) -> Cell<16> {
+  claim result.text() == counts_text(agreeing, unknowns, 0)
+
+  cell_of<16>("{agreeing}\t{unknowns}\t0\n")
+}
+
+inline fn stretch_counts(span: Int, agreeing: Int) -> Cell<16> {
+  claim if agreeing <= span + 1 {
+    result.text() == counts_text(agreeing, span + 1 - agreeing, 0)
+  }
+
+  short_counts.by_span[span][agreeing]
+}
+
+inline fn counts_of_change(unknowns: Int) -> Cell<16> {
+  claim result.text() == counts_text(0, unknowns, 0)
+
+  change_counts[unknowns]
+}
 
 const no_counts = cell_of<16>("-\t-\t-\n")
 
@@ -64,52 +116,108 @@ const most_places = 2048
 
 // Each list is empty if any of its texts is too long for a cell.
 pub type Listing {
-  genome: read Genome,
+  pub readonly genome: read Genome,
   layout: Layout,
   labels: List<Cell<32>> = [],     // Each chromosome's name, with each kind.
   positions: List<Cell<16>> = [],  // For each letter.
   places: List<Place> = [],        // For each letter, and then a few spare ones.
 }
+  claim @layout.tested == @genome.tested and @layout.map == starts_of(@genome)
+  claim are_labels(@genome, @labels) and are_positions(@genome, @positions)
+  claim @places.is_empty() or are_places(@genome, @places, @genome.tested)
 
 pub fn Listing.new(genome: Genome) -> Listing {
-  var listing = Listing { genome, layout: Layout(genome) }
+  claim identical(result.genome, genome)
+
+  layout = Layout(genome)
   longest_name = genome.chromosomes.map(each => each.name.size).max() else 0
   digits =
     genome.chromosomes.map(each => "{each.positions[each.positions.size - 1]}".size).max() else 0
-  if longest_name + "\t\tlone-cultivated\t".size > 32 or digits + 1 > 16 { return listing }
+  if longest_name + "\t\tlone-cultivated\t".size > 32 or digits + 1 > 16 {
+    return Listing { genome, layout }
+  }
 
-  listing.positions.reserve_exact(genome.tested)
-  for chromosome in genome.chromosomes {
-    for kind in kinds {
-      listing.labels.push(cell_of<32>("\t{chromosome.name}\t{kind}\t"))
-    }
+  has_places =
+    genome.tested <= most_places and longest_name + digits + "\t\tcultivated\t\t".size <= 32
+  Listing {
+    genome,
+    layout,
+    labels: labels_of(genome),
+    positions: positions_of(genome),
+    places: if has_places { places_of(genome) } else { [] },
+  }
+}
 
-    for position in chromosome.positions {
-      listing.positions.push(sheet.number_cell(position, '\t'))
+fn labels_of(genome: Genome) -> List<Cell<32>> {
+  claim are_labels(genome, result)
+
+  List.filled_by(
+    8 * genome.chromosomes.size,
+    at => label_cell(genome.chromosomes[at / 8], Kind(at % 8)),
+  )
+}
+
+fn label_cell(chromosome: Chromosome, kind: Kind) -> Cell<32> {
+  claim result.text() == label(chromosome.name.bytes, word_for(kind))
+
+  cell_of<32>("\t{chromosome.name}\t{kinds[kind]}\t")
+}
+
+fn positions_of(genome: Genome) -> List<Cell<16>> {
+  claim are_positions(genome, result)
+
+  var cells = List<Cell<16>>()
+  cells.reserve_exact(genome.tested)
+  for number, chromosome in genome.chromosomes {
+    invariant are_positions(genome, cells)
+    invariant cells.size == if number == 0 { 0 } else { genome.chromosomes[number - 1].end() }
+
+    for index, position in chromosome.positions {
+      invariant are_positions(genome, cells) and cells.size == chromosome.offset + index
+
+      cells.push(sheet.number_cell(position, '\t'))
     }
   }
 
-  if genome.tested <= most_places and longest_name + digits + "\t\tcultivated\t\t".size <= 32 {
-    listing.places = places_of(genome)
-  }
-
-  listing
+  cells
 }
 
 fn places_of(genome: Genome) -> List<Place> {
+  claim are_places(genome, result, genome.tested)
+
   spare = Place { heads: [cell_of<32>(""); change + 1], position: no_counts }
   var places = List.filled(genome.tested + few, spare)
-  for chromosome in genome.chromosomes {
+  for number, chromosome in genome.chromosomes {
+    invariant are_places(
+      genome,
+      places,
+      if number == 0 { 0 } else { genome.chromosomes[number - 1].end() },
+    )
+
     for index, position in chromosome.positions {
-      edit place = places[chromosome.offset + index]
-      place.position = sheet.number_cell(position, '\t')
-      for kind in unknown..=change {
-        place.heads[kind] = cell_of<32>("\t{chromosome.name}\t{kinds[kind]}\t{position}\t")
-      }
+      invariant are_places(genome, places, chromosome.offset + index)
+
+      proof chromosome_is_named(genome, number, chromosome.offset + index)
+      places[chromosome.offset + index] = place_at(chromosome, position)
     }
   }
 
   places
+}
+
+fn place_at(chromosome: Chromosome, position: Int) -> Place {
+  claim is_place(result, chromosome.name.bytes, field(position, '\t'))
+
+  var heads = [cell_of<32>(""); change + 1]
+  for kind in unknown..change + 1 {
+    invariant every done in 0..kind {
+      heads[done].text() == label(chromosome.name.bytes, word_for(done)) + field(position, '\t')
+    }
+
+    heads[kind] = cell_of<32>("\t{chromosome.name}\t{kinds[kind]}\t{position}\t")
+  }
+
+  Place { heads, position: sheet.number_cell(position, '\t') }
 }
 
 // One piece's lines. `ends` has where they end after each number of seedlings, from 0.
@@ -247,7 +355,7 @@ simd fn Row.write_short_stretches(self, edit out: Sheet, done: Progress) -> Size
       edit room = all_room[size..size + room_size]
       room[..name_room].copy_from(name)
       var at = put(edit room, put(edit room, name_size, places[first].heads[kind]), last.position)
-      end = put(edit room, at, short_counts[span][agreeing])
+      end = put(edit room, at, stretch_counts(span, agreeing))
 
       // Whether there's a change is hard to predict, so it's always written, and then kept or not.
       room[end..end + name_room].copy_from(name)
@@ -256,7 +364,7 @@ simd fn Row.write_short_stretches(self, edit out: Sheet, done: Progress) -> Size
         put(edit room, end + name_size, last.heads[change]),
         places[next].position,
       )
-      at = put(edit room, at, change_counts[next - first - span - 1])
+      at = put(edit room, at, counts_of_change(next - first - span - 1))
       size += if changes[next_bit / 64] >> (next_bit % 64) & 1 != 0 { at } else { end }
       (first, index) = (next, index + 1)
     }
