@@ -3,17 +3,25 @@
 // Most of a line's text is made once for all the seedlings, in cells that take one store each.
 import masks
 import cpu/simd512
-import ./blocks { bit_before, bits_below, count_bits }
+import ./blocks {
+  bit_before, bits_below, count_bits, is_set, ones_are_counted, ones_below, set_below,
+}
 import ./genome { Chromosome, Genome }
 import ./letters
-import ./rules/lines as rules { chromosome_name, counts_text, kind_name, label, position_field }
+import ./pieces { Piece }
+import ./proofs/stretches { chromosome_starts_stretch, stretch_is_plain }
+import ./rules/file { Plant }
+import ./rules/lines as rules {
+  Page, chromosome_name, counts_in, counts_text, kind_name, label, last_member, next_stretch,
+  page_of, position_field,
+}
 import ./rules/order { field }
-import ./rules/strand { starts_of }
-import ./scan { Layout, Scan }
+import ./rules/strand { Strand, starts_of }
+import ./scan { Layout, Scan, letter_is_in_chromosome, list_starts_at, lists_bits, rows_are_apart }
 import ./seedlings { Roll, Seedling }
-import ./sheet { Cell, Sheet, cell_of, put, put_number }
+import ./sheet { Cell, Sheet, cell_of, is_put, put, put_number }
 
-part proofs/cells
+part proofs/cells, proofs/listing
 
 pub const header = "seedling\tchromosome\tkind\tfrom\tto\tagreeing\tunknown\tlone\n"
 
@@ -223,6 +231,15 @@ fn place_at(chromosome: Chromosome, position: Int) -> Place {
 // One piece's lines. `ends` has where they end after each number of seedlings, from 0.
 pub data Lines { sheet: Sheet, ends: List<Size> }
 
+// They're exactly what the plain scan gives for these plants.
+pub spec fn Lines.are_of(self, genome: Genome, plants: [Plant]) -> Bool {
+  @sheet.text() == rules.listing_of(genome, plants)
+    and @ends.size == plants.size + 1
+    and every count in 0..@ends.size {
+      @ends[count] == rules.listing_of(genome, plants[..count]).size
+    }
+}
+
 // The seedlings that are waiting to be listed together, and room for what's found in them.
 pub type Batch {
   scan: Scan,
@@ -231,20 +248,53 @@ pub type Batch {
   lones: List<Size> = [],
 }
 
-pub fn Listing.new_batch(self) -> Batch { Batch { scan: Scan(@layout) } }
+pub fn Listing.new_batch(self) -> Batch {
+  claim @is_ready(result)
+
+  Batch { scan: Scan(@layout) }
+}
+
+pub spec fn Listing.is_ready(self, batch: Batch) -> Bool {
+  batch.scan.layout == @layout and batch.scan.rows == 0 and batch.seedlings.is_empty()
+}
+
+// The sheet has to be empty.
+pub fn Listing.read_piece(self, piece: Piece, take sheet: Sheet, edit roll: Roll) -> Lines {
+  require sheet.size == 0
+  spec is_new = (old roll).plants.is_empty()
+  claim if succeeds and is_new { result.are_of(@genome, roll.plants) }
+
+  var batch = @new_batch(), lines = Lines { sheet, ends: [0] }
+  piece.read(text => {
+    invariant @is_ready(batch) and (lines.are_of(@genome, roll.plants) or not is_new)
+
+    @read(text, edit roll, edit batch, edit lines)
+  })
+
+  lines
+}
 
 // Reads whole lines of seedlings, and lists them.
 pub simd fn Listing.read(self, text: [u8], edit roll: Roll, edit batch: Batch, edit lines: Lines) {
-  require roll.tested == @layout.tested, batch.scan.layout.tested == @layout.tested
+  require roll.tested == @layout.tested
+  proved require @is_ready(batch)
+  spec was_right = (old lines).are_of(@genome, (old roll).plants)
+  claim @is_ready(batch)
 
   // The roll gets just the seedlings that a plain reader would, and the same bad line.
   claim roll.contents() == (old roll).outcome(text, 0)
 
+  // Their segments, changes, lone letters and counts are those from a plain scan.
+  claim if was_right { lines.are_of(@genome, roll.plants) }
+
   simd512.enable()
   var at: Size = 0
+  spec var listed = roll.plants
   while roll.next(text, edit at) is some(line) {
     invariant roll.outcome(text, at) == (old roll).outcome(text, 0)
-    invariant roll.tested == @layout.tested == batch.scan.layout.tested
+      and roll.tested == @layout.tested
+    invariant @has_batch(text, batch) and roll.plants == listed + @waiting(text, batch.seedlings)
+    invariant if was_right { lines.are_of(@genome, listed) }
 
     if not batch.scan.add(text[line.seedling.row_start..]) {
       roll.refuse(text, at)
@@ -253,16 +303,34 @@ pub simd fn Listing.read(self, text: [u8], edit roll: Roll, edit batch: Batch, e
 
     roll.accept(text, edit at, line)
     batch.seedlings.push(line.seedling)
-    if batch.scan.is_full() { @write_batch(text, edit batch, edit lines) }
+    prove roll.plants == listed + @waiting(text, batch.seedlings)
+    if batch.scan.is_full() {
+      @write_batch(text, edit batch, edit lines, proof_only(listed))
+      spec listed = roll.plants
+    }
   }
 
-  if batch.scan.rows > 0 { @write_batch(text, edit batch, edit lines) }
+  if batch.scan.rows > 0 {
+    @write_batch(text, edit batch, edit lines, proof_only(listed))
+  }
 }
 
 // How many of a batch's `firsts` and `lones` have been dealt with.
 type Progress { firsts: Size = 0, lones: Size = 0 }
 
-simd fn Listing.write_batch(self, text: [u8], edit batch: Batch, edit lines: Lines) {
+simd fn Listing.write_batch(
+  self,
+  text: [u8],
+  edit batch: Batch,
+  edit lines: Lines,
+  listed: ProofOnly<List<Plant>>,
+) {
+  proved require @has_batch(text, batch)
+  spec plants = @waiting(text, (old batch).seedlings)
+  spec was_right = (old lines).are_of(@genome, listed)
+  claim @is_ready(batch)
+  claim if was_right { lines.are_of(@genome, listed + plants) }
+
   simd512.enable()
   batch.scan.find_stretches()
   batch.scan.list_bits(batch.scan.firsts, 8, edit batch.firsts)
@@ -270,7 +338,11 @@ simd fn Listing.write_batch(self, text: [u8], edit batch: Batch, edit lines: Lin
 
   var done = Progress {}
   for at, seedling in batch.seedlings {
+    invariant batch.is_at(done, @layout.origin(at))
+    invariant if was_right { lines.are_of(@genome, listed + plants[..at]) }
+
     name_size = seedling.name_end - seedling.name_start
+    proof row_has_masks(batch.scan, at)
     row = Row {
       listing: self,
       batch,
@@ -280,6 +352,7 @@ simd fn Listing.write_batch(self, text: [u8], edit batch: Batch, edit lines: Lin
         and not @labels.is_empty(),
       letters: text[seedling.row_start..],
       first_bit: 64 * @layout.first_word(at),
+      page: proof_only(page_of(@genome, plants[at])),
     }
 
     if @places.is_empty() {
@@ -287,14 +360,17 @@ simd fn Listing.write_batch(self, text: [u8], edit batch: Batch, edit lines: Lin
       row.prefetch_positions(batch.lones[done.lones..])
     }
 
-    loop {
-      done.firsts = row.write_short_stretches(edit lines.sheet, done)
-      if batch.firsts[done.firsts] == row.first_bit + @layout.tested { break }
-      done = row.write_stretch(edit lines.sheet, done)
-    }
-
-    done.firsts += 1
+    spec before = lines
+    done = row.write(edit lines.sheet, done)
     lines.ends.push(lines.sheet.size)
+    proof {
+      rows_are_apart(@layout.row_words, at, at + 1)
+      if was_right {
+        plant_is_listed(@genome, before, lines, listed + plants[..at], plants[at])
+      }
+
+      prove listed + plants[..at + 1] == listed + plants[..at] + [plants[at]]
+    }
   }
 
   batch.seedlings.clear()
@@ -310,6 +386,35 @@ type Row {
   has_cells: Bool,  // Whether its name, labels and positions each take one store.
   letters: [u8],
   first_bit: Size,
+  page: ProofOnly<Page>,
+}
+  claim @name_size <= @name.size
+    and @page.name == @name[..@name_size]
+    and (@name_size <= name_room or not @has_cells)
+  claim identical(@page.genome, @listing.genome) and @page.strand.starts == @listing.layout.map
+  claim @listing.layout.tested <= @letters.size
+    and @page.strand.letters == @letters[..@listing.layout.tested]
+  claim @page.strand.is_of_letters() and has_masks(@batch.scan, @first_bit, @page.strand)
+
+inline fn Row.write(self, edit out: Sheet, start: Progress) -> Progress {
+  proved require @batch.is_at(start, @first_bit)
+  claim @batch.is_at(result, @first_bit + 64 * @batch.scan.layout.row_words)
+  claim out.text() == (old out).text() + @page.lines_from(0)
+
+  var done = start
+  proof row_starts(self, done)
+  loop {
+    invariant @is_at(done)
+    invariant out.text() + @page.lines_from(@letter_at(done))
+      == (old out).text() + @page.lines_from(0)
+
+    done.firsts = @write_short_stretches(edit out, done)
+    if @batch.firsts[done.firsts] == @first_bit + @listing.layout.tested { break }
+    done = @write_stretch(edit out, done)
+  }
+
+  proof row_ends(self, done)
+  Progress { ..done, firsts: done.firsts + 1 }
 }
 
 // Reading the file keeps pushing a large map out of the cache.
@@ -326,6 +431,11 @@ const room_size = 2048
 // Writes the stretches that come next for as long as they're short, each with the change after it.
 // Returns the new count of those that are done.
 simd fn Row.write_short_stretches(self, edit out: Sheet, done: Progress) -> Size {
+  proved require @is_at(done)
+  claim @is_at(Progress { ..done, firsts: result })
+  claim out.text() + @page.lines_from(@letter_at(Progress { ..done, firsts: result }))
+    == (old out).text() + @page.lines_from(@letter_at(done))
+
   simd512.enable()
   places = @listing.places[..]
   (firsts, changes) = (@batch.firsts[..], @batch.scan.changes[..])
@@ -338,34 +448,34 @@ simd fn Row.write_short_stretches(self, edit out: Sheet, done: Progress) -> Size
   var name = [u8(0); name_room], index = done.firsts
   name.copy_from(@name[..name_room])
   var first: Size = firsts[index] - first_bit
+  spec all = @page.lines_from(first)
   out.write_some((edit all_room) => {
     var size: Size = 0
     while size + room_size <= all_room.size {
+      invariant size <= all_room.size and all_room[..size] + @page.lines_from(first) == all
+      invariant @is_at(Progress { ..done, firsts: index }) and first == firsts[index] - first_bit
+
       next_bit = firsts[index + 1]
       next = next_bit - first_bit
       if next > limit or not (0 < next - first < few) { break }
 
-      letter = row[first]
-      kind = kind_of(letter)
-      same = masks.bitmask_x32(k => row[first + k] == letter) & u32.wrap(bits_below(next - first))
-      span = (same | 1).bit_width() - 1
-      agreeing = if kind == unknown { 0 } else { same.count_ones() }
-      last = places[first + span]
-
-      edit room = all_room[size..size + room_size]
-      room[..name_room].copy_from(name)
-      var at = put(edit room, put(edit room, name_size, places[first].heads[kind]), last.position)
-      end = put(edit room, at, stretch_counts(span, agreeing))
-
-      // Whether there's a change is hard to predict, so it's always written, and then kept or not.
-      room[end..end + name_room].copy_from(name)
-      at = put(
-        edit room,
-        put(edit room, end + name_size, last.heads[change]),
-        places[next].position,
+      proof short_is_next(self, Progress { ..done, firsts: index })
+      is_changing = changes[next_bit / 64] >> (next_bit % 64) & 1 != 0
+      prove is_changing == is_set(changes, next_bit)
+      short = measure_short(row, first, next, @page)
+      spec before = all_room[..size]
+      spec start = size
+      size += put_short(
+        edit all_room[size..size + room_size],
+        name,
+        name_size,
+        places,
+        short,
+        is_changing,
+        @page,
       )
-      at = put(edit room, at, counts_of_change(next - first - span - 1))
-      size += if changes[next_bit / 64] >> (next_bit % 64) & 1 != 0 { at } else { end }
+      prove all_room[..start] == before
+      prove all_room[..size] + @page.lines_from(next) == before + @page.lines_from(first)
       (first, index) = (next, index + 1)
     }
 
@@ -375,25 +485,130 @@ simd fn Row.write_short_stretches(self, edit out: Sheet, done: Progress) -> Size
   index
 }
 
+// `span` counts a stretch's letters after the first, and `next` is where the next stretch starts.
+type Short { kind: LetterKind, first: Size, span: Int, agreeing: Int, next: Size }
+
+inline fn measure_short(row: [u8], first: Size, next: Size, page: ProofOnly<Page>) -> Short {
+  spec strand = page.strand
+  spec is_row = strand.letters.is_prefix_of(row) and is_short(strand, first, next)
+  claim if is_row {
+    result.first == first and result.next == next and result.is_in(strand)
+  }
+
+  letter = row[first]
+  kind = kind_of(letter)
+  same = masks.bitmask_x32(k => row[first + k] == letter) & u32.wrap(bits_below(next - first))
+  span = (same | 1).bit_width() - 1
+  proof if is_row {
+    prove every k in 0..32 {
+      has_bit(same, k) == (k < next - first and strand.at(first + k) == letter)
+    }
+
+    same_letters_are_members(strand, first, next, same)
+  }
+
+  Short { kind, first, span, agreeing: if kind == unknown { 0 } else { same.count_ones() }, next }
+}
+
+inline fn put_short(
+  edit room: [u8],
+  name: [u8; name_room],
+  name_size: Size,
+  places: [Place],
+  short: Short,
+  is_changing: Bool,
+  page: ProofOnly<Page>,
+) -> Size {
+  spec is_right = name_size <= name_room
+    and page.name == name[..name_size]
+    and are_places(page.genome, places, page.strand.letters.size)
+    and short.is_in(page.strand)
+    and is_changing == page.strand.follows_change(short.next)
+  claim result <= room.size
+  claim if is_right {
+    room[..result] + page.lines_from(short.next) == page.lines_from(short.first)
+  }
+
+  Short { kind, first, span, agreeing, next } = short
+  last = places[first + span]
+  room[..name_room].copy_from(name)
+  var at = put(edit room, put(edit room, name_size, places[first].heads[kind]), last.position)
+  end = put(edit room, at, stretch_counts(span, agreeing))
+  spec stretch = room[..end]
+  proof if is_right {
+    short_has_lines(page, short)
+    prove stretch == page.lines(word_for(kind), page.strand.at(first), first, first + span)
+  }
+
+  // Whether there's a change is hard to predict, so it's always written, and then kept or not.
+  room[end..end + name_room].copy_from(name)
+  prove if is_right { room[..end + name_size] == stretch + page.name }
+  at = put(edit room, put(edit room, end + name_size, last.heads[change]), places[next].position)
+  at = put(edit room, at, counts_of_change(next - first - span - 1))
+  prove room[..end] == stretch
+  prove if is_right and is_changing {
+    room[..at] == stretch + page.lines("change", '-', first + span, next)
+  }
+
+  if is_changing { at } else { end }
+}
+
 // Writes the next stretch, whatever it's like, and the change after it.
 simd fn Row.write_stretch(self, edit out: Sheet, done: Progress) -> Progress {
+  proved require @is_at(done) and @letter_at(done) < @listing.layout.tested
+  claim @is_at(result)
+  claim out.text() + @page.lines_from(@letter_at(result))
+    == (old out).text() + @page.lines_from(@letter_at(done))
+
   simd512.enable()
   scan = @batch.scan
+  spec strand = @page.strand
   (first_bit, next_bit) = (@batch.firsts[done.firsts], @batch.firsts[done.firsts + 1])
   (first, next) = (first_bit - @first_bit, next_bit - @first_bit)
+  proof {
+    next_is_listed(self, done)
+    stretch_is_plain(strand, first)
+  }
+
   last = bit_before(scan.members, first_bit, next_bit) - @first_bit
+  proof last_is_found(self, first, last)
   chromosome = @listing.layout.chromosome_of(first)
   kind = kind_of(@letters[first])
   agreeing = count_bits(scan.members, first_bit, next_bit) * Int(kind != unknown)
+  proof {
+    members_agree(self, first)
+    letter_is_in_chromosome(@listing.genome, first)
+    one_chromosome(self, chromosome, first, last)
+  }
 
   line = Line { chromosome, kind, first, last }
-  var lones = @write_line(edit out, line, agreeing, last + 1 - first, done.lones)
+  var lones = @write_line(
+    edit out,
+    line,
+    proof_only(strand.at(first)),
+    agreeing,
+    last + 1 - first,
+    done.lones,
+  )
+  spec with_stretch = out.text()
+  prove with_stretch
+    == (old out).text() + @page.lines(kind_name(strand.at(first)), strand.at(first), first, last)
+  prove is_set(scan.changes, next_bit) == strand.follows_change(next)
   if scan.changes[next_bit / 64] >> (next_bit % 64) & 1 != 0 {
     // The readings at both ends of a change are counted in their segments.
     between = Line { chromosome, kind: change, first: last, last: next }
-    lones = @write_line(edit out, between, 0, next - last - 1, lones)
+    proof {
+      change_is_counted(strand, first)
+      one_chromosome(self, chromosome, first, next)
+      lones_start_at(self, lones, last + 1, last)
+    }
+
+    lones = @write_line(edit out, between, proof_only('-'), 0, next - last - 1, lones)
+    proof lones_start_at(self, lones, next + 1, next)
+    prove out.text() == with_stretch + @page.lines("change", '-', last, next)
   }
 
+  proof lines_are_split(@page, first)
   Progress { firsts: done.firsts + 1, lones }
 }
 
@@ -405,27 +620,70 @@ inline fn Row.write_line(
   self,
   edit out: Sheet,
   line: Line,
+  parent: ProofOnly<u8>,
   agreeing: Int,
   size: Int,
   done: Size,
 ) -> Size {
+  spec counts = counts_in(@page.strand, parent, line.first, line.last + 1)
+  proved require @has_line(line) and @lists_lones(done, line.first)
+  proved require agreeing == counts.agreeing
+    and size == agreeing + counts.unknown + counts.lones.size
+  claim @lists_lones(result, line.last + 1)
+  claim out.text()
+    == (old out).text() + @page.lines(word_for(line.kind), parent, line.first, line.last)
+
   var end = done
-  while @batch.lones[end] <= @first_bit + line.last { end += 1 }
+  while @batch.lones[end] <= @first_bit + line.last {
+    invariant done <= end <= @batch.lones.size
+    invariant every i in done..end { @batch.lones[i] <= @first_bit + line.last }
+
+    end += 1
+  }
 
   lones = @batch.lones[done..end]
-  @write_with(edit out, line, (edit room, start) => {
-    var at = put_number(edit room, start, agreeing, '\t')
-    at = put_number(edit room, at, size - agreeing - lones.size, '\t')
-    put_number(edit room, at, lones.size, '\n')
-  })
+  proof lones_are_listed(self, parent, line.first, line.last + 1, done, end)
+  @write_counted(edit out, line, agreeing, size - agreeing - lones.size, lones.size)
+  spec with_counts = out.text()
+  for number, bit in lones {
+    invariant out.text() == with_counts + counts.lones[..number].flat_map(at => @page.lone_line(at))
 
-  for bit in lones {
     at = bit - @first_bit
-    lone = Line { ..line, kind: change + kind_of(@letters[at]), first: at, last: at }
-    @write_with(edit out, lone, (edit room, start) => put(edit room, start, no_counts))
+    prove at == counts.lones[number] and line.first <= at <= line.last and @page.strand.is_lone(at)
+    @write_lone(edit out, Line {
+      ..line,
+      kind: change + kind_of(@letters[at]),
+      first: at,
+      last: at,
+    })
   }
 
   end
+}
+
+inline fn Row.write_counted(
+  self,
+  edit out: Sheet,
+  line: Line,
+  agreeing: Int,
+  unknowns: Int,
+  lones: Int,
+) {
+  proved require @has_line(line)
+  claim out.text() == (old out).text() + @start_of(line) + counts_text(agreeing, unknowns, lones)
+
+  @write_with(edit out, line, (edit room, start) => {
+    var at = put_number(edit room, start, agreeing, '\t')
+    at = put_number(edit room, at, unknowns, '\t')
+    put_number(edit room, at, lones, '\n')
+  })
+}
+
+inline fn Row.write_lone(self, edit out: Sheet, line: Line) {
+  proved require @has_line(line)
+  claim out.text() == (old out).text() + @start_of(line) + "-\t-\t-\n".bytes
+
+  @write_with(edit out, line, (edit room, start) => put(edit room, start, no_counts))
 }
 
 inline fn Row.write_with(
@@ -439,19 +697,34 @@ inline fn Row.write_with(
     return out.write(room_size, (edit room) => put_counts(edit room, 0))
   }
 
+  out.write(room_size, (edit room) => put_counts(edit room, @put_start(edit room, line)))
+}
+
+inline fn Row.put_start(self, edit room: [u8], line: Line) -> Size {
+  claim result <= room.size
+  claim if @has_cells and @has_line(line) { room[..result] == @start_of(line) }
+
   positions = @listing.positions
-  out.write(room_size, (edit room) => {
-    room[..name_room].copy_from(@name[..name_room])
-    var at = put(edit room, u8(@name_size), @listing.labels[8 * line.chromosome + line.kind])
-    at = put(edit room, put(edit room, at, positions[line.first]), positions[line.last])
-    put_counts(edit room, at)
-  })
+  proof if @has_line(line) {
+    chromosome_is_named(@listing.genome, line.chromosome, line.first)
+  }
+
+  room[..name_room].copy_from(@name[..name_room])
+  at = put(edit room, u8(@name_size), @listing.labels[8 * line.chromosome + line.kind])
+  put(edit room, put(edit room, at, positions[line.first]), positions[line.last])
 }
 
 fn Row.write_start_slowly(self, edit out: Sheet, line: Line) {
+  claim if @has_line(line) { out.text() == (old out).text() + @start_of(line) }
+
   chromosome = @listing.genome.chromosomes[line.chromosome]
-  for field in [@name[..@name_size], chromosome.name.bytes, kinds[line.kind].bytes] {
-    out.add(field)
+  proof if @has_line(line) {
+    chromosome_is_named(@listing.genome, line.chromosome, line.first)
+    chromosome_is_named(@listing.genome, line.chromosome, line.last)
+  }
+
+  for word in [@name[..@name_size], chromosome.name.bytes, kinds[line.kind].bytes] {
+    out.add(word)
     out.add("\t")
   }
 

@@ -4,7 +4,7 @@ import cores
 import io
 import system
 import ./genome { Genome }
-import ./listing { Lines, Listing }
+import ./listing { Listing }
 import ./names { Roster }
 import ./population
 import ./ranking { Contest, Ranking, Top }
@@ -62,11 +62,7 @@ fn list_segments(genome: Genome, file: cli.FileOrDash) {
     file.path(),
     listing_piece,
     (),
-    (piece, edit roll) => {
-      var batch = prepared.new_batch(), lines = Lines { sheet: Spares.get(), ends: [0] }
-      piece.read(text => prepared.read(text, edit roll, edit batch, edit lines))
-      lines
-    },
+    (piece, edit roll) => prepared.read_piece(piece, Spares.get(), edit roll),
     (_, take lines, accepted) => spares.print(take lines.sheet, lines.ends[accepted]),
   )
 }

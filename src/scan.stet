@@ -183,6 +183,8 @@ pub type Scan {
 }
   claim @rows == @added.size <= @layout.rows
   claim @letters.pure.size == @letters.wild.size == @layout.starts.size
+  claim @layout.origin(@rows) < 64 * @layout.starts.size
+  claim @firsts.size == @lones.size == @layout.starts.size
   claim @trusted.pure.size == @trusted.wild.size == @layout.starts.size
   claim every row in 0..@rows {
     @added[row].size == @layout.tested
@@ -757,7 +759,7 @@ pub inline fn BusyWords.next(edit self) -> Size? {
 // them all. `usual` is how many it writes for a word whether or not they're there, to save a
 // branch.
 pub inline fn Scan.list_bits(self, mask: [u64], usual: Size, edit bits: List<Size>) {
-  claim if @layout.origin(@rows) <= 64 * mask.size {
+  claim if mask.size == @firsts.size {
     lists_bits(bits, 0, mask, @layout.origin(0), @layout.origin(@rows))
   }
 

@@ -1,0 +1,424 @@
+// Why walking a batch's lists of bits gives each row the plain scan's lines.
+part of listing
+
+spec fn Listing.has_batch(self, text: [u8], batch: Batch) -> Bool {
+  batch.scan.layout == @layout
+    and batch.scan.rows == batch.seedlings.size
+    and every i, seedling in batch.seedlings {
+      seedling.is_in(text, @layout.tested)
+        and batch.scan.added[i] == seedling.plant(text, @layout.tested).letters
+    }
+}
+
+spec fn Listing.plant_at(self, text: [u8], seedling: Seedling) -> Plant {
+  if seedling.is_in(text, @layout.tested) {
+    seedling.plant(text, @layout.tested)
+  } else {
+    Plant { name: [], letters: [] }
+  }
+}
+
+spec fn Listing.waiting(self, text: [u8], seedlings: [Seedling]) -> [Plant] {
+  seedlings.map(seedling => @plant_at(text, seedling))
+}
+
+spec fn end_of(scan: Scan) -> Int { scan.layout.origin(scan.rows) }
+
+// The scan's masks have the strand, from `origin` on.
+spec fn has_masks(scan: Scan, origin: Int, strand: Strand) -> Bool {
+  size = 64 * scan.layout.row_words
+  strand.letters.size < size <= end_of(scan) - origin and every bit in origin..origin + size {
+    is_set(scan.lones, bit) == strand.is_lone(bit - origin)
+      and is_set(scan.members, bit) == strand.is_member(bit - origin)
+      and is_set(scan.firsts, bit) == strand.starts_stretch(bit - origin)
+      and is_set(scan.changes, bit) == strand.follows_change(bit - origin)
+  }
+}
+
+proof fn row_has_masks(scan: Scan, row: Int) {
+  require 0 <= row < scan.rows, scan.has_stretches(row)
+  claim has_masks(scan, scan.layout.origin(row), scan.strand(row))
+
+  rows_are_apart(scan.layout.row_words, row, scan.rows)
+}
+
+spec fn Batch.is_at(self, done: Progress, bit: Int) -> Bool {
+  lists_bits(@firsts, done.firsts, @scan.firsts, bit, end_of(@scan))
+    and lists_bits(@lones, done.lones, @scan.lones, bit, end_of(@scan))
+}
+
+spec fn Row.letter_at(self, done: Progress) -> Int {
+  (@batch.firsts.get(done.firsts) else 0) - @first_bit
+}
+
+// All that comes before a stretch, or before the row's end, has been dealt with.
+spec fn Row.is_at(self, done: Progress) -> Bool {
+  first = @letter_at(done)
+  0 <= first <= @page.strand.letters.size
+    and @page.strand.starts_stretch(first)
+    and @batch.is_at(done, @first_bit + first)
+}
+
+spec fn Row.lists_lones(self, index: Int, letter: Int) -> Bool {
+  lists_bits(@batch.lones, index, @batch.scan.lones, @first_bit + letter, end_of(@batch.scan))
+}
+
+spec fn Row.has_line(self, line: Line) -> Bool {
+  @listing.genome.chromosomes.get(line.chromosome) is some(chromosome)
+    and chromosome.offset <= line.first <= line.last < chromosome.end()
+}
+
+spec fn Row.start_of(self, line: Line) -> [u8] {
+  @page.start_of_line(word_for(line.kind), line.first, line.last)
+}
+
+proof fn row_starts(row: Row, done: Progress) {
+  require row.batch.is_at(done, row.first_bit)
+  claim row.is_at(done) and row.letter_at(done) == 0
+
+  chromosome_starts_stretch(row.page.strand, 0)
+  prove is_set(row.batch.scan.firsts, row.first_bit)
+}
+
+proof fn row_ends(row: Row, done: Progress) {
+  require row.is_at(done), row.letter_at(done) == row.page.strand.letters.size
+
+  spec end = row.first_bit + 64 * row.batch.scan.layout.row_words
+  claim row.page.lines_from(row.letter_at(done)) == []
+  claim lists_bits(
+    row.batch.firsts,
+    done.firsts + 1,
+    row.batch.scan.firsts,
+    end,
+    end_of(row.batch.scan),
+  )
+  claim lists_bits(row.batch.lones, done.lones, row.batch.scan.lones, end, end_of(row.batch.scan))
+
+  (scan, bit) = (row.batch.scan, row.first_bit + row.letter_at(done))
+  list_starts_at(row.batch.firsts, done.firsts + 1, scan.firsts, bit + 1, end, end_of(scan))
+  list_starts_at(row.batch.lones, done.lones, scan.lones, bit, end, end_of(scan))
+}
+
+proof fn next_is_listed(row: Row, done: Progress) {
+  require row.is_at(done), row.letter_at(done) < row.page.strand.letters.size
+
+  spec next = row.first_bit + next_stretch(row.page.strand, row.letter_at(done) + 1)
+  claim row.batch.firsts.get(done.firsts + 1) == next
+  claim lists_bits(
+    row.batch.firsts,
+    done.firsts + 1,
+    row.batch.scan.firsts,
+    next,
+    end_of(row.batch.scan),
+  )
+
+  (scan, bit) = (row.batch.scan, row.first_bit + row.letter_at(done))
+  stretch_is_plain(row.page.strand, row.letter_at(done))
+  list_starts_at(row.batch.firsts, done.firsts + 1, scan.firsts, bit + 1, next, end_of(scan))
+  prove is_set(scan.firsts, next)
+}
+
+proof fn lones_start_at(row: Row, index: Int, from: Int, to: Int) {
+  require row.lists_lones(index, from),
+    0 <= min(from, to),
+    max(from, to) <= row.page.strand.letters.size
+  require every i in min(from, to)..max(from, to) { not row.page.strand.is_lone(i) }
+  claim row.lists_lones(index, to)
+
+  scan = row.batch.scan
+  list_starts_at(
+    row.batch.lones,
+    index,
+    scan.lones,
+    row.first_bit + from,
+    row.first_bit + to,
+    end_of(scan),
+  )
+}
+
+proof fn last_is_found(row: Row, first: Int, last: Int) {
+  spec strand = row.page.strand
+  spec next = next_stretch(strand, first + 1)
+
+  require 0 <= first < strand.letters.size, strand.starts_stretch(first), first - 1 <= last < next
+  require last < first or is_set(row.batch.scan.members, row.first_bit + last)
+  require every bit in row.first_bit + last + 1..row.first_bit + next {
+    not is_set(row.batch.scan.members, bit)
+  }
+
+  claim last == last_member(strand, first, next)
+
+  stretch_is_plain(strand, first)
+  prove is_set(row.batch.scan.members, row.first_bit + last_member(strand, first, next))
+}
+
+// Counts a stretch's letters up to `end`, which may be past its last member.
+proof fn members_are_counted(row: Row, first: Int, end: Int) {
+  spec strand = row.page.strand
+
+  require 0 <= first < strand.letters.size,
+    strand.starts_stretch(first),
+    first <= end <= next_stretch(strand, first + 1)
+  decreases end - first
+
+  spec last = last_member(strand, first, next_stretch(strand, first + 1))
+  spec counts = counts_in(strand, strand.at(first), first, min(end, last + 1))
+  spec members = set_below(row.batch.scan.members, row.first_bit + end)
+    - set_below(row.batch.scan.members, row.first_bit + first)
+  claim counts.agreeing == if strand.at(first) == '-' { 0 } else { members }
+  claim counts.agreeing + counts.unknown + counts.lones.size == min(end, last + 1) - first
+
+  stretch_is_plain(strand, first)
+  if end > first {
+    members_are_counted(row, first, end - 1)
+    prove is_set(row.batch.scan.members, row.first_bit + end - 1) == strand.is_member(end - 1)
+  }
+}
+
+proof fn members_agree(row: Row, first: Int) {
+  spec strand = row.page.strand
+
+  require 0 <= first < strand.letters.size, strand.starts_stretch(first)
+
+  spec next = next_stretch(strand, first + 1)
+  spec last = last_member(strand, first, next)
+  spec counts = counts_in(strand, strand.at(first), first, last + 1)
+  spec members = set_below(row.batch.scan.members, row.first_bit + next)
+    - set_below(row.batch.scan.members, row.first_bit + first)
+  claim counts.agreeing == if strand.at(first) == '-' { 0 } else { members }
+  claim counts.agreeing + counts.unknown + counts.lones.size == last + 1 - first
+
+  members_are_counted(row, first, next)
+}
+
+proof fn gap_is_counted(strand: Strand, last: Int, end: Int) {
+  require last < end, strand.at(last) != '-', not strand.is_lone(last)
+  require every i in last + 1..end { strand.at(i) == '-' or strand.is_lone(i) }
+  decreases end - last
+
+  spec counts = counts_in(strand, '-', last, end)
+  claim counts.agreeing == 0 and counts.unknown + counts.lones.size == end - last - 1
+  claim counts.lones.is_empty() or any i in last..end { strand.is_lone(i) }
+
+  if end > last + 1 { gap_is_counted(strand, last, end - 1) }
+}
+
+proof fn change_is_counted(strand: Strand, first: Int) {
+  require 0 <= first < strand.letters.size, strand.starts_stretch(first)
+
+  spec next = next_stretch(strand, first + 1)
+  spec last = last_member(strand, first, next)
+
+  require strand.follows_change(next)
+
+  spec counts = counts_in(strand, '-', last, next + 1)
+  claim counts.agreeing == 0 and counts.unknown + counts.lones.size == next - last - 1
+  claim counts.lones.is_empty() or any i in first..next { strand.is_lone(i) }
+
+  stretch_is_plain(strand, first)
+  gap_is_counted(strand, last, next)
+}
+
+proof fn one_chromosome(row: Row, number: Int, first: Int, last: Int) {
+  spec genome = row.listing.genome
+
+  require 0 <= number < genome.chromosomes.size,
+    first < genome.chromosomes[number].end(),
+    last < genome.tested
+  require every i in first + 1..last + 1 { not row.page.strand.is_start(i) }
+
+  claim last < genome.chromosomes[number].end()
+
+  end = genome.chromosomes[number].end()
+  prove end == genome.tested or genome.chromosomes[number + 1].offset == end
+  prove row.page.strand.is_start(end)
+}
+
+proof fn lines_are_split(page: Page, first: Int) {
+  require 0 <= first < page.strand.letters.size
+
+  spec next = next_stretch(page.strand, first + 1)
+  spec last = last_member(page.strand, first, next)
+  spec stretch = page.lines(kind_name(page.strand.at(first)), page.strand.at(first), first, last)
+  claim if page.strand.follows_change(next) {
+    page.lines_from(first)
+      == stretch + page.lines("change", '-', last, next) + page.lines_from(next)
+  } else {
+    page.lines_from(first) == stretch + page.lines_from(next)
+  }
+
+  unfold page.lines_from(first)
+}
+
+// Walks the row and the list together, up to the letter `end`.
+proof fn lones_so_far(row: Row, parent: u8, first: Int, end: Int, done: Int) {
+  require 0 <= first <= end <= row.page.strand.letters.size, row.lists_lones(done, first)
+  decreases end - first
+
+  spec lones = counts_in(row.page.strand, parent, first, end).lones
+  claim row.lists_lones(done + lones.size, end) and done >= 0
+  claim every i in 0..lones.size {
+    row.batch.lones[done + i] == row.first_bit + lones[i]
+      and first <= lones[i] < end
+      and row.page.strand.is_lone(lones[i])
+  }
+
+  if end > first {
+    lones_so_far(row, parent, first, end - 1, done)
+    index = done + counts_in(row.page.strand, parent, first, end - 1).lones.size
+    prove is_set(row.batch.scan.lones, row.first_bit + end - 1) == row.page.strand.is_lone(end - 1)
+    if row.page.strand.is_lone(end - 1) {
+      prove row.batch.lones[index] == row.first_bit + end - 1
+    } else {
+      lones_start_at(row, index, end - 1, end)
+    }
+  }
+}
+
+proof fn lones_are_listed(row: Row, parent: u8, first: Int, end: Int, done: Int, after: Int) {
+  require 0 <= first <= end <= row.page.strand.letters.size, row.lists_lones(done, first)
+  require 0 <= done <= after < row.batch.lones.size, row.batch.lones[after] >= row.first_bit + end
+  require every i in done..after { row.batch.lones[i] < row.first_bit + end }
+
+  spec lones = counts_in(row.page.strand, parent, first, end).lones
+  claim after == done + lones.size and row.lists_lones(after, end)
+  claim every i in 0..lones.size {
+    row.batch.lones[done + i] == row.first_bit + lones[i]
+      and first <= lones[i] < end
+      and row.page.strand.is_lone(lones[i])
+  }
+
+  lones_so_far(row, parent, first, end, done)
+  prove row.batch.lones[done + lones.size] >= row.first_bit + end
+  prove after - done >= lones.size or lones[after - done] < end
+}
+
+spec fn is_short(strand: Strand, first: Int, next: Int) -> Bool {
+  0 <= first < strand.letters.size
+    and strand.starts_stretch(first)
+    and strand.is_of_letters()
+    and next == next_stretch(strand, first + 1)
+    and next - first < few
+    and every i in first..next { not strand.is_lone(i) }
+}
+
+spec fn Short.is_in(self, strand: Strand) -> Bool {
+  counts = counts_in(strand, strand.at(@first), @first, @first + @span + 1)
+  is_short(strand, @first, @next)
+    and word_for(@kind) == kind_name(strand.at(@first))
+    and @first + @span == last_member(strand, @first, @next)
+    and 0 <= @agreeing == counts.agreeing
+    and @agreeing <= @span + 1
+    and counts.unknown == @span + 1 - @agreeing
+    and counts.lones.is_empty()
+}
+
+proof fn short_is_next(row: Row, done: Progress) {
+  spec first = row.letter_at(done)
+
+  require row.is_at(done), done.firsts + 1 < row.batch.firsts.size
+
+  spec next = row.batch.firsts[done.firsts + 1] - row.first_bit
+
+  require first < next < first + few,
+    next <= row.page.strand.letters.size,
+    row.first_bit + next <= row.batch.lones[done.lones]
+
+  claim is_short(row.page.strand, first, next)
+    and row.is_at(Progress { ..done, firsts: done.firsts + 1 })
+  claim is_set(row.batch.scan.changes, row.first_bit + next) == row.page.strand.follows_change(next)
+
+  next_is_listed(row, done)
+  stretch_is_plain(row.page.strand, first)
+  prove every i in first..next { not row.page.strand.is_lone(i) } by {
+    prove not is_set(row.batch.scan.lones, row.first_bit + i)
+  }
+
+  lones_start_at(row, done.lones, first, next)
+}
+
+proof fn same_letters_so_far(strand: Strand, first: Int, next: Int, same: u64, count: Int) {
+  require is_short(strand, first, next), 0 <= count <= 64
+  require every k in 0..64 {
+    has_bit(same, k) == (k < next - first and strand.is_member(first + k))
+  }
+
+  decreases count
+
+  spec size = min(count, last_member(strand, first, next) + 1 - first)
+  spec counts = counts_in(strand, strand.at(first), first, first + size)
+  claim counts.agreeing == if strand.at(first) == '-' { 0 } else { ones_below(same, count) }
+  claim 0 <= counts.agreeing <= size
+    and counts.agreeing + counts.unknown == size
+    and counts.lones.is_empty()
+
+  stretch_is_plain(strand, first)
+  if count > 0 { same_letters_so_far(strand, first, next, same, count - 1) }
+}
+
+proof fn same_letters_are_members(strand: Strand, first: Int, next: Int, same: u32) {
+  require is_short(strand, first, next)
+  require every k in 0..32 {
+    has_bit(same, k) == (k < next - first and strand.at(first + k) == strand.at(first))
+  }
+
+  spec span = (same | 1).bit_width() - 1
+  spec counts = counts_in(strand, strand.at(first), first, first + span + 1)
+  claim first + span == last_member(strand, first, next)
+  claim counts.agreeing == if strand.at(first) == '-' { 0 } else { same.count_ones() }
+  claim 0 <= counts.agreeing <= span + 1
+    and counts.agreeing + counts.unknown == span + 1
+    and counts.lones.is_empty()
+
+  stretch_is_plain(strand, first)
+  prove every k in 32..64 { not has_bit(same, k) } by bits
+  prove every k in 0..64 {
+    has_bit(same, k) == (k < next - first and strand.is_member(first + k))
+  }
+
+  prove has_bit(same, 0)
+  prove has_bit(same, span) by bits
+  prove every k in 0..64 { k <= span or not has_bit(same, k) } by bits
+  prove has_bit(same, last_member(strand, first, next) - first)
+  same_letters_so_far(strand, first, next, same, 64)
+  ones_are_counted(same, 64)
+  prove u64(same).count_ones() == same.count_ones()
+}
+
+proof fn short_has_lines(page: Page, short: Short) {
+  require short.is_in(page.strand)
+
+  spec last = short.first + short.span
+  spec stretch = page.lines(word_for(short.kind), page.strand.at(short.first), short.first, last)
+  spec between = page.lines("change", '-', last, short.next)
+  claim stretch
+    == page.start_of_line(word_for(short.kind), short.first, last)
+      + counts_text(short.agreeing, short.span + 1 - short.agreeing, 0)
+  claim if page.strand.follows_change(short.next) {
+    short.next < page.strand.letters.size
+      and between
+        == page.start_of_line("change", last, short.next) + counts_text(0, short.next - last - 1, 0)
+      and page.lines_from(short.first) == stretch + between + page.lines_from(short.next)
+  } else {
+    page.lines_from(short.first) == stretch + page.lines_from(short.next)
+  }
+
+  stretch_is_plain(page.strand, short.first)
+  lines_are_split(page, short.first)
+  if page.strand.follows_change(short.next) { change_is_counted(page.strand, short.first) }
+}
+
+proof fn plant_is_listed(
+  genome: Genome,
+  before: Lines,
+  after: Lines,
+  plants: [Plant],
+  plant: Plant,
+) {
+  require before.are_of(genome, plants), after.ends == before.ends + [after.sheet.size]
+  require after.sheet.text() == before.sheet.text() + page_of(genome, plant).lines_from(0)
+  claim after.are_of(genome, plants + [plant])
+
+  prove every count in 0..plants.size + 1 { (plants + [plant])[..count] == plants[..count] }
+  prove (plants + [plant])[..plants.size + 1] == plants + [plant]
+}
