@@ -126,18 +126,18 @@ pub inline fn Roll.accept(edit self, text: [u8], edit at: Size, line: Line) {
 // Notes what's wrong with the line, after which `next` finds no more.
 pub fn Roll.refuse(edit self, text: [u8], at: Size) {
   require at < text.size
-  claim @plants == old @plants and @tested == old @tested
+  proved require is_bad(plant_on(line_at(text, at)), @tested)
+  claim @plants == old @plants and @tested == old @tested and @contents().has_bad_line
   claim @outcome(text, at) == (old self).outcome(text, at)
 
-  if @problem is none and @any_line(text, at) is not none {
-    panic("a line with a byte that isn't a letter in its row is bad")
-  }
+  _ = @any_line(text, at)
 }
 
 // The name is empty if the line is blank. `end` is where the next line starts.
 pub type Line { pub readonly seedling: Seedling, end: Size }
 
-// This is the line that starts at `at`, provided that its row turns out to be letters.
+// This is the line that starts at `at` if its row turns out to be letters, and otherwise that's
+// bad.
 pub spec fn Line.is_at(self, text: [u8], at: Int, tested: Int) -> Bool {
   0 <= at < text.size
     and @seedling.is_in(text, tested)
@@ -145,7 +145,13 @@ pub spec fn Line.is_at(self, text: [u8], at: Int, tested: Int) -> Bool {
       plant_on(line_at(text, at)) == @seedling.plant(text, tested)
         and @seedling.plant(text, tested).fits(tested)
         and @end == next_line(text, at)
+    } else {
+      is_bad(plant_on(line_at(text, at)), tested)
     }
+}
+
+spec fn is_bad(plant: Plant, tested: Int) -> Bool {
+  not plant.name.is_empty() and not plant.fits(tested)
 }
 
 // Guesses that a line has an ASCII name, one space or tab, and then the right number of letters.
@@ -160,7 +166,11 @@ inline fn usual_line(text: [u8], at: Size, tested: Size) -> Line? {
 
   seedling = Seedling { name_start: at, name_end, row_start: name_end + 1 }
   prove every i in at..name_end { '!' <= text[i] <= '~' }
-  proof usual_line_is_right(text, seedling, tested)
+  proof {
+    usual_line_is_right(text, seedling, tested)
+    wrong_guess_is_bad(text, seedling, tested)
+  }
+
   if text[row_end] == '\n' { return Line { seedling, end: row_end + 1 } }
   if text[row_end] != '\r' or text.get(row_end + 1) != '\n' { return none }
   Line { seedling, end: row_end + 2 }
@@ -179,7 +189,7 @@ fn Roll.any_line(edit self, text: [u8], at: Size) -> Line? {
         line.is_at(text, at, @tested) and line.seedling.has_letters(text, @tested)
       }
   } else {
-    @problem is not none and not plant.name.is_empty() and not plant.fits(@tested)
+    @problem is not none and is_bad(plant, @tested)
   }
 
   end = at + text[at..].find_or_end('\n')

@@ -26,6 +26,11 @@ pub fn judge(row: [u8], target: Target) -> Verdict {
     }
   }
 
+  // It's called cultivated exactly when known readings say so, in the same way.
+  claim (result == :cultivated) == any i in 0..row.size {
+    any j in i + 1..row.size { cultivated_readings_span(row, target, i, j) }
+  }
+
   if is_supported(row, target.left, target.right, wild: true) { return :recommended }
   if is_supported(row, target.left, target.right, wild: false) { :cultivated } else { :unclear }
 }
@@ -48,10 +53,28 @@ pub spec fn wild_readings_span(row: [u8], target: Target, i: Int, j: Int) -> Boo
     and every k in i..j { row[k] is 'B' | 'H' | '-' }
 }
 
+spec fn cultivated_readings_span(row: [u8], target: Target, i: Int, j: Int) -> Bool {
+  row[i] == 'A'
+    and row[j] == 'A'
+    and target.chromosome.positions[i] <= target.from
+    and target.to <= target.chromosome.positions[j]
+    and every k in i..j { row[k] is 'A' | '-' }
+}
+
+spec fn agree_from(row: [u8], wild: Bool, i: Int, j: Int) -> Bool {
+  0 <= i < j < row.size
+    and says(row[i], wild)
+    and says(row[j], wild)
+    and every k in i..j { says(row[k], wild) or row[k] == '-' }
+}
+
 // Whether two different readings, and all the known ones between them, agree on whether there's a
 // wild copy from `left` to `right`.
 fn is_supported(row: [u8], left: Size, right: Size, wild: Bool) -> Bool {
   require left <= right < row.size
+  claim result == any i in 0..left + 1 {
+    any j in right..row.size { agree_from(row, wild, i, j) }
+  }
 
   first = known_before(row, left + 1) else return false
   last = known_from(row, right) else return false
@@ -59,9 +82,18 @@ fn is_supported(row: [u8], left: Size, right: Size, wild: Bool) -> Bool {
     if row[index] != letters.unknown and not says(row[index], wild) { return false }
   }
 
+  prove first == last or agree_from(row, wild, first, last)
   if first < last { return true }
 
   // The target is a single tested position, so a neighbor has to confirm its reading.
+  prove if known_before(row, first) is some(i) and says(row[i], wild) {
+    agree_from(row, wild, i, last)
+  }
+
+  prove if known_from(row, last + 1) is some(j) and says(row[j], wild) {
+    agree_from(row, wild, first, j)
+  }
+
   (known_before(row, first) is some(before) and says(row[before], wild))
     or (known_from(row, last + 1) is some(after) and says(row[after], wild))
 }
