@@ -251,7 +251,9 @@ pub spec fn Ranking.is_right(self, contest: Contest) -> Bool {
   top = best(@candidates.listed(contest.target), contest.top)
   @candidates.is_unsorted()
     and top == best(contest.entries(@plants), contest.top)
-    and if @limit is some(limit) { is_full(top, contest.top, limit) }
+    and (if @limit is some(limit) { is_full(top, contest.top, limit) })
+    and contest.has_verdicts(@verdicts.flat_map(group => group), @plants)
+    and (contest.top is none or @verdicts.is_empty())
 }
 
 // Adds the next piece's seedlings. If only the top is wanted, it drops the rest from time to time,
@@ -283,6 +285,8 @@ pub fn Ranking.add(edit self, contest: Contest, take entries: Entries) -> Sieve?
       == contest.entries(@plants) + contest.entries(entries.plants)
   }
 
+  spec verdicts = @verdicts.flat_map(group => group) + entries.verdicts
+  prove if was_right { contest.has_verdicts(verdicts, @plants + entries.plants) }
   @plants = proof_only(@plants + entries.plants)
   @candidates.append(entries.candidates)
   prove @candidates.listed(contest.target) == kept + sifted
@@ -291,6 +295,7 @@ pub fn Ranking.add(edit self, contest: Contest, take entries: Entries) -> Sieve?
     @verdicts.push(take entries.verdicts)
   }
 
+  prove @verdicts.flat_map(group => group) == verdicts
   top = try contest.top
   if @candidates.size() / 2 < top { return none }
   proof top_of_top(kept + sifted, top)
@@ -311,10 +316,11 @@ const lines_in_section = 2048
 // best that are recommended.
 pub fn Ranking.finish(edit self, contest: Contest) -> List<Section> {
   // The ranked lines are the first `top` of the table that a plain sort of every recommended
-  // seedling would give.
+  // seedling would give. With a `top`, there are no others.
   claim if (old self).is_right(contest) {
-    result.flat_map(section => @entries_in(contest, section))
-      == best(contest.entries(old @plants), contest.top)
+    result.flat_map(section => @ranked_lines(contest, section))
+        == lines_of(best(contest.entries(old @plants), contest.top), 1)
+      and (contest.top is none or every section in result { section is :ranked(_, _) })
   }
 
   @candidates.sort(contest.target)
@@ -322,16 +328,20 @@ pub fn Ranking.finish(edit self, contest: Contest) -> List<Section> {
   count = min(@candidates.size(), contest.top else @candidates.size())
   var sections = List<Section>(), start: Size = 0
   while start < count {
-    invariant start <= count
-      and sections.flat_map(section => @entries_in(contest, section)) == table[..start]
+    invariant start <= count and every section in sections { section is :ranked(_, _) }
+    invariant sections.flat_map(section => @ranked_lines(contest, section))
+      == lines_of(table[..start], 1)
 
     end = min(start + lines_in_section, count)
     sections.push(:ranked(start, end))
+    proof lines_are_joined(table, start, end)
     start = end
   }
 
   for group in 0..@verdicts.size {
-    invariant sections.flat_map(section => @entries_in(contest, section)) == table[..count]
+    invariant sections.flat_map(section => @ranked_lines(contest, section))
+      == lines_of(table[..count], 1)
+    invariant group > 0 or every section in sections { section is :ranked(_, _) }
 
     sections.push(:set_aside(group))
   }
@@ -339,9 +349,13 @@ pub fn Ranking.finish(edit self, contest: Contest) -> List<Section> {
   sections
 }
 
-pub spec fn Ranking.entries_in(self, contest: Contest, section: Section) -> [Entry] {
+pub spec fn Ranking.ranked_lines(self, contest: Contest, section: Section) -> [u8] {
   table = @candidates.listed(contest.target)
-  if section is :ranked(start, end) and start <= end <= table.size { table[start..end] } else { [] }
+  if section is :ranked(start, end) and start <= end <= table.size {
+    lines_of(table[start..end], start + 1)
+  } else {
+    []
+  }
 }
 
 // Returns the sheet with the section's lines added. `names` is the roster's groups.
@@ -352,8 +366,8 @@ pub fn Ranking.write(
   section: Section,
   take out: Sheet,
 ) -> Sheet {
-  claim if section is :ranked(start, end) and start <= end {
-    result.text() == (old out).text() + lines_of(@entries_in(contest, section), start + 1)
+  claim if section is :ranked(_, _) {
+    result.text() == (old out).text() + @ranked_lines(contest, section)
   }
 
   match section {
