@@ -174,6 +174,31 @@ def test_cores_that_share_a_file_match_the_plain_version():
     assert [line.split("\t") for line in done.stdout.decode().splitlines()[1:]] == ranking
 
 
+def test_the_top_is_found_while_the_cores_sieves_narrow():
+    """The plants get better all through 40 MB, so the cores keep using sieves that are out of date.
+
+    Each has a twin that ties with it, and some of the best have a lone letter or a gap beside them.
+    """
+    size, count = 2000, 20_000
+    write_map({"1": range(10, 10 * size + 1, 10)})
+    with open("rows", "w") as file:
+        for number in range(count // 2):
+            reach = 900 - number * 898 // (count // 2) + rng.randrange(3)
+            wild = "H" * reach + rng.choice(["HHH", "HAH", "H--"]) + "HHHH" + "H" * reach
+            row = ("A" * (995 - reach) + wild).ljust(size, "A")
+            file.write(f"s{2 * number} {row}\ns{2 * number + 1} {row}\n")
+
+    rank = ["rank", "map", "rows", "--target", "1:10005"]
+    table = run(*rank, rows="")
+    assert [line[0] for line in table] == [str(at + 1) for at in range(count)]
+    order = [(int(line[3]), int(line[5]), int(line[1][1:])) for line in table]
+    assert order == sorted(order) and order[0][2] > count - 600
+    for top in [1, 2, 21, 700, count + 1]:
+        assert run(*rank, "--top", str(top), rows="") == table[:top]
+    with open("rows") as file:
+        assert run(*rank[:2], "-", *rank[3:], "--top", "21", rows=file.read()) == table[:21]
+
+
 def test_the_first_bad_line_ends_a_listing_that_cores_share():
     _, lines = write_panel(20_000, lambda at: f"p{at}")
     lines[15_000], lines[15_900] = lines[3], "worse\n"
@@ -198,5 +223,6 @@ def test_a_closed_pipe_ends_it_quietly():
 test_segments_match_a_plain_scan()
 test_the_best_of_a_large_population_is_found()
 test_cores_that_share_a_file_match_the_plain_version()
+test_the_top_is_found_while_the_cores_sieves_narrow()
 test_the_first_bad_line_ends_a_listing_that_cores_share()
 test_a_closed_pipe_ends_it_quietly()
