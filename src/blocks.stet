@@ -54,7 +54,6 @@ pub inline fn bit_before(words: [u64], start: Size, end: Size) -> Int {
 
   var at = end / 64, word = words[at] & bits_below(end % 64)
   while at > start / 64 and word == 0 {
-    invariant 0 <= at <= end / 64 and (start > end or at >= start / 64)
     invariant every k in 0..64 {
       has_bit(word, k) == (64 * at + k < end and is_set(words, 64 * at + k))
     }
@@ -80,7 +79,6 @@ pub inline fn bit_from(words: [u64], start: Size, end: Size) -> Int {
 
   var at = start / 64, word = words[at] & ~bits_below(start % 64)
   while at < end / 64 and word == 0 {
-    invariant at >= start / 64 and (start > end or at <= end / 64)
     invariant every k in 0..64 {
       has_bit(word, k) == (64 * at + k >= start and is_set(words, 64 * at + k))
     }
@@ -115,9 +113,7 @@ pub proof fn ones_are_counted(word: u64, end: Int) {
 proof fn one_more_bit(word: u64, k: Int) {
   require 0 <= k < 64
   claim (if k == 63 { word } else { word & bits_below(k + 1) }).count_ones()
-      == (word & bits_below(k)).count_ones() + Int(has_bit(word, k)) by {
-    cases k
-  }
+    == (word & bits_below(k)).count_ones() + Int(has_bit(word, k))
 }
 
 pub spec fn set_below(words: [u64], end: Int) -> Int {

@@ -114,7 +114,6 @@ pub fn Gauge.new(genome: Genome, target: Target) -> Gauge {
   layout = Layout(genome)
   var weights = List.filled(layout.row_words, [u64(0); 65])
   for number, chromosome in genome.chromosomes {
-    invariant weights.size == layout.row_words
     invariant has_positions(
       weights,
       genome,
@@ -122,7 +121,6 @@ pub fn Gauge.new(genome: Genome, target: Target) -> Gauge {
     )
 
     for index, position in chromosome.positions {
-      invariant weights.size == layout.row_words
       invariant has_positions(weights, genome, chromosome.offset + index)
 
       letter = chromosome.offset + index
@@ -211,9 +209,10 @@ inline fn Gauge.cultivated_bases(self, scan: Scan) -> List<u64> {
   var bases = List.filled(scan.rows, u64(0)), words = scan.busy_words(scan.firsts, scan.lasts)
   var row: Size = 0, row_start = @layout.first_word(0)
   loop {
-    invariant words.one == scan.firsts and words.other == scan.lasts
     invariant 64 * words.end == @layout.origin(scan.rows)
     invariant 64 * row_start == @layout.origin(row) and row_start <= words.done
+
+    // Each row has the sum for its words so far.
     invariant @has_sums(scan, bases, words.done)
 
     spec done = words.done
@@ -253,10 +252,6 @@ inline fn sum_of(weights: Weights, word: u64) -> u64 {
     }
 
     for _ in 0..6 {
-      invariant if weights[64] == 0 {
-        wrapped(sum + weighed(weights, left, 64)) == wrapped(weighed(weights, word, 64))
-      }
-
       proof lowest_bit_is_taken(weights, left, 64)
       sum +%= weights[masks.first_set_bit(left)]
       left = masks.clear_first_set_bit(left)

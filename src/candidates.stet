@@ -89,8 +89,6 @@ inline fn Format.put(self, edit record: [u8], candidate: Candidate) -> Size {
     same_value(@index, with_first, 2 * step, record, 2 * step)
     same_value(@index, with_last, 3 * step, record, 3 * step)
     same_value(@elsewhere, with_elsewhere, 4 * step, record, 4 * step)
-    prove record[@name_start()..end] == candidate.text[..candidate.name_size]
-    prove record[@name_start()..].find_or_end(0) == candidate.name_size
   }
 
   end + 1
@@ -246,8 +244,6 @@ pub inline fn Candidates.at(self, index: Size) -> Candidate {
   text = record[@format.name_start()..]
   short_size = masks.first_set_bit(masks.bitmask_x32(k => text[..32][k] == 0))
   name_size = if short_size < 32 { short_size } else { text.find_or_end(0) }
-  prove name_size == text.find_or_end(0)
-  proof record_starts_slice(@format, records, @keys[index])
   Candidate { measure: @format.measure(record), text, name_size }
 }
 
@@ -276,11 +272,7 @@ pub fn Candidates.sort(edit self, target: Target) {
   spec keys = @keys
   prove @listed(target) == sorter.entries(keys)
   sorter.sort(edit @keys)
-  proof {
-    permutation_has_same_items(@keys, keys)
-    sorted_keys_rank_entries(sorter, keys, @keys)
-  }
-
+  proof sorted_keys_rank_entries(sorter, keys, @keys)
   prove @listed(target) == sorter.entries(@keys)
 }
 
@@ -300,7 +292,6 @@ pub simd fn Candidates.keep_best(edit self, target: Target, count: Size) {
     best.add(@at(index))
   }
 
-  prove best.listed(target) == @listed(target)[..count]
   self = best
 }
 
@@ -386,7 +377,6 @@ fn Sorter.fill(self, edit keys: [u64], bits: Int) {
 
   (shift, low_bits) = (@left_over(bits), @format.elsewhere.bits)
   for index in 0..keys.size {
-    invariant every i in 0..keys.size { @offset_in(keys[i]) == @offset_in((old keys)[i]) }
     invariant every i in 0..index { @is_filled(keys[i], bits) }
 
     if keys.get(index + lookahead) is some(later) { prefetch(@records, later & @offset.mask) }
@@ -402,7 +392,6 @@ fn Sorter.fill(self, edit keys: [u64], bits: Int) {
       prove @score(offset) == (Int(drag) << low_bits) + measure.elsewhere_max
       key_has_parts(digit, offset, @offset.bits)
       low_bits_remain(@score(offset) >> shift, 64 - @offset.bits)
-      prove @offset_in(keys[index]) == offset and @is_filled(keys[index], bits)
     }
   }
 }
@@ -458,14 +447,10 @@ fn Sorter.finish(self, edit keys: [u64], bits: Int) {
       prefetch(@records, keys[at] & @offset.mask)
     }
 
-    spec done = keys[..start]
     proof if is_ready { ties_end_at(self, filled, rest, start, end) }
     prove keys[start..end] == filled[start..end]
     if end - start > 1 { @sort_ties(edit keys[start..end], rest) }
-    proof if is_ready {
-      prove keys[..start] == done and @is_sorting(keys[start..end], filled[start..end])
-      sortings_join(self, keys, filled, rest, start, end)
-    }
+    proof if is_ready { sortings_join(self, keys, filled, rest, start, end) }
 
     start = end
   }
@@ -483,7 +468,6 @@ fn Sorter.sort_ties(self, edit keys: [u64], bits: Int) {
 
   @fill(edit keys, bits)
   prove @offsets(keys) == @offsets(old keys)
-  prove if @all_tie(old keys, bits) { @all_tie(keys, bits) }
   @sort_filled(edit keys, bits)
   @finish(edit keys, bits)
 }

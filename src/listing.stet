@@ -80,10 +80,6 @@ fn counts_of_stretches(span: Size) -> [Cell<16>; few + 1] {
 
   var counts = [no_counts; few + 1]
   for agreeing in 0..span + 2 {
-    invariant every done in 0..agreeing {
-      counts[done].text() == counts_text(done, span + 1 - done, 0)
-    }
-
     counts[agreeing] = counts_cell(agreeing, span + 1 - agreeing)
   }
 
@@ -177,7 +173,6 @@ fn positions_of(genome: Genome) -> List<Cell<16>> {
   var cells = List<Cell<16>>()
   cells.reserve_exact(genome.tested)
   for number, chromosome in genome.chromosomes {
-    invariant are_positions(genome, cells)
     invariant cells.size == if number == 0 { 0 } else { genome.chromosomes[number - 1].end() }
 
     for index, position in chromosome.positions {
@@ -218,10 +213,6 @@ fn place_at(chromosome: Chromosome, position: Int) -> Place {
 
   var heads = [cell_of<32>(""); change + 1]
   for kind in unknown..change + 1 {
-    invariant every done in 0..kind {
-      heads[done].text() == label(chromosome.name.bytes, word_for(done)) + field(position, '\t')
-    }
-
     heads[kind] = cell_of<32>("\t{chromosome.name}\t{kinds[kind]}\t{position}\t")
   }
 
@@ -265,11 +256,7 @@ pub fn Listing.read_piece(self, piece: Piece, take sheet: Sheet, edit roll: Roll
   claim if succeeds and is_new { result.are_of(@genome, roll.plants) }
 
   var batch = @new_batch(), lines = Lines { sheet, ends: [0] }
-  piece.read(text => {
-    invariant @is_ready(batch) and (lines.are_of(@genome, roll.plants) or not is_new)
-
-    @read(text, edit roll, edit batch, edit lines)
-  })
+  piece.read(text => @read(text, edit roll, edit batch, edit lines))
 
   lines
 }
@@ -404,6 +391,7 @@ inline fn Row.write(self, edit out: Sheet, start: Progress) -> Progress {
   var done = start
   proof row_starts(self, done)
   loop {
+    // Both lists have got as far as the same stretch, and all the lines before it are written.
     invariant @is_at(done)
     invariant out.text() + @page.lines_from(@letter_at(done))
       == (old out).text() + @page.lines_from(0)
@@ -461,10 +449,8 @@ simd fn Row.write_short_stretches(self, edit out: Sheet, done: Progress) -> Size
 
       proof short_is_next(self, Progress { ..done, firsts: index })
       is_changing = changes[next_bit / 64] >> (next_bit % 64) & 1 != 0
-      prove is_changing == is_set(changes, next_bit)
       short = measure_short(row, first, next, @page)
       spec before = all_room[..size]
-      spec start = size
       size += put_short(
         edit all_room[size..size + room_size],
         name,
@@ -474,7 +460,6 @@ simd fn Row.write_short_stretches(self, edit out: Sheet, done: Progress) -> Size
         is_changing,
         @page,
       )
-      prove all_room[..start] == before
       prove all_room[..size] + @page.lines_from(next) == before + @page.lines_from(first)
       (first, index) = (next, index + 1)
     }
@@ -499,13 +484,7 @@ inline fn measure_short(row: [u8], first: Size, next: Size, page: ProofOnly<Page
   kind = kind_of(letter)
   same = masks.bitmask_x32(k => row[first + k] == letter) & u32.wrap(bits_below(next - first))
   span = (same | 1).bit_width() - 1
-  proof if is_row {
-    prove every k in 0..32 {
-      has_bit(same, k) == (k < next - first and strand.at(first + k) == letter)
-    }
-
-    same_letters_are_members(strand, first, next, same)
-  }
+  proof if is_row { same_letters_are_members(strand, first, next, same) }
 
   Short { kind, first, span, agreeing: if kind == unknown { 0 } else { same.count_ones() }, next }
 }
@@ -542,7 +521,6 @@ inline fn put_short(
 
   // Whether there's a change is hard to predict, so it's always written, and then kept or not.
   room[end..end + name_room].copy_from(name)
-  prove if is_right { room[..end + name_size] == stretch + page.name }
   at = put(edit room, put(edit room, end + name_size, last.heads[change]), places[next].position)
   at = put(edit room, at, counts_of_change(next - first - span - 1))
   prove room[..end] == stretch
@@ -720,7 +698,6 @@ fn Row.write_start_slowly(self, edit out: Sheet, line: Line) {
   chromosome = @listing.genome.chromosomes[line.chromosome]
   proof if @has_line(line) {
     chromosome_is_named(@listing.genome, line.chromosome, line.first)
-    chromosome_is_named(@listing.genome, line.chromosome, line.last)
   }
 
   for word in [@name[..@name_size], chromosome.name.bytes, kinds[line.kind].bytes] {

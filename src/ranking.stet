@@ -91,12 +91,7 @@ pub fn Contest.read_piece(self, piece: Piece, sieve: Sieve?, edit roll: Roll) ->
   claim if succeeds and is_new { result.are_right(self) and result.plants == roll.plants }
 
   var entries = Entries(self, sieve), scan = @new_scan()
-  piece.read(text => {
-    invariant @is_ready(scan)
-    invariant if is_new { entries.are_right(self) and entries.plants == roll.plants }
-
-    @read(text, edit roll, edit scan, edit entries)
-  })
+  piece.read(text => @read(text, edit roll, edit scan, edit entries))
 
   entries
 }
@@ -198,8 +193,6 @@ inline fn Contest.judge(self, sieve: Sieve?, row: [u8]) -> Verdict? {
   }
 
   if sieve is some(narrow) and not narrow.passes(row) { return none }
-  prove @target.chromosome.letters(row)
-    == row[..tested][@target.chromosome.offset..@target.chromosome.end()]
   verdict.judge(@target.chromosome.letters(row), @target)
 }
 
@@ -329,6 +322,8 @@ pub fn Ranking.finish(edit self, contest: Contest) -> List<Section> {
   var sections = List<Section>(), start: Size = 0
   while start < count {
     invariant start <= count and every section in sections { section is :ranked(_, _) }
+
+    // The sections so far have the start of the table.
     invariant sections.flat_map(section => @ranked_lines(contest, section))
       == lines_of(table[..start], 1)
 
@@ -341,7 +336,6 @@ pub fn Ranking.finish(edit self, contest: Contest) -> List<Section> {
   for group in 0..@verdicts.size {
     invariant sections.flat_map(section => @ranked_lines(contest, section))
       == lines_of(table[..count], 1)
-    invariant group > 0 or every section in sections { section is :ranked(_, _) }
 
     sections.push(:set_aside(group))
   }
@@ -413,8 +407,8 @@ simd fn write_ranked(
 }
 
 inline fn write_line(edit out: Sheet, rank: Int, candidate: Candidate, burden: Burden) {
-  spec line = Entry { name: candidate.record().name, amounts: burden.amounts() }.line(rank)
-  claim out.text() == (old out).text() + line
+  spec entry = Entry { name: candidate.record().name, amounts: burden.amounts() }
+  claim out.text() == (old out).text() + entry.line(rank)
 
   out.write(line_room + candidate.name_size, (edit room) => {
     var at = put_number(edit room, 0, rank, '\t')
@@ -422,9 +416,7 @@ inline fn write_line(edit out: Sheet, rank: Int, candidate: Candidate, burden: B
     at = put_number(edit room, at, burden.drag_max, '\t')
     at = put_number(edit room, at, burden.drag_min, '\t')
     at = put_number(edit room, at, burden.elsewhere_max, '\t')
-    at = put_change(edit room, put_change(edit room, at, burden.left, '\t'), burden.right, '\n')
-    prove room[..at] == line
-    at
+    put_change(edit room, put_change(edit room, at, burden.left, '\t'), burden.right, '\n')
   })
 }
 

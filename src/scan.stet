@@ -44,29 +44,18 @@ pub fn Layout.new(genome: Genome) -> Layout {
   var ends = copy starts
   spec map = starts_of(genome)
   for row in 0..rows {
-    invariant are_ends(ends, starts)
     invariant every earlier in 0..row {
       has_starts(starts, origin_of(row_words, earlier), row_words, map)
     }
 
     invariant every bit in origin_of(row_words, row)..64 * starts.size { not is_set(starts, bit) }
 
-    spec before = starts
     mark_row(edit starts, edit ends, genome, block_size * (lanes + row * row_words))
-    prove every earlier in 0..row {
-      has_starts(starts, origin_of(row_words, earlier), row_words, map)
-    } by {
-      rows_are_apart(row_words, earlier, row)
-    }
-
-    proof rows_are_apart(row_words, row, row + 1)
   }
 
   mark_boundary(edit starts, edit ends, block_size * (lanes + rows * row_words))
   prove every row in 0..rows {
     has_starts(starts, origin_of(row_words, row), row_words, map)
-  } by {
-    rows_are_apart(row_words, row, rows)
   }
 
   prove has_starts(starts, origin_of(row_words, 0), row_words, map)
@@ -96,7 +85,6 @@ fn mark_row(edit starts: [u64], edit ends: [u64], genome: Genome, origin: Size) 
   claim origin + genome.tested < 64 * starts.size
 
   for number, chromosome in genome.chromosomes {
-    invariant are_ends(ends, starts)
     invariant every bit in 0..64 * starts.size {
       is_set(starts, bit)
         == (is_set(old starts, bit)
@@ -145,7 +133,6 @@ pub inline fn Layout.chromosome_of(self, letter: Size) -> Size {
 
   proof if letter < @tested {
     prove has_starts(@starts, @origin(0), @row_words, @map)
-    rows_are_apart(@row_words, 0, @rows)
     starts_are_counted(@starts, @row_words, @map, letter / 64, letter % 64 + 1)
     shifted_ones(@starts[lanes + letter / 64], letter % 64)
   }
@@ -319,7 +306,6 @@ pub fn Scan.find_stretches(edit self) {
     mark_firsts(around, whole, @members, edit @firsts, edit @changes)
   })
 
-  prove @whole() == whole
   prove every row in 0..@rows { @has_stretches(row) } by { row_has_stretches(self, row) }
 }
 
@@ -334,7 +320,6 @@ pub fn Scan.find_cultivated(edit self) {
     mark_cultivated(around, whole, edit @firsts, edit @lasts)
   })
 
-  prove @whole() == whole
   prove every row in 0..@rows { @has_cultivated(row) } by { row_has_cultivated(self, row) }
 }
 
@@ -449,8 +434,6 @@ simd fn has_empty_word(pure: [u64], wild: [u64], starts: [u64]) -> Bool {
   simd512.enable()
   var empty: u64 = 0
   for at in lanes..pure.size {
-    invariant empty != 0 or every done in lanes..at { pure[done] | wild[done] | starts[done] != 0 }
-
     empty |= if pure[at] | wild[at] | starts[at] == 0 { 1 } else { 0 }
   }
 
@@ -472,9 +455,6 @@ fn bridged(
   var before = copy readings, after = copy readings
   for at in lanes..end {
     invariant before.lead_up_to(strand, layout.starts, min(at + 1, end))
-    invariant every later in at..end {
-      before.pure[later] == readings.pure[later] and before.wild[later] == readings.wild[later]
-    }
 
     proof word_before(
       strand,
@@ -488,16 +468,11 @@ fn bridged(
     stops = before.pure[at - 1] | before.wild[at - 1] | layout.starts[at - 1]
     before.pure[at] = highest(before.pure[at - 1], stops)
     before.wild[at] = highest(before.wild[at - 1], stops)
-    proof one_bit_is_handed_on(before.pure[at], before.wild[at])
     prove comes_before(strand, at + 1, before.pure[at], before.wild[at], layout.starts[at])
   }
 
   for at in reverse lanes..end {
     invariant after.follow_from(strand, layout.ends, max(at - 1, lanes))
-    invariant every earlier in lanes..at {
-      after.pure[earlier] == readings.pure[earlier]
-        and after.wild[earlier] == readings.wild[earlier]
-    }
 
     proof word_after(
       strand,
@@ -511,7 +486,6 @@ fn bridged(
     stops = after.pure[at + 1] | after.wild[at + 1] | layout.ends[at + 1]
     after.pure[at] = lowest(after.pure[at + 1], stops)
     after.wild[at] = lowest(after.wild[at + 1], stops)
-    proof one_bit_is_handed_on(after.pure[at], after.wild[at])
     prove comes_after(strand, at - 1, after.pure[at], after.wild[at], layout.ends[at])
   }
 
@@ -553,7 +527,6 @@ inline fn Around.previous(self, at: Size, pick: Pick) -> u64 {
   stops = @pure[at] | @wild[at] | @starts[at]
   carried = carried_up(pick.from(@pure[at], @wild[at]), stops, carry)
   proof if lanes <= at < words_in(@strand) {
-    picks_highest(pick, pure, wild, @starts[at - 1])
     prove every k in 0..64 {
       (has_bit(carried, k) and not has_bit(@starts[at], k)) == pick.has(@strand.before(64 * at + k))
     } by {
@@ -601,15 +574,6 @@ simd fn mark_lones(
 
   simd512.enable()
   for at in lanes..given.end {
-    invariant has_lones(
-      given.strand,
-      min(at, words_in(given.strand)),
-      trusted_pure,
-      trusted_wild,
-      lones,
-      members,
-    )
-
     (pure, wild) = (given.pure[at], given.wild[at])
     (pure_before, wild_before) = (given.previous(at, :pure), given.previous(at, :wild))
     (pure_after, wild_after) = (given.next(at, :pure), given.next(at, :wild))
@@ -645,12 +609,6 @@ simd fn mark_firsts(
 
   simd512.enable()
   for at in lanes..trusted.end {
-    invariant if is_given {
-      every done in lanes..min(at, words_in(given)) {
-        is_firsts_word(given, done, firsts[done], changes[done])
-      }
-    }
-
     (pure, wild) = (trusted.pure[at], trusted.wild[at])
     (pure_before, wild_before) = (trusted.previous(at, :pure), trusted.previous(at, :wild))
     segments = (pure | wild) & ((pure ^ pure_before) | (wild ^ wild_before))
@@ -725,18 +683,12 @@ pub inline fn BusyWords.next(edit self) -> Size? {
   claim every at in old @done..(result else @end) { not @is_busy(at) }
 
   while @busy == 0 {
-    invariant @one == old @one and @other == old @other and @end == old @end
-    invariant lanes <= old @done <= @done <= @end and @scanned - 64 <= @done <= @scanned
     invariant every at in old @done..@done { not @is_busy(at) }
     invariant every k in 0..64 {
       has_bit(@busy, k) == (@done <= @scanned - 64 + k < @end and @is_busy(@scanned - 64 + k))
     }
 
     start = @scanned
-    prove every at in @done..min(start, @end) { not @is_busy(at) } by {
-      prove not has_bit(@busy, at - start + 64)
-    }
-
     if start >= @end { return none }
     (ones, others) = (@one[start..start + 64], @other[start..start + 64])
     @busy = masks.bitmask_x64(k => ones[k] | others[k] != 0)
@@ -746,10 +698,6 @@ pub inline fn BusyWords.next(edit self) -> Size? {
   }
 
   at = @scanned - 64 + masks.first_set_bit(@busy)
-  prove every skipped in @done..at { not @is_busy(skipped) } by {
-    prove not has_bit(@busy, skipped - @scanned + 64)
-  }
-
   @busy = masks.clear_first_set_bit(@busy)
   @done = proof_only(at + 1)
   at
@@ -765,34 +713,20 @@ pub inline fn Scan.list_bits(self, mask: [u64], usual: Size, edit bits: List<Siz
 
   var count: Size = 0, words = @busy_words(mask, mask)
   loop {
-    invariant words.one == mask and words.other == mask and 64 * words.end == @layout.origin(@rows)
     invariant is_chain(bits, count, mask, 64 * words.done)
 
-    spec done = words.done
-    next = words.next()
-    prove every bit in 64 * done..64 * (next else words.end) { not is_set(mask, bit) } by {
-      prove not words.is_busy(bit / 64)
-    }
-
-    prove is_chain(bits, count, mask, 64 * (next else words.end))
-    at = next else break
+    at = words.next() else break
     word = mask[at]
     spec before = bits
     if bits.size <= count + 64 { bits.grow_by(512, 0) }
     list_word(edit bits[count..count + 64], 64 * at, word, usual)
-    prove bits[..count] == before[..count]
     proof word_is_listed(before, bits, count, mask, at, word.count_ones())
     count += word.count_ones()
   }
 
-  spec listed = bits
   bits.grow_to(count + 1, 0)
   bits[count] = 64 * mask.size
-  proof if 64 * words.end <= 64 * mask.size {
-    prove every i in 0..count { bits[i] == listed[i] }
-    prove is_chain(bits, count, mask, 64 * words.end)
-    chain_is_list(bits, count, mask, 64 * words.end, 0)
-  }
+  proof if 64 * words.end <= 64 * mask.size { chain_is_list(bits, count, mask, 64 * words.end, 0) }
 }
 
 inline fn list_word(edit room: [Size], first_bit: Size, word: u64, usual: Size) {

@@ -94,9 +94,9 @@ pub inline fn Roll.next(edit self, text: [u8], edit at: Size) -> Line? {
     @contents() == @outcome(text, at)
   }
 
-  spec outcome = @outcome(text, at)
   while at < text.size and @problem is none {
-    invariant @plants == old @plants and @tested == old @tested and @outcome(text, at) == outcome
+    // Passing over a blank line changes nothing that's still to be read.
+    invariant @outcome(text, at) == (old self).outcome(text, old at)
 
     line = usual_line(text, at, @tested) else @any_line(text, at) else return none
     if line.seedling.name_start < line.seedling.name_end { return line }
@@ -165,12 +165,7 @@ inline fn usual_line(text: [u8], at: Size, tested: Size) -> Line? {
   if name_end == at or row_end >= text.size or text[name_end] is not ' ' | '\t' { return none }
 
   seedling = Seedling { name_start: at, name_end, row_start: name_end + 1 }
-  prove every i in at..name_end { '!' <= text[i] <= '~' }
-  proof {
-    usual_line_is_right(text, seedling, tested)
-    wrong_guess_is_bad(text, seedling, tested)
-  }
-
+  proof usual_line_is_right(text, seedling, tested)
   if text[row_end] == '\n' { return Line { seedling, end: row_end + 1 } }
   if text[row_end] != '\r' or text.get(row_end + 1) != '\n' { return none }
   Line { seedling, end: row_end + 2 }
@@ -198,9 +193,6 @@ fn Roll.any_line(edit self, text: [u8], at: Size) -> Line? {
   name_end = name_start + line[name_start..].find_in_or_end(fields.blank)
   row_start = line.skip(name_end, fields.blank)
   (name, row) = (line[name_start..name_end], line[row_start..].trim_end_chars(fields.blank))
-  prove line == line_at(text, at)
-  prove name_end == line.skip_out(name_start, fields.blank)
-  prove plant == Plant { name, letters: row }
   if name.is_empty() {
     @blanks.push(@accepted)
   } else if problem_in(name, row, @tested) is some(problem) {

@@ -119,11 +119,6 @@ pub inline fn put_number(edit room: [u8], at: Size, number: Int, then: u8) -> Si
     proof ends_in_eight(number)
     put_eight(edit room, put_digits(edit room, at, number / eight_digits), number % eight_digits)
   } else {
-    proof {
-      ends_in_eight(number)
-      ends_in_eight(number / eight_digits)
-    }
-
     high = put_digits(edit room, at, number / eight_digits / eight_digits)
     middle = put_eight(edit room, high, number / eight_digits % eight_digits)
     put_eight(edit room, middle, number % eight_digits)

@@ -1,5 +1,4 @@
 // Tells from a few letters that a seedling can't be among the best, so that it needn't be measured.
-import masks
 import ./blocks { bits_below, block_size }
 import ./burden { chromosome_is_whole, drag_between, reach_ends_at_segments }
 import ./letters
@@ -107,7 +106,6 @@ inline fn has_cultivated(row: [u8], span: Span, skips_lone: Bool) -> Bool {
     }
 
     found |= without_lone(cultivated, both, skips_lone)
-    proof block_is_searched(row, span, skips_lone, at, cultivated, both)
     at += block_size
   }
 }

@@ -64,9 +64,6 @@ proof fn edges_so_far(genome: Genome, strand: Strand, count: Int) {
     trusted = strand.trusted()
     prove trusted.is_start(count - 1)
       == (count == 1 or genome.chromosomes.any(each => each.offset == count - 1))
-    prove is_in_cultivated(strand, count)
-      == ((is_in_cultivated(strand, count - 1) or strand.starts_cultivated(count - 1))
-        and not strand.ends_cultivated(count - 1))
   }
 }
 
@@ -186,14 +183,8 @@ proof fn word_is_added(
 
   claim gauge.has_sums(scan, after, at + 1)
 
-  prove every k in 0..64 {
-    has_bit(firsts, k) == is_set(scan.firsts, 64 * at + k)
-      and has_bit(lasts, k) == is_set(scan.lasts, 64 * at + k)
-  }
-
   edges_in_word(gauge.genome, scan.strand(row), weights, word, firsts, lasts, 64)
   ones_are_counted(lasts, 64)
-  prove after[row] == wrapped(gauge.sum_so_far(scan, row, at + 1))
   prove every other in 0..scan.rows {
     other == row or gauge.sum_so_far(scan, other, at + 1) == gauge.sum_so_far(scan, other, at)
   } by {

@@ -85,10 +85,7 @@ proof fn word_is_listed(before: [Size], bits: [Size], count: Int, mask: [u64], a
     prove not has_bit(without_lowest(word, done), bit - 64 * at)
   }
 
-  if done == 0 {
-    prove every i in 0..count { bits[i] == before[i] }
-    prove every i in 0..count + 1 { bit_after(bits, i) == bit_after(before, i) }
-  } else {
+  if done == 0 {} else {
     word_is_listed(before, bits, count, mask, at, done - 1)
     bits_are_left(word, done - 1)
     chain_grows(bits, count + done - 1, mask, start - 1, 64 * at + nth_bit(word, done))

@@ -9,8 +9,6 @@ pub proof fn chromosome_is_whole(genome: Genome, target: Target, strand: Strand)
   spec (start, end) = (target.chromosome.offset, target.chromosome.end())
   claim strand.is_start(start) and strand.is_start(end) and end <= genome.tested
   claim every i in start + 1..end { not strand.is_start(i) }
-
-  prove end == genome.tested or genome.chromosomes[target.number + 1].offset == end
 }
 
 // The reading before i is the nearest that isn't unknown.
@@ -60,15 +58,11 @@ proof fn outermost_are_trusted(strand: Strand, start: Int, end: Int, i: Int, j: 
 
   prove from <= first <= i and j <= last < to
   before_is(strand, start, first)
-  after_is(strand, first, end)
   prove strand.before(first) is 'A' | '-'
   prove first_of(strand, "ABH", first + 1, end) <= j
-  prove strand.after(first) is 'B' | 'H'
   before_is(strand, start, last)
   after_is(strand, last, end)
   prove strand.after(last) is 'A' | '-'
-  prove last_of(strand, "ABH", start, last) >= i
-  prove strand.before(last) is 'B' | 'H'
 }
 
 // Wild readings that aren't lone lie on both sides of the target, with no A between them.
@@ -100,14 +94,7 @@ proof fn recommended_is_flanked(strand: Strand, target: Target) {
       }
     }
   } by {
-    prove every k in start + i..start + j { strand.at(k) != 'A' } by {
-      prove strand.at(k) == row[k - start]
-    }
-
     outermost_are_trusted(strand, start, end, start + i, start + j)
-    first = first_of(strand, "BH", last_of(strand, "A", start, start + i) + 1, end)
-    last = last_of(strand, "BH", start, first_of(strand, "A", start + j + 1, end))
-    prove is_flanked(strand, target, first, last)
   }
 }
 
@@ -132,7 +119,6 @@ pub proof fn reach_ends_at_segments(genome: Genome, target: Target, strand: Stra
   trusted = strand.trusted()
   chromosome_is_whole(genome, target, strand)
   recommended_is_flanked(strand, target)
-  prove is_chromosome(trusted, start, end)
   prove every first in start..end {
     every last in start..end {
       if is_flanked(strand, target, first, last) { is_around_target(strand, target, reach) }
@@ -140,14 +126,8 @@ pub proof fn reach_ends_at_segments(genome: Genome, target: Target, strand: Stra
   } by {
     prove start + reach.start <= first and last < start + reach.end
     prove start + reach.first_wild <= first and last <= start + reach.last_wild
-    if reach.start > 0 {
-      after_is(trusted, start + reach.start - 1, end)
-      prove first_of(trusted, "ABH", start + reach.start, end) <= first
-    }
+    if reach.start > 0 { after_is(trusted, start + reach.start - 1, end) }
 
-    if start + reach.end < end {
-      before_is(trusted, start, start + reach.end)
-      prove last_of(trusted, "ABH", start, start + reach.end) >= last
-    }
+    if start + reach.end < end { before_is(trusted, start, start + reach.end) }
   }
 }

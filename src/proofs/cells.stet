@@ -37,6 +37,4 @@ proof fn chromosome_is_named(genome: Genome, number: Int, letter: Int) {
   claim chromosome_name(genome, letter) == chromosome.name.bytes
   claim position_field(genome, letter)
     == field(chromosome.positions[letter - chromosome.offset], '\t')
-
-  prove genome.chromosomes.find_where(each => letter < each.end()) == number
 }

@@ -61,7 +61,6 @@ proof fn twos_are_halved(twos: u64) {
   prove 10 * Int(byte_of(ones, 2)) + byte_of(ones, 3) == pair_of(twos, 1) by bits
   prove 10 * Int(byte_of(ones, 4)) + byte_of(ones, 5) == pair_of(twos, 2) by bits
   prove 10 * Int(byte_of(ones, 6)) + byte_of(ones, 7) == pair_of(twos, 3) by bits
-  unfold value_in(ones, 8) 9
 }
 
 proof fn digits_are_last(word: u64, count: Int, skipped: Int) {
@@ -79,7 +78,6 @@ proof fn digits_are_stored(number: Int, digits: u64, skipped: Int, room: [u8], a
   require room.load_le64(at) == (digits | zeros) >> (8 * skipped)
   claim room[at..at + 8 - skipped] == last_digits(number, 8 - skipped)
 
-  loaded_word_has_bytes(room, at)
   digits_are_last(digits, 8, skipped)
   prove every k in 0..8 - skipped { room[at + k] == 48 + byte_of(digits, skipped + k) } by {
     byte_is_shifted(digits, skipped, k)
@@ -108,8 +106,6 @@ proof fn zeros_are_left_out(number: Int, digits: u64) {
   claim leading < 8 and decimal(number) == last_digits(number, 8 - leading)
 
   prove leading < 8 by bits
-  prove every k in 0..8 { k >= leading or byte_of(digits, k) == 0 } by bits
-  prove leading == 7 or byte_of(digits, leading) != 0 by bits
   prove every k in 0..leading + 1 { value_in(digits, k) == 0 }
   digits_from_first(digits, leading, 8)
 }
@@ -119,17 +115,12 @@ proof fn ends_in(high: Int, low: Int, count: Int) {
   decreases count
   claim decimal(high * pow10(count) + low) == decimal(high) + last_digits(low, count)
 
-  if count > 0 {
-    ends_in(high, low / 10, count - 1)
-    prove high * pow10(count) + low == 10 * (high * pow10(count - 1) + low / 10) + low % 10
-  }
+  if count > 0 { ends_in(high, low / 10, count - 1) }
 }
 
 proof fn ends_in_eight(number: Int) {
   require number >= eight_digits
   claim decimal(number) == decimal(number / eight_digits) + last_digits(number % eight_digits, 8)
-
-  prove pow10(8) == eight_digits by { unfold pow10(8) 9 }
 
   ends_in(number / eight_digits, number % eight_digits, 8)
 }

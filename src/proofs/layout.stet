@@ -28,10 +28,7 @@ proof fn starts_are_counted(starts: [u64], row_words: Int, map: [Bool], at: Int,
   claim boundaries_below(map, 64 * at + end)
     == boundaries_below(map, 64 * at) + ones_below(starts[lanes + at], end)
 
-  if end > 0 {
-    starts_are_counted(starts, row_words, map, at, end - 1)
-    prove has_bit(starts[lanes + at], end - 1) == is_set(starts, 64 * (lanes + at) + end - 1)
-  }
+  if end > 0 { starts_are_counted(starts, row_words, map, at, end - 1) }
 }
 
 spec fn boundaries_below(map: [Bool], end: Int) -> Int {
@@ -63,18 +60,7 @@ pub proof fn letter_is_in_chromosome(genome: Genome, letter: Int) {
   claim 0 <= number < genome.chromosomes.size
     and genome.chromosomes[number].offset <= letter < genome.chromosomes[number].end()
 
-  if letter > 0 {
-    letter_is_in_chromosome(genome, letter - 1)
-    before = chromosome_number(starts_of(genome), letter - 1)
-    if letter == genome.chromosomes[before].end() {
-      prove genome.chromosomes[before + 1].offset == letter
-      prove starts_of(genome)[letter]
-    } else {
-      prove not starts_of(genome)[letter]
-    }
-  } else {
-    prove genome.chromosomes[0].offset == 0 and starts_of(genome)[0]
-  }
+  if letter > 0 { letter_is_in_chromosome(genome, letter - 1) }
 }
 
 pub spec fn chromosome_number(map: [Bool], letter: Int) -> Int {

@@ -38,8 +38,6 @@ spec fn has_masks(scan: Scan, origin: Int, strand: Strand) -> Bool {
 proof fn row_has_masks(scan: Scan, row: Int) {
   require 0 <= row < scan.rows, scan.has_stretches(row)
   claim has_masks(scan, scan.layout.origin(row), scan.strand(row))
-
-  rows_are_apart(scan.layout.row_words, row, scan.rows)
 }
 
 spec fn Batch.is_at(self, done: Progress, bit: Int) -> Bool {
@@ -77,7 +75,6 @@ proof fn row_starts(row: Row, done: Progress) {
   claim row.is_at(done) and row.letter_at(done) == 0
 
   chromosome_starts_stretch(row.page.strand, 0)
-  prove is_set(row.batch.scan.firsts, row.first_bit)
 }
 
 proof fn row_ends(row: Row, done: Progress) {
@@ -147,9 +144,6 @@ proof fn last_is_found(row: Row, first: Int, last: Int) {
   }
 
   claim last == last_member(strand, first, next)
-
-  stretch_is_plain(strand, first)
-  prove is_set(row.batch.scan.members, row.first_bit + last_member(strand, first, next))
 }
 
 // Counts a stretch's letters up to `end`, which may be past its last member.
@@ -230,7 +224,6 @@ proof fn one_chromosome(row: Row, number: Int, first: Int, last: Int) {
   claim last < genome.chromosomes[number].end()
 
   end = genome.chromosomes[number].end()
-  prove end == genome.tested or genome.chromosomes[number + 1].offset == end
   prove row.page.strand.is_start(end)
 }
 
@@ -246,8 +239,6 @@ proof fn lines_are_split(page: Page, first: Int) {
   } else {
     page.lines_from(first) == stretch + page.lines_from(next)
   }
-
-  unfold page.lines_from(first)
 }
 
 // Walks the row and the list together, up to the letter `end`.
@@ -263,16 +254,7 @@ proof fn lones_so_far(row: Row, parent: u8, first: Int, end: Int, done: Int) {
       and row.page.strand.is_lone(lones[i])
   }
 
-  if end > first {
-    lones_so_far(row, parent, first, end - 1, done)
-    index = done + counts_in(row.page.strand, parent, first, end - 1).lones.size
-    prove is_set(row.batch.scan.lones, row.first_bit + end - 1) == row.page.strand.is_lone(end - 1)
-    if row.page.strand.is_lone(end - 1) {
-      prove row.batch.lones[index] == row.first_bit + end - 1
-    } else {
-      lones_start_at(row, index, end - 1, end)
-    }
-  }
+  if end > first { lones_so_far(row, parent, first, end - 1, done) }
 }
 
 proof fn lones_are_listed(row: Row, parent: u8, first: Int, end: Int, done: Int, after: Int) {
@@ -289,8 +271,6 @@ proof fn lones_are_listed(row: Row, parent: u8, first: Int, end: Int, done: Int,
   }
 
   lones_so_far(row, parent, first, end, done)
-  prove row.batch.lones[done + lones.size] >= row.first_bit + end
-  prove after - done >= lones.size or lones[after - done] < end
 }
 
 spec fn is_short(strand: Strand, first: Int, next: Int) -> Bool {
@@ -333,8 +313,6 @@ proof fn short_is_next(row: Row, done: Progress) {
   prove every i in first..next { not row.page.strand.is_lone(i) } by {
     prove not is_set(row.batch.scan.lones, row.first_bit + i)
   }
-
-  lones_start_at(row, done.lones, first, next)
 }
 
 proof fn same_letters_so_far(strand: Strand, first: Int, next: Int, same: u64, count: Int) {
@@ -371,18 +349,12 @@ proof fn same_letters_are_members(strand: Strand, first: Int, next: Int, same: u
     and counts.lones.is_empty()
 
   stretch_is_plain(strand, first)
-  prove every k in 32..64 { not has_bit(same, k) } by bits
-  prove every k in 0..64 {
-    has_bit(same, k) == (k < next - first and strand.is_member(first + k))
-  }
 
   prove has_bit(same, 0)
   prove has_bit(same, span) by bits
   prove every k in 0..64 { k <= span or not has_bit(same, k) } by bits
-  prove has_bit(same, last_member(strand, first, next) - first)
   same_letters_so_far(strand, first, next, same, 64)
   ones_are_counted(same, 64)
-  prove u64(same).count_ones() == same.count_ones()
 }
 
 proof fn short_has_lines(page: Page, short: Short) {
@@ -403,8 +375,6 @@ proof fn short_has_lines(page: Page, short: Short) {
     page.lines_from(short.first) == stretch + page.lines_from(short.next)
   }
 
-  stretch_is_plain(page.strand, short.first)
-  lines_are_split(page, short.first)
   if page.strand.follows_change(short.next) { change_is_counted(page.strand, short.first) }
 }
 
@@ -418,7 +388,4 @@ proof fn plant_is_listed(
   require before.are_of(genome, plants), after.ends == before.ends + [after.sheet.size]
   require after.sheet.text() == before.sheet.text() + page_of(genome, plant).lines_from(0)
   claim after.are_of(genome, plants + [plant])
-
-  prove every count in 0..plants.size + 1 { (plants + [plant])[..count] == plants[..count] }
-  prove (plants + [plant])[..plants.size + 1] == plants + [plant]
 }

@@ -80,22 +80,10 @@ spec fn Readings.follow_from(self, strand: Strand, ends: [u64], start: Int) -> B
     }
 }
 
-proof fn picks_highest(pick: Pick, pure: u64, wild: u64, starts: u64) {
-  spec stops = pure | wild | starts
-  claim (highest(pick.from(pure, wild), stops) == 1)
-    == pick.has(letter_of(highest(pure, stops) == 1, highest(wild, stops) == 1))
-
-  prove (highest(pure & ~wild, stops) == 1)
-    == (highest(pure, stops) == 1 and highest(wild, stops) != 1) by bits
-}
-
 proof fn picks_lowest(pick: Pick, pure: u64, wild: u64, ends: u64) {
   spec stops = pure | wild | ends
   claim (lowest(pick.from(pure, wild), stops) == 1)
     == pick.has(letter_of(lowest(pure, stops) == 1, lowest(wild, stops) == 1))
-
-  prove (lowest(pure & ~wild, stops) == 1)
-    == (lowest(pure, stops) == 1 and lowest(wild, stops) != 1) by bits
 }
 
 // Each bit that's carried comes from the one before it, or from its mark if that's a stop.
@@ -147,7 +135,6 @@ proof fn carries_up(
 
   steps_up(pick.from(pure, wild), pure | wild | starts, carry, k)
   if k > 0 {
-    picks_bit(pick, pure, wild, starts, k - 1)
     carries_up(strand, at, pure, wild, starts, ends, pick, carry, k - 1)
   }
 }
@@ -207,8 +194,6 @@ proof fn word_before(strand: Strand, at: Int, pure: u64, wild: u64, starts: u64,
   if not strand.is_start(64 * at + 64) {
     prove every i in 64 * at + top + 1..64 * at + 64 {
       strand.at(i) == '-' and not strand.is_start(i)
-    } by {
-      prove not has_bit(stops, i - 64 * at)
     }
 
     strand.looks_back_past(64 * at + top + 1, 64 * at + 64)
@@ -228,15 +213,10 @@ proof fn word_after(strand: Strand, at: Int, pure: u64, wild: u64, starts: u64, 
 
   low = min(stops.trailing_zeros(), 63)
   prove stops == 0 or has_bit(stops, low) by bits
-  prove every k in 0..64 { k >= low or not has_bit(stops, k) } by bits
   prove (lowest(pure, stops) == 1) == has_bit(pure, low) by bits
   prove (lowest(wild, stops) == 1) == has_bit(wild, low) by bits
   if not strand.is_start(64 * at) {
-    prove every i in 64 * at..64 * at + low {
-      strand.at(i) == '-' and not strand.is_start(i + 1)
-    } by {
-      prove not has_bit(stops, i - 64 * at)
-    }
+    prove every i in 64 * at..64 * at + low { strand.at(i) == '-' and not strand.is_start(i + 1) }
 
     strand.looks_on_past(64 * at - 1, 64 * at + low - 1)
   }
@@ -275,10 +255,4 @@ proof fn neighbors_are_letters(strand: Strand, at: Int) {
   claim every k in 0..64 {
     is_letter(strand.before(64 * at + k)) and is_letter(strand.after(64 * at + k))
   }
-}
-
-proof fn one_bit_is_handed_on(pure: u64, wild: u64) {
-  require pure <= 1, wild <= 1
-  claim highest(pure, pure | wild) == pure and highest(wild, pure | wild) == wild by bits
-  claim lowest(pure, pure | wild) == pure and lowest(wild, pure | wild) == wild by bits
 }

@@ -67,9 +67,5 @@ proof fn lines_are_joined(table: [Entry], start: Int, end: Int) {
   claim lines_of(table[..end], 1)
     == lines_of(table[..start], 1) + lines_of(table[start..end], start + 1)
 
-  if end > start {
-    lines_are_joined(table, start, end - 1)
-    prove table[..end][..end - 1] == table[..end - 1]
-      and table[start..end][..end - 1 - start] == table[start..end - 1]
-  }
+  if end > start { lines_are_joined(table, start, end - 1) }
 }

@@ -41,16 +41,6 @@ proof fn same_value(field: Field, a: [u8], i: Int, b: [u8], j: Int) {
   require 0 <= i <= a.size - 8, 0 <= j <= b.size - 8
   require every k in 0..field.bytes { a[i + k] == b[j + k] }
   claim field.value(a, i) == field.value(b, j)
-
-  loaded_word_has_bytes(a, i)
-  loaded_word_has_bytes(b, j)
-  same_low_bytes(a.load_le64(i), b.load_le64(j), field.bytes, field.bits)
-}
-
-proof fn same_low_bytes(a: u64, b: u64, bytes: Int, bits: Int) {
-  require 1 <= bits < 64, bits <= 8 * bytes <= 64
-  require every k in 0..8 { k >= bytes or byte_of(a, k) == byte_of(b, k) }
-  claim a & ((u64(1) << bits) - 1) == b & ((u64(1) << bits) - 1) by bits
 }
 
 proof fn record_is_moved(
@@ -72,9 +62,6 @@ proof fn record_is_moved(
   same_value(format.index, a, key + 2 * step, b, key + shift + 2 * step)
   same_value(format.index, a, key + 3 * step, b, key + shift + 3 * step)
   same_value(format.elsewhere, a, key + 4 * step, b, key + shift + 4 * step)
-  start = key + format.name_start()
-  prove b[start + shift..].find_or_end(0) == a[start..].find_or_end(0)
-  prove format.name_at(b, key + shift) == format.name_at(a, key)
 }
 
 proof fn record_starts_slice(format: Format, bytes: [u8], key: Int) {

@@ -79,7 +79,6 @@ proof fn whole_is_spelled(scan: Scan) {
     }
   }
 
-  prove is_set(layout.starts, layout.origin(scan.rows))
   prove every bit in 64 * lanes..layout.origin(scan.rows) + 1 {
     is_set(layout.starts, bit) == scan.whole().is_start(bit)
   }
@@ -134,12 +133,6 @@ proof fn same_answers(whole: Strand, origin: Int, size: Int, row: Strand, i: Int
   same_trusted(whole, origin, size, row)
   same_before(whole, origin, size, row, i)
   same_after(whole, origin, size, row, i)
-  same_before(whole.trusted(), origin, size, row.trusted(), i)
-  same_after(whole.trusted(), origin, size, row.trusted(), i)
-  if i > 0 {
-    same_before(whole, origin, size, row, i - 1)
-    same_after(whole, origin, size, row, i - 1)
-  }
 }
 
 proof fn row_is_part(scan: Scan, row: Int) {
@@ -150,8 +143,6 @@ proof fn row_is_part(scan: Scan, row: Int) {
   claim layout.origin(row) >= 64 * lanes and scan.whole().letters.size % 64 == 0
 
   rows_are_apart(layout.row_words, row, scan.rows)
-  prove is_set(layout.starts, layout.origin(row + 1))
-  prove has_starts(layout.starts, layout.origin(row), layout.row_words, layout.map)
 }
 
 proof fn row_has_stretches(scan: Scan, row: Int) {

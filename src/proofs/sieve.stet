@@ -44,19 +44,6 @@ proof fn block_is_searched(
   claim picked == 0 or any i in span.start..span.end { row.get(i) == 'A' }
   claim picked != 0
     or every i in at..min(at + 64, span.end) { is_passed_over(row, span, skips_lone, i) }
-
-  prove every k in 0..64 {
-    has_bit(picked, k)
-      == (has_bit(cultivated, k)
-        and not (skips_lone and has_bit(both, k - 1) and has_bit(both, k + 1)))
-  } by bits
-
-  prove picked == 0 or row.get(at + masks.first_set_bit(picked)) == 'A'
-  if picked == 0 {
-    prove every i in at..min(at + 64, span.end) { is_passed_over(row, span, skips_lone, i) } by {
-      prove not has_bit(picked, i - at)
-    }
-  }
 }
 
 proof fn drag_grows(target: Target, start: Int, end: Int, wider_start: Int, wider_end: Int) {
@@ -65,11 +52,6 @@ proof fn drag_grows(target: Target, start: Int, end: Int, wider_start: Int, wide
   require 0 <= wider_start <= start < size, 0 < end <= wider_end <= size
 
   claim widest_drag(target, start, end) <= widest_drag(target, wider_start, wider_end)
-
-  positions = target.chromosome.positions
-  prove every j in 0..size {
-    every i in 0..j { positions[i] < positions[j] }
-  }
 }
 
 proof fn good_rows_have_signs(sieve: Sieve, genome: Genome, row: [u8]) {

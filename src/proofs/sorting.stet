@@ -110,12 +110,7 @@ proof fn score_is_shifted(drag: Int, elsewhere: Int, low_bits: Int, shift: Int) 
       and elsewhere >> shift < 1 << (low_bits - shift)
   }
 
-  prove score >> low_bits == drag
-  if shift >= low_bits {
-    shifts_add_up(score, low_bits, shift - low_bits)
-  } else {
-    prove 1 << low_bits == (1 << (low_bits - shift)) * (1 << shift)
-  }
+  if shift >= low_bits { shifts_add_up(score, low_bits, shift - low_bits) }
 }
 
 proof fn score_fits(sorter: Sorter, key: u64) {
@@ -155,7 +150,6 @@ proof fn digits_compare(a: Int, b: Int, bits: Int, rest: Int, width: Int) {
   shifts_add_up(b, bits, rest + width - bits)
   shifts_add_up(a, rest, width)
   shifts_add_up(b, rest, width)
-  prove (a >> rest) >> width == (b >> rest) >> width
 }
 
 proof fn filled_keys_are_ready(sorter: Sorter, before: [u64], keys: [u64], bits: Int) {
@@ -170,8 +164,6 @@ proof fn filled_keys_are_ready(sorter: Sorter, before: [u64], keys: [u64], bits:
   claim sorter.are_ready(keys, rest)
     and is_permutation(sorter.offsets(keys), sorter.offsets(before))
 
-  permutation_has_same_items(keys, before)
-  permutation_map(keys, before, key => sorter.offset_in(key))
   prove every j in 0..keys.size {
     every i in 0..j { keys[i] <= keys[j] }
   }
@@ -189,7 +181,6 @@ proof fn pair_is_ready(sorter: Sorter, a: u64, b: u64, bits: Int) {
   claim sorter.is_ready(a, b, sorter.left_over(bits))
 
   score_fits(sorter, a)
-  score_fits(sorter, b)
   keys_compare(a, b, sorter.offset.bits)
   (first, second) = (sorter.score(sorter.offset_in(a)), sorter.score(sorter.offset_in(b)))
   digits_compare(first, second, bits, sorter.left_over(bits), 64 - sorter.offset.bits)
@@ -206,8 +197,6 @@ proof fn ties_end_at(sorter: Sorter, keys: [u64], rest: Int, start: Int, end: In
 
   claim start < end and sorter.is_cut(keys, end, rest)
   claim every i in start..end { sorter.top(keys[i], rest) == sorter.top(keys[start], rest) }
-
-  prove keys[start] <= highest
 }
 
 proof fn ready_keys_are_sorted(sorter: Sorter, keys: [u64]) {
@@ -225,13 +214,7 @@ proof fn has_same_top(sorter: Sorter, after: [u64], before: [u64], i: Int, rest:
   require is_permutation(sorter.offsets(after), sorter.offsets(before)), 0 <= i < after.size
   claim any key in before { sorter.top(key, rest) == sorter.top(after[i], rest) }
 
-  permutation_has_same_items(sorter.offsets(after), sorter.offsets(before))
   prove sorter.offsets(before).has(sorter.offsets(after)[i])
-}
-
-proof fn top_decides(sorter: Sorter, a: u64, b: u64, rest: Int) {
-  require sorter.top(a, rest) < sorter.top(b, rest)
-  claim sorter.is_before(a, b)
 }
 
 proof fn sortings_join(
@@ -264,16 +247,6 @@ proof fn sortings_join(
       sorter.top(after[j], rest) >= sorter.top(before[start], rest)
     } by {
       has_same_top(sorter, after[start..end], before[start..end], j - start, rest)
-    }
-  }
-
-  prove every j in 0..end {
-    every i in 0..j { sorter.is_before(after[i], after[j]) }
-  } by {
-    if i < start <= j {
-      top_decides(sorter, after[i], after[j], rest)
-    } else if start <= i {
-      prove sorter.is_before(after[start..end][i - start], after[start..end][j - start])
     }
   }
 }
@@ -343,7 +316,6 @@ proof fn sorted_keys_rank_entries(sorter: Sorter, before: [u64], after: [u64]) {
   claim order.is_in_order(sorter.entries(after))
   claim if rises(before) { sorter.entries(after) == ranked(sorter.entries(before)) }
 
-  permutation_map(after, before, offset => sorter.entry(offset))
   prove every j in 0..after.size {
     every i in 0..j { sorter.is_ranked_before(after[i], after[j]) }
   } by {
@@ -367,14 +339,9 @@ proof fn sort_is_stable(sorter: Sorter, before: [u64], after: [u64]) {
   permutation_size(after, before)
   if before.size == 0 { return }
   (earlier, last) = (before[..before.size - 1], before[before.size - 1])
-  permutation_has_same_items(after, before)
   at = after.find(last) else 0
   prove after[at] == last
   others = after[..at] + after[at + 1..]
-  prove after == after[..at] + [last] + after[at + 1..] and before == earlier + [last]
-  prove is_permutation(others, earlier)
-  permutation_has_same_items(others, earlier)
-  prove every key in others { key < last }
   sort_is_stable(sorter, earlier, others)
   table = sorter.entries(others)
   prove every i in at..table.size { sorter.entry(last).is_ahead_of(table[i]) } by {
@@ -383,16 +350,13 @@ proof fn sort_is_stable(sorter: Sorter, before: [u64], after: [u64]) {
 
   entry_goes_at(table, sorter.entry(last), at)
   prove sorter.entries(before)[..before.size - 1] == sorter.entries(earlier)
-  prove sorter.entries(after) == table[..at] + [sorter.entry(last)] + table[at..]
 }
 
 proof fn offsets_are_themselves(sorter: Sorter, keys: [u64]) {
   require every key in keys { key <= sorter.offset.mask }
   claim sorter.offsets(keys) == keys
 
-  prove every key in keys { sorter.offset_in(key) == key } by {
-    key_has_parts(0, key, sorter.offset.bits)
-  }
+  prove every key in keys { sorter.offset_in(key) == key }
 }
 
 proof fn parts_are_kept(
@@ -406,6 +370,4 @@ proof fn parts_are_kept(
   require sorter.has_part(before, filled, start, end), after.size == before.size
   require every i in start..end { after[i] == before[i] }
   claim sorter.has_part(after, filled, start, end)
-
-  prove after[start..end] == before[start..end]
 }

@@ -24,19 +24,6 @@ spec fn is_in_stretch(strand: Strand, first: Int, i: Int) -> Bool {
       or (i > first and strand.trusted().at(i) == '-' and strand.trusted().before(i) == parent))
 }
 
-proof fn stretch_goes_on(strand: Strand, first: Int, i: Int) {
-  require 0 <= first <= i < strand.letters.size, strand.starts_stretch(first)
-  require every k in first + 1..i + 1 { not strand.starts_stretch(k) }
-  decreases i - first
-  claim is_in_stretch(strand, first, i) and (i == first or not strand.is_start(i))
-
-  if i > first {
-    stretch_goes_on(strand, first, i - 1)
-    if strand.is_start(i) { chromosome_starts_stretch(strand, i) }
-    if strand.before(i) == '-' { nothing_comes_before(strand, i) }
-  }
-}
-
 pub proof fn stretch_is_plain(strand: Strand, first: Int) {
   require 0 <= first < strand.letters.size, strand.starts_stretch(first)
 
@@ -65,11 +52,7 @@ pub proof fn stretch_is_plain(strand: Strand, first: Int) {
 
   prove every i in first..next {
     is_in_stretch(strand, first, i) and (i == first or not strand.is_start(i))
-  } by {
-    stretch_goes_on(strand, first, i)
   }
 
-  prove is_in_stretch(strand, first, next - 1)
-  if strand.is_start(next) { chromosome_starts_stretch(strand, next) }
   if strand.before(next) == '-' { nothing_comes_before(strand, next) }
 }

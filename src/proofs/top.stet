@@ -16,16 +16,11 @@ proof fn rest_is_ignored(table: [Entry], entry: Entry, top: Int?) {
   if count == table.size { return }
   if entry.is_ahead_of(table[table.size - 1]) {
     rest_is_ignored(table[..table.size - 1], entry, top)
-    prove start_of(table[..table.size - 1], top) == start_of(table, top)
-  } else {
-    prove count == 0 or not entry.is_ahead_of(table[count - 1])
   }
 }
 
 proof fn one_more(entries: [Entry], entry: Entry, top: Int?) {
   claim best(entries + [entry], top) == start_of(with_entry(best(entries, top), entry), top)
-
-  prove ranked(entries + [entry]) == with_entry(ranked(entries), entry)
 
   rest_is_ignored(ranked(entries), entry, top)
 }
@@ -40,7 +35,6 @@ pub proof fn same_top_goes_on(a: [Entry], b: [Entry], more: [Entry], top: Int?) 
     same_top_goes_on(a, b, earlier, top)
     one_more(a + earlier, last, top)
     one_more(b + earlier, last, top)
-    prove a + more == a + earlier + [last] and b + more == b + earlier + [last]
   }
 }
 
@@ -63,12 +57,6 @@ proof fn full_top_takes(table: [Entry], entry: Entry, top: Int?, limit: Int) {
 
   spec after = start_of(with_entry(table, entry), top)
   claim is_full(after, top, limit) and (entry.is_within(limit) or after == table)
-
-  if entry.is_ahead_of(table[table.size - 1]) {
-    earlier = table[..table.size - 1]
-    prove after == with_entry(earlier, entry)
-    prove after[table.size - 1] == entry or earlier.has(after[table.size - 1])
-  }
 }
 
 // Once the top is full, it stays within its limit, and no entry beyond that can get in.
@@ -81,15 +69,9 @@ pub proof fn limit_is_safe(entries: [Entry], more: [Entry], top: Int?, limit: In
   if more.last() is some(last) {
     earlier = more[..more.size - 1]
     limit_is_safe(entries, earlier, top, limit)
-    prove more == earlier + [last] and entries + more == entries + earlier + [last]
     one_more(entries + earlier, last, top)
     one_more(entries + up_to(earlier, limit), last, top)
     full_top_takes(best(entries + earlier, top), last, top, limit)
-    if last.is_within(limit) {
-      prove entries + up_to(more, limit) == entries + up_to(earlier, limit) + [last]
-    } else {
-      prove up_to(more, limit) == up_to(earlier, limit)
-    }
   }
 }
 

@@ -25,7 +25,6 @@ pub proof fn only_recommended_are_ranked(
   }
 
   entries = entries_of(genome, target, plants)
-  permutation_has_same_items(ranked(entries), entries)
   prove every entry in best(entries, top) { entries.has(entry) }
   prove every entry in entries {
     any plant in plants {
@@ -51,16 +50,12 @@ pub proof fn no_better_plant_is_left_out(
       and every entry in table { entry.amounts.drag_max <= own.amounts.drag_max })
 
   entries = entries_of(genome, target, plants)
-  permutation_has_same_items(ranked(entries), entries)
   prove entries.has(own)
-  at = ranked(entries).find(own) else 0
-  prove ranked(entries)[at] == own
-  prove at >= table.size or table[at] == own
 }
 
-// The worst case is never understated: each base that it leaves out lies at or beyond a cultivated
-// reading that isn't lone. And each change in the table is between such a reading and a wild one,
-// with no other between them.
+// The worst case is never understated: it runs up to a cultivated reading that isn't lone, or to
+// the outermost tested position, and has no such reading inside. And each change in the table is
+// between such a reading and a wild one, with no other between them.
 pub proof fn drag_rests_on_readings(genome: Genome, target: Target, letters: [u8]) {
   spec strand = Strand { letters, starts: starts_of(genome) }
 
