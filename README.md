@@ -71,19 +71,41 @@ cache and output to /dev/null. Without AVX-512 they take up to 60% longer.
   So if each row makes hundreds of MB of lines, use one core.
 
 ## What's proved, and what's tested
+src/rules/ defines the plain way to read a file, scan a row, measure it and rank it, one line or one
+letter at a time. That's what to read if you review the proofs. src/proofs/ only has their reasons.
+
 Proved, for every input:
-- Given a chromosome's letters, the verdict is `recommended` exactly when the table above says so,
-  and never if there's an `A` inside the target.
+- **Rows.** In each piece of a file, both commands accept just the rows that a plain reader does,
+  and stop at the same bad line. So every accepted row has a letter for each position, and none is
+  skipped or shifted.
+- **Verdicts.** Given a chromosome's letters, `recommended` and `cultivated` are given exactly when
+  the table above says so. A plant with an `A` inside the target is never recommended.
+- **Segments.** The lines that `segments` makes for a piece are the plain scan's, byte for byte,
+  with their segments, changes, lone letters and counts. A lone letter never starts or ends a
+  segment, and a segment holds no other reading but its own letter and lone ones.
+- **Changes.** In both tables, a change of parent lies between two known readings on one chromosome.
+  They differ and aren't lone, and only unknowns and lone letters lie between them.
+- **Who's ranked.** In the full table, a seedling is ranked exactly when it's `recommended`, under
+  its own name.
+- **Amounts.** Its `drag_max`, `drag_min`, `elsewhere_max` and two changes are the plain scan's,
+  down to the digits on its line. `drag_max` runs right up to the nearest cultivated reading that
+  isn't lone on each side, or else to the outermost tested position.
+- **Order.** Sorting loses no seedling, and puts none above one with less `drag_max`. Ties go by
+  `elsewhere_max`, and then stay in the order of the input.
+- **`--top N`** gives the first N ranked lines of the full table and no others, whichever rows were
+  skipped unmeasured or dropped along the way.
 - Each chromosome's positions rise.
 
-Only tested, against plain versions that take one line, one letter or one base at a time:
-- The vector scan, and so the segments, the lone letters, the counts, and that each change lies
-  between two known positions.
-- The amounts of drag and of wild material elsewhere, and the other two verdicts.
-- That only recommended seedlings are ranked, that sorting loses none and puts them in order, and
-  that `--top` skips none of the best.
-- Cutting a file into pieces, and refusing a repeated name or a row that doesn't fit the map.
-- All that both commands print, on generated files. The built program is compared too.
+The proofs are about reading one piece, adding it to the ranking, and making the table's lines. They
+stop at the code that joins those steps, in main.stet, population.stet, pieces.stet and spares.stet,
+and they assume the standard library's claims, such as that its sort of numbers sorts. They don't
+say that the program never panics: indexes and sums that aren't proved are checked at run time. So
+is that no piece was read with a lower limit on drag than `--top` has reached.
 
-Reading the map and the target is tested by examples. Indexes and sums that aren't proved are checked
-at run time.
+Only tested, against plain versions written apart from src/rules/, or by examples:
+- That every line of a file goes into one piece, that the pieces are added in order and for the same
+  target, and that the lines which were made are printed in order.
+- Refusing a repeated name, and the message, line number and exit code for a bad line.
+- The lines for seedlings that aren't recommended, and the headers.
+- Reading the map and the target.
+- All that both commands print, on generated files. The built program is compared too, on all cores.
