@@ -1,5 +1,7 @@
 // These tests run the real main on a simulated machine.
-import server/scenarios { CommandResult, run_command, write_file }
+import io
+import sim
+import server/scenarios { CommandResult, main_host, run_command, write_file }
 import ./crosses
 import ./plain
 
@@ -110,6 +112,33 @@ test "a bad target or option exits with 2" with scenarios {
     }
 
     expect run_command(each("rank map -", "rank map - --target c:30 --top 0")).exit_code == 2
+  })
+}
+
+// Spaces at the ends of its lines make a file take several reads.
+fn padded(lines: Str, width: Size) -> Text {
+  lines.lines().map(line => line.pad_end(width) + "\n").join("")
+}
+
+// Puts a new file in the old one's place, as an editor or rsync does.
+fn replace_file(path: Path, text: Str) {
+  main_host().run_function(() => io.save(path, text, durable: false))
+}
+
+const most_file_operations = 20
+
+test "a file that's replaced by a longer one isn't ranked in part" with scenarios {
+  operation = each(1..=most_file_operations)
+  with_tool(() => {
+    write_file("rows", padded("a HHHHHAA\nb HHHHHAA", 20_000))
+    (ran, _) = sim.pause_at_file_operation(
+      operation,
+      1m,
+      () => run_command("rank map rows --target c:30 --top 1"),
+      _ => replace_file("rows", padded("c HHHHHAA\nd HHHHHAA\nbest AAHHAAA", 20_000)),
+    )
+
+    expect ran.stdout.contains("1\ta\t") or ran.stdout.contains("1\tbest\t")
   })
 }
 
