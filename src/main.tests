@@ -142,6 +142,61 @@ test "a file that's replaced by a longer one isn't ranked in part" with scenario
   })
 }
 
+// Each file has an old version, and new ones that are shorter, as long and longer. A mix of two, or
+// a part of one, would give a table that neither does.
+fn versions_of(path: Str) -> (Str, Str) {
+  if path == "map" {
+    return (
+      "c 10\nc 20\nc 30\nc 40",
+      each("c 5\nc 25\nc 45", "c 5\nc 25\nc 35\nc 45", "c 5\nc 25\nc 35\nc 45\nc 55"),
+    )
+  }
+
+  ("a HHHH\nb AHHA", each("c AHHH", "c AHHH\nd HHHA", "c AHHH\nd HHHA\ne AAHH"))
+}
+
+test "a file that changes is read as it was or as it is, or else refused" with scenarios {
+  path = each("map", "rows")
+  (before, after) = versions_of(path)
+  width = each(3000, 20_000)
+  is_in_place = each(false, true)
+  command = each("segments map rows", "rank map rows --target c:30")
+  with_tool(() => {
+    write_file("map", "c 10\nc 20\nc 30\nc 40")
+    write_file("rows", "a HHHH\nb AHHA")
+    answers = [before, after].map(text => {
+      write_file(path, text)
+      run_command(command)
+    })
+
+    for operation in 1..=most_file_operations {
+      write_file(path, padded(before, width))
+      (ran, change) = sim.pause_at_file_operation(
+        operation,
+        1m,
+        () => run_command(command),
+        _ => {
+          if is_in_place {
+            write_file(path, padded(after, width))
+          } else {
+            replace_file("./{path}", padded(after, width))
+          }
+        },
+      )
+
+      if change is none { return }
+      if is_in_place and ran.exit_code == 2 {
+        expect ran.stderr.starts_with("segfind: \"{path}\": ")
+        expect ran.stdout == "" or command.starts_with("segments")
+      } else {
+        expect ran == answers[0] or ran == answers[1]
+      }
+    }
+
+    panic("some file operations were left out")
+  })
+}
+
 // Changes one byte, or cuts the text off there.
 fn damaged(text: Str, at: u8, new_byte: u8?) -> List<u8> {
   var bytes = copy text.bytes
