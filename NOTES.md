@@ -30,5 +30,7 @@ SPEC.md is a brief. These are the guesses that the owner is most likely to want 
 - A target has to lie within its chromosome's tested positions, and includes both its ends.
 - If no seedling is recommended, `rank` says so on standard error, and exits with 0.
 - At a bad row, `rank` prints no table, while `segments` has already printed the rows before it.
+- A file whose size or time changes while it's read is refused with exit code 2, even if it only
+  grew. `segments` may have printed lines by then. One that's replaced by another is read to its end.
 - Two seedlings can't share a name. A name is one word of printable UTF-8.
 - Blank lines are skipped. There are no headers or comments, since a plant may be named `#12`.

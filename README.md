@@ -107,5 +107,5 @@ Only tested, against plain versions written apart from src/rules/, or by example
   target, and that the lines which were made are printed in order.
 - Refusing a repeated name, and the message, line number and exit code for a bad line.
 - The lines for seedlings that aren't recommended, and the headers.
-- Reading the map and the target.
+- Reading the map and the target, and refusing a file that changes while it's read.
 - All that both commands print, on generated files. The built program is compared too, on all cores.

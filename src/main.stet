@@ -6,6 +6,7 @@ import system
 import ./genome { Genome }
 import ./listing { Listing }
 import ./names { Roster }
+import ./pieces { Input, with_input }
 import ./population
 import ./ranking { Contest, Ranking, Top }
 import ./seedlings { BadLine }
@@ -38,10 +39,10 @@ fn bad_line(file: Str, line_number: Int, message: Str) -> BadInput {
 
 fn read_map(file: cli.File) -> Genome {
   var genome = Genome(), line_number = 0
-  io.reader(file.path()).each_line(line => {
+  with_input(file.path(), (take input) => input.into_reader().each_line(line => {
     line_number += 1
     genome.add_line(line) catch problem { fail bad_line(file.text(), line_number, problem.message) }
-  })
+  }))
 
   if genome.tested == 0 {
     fail BadInput { message: "{file.text()} lists no positions" }
@@ -57,14 +58,16 @@ const ranking_piece = 1 << 20
 fn list_segments(genome: Genome, file: cli.FileOrDash) {
   io.write_stdout(listing.header)
   prepared = Listing(genome)
-  _ = population.fold(
-    genome,
-    file.path(),
-    listing_piece,
-    (),
-    (piece, edit roll) => prepared.read_piece(piece, Spares.get(), edit roll),
-    (_, take lines, accepted) => spares.print(take lines.sheet, lines.ends[accepted]),
-  )
+  with_input(file.path(), (take input) => {
+    _ = population.fold(
+      genome,
+      input,
+      listing_piece,
+      (),
+      (piece, edit roll) => prepared.read_piece(piece, Spares.get(), edit roll),
+      (_, take lines, accepted) => spares.print(take lines.sheet, lines.ends[accepted]),
+    )
+  })
 }
 
 // The cores share the narrowest sieve so far. One that's out of date only passes more seedlings.
@@ -76,11 +79,11 @@ pub fn LatestSieve.get(self) -> Sieve? { @sieve }
 
 pub fn LatestSieve.set(edit self, sieve: Sieve) { @sieve = sieve }
 
-fn read_entries(genome: Genome, file: cli.FileOrDash, contest: Contest) -> (Ranking, Roster) {
+fn read_entries(genome: Genome, take input: Input, contest: Contest) -> (Ranking, Roster) {
   with Latest = LatestSieve {} {
     population.fold(
       genome,
-      file.path(),
+      input,
       ranking_piece,
       Ranking(contest),
       (piece, edit roll) => contest.read_piece(piece, Latest.get(), edit roll),
@@ -96,7 +99,8 @@ fn rank(genome: Genome, file: cli.FileOrDash, place: Target, top: Top?) {
   proved require place.is_on(genome)
 
   contest = Contest(genome, place, top)
-  var (ranked, roster) = read_entries(genome, file, contest)
+  var (ranked, roster) =
+    with_input(file.path(), (take input) => read_entries(genome, input, contest))
   sections = ranked.finish(contest)
   io.write_stdout(ranking.header)
   cores.fold(

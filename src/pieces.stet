@@ -1,4 +1,4 @@
-// Shares a file of lines among the cores, in *pieces* of whole lines.
+// Opens a file of lines, and shares it among the cores in *pieces* of whole lines.
 import cores
 import io
 
@@ -11,24 +11,35 @@ pub data Sizes {
   line: Size,                 // A guess at a line's length.
 }
 
-pub type Input = file(io.File, size: Size) | stream(io.Reader)
+pub type Input = file(read io.File, size: Size) | stream(io.Reader)
 
 // A small file is read as a stream. That also suits those in /proc and /sys, whose sizes are wrong.
 const largest_small_file = 32 << 10
 
-// Opens standard input if there's no path.
-pub fn open(path: Path?) -> Input {
-  if path is none and io.open_stdin() is some(file) {
+// Passes the input to `use`, or standard input if there's no path. Fails if a file is written to
+// meanwhile, since what was read could be partly old and partly new.
+pub inline fn with_input<T: Owned, E>(
+  path: Path?,
+  use: fn(take Input) -> T fails E | io.Error,
+) -> T {
+  file = open_file(path) else return use(:stream(io.reader_or_stdin(path)))
+  file.fail_if_changed(() => {
     size = file.size()
-    return if size > largest_small_file { :file(file, size) } else { :stream(file.into_reader()) }
-  }
+    use(if size > largest_small_file { :file(file, size) } else { :stream(file.reader()) })
+  })
+}
 
-  reader = io.reader_or_stdin(path)
-  if path is some(name) and reader.size() is some(size) and size > largest_small_file {
-    return :file(io.open(name), size)
-  }
+// Returns none unless it's an ordinary file.
+fn open_file(path: Path?) -> io.File? {
+  name = path else return io.open_stdin()
+  if io.stat(name)?.kind == :file { io.open(name) } else { none }
+}
 
-  :stream(reader)
+pub fn Input.into_reader(take self) -> io.Reader {
+  match take self {
+    :file(file, _) => file.reader()
+    :stream(reader) => reader
+  }
 }
 
 // Returns none for a pipe or a terminal.

@@ -4,7 +4,7 @@ import system { FakeDisk }
 with Fs, Disk, FileInfo, FileControl = FakeDisk.new()
 
 // Takes the file in ranges, however small it is.
-fn ranges() -> Input { :file(io.open("rows"), Fs.files.get("rows")?.size else 0) }
+fn ranges(file: io.File) -> Input { :file(file, file.size()) }
 
 // Returns each text that was visited, in order.
 fn texts(take input: Input, sizes: Sizes) -> List<List<u8>> {
@@ -30,7 +30,8 @@ test "every line is read once, whole and in order, however the file is cut" (
   longest = sim.one_of([2, 10, 1000])
   text = lines.map(size => "x".repeat(4 * Int(size) % longest)).join("\n")
   Fs.files["rows"] = concat([sim.one_of(["", byte_order_mark]), text])
-  input: Input = if is_stream { :stream(io.reader("rows")) } else { ranges() }
+  file = io.open("rows")
+  input: Input = if is_stream { :stream(io.reader("rows")) } else { ranges(file) }
   sizes = Sizes {
     piece: 1 + text.size / 50 + Int(piece) % sim.one_of([4, 256]),
     buffer: 1 + Int(buffer),
@@ -44,24 +45,27 @@ test "every line is read once, whole and in order, however the file is cut" (
 
 test "only the first line loses a byte order mark" {
   Fs.files["rows"] = copy "\u{feff}a\n\u{feff}b\n".bytes
-  expect texts(ranges(), Sizes { piece: each(1..12), buffer: each(1, 2, 20), line: 0 }).flatten()
+  file = io.open("rows")
+  expect texts(ranges(file), Sizes { piece: each(1..12), buffer: each(1, 2, 20), line: 0 })
+      .flatten()
     == "a\n\u{feff}b\n".bytes
 }
 
 test "a file that shrinks isn't taken for a shorter one" {
   Fs.files["rows"] = copy "a\nb\n".bytes
-  expect texts(:file(io.open("rows"), 6), Sizes {
-    piece: each(2, 9),
-    buffer: 9,
-    line: 0,
-  }) fails io.Error { reason: :busy, .. }
+  file = io.open("rows")
+  expect texts(:file(file, 6), Sizes { piece: each(2, 9), buffer: 9, line: 0 }) fails io.Error {
+    reason: :busy,
+    ..,
+  }
 }
 
 test "cores that work at the same time keep the lines in order" {
   text = "one\ntwo\nthree\nfour\nfive\n"
   Fs.files["rows"] = copy text.bytes
   simulate(() => {
-    found = texts(ranges(), Sizes { piece: 5, buffer: 4, line: 4 }) catch _ { return }
+    file = io.open("rows") catch _ { return }
+    found = texts(ranges(file), Sizes { piece: 5, buffer: 4, line: 4 }) catch _ { return }
     expect found.flatten() == text.bytes
   })
 }
@@ -69,6 +73,7 @@ test "cores that work at the same time keep the lines in order" {
 test "a large file is read in ranges, and a small one in order" {
   size = largest_small_file + each(0, 1)
   Fs.files["rows"] = List.filled(size, u8('\n'))
-  input = open("rows")
-  expect input.size() == size and (input is :file(_, _)) == (size > largest_small_file)
+  with_input("rows", (take input) => {
+    expect input.size() == size and (input is :file(_, _)) == (size > largest_small_file)
+  })
 }

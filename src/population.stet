@@ -3,7 +3,7 @@ import cores
 import io
 import ./genome { Genome }
 import ./names { Roster }
-import ./pieces { Piece, Sizes }
+import ./pieces { Input, Piece, Sizes }
 import ./seedlings { Register, Roll }
 
 // A piece is long enough that few of its lines cross its ends, which two cores have to read.
@@ -25,13 +25,12 @@ const name_size = 8
 // lines.
 pub inline fn fold<S: Owned, R: Copy + Owned>(
   genome: Genome,
-  path: Path?,
+  take input: Input,
   smallest_piece: Size,
   take initial: S,
   work: concurrent fn(Piece, edit Roll) -> R fails io.Error,
   add: concurrent fn(edit S, take R, Size) fails io.Error,
 ) -> (S, Roster) {
-  input = pieces.open(path)
   line = genome.tested + name_size
   rows = (chromosomes_in_piece / genome.chromosomes.size).clamp(1, rows_in_piece)
   piece = max(smallest_piece, min(rows * line, largest_piece))
