@@ -59,6 +59,24 @@ test "a bad map is refused" with scenarios {
   })
 }
 
+// Spreadsheets start a file with a byte order mark, so `cat` can leave one in the middle.
+test "a byte order mark between joined maps doesn't split a chromosome" with scenarios {
+  with_tool(() => {
+    write_file("map", "\u{feff}c 10\nc 20\n" + "\u{feff}d 10\nd 20\nd 30\nd 40\nd 50\n")
+    ran = run_command("rank map - --target d:30", input: "p AAAHHAA")
+    expect ran.exit_code == 1 and ran.stdout == ""
+    expect ran.stderr.starts_with("segfind: map, line 3: the chromosome's name ")
+  })
+}
+
+test "a byte order mark between joined files doesn't hide a repeated name" with scenarios {
+  with_tool(() => {
+    ran = run_command("rank map - --target c:30", input: "\u{feff}a AAAAAAA\n\u{feff}a AAHHAAA\n")
+    expect ran.exit_code == 1 and ran.stdout == ""
+    expect ran.stderr.starts_with("segfind: -, line 2: the seedling's name ")
+  })
+}
+
 test "a missing file or operand exits with 2" with scenarios {
   with_tool(() => {
     expect run_command("segments x -")
