@@ -1,4 +1,5 @@
 // What a file of seedlings says, read one line at a time. Only claims use this.
+import unicode
 import ../fields { blank }
 import ../letters { is_letter }
 
@@ -12,10 +13,11 @@ pub spec fn Plant.fits(self, tested: Int) -> Bool {
   is_printable(@name) and @letters.size == tested and every letter in @letters { is_letter(letter) }
 }
 
+// Every character of a name can be seen, so none can tell apart two names that look the same.
 pub spec fn is_printable(name: [u8]) -> Bool {
-  name.size <= Size.max_items()
-    and name.utf8() is some(text)
-    and every char in text.chars { not char.is_unsafe_to_print() }
+  name.size <= Size.max_items() and name.utf8() is some(text) and every char in text.chars {
+    not char.is_unsafe_to_print() and not char.is_space() and not unicode.is_default_ignorable(char)
+  }
 }
 
 // Reads on from the line that starts at `at`, after some lines that have been read.
