@@ -1,4 +1,5 @@
 // Splits the lines of the input files.
+import unicode
 import ./rules/file { is_printable }
 
 pub const blank = ascii_set(" \t")
@@ -10,12 +11,17 @@ pub fn cut(line: [u8]) -> ([u8], [u8]) {
   (trimmed[..end], trimmed[trimmed.skip(end, blank)..])
 }
 
-// Returns none for a word that wouldn't be safe to print in a report.
+// Returns none for a word that wouldn't be safe to print in a report, or has a character that
+// nobody could see there.
 pub fn name_of(word: [u8]) -> Str? {
   claim (result is not none) == is_printable(word)
 
   name = try word.utf8()
-  if name.chars.any(char => char.is_unsafe_to_print()) { none } else { name }
+  if name.chars.any(char => is_hidden(char)) { none } else { name }
+}
+
+fn is_hidden(char: Char) -> Bool {
+  char.is_unsafe_to_print() or char.is_space() or unicode.is_default_ignorable(char)
 }
 
 expect cut(" a \t b c ") == ("a".bytes, "b c".bytes)
@@ -24,3 +30,5 @@ expect cut(" \t") == ("".bytes, "".bytes)
 expect name_of("Solanum-ü#7") == "Solanum-ü#7"
 expect name_of([0xff]) is none
 expect name_of([0x1b]) is none
+expect name_of(each("\u{feff}p1", "p1\u{a0}", "p\u{200b}1", "p\u{ad}1", "p\u{3000}1")) is none
+expect name_of("番茄1×e\u{301}") == "番茄1×e\u{301}"

@@ -57,7 +57,7 @@ pub type Genome {
 
 pub table Problem | message: Str {
   bad_line        | "expected a chromosome and a position, which is a whole number of bases"
-  bad_name        | "the chromosome's name isn't printable UTF-8"
+  bad_name        | "the chromosome's name has an invisible character, or isn't UTF-8"
   not_rising      | "the position isn't above the one before it"
   scattered       | "a chromosome's positions have to be listed together"
   too_long        | "the map spans more bases than can be counted"

@@ -1,6 +1,7 @@
 // The plain version of both commands. It takes one line at a time, keeps whole names and records,
 // and gets its segments from the plain scan. It shares only the map and the target with the
 // program.
+import unicode
 import ./burden { Burden, Change }
 import ./genome { Chromosome, Genome }
 import ./model
@@ -31,8 +32,9 @@ pub fn read(genome: Genome, file: [u8]) -> Population {
 
 fn fault_in(genome: Genome, names: Set<Text>, word: [u8], row: [u8]) -> Text? {
   name = word.utf8() else "\u{0}"
-  if name.chars.any(char => char.is_unsafe_to_print()) {
-    return "the seedling's name isn't printable UTF-8"
+  if name.chars.any(char => char.is_unsafe_to_print() or char.is_space())
+      or name.chars.any(char => unicode.is_default_ignorable(char)) {
+    return "the seedling's name has an invisible character, or isn't UTF-8"
   }
 
   if names.has(name) { return "there's already a seedling named {name}" }

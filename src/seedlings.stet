@@ -41,7 +41,7 @@ pub type Problem =
 
 pub fn Problem.message(self) -> Text {
   match self {
-    :bad_name => "the seedling's name isn't printable UTF-8"
+    :bad_name => "the seedling's name has an invisible character, or isn't UTF-8"
     :repeated_name(name) => "there's already a seedling named {name}"
     :wrong_size(found, tested) =>
       "the row has {found.with_noun("letter", "letters")}, but the map needs {tested}"
