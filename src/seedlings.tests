@@ -51,6 +51,10 @@ test "a bad letter is counted from the start of the row" {
   expect problem(each("a AAaA", "a AA A", "a AANA") + each("", "\n")) == :bad_letter(2)
 }
 
+test "what isn't a letter is pointed out, and isn't counted as letters" {
+  expect problem(each("a A\u{2013}AA", "a A\tA\tH\tH") + each("", "\n")) == :bad_letter(1)
+}
+
 test "the first byte that isn't a letter is the one that's reported" {
   for byte in 0..=255 {
     if "ABH-\n".bytes.has(u8(byte)) { continue }
