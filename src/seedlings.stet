@@ -5,7 +5,7 @@
 import masks
 import ./blocks
 import ./fields
-import ./letters { starts_with_letters }
+import ./letters { is_letter, starts_with_letters }
 import ./names { Entrants, Names, Roster }
 import ./rules/file { Contents, Plant, is_printable, line_at, next_line, plant_on }
 
@@ -217,6 +217,15 @@ fn problem_in(word: [u8], row: [u8], tested: Size) -> Problem? {
   // A row is only accepted if it has a letter for each tested position.
   claim if result is none { row.size == tested }
   claim (result is none) == Plant { name: word, letters: row }.fits(tested)
+
+  // What a message says about a row is true of it.
+  claim if result is some(:wrong_size(found, needed)) {
+    found == row.size and starts_with_letters(row, found) and found != needed and needed == tested
+  }
+
+  claim if result is some(:bad_letter(at)) {
+    at < row.size and starts_with_letters(row, at) and not is_letter(row[at])
+  }
 
   if fields.name_of(word) is none { return :bad_name }
   if row.size != tested { return :wrong_size(row.size, tested) }
