@@ -38,12 +38,12 @@ fn fault_in(genome: Genome, names: Set<Text>, word: [u8], row: [u8]) -> Text? {
   }
 
   if names.has(name) { return "there's already a seedling named {name}" }
-  if row.size != genome.tested {
-    return "the row has {row.size.with_noun("letter", "letters")}, but the map needs {genome.tested}"
+  if row.find_where(letter => letter is not 'A' | 'B' | 'H' | '-') is some(index) {
+    return "letter {index + 1} isn't A, B, H or -"
   }
 
-  index = try row.find_where(letter => letter is not 'A' | 'B' | 'H' | '-')
-  "letter {index + 1} isn't A, B, H or -"
+  if row.size == genome.tested { return none }
+  "the row has {row.size.with_noun("letter", "letters")}, but the map needs {genome.tested}"
 }
 
 fn letters_of(chromosome: Chromosome, row: [u8]) -> [u8] {

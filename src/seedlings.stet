@@ -228,9 +228,9 @@ fn problem_in(word: [u8], row: [u8], tested: Size) -> Problem? {
   }
 
   if fields.name_of(word) is none { return :bad_name }
-  if row.size != tested { return :wrong_size(row.size, tested) }
   index = row.skip(0, letter_set)
-  if index < row.size { :bad_letter(index) } else { none }
+  if index < row.size { return :bad_letter(index) }
+  if row.size != tested { :wrong_size(row.size, tested) } else { none }
 }
 
 // A roll that has all of its piece.
