@@ -31,6 +31,7 @@ pub type Contest { target: read Target, gauge: Gauge, format: Format, top: Top? 
 
 pub fn Contest.new(genome: Genome, target: Target, top: Top?) -> Contest {
   proved require target.is_on(genome)
+  claim result.target == target and result.top == top and identical(result.gauge.genome, genome)
 
   Contest { target, gauge: Gauge(genome, target), format: Format(genome, target), top }
 }

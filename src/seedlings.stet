@@ -243,6 +243,8 @@ pub type ClosedRoll {
 
 // The seed has to be the register's.
 pub fn Roll.close(take self, seed: u64) -> ClosedRoll {
+  claim result.accepted == old @plants.size and result.problem == old @problem
+
   Roll { names, accepted, blanks, problem, .. } = take self
   ClosedRoll { entrants: Entrants(names, seed), accepted, blanks, problem }
 }
@@ -258,6 +260,9 @@ pub fn Register.new(seed: u64, expected: Size) -> Register {
 
 // Adds the next piece's roll, or returns its first bad line.
 pub fn Register.add(edit self, take roll: ClosedRoll) -> BadLine? {
+  // A piece stops at a bad line, so to pass over one would lose the seedlings after it too.
+  claim if (old roll).problem is not none { result is not none }
+
   ClosedRoll { entrants, accepted, blanks, problem } = take roll
   if @roster.add(entrants) is some((index, name)) {
     return @bad_line(blanks, index, :repeated_name(name.utf8_lossy()))
