@@ -9,7 +9,12 @@ SPEC.md is a brief. These are the guesses that the owner is most likely to want 
 - **How much support is enough?** Two different readings of `B` or `H`, one at or before the target
   and one at or after it, with no `A` between them. So a lone letter can stop a recommendation, but
   can't earn one. There's no limit on how far from the target the two may be.
+- **Can one `A` end the drag?** Yes, if it isn't lone, and an `A` between an `H` and a `B` isn't. So
+  with the target in the middle, `BBBAHHHHABBB` ranks above `AAHHHHHHHHAA`, though its two `A`s may
+  well be errors. The alternative is that `drag_max` only stops at a segment of two or more `A`s.
 - **Do two wild copies count double?** No. `B` and `H` both count as wild material, base for base.
+- **Is a file with no seedlings a mistake?** No. `rank` says that none is recommended, and exits
+  with 0. It does that too if the program that was to fill its pipe failed.
 
 ## Rules that must always hold
 1. A seedling is recommended only if known readings support the wild region at the target.

@@ -14,6 +14,7 @@ plants that have a wanted wild region with the least else from the wild parent.
 
 Both commands print tab-separated tables, which are lined up here. They exit with 1 for a mistake in
 a file, and with 2 for a wrong argument, a file that can't be read or output that can't be written.
+A closed pipe, as after `| head`, ends them quietly with 141.
 
 ## Listing segments
     $ head -1 example/seedlings.txt | tmp/segfind segments example/map.txt -
@@ -75,9 +76,10 @@ src/rules/ defines the plain way to read a file, scan a row, measure it and rank
 letter at a time. That's what to read if you review the proofs. src/proofs/ only has their reasons.
 
 Proved, for every input:
-- **Rows.** In each piece of a file, both commands accept just the rows that a plain reader does,
-  and stop at the same bad line. So every accepted row has a letter for each position, and none is
-  skipped or shifted.
+- **Rows.** Given some of a file's lines, both commands accept just the rows that a plain reader
+  does, and stop at the same bad line. So every accepted row has a letter for each position, and
+  none is skipped or shifted. A row that's refused for its length has only letters, and one that's
+  refused for a letter is refused for its first bad one.
 - **Verdicts.** Given a chromosome's letters, `recommended` and `cultivated` are given exactly when
   the table above says so. A plant with an `A` inside the target is never recommended.
 - **Segments.** The lines that `segments` makes for a piece are the plain scan's, byte for byte,
@@ -97,14 +99,15 @@ Proved, for every input:
 - Each chromosome's positions rise.
 
 The proofs are about reading one piece, adding it to the ranking, and making the table's lines. They
-stop at the code that joins those steps, in main.stet, population.stet, pieces.stet and spares.stet,
-and they assume the standard library's claims, such as that its sort of numbers sorts. They don't
-say that the program never panics: indexes and sums that aren't proved are checked at run time. So
-is that no piece was read with a lower limit on drag than `--top` has reached.
+stop at the code that joins those steps: main.stet, population.stet, pieces.stet, spares.stet, and
+the line of each `read_piece` that passes on a piece's text. They assume the standard library's
+claims, such as that its sort of numbers sorts. They don't say that the program never panics:
+indexes and sums that aren't proved are checked at run time. So is that no piece was read with a
+lower limit on drag than `--top` has reached.
 
 Only tested, against plain versions written apart from src/rules/, or by examples:
-- That every line of a file goes into one piece, that the pieces are added in order and for the same
-  target, and that the lines which were made are printed in order.
+- That every line of a file goes into one piece and is read, that the pieces are added in order and
+  for the same target, and that the lines which were made are printed in order.
 - Refusing a repeated name, and the message, line number and exit code for a bad line.
 - The lines for seedlings that aren't recommended, and the headers.
 - Reading the map and the target, and refusing a file that changes while it's read.
