@@ -36,7 +36,8 @@ SPEC.md is a brief. These are the guesses that the owner is most likely to want 
 - If no seedling is recommended, `rank` says so on standard error, and exits with 0.
 - At a bad row, `rank` prints no table, while `segments` has already printed the rows before it.
 - A file whose size or time changes while it's read is refused with exit code 2, even if it only
-  grew. `segments` may have printed lines by then. One that's replaced by another is read to its end.
+  grew. `segments` may have printed lines by then. One that's replaced by another is read to
+  its end.
 - Two seedlings can't share a name. Names are compared byte for byte, so `chr1` and `Chr1` differ.
 - A seedling's or a chromosome's name is one word of UTF-8 with no invisible character, such as a
   no-break space or a zero-width joiner. A byte order mark is only allowed at the start of a file.
