@@ -14,6 +14,7 @@ plants that have a wanted wild region with the least else from the wild parent.
 
 Both commands print tab-separated tables, which are lined up here. They exit with 1 for a mistake in
 a file, and with 2 for a wrong argument, a file that can't be read or output that can't be written.
+Input with no seedlings is a mistake, since it usually means that an earlier step failed.
 A closed pipe, as after `| head`, ends them quietly with 141.
 
 ## Listing segments
@@ -108,7 +109,8 @@ lower limit on drag than `--top` has reached.
 Only tested, against plain versions written apart from src/rules/, or by examples:
 - That every line of a file goes into one piece and is read, that the pieces are added in order and
   for the same target, and that the lines which were made are printed in order.
-- Refusing a repeated name, and the message, line number and exit code for a bad line.
+- Refusing a repeated name or input with no seedlings, and the message, line number and exit code for
+  a bad line.
 - The lines for seedlings that aren't recommended, and the headers.
 - Reading the map and the target, and refusing a file that changes while it's read.
 - All that both commands print, on generated files. The built program is compared too, on all cores.

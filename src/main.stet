@@ -51,6 +51,13 @@ fn read_map(file: cli.File) -> Genome {
   genome
 }
 
+// An empty table would read as a verdict on the plants.
+fn refuse_if_empty(roster: Roster, file: cli.FileOrDash) {
+  if roster.is_empty() {
+    fail BadInput { message: "{file.text()} lists no seedlings" }
+  }
+}
+
 // A piece's lines wait in memory for their turn, and can be several times its size.
 const listing_piece = 32 << 10
 const ranking_piece = 1 << 20
@@ -58,8 +65,8 @@ const ranking_piece = 1 << 20
 fn list_segments(genome: Genome, file: cli.FileOrDash) {
   io.write_stdout(listing.header)
   prepared = Listing(genome)
-  with_input(file.path(), (take input) => {
-    _ = population.fold(
+  (_, roster) = with_input(file.path(), (take input) => {
+    population.fold(
       genome,
       input,
       listing_piece,
@@ -68,6 +75,8 @@ fn list_segments(genome: Genome, file: cli.FileOrDash) {
       (_, take lines, accepted) => spares.print(take lines.sheet, lines.ends[accepted]),
     )
   })
+
+  refuse_if_empty(roster, file)
 }
 
 // The cores share the narrowest sieve so far. One that's out of date only passes more seedlings.
@@ -101,6 +110,7 @@ fn rank(genome: Genome, file: cli.FileOrDash, place: Target, top: Top?) {
   contest = Contest(genome, place, top)
   var (ranked, roster) =
     with_input(file.path(), (take input) => read_entries(genome, input, contest))
+  refuse_if_empty(roster, file)
   sections = ranked.finish(contest)
   io.write_stdout(ranking.header)
   cores.fold(

@@ -14,6 +14,10 @@ fn with_tool(scene: fn()) {
 // Tables are written here with spaces, and printed with tabs.
 fn tabbed(lines: Str) -> Text { lines.replace(" ", "\t") + "\n" }
 
+fn even_map(chromosome: Str, size: Size, step: Int) -> Text {
+  List.filled_by(size, index => "{chromosome} {step * (index + 1)}\n").join("")
+}
+
 test "segments reads a file or standard input, with any line ending" with scenarios {
   rows = each("a AAAHHAA\nb -------\n", "a AAAHHAA\r\n\r\nb -------")
   stdout = tabbed("""
@@ -104,12 +108,48 @@ test "rank puts the best first, and gives the others' verdicts" with scenarios {
 }
 
 test "rank says so if no seedling is recommended" with scenarios {
+  stderr = "segfind: no seedling is recommended\n"
   with_tool(() => {
-    expect run_command("rank map - --target c:30 --top 5", input: each("", "a AAHAAAA"))
+    expect run_command("rank map - --target c:30 --top 5", input: "a AAHAAAA")
+      == CommandResult { stdout: tabbed(rank_header), stderr }
+
+    write_file("map", even_map("chr1", 8, 100))
+    expect run_command("rank map - --target chr1:300", input: "p1 AAAAAHHH\np2 --------\n")
       == CommandResult {
-        stdout: tabbed(rank_header),
-        stderr: "segfind: no seedling is recommended\n",
+        stdout: tabbed("{rank_header}\n- p1 cultivated - - - - -\n- p2 unclear - - - - -"),
+        stderr,
       }
+  })
+}
+
+// A file of these is long enough to be read in ranges, and to be listed in several pieces.
+const many_blank_lines = "{" ".repeat(999)}\n".repeat(70)
+
+test "input with no seedlings is a mistake" with scenarios {
+  rows = each("", "\u{feff}") + each("", "\n\n", " \t\r\n ", many_blank_lines)
+  (file, input) = each(("rows", ""), ("-", rows[..]))
+  stderr = "segfind: {file} lists no seedlings\n"
+  with_tool(() => {
+    write_file("rows", rows)
+    expect run_command("segments map {file}", input: input)
+      == CommandResult { exit_code: 1, stdout: listing.header, stderr }
+    for option in ["", " --top 1"] {
+      expect run_command("rank map {file} --target c:30{option}", input: input)
+        == CommandResult { exit_code: 1, stderr }
+    }
+  })
+}
+
+test "one seedling is enough, among any number of blank lines" with scenarios {
+  (before, after) = (many_blank_lines.repeat(each(0, 1)), many_blank_lines.repeat(each(0, 1)))
+  with_tool(() => {
+    write_file("rows", "{before}a HHHHHHH\n{after}")
+    expect run_command("segments map rows") == CommandResult {
+      stdout: listing.header + tabbed("a c both 10 50 5 0 0\na d both 10 20 2 0 0"),
+    }
+
+    expect run_command("rank map rows --target c:30")
+      == CommandResult { stdout: tabbed("{rank_header}\n1 a recommended 40 40 11 - -") }
   })
 }
 
@@ -250,9 +290,9 @@ test "segments prints what the plain version does" (count: u8) with scenarios {
     write_file("map", cross.map)
     write_file("rows", cross.rows)
     expect run_command("segments map rows") == CommandResult {
-      exit_code: if found.fault is none { 0 } else { 1 },
+      exit_code: if found.complaint("rows") is none { 0 } else { 1 },
       stdout: listing.header + plain.listing(cross.genome, found.seedlings),
-      stderr: found.fault.map(fault => "segfind: rows, {fault}\n") else "",
+      stderr: found.complaint("rows") else "",
     }
   })
 }
@@ -266,8 +306,8 @@ test "rank prints what the plain version does" (count: u8, few: u8?) with scenar
     write_file("map", cross.map)
     write_file("rows", cross.rows)
     ran = run_command("rank map rows --target {cross.target}{option}")
-    if found.fault is some(fault) {
-      expect ran == CommandResult { exit_code: 1, stderr: "segfind: rows, {fault}\n" }
+    if found.complaint("rows") is some(stderr) {
+      expect ran == CommandResult { exit_code: 1, stderr }
     } else {
       place = target.parse(cross.genome, cross.target)
       lines = plain.ranking(cross.genome, found.seedlings, place, top)

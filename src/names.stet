@@ -139,6 +139,8 @@ pub type Roster {
 
 pub fn Roster.new(seed: u64, expected: Size) -> Roster { Roster { seed, expected } }
 
+pub fn Roster.is_empty(self) -> Bool { @size == 0 }
+
 // Adds the names as a group, unless there are none. Returns the index and the name of the first
 // that's a repeat, after which the roster is of no more use.
 pub fn Roster.add(edit self, take entrants: Entrants) -> (Size, List<u8>)? {

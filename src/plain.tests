@@ -30,6 +30,12 @@ pub fn read(genome: Genome, file: [u8]) -> Population {
   Population { seedlings, fault: none }
 }
 
+// Returns what both commands say about a file that has a mistake.
+pub fn Population.complaint(self, file: Str) -> Text? {
+  if @fault is some(fault) { return "segfind: {file}, {fault}\n" }
+  if @seedlings.is_empty() { "segfind: {file} lists no seedlings\n" } else { none }
+}
+
 fn fault_in(genome: Genome, names: Set<Text>, word: [u8], row: [u8]) -> Text? {
   name = word.utf8() else "\u{0}"
   if name.chars.any(char => char.is_unsafe_to_print() or char.is_space())

@@ -211,6 +211,14 @@ def test_the_first_bad_line_ends_a_listing_that_cores_share():
     assert [line.split("\t") for line in done.stdout.splitlines()[1:]] == before
 
 
+def test_a_pipe_that_nothing_filled_is_a_mistake():
+    write_map({"1": [10, 20]})
+    for command, lines in [(["segments"], 1), (["rank", "--target", "1:15"], 0)]:
+        done = subprocess.run([PROGRAM, *command, "map", "-"], input=b"", capture_output=True)
+        assert (done.returncode, done.stderr) == (1, b"segfind: - lists no seedlings\n")
+        assert len(done.stdout.splitlines()) == lines
+
+
 def test_a_closed_pipe_ends_it_quietly():
     write_panel(20_000, lambda at: f"p{at}")
     pipe = subprocess.PIPE
@@ -225,4 +233,5 @@ test_the_best_of_a_large_population_is_found()
 test_cores_that_share_a_file_match_the_plain_version()
 test_the_top_is_found_while_the_cores_sieves_narrow()
 test_the_first_bad_line_ends_a_listing_that_cores_share()
+test_a_pipe_that_nothing_filled_is_a_mistake()
 test_a_closed_pipe_ends_it_quietly()
