@@ -30,8 +30,9 @@ A closed pipe, as after `| head`, ends them quietly with 141.
 
 A segment is `cultivated`, `wild` or `both`, from its first reading to its last. A `change` of parent
 lies somewhere between its two known positions. A `lone-` letter differs from the known readings on
-both sides, which agree, so it's flagged as a probable error and doesn't split a segment. `unknown`
-is a chromosome's end with no readings. The three counts include each letter once.
+both sides, which agree, or is an `A` between a `B` and an `H`. It's flagged as a probable error, and
+neither makes a segment nor splits one. `unknown` is a chromosome's end with no readings. The three
+counts include each letter once.
 
 ## Picking plants
     $ tmp/segfind rank example/map.txt example/seedlings.txt --target chr1:4000
@@ -55,6 +56,13 @@ The *drag* is the unwanted wild stretch around the target, in bases. It ends som
 `left_change` and `right_change` (`-` if there's no cultivated segment on that side), so it's given
 as a most and a least. Plants are ranked by `drag_max`, and then by `elsewhere_max`, which is how
 many other bases may be wild. NOTES.md has the finer rules.
+
+Look at a plant's segments before you cross it, since the ranking has two limits:
+- One `A` among wild readings doesn't end the drag, but two in a row do. They could both be misread,
+  and then the drag is longer than `drag_max` says. So could a single `A` that's its chromosome's
+  first or last known reading, which ends the drag too.
+- The two readings that support a plant may be any distance from the target. So it may be
+  recommended across a long stretch of unknowns, as `AH--------HA` is.
 
 ## Speed
 The cores share a file in pieces, and the scan works on 512 letters at a time. Set `STET_CORES` to

@@ -32,7 +32,7 @@ test "with no cultivated reading, the drag may reach the last tested position" {
 }
 
 test "a lone cultivated letter doesn't cut the drag short" {
-  expect at_400("AA" + "HHHHHAH") == at_400("AA" + "HHHHHHH")
+  expect at_400("AA" + each("HHHHHAH", "HHHHHAB", "BAHHBAH")) == at_400("AA" + "HHHHHHH")
 }
 
 test "wild, changing and unknown stretches all count elsewhere" {

@@ -63,6 +63,14 @@ test "so does each line for every short row" {
   }
 }
 
+test "every letter of a word can start a segment" {
+  genome = samples.genome_of(List.filled_by(150, number => "c{number} 1\n").join(""))
+  line = "s {"ABH".repeat(50)}\n{padding}"
+  lines = listing_of(genome, line)
+  expect lines.lines().size == 150
+  expect lines == plain.listing(genome, plain.read(genome, line).seedlings)
+}
+
 test "rows that share a batch, or fill several, don't affect each other" (size: u8) {
   genome = samples.genome_of(samples.map_of("c", 1 + size % 70))
   rows = List.filled_by(5, _ => crosses.any_letters(genome.tested))

@@ -107,6 +107,118 @@ test "rank puts the best first, and gives the others' verdicts" with scenarios {
   })
 }
 
+test "a stray A doesn't end the drag, but two in a row do" with scenarios {
+  input = "noisy BBBAHHHHABBB\nclean AAHHHHHHHHAA\ngappy AAH------HAA\npairs BBAAHHHHAABB\n"
+  lines = tabbed("""
+    1 pairs recommended 4998 3000 4000 4000-5000 8000-9000
+    2 clean recommended 8998 7000 0 2000-3000 10000-11000
+    3 gappy recommended 8998 7000 0 2000-3000 10000-11000
+    4 noisy recommended 11000 11000 0 - -
+    """)
+  with_tool(() => {
+    write_file("map", even_map("chr1", 12, 1000))
+    expect run_command("rank map - --target chr1:6500", input: input)
+      == CommandResult { stdout: tabbed(rank_header) + lines }
+  })
+}
+
+test "a stray A doesn't get a plant into the top" with scenarios {
+  input = "noisy AAHABBBAHHAA\nshort AAAAHHHHAAAA\nlong AAAHHHHHHAAA\n"
+  lines = tabbed("""
+    1 short recommended 4498 2500 0 4000-5000 8000-9000
+    2 long recommended 6498 4500 0 3000-4000 9000-10000
+    """)
+  with_tool(() => {
+    write_file("map", even_map("chr1", 12, 1000))
+    expect run_command("rank map - --target chr1:6000-6500 --top 2", input: input)
+      == CommandResult { stdout: tabbed(rank_header) + lines }
+  })
+}
+
+test "a stray A is ignored elsewhere too, but at the target it stops a recommendation"
+    with scenarios {
+  input = "p1 HHABBBAAAAA\np2 AHHHAAHHABB\np3 AHHHAAHAABB\np4 AHHHABAAAAA\n"
+  lines = tabbed("""
+    1 p3 recommended 398 200 300 100-200 400-500
+    2 p2 recommended 398 200 401 100-200 400-500
+    3 p4 recommended 499 400 0 100-200 -
+    - p1 unclear - - - - -
+    """)
+  with_tool(() => {
+    write_file("map", even_map("chr1", 6, 100) + even_map("chr2", 5, 100))
+    expect run_command("rank map - --target chr1:300", input: input)
+      == CommandResult { stdout: tabbed(rank_header) + lines }
+  })
+}
+
+test "a stray A is flagged, and counted in the change that holds it" with scenarios {
+  input = "p1 BBAHHABB\np2 HH-A--BB\np3 AAAHABBB\np4 HHHABHHH\n"
+  lines = tabbed("""
+    p1 chr1 wild 100 200 2 0 0
+    p1 chr1 change 200 400 0 0 1
+    p1 chr1 lone-cultivated 300 300 - - -
+    p1 chr1 both 400 500 2 0 0
+    p1 chr1 change 500 700 0 0 1
+    p1 chr1 lone-cultivated 600 600 - - -
+    p1 chr1 wild 700 800 2 0 0
+    p2 chr1 both 100 200 2 0 0
+    p2 chr1 change 200 700 0 3 1
+    p2 chr1 lone-cultivated 400 400 - - -
+    p2 chr1 wild 700 800 2 0 0
+    p3 chr1 cultivated 100 300 3 0 0
+    p3 chr1 change 300 600 0 0 2
+    p3 chr1 lone-both 400 400 - - -
+    p3 chr1 lone-cultivated 500 500 - - -
+    p3 chr1 wild 600 800 3 0 0
+    p4 chr1 both 100 300 3 0 0
+    p4 chr1 change 300 500 0 0 1
+    p4 chr1 lone-cultivated 400 400 - - -
+    p4 chr1 wild 500 500 1 0 0
+    p4 chr1 change 500 600 0 0 0
+    p4 chr1 both 600 800 3 0 0
+    """)
+  with_tool(() => {
+    write_file("map", even_map("chr1", 8, 100))
+    expect run_command("segments map -", input: input)
+      == CommandResult { stdout: listing.header + lines }
+  })
+}
+
+test "other single readings, and As at a chromosome's ends, still make segments" with scenarios {
+  input = "p1 HHHHA-BBBBB\np2 AAHBBB-AHHH\np3 HHAABBAABHH\n"
+  lines = tabbed("""
+    p1 chr1 both 100 400 4 0 0
+    p1 chr1 change 400 500 0 0 0
+    p1 chr1 cultivated 500 500 1 0 0
+    p1 chr1 unknown 600 600 0 1 0
+    p1 chr2 wild 100 500 5 0 0
+    p2 chr1 cultivated 100 200 2 0 0
+    p2 chr1 change 200 300 0 0 0
+    p2 chr1 both 300 300 1 0 0
+    p2 chr1 change 300 400 0 0 0
+    p2 chr1 wild 400 600 3 0 0
+    p2 chr2 unknown 100 100 0 1 0
+    p2 chr2 cultivated 200 200 1 0 0
+    p2 chr2 change 200 300 0 0 0
+    p2 chr2 both 300 500 3 0 0
+    p3 chr1 both 100 200 2 0 0
+    p3 chr1 change 200 300 0 0 0
+    p3 chr1 cultivated 300 400 2 0 0
+    p3 chr1 change 400 500 0 0 0
+    p3 chr1 wild 500 600 2 0 0
+    p3 chr2 cultivated 100 200 2 0 0
+    p3 chr2 change 200 300 0 0 0
+    p3 chr2 wild 300 300 1 0 0
+    p3 chr2 change 300 400 0 0 0
+    p3 chr2 both 400 500 2 0 0
+    """)
+  with_tool(() => {
+    write_file("map", even_map("chr1", 6, 100) + even_map("chr2", 5, 100))
+    expect run_command("segments map -", input: input)
+      == CommandResult { stdout: listing.header + lines }
+  })
+}
+
 test "rank says so if no seedling is recommended" with scenarios {
   stderr = "segfind: no seedling is recommended\n"
   with_tool(() => {

@@ -21,11 +21,16 @@ pub fn parent(letter: u8) -> Parent {
   }
 }
 
-// A lone letter's nearest known neighbors agree with each other, and not with it.
+// An A is lone if its nearest known neighbors are both wild. Any other letter is if they agree with
+// each other, and not with it.
 pub fn is_lone(row: [u8], index: Int) -> Bool {
   if row[index] == '-' { return false }
   left = row[..index].last_where(letter => letter != '-') else return false
   right = row[index + 1..].first_where(letter => letter != '-') else return false
+  if row[index] == 'A' {
+    return parent(left) != :cultivated and parent(right) != :cultivated
+  }
+
   left == right and left != row[index]
 }
 

@@ -579,7 +579,9 @@ simd fn mark_lones(
     (pure_after, wild_after) = (given.next(at, :pure), given.next(at, :wild))
     inner = (pure_before | wild_before) & (pure_after | wild_after)
     agree = ~((pure_before ^ pure_after) | (wild_before ^ wild_after))
-    lone = (pure | wild) & inner & agree & ((pure ^ pure_before) | (wild ^ wild_before))
+    outvoted = (pure | wild) & inner & agree & ((pure ^ pure_before) | (wild ^ wild_before))
+    stray = pure & ~wild & wild_before & wild_after  // An A between any two of B and H.
+    lone = outvoted | stray
     trusted_pure[at] = pure & ~lone
     trusted_wild[at] = wild & ~lone
     lones[at] = lone

@@ -57,15 +57,25 @@ test "two readings that agree aren't lone, however far apart" {
   expect lone_indexes("AH---HA").is_empty()
 }
 
-test "a reading between two different parents isn't lone" { expect scan("AHB").segments.size == 3 }
+test "a wild reading between two different parents isn't lone" {
+  expect scan(each("AHB", "BHA", "ABH", "HBA")).segments.size == 3
+}
+
+test "an A is lone between any two wild readings, however far away they are" {
+  gap = "-".repeat(each(0, 1, 63, 64, 200))
+  expect lone_indexes("{each("B", "H")}{gap}A{gap}{each("B", "H")}") == [gap.size + 1]
+}
+
+test "two As in a row aren't lone" { expect lone_indexes(each("BAAH", "HA--AB")).is_empty() }
 
 test "a chromosome's first and last known readings are never lone" {
   expect lone_indexes("-HAAAH-").is_empty()
 }
 
 test "lone letters side by side widen the change of parent" {
-  expect lone_indexes("AAHAHH") == [2, 3]
-  expect scan("AAHAHH").segments.map(segment => (segment.first, segment.last)) == [(0, 1), (4, 5)]
+  row = each("AAHAHH", "AAHABB")
+  expect lone_indexes(row) == [2, 3]
+  expect scan(row).segments.map(segment => (segment.first, segment.last)) == [(0, 1), (4, 5)]
 }
 
 test "every short row matches the plain scan" {
@@ -122,7 +132,7 @@ test "every short row matches the plain scan, wherever a word ends in it" {
   }
 }
 
-test "every letter of a word can start a segment" {
+test "a word can be all segments of one reading and stray As" {
   row = "ABH".repeat(50)
   expect scan(row) == model.scan(row)
 }

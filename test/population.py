@@ -45,6 +45,7 @@ def plain_scan(letters, positions):
         index
         for left, index, right in zip(known, known[1:], known[2:])
         if letters[left] == letters[right] != letters[index]
+        or letters[left] + letters[index] + letters[right] in ("BAH", "HAB")
     }
     if not known:
         return [("unknown", positions[0], positions[-1], 0, len(letters), 0)]
@@ -184,7 +185,7 @@ def test_the_top_is_found_while_the_cores_sieves_narrow():
     with open("rows", "w") as file:
         for number in range(count // 2):
             reach = 900 - number * 898 // (count // 2) + rng.randrange(3)
-            wild = "H" * reach + rng.choice(["HHH", "HAH", "H--"]) + "HHHH" + "H" * reach
+            wild = "H" * reach + rng.choice(["HHH", "HAH", "HAB", "BAH", "H--"]) + "HHHH" + "H" * reach
             row = ("A" * (995 - reach) + wild).ljust(size, "A")
             file.write(f"s{2 * number} {row}\ns{2 * number + 1} {row}\n")
 

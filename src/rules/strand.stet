@@ -38,8 +38,10 @@ pub spec fn Strand.after(self, i: Int) -> u8 {
   if @at(i + 1) != '-' { @at(i + 1) } else { @after(i + 1) }
 }
 
-// A lone letter's nearest known neighbors agree with each other, and not with it.
+// A lone letter's nearest known neighbors agree with each other, and not with it. For an A, it's
+// enough that both are wild.
 pub spec fn Strand.is_lone(self, i: Int) -> Bool {
+  if @at(i) == 'A' and @before(i) is 'B' | 'H' and @after(i) is 'B' | 'H' { return true }
   @at(i) != '-' and @before(i) != '-' and @before(i) == @after(i) and @before(i) != @at(i)
 }
 
