@@ -101,6 +101,8 @@ Proved, for every input:
 - **Amounts.** Its `drag_max`, `drag_min`, `elsewhere_max` and two changes are the plain scan's,
   down to the digits on its line. `drag_max` runs right up to the nearest cultivated reading that
   isn't lone on each side, or else to the outermost tested position.
+- **Stray `A`s.** One whose nearest known readings are both `B` or `H` is lone, makes no segment and
+  is never where a drag ends. A drag never runs over two `A`s in a row, even with unknowns between.
 - **Order.** Sorting loses no seedling, and puts none above one with less `drag_max`. Ties go by
   `elsewhere_max`, and then stay in the order of the input.
 - **`--top N`** gives the first N ranked lines of the full table and no others, whichever rows were

@@ -590,6 +590,31 @@ simd fn mark_lones(
       is_lones_word(given.strand, at, trusted_pure[at], trusted_wild[at], lones[at], members[at])
     } by {
       neighbors_are_letters(given.strand, at)
+      prove every k in 0..64 {
+        given.strand.at(64 * at + k) == letter_of(has_bit(pure, k), has_bit(wild, k))
+      }
+
+      prove every k in 0..64 {
+        given.strand.before(64 * at + k)
+            == letter_of(has_bit(pure_before, k), has_bit(wild_before, k))
+          and given.strand.after(64 * at + k)
+            == letter_of(has_bit(pure_after, k), has_bit(wild_after, k))
+      }
+
+      prove every k in 0..64 { has_bit(lone, k) == given.strand.is_lone(64 * at + k) }
+      prove every k in 0..64 {
+        has_bit(inner, k)
+          == (given.strand.before(64 * at + k) != '-' and given.strand.after(64 * at + k) != '-')
+      }
+
+      prove every k in 0..64 {
+        has_bit((pure | wild) & ~lone, k) == (given.strand.trusted().at(64 * at + k) != '-')
+      }
+
+      prove lone & ~inner == 0 by bits
+      prove every k in 0..64 {
+        has_bit(members[at], k) == given.strand.is_member(64 * at + k)
+      }
     }
   }
 }

@@ -94,6 +94,88 @@ pub proof fn drag_rests_on_readings(genome: Genome, target: Target, letters: [u8
     or are_next(strand, target, reach.last_wild, reach.end, "BH", "A")
 }
 
+// The next two go by the letters as given, and not by what's called lone. In both, the indexes are
+// on the target's chromosome.
+spec fn are_neighbors(target: Target, letters: [u8], i: Int, j: Int) -> Bool {
+  0 <= i < j < target.chromosome.positions.size
+    and every k in i + 1..j { letter_at(target, letters, k) == '-' }
+}
+
+spec fn letter_at(target: Target, letters: [u8], i: Int) -> u8 {
+  letters.get(target.chromosome.offset + i) else '-'
+}
+
+// Rule 7: a single A with wild readings on both sides never ends a plant's drag.
+pub proof fn stray_never_ends_drag(
+  genome: Genome,
+  target: Target,
+  letters: [u8],
+  left: Int,
+  stray: Int,
+  right: Int,
+) {
+  spec strand = Strand { letters, starts: starts_of(genome) }
+
+  require target.is_on(genome), letters.size == genome.tested, strand.is_of_letters()
+  require are_neighbors(target, letters, left, stray), are_neighbors(target, letters, stray, right)
+  require letter_at(target, letters, stray) == 'A'
+  require letter_at(target, letters, left) is 'B' | 'H',
+    letter_at(target, letters, right) is 'B' | 'H'
+
+  spec amounts = amounts_of(genome, target, letters)
+  claim if amounts.left is some(change) { change.0 != position_at(target, stray) }
+  claim if amounts.right is some(change) { change.1 != position_at(target, stray) }
+
+  offset = target.chromosome.offset
+  chromosome_is_whole(genome, target, strand)
+  stray_makes_no_segment(strand, offset + left, offset + stray, offset + right)
+  positions = target.chromosome.positions
+  prove every j in 0..positions.size {
+    every i in 0..j { positions[i] < positions[j] }
+  }
+}
+
+// Nor does it make a segment, or start or end one. `left` and `right` are its nearest readings.
+pub proof fn stray_makes_no_segment(strand: Strand, left: Int, stray: Int, right: Int) {
+  require 0 <= left < stray < right < strand.letters.size
+  require every i in left + 1..right + 1 { not strand.is_start(i) }
+  require every i in left + 1..right {
+    strand.at(i) == if i == stray { 'A' } else { '-' }
+  }
+
+  require strand.at(left) is 'B' | 'H', strand.at(right) is 'B' | 'H'
+  claim strand.is_lone(stray) and not strand.is_member(stray) and not strand.starts_stretch(stray)
+
+  strand.looks_back_past(left + 1, stray)
+  strand.looks_on_past(stray, right - 1)
+}
+
+// A real cultivated stretch isn't taken for errors: the drag never runs over two As in a row.
+pub proof fn two_in_a_row_end_drag(genome: Genome, target: Target, letters: [u8], i: Int, j: Int) {
+  spec strand = Strand { letters, starts: starts_of(genome) }
+
+  require target.is_on(genome), letters.size == genome.tested, strand.is_of_letters()
+  require is_recommended(letters, target), are_neighbors(target, letters, i, j)
+  require letter_at(target, letters, i) == 'A', letter_at(target, letters, j) == 'A'
+
+  spec amounts = amounts_of(genome, target, letters)
+  claim (amounts.left is some(change) and position_at(target, j) <= change.0)
+    or (amounts.right is some(change) and change.1 <= position_at(target, i))
+
+  offset = target.chromosome.offset
+  chromosome_is_whole(genome, target, strand)
+  reach_ends_at_segments(genome, target, strand)
+  strand.looks_back_past(offset + i + 1, offset + j)
+  strand.looks_on_past(offset + i, offset + j - 1)
+  prove strand.trusted().at(offset + i) == 'A' and strand.trusted().at(offset + j) == 'A'
+  reach = reach_in(strand, target)
+  prove j < reach.start or reach.end <= i
+  positions = target.chromosome.positions
+  prove every b in 0..positions.size {
+    every a in 0..b { positions[a] < positions[b] }
+  }
+}
+
 spec fn is_change(
   strand: Strand,
   target: Target,
