@@ -611,7 +611,6 @@ simd fn mark_lones(
         has_bit((pure | wild) & ~lone, k) == (given.strand.trusted().at(64 * at + k) != '-')
       }
 
-      prove lone & ~inner == 0 by bits
       prove every k in 0..64 {
         has_bit(members[at], k) == given.strand.is_member(64 * at + k)
       }
@@ -648,7 +647,6 @@ simd fn mark_firsts(
       prove every k in 0..64 { has_bit(segments, k) == given.starts_segment(64 * at + k) }
       prove every k in 0..64 { has_bit(outer, k) == given.is_outer(64 * at + k) }
       prove at == lanes or has_bit(outer_before, 63) == given.is_outer(64 * at - 1)
-      prove is_firsts_word(given, at, firsts[at], changes[at])
     }
   }
 }

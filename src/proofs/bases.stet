@@ -59,12 +59,7 @@ proof fn edges_so_far(genome: Genome, strand: Strand, count: Int) {
         0
       }
 
-  if count > 0 {
-    edges_so_far(genome, strand, count - 1)
-    trusted = strand.trusted()
-    prove trusted.is_start(count - 1)
-      == (count == 1 or genome.chromosomes.any(each => each.offset == count - 1))
-  }
+  if count > 0 { edges_so_far(genome, strand, count - 1) }
 }
 
 proof fn edges_add_up(genome: Genome, strand: Strand, count: Int) {

@@ -62,12 +62,6 @@ proof fn bits_are_left(word: u64, count: Int) {
   }
 }
 
-proof fn chain_grows(bits: [Size], count: Int, mask: [u64], bit: Int, end: Int) {
-  require is_chain(bits, count, mask, bit), count < bits.size, bits[count] == bit < end
-  require is_set(mask, bit), has_none(mask, bit + 1, end)
-  claim is_chain(bits, count + 1, mask, end)
-}
-
 proof fn word_is_listed(before: [Size], bits: [Size], count: Int, mask: [u64], at: Int, done: Int) {
   require is_chain(before, count, mask, 64 * at),
     0 <= at < mask.size,
@@ -88,7 +82,6 @@ proof fn word_is_listed(before: [Size], bits: [Size], count: Int, mask: [u64], a
   if done == 0 {} else {
     word_is_listed(before, bits, count, mask, at, done - 1)
     bits_are_left(word, done - 1)
-    chain_grows(bits, count + done - 1, mask, start - 1, 64 * at + nth_bit(word, done))
   }
 }
 

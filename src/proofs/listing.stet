@@ -112,7 +112,6 @@ proof fn next_is_listed(row: Row, done: Progress) {
   (scan, bit) = (row.batch.scan, row.first_bit + row.letter_at(done))
   stretch_is_plain(row.page.strand, row.letter_at(done))
   list_starts_at(row.batch.firsts, done.firsts + 1, scan.firsts, bit + 1, next, end_of(scan))
-  prove is_set(scan.firsts, next)
 }
 
 proof fn lones_start_at(row: Row, index: Int, from: Int, to: Int) {
@@ -350,7 +349,6 @@ proof fn same_letters_are_members(strand: Strand, first: Int, next: Int, same: u
 
   stretch_is_plain(strand, first)
 
-  prove has_bit(same, 0)
   prove has_bit(same, span) by bits
   prove every k in 0..64 { k <= span or not has_bit(same, k) } by bits
   same_letters_so_far(strand, first, next, same, 64)

@@ -26,11 +26,6 @@ pub proof fn only_recommended_are_ranked(
 
   entries = entries_of(genome, target, plants)
   prove every entry in best(entries, top) { entries.has(entry) }
-  prove every entry in entries {
-    any plant in plants {
-      is_recommended(plant.letters, target) and entry == entry_of(genome, target, plant)
-    }
-  }
 }
 
 // A recommended plant is only left out if the top is full, and none there has more drag.
@@ -127,7 +122,6 @@ pub proof fn stray_never_ends_drag(
   claim if amounts.right is some(change) { change.1 != position_at(target, stray) }
 
   offset = target.chromosome.offset
-  chromosome_is_whole(genome, target, strand)
   stray_makes_no_segment(strand, offset + left, offset + stray, offset + right)
   positions = target.chromosome.positions
   prove every j in 0..positions.size {
@@ -163,8 +157,6 @@ pub proof fn two_in_a_row_end_drag(genome: Genome, target: Target, letters: [u8]
     or (amounts.right is some(change) and change.1 <= position_at(target, i))
 
   offset = target.chromosome.offset
-  chromosome_is_whole(genome, target, strand)
-  reach_ends_at_segments(genome, target, strand)
   strand.looks_back_past(offset + i + 1, offset + j)
   strand.looks_on_past(offset + i, offset + j - 1)
   prove strand.trusted().at(offset + i) == 'A' and strand.trusted().at(offset + j) == 'A'
