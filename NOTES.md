@@ -29,7 +29,8 @@ None.
   positions. Unknowns inside a cultivated segment count as cultivated, and all others as wild.
 - Seedlings that tie stay in the order of the input, as do those that aren't recommended.
 - A target has to lie within its chromosome's tested positions, and includes both its ends.
-- If there are seedlings and none is recommended, `rank` says so on standard error, and exits with 0.
+- If there are seedlings and none is recommended, `rank` says so on standard error, and exits with
+  0.
 - Input that's empty or has only blank lines, with or without a byte order mark, "lists no
   seedlings", and exits with 1. `rank` prints nothing then, and `segments` only its header.
 - At a bad row, `rank` prints no table, while `segments` has already printed the rows before it.

@@ -14,8 +14,8 @@ plants that have a wanted wild region with the least else from the wild parent.
 
 Both commands print tab-separated tables, which are lined up here. They exit with 1 for a mistake in
 a file, and with 2 for a wrong argument, a file that can't be read or output that can't be written.
-Input with no seedlings is a mistake, since it usually means that an earlier step failed.
-A closed pipe, as after `| head`, ends them quietly with 141.
+Input with no seedlings is a mistake, since it usually means that an earlier step failed. A closed
+pipe, as after `| head`, ends them quietly with 141.
 
 ## Listing segments
     $ head -1 example/seedlings.txt | tmp/segfind segments example/map.txt -
@@ -28,11 +28,11 @@ A closed pipe, as after `| head`, ends them quietly with 141.
     p1        chr2        cultivated  1000  4000  3         0        1
     p1        chr2        lone-both   2000  2000  -         -        -
 
-A segment is `cultivated`, `wild` or `both`, from its first reading to its last. A `change` of parent
-lies somewhere between its two known positions. A `lone-` letter differs from the known readings on
-both sides, which agree, or is an `A` between a `B` and an `H`. It's flagged as a probable error, and
-neither makes a segment nor splits one. `unknown` is a chromosome's end with no readings. The three
-counts include each letter once.
+A segment is `cultivated`, `wild` or `both`, from its first reading to its last. A `change` of
+parent lies somewhere between its two known positions. A `lone-` letter differs from the known
+readings on both sides, which agree, or is an `A` between a `B` and an `H`. It's flagged as a
+probable error, and neither makes a segment nor splits one. `unknown` is a chromosome's end with no
+readings. The three counts include each letter once.
 
 ## Picking plants
     $ tmp/segfind rank example/map.txt example/seedlings.txt --target chr1:4000
@@ -119,8 +119,8 @@ lower limit on drag than `--top` has reached.
 Only tested, against plain versions written apart from src/rules/, or by examples:
 - That every line of a file goes into one piece and is read, that the pieces are added in order and
   for the same target, and that the lines which were made are printed in order.
-- Refusing a repeated name or input with no seedlings, and the message, line number and exit code for
-  a bad line.
+- Refusing a repeated name or input with no seedlings, and the message, line number and exit code
+  for a bad line.
 - The lines for seedlings that aren't recommended, and the headers.
 - Reading the map and the target, and refusing a file that changes while it's read.
 - All that both commands print, on generated files. The built program is compared too, on all cores.
