@@ -8,11 +8,15 @@ None.
 2. A change of parent is reported as lying between two known positions, on one chromosome.
 3. Segments and counts equal those from a plain scan, one letter at a time.
 4. A lone letter is always flagged, and never makes a segment of its own.
-5. No seedling is ranked above one with less wild material around the target, taking the worst that
-   each one's segments allow.
+5. In `rank`, no seedling is ranked above one with less wild material around the target, taking the
+   worst that each one's segments allow.
 6. A row that doesn't fit the map is refused. It's never skipped or shifted.
 7. A single `A` with wild readings on both sides never makes a cultivated segment, and never ends a
    plant's drag.
+8. A seedling is selected only if known readings support every target, and the most drag that its
+   segments allow meets the limits.
+9. The printed shares enclose every share that a seedling's segments allow.
+10. No selected seedling is above one with a greater least share.
 
 ## Other rules
 - Any letter but `A`, `B`, `H` and `-` is refused, and not taken for unknown.
@@ -24,16 +28,28 @@ None.
   lone, and the change lies between the second letter and the fifth.
 - Verdicts go by the readings as given too, so an `A` at the target stops a recommendation, lone or
   not.
-- `B` and `H` count the same as wild material, base for base.
-- Amounts of wild material ignore lone letters, and stop at each chromosome's outermost tested
-  positions. Unknowns inside a cultivated segment count as cultivated, and all others as wild.
-- Seedlings that tie stay in the order of the input, as do those that aren't recommended.
+- In drag and `elsewhere_max`, `B` and `H` count the same as wild material, base for base.
+- Those amounts ignore lone letters, and stop at each chromosome's outermost tested positions.
+  Unknowns inside a cultivated segment count as cultivated, and all others as wild.
+- In `select`, a side's drag also stops just short of the next target on its chromosome, whatever
+  that one's verdict. So a wild stretch that joins two targets counts toward the drag of each.
+- The cultivated share counts two copies of every base from each chromosome's first tested position
+  to its last, targets included. A `cultivated` segment has 2 cultivated copies, a `both` 1 and a
+  `wild` 0, ends included, whatever unknowns and lone letters it holds. Strictly inside a change,
+  the number lies between those of its two segments. Anywhere else it's from 0 to 2.
+- The least share is rounded down and the most up, exactly. `select` orders by the least before it's
+  rounded, so two seedlings that print the same may not be a tie.
+- Seedlings that tie stay in the order of the input, as do those that aren't recommended or selected.
 - A target has to lie within its chromosome's tested positions, and includes both its ends.
+- Two targets that share a base "overlap", and are refused with exit code 2. They may be adjacent.
+- Giving an option twice is a wrong argument, even with the same value, except `select`'s `--target`.
 - If there are seedlings and none is recommended, `rank` says so on standard error, and exits with
-  0.
+  0. So does `select` if none is selected.
 - Input that's empty or has only blank lines, with or without a byte order mark, "lists no
-  seedlings", and exits with 1. `rank` prints nothing then, and `segments` only its header.
-- At a bad row, `rank` prints no table, while `segments` has already printed the rows before it.
+  seedlings", and exits with 1. `rank` and `select` print nothing then, and `segments` only its
+  header.
+- At a bad row, `rank` and `select` print no table, while `segments` has already printed the rows
+  before it.
 - A file whose size or time changes while it's read is refused with exit code 2, even if it only
   grew. `segments` may have printed lines by then. One that's replaced by another is read to
   its end.
