@@ -142,7 +142,7 @@ fn run(command: Command) {
 const closed_pipe = 141
 
 fn main() -> u8 {
-  command = cli.read<Command>("segfind") catch e { return cli.report(e) }
+  command = cli.read<Command>("segfind", reject_repeats: true) catch e { return cli.report(e) }
   with Spares = Pile() { run(command) } catch e {
     return match e {
       BadInput(bad) => io.report(1, "segfind: {system.unquoted_line(bad.message)}")

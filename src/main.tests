@@ -285,6 +285,19 @@ test "a bad target or option exits with 2" with scenarios {
   })
 }
 
+test "rank refuses an option that's given twice" with scenarios {
+  (options, name) = each(
+    ("--target c:30 --target d:10", "--target"),
+    ("--target c:30 --target=c:30", "--target"),
+    ("--top 1 --target c:30 --top 2", "--top"),
+  )
+  with_tool(() => {
+    ran = run_command("rank map - {options}", input: "a HHHHHHH")
+    expect ran.exit_code == 2 and ran.stdout == ""
+    expect ran.stderr.contains("{name} was given twice")
+  })
+}
+
 // Spaces at the ends of its lines make a file take several reads.
 fn padded(lines: Str, width: Size) -> Text {
   lines.lines().map(line => line.pad_end(width) + "\n").join("")
