@@ -3,10 +3,10 @@ import ./samples { Repeat }
 import ./verdict
 
 fn measured(genome: Genome, row: Str, place: Target) -> Burden {
-  gauge = Gauge(genome, place)
+  gauge = Gauge(genome)
   var scan = Scan(gauge.layout)
   expect scan.add(row)
-  gauge.measure(edit scan)[0].burden(place)
+  measure(gauge, place, edit scan)[0].burden(place)
 }
 
 // The row has two letters for b, and then seven for c, whose fourth is at the target.

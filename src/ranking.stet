@@ -1,8 +1,9 @@
 // Ranks the recommended seedlings, and sets the others aside.
 import cpu/simd512
 import ./blocks
-import ./burden { Burden, Change, Gauge }
+import ./burden { Burden, Change }
 import ./candidates { Candidate, Candidates, Format }
+import ./gauge { Gauge }
 import ./genome { Genome }
 import ./letters { starts_with_letters }
 import ./names { Names }
@@ -27,13 +28,13 @@ pub type Top = Int where it >= 1
 
 // What's being asked for, and all that's prepared for it.
 pub type Contest { target: read Target, gauge: Gauge, format: Format, top: Top? }
-  claim @target == @gauge.target and @format.takes(@gauge.genome, @target)
+  claim @target.is_on(@gauge.genome) and @format.takes(@gauge.genome, @target)
 
 pub fn Contest.new(genome: Genome, target: Target, top: Top?) -> Contest {
   proved require target.is_on(genome)
   claim result.target == target and result.top == top and identical(result.gauge.genome, genome)
 
-  Contest { target, gauge: Gauge(genome, target), format: Format(genome, target), top }
+  Contest { target, gauge: Gauge(genome), format: Format(genome, target), top }
 }
 
 pub fn Contest.new_scan(self) -> Scan {
@@ -210,7 +211,7 @@ simd fn Contest.enter_batch(
   claim if (old entered).is_unsorted() { entered.is_unsorted() }
 
   simd512.enable()
-  for at, measure in @gauge.measure(edit scan) {
+  for at, measure in burden.measure(@gauge, @target, edit scan) {
     invariant entered.format == @format
       and (entered.is_unsorted() or not (old entered).is_unsorted())
     invariant entered.listed(@target) == (old entered).listed(@target) + @waiting(text, batch)[..at]

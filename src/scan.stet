@@ -7,7 +7,7 @@ import masks
 import cpu/simd512
 import ./blocks { bits_below, block_size, is_set, ones_are_counted, ones_below }
 import ./genome { Genome }
-import ./letters { is_letter, starts_with_letters }
+import ./letters { Pick, is_letter, starts_with_letters }
 import ./rules/strand { Strand, starts_of }
 
 part proofs/layout, proofs/neighbors, proofs/scan, proofs/bit_lists
@@ -144,18 +144,18 @@ pub inline fn Layout.chromosome_of(self, letter: Size) -> Size {
 // neither.
 type Readings { pure: List<u64>, wild: List<u64> }
 
-// Some of the readings.
-type Pick = pure | wild | cultivated
-
-inline fn Pick.from(self, pure: u64, wild: u64) -> u64 {
-  match self {
-    :pure => pure
-    :wild => wild
+inline fn picked(pick: Pick, pure: u64, wild: u64) -> u64 {
+  match pick {
     :cultivated => pure & ~wild
+    :any_cultivated => pure ^ wild
+    :wild => wild
+    :all_wild => pure & wild
+    :pure => pure
   }
 }
 
-// A *stretch* is a segment, or the unknowns at an end of a chromosome.
+// A *stretch* is a segment, or the unknowns at an end of a chromosome. A *run* is as many segments
+// in a row as have letters that are picked, with the changes between them.
 pub type Scan {
   pub readonly layout: read Layout,
   pub readonly rows: Size = 0,
@@ -163,8 +163,8 @@ pub type Scan {
   trusted: Readings,  // The readings that aren't lone.
   pub readonly lones: List<u64>,
   pub readonly members: List<u64>,  // The trusted readings, and the unknowns at the ends.
-  pub readonly firsts: List<u64>,  // The first member of each stretch that was looked for.
-  pub readonly lasts: List<u64>,  // The last, after `find_cultivated`.
+  pub readonly firsts: List<u64>,  // The first member of each stretch or run that was looked for.
+  pub readonly lasts: List<u64>,  // The last, after `find_runs`.
   pub readonly changes: List<u64>,  // The firsts that follow a change, after `find_stretches`.
   pub readonly added: ProofOnly<List<List<u8>>> = proof_only([]),  // Each row's letters.
 }
@@ -284,13 +284,13 @@ pub spec fn Scan.has_stretches(self, row: Int) -> Bool {
   }
 }
 
-pub spec fn Scan.has_cultivated(self, row: Int) -> Bool {
+pub spec fn Scan.has_runs(self, row: Int, pick: Pick) -> Bool {
   require 0 <= row < @rows
 
   (strand, origin) = (@strand(row), @layout.origin(row))
   every bit in origin..origin + 64 * @layout.row_words {
-    is_set(@firsts, bit) == strand.starts_cultivated(bit - origin)
-      and is_set(@lasts, bit) == strand.ends_cultivated(bit - origin)
+    is_set(@firsts, bit) == strand.starts_run(pick, bit - origin)
+      and is_set(@lasts, bit) == strand.ends_run(pick, bit - origin)
       and is_set(@trusted.wild, bit) == strand.is_wild(bit - origin)
   }
 }
@@ -309,24 +309,28 @@ pub fn Scan.find_stretches(edit self) {
   prove every row in 0..@rows { @has_stretches(row) } by { row_has_stretches(self, row) }
 }
 
-// Finds just their cultivated segments.
-pub fn Scan.find_cultivated(edit self) {
-  claim @added == old @added and @layout == old @layout
-  claim every row in 0..@rows { @has_cultivated(row) }
+// Finds just their runs of one kind, after `find_lones`.
+pub fn Scan.find_runs(edit self, pick: Pick) {
+  proved require @has_trusted()
+  claim @added == old @added and @layout == old @layout and @has_trusted()
+  claim every row in 0..@rows { @has_runs(row, pick) }
 
-  @find_lones()
   whole: ProofOnly<Strand> = proof_only(@whole())
   with_neighbors(@trusted, @layout, @rows, proof_only(whole.trusted()), around => {
-    mark_cultivated(around, whole, edit @firsts, edit @lasts)
+    mark_runs(around, whole, pick, edit @firsts, edit @lasts)
   })
 
-  prove every row in 0..@rows { @has_cultivated(row) } by { row_has_cultivated(self, row) }
+  prove every row in 0..@rows { @has_runs(row, pick) } by { row_has_runs(self, row, pick) }
 }
 
-fn Scan.find_lones(edit self) {
-  claim @added == old @added and @layout == old @layout
-  claim spells(@whole().trusted(), @trusted.pure, @trusted.wild, @layout.starts, @layout.ends)
-  claim has_lones(@whole(), words_in(@whole()), @trusted.pure, @trusted.wild, @lones, @members)
+// The masks say which letters are lone, and which are trusted.
+pub spec fn Scan.has_trusted(self) -> Bool {
+  spells(@whole().trusted(), @trusted.pure, @trusted.wild, @layout.starts, @layout.ends)
+    and has_lones(@whole(), words_in(@whole()), @trusted.pure, @trusted.wild, @lones, @members)
+}
+
+pub fn Scan.find_lones(edit self) {
+  claim @added == old @added and @layout == old @layout and @has_trusted()
 
   spec whole = @whole()
   proof whole_is_spelled(self)
@@ -523,9 +527,9 @@ inline fn Around.previous(self, at: Size, pick: Pick) -> u64 {
   }
 
   (pure, wild) = (@pure_before[at - 1], @wild_before[at - 1])
-  carry = highest(pick.from(pure, wild), pure | wild | @starts[at - 1])
+  carry = highest(picked(pick, pure, wild), pure | wild | @starts[at - 1])
   stops = @pure[at] | @wild[at] | @starts[at]
-  carried = carried_up(pick.from(@pure[at], @wild[at]), stops, carry)
+  carried = carried_up(picked(pick, @pure[at], @wild[at]), stops, carry)
   proof if lanes <= at < words_in(@strand) {
     prove every k in 0..64 {
       (has_bit(carried, k) and not has_bit(@starts[at], k)) == pick.has(@strand.before(64 * at + k))
@@ -545,9 +549,9 @@ inline fn Around.next(self, at: Size, pick: Pick) -> u64 {
   }
 
   (pure, wild) = (@pure_after[at + 1], @wild_after[at + 1])
-  carry = lowest(pick.from(pure, wild), pure | wild | @ends[at + 1])
+  carry = lowest(picked(pick, pure, wild), pure | wild | @ends[at + 1])
   stops = @pure[at] | @wild[at] | @ends[at]
-  carried = carried_down(pick.from(@pure[at], @wild[at]), stops, carry)
+  carried = carried_down(picked(pick, @pure[at], @wild[at]), stops, carry)
   proof if lanes <= at < words_in(@strand) {
     picks_lowest(pick, pure, wild, @ends[at + 1])
     prove every k in 0..64 {
@@ -651,29 +655,53 @@ simd fn mark_firsts(
   }
 }
 
-simd fn mark_cultivated(
+// The loop is only vectorized if its pick is a constant.
+simd fn mark_runs(
   trusted: Around,
   given: ProofOnly<Strand>,
+  pick: Pick,
   edit firsts: [u64],
   edit lasts: [u64],
 ) {
   require trusted.end <= firsts.size, trusted.end <= lasts.size
   spec is_given = trusted.strand == given.trusted()
   claim if is_given {
-    every at in lanes..words_in(given) { is_cultivated_word(given, at, firsts[at], lasts[at]) }
+    every at in lanes..words_in(given) { is_runs_word(given, pick, at, firsts[at], lasts[at]) }
   }
 
   simd512.enable()
+  match pick {
+    :cultivated => mark_picked(trusted, given, :cultivated, edit firsts, edit lasts)
+    :any_cultivated => mark_picked(trusted, given, :any_cultivated, edit firsts, edit lasts)
+    :wild => mark_picked(trusted, given, :wild, edit firsts, edit lasts)
+    :all_wild => mark_picked(trusted, given, :all_wild, edit firsts, edit lasts)
+    :pure => mark_picked(trusted, given, :pure, edit firsts, edit lasts)
+  }
+}
+
+inline fn mark_picked(
+  trusted: Around,
+  given: ProofOnly<Strand>,
+  pick: Pick,
+  edit firsts: [u64],
+  edit lasts: [u64],
+) {
+  require trusted.end <= firsts.size, trusted.end <= lasts.size
+  spec is_given = trusted.strand == given.trusted()
+  claim if is_given {
+    every at in lanes..words_in(given) { is_runs_word(given, pick, at, firsts[at], lasts[at]) }
+  }
+
   for at in lanes..trusted.end {
     invariant if is_given {
       every done in lanes..min(at, words_in(given)) {
-        is_cultivated_word(given, done, firsts[done], lasts[done])
+        is_runs_word(given, pick, done, firsts[done], lasts[done])
       }
     }
 
-    cultivated = trusted.pure[at] & ~trusted.wild[at]
-    firsts[at] = cultivated & ~trusted.previous(at, :cultivated)
-    lasts[at] = cultivated & ~trusted.next(at, :cultivated)
+    inside = picked(pick, trusted.pure[at], trusted.wild[at])
+    firsts[at] = inside & ~trusted.previous(at, pick)
+    lasts[at] = inside & ~trusted.next(at, pick)
   }
 }
 

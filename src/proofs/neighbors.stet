@@ -5,14 +5,6 @@ spec fn letter_of(is_pure: Bool, is_wild: Bool) -> u8 {
   if is_pure and is_wild { 'B' } else if is_pure { 'A' } else if is_wild { 'H' } else { '-' }
 }
 
-spec fn Pick.has(self, letter: u8) -> Bool {
-  match self {
-    :pure => letter is 'A' | 'B'
-    :wild => letter is 'B' | 'H'
-    :cultivated => letter == 'A'
-  }
-}
-
 spec fn strand_in(pure: [u64], wild: [u64], starts: [u64], size: Int) -> Strand {
   opaque
 
@@ -82,7 +74,7 @@ spec fn Readings.follow_from(self, strand: Strand, ends: [u64], start: Int) -> B
 
 proof fn picks_lowest(pick: Pick, pure: u64, wild: u64, ends: u64) {
   spec stops = pure | wild | ends
-  claim (lowest(pick.from(pure, wild), stops) == 1)
+  claim (lowest(picked(pick, pure, wild), stops) == 1)
     == pick.has(letter_of(lowest(pure, stops) == 1, lowest(wild, stops) == 1))
 }
 
@@ -130,10 +122,10 @@ proof fn carries_up(
   require strand.is_start(64 * at) or (carry == 1) == pick.has(strand.before(64 * at))
   decreases k
 
-  spec up = carried_up(pick.from(pure, wild), pure | wild | starts, carry)
+  spec up = carried_up(picked(pick, pure, wild), pure | wild | starts, carry)
   claim (has_bit(up, k) and not has_bit(starts, k)) == pick.has(strand.before(64 * at + k))
 
-  steps_up(pick.from(pure, wild), pure | wild | starts, carry, k)
+  steps_up(picked(pick, pure, wild), pure | wild | starts, carry, k)
   if k > 0 {
     carries_up(strand, at, pure, wild, starts, ends, pick, carry, k - 1)
   }
@@ -157,10 +149,10 @@ proof fn carries_down(
   require strand.is_start(64 * at + 64) or (carry == 1) == pick.has(strand.after(64 * at + 63))
   decreases 64 - k
 
-  spec down = carried_down(pick.from(pure, wild), pure | wild | ends, carry)
+  spec down = carried_down(picked(pick, pure, wild), pure | wild | ends, carry)
   claim (has_bit(down, k) and not has_bit(ends, k)) == pick.has(strand.after(64 * at + k))
 
-  steps_down(pick.from(pure, wild), pure | wild | ends, carry, k)
+  steps_down(picked(pick, pure, wild), pure | wild | ends, carry, k)
   if k < 63 {
     picks_bit(pick, pure, wild, ends, k + 1)
     carries_down(strand, at, pure, wild, starts, ends, pick, carry, k + 1)
@@ -169,7 +161,8 @@ proof fn carries_down(
 
 proof fn picks_bit(pick: Pick, pure: u64, wild: u64, bounds: u64, k: Int) {
   require 0 <= k < 64
-  claim has_bit(pick.from(pure, wild), k) == pick.has(letter_of(has_bit(pure, k), has_bit(wild, k)))
+  claim has_bit(picked(pick, pure, wild), k)
+    == pick.has(letter_of(has_bit(pure, k), has_bit(wild, k)))
   claim has_bit(pure | wild | bounds, k)
     == (has_bit(pure, k) or has_bit(wild, k) or has_bit(bounds, k))
 }

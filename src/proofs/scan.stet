@@ -57,10 +57,10 @@ spec fn is_firsts_word(strand: Strand, at: Int, firsts: u64, changes: u64) -> Bo
   }
 }
 
-spec fn is_cultivated_word(strand: Strand, at: Int, firsts: u64, lasts: u64) -> Bool {
+spec fn is_runs_word(strand: Strand, pick: Pick, at: Int, firsts: u64, lasts: u64) -> Bool {
   every k in 0..64 {
-    has_bit(firsts, k) == strand.starts_cultivated(64 * at + k)
-      and has_bit(lasts, k) == strand.ends_cultivated(64 * at + k)
+    has_bit(firsts, k) == strand.starts_run(pick, 64 * at + k)
+      and has_bit(lasts, k) == strand.ends_run(pick, 64 * at + k)
   }
 }
 
@@ -127,8 +127,10 @@ proof fn same_answers(whole: Strand, origin: Int, size: Int, row: Strand, i: Int
   claim whole.is_member(origin + i) == row.is_member(i)
   claim whole.starts_stretch(origin + i) == row.starts_stretch(i)
   claim whole.follows_change(origin + i) == row.follows_change(i)
-  claim whole.starts_cultivated(origin + i) == row.starts_cultivated(i)
-  claim whole.ends_cultivated(origin + i) == row.ends_cultivated(i)
+  claim every pick: Pick {
+    whole.starts_run(pick, origin + i) == row.starts_run(pick, i)
+      and whole.ends_run(pick, origin + i) == row.ends_run(pick, i)
+  }
 
   same_trusted(whole, origin, size, row)
   same_before(whole, origin, size, row, i)
@@ -176,7 +178,7 @@ proof fn row_has_stretches(scan: Scan, row: Int) {
   }
 }
 
-proof fn row_has_cultivated(scan: Scan, row: Int) {
+proof fn row_has_runs(scan: Scan, row: Int, pick: Pick) {
   spec whole = scan.whole()
 
   require 0 <= row < scan.rows
@@ -190,16 +192,16 @@ proof fn row_has_cultivated(scan: Scan, row: Int) {
   )
   require words_in(whole) <= scan.firsts.size, words_in(whole) <= scan.lasts.size
   require every at in lanes..words_in(whole) {
-    is_cultivated_word(whole, at, scan.firsts[at], scan.lasts[at])
+    is_runs_word(whole, pick, at, scan.firsts[at], scan.lasts[at])
   }
 
-  claim scan.has_cultivated(row)
+  claim scan.has_runs(row, pick)
 
   row_is_part(scan, row)
   (strand, origin, size) = (scan.strand(row), scan.layout.origin(row), 64 * scan.layout.row_words)
   prove every bit in origin..origin + size {
-    is_set(scan.firsts, bit) == strand.starts_cultivated(bit - origin)
-      and is_set(scan.lasts, bit) == strand.ends_cultivated(bit - origin)
+    is_set(scan.firsts, bit) == strand.starts_run(pick, bit - origin)
+      and is_set(scan.lasts, bit) == strand.ends_run(pick, bit - origin)
       and is_set(scan.trusted.wild, bit) == strand.is_wild(bit - origin)
   } by {
     same_answers(whole, origin, size, strand, bit - origin)

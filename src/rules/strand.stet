@@ -1,6 +1,6 @@
 // The plain scan, one letter at a time. Only claims use this.
 import ../genome { Genome }
-import ../letters { is_letter }
+import ../letters { Pick, is_letter }
 
 // A row's letters, and whether each is the first of a chromosome.
 pub spec data Strand { letters: [u8], starts: [Bool] }
@@ -76,6 +76,15 @@ pub spec fn Strand.starts_cultivated(self, i: Int) -> Bool {
 
 pub spec fn Strand.ends_cultivated(self, i: Int) -> Bool {
   @trusted().at(i) == 'A' and @trusted().after(i) != 'A'
+}
+
+// A *run* is as many segments in a row as have letters that are picked.
+pub spec fn Strand.starts_run(self, pick: Pick, i: Int) -> Bool {
+  pick.has(@trusted().at(i)) and not pick.has(@trusted().before(i))
+}
+
+pub spec fn Strand.ends_run(self, pick: Pick, i: Int) -> Bool {
+  pick.has(@trusted().at(i)) and not pick.has(@trusted().after(i))
 }
 
 pub spec fn Strand.is_wild(self, i: Int) -> Bool { @trusted().at(i) is 'B' | 'H' }
