@@ -149,3 +149,33 @@ pub fn burden(row: [u8], from: Int, to: Int) -> Burden {
     right: if high < end { Change { after: wild_to, before: high + 1 } } else { none },
   }
 }
+
+fn Segment.copies(self) -> Int {
+  match @parent {
+    :cultivated => 2
+    :both => 1
+    :wild => 0
+  }
+}
+
+// Returns the fewest and the most cultivated copies on one chromosome, a line of its listing at a
+// time.
+pub fn copies(row: [u8], positions: [Position]) -> (i128, i128) {
+  found = scan(row).segments
+  var least: i128 = 0, most: i128 = 0
+  var outside = i128(positions[row.size - 1] - positions[0] + 1)
+  for at, segment in found {
+    inside = i128(positions[segment.last] - positions[segment.first] + 1)
+    least += inside * segment.copies()
+    most += inside * segment.copies()
+    outside -= inside
+    if found.get(at + 1) is some(next) {
+      changing = i128(positions[next.first] - positions[segment.last] - 1)
+      least += changing * min(segment.copies(), next.copies())
+      most += changing * max(segment.copies(), next.copies())
+      outside -= changing
+    }
+  }
+
+  (least, most + 2 * outside)
+}
