@@ -140,8 +140,7 @@ inline fn measure_row(
   size = target.chromosome.positions.size
   wild = scan.trusted_wild()
   origin = 64 * gauge.layout.first_word(row) + target.chromosome.offset
-  start = bit_before(scan.lasts, origin, origin + target.left) + 1 - origin
-  end = bit_from(scan.firsts, origin + target.right + 1, origin + size) - origin
+  (start, end) = between_cultivated(target, scan, row)
   first_wild = bit_from(wild, origin + start, origin + size) - origin
   last_wild = bit_before(wild, origin, origin + end) - origin
   proof if is_scanned and is_recommended(scan.added[row], target) {
@@ -150,13 +149,9 @@ inline fn measure_row(
     reach = reach_in(strand, target)
     reach_ends_at_segments(gauge.genome, target, strand)
     prove every i in offset..offset + size {
-      is_set(scan.lasts, origin + i - offset) == strand.ends_cultivated(i)
-        and is_set(scan.firsts, origin + i - offset) == strand.starts_cultivated(i)
-        and is_set(wild, origin + i - offset) == strand.is_wild(i)
+      is_set(wild, origin + i - offset) == strand.is_wild(i)
     }
 
-    prove start == reach.start
-    prove end == reach.end
     prove first_wild == reach.first_wild
     prove last_wild == reach.last_wild
   }
@@ -169,4 +164,23 @@ inline fn measure_row(
     last_wild,
     elsewhere_max: gauge.genome.bases - cultivated - stretch,
   }
+}
+
+// Returns the range of letters, on the target's chromosome, between the cultivated segments on each
+// side of it.
+pub inline fn between_cultivated(target: Target, scan: Scan, row: Size) -> (Int, Int) {
+  spec is_scanned = row < scan.rows and scan.has_runs(row, :cultivated)
+  claim 0 <= result.0 <= target.left and target.right < result.1 <= target.chromosome.positions.size
+  claim if is_scanned
+      and is_around_target(scan.strand(row), target, reach_in(scan.strand(row), target)) {
+    reach = reach_in(scan.strand(row), target)
+    result == (reach.start, reach.end)
+  }
+
+  origin = 64 * scan.layout.first_word(row) + target.chromosome.offset
+  end = origin + target.chromosome.positions.size
+  (
+    bit_before(scan.lasts, origin, origin + target.left) + 1 - origin,
+    bit_from(scan.firsts, origin + target.right + 1, end) - origin,
+  )
 }

@@ -20,6 +20,7 @@ pub table Problem | message: LogLine {
   backward        | "--target ends before it starts"
   not_in_map      | "--target names a chromosome that isn't in the map"
   untested        | "--target has to lie within its chromosome's tested positions"
+  overlap         | "two targets overlap"
 }
 
 pub spec fn Target.is_on(self, genome: Genome) -> Bool {
@@ -38,6 +39,37 @@ pub fn parse(genome: Genome, text: Str) -> Target {
 
   number = genome.chromosomes.find_where(each => each.name == name) else fail Problem.not_in_map
   locate(genome.chromosomes[number], number, from, to) else fail Problem.untested
+}
+
+pub spec fn Target.shares_base_with(self, other: Target) -> Bool {
+  @number == other.number and max(@from, other.from) <= min(@to, other.to)
+}
+
+// Reads several targets, and keeps them in the order that they're given.
+pub fn parse_all(genome: Genome, texts: [Text]) -> List<Target> {
+  claim if succeeds {
+    result.size == texts.size and every each in result { each.is_on(genome) }
+  }
+
+  claim if succeeds {
+    every j in 0..result.size {
+      every i in 0..j { not result[i].shares_base_with(result[j]) }
+    }
+  }
+
+  var targets = List<Target>()
+  for text in texts {
+    next = parse(genome, text)
+    if targets.any(
+      each => each.number == next.number and each.from <= next.to and next.from <= each.to
+    ) {
+      fail Problem.overlap
+    }
+
+    targets.push(next)
+  }
+
+  targets
 }
 
 // Returns none unless there's a tested position on each side, since no reading could support it.

@@ -44,6 +44,14 @@ pub spec fn is_recommended(whole: [u8], target: Target) -> Bool {
   }
 }
 
+pub spec fn is_cultivated(whole: [u8], target: Target) -> Bool {
+  if target.chromosome.end() > whole.size { return false }
+  row = whole[target.chromosome.offset..target.chromosome.end()]
+  any i in 0..row.size {
+    any j in i + 1..row.size { cultivated_readings_span(row, target, i, j) }
+  }
+}
+
 // The readings at i and j are wild, the target is between them, and so is no other kind of reading.
 pub spec fn wild_readings_span(row: [u8], target: Target, i: Int, j: Int) -> Bool {
   row[i] is 'B' | 'H'

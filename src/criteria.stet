@@ -1,0 +1,131 @@
+// What a breeder asks of a seedling at several targets, and whether it has that.
+import ./burden
+import ./genome { Genome }
+import ./rules/choice { Wishes }
+import ./rules/drag { reach_in }
+import ./rules/strand { starts_of }
+import ./scan { Scan }
+import ./target { Target }
+import ./verdict { Verdict, is_recommended }
+
+pub type Limit = Int where it >= 0
+
+// The most drag that's allowed at each target, in bases.
+pub data Limits { both_sides: Limit? = none, either_side: Limit? = none }
+
+// The most bases that may be wild on each side of a target.
+pub data Sides { left: Int, right: Int }
+
+// What a seedling has at one target. Only a recommended one has drag.
+pub data Finding { verdict: Verdict, drag: Sides? }
+
+pub table Status | label: Str {
+  lacking        | "lacking"
+  too_long       | "too-long"
+  unclear        | "unclear"
+  selected       | "selected"
+}
+
+// `rooms` has how far each target is from the next on each side, or else from the outermost tested
+// position.
+pub type Criteria {
+  pub readonly genome: read Genome,
+  pub readonly targets: List<Target>,
+  pub readonly limits: Limits,
+  rooms: List<Sides>,
+}
+  claim every each in @targets { each.is_on(@genome) }
+  claim @rooms.size == @targets.size and every i in 0..@targets.size {
+    @rooms[i].pair() == choice.room_around(@targets[i], @targets)
+  }
+
+pub spec fn Sides.pair(self) -> (Int, Int) { (@left, @right) }
+
+pub spec fn Finding.plain(self) -> choice.Finding {
+  choice.Finding { verdict: @verdict, drag: if @drag is some(sides) { sides.pair() } else { none } }
+}
+
+pub spec fn Criteria.wishes(self) -> Wishes {
+  Wishes { genome: @genome, targets: @targets, limits: @limits }
+}
+
+pub fn Criteria.new(genome: Genome, take targets: List<Target>, limits: Limits) -> Criteria {
+  proved require every each in targets { each.is_on(genome) }
+  claim identical(result.genome, genome) and result.targets == old targets
+  claim result.limits == limits
+
+  rooms = targets.map(each => room_around(each, targets))
+  Criteria { genome, targets, limits, rooms }
+}
+
+fn room_around(own: Target, targets: [Target]) -> Sides {
+  claim result.pair() == choice.room_around(own, targets)
+
+  positions = own.chromosome.positions
+  var room = Sides { left: own.from - positions[0], right: positions[positions.size - 1] - own.to }
+  for at, other in targets {
+    invariant room.pair() == choice.room_around(own, targets[..at])
+
+    if other.number != own.number { continue }
+    if other.to < own.from { room.left = min(room.left, own.from - other.to - 1) }
+    if other.from > own.to { room.right = min(room.right, other.from - own.to - 1) }
+  }
+
+  room
+}
+
+// Replaces `findings` with one for each target. `letters` is that row of the scan.
+pub inline fn Criteria.examine(
+  self,
+  letters: [u8],
+  scan: Scan,
+  row: Size,
+  edit findings: List<Finding>,
+) {
+  proved require scan.layout.tested == @genome.tested and scan.layout.map == starts_of(@genome)
+  proved require row < scan.rows and scan.has_runs(row, :cultivated) and scan.added[row] == letters
+  claim findings.map(each => each.plain()) == @wishes().findings(letters)
+
+  findings.clear()
+  for at, place in @targets {
+    invariant findings.size == at and every i in 0..at {
+      findings[i].plain() == @wishes().finding(letters, @targets[i])
+    }
+
+    judged = verdict.judge(place.chromosome.letters(letters), place)
+    drag = if judged == :recommended { some(@drag_at(at, scan, row)) } else { none }
+    findings.push(Finding { verdict: judged, drag })
+  }
+}
+
+inline fn Criteria.drag_at(self, at: Size, scan: Scan, row: Size) -> Sides {
+  require at < @targets.size
+  proved require scan.layout.tested == @genome.tested and scan.layout.map == starts_of(@genome)
+  proved require row < scan.rows and scan.has_runs(row, :cultivated)
+  proved require is_recommended(scan.added[row], @targets[at])
+  claim result.pair() == @wishes().drag(scan.added[row], @targets[at])
+
+  (place, room) = (@targets[at], @rooms[at])
+  positions = place.chromosome.positions
+  (start, end) = burden.between_cultivated(place, scan, row)
+  Sides {
+    left: min(room.left, place.from - positions[max(start - 1, 0)] - Int(start > 0)),
+    right: min(
+      room.right,
+      positions[min(end, positions.size - 1)] - Int(end < positions.size) - place.to,
+    ),
+  }
+}
+
+inline fn Limits.allow(self, drag: Sides) -> Bool {
+  (if @both_sides is some(limit) { max(drag.left, drag.right) <= limit } else { true })
+    and (if @either_side is some(limit) { min(drag.left, drag.right) <= limit } else { true })
+}
+
+pub inline fn Limits.status(self, findings: [Finding]) -> Status {
+  claim result == choice.status_of(findings.map(each => each.plain()), self)
+
+  if findings.any(each => each.verdict == :cultivated) { return :lacking }
+  if findings.any(each => each.drag is some(sides) and not @allow(sides)) { return :too_long }
+  if findings.any(each => each.verdict == :unclear) { :unclear } else { :selected }
+}
