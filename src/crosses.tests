@@ -3,6 +3,7 @@
 import sim
 import ./genome { Genome }
 import ./samples
+import ./target { Target }
 
 pub data Cross { map: Text, genome: Genome, rows: List<u8>, target: Text }
 
@@ -33,6 +34,37 @@ fn any_target(genome: Genome) -> Text {
   at = Sim.below(positions.size)
   to = positions[min(at + Sim.below(3), positions.size - 1)]
   "{chromosome.name}:{min(positions[at] + Sim.below(2), to)}-{to}"
+}
+
+// What `select` is asked for.
+pub data Wishes { targets: List<Target>, both_sides: Int?, either_side: Int? }
+
+pub fn any_wishes(genome: Genome) -> Wishes {
+  var targets = List<Target>()
+  for _ in 0..sim.one_of([1, 1, 2, 3, 6]) {
+    next = target.parse(genome, any_target(genome))
+    if targets.all(
+      each => each.number != next.number or each.to < next.from or next.to < each.from
+    ) {
+      targets.push(next)
+    }
+  }
+
+  Wishes { targets, both_sides: any_limit(targets[0]), either_side: any_limit(targets[0]) }
+}
+
+// A limit is close to the distance to some position, so that it's often met exactly or just missed.
+fn any_limit(place: Target) -> Int? {
+  if Sim.below(2) == 0 { return none }
+  positions = place.chromosome.positions
+  position = positions[Sim.below(positions.size)]
+  max(max(place.from - position, position - place.to) - Sim.below(3), 0)
+}
+
+pub fn Wishes.options(self) -> Text {
+  @targets.map(each => "--target {each.chromosome.name}:{each.from}-{each.to}").join(" ")
+    + (@both_sides.map(limit => " --both-sides {limit}") else "")
+    + (@either_side.map(limit => " --either-side {limit}") else "")
 }
 
 pub fn any_letters(size: Size) -> Text {

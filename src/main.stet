@@ -3,13 +3,15 @@ import cli
 import cores
 import io
 import system
+import ./criteria { Criteria, Limit, Limits }
 import ./genome { Genome }
 import ./listing { Listing }
 import ./names { Roster }
 import ./pieces { Input, with_input }
 import ./population
-import ./ranking { Contest, Ranking, Top }
+import ./ranking { Contest, Ranking, Top, lines_in_section }
 import ./seedlings { BadLine }
+import ./selection { Selector, Table }
 import ./sieve { Sieve }
 import ./spares { Pile, Spares }
 import ./target { Target }
@@ -19,16 +21,29 @@ import ./target { Target }
 // SEEDLINGS, or - for standard input, has a name and a row of letters on each line: A for
 // cultivated, B for wild, H for both and - for unknown.
 type Command =
-  | segments(map: cli.File, seedlings: cli.FileOrDash)    // list each seedling's segments
-  | rank(map: cli.File, seedlings: cli.FileOrDash, Rank)  // put those with the least drag first
+  | segments(map: cli.File, seedlings: cli.FileOrDash)        // list each seedling's segments
+  | rank(map: cli.File, seedlings: cli.FileOrDash, Rank)      // put those with the least drag first
+  | select(map: cli.File, seedlings: cli.FileOrDash, Select)  // pick by targets, drag and share
 
 data Rank {
   target: Text,  // the wild region to keep, such as chr3:1500 or chr3:1500-1900
   top: Top?,     // print only the best N that are recommended
 }
 
+data Select {
+  targets: Regions,     // a wild region to keep, as in rank; give one or more
+  both_sides: Limit?,   // allow at most N bases of drag on each side of every target
+  either_side: Limit?,  // ask for at most N on at least one side of every target
+}
+
+type Regions = List<Text> where it.size > 0
+
 Command is cli.Cli
 Rank is cli.Cli { target as "--target REGION", top as "--top N" }
+
+Select is cli.Cli {
+  targets as "--target REGION", both_sides as "--both-sides N", either_side as "--either-side N"
+}
 
 // The input was read, but something in it is wrong.
 type BadInput { message: Text }
@@ -127,12 +142,48 @@ fn rank(genome: Genome, file: cli.FileOrDash, place: Target, top: Top?) {
   if not ranked.has_candidates() { Log.line("segfind: no seedling is recommended") }
 }
 
+// Prints nothing until every row is read, as `rank` does.
+fn select(genome: Genome, file: cli.FileOrDash, options: Select) {
+  limits = Limits { both_sides: options.both_sides, either_side: options.either_side }
+  wanted = Criteria(genome, target.parse_all(genome, options.targets), limits)
+  selector = Selector(wanted)
+  var (table, roster) = with_input(file.path(), (take input) => {
+    population.fold(
+      genome,
+      input,
+      ranking_piece,
+      Table(),
+      (piece, edit roll) => selector.read_piece(piece, edit roll),
+      (edit so_far, take lines, _) => so_far.add(lines),
+    )
+  })
+
+  refuse_if_empty(roster, file)
+  table.finish()
+  io.write_stdout(selection.header(wanted.targets.size))
+  count = table.selected.size()
+  cores.fold(
+    List.filled_by(count.ceil_div(lines_in_section), number => number * lines_in_section),
+    :in_order,
+    (),
+    start => table.selected.write(start, min(start + lines_in_section, count), Spares.get()),
+    (_, take lines) => {
+      size = lines.size
+      spares.print(lines, size)
+    },
+  )
+
+  for lines in table.others { io.write_stdout(lines) }
+  if count == 0 { Log.line("segfind: no seedling is selected") }
+}
+
 fn run(command: Command) {
-  (:segments(map, file) | :rank(map, file, _)) = command
+  (:segments(map, file) | :rank(map, file, _) | :select(map, file, _)) = command
   genome = read_map(map)
   match command {
     :segments(_, _) => list_segments(genome, file)
     :rank(_, _, options) => rank(genome, file, target.parse(genome, options.target), options.top)
+    :select(_, _, options) => select(genome, file, options)
   } catch BadLine(bad) {
     fail bad_line(file.text(), bad.number, bad.problem.message())
   }

@@ -245,6 +245,8 @@ test "input with no seedlings is a mistake" with scenarios {
     write_file("rows", rows)
     expect run_command("segments map {file}", input: input)
       == CommandResult { exit_code: 1, stdout: listing.header, stderr }
+    expect run_command("select map {file} --target c:30", input: input)
+      == CommandResult { exit_code: 1, stderr }
     for option in ["", " --top 1"] {
       expect run_command("rank map {file} --target c:30{option}", input: input)
         == CommandResult { exit_code: 1, stderr }
@@ -298,6 +300,156 @@ test "rank refuses an option that's given twice" with scenarios {
   })
 }
 
+// Each position after the first is a multiple of 100.
+fn map_from_one(chromosome: Str, size: Size) -> Text {
+  "{chromosome} 1\n" + even_map(chromosome, size - 1, 100)
+}
+
+const two_chromosomes = map_from_one("chr1", 7) + map_from_one("chr2", 5)
+const one_chromosome = map_from_one("chr1", 11)
+
+fn select_header(targets: Size) -> Text {
+  columns = List.filled_by(targets, at => " verdict_{at + 1} left_{at + 1} right_{at + 1}")
+  tabbed("rank seedling status cultivated_min cultivated_max{columns.join("")}")
+}
+
+// Runs select on a file and on standard input, which have to agree.
+fn selected(map_text: Str, rows: Str, options: Str) -> CommandResult {
+  var ran = CommandResult {}
+  with_tool(() => {
+    write_file("map", map_text)
+    write_file("rows", rows)
+    ran = run_command("select map rows {options}")
+    expect run_command("select map - {options}", input: rows) == ran
+  })
+
+  ran
+}
+
+test "select puts the most cultivated first, and gives everyone's shares" with scenarios {
+  rows = """
+    none AAAAAAAAAAAA
+    short AAHHAAABBBBB
+    half AAHHAAAHHHHH
+    blank ------------
+    long AHHHHAAAAAAA
+    ends AAHHAAA-AA--
+    strays AHHHHAAA-HAA
+    jump AABBAAAAAAAA
+    """
+  lines = """
+    1 long selected 75.10 84.95 recommended 198 199
+    2 strays selected 75.10 84.95 recommended 198 199
+    3 jump selected 70.10 89.90 recommended 99 99
+    4 half selected 65.05 74.95 recommended 99 99
+    5 ends selected 55.15 94.95 recommended 99 99
+    6 short selected 45.05 54.95 recommended 99 99
+    - none lacking 100.00 100.00 cultivated - -
+    - blank unclear 0.00 100.00 unclear - -
+    """
+  expect selected(two_chromosomes, rows, "--target chr1:200-300")
+    == CommandResult { stdout: select_header(1) + tabbed(lines) }
+}
+
+test "select holds the drag to both limits" with scenarios {
+  rows = """
+    wide AAHHHHHHHAA
+    left AAAAHHHHAAA
+    right AAAHHHAAAAA
+    far AAAAHHHHHAA
+    mid AAAHHHHAAAA
+    stray AAAAHHHAHBB
+    gap AAA-HHHAAAA
+    """
+  lines = """
+    1 right selected 80.05 89.95 recommended 199 99
+    2 left selected 75.05 84.95 recommended 99 299
+    - wide too-long 60.05 69.95 recommended 299 399
+    - far too-long 70.05 79.95 recommended 99 399
+    - mid too-long 75.05 84.95 recommended 199 199
+    - stray too-long 55.00 64.90 recommended 99 500
+    - gap too-long 75.05 89.95 recommended 199 199
+    """
+  expect selected(one_chromosome, rows, "--target chr1:400-500 --both-sides 299 --either-side 99")
+    == CommandResult { stdout: select_header(1) + tabbed(lines) }
+}
+
+test "select gives the first status that fits any target" with scenarios {
+  rows = """
+    p1 HHHHHHHAAAAA
+    p2 HHHHHHHAAHAA
+    p3 AAHHAAAAAHAA
+    p4 AAAAAAA-----
+    p5 AAHHAAAAHHHH
+    p6 AAHHAAAAHHAA
+    p7 AHHHHAAAHHHH
+    """
+  lines = """
+    1 p6 selected 70.15 89.90 recommended 198 99 recommended 149 149
+    2 p5 selected 65.10 79.90 recommended 198 200 recommended 149 149
+    - p1 lacking 70.00 70.00 cultivated - - recommended 249 350
+    - p2 too-long 70.00 70.00 unclear - - recommended 249 350
+    - p3 unclear 85.05 94.95 unclear - - recommended 149 149
+    - p4 lacking 60.00 100.00 unclear - - cultivated - -
+    - p7 too-long 55.15 69.90 recommended 198 200 recommended 248 249
+    """
+  expect selected(two_chromosomes, rows, "--target chr2:200 --target chr1:250 --both-sides 200")
+    == CommandResult { stdout: select_header(2) + tabbed(lines) }
+}
+
+test "select stops a side short of the next target" with scenarios {
+  rows = """
+    joined AHHHHHHHHAA
+    apart AAHHAAHHHAA
+    stray AAHHHAHHHAA
+    one AAHHHHHHAHH
+    """
+  lines = """
+    1 apart selected 65.10 84.90 recommended 199 99 recommended 99 199
+    2 stray selected 60.05 69.95 recommended 499 99 recommended 99 499
+    3 joined selected 55.10 64.95 recommended 499 99 recommended 198 499
+    - one unclear 55.00 59.95 unclear - - recommended 99 499
+    """
+  expect selected(one_chromosome, rows, "--target chr1:700-800 --target chr1:200")
+    == CommandResult { stdout: select_header(2) + tabbed(lines) }
+}
+
+test "select says so if no seedling is selected" with scenarios {
+  rows = """
+    p1 HHHAAAAAAAAA
+    p2 AAHAAAAAAAAA
+    p3 AAAAHHHBBHHA
+    """
+  lines = """
+    - p1 too-long 85.05 90.00 recommended 199 99
+    - p2 unclear 100.00 100.00 unclear - -
+    - p3 lacking 55.10 69.95 cultivated - -
+    """
+  expect selected(two_chromosomes, rows, "--target chr1:200 --either-side 0") == CommandResult {
+    stdout: select_header(1) + tabbed(lines),
+    stderr: "segfind: no seedling is selected\n",
+  }
+}
+
+test "select refuses targets that overlap" with scenarios {
+  options = "--target chr1:300-400 --target chr2:300 --target chr1:100-300"
+  expect selected(two_chromosomes, "p1 AAAAAAAHHHHH", options)
+    == CommandResult { exit_code: 2, stderr: "segfind: two targets overlap\n" }
+}
+
+test "select refuses a wrong or repeated option" with scenarios {
+  (options, complaint) = each(
+    ("", "--target"),
+    ("--target c:30 --target d:21", "has to lie within"),
+    ("--target c:30 --both-sides -1", "--both-sides"),
+    ("--target c:30 --either-side 1.5", "--either-side"),
+    ("--target c:30 --both-sides 5 --both-sides 5", "--both-sides was given twice"),
+    ("--either-side 5 --target c:30 --either-side 6", "--either-side was given twice"),
+  )
+  ran = selected(map, "a HHHHHHH", options)
+  expect ran.exit_code == 2 and ran.stdout == "" and ran.stderr.contains(complaint)
+}
+
 // Spaces at the ends of its lines make a file take several reads.
 fn padded(lines: Str, width: Size) -> Text {
   lines.lines().map(line => line.pad_end(width) + "\n").join("")
@@ -343,7 +495,8 @@ test "a file that changes is read as it was or as it is, or else refused" with s
   (before, after) = versions_of(path)
   width = each(3000, 20_000)
   is_in_place = each(false, true)
-  command = each("segments map rows", "rank map rows --target c:30")
+  command =
+    each("segments map rows", "rank map rows --target c:30", "select map rows --target c:30")
   with_tool(() => {
     write_file("map", "c 10\nc 20\nc 30\nc 40")
     write_file("rows", "a HHHH\nb AHHA")
@@ -439,6 +592,26 @@ test "rank prints what the plain version does" (count: u8, few: u8?) with scenar
       expect ran == CommandResult {
         stdout: tabbed(rank_header) + lines,
         stderr: if lines.starts_with("1\t") { "" } else { "segfind: no seedling is recommended\n" },
+      }
+    }
+  })
+}
+
+test "select prints what the plain version does" (count: u8) with scenarios {
+  cross = crosses.any_cross(count % 32)
+  found = plain.read(cross.genome, cross.rows)
+  wanted = crosses.any_wishes(cross.genome)
+  with_tool(() => {
+    write_file("map", cross.map)
+    write_file("rows", cross.rows)
+    ran = run_command("select map rows {wanted.options()}")
+    if found.complaint("rows") is some(stderr) {
+      expect ran == CommandResult { exit_code: 1, stderr }
+    } else {
+      lines = plain.selection(cross.genome, found.seedlings, wanted)
+      expect ran == CommandResult {
+        stdout: select_header(wanted.targets.size) + lines,
+        stderr: if lines.starts_with("1\t") { "" } else { "segfind: no seedling is selected\n" },
       }
     }
   })

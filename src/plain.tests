@@ -1,8 +1,9 @@
-// The plain version of both commands. It takes one line at a time, keeps whole names and records,
+// The plain version of the commands. It takes one line at a time, keeps whole names and records,
 // and gets its segments from the plain scan. It shares only the map and the target with the
 // program.
 import unicode
 import ./burden { Burden, Change }
+import ./crosses { Wishes }
 import ./genome { Chromosome, Genome }
 import ./model
 import ./target { Target }
@@ -30,7 +31,7 @@ pub fn read(genome: Genome, file: [u8]) -> Population {
   Population { seedlings, fault: none }
 }
 
-// Returns what both commands say about a file that has a mistake.
+// Returns what the commands say about a file that has a mistake.
 pub fn Population.complaint(self, file: Str) -> Text? {
   if @fault is some(fault) { return "segfind: {file}, {fault}\n" }
   if @seedlings.is_empty() { "segfind: {file} lists no seedlings\n" } else { none }
@@ -125,4 +126,77 @@ pub fn ranking(genome: Genome, seedlings: [Seedling], place: Target, top: Int?) 
 
 fn change_text(change: Change?) -> Text {
   if change is some(known) { "{known.after}-{known.before}" } else { "-" }
+}
+
+// Returns the lines that `select` prints under its header.
+pub fn selection(genome: Genome, seedlings: [Seedling], wanted: Wishes) -> Text {
+  var chosen = List<(i128, Text)>(), others = ""
+  for seedling in seedlings {
+    var least: i128 = 0, most: i128 = 0, all: i128 = 0
+    for chromosome in genome.chromosomes {
+      positions = chromosome.positions
+      (low, high) = model.copies(letters_of(chromosome, seedling.row), positions)
+      (least, most) = (least + low, most + high)
+      all += 2 * i128(positions[positions.size - 1] - positions[0] + 1)
+    }
+
+    (status, fields) = at_targets(genome, seedling.row, wanted)
+    shares = "{percentage(least, all, :floor)} {percentage(most, all, :ceiling)}"
+    line = "{seedling.name} {status} {shares}{fields}\n"
+    if status == "selected" { chosen.push((least, line)) } else { others += "- {line}" }
+  }
+
+  chosen.sort_with((a, b) => a.0 > b.0)
+  var out = ""
+  for at, (_, line) in chosen { out += "{at + 1} {line}" }
+  (out + others).replace(" ", "\t")
+}
+
+fn percentage(part: i128, whole: i128, rounding: Round) -> Text {
+  hundredths = Int(part.mul_div(10_000, whole, rounding) else panic("a map has bases"))
+  "{hundredths / 100}.{(hundredths % 100).zero_pad(2)}"
+}
+
+// Returns a seedling's status, and its fields for all the targets.
+fn at_targets(genome: Genome, row: [u8], wanted: Wishes) -> (Text, Text) {
+  var faults = List<Text>(), fields = ""
+  for place in wanted.targets {
+    (letters, positions) = (letters_of(place.chromosome, row), place.chromosome.positions)
+    if model.is_spanned(letters, positions, place.from, place.to, "BH") {
+      (left, right) = sides(burden(genome, row, place), place, wanted.targets)
+      fields += " recommended {left} {right}"
+      if wanted.both_sides is some(limit) and not (left <= limit and right <= limit) {
+        faults.push("too-long")
+      }
+
+      if wanted.either_side is some(limit) and not (left <= limit or right <= limit) {
+        faults.push("too-long")
+      }
+    } else if model.is_spanned(letters, positions, place.from, place.to, "A") {
+      fields += " cultivated - -"
+      faults.push("lacking")
+    } else {
+      fields += " unclear - -"
+      faults.push("unclear")
+    }
+  }
+
+  for status in ["lacking", "too-long", "unclear"] {
+    if faults.has(status) { return (status, fields) }
+  }
+
+  ("selected", fields)
+}
+
+// Splits `rank`'s drag in two, and cuts each part short at any target that it runs into.
+fn sides(found: Burden, place: Target, targets: [Target]) -> (Int, Int) {
+  var low: Int = found.left.map(change => change.after + 1) else place.chromosome.positions[0]
+  var high = place.to + (found.drag_max - (place.from - low))
+  for other in targets {
+    if other.chromosome.name != place.chromosome.name { continue }
+    if low <= other.to < place.from { low = other.to + 1 }
+    if place.to < other.from <= high { high = other.from - 1 }
+  }
+
+  (place.from - low, high - place.to)
 }

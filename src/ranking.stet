@@ -305,7 +305,7 @@ pub fn Ranking.has_candidates(self) -> Bool { @candidates.size() > 0 }
 // Some of the table's lines, which a core can write by itself.
 pub type Section = ranked(start: Size, end: Size) | set_aside(group: Size)
 
-const lines_in_section = 2048
+pub const lines_in_section = 2048
 
 // Sorts the candidates, and returns the sections of a table of every seedling, or of just the `top`
 // best that are recommended.
