@@ -74,6 +74,14 @@ fn room_around(own: Target, targets: [Target]) -> Sides {
   room
 }
 
+// The text starts with a row, whose letters needn't have been checked.
+pub inline fn Criteria.are_all_recommended(self, text: [u8]) -> Bool {
+  proved require @genome.tested <= text.size
+  claim result == every place in @targets { is_recommended(text[..@genome.tested], place) }
+
+  @targets.all(place => verdict.judge(place.chromosome.letters(text), place) == :recommended)
+}
+
 // Replaces `findings` with one for each target. `letters` is that row of the scan.
 pub inline fn Criteria.examine(
   self,

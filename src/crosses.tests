@@ -37,7 +37,7 @@ fn any_target(genome: Genome) -> Text {
 }
 
 // What `select` is asked for.
-pub data Wishes { targets: List<Target>, both_sides: Int?, either_side: Int? }
+pub data Wishes { targets: List<Target>, both_sides: Int?, either_side: Int?, top: Int? }
 
 pub fn any_wishes(genome: Genome) -> Wishes {
   var targets = List<Target>()
@@ -50,7 +50,12 @@ pub fn any_wishes(genome: Genome) -> Wishes {
     }
   }
 
-  Wishes { targets, both_sides: any_limit(targets[0]), either_side: any_limit(targets[0]) }
+  Wishes {
+    targets,
+    both_sides: any_limit(targets[0]),
+    either_side: any_limit(targets[0]),
+    top: if Sim.below(2) == 0 { none } else { 1 + Sim.below(4) },
+  }
 }
 
 // A limit is close to the distance to some position, so that it's often met exactly or just missed.
@@ -65,6 +70,7 @@ pub fn Wishes.options(self) -> Text {
   @targets.map(each => "--target {each.chromosome.name}:{each.from}-{each.to}").join(" ")
     + (@both_sides.map(limit => " --both-sides {limit}") else "")
     + (@either_side.map(limit => " --either-side {limit}") else "")
+    + (@top.map(count => " --top {count}") else "")
 }
 
 pub fn any_letters(size: Size) -> Text {

@@ -34,6 +34,7 @@ data Select {
   targets: Regions,     // a wild region to keep, as in rank; give one or more
   both_sides: Limit?,   // allow at most N bases of drag on each side of every target
   either_side: Limit?,  // ask for at most N on at least one side of every target
+  top: Top?,            // print only the best N that are selected
 }
 
 type Regions = List<Text> where it.size > 0
@@ -42,7 +43,10 @@ Command is cli.Cli
 Rank is cli.Cli { target as "--target REGION", top as "--top N" }
 
 Select is cli.Cli {
-  targets as "--target REGION", both_sides as "--both-sides N", either_side as "--either-side N"
+  targets as "--target REGION",
+  both_sides as "--both-sides N",
+  either_side as "--either-side N",
+  top as "--top N"
 }
 
 // The input was read, but something in it is wrong.
@@ -146,7 +150,7 @@ fn rank(genome: Genome, file: cli.FileOrDash, place: Target, top: Top?) {
 fn select(genome: Genome, file: cli.FileOrDash, options: Select) {
   limits = Limits { both_sides: options.both_sides, either_side: options.either_side }
   wanted = Criteria(genome, target.parse_all(genome, options.targets), limits)
-  selector = Selector(wanted)
+  selector = Selector(wanted, options.top)
   var (table, roster) = with_input(file.path(), (take input) => {
     population.fold(
       genome,
@@ -154,12 +158,12 @@ fn select(genome: Genome, file: cli.FileOrDash, options: Select) {
       ranking_piece,
       Table(),
       (piece, edit roll) => selector.read_piece(piece, edit roll),
-      (edit so_far, take lines, _) => so_far.add(lines),
+      (edit so_far, take lines, _) => so_far.add(selector, lines),
     )
   })
 
   refuse_if_empty(roster, file)
-  table.finish()
+  table.finish(selector)
   io.write_stdout(selection.header(wanted.targets.size))
   count = table.selected.size()
   cores.fold(

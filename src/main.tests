@@ -431,6 +431,45 @@ test "select says so if no seedling is selected" with scenarios {
   }
 }
 
+test "select goes by the least share before it's rounded" with scenarios {
+  map_text = "chr1 1\nchr1 1000\nchr1 2000\nchr1 3000\nchr1 4000\nchr1 4001\nchr1 3000000\nchr2 7"
+  rows = """
+    a AHHAAHAH
+    b AHHAAAAB
+    c AHHAAAAA
+    d AHHAAAAH
+    e AHHAAAHA
+    f AAAAAAAA
+    """
+  lines = """
+    1 c selected 99.95 99.99 recommended 998 999
+    2 a selected 99.95 99.99 recommended 998 999
+    3 d selected 99.95 99.99 recommended 998 999
+    4 b selected 99.95 99.99 recommended 998 999
+    """
+  expect selected(map_text, rows, "--target chr1:1000-2000 --top 4")
+    == CommandResult { stdout: select_header(1) + tabbed(lines) }
+}
+
+test "only selected seedlings fill the top" with scenarios {
+  rows = "none AAAAAAA\nlone AAHAAAA\nlong AHHHAAA\nshort AAHHABB"
+  expect selected(map, rows, "--target c:30 --either-side 9 --top 3") == CommandResult {
+    stdout: select_header(1) + tabbed("1 short selected 50.96 68.27 recommended 9 19"),
+  }
+
+  expect selected(map, rows, "--target c:30 --either-side 8 --top 3")
+    == CommandResult { stdout: select_header(1), stderr: "segfind: no seedling is selected\n" }
+}
+
+test "select prints nothing if a later row is bad, even one that couldn't be selected"
+    with scenarios {
+  option = each("", " --top 1")
+  with_tool(() => {
+    expect run_command("select map - --target c:30{option}", input: "a HHHHHHH\nb AAAAAA?\n")
+      == CommandResult { exit_code: 1, stderr: "segfind: -, line 2: letter 7 isn't A, B, H or -\n" }
+  })
+}
+
 test "select refuses targets that overlap" with scenarios {
   options = "--target chr1:300-400 --target chr2:300 --target chr1:100-300"
   expect selected(two_chromosomes, "p1 AAAAAAAHHHHH", options)
@@ -441,6 +480,8 @@ test "select refuses a wrong or repeated option" with scenarios {
   (options, complaint) = each(
     ("", "--target"),
     ("--target c:30 --target d:21", "has to lie within"),
+    ("--target c:30 --top 0", "--top"),
+    ("--target c:30 --top 1 --top 2", "--top was given twice"),
     ("--target c:30 --both-sides -1", "--both-sides"),
     ("--target c:30 --either-side 1.5", "--either-side"),
     ("--target c:30 --both-sides 5 --both-sides 5", "--both-sides was given twice"),

@@ -148,8 +148,8 @@ pub fn selection(genome: Genome, seedlings: [Seedling], wanted: Wishes) -> Text 
 
   chosen.sort_with((a, b) => a.0 > b.0)
   var out = ""
-  for at, (_, line) in chosen { out += "{at + 1} {line}" }
-  (out + others).replace(" ", "\t")
+  for at, (_, line) in chosen.first_items(wanted.top else chosen.size) { out += "{at + 1} {line}" }
+  (if wanted.top is none { out + others } else { out }).replace(" ", "\t")
 }
 
 fn percentage(part: i128, whole: i128, rounding: Round) -> Text {

@@ -1,8 +1,10 @@
 // Makes each seedling's line of the table that `select` prints, and puts the lines in order.
 import cpu/simd512
+import ./blocks
 import ./criteria { Criteria, Finding, Status }
 import ./gauge { Gauge }
 import ./pieces { Piece }
+import ./ranking { Top }
 import ./scan { Scan }
 import ./seedlings { Roll, Seedling }
 import ./share
@@ -17,11 +19,11 @@ pub fn header(targets: Size) -> Text {
 }
 
 // What's being asked for, and all that's prepared for it.
-pub type Selector { criteria: read Criteria, gauge: Gauge }
+pub type Selector { criteria: read Criteria, gauge: Gauge, top: Top? }
   claim identical(@gauge.genome, @criteria.genome)
 
-pub fn Selector.new(criteria: Criteria) -> Selector {
-  Selector { criteria, gauge: Gauge(criteria.genome) }
+pub fn Selector.new(criteria: Criteria, top: Top?) -> Selector {
+  Selector { criteria, gauge: Gauge(criteria.genome), top }
 }
 
 // One piece's lines.
@@ -38,18 +40,22 @@ pub fn Selector.read_piece(self, piece: Piece, edit roll: Roll) -> Lines {
   lines
 }
 
-// Reads whole lines of seedlings.
+// Reads whole lines of seedlings. If only the top is wanted, a row that isn't recommended at every
+// target just has its letters checked.
 simd fn Selector.read(self, text: [u8], edit roll: Roll, edit scan: Scan, edit lines: Lines) {
   simd512.enable()
   var batch = List<Seedling>(), at: Size = 0
   while roll.next(text, edit at) is some(line) {
-    if not scan.add(text[line.seedling.row_start..]) {
+    row = text[line.seedling.row_start..]
+    is_wanted = @top is none or @criteria.are_all_recommended(row)
+    is_valid = if is_wanted { scan.add(row) } else { blocks.are_letters(row, roll.tested) }
+    if not is_valid {
       roll.refuse(text, at)
       continue
     }
 
     roll.accept(text, edit at, line)
-    batch.push(line.seedling)
+    if is_wanted { batch.push(line.seedling) }
     if scan.is_full() { @enter_batch(text, edit batch, edit scan, edit lines) }
   }
 
@@ -67,9 +73,11 @@ simd fn Selector.enter_batch(
   genome = @gauge.genome
   var findings = List<Finding>(), line = Sheet(0)
   for row, own in share.measure(@gauge, edit scan) {
+    if not lines.selected.admits(own.least) { continue }
     Seedling { name_start, name_end, row_start } = batch[row]
     @criteria.examine(text[row_start..row_start + genome.tested], scan, row, edit findings)
     status = @criteria.limits.status(findings)
+    if status != :selected and @top is not none { continue }
     line.clear()
     write_line(
       edit line,
@@ -86,6 +94,7 @@ simd fn Selector.enter_batch(
     }
   }
 
+  lines.selected.trim(@top)
   batch.clear()
   scan.clear()
 }
@@ -137,9 +146,10 @@ pub type Table {
 
 pub fn Table.new() -> Table { Table {} }
 
-pub fn Table.add(edit self, take lines: Lines) {
+pub fn Table.add(edit self, selector: Selector, take lines: Lines) {
   @selected.append(lines.selected)
+  @selected.trim(selector.top)
   if not lines.others.is_empty() { @others.push(take lines.others) }
 }
 
-pub fn Table.finish(edit self) { @selected.sort() }
+pub fn Table.finish(edit self, selector: Selector) { @selected.keep_best(selector.top) }
