@@ -200,6 +200,111 @@ def test_the_top_is_found_while_the_cores_sieves_narrow():
         assert run(*rank[:2], "-", *rank[3:], "--top", "21", rows=file.read()) == table[:21]
 
 
+COPIES = {"cultivated": 2, "both": 1, "wild": 0}
+
+
+def plain_copies(scan, positions):
+    """Returns the fewest and the most cultivated copies, from one chromosome's lines."""
+    segments = [(COPIES[kind], first, last) for kind, first, last, *_ in scan if kind in COPIES]
+    parts = [(last - first + 1, copies, copies) for copies, first, last in segments]
+    for (one, _, after), (other, before, _) in zip(segments, segments[1:]):
+        parts.append((before - after - 1, min(one, other), max(one, other)))
+    parts.append((positions[-1] - positions[0] + 1 - sum(part[0] for part in parts), 0, 2))
+    return sum(size * low for size, low, _ in parts), sum(size * high for size, _, high in parts)
+
+
+def plain_finding(scan, letters, positions, start, end, targets):
+    """Returns a verdict and two drags. `targets` has the ranges of all those on the chromosome."""
+    known = [(position, letter) for position, letter in zip(positions, letters) if letter != "-"]
+    before = [at for at, (position, _) in enumerate(known) if position <= start][-1:]
+    after = [at for at, (position, _) in enumerate(known) if position >= end][:1]
+    span = {letter for _, letter in known[before[0] : after[0] + 1]} if before and after else None
+    if not span or ("A" in span and len(span) > 1):
+        return "unclear", "-", "-"
+    if "A" in span:
+        return "cultivated", "-", "-"
+    stops = [line[1:3] for line in scan if line[0] == "cultivated"] + targets
+    low = max([positions[0]] + [last + 1 for _, last in stops if last < start])
+    high = min([positions[-1]] + [first - 1 for first, _ in stops if first > end])
+    return "recommended", start - low, high - end
+
+
+def check_selection(chromosomes, lines, targets, both, either):
+    """Compares select's tables with the plain one, and returns that. No target is a single base."""
+
+    @functools.cache
+    def examine(name, letters):
+        positions, own = chromosomes[name], [each[1:] for each in targets if each[0] == name]
+        scan = plain_scan(letters, positions)
+        findings = {(name, *each): plain_finding(scan, letters, positions, *each, own) for each in own}
+        return *plain_copies(scan, positions), findings
+
+    copies = 2 * sum(each[-1] - each[0] + 1 for each in chromosomes.values())
+    chosen, others = [], []
+    for seedling, row in map(str.split, lines):
+        least, most, found = 0, 0, {}
+        for name, positions in chromosomes.items():
+            low, high, findings = examine(name, row[: len(positions)])
+            least, most, row = least + low, most + high, row[len(positions) :]
+            found.update(findings)
+        verdicts = [each[0] for each in found.values()]
+        drags = [each[1:] for each in found.values() if each[0] == "recommended"]
+        if "cultivated" in verdicts:
+            status = "lacking"
+        elif any(max(drag) > both or min(drag) > either for drag in drags):
+            status = "too-long"
+        else:
+            status = "unclear" if "unclear" in verdicts else "selected"
+        shares = [10_000 * least // copies, -(-10_000 * most // copies)]
+        line = [seedling, status, *(f"{share // 100}.{share % 100:02}" for share in shares)]
+        line += [str(field) for each in targets for field in found[each]]
+        (chosen if status == "selected" else others).append((least, line))
+    chosen.sort(key=lambda entry: -entry[0])
+    best = [[str(at + 1), *line] for at, (_, line) in enumerate(chosen)]
+    table = best + [["-", *line] for _, line in others]
+
+    options = [f"--target={name}:{start}-{end}" for name, start, end in targets]
+    options += ["--both-sides", str(both), "--either-side", str(either)]
+    assert run("select", "map", "rows", *options, rows="") == table
+    assert run("select", "map", "-", *options, rows="".join(lines)) == table
+    for top in [1, 20, 5000, 2**63 - 1]:
+        assert run("select", "map", "rows", *options, "--top", str(top), rows="") == best[:top]
+    return table
+
+
+def test_select_matches_the_plain_version_on_all_cores():
+    """Each plant has a twin far away in the file, so that ties cross the pieces and the sort's parts."""
+    chromosomes, lines = write_panel(50_000, lambda at: f"p{at}")
+    lines += ["twin-" + line for line in lines]
+    with open("rows", "w") as file:
+        file.writelines(lines)
+    one, two = chromosomes["c1"], chromosomes["c2"]
+    table = check_selection(chromosomes, lines, [("c1", one[9], one[9] + 1)], 10**8, 10**8)
+    assert table[40_000][2] == "selected"
+
+    targets = [("c1", one[12] + 1, one[13]), ("c2", two[0], two[1] + 1), ("c1", one[8], one[9])]
+    table = check_selection(chromosomes, lines, targets, 6 * 10**7, 2 * 10**7)
+    assert {line[2] for line in table} == {"selected", "lacking", "too-long", "unclear"}
+
+
+def test_select_is_exact_on_long_rows_of_the_widest_map():
+    sizes = [1, 63, 64, 65, 129, 1000, 4200]
+    chromosomes = {f"c{size}": sorted(rng.sample(range(2**60), size)) for size in sizes}
+    spanned = sum(each[-1] - each[0] + 1 for each in chromosomes.values())
+    chromosomes["last"] = [spanned + 1, 2**63 - 1]
+    write_map(chromosomes)
+    lines = []
+    for number in range(200):
+        errors, unknowns = rng.choice([0, 0.01, 0.5]), rng.choice([0, 0.05, 0.6, 0.99])
+        row = "".join(simulate(len(each), errors, unknowns) for each in chromosomes.values())
+        lines.append(f"s{number} {row}\n")
+    with open("rows", "w") as file:
+        file.writelines(lines)
+    positions = chromosomes["c4200"]
+    targets = [("c4200", positions[at], positions[at + 1]) for at in (2047, 1900)]
+    assert check_selection(chromosomes, lines, targets, 2**63 - 1, 2**58)[20][2] == "selected"
+
+
 def test_the_first_bad_line_ends_a_listing_that_cores_share():
     _, lines = write_panel(20_000, lambda at: f"p{at}")
     lines[15_000], lines[15_900] = lines[3], "worse\n"
@@ -214,7 +319,8 @@ def test_the_first_bad_line_ends_a_listing_that_cores_share():
 
 def test_a_pipe_that_nothing_filled_is_a_mistake():
     write_map({"1": [10, 20]})
-    for command, lines in [(["segments"], 1), (["rank", "--target", "1:15"], 0)]:
+    target = ["--target", "1:15"]
+    for command, lines in [(["segments"], 1), (["rank", *target], 0), (["select", *target], 0)]:
         done = subprocess.run([PROGRAM, *command, "map", "-"], input=b"", capture_output=True)
         assert (done.returncode, done.stderr) == (1, b"segfind: - lists no seedlings\n")
         assert len(done.stdout.splitlines()) == lines
@@ -233,6 +339,8 @@ test_segments_match_a_plain_scan()
 test_the_best_of_a_large_population_is_found()
 test_cores_that_share_a_file_match_the_plain_version()
 test_the_top_is_found_while_the_cores_sieves_narrow()
+test_select_matches_the_plain_version_on_all_cores()
+test_select_is_exact_on_long_rows_of_the_widest_map()
 test_the_first_bad_line_ends_a_listing_that_cores_share()
 test_a_pipe_that_nothing_filled_is_a_mistake()
 test_a_closed_pipe_ends_it_quietly()
