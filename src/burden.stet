@@ -1,7 +1,7 @@
 // Measures the unwanted wild material that a recommended seedling would bring to the next cross.
 import cpu/simd512
 import ./blocks { bit_before, bit_from, is_set }
-import ./gauge { Gauge }
+import ./gauge { Gauge, bases_in_runs }
 import ./genome { Genome, Position }
 import ./rules/drag { Amounts, Reach, amounts_of, first_of, last_of, reach_in, widest_drag }
 import ./rules/strand { Strand, starts_of }
@@ -110,6 +110,12 @@ pub simd fn measure(gauge: Gauge, target: Target, edit scan: Scan) -> List<Measu
   simd512.enable()
   scan.find_lones()
   cultivated = gauge.measure_runs(edit scan, :cultivated)
+  prove every row in 0..scan.rows {
+    cultivated[row] == drag.cultivated_bases(gauge.genome, scan.strand(row), gauge.genome.tested)
+  } by {
+    cultivated_runs_are_segments(gauge.genome, scan.strand(row), gauge.genome.tested)
+  }
+
   List.filled_by(scan.rows, row => measure_row(gauge, target, scan, row, Int(cultivated[row])))
 }
 
@@ -169,7 +175,9 @@ inline fn measure_row(
 // Returns the range of letters, on the target's chromosome, between the cultivated segments on each
 // side of it.
 pub inline fn between_cultivated(target: Target, scan: Scan, row: Size) -> (Int, Int) {
-  spec is_scanned = row < scan.rows and scan.has_runs(row, :cultivated)
+  spec is_scanned = row < scan.rows
+    and scan.has_runs(row, :cultivated)
+    and target.chromosome.end() <= scan.layout.tested
   claim 0 <= result.0 <= target.left and target.right < result.1 <= target.chromosome.positions.size
   claim if is_scanned
       and is_around_target(scan.strand(row), target, reach_in(scan.strand(row), target)) {
@@ -178,9 +186,20 @@ pub inline fn between_cultivated(target: Target, scan: Scan, row: Size) -> (Int,
   }
 
   origin = 64 * scan.layout.first_word(row) + target.chromosome.offset
-  end = origin + target.chromosome.positions.size
-  (
-    bit_before(scan.lasts, origin, origin + target.left) + 1 - origin,
-    bit_from(scan.firsts, origin + target.right + 1, end) - origin,
-  )
+  size = target.chromosome.positions.size
+  start = bit_before(scan.lasts, origin, origin + target.left) + 1 - origin
+  end = bit_from(scan.firsts, origin + target.right + 1, origin + size) - origin
+  proof if is_scanned {
+    (strand, offset) = (scan.strand(row), target.chromosome.offset)
+    prove every i in offset..offset + size {
+      is_set(scan.lasts, origin + i - offset) == strand.ends_cultivated(i)
+        and is_set(scan.firsts, origin + i - offset) == strand.starts_cultivated(i)
+    }
+
+    reach = reach_in(strand, target)
+    prove if is_around_target(strand, target, reach) { start == reach.start }
+    prove if is_around_target(strand, target, reach) { end == reach.end }
+  }
+
+  (start, end)
 }

@@ -115,6 +115,7 @@ inline fn Criteria.drag_at(self, at: Size, scan: Scan, row: Size) -> Sides {
 
   (place, room) = (@targets[at], @rooms[at])
   positions = place.chromosome.positions
+  proof burden.reach_ends_at_segments(@genome, place, scan.strand(row))
   (start, end) = burden.between_cultivated(place, scan, row)
   Sides {
     left: min(room.left, place.from - positions[max(start - 1, 0)] - Int(start > 0)),

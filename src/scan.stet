@@ -531,6 +531,7 @@ inline fn Around.previous(self, at: Size, pick: Pick) -> u64 {
   stops = @pure[at] | @wild[at] | @starts[at]
   carried = carried_up(picked(pick, @pure[at], @wild[at]), stops, carry)
   proof if lanes <= at < words_in(@strand) {
+    picks_highest(pick, pure, wild, @starts[at - 1])
     prove every k in 0..64 {
       (has_bit(carried, k) and not has_bit(@starts[at], k)) == pick.has(@strand.before(64 * at + k))
     } by {

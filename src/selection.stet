@@ -5,12 +5,16 @@ import ./criteria { Criteria, Finding, Status }
 import ./gauge { Gauge }
 import ./pieces { Piece }
 import ./ranking { Top }
+import ./rules/choice { Line, Wishes, finding_fields, is_in_order, line_text, percentage_field }
+import ./rules/file { Plant }
 import ./scan { Scan }
 import ./seedlings { Roll, Seedling }
 import ./share
-import ./sheet { Cell, Sheet, cell_of, put, put_number, put_start }
+import ./sheet { Cell, Sheet, cell_of, is_put, put, put_number, put_start }
 import ./shortlist { Shortlist }
 import ./verdict { Verdict }
+
+part proofs/selection
 
 pub fn header(targets: Size) -> Text {
   var text = "rank\tseedling\tstatus\tcultivated_min\tcultivated_max"
@@ -23,16 +27,44 @@ pub type Selector { criteria: read Criteria, gauge: Gauge, top: Top? }
   claim identical(@gauge.genome, @criteria.genome)
 
 pub fn Selector.new(criteria: Criteria, top: Top?) -> Selector {
+  claim identical(result.criteria, criteria) and result.top == top
+
   Selector { criteria, gauge: Gauge(criteria.genome), top }
+}
+
+// These are the plain definition's lines for the plants. If only the top is wanted, they're some of
+// the selected plants' lines.
+pub spec fn Selector.has_lines(self, selected: Shortlist, others: [u8], plants: [Plant]) -> Bool {
+  selected.is_of(@criteria.wishes().selected(plants), @top)
+    and others == if @top is none { @criteria.wishes().others(plants) } else { [] }
+}
+
+// All the plants that were read are entered, or only some if only the top is wanted.
+pub spec fn Selector.has_entered(self, entered: [Plant], all: [Plant]) -> Bool {
+  if @top is none {
+    entered == all
+  } else {
+    every plant in entered { all.has(plant) }
+  }
 }
 
 // One piece's lines.
 pub type Lines {
   pub readonly selected: Shortlist = Shortlist(),
   pub readonly others: List<u8> = [],  // In the order of the input.
+  pub readonly plants: ProofOnly<List<Plant>> = proof_only([]),
+}
+
+pub spec fn Lines.are_right(self, selector: Selector) -> Bool {
+  selector.has_lines(@selected, @others, @plants)
 }
 
 pub fn Selector.read_piece(self, piece: Piece, edit roll: Roll) -> Lines {
+  spec is_new = (old roll).plants.is_empty()
+  claim if succeeds and is_new {
+    result.are_right(self) and @has_entered(result.plants, roll.plants)
+  }
+
   var lines = Lines {}, scan = Scan(@gauge.layout)
   piece.read(text => @read(text, edit roll, edit scan, edit lines))
 
@@ -43,9 +75,29 @@ pub fn Selector.read_piece(self, piece: Piece, edit roll: Roll) -> Lines {
 // Reads whole lines of seedlings. If only the top is wanted, a row that isn't recommended at every
 // target just has its letters checked.
 simd fn Selector.read(self, text: [u8], edit roll: Roll, edit scan: Scan, edit lines: Lines) {
+  require roll.tested == @gauge.layout.tested
+  proved require scan.layout == @gauge.layout and scan.rows == 0
+  spec was_right =
+    (old lines).are_right(self) and @has_entered((old lines).plants, (old roll).plants)
+  claim scan.layout == @gauge.layout and scan.rows == 0 and roll.tested == (old roll).tested
+
+  // The roll gets just the seedlings that a plain reader would, and the same bad line.
+  claim roll.contents() == (old roll).outcome(text, 0)
+
+  // Each gets the plain definition's status and line.
+  claim if was_right {
+    lines.are_right(self) and @has_entered(lines.plants, roll.plants)
+  }
+
   simd512.enable()
   var batch = List<Seedling>(), at: Size = 0
   while roll.next(text, edit at) is some(line) {
+    invariant roll.outcome(text, at) == (old roll).outcome(text, 0)
+    invariant roll.tested == @gauge.layout.tested and @has_batch(text, batch, scan)
+    invariant if was_right {
+      lines.are_right(self) and @has_entered(lines.plants + @waiting(text, batch), roll.plants)
+    }
+
     row = text[line.seedling.row_start..]
     is_wanted = @top is none or @criteria.are_all_recommended(row)
     is_valid = if is_wanted { scan.add(row) } else { blocks.are_letters(row, roll.tested) }
@@ -69,23 +121,36 @@ simd fn Selector.enter_batch(
   edit scan: Scan,
   edit lines: Lines,
 ) {
+  proved require @has_batch(text, batch, scan)
+  spec before = (old lines).plants
+  spec plants = @waiting(text, old batch)
+  spec was_right = (old lines).are_right(self)
+  claim scan.layout == @gauge.layout and scan.rows == 0 and batch.is_empty()
+  claim lines.plants == before + plants and (if was_right { lines.are_right(self) })
+
   simd512.enable()
-  genome = @gauge.genome
   var findings = List<Finding>(), line = Sheet(0)
   for row, own in share.measure(@gauge, edit scan) {
+    invariant if was_right {
+      @has_lines(lines.selected, lines.others, before + plants[..row])
+    }
+
+    proof one_more_plant(@criteria.wishes(), before + plants[..row], plants[row])
+    prove before + plants[..row + 1] == before + plants[..row] + [plants[row]]
     if not lines.selected.admits(own.least) { continue }
     Seedling { name_start, name_end, row_start } = batch[row]
-    @criteria.examine(text[row_start..row_start + genome.tested], scan, row, edit findings)
+    @criteria.examine(text[row_start..row_start + @gauge.layout.tested], scan, row, edit findings)
     status = @criteria.limits.status(findings)
     if status != :selected and @top is not none { continue }
     line.clear()
-    write_line(
-      edit line,
-      text[name_start..name_end],
-      status,
-      own.percentages(genome.bases),
-      findings,
-    )
+    percentages = own.percentages(@gauge.genome.bases)
+    write_line(edit line, text[name_start..name_end], status, percentages, findings)
+    prove plants[row] == Plant { name: text[name_start..name_end], letters: scan.added[row] }
+    prove status == @criteria.wishes().status(plants[row].letters)
+    prove @criteria.wishes().line(plants[row]) == Line { least: own.least, text: line.text() } by {
+      unfold @criteria.wishes().line(plants[row])
+    }
+
     if status == :selected {
       lines.selected.add(own.least, line.text())
     } else {
@@ -94,6 +159,7 @@ simd fn Selector.enter_batch(
     }
   }
 
+  lines.plants = proof_only(before + plants)
   lines.selected.trim(@top)
   batch.clear()
   scan.clear()
@@ -113,10 +179,17 @@ inline fn write_line(
   percentages: (Int, Int),
   findings: [Finding],
 ) {
+  spec plain = findings.map(each => each.plain())
+  claim out.text() == (old out).text() + line_text(name, status, percentages, plain)
+
   out.write(name.size + field_room * (1 + findings.size), (edit room) => {
     var at = put(edit room, put_start(edit room, 0, name, name.size), status_cells[Int(status)])
     at = put_percentage(edit room, put_percentage(edit room, at, percentages.0), percentages.1)
-    for finding in findings {
+    spec start = room[..at]
+    for done, finding in findings {
+      invariant at <= room.size
+        and room[..at] == start + plain[..done].flat_map(each => finding_fields(each))
+
       at = put(edit room, at, verdict_cells[Int(finding.verdict)])
       at = if finding.drag is some(sides) {
         put_number(edit room, put_number(edit room, at, sides.left, '\t'), sides.right, '\t')
@@ -131,6 +204,9 @@ inline fn write_line(
 }
 
 inline fn put_percentage(edit room: [u8], at: Size, hundredths: Int) -> Size {
+  require hundredths >= 0
+  claim is_put(old room, at, percentage_field(hundredths), room, result)
+
   point = put_number(edit room, at, hundredths / 100, '.')
   room[point] = u8(48 + hundredths / 10 % 10)
   room[point + 1] = u8(48 + hundredths % 10)
@@ -142,14 +218,41 @@ inline fn put_percentage(edit room: [u8], at: Size, hundredths: Int) -> Size {
 pub type Table {
   pub readonly selected: Shortlist = Shortlist(),
   pub readonly others: List<List<u8>> = [],
+  pub readonly plants: ProofOnly<List<Plant>> = proof_only([]),
 }
 
-pub fn Table.new() -> Table { Table {} }
+pub spec fn Table.is_right(self, selector: Selector) -> Bool {
+  selector.has_lines(@selected, @others.flat_map(lines => lines), @plants)
+}
+
+pub fn Table.new() -> Table {
+  claim result.plants == [] and every selector: Selector { result.is_right(selector) }
+
+  Table {}
+}
 
 pub fn Table.add(edit self, selector: Selector, take lines: Lines) {
+  claim @plants == old @plants + (old lines).plants
+  claim if (old self).is_right(selector) and (old lines).are_right(selector) { @is_right(selector) }
+
+  proof lines_are_joined(selector.criteria.wishes(), @plants, lines.plants)
+  @plants = proof_only(@plants + lines.plants)
   @selected.append(lines.selected)
   @selected.trim(selector.top)
   if not lines.others.is_empty() { @others.push(take lines.others) }
 }
 
-pub fn Table.finish(edit self, selector: Selector) { @selected.keep_best(selector.top) }
+pub fn Table.finish(edit self, selector: Selector) {
+  spec wanted = selector.criteria.wishes().selected(old @plants)
+
+  // No selected seedling is above one with a greater least share.
+  claim is_in_order(@selected.listed()) and @others == old @others
+
+  // Only selected seedlings are numbered, and without a `top` each of them is, once.
+  claim if (old self).is_right(selector) {
+    (every line in @selected.listed() { wanted.has(line) })
+      and (selector.top is not none or is_permutation(@selected.listed(), wanted))
+  }
+
+  @selected.keep_best(selector.top)
+}

@@ -1,7 +1,12 @@
 // Bounds how much of a seedling's genome is cultivated.
-import ./gauge { Gauge }
-import ./rules/copies { copies_of }
+import ./gauge { Gauge, bases_in_runs }
+import ./genome { Genome }
+import ./rules/choice
+import ./rules/copies { copies_of, copies_up_to }
+import ./rules/strand { Strand, starts_of }
 import ./scan { Scan }
+
+part proofs/share
 
 // The fewest and the most cultivated copies that the segments allow. Each base has two copies, so
 // on the widest maps these don't fit in an Int.
@@ -18,6 +23,8 @@ pub fn measure(gauge: Gauge, edit scan: Scan) -> List<Share> {
   claim every row in 0..scan.rows {
     copies = copies_of(gauge.genome, scan.added[row])
     result[row].least == copies.least and result[row].most == copies.most
+  } by {
+    runs_count_copies(gauge.genome, scan.strand(row), gauge.genome.tested)
   }
 
   scan.find_lones()
@@ -39,6 +46,7 @@ pub inline fn Share.percentages(self, bases: Int) -> (Int, Int) {
   // They enclose the exact share, and no closer ones do.
   claim result.0 * 2 * bases <= 10_000 * @least < (result.0 + 1) * 2 * bases
   claim (result.1 - 1) * 2 * bases < 10_000 * @most <= result.1 * 2 * bases
+  claim result == choice.percentages(@least, @most, bases)
 
   all = 2 * i128(bases)
   (Int(10_000 * i128(@least) / all), Int((10_000 * i128(@most) + all - 1) / all))

@@ -131,3 +131,12 @@ pub proof fn reach_ends_at_segments(genome: Genome, target: Target, strand: Stra
     if start + reach.end < end { before_is(trusted, start, start + reach.end) }
   }
 }
+
+proof fn cultivated_runs_are_segments(genome: Genome, strand: Strand, count: Int) {
+  require count <= genome.tested
+  decreases count
+  claim bases_in_runs(genome, strand, :cultivated, count)
+    == drag.cultivated_bases(genome, strand, count)
+
+  if count > 0 { cultivated_runs_are_segments(genome, strand, count - 1) }
+}

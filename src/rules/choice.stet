@@ -1,8 +1,11 @@
-// What `select` finds at each target, and the status that follows. Only claims use this.
+// What `select` finds at each target, and the lines that follow. Only claims use this.
 import ../criteria { Limits, Status }
 import ../genome { Genome }
 import ../target { Target }
 import ../verdict { Verdict, is_cultivated, is_recommended }
+import ./copies { copies_of }
+import ./file { Plant }
+import ./order { field }
 import ./drag { position_at, reach_in }
 import ./strand { Strand, starts_of }
 
@@ -14,6 +17,9 @@ pub spec data Finding { verdict: Verdict, drag: (Int, Int)? }
 // The bases on each side before the next target on the chromosome, or else up to its outermost
 // tested position.
 pub spec fn room_around(own: Target, targets: [Target]) -> (Int, Int) {
+  claim 0 <= result.0 <= own.from - position_at(own, 0)
+  claim 0 <= result.1 <= position_at(own, own.chromosome.positions.size - 1) - own.to
+
   other = targets.last() else {
     last = position_at(own, own.chromosome.positions.size - 1)
     return (own.from - position_at(own, 0), last - own.to)
@@ -65,4 +71,77 @@ pub spec fn status_of(findings: [Finding], limits: Limits) -> Status {
   if any each in findings { each.verdict == :cultivated } { return :lacking }
   if any each in findings { breaks_limit(each, limits) } { return :too_long }
   if any each in findings { each.verdict == :unclear } { :unclear } else { :selected }
+}
+
+pub spec fn Wishes.status(self, letters: [u8]) -> Status { status_of(@findings(letters), @limits) }
+
+// A seedling's fewest cultivated copies, and its line of the table without the rank.
+pub spec data Line { least: Int, text: [u8] }
+
+pub spec fn Wishes.line(self, plant: Plant) -> Line {
+  opaque
+
+  copies = copies_of(@genome, plant.letters)
+  (status, findings) = (@status(plant.letters), @findings(plant.letters))
+  shares = percentages(copies.least, copies.most, @genome.bases)
+  Line { least: copies.least, text: line_text(plant.name, status, shares, findings) }
+}
+
+// In hundredths of a percent. A map with no bases is refused.
+pub spec fn percentages(least: Int, most: Int, bases: Int) -> (Int, Int) {
+  if bases <= 0 { return (0, 0) }
+  ((10_000 * least).floor_div(2 * bases), (10_000 * most).ceil_div(2 * bases))
+}
+
+// The last field ends with a newline, in place of its tab.
+pub spec fn line_text(name: [u8], status: Status, shares: (Int, Int), findings: [Finding]) -> [u8] {
+  fields = name
+    + ['\t']
+    + status.label.bytes
+    + ['\t']
+    + percentage_field(shares.0)
+    + percentage_field(shares.1)
+    + findings.flat_map(each => finding_fields(each))
+  fields[..fields.size - 1] + ['\n']
+}
+
+pub spec fn percentage_field(hundredths: Int) -> [u8] {
+  field(hundredths / 100, '.') + [digit(hundredths / 10), digit(hundredths), '\t']
+}
+
+spec fn digit(number: Int) -> u8 { u8(48 + number.floor_mod(10)) }
+
+pub spec fn finding_fields(finding: Finding) -> [u8] {
+  drag: [u8] = if finding.drag is some((left, right)) {
+    field(left, '\t') + field(right, '\t')
+  } else {
+    "-\t-\t".bytes
+  }
+
+  finding.verdict.name.bytes + ['\t'] + drag
+}
+
+// The lines of just the selected plants, in the order of the input.
+pub spec fn Wishes.selected(self, plants: [Plant]) -> [Line] {
+  plants.filter(plant => @status(plant.letters) == :selected).map(plant => @line(plant))
+}
+
+// The text of all the others' lines.
+pub spec fn Wishes.others(self, plants: [Plant]) -> [u8] {
+  plants
+    .filter(plant => @status(plant.letters) != :selected)
+    .flat_map(plant => "-\t".bytes + @line(plant).text)
+}
+
+// Rule 10: none is above one with a greater least share.
+pub spec fn is_in_order(lines: [Line]) -> Bool {
+  every j in 0..lines.size {
+    every i in 0..j { lines[i].least >= lines[j].least }
+  }
+}
+
+// The text of some lines, the first of which has this rank.
+pub spec fn ranked_text(lines: [Line], rank: Int) -> [u8] {
+  last = lines.last() else return []
+  ranked_text(lines[..lines.size - 1], rank) + field(rank + lines.size - 1, '\t') + last.text
 }

@@ -4,6 +4,8 @@ import ../burden { chromosome_is_whole, reach_ends_at_segments }
 import ../genome { Genome }
 import ../target { Target }
 import ../verdict { is_recommended }
+import ./choice { Wishes, percentages, room_around }
+import ./copies { copies_at, copies_before, copies_of, copies_up_to }
 import ./drag { amounts_of, position_at, reach_in }
 import ./file { Plant }
 import ./order { best, entries_of, entry_of, ranked }
@@ -188,4 +190,117 @@ spec fn are_next(strand: Strand, target: Target, i: Int, j: Int, from: [u8], to:
   from.has(trusted.at(offset + i))
     and to.has(trusted.at(offset + j))
     and every k in offset + i + 1..offset + j { trusted.at(k) == '-' }
+}
+
+// Nothing says that the wild stretch around a target ends before this base: it's within the tested
+// positions, and neither another target nor a cultivated reading that isn't lone is in the way.
+spec fn may_be_dragged(wishes: Wishes, letters: [u8], own: Target, base: Int) -> Bool {
+  trusted = Strand { letters, starts: starts_of(wishes.genome) }.trusted()
+  positions = own.chromosome.positions
+  (low, high) = (min(base, own.from), max(base, own.to))
+  positions[0] <= base <= positions[positions.size - 1]
+    and (every i in 0..positions.size {
+      if low <= positions[i] <= high { trusted.at(own.chromosome.offset + i) != 'A' }
+    })
+    and every other in wishes.targets { is_out_of_the_way(other, own, base) }
+}
+
+spec fn is_out_of_the_way(other: Target, own: Target, base: Int) -> Bool {
+  other == own
+    or other.number != own.number
+    or other.to < min(base, own.from)
+    or max(base, own.to) < other.from
+}
+
+// Rule 8: known readings support each of a selected plant's targets, and its drag meets the limits
+// wherever it really ends.
+pub proof fn selected_meets_the_limits(
+  wishes: Wishes,
+  letters: [u8],
+  own: Target,
+  low: Int,
+  high: Int,
+) {
+  require wishes.status(letters) == :selected, wishes.targets.has(own)
+  claim is_recommended(letters, own)
+
+  spec (left, right) = (own.from - low, high - own.to)
+  claim if may_be_dragged(wishes, letters, own, low)
+      and may_be_dragged(wishes, letters, own, high) {
+    (if wishes.limits.both_sides is some(limit) { left <= limit and right <= limit })
+      and (if wishes.limits.either_side is some(limit) { left <= limit or right <= limit })
+  }
+
+  prove wishes.findings(letters).has(wishes.finding(letters, own))
+  if may_be_dragged(wishes, letters, own, low) { drag_covers(wishes, letters, own, low) }
+  if may_be_dragged(wishes, letters, own, high) { drag_covers(wishes, letters, own, high) }
+}
+
+// Neither side is understated.
+proof fn drag_covers(wishes: Wishes, letters: [u8], own: Target, base: Int) {
+  require may_be_dragged(wishes, letters, own, base)
+
+  spec drag = wishes.drag(letters, own)
+  claim own.from - drag.0 <= base <= own.to + drag.1
+
+  room_covers(own, wishes.targets, base)
+  reach = reach_in(Strand { letters, starts: starts_of(wishes.genome) }, own)
+  prove reach.start <= 0 or position_at(own, reach.start - 1) < min(base, own.from)
+  prove reach.end >= own.chromosome.positions.size
+    or max(base, own.to) < position_at(own, reach.end)
+}
+
+proof fn room_covers(own: Target, targets: [Target], base: Int) {
+  require position_at(own, 0) <= base <= position_at(own, own.chromosome.positions.size - 1)
+  require every other in targets { is_out_of_the_way(other, own, base) }
+  decreases targets.size
+
+  spec room = room_around(own, targets)
+  claim own.from - room.0 <= base <= own.to + room.1
+
+  if targets.size > 0 { room_covers(own, targets[..targets.size - 1], base) }
+}
+
+// `truth` has the cultivated copies of each base, in a list for each letter. That starts just after
+// the letter before, and ends at its own position.
+spec fn is_allowed(genome: Genome, strand: Strand, truth: [[Int]]) -> Bool {
+  truth.size <= genome.tested and every i in 0..truth.size {
+    truth[i].size == genome.steps[i] and every k in 0..truth[i].size {
+      allowed = if k + 1 == truth[i].size { copies_at(strand, i) } else { copies_before(strand, i) }
+      allowed.least <= truth[i][k] <= allowed.most
+    }
+  }
+}
+
+// Rule 9: whatever each base really has, the true share lies between the two that are printed.
+pub proof fn shares_enclose_the_truth(genome: Genome, letters: [u8], truth: [[Int]]) {
+  spec strand = Strand { letters, starts: starts_of(genome) }
+
+  require genome.bases > 0, truth.size == genome.tested, is_allowed(genome, strand, truth)
+
+  spec copies = copies_of(genome, letters)
+  spec printed = percentages(copies.least, copies.most, genome.bases)
+  claim printed.0 * 2 * genome.bases
+    <= 10_000 * truth.sum(bases => bases.sum())
+    <= printed.1 * 2 * genome.bases
+
+  totals_enclose_the_truth(genome, strand, truth, truth.size)
+}
+
+proof fn totals_enclose_the_truth(genome: Genome, strand: Strand, truth: [[Int]], count: Int) {
+  require is_allowed(genome, strand, truth), 0 <= count <= truth.size
+  decreases count
+
+  spec copies = copies_up_to(genome, strand, count)
+  claim copies.least <= truth[..count].sum(bases => bases.sum()) <= copies.most
+
+  if count == 0 { return }
+  totals_enclose_the_truth(genome, strand, truth, count - 1)
+  (bases, each) = (truth[count - 1], copies_before(strand, count - 1))
+  sum_is_between(bases[..bases.size - 1], each.least, each.most)
+}
+
+proof fn sum_is_between(numbers: [Int], low: Int, high: Int) {
+  require every number in numbers { low <= number <= high }
+  claim numbers.size * low <= numbers.sum() <= numbers.size * high
 }
