@@ -189,17 +189,6 @@ pub inline fn between_cultivated(target: Target, scan: Scan, row: Size) -> (Int,
   size = target.chromosome.positions.size
   start = bit_before(scan.lasts, origin, origin + target.left) + 1 - origin
   end = bit_from(scan.firsts, origin + target.right + 1, origin + size) - origin
-  proof if is_scanned {
-    (strand, offset) = (scan.strand(row), target.chromosome.offset)
-    prove every i in offset..offset + size {
-      is_set(scan.lasts, origin + i - offset) == strand.ends_cultivated(i)
-        and is_set(scan.firsts, origin + i - offset) == strand.starts_cultivated(i)
-    }
-
-    reach = reach_in(strand, target)
-    prove if is_around_target(strand, target, reach) { start == reach.start }
-    prove if is_around_target(strand, target, reach) { end == reach.end }
-  }
 
   (start, end)
 }

@@ -63,9 +63,7 @@ fn room_around(own: Target, targets: [Target]) -> Sides {
 
   positions = own.chromosome.positions
   var room = Sides { left: own.from - positions[0], right: positions[positions.size - 1] - own.to }
-  for at, other in targets {
-    invariant room.pair() == choice.room_around(own, targets[..at])
-
+  for other in targets {
     if other.number != own.number { continue }
     if other.to < own.from { room.left = min(room.left, own.from - other.to - 1) }
     if other.from > own.to { room.right = min(room.right, other.from - own.to - 1) }

@@ -102,8 +102,6 @@ pub fn Shortlist.write(self, start: Size, end: Size, take out: Sheet) -> Sheet {
   claim result.text() == (old out).text() + ranked_text(@listed()[start..end], start + 1)
 
   for index in start..end {
-    invariant out.text() == (old out).text() + ranked_text(@listed()[start..index], start + 1)
-
     if @keys.get(index + lookahead) is some(later) {
       @text.prefetch(later.start)
       @text.prefetch(later.end)

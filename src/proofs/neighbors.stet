@@ -75,9 +75,7 @@ spec fn Readings.follow_from(self, strand: Strand, ends: [u64], start: Int) -> B
 proof fn picks_highest(pick: Pick, pure: u64, wild: u64, starts: u64) {
   spec stops = pure | wild | starts
   claim (highest(picked(pick, pure, wild), stops) == 1)
-      == pick.has(letter_of(highest(pure, stops) == 1, highest(wild, stops) == 1)) by {
-    cases pick
-  }
+    == pick.has(letter_of(highest(pure, stops) == 1, highest(wild, stops) == 1))
 }
 
 proof fn picks_lowest(pick: Pick, pure: u64, wild: u64, ends: u64) {

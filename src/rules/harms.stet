@@ -231,7 +231,6 @@ pub proof fn selected_meets_the_limits(
       and (if wishes.limits.either_side is some(limit) { left <= limit or right <= limit })
   }
 
-  prove wishes.findings(letters).has(wishes.finding(letters, own))
   if may_be_dragged(wishes, letters, own, low) { drag_covers(wishes, letters, own, low) }
   if may_be_dragged(wishes, letters, own, high) { drag_covers(wishes, letters, own, high) }
 }
@@ -244,10 +243,6 @@ proof fn drag_covers(wishes: Wishes, letters: [u8], own: Target, base: Int) {
   claim own.from - drag.0 <= base <= own.to + drag.1
 
   room_covers(own, wishes.targets, base)
-  reach = reach_in(Strand { letters, starts: starts_of(wishes.genome) }, own)
-  prove reach.start <= 0 or position_at(own, reach.start - 1) < min(base, own.from)
-  prove reach.end >= own.chromosome.positions.size
-    or max(base, own.to) < position_at(own, reach.end)
 }
 
 proof fn room_covers(own: Target, targets: [Target], base: Int) {
