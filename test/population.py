@@ -236,8 +236,8 @@ def check_selection(chromosomes, lines, targets, both, either):
     def examine(name, letters):
         positions, own = chromosomes[name], [each[1:] for each in targets if each[0] == name]
         scan = plain_scan(letters, positions)
-        findings = {(name, *each): plain_finding(scan, letters, positions, *each, own) for each in own}
-        return *plain_copies(scan, positions), findings
+        found = {(name, *each): plain_finding(scan, letters, positions, *each, own) for each in own}
+        return *plain_copies(scan, positions), found
 
     copies = 2 * sum(each[-1] - each[0] + 1 for each in chromosomes.values())
     chosen, others = [], []
@@ -273,7 +273,7 @@ def check_selection(chromosomes, lines, targets, both, either):
 
 
 def test_select_matches_the_plain_version_on_all_cores():
-    """Each plant has a twin far away in the file, so that ties cross the pieces and the sort's parts."""
+    """Each plant has a twin far away in the file, so ties cross the pieces and the sort's parts."""
     chromosomes, lines = write_panel(50_000, lambda at: f"p{at}")
     lines += ["twin-" + line for line in lines]
     with open("rows", "w") as file:
