@@ -39,10 +39,13 @@ None.
   the number lies between those of its two segments. Anywhere else it's from 0 to 2.
 - The least share is rounded down and the most up, exactly. `select` orders by the least before it's
   rounded, so two seedlings that print the same may not be a tie.
-- Seedlings that tie stay in the order of the input, as do those that aren't recommended or selected.
+- Seedlings that tie stay in the order of the input, as do those that aren't recommended or
+  selected.
 - A target has to lie within its chromosome's tested positions, and includes both its ends.
 - Two targets that share a base "overlap", and are refused with exit code 2. They may be adjacent.
-- Giving an option twice is a wrong argument, even with the same value, except `select`'s `--target`.
+- Giving an option twice is a wrong argument, even with the same value. `select` takes several
+  `--target`s.
+- A limit on drag can be up to 2^63 - 1, as a position can. A larger one is a wrong argument.
 - If there are seedlings and none is recommended, `rank` says so on standard error, and exits with
   0. So does `select` if none is selected.
 - Input that's empty or has only blank lines, with or without a byte order mark, "lists no

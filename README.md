@@ -1,7 +1,7 @@
 # Parent Segment Finder
 
 `segfind` finds which stretches of each seedling's chromosomes came from which parent, and picks the
-plants that have a wanted wild region with the least else from the wild parent.
+plants that have the wanted wild regions with the least else from the wild parent.
 
     stet build -o tmp/segfind
 
@@ -12,10 +12,11 @@ plants that have a wanted wild region with the least else from the wild parent.
   of the map. `A` is cultivated, `B` wild, `H` both and `-` unknown. Give `-` as the file to read
   standard input.
 
-Both commands print tab-separated tables, which are lined up here. They exit with 1 for a mistake in
+The commands print tab-separated tables, which are lined up here. They exit with 1 for a mistake in
 a file, and with 2 for a wrong argument, a file that can't be read or output that can't be written.
-Input with no seedlings is a mistake, since it usually means that an earlier step failed. A closed
-pipe, as after `| head`, ends them quietly with 141.
+Repeating any option but `select`'s `--target` is a wrong argument. Input with no seedlings is a
+mistake, since it usually means that an earlier step failed. A closed pipe, as after `| head`, ends
+them quietly with 141.
 
 ## Listing segments
     $ head -1 example/seedlings.txt | tmp/segfind segments example/map.txt -
@@ -34,7 +35,7 @@ readings on both sides, which agree, or is an `A` between a `B` and an `H`. It's
 probable error, and neither makes a segment nor splits one. `unknown` is a chromosome's end with no
 readings. The three counts include each letter once.
 
-## Picking plants
+## Ranking plants by their drag
     $ tmp/segfind rank example/map.txt example/seedlings.txt --target chr1:4000
     rank  seedling  verdict      drag_max  drag_min  elsewhere_max  left_change  right_change
     1     p2        recommended  2998      1000      2000           3000-4000    5000-6000
@@ -57,12 +58,43 @@ The *drag* is the unwanted wild stretch around the target, in bases. It ends som
 as a most and a least. Plants are ranked by `drag_max`, and then by `elsewhere_max`, which is how
 many other bases may be wild. NOTES.md has the finer rules.
 
-Look at a plant's segments before you cross it, since the ranking has two limits:
+Look at a plant's segments before you cross it, since `rank` and `select` have two limits:
 - One `A` among wild readings doesn't end the drag, but two in a row do. They could both be misread,
   and then the drag is longer than `drag_max` says. So could a single `A` that's its chromosome's
   first or last known reading, which ends the drag too.
 - The two readings that support a plant may be any distance from the target. So it may be
   recommended across a long stretch of unknowns, as `AH--------HA` is.
+
+## Selecting plants for a backcross
+`select` keeps the plants that have every target and short enough drag, and puts the most cultivated
+first.
+
+    $ tmp/segfind select example/map.txt example/seedlings.txt --target chr1:4000 --both-sides 3000
+    rank  seedling  status    cultivated_min  cultivated_max  verdict_1    left_1  right_1
+    1     p2        selected  75.00           90.00           recommended  999     1999
+    2     p5        selected  75.00           80.00           recommended  3000    1999
+    -     p1        too-long  70.01           85.00           recommended  1999    3999
+    -     p3        unclear   100.00          100.00          unclear      -       -
+    -     p4        lacking   84.99           85.00           cultivated   -       -
+
+- Give `--target` once for each region. No two may overlap. Each gets three columns, in the order
+  given: its verdict, as in `rank`, and the most drag on its left and right. Those are the two parts
+  of `drag_max`, except that a side also stops just short of the next target.
+- `--both-sides N` allows at most N bases of drag on each side of every target, and
+  `--either-side N` asks for that on at least one side. You can give both.
+- `--top N` prints only the first N that are selected.
+
+| Status | The first of these that fits |
+|-|-|
+| `lacking` | Some target is `cultivated`. |
+| `too-long` | Some `recommended` target breaks a limit. |
+| `unclear` | Some target is `unclear`, so another test might save the plant. |
+| `selected` | All others. |
+
+`cultivated_min` and `cultivated_max` are the least and the most of the genome that the segments
+allow to be cultivated, in percent, rounded outward. Both copies of every base count, targets
+included. Selected plants are ordered by the least, before rounding. Drag only has to meet the
+limits, and doesn't affect the order.
 
 ## Speed
 The cores share a file in pieces, and the scan works on 512 letters at a time. Set `STET_CORES` to
@@ -77,6 +109,9 @@ cache and output to /dev/null. Without AVX-512 they take up to 60% longer.
 - Just reading the 5 GB takes 0.2 s. The panel's listing is 3 GB, and takes 1 to 2 s to send to a
   file or a pipe. Input from a pipe is only as fast as the pipe.
 - Those seedlings are numbered in order. Other names take up to 0.07 s and 40 MB more on the panel.
+- With one to three targets, `select` takes up to about twice as long as `rank`, or three times with
+  `--top 20`. Without `--top` it holds its whole table in memory, which is 150 to 260 MB for the
+  panel. Each target also holds a copy of its chromosome's positions.
 - `segments` holds the lines of up to four pieces for each core, and a piece is at least one row.
   So if each row makes hundreds of MB of lines, use one core.
 
@@ -85,7 +120,7 @@ src/rules/ defines the plain way to read a file, scan a row, measure it and rank
 letter at a time. That's what to read if you review the proofs. src/proofs/ only has their reasons.
 
 Proved, for every input:
-- **Rows.** Given some of a file's lines, both commands accept just the rows that a plain reader
+- **Rows.** Given some of a file's lines, the commands accept just the rows that a plain reader
   does, and stop at the same bad line. So every accepted row has a letter for each position, and
   none is skipped or shifted. A row that's refused for its length has only letters, and one that's
   refused for a letter is refused for its first bad one.
@@ -94,20 +129,30 @@ Proved, for every input:
 - **Segments.** The lines that `segments` makes for a piece are the plain scan's, byte for byte,
   with their segments, changes, lone letters and counts. A lone letter never starts or ends a
   segment, and a segment holds no other reading but its own letter and lone ones.
-- **Changes.** In both tables, a change of parent lies between two known readings on one chromosome.
-  They differ and aren't lone, and only unknowns and lone letters lie between them.
-- **Who's ranked.** In the full table, a seedling is ranked exactly when it's `recommended`, under
-  its own name.
+- **Changes.** In `segments` and `rank`, a change of parent lies between two known readings on one
+  chromosome. They differ and aren't lone, and only unknowns and lone letters lie between them.
+- **Who's ranked.** In `rank`'s full table, a seedling is ranked exactly when it's `recommended`,
+  under its own name.
 - **Amounts.** Its `drag_max`, `drag_min`, `elsewhere_max` and two changes are the plain scan's,
   down to the digits on its line. `drag_max` runs right up to the nearest cultivated reading that
   isn't lone on each side, or else to the outermost tested position.
 - **Stray `A`s.** One whose nearest known readings are both `B` or `H` is lone, makes no segment and
   is never where a drag ends. A drag never runs over two `A`s in a row, even with unknowns between.
-- **Order.** Sorting loses no seedling, and puts none above one with less `drag_max`. Ties go by
-  `elsewhere_max`, and then stay in the order of the input.
-- **`--top N`** gives the first N ranked lines of the full table and no others, whichever rows were
-  skipped unmeasured or dropped along the way.
-- Each chromosome's positions rise.
+- **Order.** `rank`'s sort loses no seedling, and puts none above one with less `drag_max`. Ties go
+  by `elsewhere_max`, and then stay in the order of the input.
+- **`rank --top N`** gives the first N ranked lines of the full table and no others, whichever rows
+  were skipped unmeasured or dropped along the way.
+- **`select`'s lines** are the plain definition's, byte for byte, with their status, shares,
+  verdicts and drag. Without `--top`, each seedling has one, and it's numbered exactly when it's
+  selected. With `--top`, only selected ones have one.
+- **Limits.** A selected seedling is `recommended` at every target. Its drag meets the limits,
+  wherever that ends before the next cultivated reading that isn't lone, the next target or the end
+  of the tested positions.
+- **Shares.** Whatever each base really has, within what the segments allow, the true share lies
+  between the two that are printed. They're the plain totals, rounded outward exactly, on any map.
+- **`select`'s order.** No selected seedling is above one with a greater least share, and the others
+  stay in the order of the input.
+- Each chromosome's positions rise, and no two targets that are accepted share a base.
 
 The proofs are about reading one piece, adding it to the ranking, and making the table's lines. They
 stop at the code that joins those steps: main.stet, population.stet, pieces.stet, spares.stet, and
@@ -118,9 +163,10 @@ lower limit on drag than `--top` has reached.
 
 Only tested, against plain versions written apart from src/rules/, or by examples:
 - That every line of a file goes into one piece and is read, that the pieces are added in order and
-  for the same target, and that the lines which were made are printed in order.
+  for the same targets, and that the lines which were made are printed in order.
 - Refusing a repeated name or input with no seedlings, and the message, line number and exit code
   for a bad line.
-- The lines for seedlings that aren't recommended, and the headers.
-- Reading the map and the target, and refusing a file that changes while it's read.
-- All that both commands print, on generated files. The built program is compared too, on all cores.
+- `rank`'s lines for seedlings that aren't recommended, and the headers.
+- That selected seedlings which tie stay in order, and that `select --top N` keeps the first N.
+- Reading the options, the map and the targets, and refusing a file that changes while it's read.
+- All that the commands print, on generated files. The built program is compared too, on all cores.
