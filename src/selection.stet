@@ -66,7 +66,14 @@ pub fn Selector.read_piece(self, piece: Piece, edit roll: Roll) -> Lines {
   }
 
   var lines = Lines {}, scan = Scan(@gauge.layout)
-  piece.read(text => @read(text, edit roll, edit scan, edit lines))
+  piece.read(text => {
+    // The prover can find this, but only by a long search.
+    invariant if is_new {
+      lines.are_right(self) and @has_entered(lines.plants, roll.plants)
+    }
+
+    @read(text, edit roll, edit scan, edit lines)
+  })
 
   lines.others.shrink_to_fit()
   lines
