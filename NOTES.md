@@ -1,13 +1,20 @@
 # Notes
 
 ## Open questions
-None.
+- Should `--region` cut a `change`? The ticket cuts every line at the region's ends, "tested or
+  not". But a change that's cut would no longer lie between two known positions, as SPEC.md and rule
+  2 require, and would look better located than the readings allow. So a change that shares a base
+  with the region is listed whole, with all its counts, and may reach outside the region.
 
 ## Rules that must always hold
 1. A seedling is recommended only if known readings support the wild region at the target.
-2. A change of parent is reported as lying between two known positions, on one chromosome.
-3. Segments and counts equal those from a plain scan, one letter at a time.
-4. A lone letter is always flagged, and never makes a segment of its own.
+2. A change of parent is reported as lying between two known positions, on one chromosome, with or
+   without a region.
+3. Segments and counts equal those from a plain scan, one letter at a time. A region never changes
+   what a letter is taken for: its segments and their counts are those of a plain scan of the whole
+   chromosome, cut to the region.
+4. A lone letter is always flagged, unless it's outside the region that's listed, and never makes a
+   segment of its own.
 5. In `rank`, no seedling is ranked above one with less wild material around the target, taking the
    worst that each one's segments allow.
 6. A row that doesn't fit the map is refused. It's never skipped or shifted.
@@ -43,6 +50,10 @@ None.
   selected.
 - A target has to lie within its chromosome's tested positions, and includes both its ends.
 - Two targets that share a base "overlap", and are refused with exit code 2. They may be adjacent.
+- A line is in a region if any base from its `from` to its `to` is. So a change is listed even if
+  just one of its two known positions is inside.
+- A change's `lone` count includes its lone letters outside the region, though those get no line.
+- A region's ends can be up to 2^63 - 1, as a position can. A larger one is badly written.
 - Giving an option twice is a wrong argument, even with the same value. `select` takes several
   `--target`s.
 - A limit on drag can be up to 2^63 - 1, as a position can. A larger one is a wrong argument.
