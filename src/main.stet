@@ -201,7 +201,7 @@ fn main() -> u8 {
   with Spares = Pile() { run(command) } catch e {
     return match e {
       BadInput(bad) => io.report(1, "segfind: {system.unquoted_line(bad.message)}")
-      target.Problem(problem) => io.report(2, "segfind: {problem.message}")
+      target.Problem(problem) => io.report(2, "segfind: {problem.message("--target")}")
       io.Error { reason: :closed, .. } => closed_pipe
       io.Error(reason) => io.report(2, "segfind: {reason}")
     }

@@ -15,21 +15,28 @@ pub type Target {
       and (i >= @right) == (@chromosome.positions[i] >= @to)
   }
 
-pub table Problem | message: LogLine {
-  bad_form        | "--target has to be CHROMOSOME:POSITION or CHROMOSOME:FROM-TO"
-  backward        | "--target ends before it starts"
-  not_in_map      | "--target names a chromosome that isn't in the map"
-  untested        | "--target has to lie within its chromosome's tested positions"
-  overlap         | "two targets overlap"
+pub type Problem = bad_form | backward | not_in_map | untested | overlap
+
+pub fn Problem.message(self, option: LogLine) -> LogLine {
+  match self {
+    :bad_form => "{option} has to be CHROMOSOME:POSITION or CHROMOSOME:FROM-TO"
+    :backward => "{option} ends before it starts"
+    :not_in_map => "{option} names a chromosome that isn't in the map"
+    :untested => "{option} has to lie within its chromosome's tested positions"
+    :overlap => "two targets overlap"
+  }
 }
 
 pub spec fn Target.is_on(self, genome: Genome) -> Bool {
   genome.chromosomes.get(@number) == @chromosome
 }
 
-// Reads a target such as "chr3:1500" or "chr3:1500-1900". Both ends are part of it.
-pub fn parse(genome: Genome, text: Str) -> Target {
-  claim if succeeds { result.is_on(genome) }
+// Some bases of the chromosome that has this index in the map. Both ends are part of it.
+pub data Region { number: Size, from: Position, to: Position } where from <= to
+
+// Reads a region such as "chr3:1500" or "chr3:1500-1900".
+pub fn parse_region(genome: Genome, text: Str) -> Region {
+  claim if succeeds { result.number < genome.chromosomes.size }
 
   (name, some(range)) = text.cut_last(':') else fail Problem.bad_form
   (start, end) = range.cut('-')
@@ -38,6 +45,13 @@ pub fn parse(genome: Genome, text: Str) -> Target {
   if from > to { fail Problem.backward }
 
   number = genome.chromosomes.find_where(each => each.name == name) else fail Problem.not_in_map
+  Region { number, from, to }
+}
+
+pub fn parse(genome: Genome, text: Str) -> Target {
+  claim if succeeds { result.is_on(genome) }
+
+  Region { number, from, to } = parse_region(genome, text)
   locate(genome.chromosomes[number], number, from, to) else fail Problem.untested
 }
 
