@@ -36,6 +36,18 @@ fn any_target(genome: Genome) -> Text {
   "{chromosome.name}:{min(positions[at] + Sim.below(2), to)}-{to}"
 }
 
+// Each end is on a tested position, just beside one or far beyond them all.
+pub fn any_region(genome: Genome) -> Text {
+  chromosome = genome.chromosomes[Sim.below(genome.chromosomes.size)]
+  ends = List
+    .filled_by(2, _ => {
+      near = max(chromosome.positions[Sim.below(chromosome.positions.size)] + Sim.below(3) - 1, 0)
+      if Sim.below(8) == 0 { sim.one_of([0, Int.max_value()]) } else { near }
+    })
+    .sorted()
+  "{chromosome.name}:{ends[0]}-{ends[1]}"
+}
+
 // What `select` is asked for.
 pub data Wishes { targets: List<Target>, both_sides: Int?, either_side: Int?, top: Int? }
 

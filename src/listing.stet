@@ -20,6 +20,7 @@ import ./rules/strand { Strand, starts_of }
 import ./scan { Layout, Scan, letter_is_in_chromosome, list_starts_at, lists_bits, rows_are_apart }
 import ./seedlings { Roll, Seedling }
 import ./sheet { Cell, Sheet, cell_of, is_put, put, put_number }
+import ./window { Window }
 
 part proofs/cells, proofs/listing
 
@@ -121,30 +122,34 @@ const most_places = 2048
 // Each list is empty if any of its texts is too long for a cell.
 pub type Listing {
   pub readonly genome: read Genome,
+  pub readonly window: Window,
   layout: Layout,
   labels: List<Cell<32>> = [],     // Each chromosome's name, with each kind.
   positions: List<Cell<16>> = [],  // For each letter.
   places: List<Place> = [],        // For each letter, and then a few spare ones.
 }
   claim @layout.tested == @genome.tested and @layout.map == starts_of(@genome)
+  claim @window.end <= @genome.tested
   claim are_labels(@genome, @labels) and are_positions(@genome, @positions)
   claim @places.is_empty() or are_places(@genome, @places, @genome.tested)
 
-pub fn Listing.new(genome: Genome) -> Listing {
-  claim identical(result.genome, genome)
+pub fn Listing.new(genome: Genome, window: Window) -> Listing {
+  require window.end <= genome.tested
+  claim identical(result.genome, genome) and result.window == window
 
   layout = Layout(genome)
   longest_name = genome.chromosomes.map(each => each.name.size).max() else 0
   digits =
     genome.chromosomes.map(each => "{each.positions[each.positions.size - 1]}".size).max() else 0
   if longest_name + "\t\tlone-cultivated\t".size > 32 or digits + 1 > 16 {
-    return Listing { genome, layout }
+    return Listing { genome, window, layout }
   }
 
   has_places =
     genome.tested <= most_places and longest_name + digits + "\t\tcultivated\t\t".size <= 32
   Listing {
     genome,
+    window,
     layout,
     labels: labels_of(genome),
     positions: positions_of(genome),
@@ -223,11 +228,11 @@ fn place_at(chromosome: Chromosome, position: Int) -> Place {
 pub data Lines { sheet: Sheet, ends: List<Size> }
 
 // They're exactly what the plain scan gives for these plants.
-pub spec fn Lines.are_of(self, genome: Genome, plants: [Plant]) -> Bool {
-  @sheet.text() == rules.listing_of(genome, plants)
+pub spec fn Lines.are_of(self, genome: Genome, window: Window, plants: [Plant]) -> Bool {
+  @sheet.text() == rules.listing_of(genome, window, plants)
     and @ends.size == plants.size + 1
     and every count in 0..@ends.size {
-      @ends[count] == rules.listing_of(genome, plants[..count]).size
+      @ends[count] == rules.listing_of(genome, window, plants[..count]).size
     }
 }
 
@@ -253,7 +258,7 @@ pub spec fn Listing.is_ready(self, batch: Batch) -> Bool {
 pub fn Listing.read_piece(self, piece: Piece, take sheet: Sheet, edit roll: Roll) -> Lines {
   require sheet.size == 0
   spec is_new = (old roll).plants.is_empty()
-  claim if succeeds and is_new { result.are_of(@genome, roll.plants) }
+  claim if succeeds and is_new { result.are_of(@genome, @window, roll.plants) }
 
   var batch = @new_batch(), lines = Lines { sheet, ends: [0] }
   piece.read(text => @read(text, edit roll, edit batch, edit lines))
@@ -265,14 +270,14 @@ pub fn Listing.read_piece(self, piece: Piece, take sheet: Sheet, edit roll: Roll
 pub simd fn Listing.read(self, text: [u8], edit roll: Roll, edit batch: Batch, edit lines: Lines) {
   require roll.tested == @layout.tested
   proved require @is_ready(batch)
-  spec was_right = (old lines).are_of(@genome, (old roll).plants)
+  spec was_right = (old lines).are_of(@genome, @window, (old roll).plants)
   claim @is_ready(batch)
 
   // The roll gets just the seedlings that a plain reader would, and the same bad line.
   claim roll.contents() == (old roll).outcome(text, 0)
 
   // Their segments, changes, lone letters and counts are those from a plain scan.
-  claim if was_right { lines.are_of(@genome, roll.plants) }
+  claim if was_right { lines.are_of(@genome, @window, roll.plants) }
 
   simd512.enable()
   var at: Size = 0
@@ -281,7 +286,7 @@ pub simd fn Listing.read(self, text: [u8], edit roll: Roll, edit batch: Batch, e
     invariant roll.outcome(text, at) == (old roll).outcome(text, 0)
       and roll.tested == @layout.tested
     invariant @has_batch(text, batch) and roll.plants == listed + @waiting(text, batch.seedlings)
-    invariant if was_right { lines.are_of(@genome, listed) }
+    invariant if was_right { lines.are_of(@genome, @window, listed) }
 
     if not batch.scan.add(text[line.seedling.row_start..]) {
       roll.refuse(text, at)
@@ -314,9 +319,9 @@ simd fn Listing.write_batch(
 ) {
   proved require @has_batch(text, batch)
   spec plants = @waiting(text, (old batch).seedlings)
-  spec was_right = (old lines).are_of(@genome, listed)
+  spec was_right = (old lines).are_of(@genome, @window, listed)
   claim @is_ready(batch)
-  claim if was_right { lines.are_of(@genome, listed + plants) }
+  claim if was_right { lines.are_of(@genome, @window, listed + plants) }
 
   simd512.enable()
   batch.scan.find_stretches()
@@ -326,7 +331,7 @@ simd fn Listing.write_batch(
   var done = Progress {}
   for at, seedling in batch.seedlings {
     invariant batch.is_at(done, @layout.origin(at))
-    invariant if was_right { lines.are_of(@genome, listed + plants[..at]) }
+    invariant if was_right { lines.are_of(@genome, @window, listed + plants[..at]) }
 
     name_size = seedling.name_end - seedling.name_start
     proof row_has_masks(batch.scan, at)
@@ -339,7 +344,7 @@ simd fn Listing.write_batch(
         and not @labels.is_empty(),
       letters: text[seedling.row_start..],
       first_bit: 64 * @layout.first_word(at),
-      page: proof_only(page_of(@genome, plants[at])),
+      page: proof_only(page_of(@genome, @window, plants[at])),
     }
 
     if @places.is_empty() {
@@ -353,7 +358,7 @@ simd fn Listing.write_batch(
     proof {
       rows_are_apart(@layout.row_words, at, at + 1)
       if was_right {
-        plant_is_listed(@genome, before, lines, listed + plants[..at], plants[at])
+        plant_is_listed(@genome, @window, before, lines, listed + plants[..at], plants[at])
       }
 
       prove listed + plants[..at + 1] == listed + plants[..at] + [plants[at]]
@@ -379,6 +384,7 @@ type Row {
     and @page.name == @name[..@name_size]
     and (@name_size <= name_room or not @has_cells)
   claim identical(@page.genome, @listing.genome) and @page.strand.starts == @listing.layout.map
+  claim @page.window == @listing.window
   claim @listing.layout.tested <= @letters.size
     and @page.strand.letters == @letters[..@listing.layout.tested]
   claim @page.strand.is_of_letters() and has_masks(@batch.scan, @first_bit, @page.strand)
@@ -388,8 +394,8 @@ inline fn Row.write(self, edit out: Sheet, start: Progress) -> Progress {
   claim @batch.is_at(result, @first_bit + 64 * @batch.scan.layout.row_words)
   claim out.text() == (old out).text() + @page.lines_from(0)
 
-  var done = start
-  proof row_starts(self, done)
+  window = @listing.window
+  var done = @skip_to_window(start)
   loop {
     // Both lists have got as far as the same stretch, and all the lines before it are written.
     invariant @is_at(done)
@@ -397,27 +403,53 @@ inline fn Row.write(self, edit out: Sheet, start: Progress) -> Progress {
       == (old out).text() + @page.lines_from(0)
 
     done.firsts = @write_short_stretches(edit out, done)
-    if @batch.firsts[done.firsts] == @first_bit + @listing.layout.tested { break }
+    if @batch.firsts[done.firsts] >= @first_bit + window.end { break }
     done = @write_stretch(edit out, done)
+  }
+
+  end = @first_bit + @listing.layout.tested
+  done = Progress {
+    firsts: index_from(@batch.firsts, done.firsts, end),
+    lones: index_from(@batch.lones, done.lones, end),
   }
 
   proof row_ends(self, done)
   Progress { ..done, firsts: done.firsts + 1 }
 }
 
+// Passes over the stretches whose lines all come before the window.
+inline fn Row.skip_to_window(self, start: Progress) -> Progress {
+  proved require @batch.is_at(start, @first_bit)
+  claim @is_at(result) and @page.lines_from(@letter_at(result)) == @page.lines_from(0)
+
+  proof row_starts(self, start)
+  firsts = index_from(@batch.firsts, start.firsts + 1, @first_bit + @listing.window.start) - 1
+  Progress { firsts, lones: index_from(@batch.lones, start.lones, @batch.firsts[firsts]) }
+}
+
+// Returns the first index from `start` on that has this bit or a later one.
+inline fn index_from(bits: [Size], start: Size, bit: Size) -> Size {
+  claim start <= result < bits.size and bits[result] >= bit
+  claim every i in start..result { bits[i] < bit }
+
+  var index = start
+  while bits[index] < bit { index += 1 }
+  index
+}
+
 // Reading the file keeps pushing a large map out of the cache.
 inline fn Row.prefetch_positions(self, bits: [Size]) {
   for bit in bits {
-    if bit >= @first_bit + @listing.layout.tested { break }
-    @listing.positions.prefetch(bit - @first_bit)
+    if bit >= @first_bit + @listing.window.end { break }
+    if bit >= @first_bit + @listing.window.start { @listing.positions.prefetch(bit - @first_bit) }
   }
 }
 
 // This is enough for two lines whatever their cells' sizes say, so the stores need no tests.
 const room_size = 2048
 
-// Writes the stretches that come next for as long as they're short, each with the change after it.
-// Returns the new count of those that are done.
+// Writes the stretches that come next for as long as they're short and inside the window, each with
+// the change after it. Returns the new count of those that are done.
 simd fn Row.write_short_stretches(self, edit out: Sheet, done: Progress) -> Size {
   proved require @is_at(done)
   claim @is_at(Progress { ..done, firsts: result })
@@ -428,14 +460,17 @@ simd fn Row.write_short_stretches(self, edit out: Sheet, done: Progress) -> Size
   places = @listing.places[..]
   (firsts, changes) = (@batch.firsts[..], @batch.scan.changes[..])
   (row, first_bit, name_size) = (@letters, @first_bit, @name_size)
-  limit = min(@listing.layout.tested, @batch.lones[done.lones] - first_bit)
+  limit = min(@listing.window.end, @batch.lones[done.lones] - first_bit)
   if not @has_cells or name_size > name_room or limit + few > min(row.size, places.size) {
     return done.firsts
   }
 
-  var name = [u8(0); name_room], index = done.firsts
-  name.copy_from(@name[..name_room])
+  var index = done.firsts
   var first: Size = firsts[index] - first_bit
+  if first < @listing.window.start { return index }
+
+  var name = [u8(0); name_room]
+  name.copy_from(@name[..name_room])
   spec all = @page.lines_from(first)
   out.write_some((edit all_room) => {
     var size: Size = 0
@@ -502,6 +537,8 @@ inline fn put_short(
     and page.name == name[..name_size]
     and are_places(page.genome, places, page.strand.letters.size)
     and short.is_in(page.strand)
+    and page.window.start <= short.first
+    and short.next <= page.window.end
     and is_changing == page.strand.follows_change(short.next)
   claim result <= room.size
   claim if is_right {
@@ -533,7 +570,7 @@ inline fn put_short(
 
 // Writes the next stretch, whatever it's like, and the change after it.
 simd fn Row.write_stretch(self, edit out: Sheet, done: Progress) -> Progress {
-  proved require @is_at(done) and @letter_at(done) < @listing.layout.tested
+  proved require @is_at(done) and @letter_at(done) < @listing.window.end
   claim @is_at(result)
   claim out.text() + @page.lines_from(@letter_at(result))
     == (old out).text() + @page.lines_from(@letter_at(done))
@@ -552,48 +589,75 @@ simd fn Row.write_stretch(self, edit out: Sheet, done: Progress) -> Progress {
   proof last_is_found(self, first, last)
   chromosome = @listing.layout.chromosome_of(first)
   kind = kind_of(@letters[first])
-  agreeing = count_bits(scan.members, first_bit, next_bit) * Int(kind != unknown)
   proof {
-    members_agree(self, first)
     letter_is_in_chromosome(@listing.genome, first)
     one_chromosome(self, chromosome, first, last)
   }
 
-  line = Line { chromosome, kind, first, last }
-  var lones = @write_line(
-    edit out,
-    line,
-    proof_only(strand.at(first)),
-    agreeing,
-    last + 1 - first,
-    done.lones,
-  )
+  window = @listing.window
+  var lones = done.lones
+  if last >= window.start {
+    (start, end) = (max(first, window.start), min(last + 1, window.end))
+    agreeing = count_bits(scan.members, @first_bit + start, @first_bit + end) * Int(kind != unknown)
+    line = Line { chromosome, kind, first, last }
+    @write_line(
+      edit out,
+      line,
+      proof_only(strand.at(first)),
+      agreeing,
+      end - start,
+      @lones_in(edit lones, start, end),
+    )
+  }
+
   spec with_stretch = out.text()
   prove with_stretch
     == (old out).text() + @page.lines(kind_name(strand.at(first)), strand.at(first), first, last)
   prove is_set(scan.changes, next_bit) == strand.follows_change(next)
-  if scan.changes[next_bit / 64] >> (next_bit % 64) & 1 != 0 {
+  if scan.changes[next_bit / 64] >> (next_bit % 64) & 1 != 0 and last < window.end {
     // The readings at both ends of a change are counted in their segments.
     between = Line { chromosome, kind: change, first: last, last: next }
     proof {
       change_is_counted(strand, first)
       one_chromosome(self, chromosome, first, next)
-      lones_start_at(self, lones, last + 1, last)
     }
 
-    lones = @write_line(edit out, between, proof_only('-'), 0, next - last - 1, lones)
-    proof lones_start_at(self, lones, next + 1, next)
+    @write_line(
+      edit out,
+      between,
+      proof_only('-'),
+      0,
+      next - last - 1,
+      @lones_in(edit lones, last, next + 1),
+    )
     prove out.text() == with_stretch + @page.lines("change", '-', last, next)
   }
 
   proof lines_are_split(@page, first)
-  Progress { firsts: done.firsts + 1, lones }
+  Progress { firsts: done.firsts + 1, lones: index_from(@batch.lones, lones, next_bit) }
 }
 
 type Line { chromosome: Size, kind: Kind, first: Size, last: Size }
 
-// Writes a line that counts `size` letters, and then a line for each lone letter among them. `done`
-// counts the batch's lone letters that have been written, and the result is its new value.
+// A change is never cut, since it has to lie between two known positions.
+inline fn Line.is_cut_at_start(self, window: Window) -> Bool {
+  @first < window.start and @kind != change
+}
+
+inline fn Line.is_cut_at_end(self, window: Window) -> Bool {
+  @last >= window.end and @kind != change
+}
+
+// Returns the bits of the lone letters in start..end. `done` counts the batch's lone letters that
+// have been dealt with, and moves past these.
+inline fn Row.lones_in(self, edit done: Size, start: Size, end: Size) -> [Size] {
+  first = index_from(@batch.lones, done, @first_bit + start)
+  done = index_from(@batch.lones, first, @first_bit + end)
+  @batch.lones[first..done]
+}
+
+// Writes a line that counts `size` letters, and then a line for each lone letter among them that's
+// in the window.
 inline fn Row.write_line(
   self,
   edit out: Sheet,
@@ -601,26 +665,15 @@ inline fn Row.write_line(
   parent: ProofOnly<u8>,
   agreeing: Int,
   size: Int,
-  done: Size,
-) -> Size {
+  lones: [Size],
+) {
   spec counts = counts_in(@page.strand, parent, line.first, line.last + 1)
-  proved require @has_line(line) and @lists_lones(done, line.first)
+  proved require @has_line(line)
   proved require agreeing == counts.agreeing
     and size == agreeing + counts.unknown + counts.lones.size
-  claim @lists_lones(result, line.last + 1)
   claim out.text()
     == (old out).text() + @page.lines(word_for(line.kind), parent, line.first, line.last)
 
-  var end = done
-  while @batch.lones[end] <= @first_bit + line.last {
-    invariant done <= end <= @batch.lones.size
-    invariant every i in done..end { @batch.lones[i] <= @first_bit + line.last }
-
-    end += 1
-  }
-
-  lones = @batch.lones[done..end]
-  proof lones_are_listed(self, parent, line.first, line.last + 1, done, end)
   @write_counted(edit out, line, agreeing, size - agreeing - lones.size, lones.size)
   spec with_counts = out.text()
   for number, bit in lones {
@@ -628,6 +681,7 @@ inline fn Row.write_line(
 
     at = bit - @first_bit
     prove at == counts.lones[number] and line.first <= at <= line.last and @page.strand.is_lone(at)
+    if not @listing.window.has(at) { continue }
     @write_lone(edit out, Line {
       ..line,
       kind: change + kind_of(@letters[at]),
@@ -635,8 +689,6 @@ inline fn Row.write_line(
       last: at,
     })
   }
-
-  end
 }
 
 inline fn Row.write_counted(
@@ -689,7 +741,18 @@ inline fn Row.put_start(self, edit room: [u8], line: Line) -> Size {
 
   room[..name_room].copy_from(@name[..name_room])
   at = put(edit room, u8(@name_size), @listing.labels[8 * line.chromosome + line.kind])
-  put(edit room, put(edit room, at, positions[line.first]), positions[line.last])
+  window = @listing.window
+  after = if line.is_cut_at_start(window) {
+    put_number(edit room, at, window.from, '\t')
+  } else {
+    put(edit room, at, positions[line.first])
+  }
+
+  if line.is_cut_at_end(window) {
+    put_number(edit room, after, window.to, '\t')
+  } else {
+    put(edit room, after, positions[line.last])
+  }
 }
 
 fn Row.write_start_slowly(self, edit out: Sheet, line: Line) {
@@ -705,6 +768,9 @@ fn Row.write_start_slowly(self, edit out: Sheet, line: Line) {
     out.add("\t")
   }
 
-  out.add_number(chromosome.positions[line.first - chromosome.offset], '\t')
-  out.add_number(chromosome.positions[line.last - chromosome.offset], '\t')
+  window = @listing.window
+  from = chromosome.positions[line.first - chromosome.offset]
+  to = chromosome.positions[line.last - chromosome.offset]
+  out.add_number(if line.is_cut_at_start(window) { window.from } else { from }, '\t')
+  out.add_number(if line.is_cut_at_end(window) { window.to } else { to }, '\t')
 }

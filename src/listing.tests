@@ -3,9 +3,11 @@ import ./crosses
 import ./model
 import ./plain
 import ./samples { Repeat }
+import ./target { Region }
 
-fn listing_of(genome: Genome, text: [u8]) -> Text {
-  listing = Listing(genome)
+fn listing_of(genome: Genome, text: [u8], region: Region? = none) -> Text {
+  shown = region.map(only => Window.of_region(genome, only)) else Window.whole(genome)
+  listing = Listing(genome, shown)
   var roll = Roll(genome.tested)
   var batch = listing.new_batch()
   var lines = Lines { sheet: Sheet(0), ends: [0] }
@@ -84,4 +86,52 @@ test "names and positions may just fit their cells, or just not" {
   genome = samples.genome_of("{chromosome} 1\n{chromosome} 2\n{chromosome} {position}")
   line = "{"s".repeat(each(32, 33))} {each("HAH", "AAH")}\n{each("", padding)}"
   expect listing_of(genome, line) == plain.listing(genome, plain.read(genome, line).seedlings)
+  for to in [position - 1, Int.max_value()] {
+    expect_plain_listing(genome, line, target.parse_region(genome, "{chromosome}:3-{to}"))
+  }
+}
+
+// The positions are 10, 20 and so on.
+fn listed_in(row: Str, range: Str) -> Text {
+  genome = samples.genome_of(List.filled_by(row.size, index => "c {10 * index + 10}\n").join(""))
+  listing_of(genome, "s {row}\n{padding}", target.parse_region(genome, "c:{range}"))
+    .replace("\t", " ")
+}
+
+test "a change keeps its known positions and its counts, however little of it is in the region" {
+  expect listed_in("AA--HH", each("21", "30", "25-45")) == "s c change 20 50 0 2 0\n"
+  expect listed_in("AA--HH", "0-20") == "s c cultivated 10 20 2 0 0\ns c change 20 50 0 2 0\n"
+  expect listed_in("AA--HH", "50-55") == "s c change 20 50 0 2 0\ns c both 50 55 1 0 0\n"
+  expect listed_in("AA--HH", "0-19") == "s c cultivated 10 19 1 0 0\n"
+  expect listed_in("AA--HH", "51-99") == "s c both 51 60 1 0 0\n"
+}
+
+test "of a change's lone letters, those in the region are flagged" {
+  expect listed_in("AAHAHH", "25-35") == "s c change 20 50 0 0 2\ns c lone-both 30 30 - - -\n"
+  expect listed_in("AAHAHH", "40") == "s c change 20 50 0 0 2\ns c lone-cultivated 40 40 - - -\n"
+}
+
+fn expect_plain_listing(genome: Genome, lines: Str, region: Region) {
+  expect listing_of(genome, lines, region)
+    == plain.listing(genome, plain.read(genome, lines).seedlings, region)
+}
+
+test "every region of every short row has the plain scan's lines, cut to it" {
+  size = each(1..=4)
+  genome = samples.genome_of("b 20\n{samples.map_of("c", size)}d 20")
+  rows = samples.all_rows(size).map(row => "s{row} H{row}B\n").join("") + padding
+
+  // These are on each position, and between, before and after them.
+  ends = [0] + List.filled_by(2 * size, half => samples.position(half / 2) + half % 2)
+  from = each(0..ends.size)
+  to = each(from..ends.size)
+  expect_plain_listing(genome, rows, target.parse_region(genome, "c:{ends[from]}-{ends[to]}"))
+}
+
+test "so does any region of longer rows, on several chromosomes" (size: u8, count: u8) {
+  genome = samples.genome_of(
+    List.filled_by(1 + count % 3, number => samples.map_of("c{number}", 1 + Int(size))).join("")
+  )
+  rows = List.filled_by(6, at => "s{at} {crosses.any_letters(genome.tested)}\n").join("")
+  expect_plain_listing(genome, rows, target.parse_region(genome, crosses.any_region(genome)))
 }

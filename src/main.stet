@@ -15,15 +15,20 @@ import ./selection { Selector, Table }
 import ./sieve { Sieve }
 import ./spares { Pile, Spares }
 import ./target { Target }
+import ./window { Window }
 
 // Finds which stretches of each seedling's chromosomes came from which parent, and picks the best
 // plants for the next cross. MAP has a line such as "chr1 1500" for each tested position.
 // SEEDLINGS, or - for standard input, has a name and a row of letters on each line: A for
 // cultivated, B for wild, H for both and - for unknown.
 type Command =
-  | segments(map: cli.File, seedlings: cli.FileOrDash)        // list each seedling's segments
-  | rank(map: cli.File, seedlings: cli.FileOrDash, Rank)      // put those with the least drag first
+  | segments(map: cli.File, seedlings: cli.FileOrDash, Segments)  // list each seedling's segments
+  | rank(map: cli.File, seedlings: cli.FileOrDash, Rank)  // put those with the least drag first
   | select(map: cli.File, seedlings: cli.FileOrDash, Select)  // pick by targets, drag and share
+
+data Segments {
+  region: Text?,  // list only this region, such as chr3:1500 or chr3:1500-1900
+}
 
 data Rank {
   target: Text,  // the wild region to keep, such as chr3:1500 or chr3:1500-1900
@@ -40,6 +45,7 @@ data Select {
 type Regions = List<Text> where it.size > 0
 
 Command is cli.Cli
+Segments is cli.Cli { region as "--region REGION" }
 Rank is cli.Cli { target as "--target REGION", top as "--top N" }
 
 Select is cli.Cli {
@@ -81,9 +87,15 @@ fn refuse_if_empty(roster: Roster, file: cli.FileOrDash) {
 const listing_piece = 32 << 10
 const ranking_piece = 1 << 20
 
-fn list_segments(genome: Genome, file: cli.FileOrDash) {
+fn list_segments(genome: Genome, file: cli.FileOrDash, options: Segments) {
+  shown = if options.region is some(text) {
+    Window.of_region(genome, target.parse_region(genome, text))
+  } else {
+    Window.whole(genome)
+  }
+
   io.write_stdout(listing.header)
-  prepared = Listing(genome)
+  prepared = Listing(genome, shown)
   (_, roster) = with_input(file.path(), (take input) => {
     population.fold(
       genome,
@@ -182,10 +194,10 @@ fn select(genome: Genome, file: cli.FileOrDash, options: Select) {
 }
 
 fn run(command: Command) {
-  (:segments(map, file) | :rank(map, file, _) | :select(map, file, _)) = command
+  (:segments(map, file, _) | :rank(map, file, _) | :select(map, file, _)) = command
   genome = read_map(map)
   match command {
-    :segments(_, _) => list_segments(genome, file)
+    :segments(_, _, options) => list_segments(genome, file, options)
     :rank(_, _, options) => rank(genome, file, target.parse(genome, options.target), options.top)
     :select(_, _, options) => select(genome, file, options)
   } catch BadLine(bad) {
@@ -198,10 +210,11 @@ const closed_pipe = 141
 
 fn main() -> u8 {
   command = cli.read<Command>("segfind", reject_repeats: true) catch e { return cli.report(e) }
+  option: LogLine = if command is :segments(_, _, _) { "--region" } else { "--target" }
   with Spares = Pile() { run(command) } catch e {
     return match e {
       BadInput(bad) => io.report(1, "segfind: {system.unquoted_line(bad.message)}")
-      target.Problem(problem) => io.report(2, "segfind: {problem.message("--target")}")
+      target.Problem(problem) => io.report(2, "segfind: {problem.message(option)}")
       io.Error { reason: :closed, .. } => closed_pipe
       io.Error(reason) => io.report(2, "segfind: {reason}")
     }

@@ -89,6 +89,126 @@ test "a missing file or operand exits with 2" with scenarios {
   })
 }
 
+const small_map = even_map("chr1", 10, 1000) + even_map("chr2", 4, 1000)
+
+// Runs segments on a file and on standard input, which have to print the same.
+fn listed(rows: Str, options: Str) -> CommandResult {
+  var ran = CommandResult {}
+  with_tool(() => {
+    write_file("map", small_map)
+    write_file("rows", rows)
+    ran = run_command("segments map rows {options}")
+    expect run_command("segments map - {options}", input: rows).stdout == ran.stdout
+  })
+
+  ran
+}
+
+test "a region cuts the segments at its ends, and leaves out the other lines" with scenarios {
+  rows = "p1 AAAHHHHAAAAAHH\np2 HHHH-AAAAAAAAA\np3 AAAAAAAAAAHHHH\n"
+  lines = """
+    p1 chr1 cultivated 1500 3000 2 0 0
+    p1 chr1 change 3000 4000 0 0 0
+    p1 chr1 both 4000 7000 4 0 0
+    p1 chr1 change 7000 8000 0 0 0
+    p1 chr1 cultivated 8000 8500 1 0 0
+    p2 chr1 both 1500 4000 3 0 0
+    p2 chr1 change 4000 6000 0 1 0
+    p2 chr1 cultivated 6000 8500 3 0 0
+    p3 chr1 cultivated 1500 8500 7 0 0
+    """
+  expect listed(rows, "--region chr1:1500-8500")
+    == CommandResult { stdout: listing.header + tabbed(lines) }
+}
+
+test "a letter at a region's end is still lone" with scenarios {
+  rows = "p1 AHAA-AHAAAAHAA\np2 HH-HHHH-HHAAAA\n"
+  lines = """
+    p1 chr1 cultivated 2000 6000 3 1 1
+    p1 chr1 lone-both 2000 2000 - - -
+    p2 chr1 both 2000 6000 4 1 0
+    """
+  expect listed(rows, "--region chr1:2000-6000")
+    == CommandResult { stdout: listing.header + tabbed(lines) }
+}
+
+test "a region may be one position" with scenarios {
+  rows = "p1 AAAHAAAAAAAAAA\np2 BBBBBBBBAAAAAA\np3 HHH-HHHHHHAAAA\n"
+  lines = """
+    p1 chr1 cultivated 4000 4000 0 0 1
+    p1 chr1 lone-both 4000 4000 - - -
+    p2 chr1 wild 4000 4000 1 0 0
+    p3 chr1 both 4000 4000 0 1 0
+    """
+  expect listed(rows, "--region chr1:4000")
+    == CommandResult { stdout: listing.header + tabbed(lines) }
+}
+
+test "a region may reach past its chromosome's tested positions" with scenarios {
+  rows = "p1 AAAAAAAAAAAAHH\np2 HHHHHHHHHH----\np3 AAAAAHHHHH-BB-\n"
+  lines = """
+    p1 chr2 cultivated 1000 2000 2 0 0
+    p1 chr2 change 2000 3000 0 0 0
+    p1 chr2 both 3000 4000 2 0 0
+    p2 chr2 unknown 1000 4000 0 4 0
+    p3 chr2 unknown 1000 1000 0 1 0
+    p3 chr2 wild 2000 3000 2 0 0
+    p3 chr2 unknown 4000 4000 0 1 0
+    """
+  expect listed(rows, "--region chr2:0-99999")
+    == CommandResult { stdout: listing.header + tabbed(lines) }
+}
+
+test "a region may have no tested position" with scenarios {
+  rows = "p1 ---HHHHHHHAAAA\np2 --HHHHHHHHAAAA\np3 AAAAAHHHHHAAAA\n"
+  lines = """
+    p1 chr1 unknown 2200 2800 0 0 0
+    p3 chr1 cultivated 2200 2800 0 0 0
+    """
+  expect listed(rows, "--region chr1:2200-2800")
+    == CommandResult { stdout: listing.header + tabbed(lines) }
+}
+
+test "a region with no lines isn't a mistake, but input with no seedlings is" with scenarios {
+  expect listed("p1 AAAHHHHAAAAAHH\n", "--region chr2:5000-6000")
+    == CommandResult { stdout: listing.header }
+  expect listed("", "--region chr2:5000-6000") == CommandResult {
+    exit_code: 1,
+    stdout: listing.header,
+    stderr: "segfind: rows lists no seedlings\n",
+  }
+}
+
+test "a bad letter outside the region still ends the listing" with scenarios {
+  expect listed("p1 AAAHHHHAAAAAHH\np2 AAAAAAAAAAAANA\n", "--region chr1:4500-6500")
+    == CommandResult {
+      exit_code: 1,
+      stdout: listing.header + tabbed("p1 chr1 both 4500 6500 2 0 0"),
+      stderr: "segfind: rows, line 2: letter 13 isn't A, B, H or -\n",
+    }
+}
+
+test "a wrong or repeated region exits with 2, and lists nothing" with scenarios {
+  (options, complaint) = each(
+    ("--region chr3:1000-2000", "--region names a chromosome that isn't in the map"),
+    ("--region chr1:2000-1000", "--region ends before it starts"),
+    ("--region chr1", "--region has to be CHROMOSOME:POSITION or CHROMOSOME:FROM-TO"),
+    ("--region=", "--region"),
+    ("--region", "--region"),
+    ("--region chr1:1000 --region chr1:1000", "--region was given twice"),
+  )
+  ran = listed("p1 AAAHHHHAAAAAHH\n", options)
+  expect ran.exit_code == 2 and ran.stdout == "" and ran.stderr.contains(complaint)
+}
+
+test "rank and select take no region" with scenarios {
+  command = each("rank", "select")
+  with_tool(() => {
+    ran = run_command("{command} map - --target c:30 --region c:30", input: "a HHHHHHH")
+    expect ran.exit_code == 2 and ran.stdout == "" and ran.stderr.contains("--region")
+  })
+}
+
 const rank_header = "rank seedling verdict drag_max drag_min elsewhere_max left_change right_change"
 
 test "rank puts the best first, and gives the others' verdicts" with scenarios {
@@ -611,6 +731,22 @@ test "segments prints what the plain version does" (count: u8) with scenarios {
     expect run_command("segments map rows") == CommandResult {
       exit_code: if found.complaint("rows") is none { 0 } else { 1 },
       stdout: listing.header + plain.listing(cross.genome, found.seedlings),
+      stderr: found.complaint("rows") else "",
+    }
+  })
+}
+
+test "so does segments with a region" (count: u8) with scenarios {
+  cross = crosses.any_cross(count % 16)
+  found = plain.read(cross.genome, cross.rows)
+  region = crosses.any_region(cross.genome)
+  lines = plain.listing(cross.genome, found.seedlings, target.parse_region(cross.genome, region))
+  with_tool(() => {
+    write_file("map", cross.map)
+    write_file("rows", cross.rows)
+    expect run_command("segments map rows --region {region}") == CommandResult {
+      exit_code: if found.complaint("rows") is none { 0 } else { 1 },
+      stdout: listing.header + lines,
       stderr: found.complaint("rows") else "",
     }
   })

@@ -60,47 +60,60 @@ pub fn scan(row: [u8]) -> Found {
   found
 }
 
-// Returns one chromosome's lines, each starting with the label, and with spaces for tabs.
-pub fn listing(row: [u8], label: Str, positions: [Position]) -> Text {
-  found = scan(row).segments
-  [first, ..] = found else return line(row, label, positions, "unknown", 0, row.size - 1)
-  last = found[found.size - 1]
-
+// Returns one chromosome's lines for the bases from `low` to `high`, each starting with the label,
+// and with spaces for tabs.
+pub fn listing(
+  row: [u8],
+  label: Str,
+  positions: [Position],
+  low: Int = 0,
+  high: Int = Int.max_value(),
+) -> Text {
   var out = ""
-  if first.first > 0 {
-    out += line(row, label, positions, "unknown", 0, first.first - 1)
-  }
+  for (kind, first, last) in parts(row) {
+    var from: Int = positions[first], to: Int = positions[last]
+    if to < low or from > high { continue }
 
-  for at, segment in found {
-    if at > 0 {
-      out += line(row, label, positions, "change", found[at - 1].last, segment.first)
+    // A change keeps its two known positions.
+    if kind != "change" { (from, to) = (max(from, low), min(to, high)) }
+
+    var agreeing = 0, unknown = 0, lone = 0, flags = ""
+    for index in first..=last {
+      at = positions[index]
+      if at < from or at > to { continue }
+      if row[index] == '-' {
+        unknown += 1
+      } else if is_lone(row, index) {
+        lone += 1
+        if low <= at <= high {
+          flags += "{label} lone-{parent(row[index]).name} {at} {at} - - -\n"
+        }
+      } else if parent(row[index]).name == kind {
+        agreeing += 1
+      }
     }
 
-    out += line(row, label, positions, segment.parent.name, segment.first, segment.last)
-  }
-
-  if last.last < row.size - 1 {
-    out += line(row, label, positions, "unknown", last.last + 1, row.size - 1)
+    out += "{label} {kind} {from} {to} {agreeing} {unknown} {lone}\n{flags}"
   }
 
   out
 }
 
-fn line(row: [u8], label: Str, positions: [Position], kind: Str, first: Int, last: Int) -> Text {
-  var agreeing = 0, unknown = 0, lones = List<Text>()
-  for index in first..=last {
-    at = positions[index]
-    if row[index] == '-' {
-      unknown += 1
-    } else if is_lone(row, index) {
-      lones.push("{label} lone-{parent(row[index]).name} {at} {at} - - -\n")
-    } else if parent(row[index]).name == kind {
-      agreeing += 1
-    }
+// Returns the kind and the outermost indexes of each segment, change and unknown end.
+fn parts(row: [u8]) -> List<(Text, Int, Int)> {
+  found = scan(row).segments
+  [first, ..] = found else return [("unknown", 0, row.size - 1)]
+  last = found[found.size - 1]
+
+  var out = List<(Text, Int, Int)>()
+  if first.first > 0 { out.push(("unknown", 0, first.first - 1)) }
+  for at, segment in found {
+    if at > 0 { out.push(("change", found[at - 1].last, segment.first)) }
+    out.push((segment.parent.name, segment.first, segment.last))
   }
 
-  "{label} {kind} {positions[first]} {positions[last]} {agreeing} {unknown} {lones.size}\n"
-    + lones.join("")
+  if last.last < row.size - 1 { out.push(("unknown", last.last + 1, row.size - 1)) }
+  out
 }
 
 // Whether two of `readings` have the target between them, and no other known reading.

@@ -1,12 +1,12 @@
 // The plain version of the commands. It takes one line at a time, keeps whole names and records,
-// and gets its segments from the plain scan. It shares only the map and the target with the
-// program.
+// and gets its segments from the plain scan. It shares only the map, the target and the region
+// with the program.
 import unicode
 import ./burden { Burden, Change }
 import ./crosses { Wishes }
 import ./genome { Chromosome, Genome }
 import ./model
-import ./target { Target }
+import ./target { Region, Target }
 
 pub data Seedling { name: Text, row: List<u8> }
 
@@ -58,12 +58,18 @@ fn letters_of(chromosome: Chromosome, row: [u8]) -> [u8] {
 }
 
 // Returns the lines that `segments` prints under its header.
-pub fn listing(genome: Genome, seedlings: [Seedling]) -> Text {
+pub fn listing(genome: Genome, seedlings: [Seedling], region: Region? = none) -> Text {
   var out = ""
   for seedling in seedlings {
-    for chromosome in genome.chromosomes {
+    for number, chromosome in genome.chromosomes {
       label = "{seedling.name} {chromosome.name}"
-      out += model.listing(letters_of(chromosome, seedling.row), label, chromosome.positions)
+      letters = letters_of(chromosome, seedling.row)
+      if region is some(only) {
+        if only.number != number { continue }
+        out += model.listing(letters, label, chromosome.positions, only.from, only.to)
+      } else {
+        out += model.listing(letters, label, chromosome.positions)
+      }
     }
   }
 

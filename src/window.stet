@@ -12,6 +12,8 @@ pub type Window {
 }
   claim @start <= @end
 
+pub inline fn Window.has(self, letter: Int) -> Bool { @start <= letter < @end }
+
 pub fn Window.whole(genome: Genome) -> Window {
   claim result.start == 0 and result.end == genome.tested
 

@@ -378,12 +378,13 @@ proof fn short_has_lines(page: Page, short: Short) {
 
 proof fn plant_is_listed(
   genome: Genome,
+  window: Window,
   before: Lines,
   after: Lines,
   plants: [Plant],
   plant: Plant,
 ) {
-  require before.are_of(genome, plants), after.ends == before.ends + [after.sheet.size]
-  require after.sheet.text() == before.sheet.text() + page_of(genome, plant).lines_from(0)
-  claim after.are_of(genome, plants + [plant])
+  require before.are_of(genome, window, plants), after.ends == before.ends + [after.sheet.size]
+  require after.sheet.text() == before.sheet.text() + page_of(genome, window, plant).lines_from(0)
+  claim after.are_of(genome, window, plants + [plant])
 }

@@ -1,21 +1,24 @@
 // The lines that `segments` prints, by the plain scan. Only claims use this.
 import ../genome { Genome }
+import ../window { Window }
 import ./file { Plant }
 import ./order { field }
 import ./strand { Strand, starts_of }
 import ../proofs/stretches { stretch_is_plain }
 
-pub spec fn listing_of(genome: Genome, plants: [Plant]) -> [u8] {
+pub spec fn listing_of(genome: Genome, window: Window, plants: [Plant]) -> [u8] {
   last = plants.last() else return []
-  listing_of(genome, plants[..plants.size - 1]) + page_of(genome, last).lines_from(0)
+  listing_of(genome, window, plants[..plants.size - 1])
+    + page_of(genome, window, last).lines_from(0)
 }
 
 // All that one seedling's lines depend on.
-pub spec data Page { genome: Genome, name: [u8], strand: Strand }
+pub spec data Page { genome: Genome, window: Window, name: [u8], strand: Strand }
 
-pub spec fn page_of(genome: Genome, plant: Plant) -> Page {
+pub spec fn page_of(genome: Genome, window: Window, plant: Plant) -> Page {
   Page {
     genome,
+    window,
     name: plant.name,
     strand: Strand { letters: plant.letters, starts: starts_of(genome) },
   }
@@ -64,14 +67,37 @@ pub spec fn kind_name(letter: u8) -> [u8] {
   }
 }
 
-// A line with the counts of the letters from `first` to `last`, and then one for each lone letter.
+// The line for the letters from `first` to `last`, and then one for each lone letter that it
+// counts, as far as the window shows them.
 pub spec fn Page.lines(self, kind: [u8], parent: u8, first: Int, last: Int) -> [u8] {
   opaque
 
-  counts = counts_in(@strand, parent, first, last + 1)
+  if not @shows(first, last) { return [] }
+  counts = counts_in(@strand, parent, @start_of_count(kind, first), @end_of_count(kind, last))
   @start_of_line(kind, first, last)
     + counts_text(counts.agreeing, counts.unknown, counts.lones.size)
     + counts.lones.flat_map(at => @lone_line(at))
+}
+
+pub spec fn Page.shows(self, first: Int, last: Int) -> Bool {
+  first < @window.end and last >= @window.start
+}
+
+// A change is never cut, since it has to lie between two known positions.
+pub spec fn Page.cuts_start(self, kind: [u8], first: Int) -> Bool {
+  kind != "change".bytes and first < @window.start
+}
+
+pub spec fn Page.cuts_end(self, kind: [u8], last: Int) -> Bool {
+  kind != "change".bytes and last >= @window.end
+}
+
+pub spec fn Page.start_of_count(self, kind: [u8], first: Int) -> Int {
+  if @cuts_start(kind, first) { @window.start } else { first }
+}
+
+pub spec fn Page.end_of_count(self, kind: [u8], last: Int) -> Int {
+  if @cuts_end(kind, last) { @window.end } else { last + 1 }
 }
 
 pub spec fn counts_text(agreeing: Int, unknown: Int, lone: Int) -> [u8] {
@@ -79,14 +105,19 @@ pub spec fn counts_text(agreeing: Int, unknown: Int, lone: Int) -> [u8] {
 }
 
 pub spec fn Page.lone_line(self, at: Int) -> [u8] {
+  if not @shows(at, at) { return [] }
   @start_of_line("lone-".bytes + kind_name(@strand.at(at)), at, at) + "-\t-\t-\n".bytes
 }
 
 pub spec fn Page.start_of_line(self, kind: [u8], first: Int, last: Int) -> [u8] {
   @name
     + label(chromosome_name(@genome, first), kind)
-    + position_field(@genome, first)
-    + position_field(@genome, last)
+    + (if @cuts_start(kind, first) {
+      field(@window.from, '\t')
+    } else {
+      position_field(@genome, first)
+    })
+    + (if @cuts_end(kind, last) { field(@window.to, '\t') } else { position_field(@genome, last) })
 }
 
 pub spec fn label(chromosome: [u8], kind: [u8]) -> [u8] {
