@@ -3,6 +3,7 @@
 
 The other tests run vector code a lane at a time, so this is where the real instructions are tried.
 """
+import bisect
 import functools
 import os
 import random
@@ -75,6 +76,24 @@ def plain_scan(letters, positions):
     return lines
 
 
+def plain_region(letters, positions, start, end):
+    """Returns the lines that share a base with the region. Changes are whole, and the rest cut."""
+    scan = plain_scan(letters, positions)
+    lones = {line[1] for line in scan if line[0].startswith("lone-")}
+    lines = []
+    for kind, low, high, *counts in scan:
+        if high < start or low > end:
+            continue
+        if kind != "change" and not kind.startswith("lone-"):
+            low, high = max(low, start), min(high, end)
+            inside = range(bisect.bisect_left(positions, low), bisect.bisect_right(positions, high))
+            kept = ["lone" if positions[i] in lones else letters[i] for i in inside]
+            agreeing = sum(PARENTS.get(each) == kind for each in kept)
+            counts = [agreeing, kept.count("-"), kept.count("lone")]
+        lines.append((kind, low, high, *counts))
+    return lines
+
+
 def test_segments_match_a_plain_scan():
     sizes = [1, 2, 31, 32, 33, 63, 64, 65, 127, 128, 129, 1000, 4200]
     chromosomes = {f"chr{size}": sorted(rng.sample(range(10**9), size)) for size in sizes}
@@ -118,6 +137,41 @@ def write_panel(count, name):
     with open("rows", "w") as file:
         file.writelines(lines)
     return chromosomes, lines
+
+
+def check_region(chromosomes, lines, name, start, end):
+    names, positions = list(chromosomes), chromosomes[name]
+    offset = sum(len(chromosomes[each]) for each in names[: names.index(name)])
+    cut = functools.cache(lambda letters: plain_region(letters, positions, start, end))
+    expected = [
+        [seedling, name, *map(str, line)]
+        for seedling, row in map(str.split, lines)
+        for line in cut(row[offset : offset + len(positions)])
+    ]
+    assert run("segments", "map", "rows", "--region", f"{name}:{start}-{end}", rows="") == expected
+
+
+def check_regions(chromosomes, lines):
+    """Tries all of each chromosome, a single base, and ends that are on or beside its positions."""
+    for name, positions in chromosomes.items():
+        ends = [rng.choice(positions) + rng.choice([-1, 0, 1]) for _ in range(5)]
+        for start, end in [(0, 2**63 - 1), (ends[0], ends[0]), sorted(ends[1:3]), sorted(ends[3:])]:
+            check_region(chromosomes, lines, name, start, end)
+
+
+def test_regions_match_a_plain_scan():
+    """Long rows are scanned one at a time, and a panel's in batches, on all cores."""
+    sizes = [1, 63, 65, 129, 4200, 300]
+    chromosomes = {f"c{size}": sorted(rng.sample(range(1, 10**9), size)) for size in sizes}
+    write_map(chromosomes)
+    lines = []
+    for number in range(100):
+        errors, unknowns = rng.choice([0, 0.01, 0.5]), rng.choice([0, 0.05, 0.6, 0.99])
+        lines.append(f"s{number} {''.join(simulate(size, errors, unknowns) for size in sizes)}\n")
+    with open("rows", "w") as file:
+        file.writelines(lines)
+    check_regions(chromosomes, lines)
+    check_regions(*write_panel(10_000, lambda at: f"p{at}"))
 
 
 def plain_entry(scans, chromosomes, letters, start, end):
@@ -344,3 +398,4 @@ test_select_is_exact_on_long_rows_of_the_widest_map()
 test_the_first_bad_line_ends_a_listing_that_cores_share()
 test_a_pipe_that_nothing_filled_is_a_mistake()
 test_a_closed_pipe_ends_it_quietly()
+test_regions_match_a_plain_scan()
