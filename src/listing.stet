@@ -58,31 +58,29 @@ const name_room = 32
 // A stretch is *short* if it and the change after it have fewer letters than this, and no lone one.
 const few = 32
 
-// The last three fields of a short stretch's line, by its letters after the first, and then by how
+// The last three fields of a short stretch's line, by how many letters it counts, and then by how
 // many agree.
-type ShortCounts { by_span: List<[Cell<16>; few + 1]> }
-  claim every span in 0..@by_span.size {
-    span < few and every agreeing in 0..span + 2 {
-      @by_span[span][agreeing].text() == counts_text(agreeing, span + 1 - agreeing, 0)
+type ShortCounts { by_size: List<[Cell<16>; few]> }
+  claim every size in 0..@by_size.size {
+    size < few and every agreeing in 0..size + 1 {
+      @by_size[size][agreeing].text() == counts_text(agreeing, size - agreeing, 0)
     }
   }
 
 const short_counts = ShortCounts()
 
 fn ShortCounts.new() -> ShortCounts {
-  ShortCounts { by_span: List.filled_by(few, span => counts_of_stretches(span)) }
+  ShortCounts { by_size: List.filled_by(few, size => counts_of_stretches(size)) }
 }
 
-fn counts_of_stretches(span: Size) -> [Cell<16>; few + 1] {
-  require span < few
-  claim every agreeing in 0..span + 2 {
-    result[agreeing].text() == counts_text(agreeing, span + 1 - agreeing, 0)
+fn counts_of_stretches(size: Size) -> [Cell<16>; few] {
+  require size < few
+  claim every agreeing in 0..size + 1 {
+    result[agreeing].text() == counts_text(agreeing, size - agreeing, 0)
   }
 
-  var counts = [no_counts; few + 1]
-  for agreeing in 0..span + 2 {
-    counts[agreeing] = counts_cell(agreeing, span + 1 - agreeing)
-  }
+  var counts = [no_counts; few]
+  for agreeing in 0..size + 1 { counts[agreeing] = counts_cell(agreeing, size - agreeing) }
 
   counts
 }
@@ -96,12 +94,10 @@ fn counts_cell(agreeing: Int, unknowns: Int) -> Cell<16> {
   cell_of<16>("{agreeing}\t{unknowns}\t0\n")
 }
 
-inline fn stretch_counts(span: Int, agreeing: Int) -> Cell<16> {
-  claim if agreeing <= span + 1 {
-    result.text() == counts_text(agreeing, span + 1 - agreeing, 0)
-  }
+inline fn stretch_counts(size: Int, agreeing: Int) -> Cell<16> {
+  claim if agreeing <= size { result.text() == counts_text(agreeing, size - agreeing, 0) }
 
-  short_counts.by_span[span][agreeing]
+  short_counts.by_size[size][agreeing]
 }
 
 inline fn counts_of_change(unknowns: Int) -> Cell<16> {
@@ -114,7 +110,12 @@ const no_counts = cell_of<16>("-\t-\t-\n")
 
 // All that a short stretch's lines take from one letter of the map. A head is the fields between
 // the name and the second position, and there's one for each kind of line but a lone letter's.
-type Place { heads: [Cell<32>; change + 1], position: Cell<16> }
+type Place {
+  heads: [Cell<32>; change + 1],
+  position: Cell<16>,  // The second position of a change that ends here.
+  to: Cell<16>,        // That of a stretch, which the window may cut off.
+  inside: u32,         // Which letters from here on are in the window.
+}
 
 // Short stretches are only common on a small map, whose places fit in the cache.
 const most_places = 2048
@@ -131,7 +132,7 @@ pub type Listing {
   claim @layout.tested == @genome.tested and @layout.map == starts_of(@genome)
   claim @window.end <= @genome.tested
   claim are_labels(@genome, @labels) and are_positions(@genome, @positions)
-  claim @places.is_empty() or are_places(@genome, @places, @genome.tested)
+  claim @places.is_empty() or are_places(@genome, @window, @places, @genome.tested)
 
 pub fn Listing.new(genome: Genome, window: Window) -> Listing {
   require window.end <= genome.tested
@@ -153,7 +154,7 @@ pub fn Listing.new(genome: Genome, window: Window) -> Listing {
     layout,
     labels: labels_of(genome),
     positions: positions_of(genome),
-    places: if has_places { places_of(genome) } else { [] },
+    places: if has_places { places_of(genome, window) } else { [] },
   }
 }
 
@@ -190,38 +191,52 @@ fn positions_of(genome: Genome) -> List<Cell<16>> {
   cells
 }
 
-fn places_of(genome: Genome) -> List<Place> {
-  claim are_places(genome, result, genome.tested)
+fn places_of(genome: Genome, window: Window) -> List<Place> {
+  claim are_places(genome, window, result, genome.tested)
 
-  spare = Place { heads: [cell_of<32>(""); change + 1], position: no_counts }
+  spare = Place {
+    heads: [cell_of<32>(""); change + 1],
+    position: no_counts,
+    to: no_counts,
+    inside: 0,
+  }
+
   var places = List.filled(genome.tested + few, spare)
   for number, chromosome in genome.chromosomes {
     invariant are_places(
       genome,
+      window,
       places,
       if number == 0 { 0 } else { genome.chromosomes[number - 1].end() },
     )
 
     for index, position in chromosome.positions {
-      invariant are_places(genome, places, chromosome.offset + index)
+      invariant are_places(genome, window, places, chromosome.offset + index)
 
       proof chromosome_is_named(genome, number, chromosome.offset + index)
-      places[chromosome.offset + index] = place_at(chromosome, position)
+      places[chromosome.offset + index] =
+        place_at(chromosome, position, chromosome.offset + index, window)
     }
   }
 
   places
 }
 
-fn place_at(chromosome: Chromosome, position: Int) -> Place {
-  claim is_place(result, chromosome.name.bytes, field(position, '\t'))
+fn place_at(chromosome: Chromosome, position: Int, letter: Size, window: Window) -> Place {
+  claim is_place(result, chromosome.name.bytes, field(position, '\t'), letter, window)
 
   var heads = [cell_of<32>(""); change + 1]
   for kind in unknown..change + 1 {
-    heads[kind] = cell_of<32>("\t{chromosome.name}\t{kinds[kind]}\t{position}\t")
+    from = if kind != change and letter < window.start { window.from } else { position }
+    heads[kind] = cell_of<32>("\t{chromosome.name}\t{kinds[kind]}\t{from}\t")
   }
 
-  Place { heads, position: sheet.number_cell(position, '\t') }
+  Place {
+    heads,
+    position: sheet.number_cell(position, '\t'),
+    to: sheet.number_cell(if letter >= window.end { window.to } else { position }, '\t'),
+    inside: masks.bitmask_x32(k => window.has(letter + k)),
+  }
 }
 
 // One piece's lines. `ends` has where they end after each number of seedlings, from 0.
@@ -330,7 +345,7 @@ simd fn Listing.write_batch(
 
   var done = Progress {}
   for at, seedling in batch.seedlings {
-    invariant batch.is_at(done, @layout.origin(at))
+    invariant batch.is_before(done, @layout.origin(at))
     invariant if was_right { lines.are_of(@genome, @window, listed + plants[..at]) }
 
     name_size = seedling.name_end - seedling.name_start
@@ -345,11 +360,6 @@ simd fn Listing.write_batch(
       letters: text[seedling.row_start..],
       first_bit: 64 * @layout.first_word(at),
       page: proof_only(page_of(@genome, @window, plants[at])),
-    }
-
-    if @places.is_empty() {
-      row.prefetch_positions(batch.firsts[done.firsts..])
-      row.prefetch_positions(batch.lones[done.lones..])
     }
 
     spec before = lines
@@ -390,12 +400,16 @@ type Row {
   claim @page.strand.is_of_letters() and has_masks(@batch.scan, @first_bit, @page.strand)
 
 inline fn Row.write(self, edit out: Sheet, start: Progress) -> Progress {
-  proved require @batch.is_at(start, @first_bit)
-  claim @batch.is_at(result, @first_bit + 64 * @batch.scan.layout.row_words)
+  proved require @batch.is_before(start, @first_bit)
+  claim @batch.is_before(result, @first_bit + 64 * @batch.scan.layout.row_words)
   claim out.text() == (old out).text() + @page.lines_from(0)
 
-  window = @listing.window
   var done = @skip_to_window(start)
+  if @listing.places.is_empty() {
+    @prefetch_positions(@batch.firsts[done.firsts..])
+    @prefetch_positions(@batch.lones[done.lones..])
+  }
+
   loop {
     // Both lists have got as far as the same stretch, and all the lines before it are written.
     invariant @is_at(done)
@@ -403,27 +417,20 @@ inline fn Row.write(self, edit out: Sheet, start: Progress) -> Progress {
       == (old out).text() + @page.lines_from(0)
 
     done.firsts = @write_short_stretches(edit out, done)
-    if @batch.firsts[done.firsts] >= @first_bit + window.end { break }
+    if @batch.firsts[done.firsts] >= @first_bit + @listing.window.end { break }
     done = @write_stretch(edit out, done)
   }
 
-  end = @first_bit + @listing.layout.tested
-  done = Progress {
-    firsts: index_from(@batch.firsts, done.firsts, end),
-    lones: index_from(@batch.lones, done.lones, end),
-  }
-
-  proof row_ends(self, done)
-  Progress { ..done, firsts: done.firsts + 1 }
+  done
 }
 
-// Passes over the stretches whose lines all come before the window.
+// Passes over what's left of the row before, and goes on to the stretch that has the last letter
+// before the window, or else to the row's first. No earlier one has a line in the window.
 inline fn Row.skip_to_window(self, start: Progress) -> Progress {
-  proved require @batch.is_at(start, @first_bit)
+  proved require @batch.is_before(start, @first_bit)
   claim @is_at(result) and @page.lines_from(@letter_at(result)) == @page.lines_from(0)
 
-  proof row_starts(self, start)
-  firsts = index_from(@batch.firsts, start.firsts + 1, @first_bit + @listing.window.start) - 1
+  firsts = index_from(@batch.firsts, start.firsts, @first_bit + max(@listing.window.start, 1)) - 1
   Progress { firsts, lones: index_from(@batch.lones, start.lones, @batch.firsts[firsts]) }
 }
 
@@ -441,15 +448,15 @@ inline fn index_from(bits: [Size], start: Size, bit: Size) -> Size {
 inline fn Row.prefetch_positions(self, bits: [Size]) {
   for bit in bits {
     if bit >= @first_bit + @listing.window.end { break }
-    if bit >= @first_bit + @listing.window.start { @listing.positions.prefetch(bit - @first_bit) }
+    @listing.positions.prefetch(bit - @first_bit)
   }
 }
 
 // This is enough for two lines whatever their cells' sizes say, so the stores need no tests.
 const room_size = 2048
 
-// Writes the stretches that come next for as long as they're short and inside the window, each with
-// the change after it. Returns the new count of those that are done.
+// Writes the stretches that come next for as long as they're short, each with the change after it.
+// Returns the new count of those that are done.
 simd fn Row.write_short_stretches(self, edit out: Sheet, done: Progress) -> Size {
   proved require @is_at(done)
   claim @is_at(Progress { ..done, firsts: result })
@@ -457,20 +464,33 @@ simd fn Row.write_short_stretches(self, edit out: Sheet, done: Progress) -> Size
     == (old out).text() + @page.lines_from(@letter_at(done))
 
   simd512.enable()
-  places = @listing.places[..]
+
+  // The loop is compiled twice, so that a whole listing doesn't pay for cutting.
+  if @listing.window.is_whole(@listing.layout.tested) {
+    @write_shorts(edit out, done, may_cut: false)
+  } else {
+    @write_shorts(edit out, done, may_cut: true)
+  }
+}
+
+inline fn Row.write_shorts(self, edit out: Sheet, done: Progress, may_cut: Bool) -> Size {
+  proved require may_cut or @listing.window.is_whole(@listing.layout.tested)
+  proved require @is_at(done)
+  claim @is_at(Progress { ..done, firsts: result })
+  claim out.text() + @page.lines_from(@letter_at(Progress { ..done, firsts: result }))
+    == (old out).text() + @page.lines_from(@letter_at(done))
+
+  (places, window) = (@listing.places[..], @listing.window)
   (firsts, changes) = (@batch.firsts[..], @batch.scan.changes[..])
   (row, first_bit, name_size) = (@letters, @first_bit, @name_size)
-  limit = min(@listing.window.end, @batch.lones[done.lones] - first_bit)
+  limit = min(@listing.layout.tested, @batch.lones[done.lones] - first_bit)
   if not @has_cells or name_size > name_room or limit + few > min(row.size, places.size) {
     return done.firsts
   }
 
-  var index = done.firsts
-  var first: Size = firsts[index] - first_bit
-  if first < @listing.window.start { return index }
-
-  var name = [u8(0); name_room]
+  var name = [u8(0); name_room], index = done.firsts
   name.copy_from(@name[..name_room])
+  var first: Size = firsts[index] - first_bit
   spec all = @page.lines_from(first)
   out.write_some((edit all_room) => {
     var size: Size = 0
@@ -480,11 +500,11 @@ simd fn Row.write_short_stretches(self, edit out: Sheet, done: Progress) -> Size
 
       next_bit = firsts[index + 1]
       next = next_bit - first_bit
-      if next > limit or not (0 < next - first < few) { break }
+      if next > limit or not (0 < next - first < few) or (may_cut and first >= window.end) { break }
 
       proof short_is_next(self, Progress { ..done, firsts: index })
       is_changing = changes[next_bit / 64] >> (next_bit % 64) & 1 != 0
-      short = measure_short(row, first, next, @page)
+      short = measure_short(row, first, next, places, may_cut, @page)
       spec before = all_room[..size]
       size += put_short(
         edit all_room[size..size + room_size],
@@ -492,7 +512,8 @@ simd fn Row.write_short_stretches(self, edit out: Sheet, done: Progress) -> Size
         name_size,
         places,
         short,
-        is_changing,
+        not may_cut or first + short.span >= window.start,
+        is_changing & (not may_cut or first + short.span < window.end),
         @page,
       )
       prove all_room[..size] + @page.lines_from(next) == before + @page.lines_from(first)
@@ -506,22 +527,36 @@ simd fn Row.write_short_stretches(self, edit out: Sheet, done: Progress) -> Size
 }
 
 // `span` counts a stretch's letters after the first, and `next` is where the next stretch starts.
-type Short { kind: LetterKind, first: Size, span: Int, agreeing: Int, next: Size }
+// `size` and `agreeing` only count those in the window.
+type Short { kind: LetterKind, first: Size, span: Int, size: Int, agreeing: Int, next: Size }
 
-inline fn measure_short(row: [u8], first: Size, next: Size, page: ProofOnly<Page>) -> Short {
+inline fn measure_short(
+  row: [u8],
+  first: Size,
+  next: Size,
+  places: [Place],
+  may_cut: Bool,
+  page: ProofOnly<Page>,
+) -> Short {
   spec strand = page.strand
-  spec is_row = strand.letters.is_prefix_of(row) and is_short(strand, first, next)
+  spec is_row = strand.letters.is_prefix_of(row)
+    and is_short(strand, first, next)
+    and are_places(page.genome, page.window, places, strand.letters.size)
+    and (may_cut or (page.window.start <= first and next <= page.window.end))
   claim if is_row {
-    result.first == first and result.next == next and result.is_in(strand)
+    result.first == first and result.next == next and result.is_in(page)
   }
 
   letter = row[first]
   kind = kind_of(letter)
   same = masks.bitmask_x32(k => row[first + k] == letter) & u32.wrap(bits_below(next - first))
   span = (same | 1).bit_width() - 1
+  inside = if may_cut { places[first].inside } else { u32.max_value() }
+  size = if may_cut { (inside & u32.wrap(bits_below(span + 1))).count_ones() } else { span + 1 }
+  agreeing = if kind == unknown { 0 } else { (same & inside).count_ones() }
   proof if is_row { same_letters_are_members(strand, first, next, same) }
 
-  Short { kind, first, span, agreeing: if kind == unknown { 0 } else { same.count_ones() }, next }
+  Short { kind, first, span, size, agreeing, next }
 }
 
 inline fn put_short(
@@ -530,26 +565,28 @@ inline fn put_short(
   name_size: Size,
   places: [Place],
   short: Short,
-  is_changing: Bool,
+  has_stretch: Bool,
+  has_change: Bool,
   page: ProofOnly<Page>,
 ) -> Size {
   spec is_right = name_size <= name_room
     and page.name == name[..name_size]
-    and are_places(page.genome, places, page.strand.letters.size)
-    and short.is_in(page.strand)
-    and page.window.start <= short.first
-    and short.next <= page.window.end
-    and is_changing == page.strand.follows_change(short.next)
+    and are_places(page.genome, page.window, places, page.strand.letters.size)
+    and short.is_in(page)
+    and has_stretch == page.shows(short.first, short.first + short.span)
+    and has_change
+      == (page.strand.follows_change(short.next)
+        and page.shows(short.first + short.span, short.next))
   claim result <= room.size
   claim if is_right {
     room[..result] + page.lines_from(short.next) == page.lines_from(short.first)
   }
 
-  Short { kind, first, span, agreeing, next } = short
+  Short { kind, first, span, size, agreeing, next } = short
   last = places[first + span]
   room[..name_room].copy_from(name)
-  var at = put(edit room, put(edit room, name_size, places[first].heads[kind]), last.position)
-  end = put(edit room, at, stretch_counts(span, agreeing))
+  var at = put(edit room, put(edit room, name_size, places[first].heads[kind]), last.to)
+  end = put(edit room, at, stretch_counts(size, agreeing)) * Int(has_stretch)
   spec stretch = room[..end]
   proof if is_right {
     short_has_lines(page, short)
@@ -561,11 +598,11 @@ inline fn put_short(
   at = put(edit room, put(edit room, end + name_size, last.heads[change]), places[next].position)
   at = put(edit room, at, counts_of_change(next - first - span - 1))
   prove room[..end] == stretch
-  prove if is_right and is_changing {
+  prove if is_right and has_change {
     room[..at] == stretch + page.lines("change", '-', first + span, next)
   }
 
-  if is_changing { at } else { end }
+  if has_change { at } else { end }
 }
 
 // Writes the next stretch, whatever it's like, and the change after it.
@@ -595,65 +632,93 @@ simd fn Row.write_stretch(self, edit out: Sheet, done: Progress) -> Progress {
   }
 
   window = @listing.window
-  var lones = done.lones
-  if last >= window.start {
-    (start, end) = (max(first, window.start), min(last + 1, window.end))
-    agreeing = count_bits(scan.members, @first_bit + start, @first_bit + end) * Int(kind != unknown)
-    line = Line { chromosome, kind, first, last }
-    @write_line(
-      edit out,
-      line,
-      proof_only(strand.at(first)),
-      agreeing,
-      end - start,
-      @lones_in(edit lones, start, end),
-    )
+  line = Line { chromosome, kind, first, last }
+  var lones = if first >= window.start and last < window.end {
+    @write_members(edit out, line, done.lones)
+  } else {
+    @write_cut(edit out, line, done.lones)
   }
 
   spec with_stretch = out.text()
   prove with_stretch
     == (old out).text() + @page.lines(kind_name(strand.at(first)), strand.at(first), first, last)
   prove is_set(scan.changes, next_bit) == strand.follows_change(next)
-  if scan.changes[next_bit / 64] >> (next_bit % 64) & 1 != 0 and last < window.end {
+  if scan.changes[next_bit / 64] >> (next_bit % 64) & 1 != 0 {
     // The readings at both ends of a change are counted in their segments.
     between = Line { chromosome, kind: change, first: last, last: next }
     proof {
       change_is_counted(strand, first)
       one_chromosome(self, chromosome, first, next)
+      lones_start_at(self, lones, last + 1, last)
     }
 
-    @write_line(
-      edit out,
-      between,
-      proof_only('-'),
-      0,
-      next - last - 1,
-      @lones_in(edit lones, last, next + 1),
-    )
+    lones = if last < window.end and next >= window.start {
+      @write_line(edit out, between, proof_only('-'), 0, next - last - 1, lones)
+    } else {
+      @skip_lones(lones, last, next + 1)
+    }
+
+    proof lones_start_at(self, lones, next + 1, next)
     prove out.text() == with_stretch + @page.lines("change", '-', last, next)
   }
 
   proof lines_are_split(@page, first)
-  Progress { firsts: done.firsts + 1, lones: index_from(@batch.lones, lones, next_bit) }
+  Progress { firsts: done.firsts + 1, lones }
 }
 
-type Line { chromosome: Size, kind: Kind, first: Size, last: Size }
+// Only a stretch is ever cut, since a change has to lie between two known positions.
+type Line { chromosome: Size, kind: Kind, first: Size, last: Size, is_cut: Bool = false }
 
-// A change is never cut, since it has to lie between two known positions.
-inline fn Line.is_cut_at_start(self, window: Window) -> Bool {
-  @first < window.start and @kind != change
+inline fn Row.cuts_start(self, line: Line) -> Bool {
+  line.is_cut and line.first < @listing.window.start
 }
 
-inline fn Line.is_cut_at_end(self, window: Window) -> Bool {
-  @last >= window.end and @kind != change
+inline fn Row.cuts_end(self, line: Line) -> Bool {
+  line.is_cut and line.last >= @listing.window.end
 }
 
-// Returns the bits of the lone letters in start..end. `done` counts the batch's lone letters that
-// have been dealt with, and moves past these.
-inline fn Row.lones_in(self, edit done: Size, start: Size, end: Size) -> [Size] {
-  first = index_from(@batch.lones, done, @first_bit + start)
-  done = index_from(@batch.lones, first, @first_bit + end)
-  @batch.lones[first..done]
+// Returns where the letters that a line counts start and end.
+inline fn Row.counted(self, line: Line) -> (Size, Size) {
+  (
+    if @cuts_start(line) { @listing.window.start } else { line.first },
+    if @cuts_end(line) { @listing.window.end } else { line.last + 1 },
+  )
+}
+
+// In these four, `done` counts the batch's lone letters that have been dealt with, and the result
+// is its new value.
+inline fn Row.skip_lones(self, done: Size, start: Size, end: Size) -> Size {
+  proved require @lists_lones(done, start) and start <= end <= @page.strand.letters.size
+  claim @lists_lones(result, end)
+
+  index_from(@batch.lones, done, @first_bit + end)
+}
+
+// Writes what's in the window of a stretch that isn't all there.
+inline fn Row.write_cut(self, edit out: Sheet, whole: Line, done: Size) -> Size {
+  proved require @is_stretch(whole)
+    and whole.first < @listing.window.end
+    and @lists_lones(done, whole.first)
+  claim @lists_lones(result, whole.last + 1)
+  claim out.text() == (old out).text() + @stretch_lines(whole)
+
+  if whole.last < @listing.window.start { return @skip_lones(done, whole.first, whole.last + 1) }
+  line = Line { ..whole, is_cut: true }
+  (start, end) = @counted(line)
+  lones = @write_members(edit out, line, @skip_lones(done, line.first, start))
+  @skip_lones(lones, end, line.last + 1)
+}
+
+// Writes a stretch's line, and flags its lone letters.
+inline fn Row.write_members(self, edit out: Sheet, line: Line, done: Size) -> Size {
+  proved require @is_stretch(line) and @has_line(line) and @lists_lones(done, @counted(line).0)
+  claim @lists_lones(result, @counted(line).1)
+  claim out.text() == (old out).text() + @stretch_lines(line)
+
+  (start, end) = @counted(line)
+  members = count_bits(@batch.scan.members, @first_bit + start, @first_bit + end)
+  agreeing = members * Int(line.kind != unknown)
+  @write_line(edit out, line, proof_only(@page.strand.at(line.first)), agreeing, end - start, done)
 }
 
 // Writes a line that counts `size` letters, and then a line for each lone letter among them that's
@@ -665,15 +730,20 @@ inline fn Row.write_line(
   parent: ProofOnly<u8>,
   agreeing: Int,
   size: Int,
-  lones: [Size],
-) {
-  spec counts = counts_in(@page.strand, parent, line.first, line.last + 1)
-  proved require @has_line(line)
+  done: Size,
+) -> Size {
+  spec counts = counts_in(@page.strand, parent, @counted(line).0, @counted(line).1)
+  proved require @has_line(line) and @lists_lones(done, @counted(line).0)
   proved require agreeing == counts.agreeing
     and size == agreeing + counts.unknown + counts.lones.size
+  claim @lists_lones(result, @counted(line).1)
   claim out.text()
     == (old out).text() + @page.lines(word_for(line.kind), parent, line.first, line.last)
 
+  (start, end) = @counted(line)
+  after = index_from(@batch.lones, done, @first_bit + end)
+  lones = @batch.lones[done..after]
+  proof lones_are_listed(self, parent, start, end, done, after)
   @write_counted(edit out, line, agreeing, size - agreeing - lones.size, lones.size)
   spec with_counts = out.text()
   for number, bit in lones {
@@ -683,12 +753,14 @@ inline fn Row.write_line(
     prove at == counts.lones[number] and line.first <= at <= line.last and @page.strand.is_lone(at)
     if not @listing.window.has(at) { continue }
     @write_lone(edit out, Line {
-      ..line,
+      chromosome: line.chromosome,
       kind: change + kind_of(@letters[at]),
       first: at,
       last: at,
     })
   }
+
+  after
 }
 
 inline fn Row.write_counted(
@@ -742,13 +814,13 @@ inline fn Row.put_start(self, edit room: [u8], line: Line) -> Size {
   room[..name_room].copy_from(@name[..name_room])
   at = put(edit room, u8(@name_size), @listing.labels[8 * line.chromosome + line.kind])
   window = @listing.window
-  after = if line.is_cut_at_start(window) {
+  after = if @cuts_start(line) {
     put_number(edit room, at, window.from, '\t')
   } else {
     put(edit room, at, positions[line.first])
   }
 
-  if line.is_cut_at_end(window) {
+  if @cuts_end(line) {
     put_number(edit room, after, window.to, '\t')
   } else {
     put(edit room, after, positions[line.last])
@@ -771,6 +843,6 @@ fn Row.write_start_slowly(self, edit out: Sheet, line: Line) {
   window = @listing.window
   from = chromosome.positions[line.first - chromosome.offset]
   to = chromosome.positions[line.last - chromosome.offset]
-  out.add_number(if line.is_cut_at_start(window) { window.from } else { from }, '\t')
-  out.add_number(if line.is_cut_at_end(window) { window.to } else { to }, '\t')
+  out.add_number(if @cuts_start(line) { window.from } else { from }, '\t')
+  out.add_number(if @cuts_end(line) { window.to } else { to }, '\t')
 }

@@ -91,6 +91,12 @@ test "names and positions may just fit their cells, or just not" {
   }
 }
 
+test "a region's ends may have more digits than any position" {
+  genome = samples.genome_of("b 1\nc 1\nc 2\nd 1")
+  region = target.parse_region(genome, "c:{each(2, Int.max_value())}-{Int.max_value()}")
+  expect_plain_listing(genome, "s AHHA\n{padding}", region)
+}
+
 // The positions are 10, 20 and so on.
 fn listed_in(row: Str, range: Str) -> Text {
   genome = samples.genome_of(List.filled_by(row.size, index => "c {10 * index + 10}\n").join(""))

@@ -15,15 +15,38 @@ spec fn are_positions(genome: Genome, cells: [Cell<16>]) -> Bool {
   every letter in 0..cells.size { cells[letter].text() == position_field(genome, letter) }
 }
 
-spec fn is_place(place: Place, chromosome: [u8], position: [u8]) -> Bool {
-  place.position.text() == position and every kind in 0..change + 1 {
-    place.heads[kind].text() == label(chromosome, word_for(kind)) + position
-  }
+spec fn is_place(
+  place: Place,
+  chromosome: [u8],
+  position: [u8],
+  letter: Int,
+  window: Window,
+) -> Bool {
+  place.position.text() == position
+    and place.to.text() == (if letter >= window.end { field(window.to, '\t') } else { position })
+    and (every k in 0..32 {
+      has_bit(place.inside, k) == (window.start <= letter + k < window.end)
+    })
+    and every kind in 0..change + 1 {
+      place.heads[kind].text()
+        == label(chromosome, word_for(kind))
+          + if kind != change and letter < window.start {
+            field(window.from, '\t')
+          } else {
+            position
+          }
+    }
 }
 
-spec fn are_places(genome: Genome, places: [Place], count: Int) -> Bool {
+spec fn are_places(genome: Genome, window: Window, places: [Place], count: Int) -> Bool {
   count <= places.size and every letter in 0..count {
-    is_place(places[letter], chromosome_name(genome, letter), position_field(genome, letter))
+    is_place(
+      places[letter],
+      chromosome_name(genome, letter),
+      position_field(genome, letter),
+      letter,
+      window,
+    )
   }
 }
 

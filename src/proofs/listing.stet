@@ -45,6 +45,11 @@ spec fn Batch.is_at(self, done: Progress, bit: Int) -> Bool {
     and lists_bits(@lones, done.lones, @scan.lones, bit, end_of(@scan))
 }
 
+// Both lists have got as far as the same bit, and no further than this one.
+spec fn Batch.is_before(self, done: Progress, bit: Int) -> Bool {
+  @is_at(done, min(bit, @firsts.get(done.firsts) else 0))
+}
+
 spec fn Row.letter_at(self, done: Progress) -> Int {
   (@batch.firsts.get(done.firsts) else 0) - @first_bit
 }
@@ -61,7 +66,29 @@ spec fn Row.lists_lones(self, index: Int, letter: Int) -> Bool {
   lists_bits(@batch.lones, index, @batch.scan.lones, @first_bit + letter, end_of(@batch.scan))
 }
 
+// The window shows the line, and it's marked as cut if it has to be.
 spec fn Row.has_line(self, line: Line) -> Bool {
+  @is_on_chromosome(line)
+    and @page.shows(line.first, line.last)
+    and @cuts_start(line) == @page.cuts_start(word_for(line.kind), line.first)
+    and @cuts_end(line) == @page.cuts_end(word_for(line.kind), line.last)
+}
+
+spec fn Row.is_stretch(self, line: Line) -> Bool {
+  strand = @page.strand
+  @is_on_chromosome(line)
+    and strand.starts_stretch(line.first)
+    and line.last == last_member(strand, line.first, next_stretch(strand, line.first + 1))
+    and word_for(line.kind) == kind_name(strand.at(line.first))
+    and line.kind < change
+    and (line.kind == unknown) == (strand.at(line.first) == '-')
+}
+
+spec fn Row.stretch_lines(self, line: Line) -> [u8] {
+  @page.lines(word_for(line.kind), @page.strand.at(line.first), line.first, line.last)
+}
+
+spec fn Row.is_on_chromosome(self, line: Line) -> Bool {
   @listing.genome.chromosomes.get(line.chromosome) is some(chromosome)
     and chromosome.offset <= line.first <= line.last < chromosome.end()
 }
@@ -281,14 +308,20 @@ spec fn is_short(strand: Strand, first: Int, next: Int) -> Bool {
     and every i in first..next { not strand.is_lone(i) }
 }
 
-spec fn Short.is_in(self, strand: Strand) -> Bool {
-  counts = counts_in(strand, strand.at(@first), @first, @first + @span + 1)
+spec fn Short.is_in(self, page: Page) -> Bool {
+  (strand, last) = (page.strand, @first + @span)
+  counts = counts_in(
+    strand,
+    strand.at(@first),
+    max(@first, page.window.start),
+    min(last + 1, page.window.end),
+  )
   is_short(strand, @first, @next)
     and word_for(@kind) == kind_name(strand.at(@first))
-    and @first + @span == last_member(strand, @first, @next)
+    and last == last_member(strand, @first, @next)
     and 0 <= @agreeing == counts.agreeing
-    and @agreeing <= @span + 1
-    and counts.unknown == @span + 1 - @agreeing
+    and @agreeing <= @size
+    and counts.unknown == @size - @agreeing
     and counts.lones.is_empty()
 }
 
@@ -356,7 +389,7 @@ proof fn same_letters_are_members(strand: Strand, first: Int, next: Int, same: u
 }
 
 proof fn short_has_lines(page: Page, short: Short) {
-  require short.is_in(page.strand)
+  require short.is_in(page)
 
   spec last = short.first + short.span
   spec stretch = page.lines(word_for(short.kind), page.strand.at(short.first), short.first, last)
