@@ -17,7 +17,9 @@ import ./rules/lines as rules {
 }
 import ./rules/order { field }
 import ./rules/strand { Strand, starts_of }
-import ./scan { Layout, Scan, letter_is_in_chromosome, list_starts_at, lists_bits, rows_are_apart }
+import ./scan {
+  Layout, Scan, letter_is_in_chromosome, list_skips, list_starts_at, lists_bits, rows_are_apart,
+}
 import ./seedlings { Roll, Seedling }
 import ./sheet { Cell, Sheet, cell_of, is_put, put, put_number }
 import ./window { Window }
@@ -421,6 +423,7 @@ inline fn Row.write(self, edit out: Sheet, start: Progress) -> Progress {
     done = @write_stretch(edit out, done)
   }
 
+  proof nothing_after_window(@page, @letter_at(done))
   done
 }
 
@@ -430,8 +433,27 @@ inline fn Row.skip_to_window(self, start: Progress) -> Progress {
   proved require @batch.is_before(start, @first_bit)
   claim @is_at(result) and @page.lines_from(@letter_at(result)) == @page.lines_from(0)
 
-  firsts = index_from(@batch.firsts, start.firsts, @first_bit + max(@listing.window.start, 1)) - 1
-  Progress { firsts, lones: index_from(@batch.lones, start.lones, @batch.firsts[firsts]) }
+  bit = @first_bit + max(@listing.window.start, 1)
+  firsts = index_from(@batch.firsts, start.firsts, bit) - 1
+  done = Progress { firsts, lones: index_from(@batch.lones, start.lones, @batch.firsts[firsts]) }
+  proof {
+    (scan, from) = (@batch.scan, min(@first_bit, @batch.firsts[start.firsts]))
+    chromosome_starts_stretch(@page.strand, 0)
+    prove is_set(scan.firsts, @first_bit)
+    list_skips(@batch.firsts, start.firsts, firsts + 1, scan.firsts, from, bit, end_of(scan))
+    list_skips(
+      @batch.lones,
+      start.lones,
+      done.lones,
+      scan.lones,
+      from,
+      @batch.firsts[firsts],
+      end_of(scan),
+    )
+    nothing_before_window(@page, 0, @letter_at(done))
+  }
+
+  done
 }
 
 // Returns the first index from `start` on that has this bit or a later one.
@@ -554,7 +576,7 @@ inline fn measure_short(
   inside = if may_cut { places[first].inside } else { u32.max_value() }
   size = if may_cut { (inside & u32.wrap(bits_below(span + 1))).count_ones() } else { span + 1 }
   agreeing = if kind == unknown { 0 } else { (same & inside).count_ones() }
-  proof if is_row { same_letters_are_members(strand, first, next, same) }
+  proof if is_row { same_letters_are_members(page, first, next, same, inside) }
 
   Short { kind, first, span, size, agreeing, next }
 }
@@ -650,9 +672,10 @@ simd fn Row.write_stretch(self, edit out: Sheet, done: Progress) -> Progress {
       change_is_counted(strand, first)
       one_chromosome(self, chromosome, first, next)
       lones_start_at(self, lones, last + 1, last)
+      hidden_has_no_lines(@page, "change", '-', last, next)
     }
 
-    lones = if last < window.end and next >= window.start {
+    lones = if last < window.end {
       @write_line(edit out, between, proof_only('-'), 0, next - last - 1, lones)
     } else {
       @skip_lones(lones, last, next + 1)
@@ -691,7 +714,17 @@ inline fn Row.skip_lones(self, done: Size, start: Size, end: Size) -> Size {
   proved require @lists_lones(done, start) and start <= end <= @page.strand.letters.size
   claim @lists_lones(result, end)
 
-  index_from(@batch.lones, done, @first_bit + end)
+  after = index_from(@batch.lones, done, @first_bit + end)
+  proof list_skips(
+    @batch.lones,
+    done,
+    after,
+    @batch.scan.lones,
+    @first_bit + start,
+    @first_bit + end,
+    end_of(@batch.scan),
+  )
+  after
 }
 
 // Writes what's in the window of a stretch that isn't all there.
@@ -702,6 +735,13 @@ inline fn Row.write_cut(self, edit out: Sheet, whole: Line, done: Size) -> Size 
   claim @lists_lones(result, whole.last + 1)
   claim out.text() == (old out).text() + @stretch_lines(whole)
 
+  proof hidden_has_no_lines(
+    @page,
+    word_for(whole.kind),
+    @page.strand.at(whole.first),
+    whole.first,
+    whole.last,
+  )
   if whole.last < @listing.window.start { return @skip_lones(done, whole.first, whole.last + 1) }
   line = Line { ..whole, is_cut: true }
   (start, end) = @counted(line)
@@ -718,6 +758,7 @@ inline fn Row.write_members(self, edit out: Sheet, line: Line, done: Size) -> Si
   (start, end) = @counted(line)
   members = count_bits(@batch.scan.members, @first_bit + start, @first_bit + end)
   agreeing = members * Int(line.kind != unknown)
+  proof members_are_counted(self, line.first, start, end)
   @write_line(edit out, line, proof_only(@page.strand.at(line.first)), agreeing, end - start, done)
 }
 

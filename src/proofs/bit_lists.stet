@@ -99,3 +99,33 @@ pub proof fn list_starts_at(bits: [Size], index: Int, mask: [u64], from: Int, to
   require every bit in min(from, to)..max(from, to) { not is_set(mask, bit) }
   claim lists_bits(bits, index, mask, to, end)
 }
+
+// Passing over the items that are below `to` leaves the mask's bits from there on.
+pub proof fn list_skips(
+  bits: [Size],
+  index: Int,
+  after: Int,
+  mask: [u64],
+  from: Int,
+  to: Int,
+  end: Int,
+) {
+  require lists_bits(bits, index, mask, from, end), from <= to <= end
+  require 0 <= index <= after < bits.size,
+    bits[after] >= to,
+    every i in index..after { bits[i] < to }
+  decreases after - index
+  claim lists_bits(bits, after, mask, to, end)
+  claim if after == index {
+    every bit in from..to { not is_set(mask, bit) }
+  } else {
+    from <= bits[after - 1]
+      and is_set(mask, bits[after - 1])
+      and lists_bits(bits, after - 1, mask, bits[after - 1], end)
+      and every bit in bits[after - 1] + 1..to { not is_set(mask, bit) }
+  }
+
+  if index < after {
+    list_skips(bits, index + 1, after, mask, bits[index] + 1, to, end)
+  }
+}

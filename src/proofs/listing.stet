@@ -54,11 +54,13 @@ spec fn Row.letter_at(self, done: Progress) -> Int {
   (@batch.firsts.get(done.firsts) else 0) - @first_bit
 }
 
-// All that comes before a stretch, or before the row's end, has been dealt with.
+// All that comes before a stretch, or before the row's end, has been dealt with. The next stretch
+// doesn't start before the window.
 spec fn Row.is_at(self, done: Progress) -> Bool {
   first = @letter_at(done)
   0 <= first <= @page.strand.letters.size
     and @page.strand.starts_stretch(first)
+    and @page.window.start <= next_stretch(@page.strand, first + 1)
     and @batch.is_at(done, @first_bit + first)
 }
 
@@ -97,30 +99,31 @@ spec fn Row.start_of(self, line: Line) -> [u8] {
   @page.start_of_line(word_for(line.kind), line.first, line.last)
 }
 
-proof fn row_starts(row: Row, done: Progress) {
-  require row.batch.is_at(done, row.first_bit)
-  claim row.is_at(done) and row.letter_at(done) == 0
+// The stretches from `from` up to one that starts before the window have no lines in it.
+proof fn nothing_before_window(page: Page, from: Int, first: Int) {
+  require 0 <= from <= first, from == first or first < page.window.start
+  require first <= page.strand.letters.size, page.strand.starts_stretch(first)
+  decreases first - from
+  claim page.lines_from(from) == page.lines_from(first)
 
-  chromosome_starts_stretch(row.page.strand, 0)
+  if from < first {
+    lines_are_split(page, from)
+    nothing_before_window(page, next_stretch(page.strand, from + 1), first)
+  }
 }
 
-proof fn row_ends(row: Row, done: Progress) {
-  require row.is_at(done), row.letter_at(done) == row.page.strand.letters.size
+proof fn nothing_after_window(page: Page, first: Int) {
+  require page.window.end <= first
+  decreases page.strand.letters.size - first
+  claim page.lines_from(first) == []
 
-  spec end = row.first_bit + 64 * row.batch.scan.layout.row_words
-  claim row.page.lines_from(row.letter_at(done)) == []
-  claim lists_bits(
-    row.batch.firsts,
-    done.firsts + 1,
-    row.batch.scan.firsts,
-    end,
-    end_of(row.batch.scan),
-  )
-  claim lists_bits(row.batch.lones, done.lones, row.batch.scan.lones, end, end_of(row.batch.scan))
+  if first < page.strand.letters.size {
+    nothing_after_window(page, next_stretch(page.strand, first + 1))
+  }
+}
 
-  (scan, bit) = (row.batch.scan, row.first_bit + row.letter_at(done))
-  list_starts_at(row.batch.firsts, done.firsts + 1, scan.firsts, bit + 1, end, end_of(scan))
-  list_starts_at(row.batch.lones, done.lones, scan.lones, bit, end, end_of(scan))
+proof fn hidden_has_no_lines(page: Page, kind: [u8], parent: u8, first: Int, last: Int) {
+  claim page.shows(first, last) or page.lines(kind, parent, first, last) == []
 }
 
 proof fn next_is_listed(row: Row, done: Progress) {
@@ -172,43 +175,26 @@ proof fn last_is_found(row: Row, first: Int, last: Int) {
   claim last == last_member(strand, first, next)
 }
 
-// Counts a stretch's letters up to `end`, which may be past its last member.
-proof fn members_are_counted(row: Row, first: Int, end: Int) {
+// Counts some of the letters from a stretch's first member to its last.
+proof fn members_are_counted(row: Row, first: Int, start: Int, end: Int) {
   spec strand = row.page.strand
 
   require 0 <= first < strand.letters.size,
     strand.starts_stretch(first),
-    first <= end <= next_stretch(strand, first + 1)
-  decreases end - first
+    first <= start <= end <= last_member(strand, first, next_stretch(strand, first + 1)) + 1
+  decreases end - start
 
-  spec last = last_member(strand, first, next_stretch(strand, first + 1))
-  spec counts = counts_in(strand, strand.at(first), first, min(end, last + 1))
+  spec counts = counts_in(strand, strand.at(first), start, end)
   spec members = set_below(row.batch.scan.members, row.first_bit + end)
-    - set_below(row.batch.scan.members, row.first_bit + first)
+    - set_below(row.batch.scan.members, row.first_bit + start)
   claim counts.agreeing == if strand.at(first) == '-' { 0 } else { members }
-  claim counts.agreeing + counts.unknown + counts.lones.size == min(end, last + 1) - first
+  claim counts.agreeing + counts.unknown + counts.lones.size == end - start
 
   stretch_is_plain(strand, first)
-  if end > first {
-    members_are_counted(row, first, end - 1)
+  if end > start {
+    members_are_counted(row, first, start, end - 1)
     prove is_set(row.batch.scan.members, row.first_bit + end - 1) == strand.is_member(end - 1)
   }
-}
-
-proof fn members_agree(row: Row, first: Int) {
-  spec strand = row.page.strand
-
-  require 0 <= first < strand.letters.size, strand.starts_stretch(first)
-
-  spec next = next_stretch(strand, first + 1)
-  spec last = last_member(strand, first, next)
-  spec counts = counts_in(strand, strand.at(first), first, last + 1)
-  spec members = set_below(row.batch.scan.members, row.first_bit + next)
-    - set_below(row.batch.scan.members, row.first_bit + first)
-  claim counts.agreeing == if strand.at(first) == '-' { 0 } else { members }
-  claim counts.agreeing + counts.unknown + counts.lones.size == last + 1 - first
-
-  members_are_counted(row, first, next)
 }
 
 proof fn gap_is_counted(strand: Strand, last: Int, end: Int) {
@@ -347,45 +333,68 @@ proof fn short_is_next(row: Row, done: Progress) {
   }
 }
 
-proof fn same_letters_so_far(strand: Strand, first: Int, next: Int, same: u64, count: Int) {
+// `counted` has the stretch's letters that are in the window, and `members` those that agree.
+proof fn short_is_counted(
+  page: Page,
+  first: Int,
+  next: Int,
+  counted: u64,
+  members: u64,
+  count: Int,
+) {
+  spec (strand, window) = (page.strand, page.window)
+  spec last = last_member(strand, first, next)
+
   require is_short(strand, first, next), 0 <= count <= 64
   require every k in 0..64 {
-    has_bit(same, k) == (k < next - first and strand.is_member(first + k))
+    has_bit(counted, k) == (first + k <= last and window.start <= first + k < window.end)
+      and has_bit(members, k) == (has_bit(counted, k) and strand.is_member(first + k))
   }
 
   decreases count
 
-  spec size = min(count, last_member(strand, first, next) + 1 - first)
-  spec counts = counts_in(strand, strand.at(first), first, first + size)
-  claim counts.agreeing == if strand.at(first) == '-' { 0 } else { ones_below(same, count) }
-  claim 0 <= counts.agreeing <= size
-    and counts.agreeing + counts.unknown == size
-    and counts.lones.is_empty()
+  spec end = min(min(first + count, last + 1), window.end)
+  spec counts = counts_in(strand, strand.at(first), max(first, window.start), end)
+  claim counts.agreeing == if strand.at(first) == '-' { 0 } else { ones_below(members, count) }
+  claim counts.agreeing + counts.unknown == ones_below(counted, count)
+  claim counts.agreeing >= 0 and counts.unknown >= 0 and counts.lones.is_empty()
+  claim ones_below(counted, count) == max(end - max(first, window.start), 0)
 
   stretch_is_plain(strand, first)
-  if count > 0 { same_letters_so_far(strand, first, next, same, count - 1) }
+  if count > 0 {
+    short_is_counted(page, first, next, counted, members, count - 1)
+  }
 }
 
-proof fn same_letters_are_members(strand: Strand, first: Int, next: Int, same: u32) {
+proof fn same_letters_are_members(page: Page, first: Int, next: Int, same: u32, inside: u32) {
+  spec (strand, window) = (page.strand, page.window)
+
   require is_short(strand, first, next)
   require every k in 0..32 {
     has_bit(same, k) == (k < next - first and strand.at(first + k) == strand.at(first))
   }
 
+  require every k in 0..next - first {
+    has_bit(inside, k) == (window.start <= first + k < window.end)
+  }
+
   spec span = (same | 1).bit_width() - 1
-  spec counts = counts_in(strand, strand.at(first), first, first + span + 1)
+  spec (start, end) = (max(first, window.start), min(first + span + 1, window.end))
+  spec counts = counts_in(strand, strand.at(first), start, end)
+  spec counted = inside & u32.wrap(bits_below(span + 1))
   claim first + span == last_member(strand, first, next)
-  claim counts.agreeing == if strand.at(first) == '-' { 0 } else { same.count_ones() }
-  claim 0 <= counts.agreeing <= span + 1
-    and counts.agreeing + counts.unknown == span + 1
-    and counts.lones.is_empty()
+  claim counts.agreeing == if strand.at(first) == '-' { 0 } else { (same & inside).count_ones() }
+  claim counts.agreeing + counts.unknown == counted.count_ones() == max(end - start, 0)
+  claim counts.agreeing >= 0 and counts.unknown >= 0 and counts.lones.is_empty()
 
   stretch_is_plain(strand, first)
 
   prove has_bit(same, span) by bits
   prove every k in 0..64 { k <= span or not has_bit(same, k) } by bits
-  same_letters_so_far(strand, first, next, same, 64)
-  ones_are_counted(same, 64)
+  prove first + span == last_member(strand, first, next)
+  short_is_counted(page, first, next, counted, same & inside, 64)
+  ones_are_counted(counted, 64)
+  ones_are_counted(same & inside, 64)
 }
 
 proof fn short_has_lines(page: Page, short: Short) {
@@ -395,9 +404,14 @@ proof fn short_has_lines(page: Page, short: Short) {
   spec stretch = page.lines(word_for(short.kind), page.strand.at(short.first), short.first, last)
   spec between = page.lines("change", '-', last, short.next)
   claim stretch
-    == page.start_of_line(word_for(short.kind), short.first, last)
-      + counts_text(short.agreeing, short.span + 1 - short.agreeing, 0)
-  claim if page.strand.follows_change(short.next) {
+    == if page.shows(short.first, last) {
+      page.start_of_line(word_for(short.kind), short.first, last)
+        + counts_text(short.agreeing, short.size - short.agreeing, 0)
+    } else {
+      []
+    }
+
+  claim if page.strand.follows_change(short.next) and page.shows(last, short.next) {
     short.next < page.strand.letters.size
       and between
         == page.start_of_line("change", last, short.next) + counts_text(0, short.next - last - 1, 0)
