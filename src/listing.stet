@@ -685,7 +685,6 @@ simd fn Row.write_stretch(self, edit out: Sheet, done: Progress) -> Progress {
     prove out.text() == with_stretch + @page.lines("change", '-', last, next)
   }
 
-  proof lines_are_split(@page, first)
   Progress { firsts: done.firsts + 1, lones }
 }
 

@@ -107,7 +107,6 @@ proof fn nothing_before_window(page: Page, from: Int, first: Int) {
   claim page.lines_from(from) == page.lines_from(first)
 
   if from < first {
-    lines_are_split(page, from)
     nothing_before_window(page, next_stretch(page.strand, from + 1), first)
   }
 }
@@ -191,10 +190,7 @@ proof fn members_are_counted(row: Row, first: Int, start: Int, end: Int) {
   claim counts.agreeing + counts.unknown + counts.lones.size == end - start
 
   stretch_is_plain(strand, first)
-  if end > start {
-    members_are_counted(row, first, start, end - 1)
-    prove is_set(row.batch.scan.members, row.first_bit + end - 1) == strand.is_member(end - 1)
-  }
+  if end > start { members_are_counted(row, first, start, end - 1) }
 }
 
 proof fn gap_is_counted(strand: Strand, last: Int, end: Int) {
@@ -237,20 +233,6 @@ proof fn one_chromosome(row: Row, number: Int, first: Int, last: Int) {
 
   end = genome.chromosomes[number].end()
   prove row.page.strand.is_start(end)
-}
-
-proof fn lines_are_split(page: Page, first: Int) {
-  require 0 <= first < page.strand.letters.size
-
-  spec next = next_stretch(page.strand, first + 1)
-  spec last = last_member(page.strand, first, next)
-  spec stretch = page.lines(kind_name(page.strand.at(first)), page.strand.at(first), first, last)
-  claim if page.strand.follows_change(next) {
-    page.lines_from(first)
-      == stretch + page.lines("change", '-', last, next) + page.lines_from(next)
-  } else {
-    page.lines_from(first) == stretch + page.lines_from(next)
-  }
 }
 
 // Walks the row and the list together, up to the letter `end`.

@@ -4,12 +4,6 @@ import ../rules/regions { is_part }
 import ../rules/strand { Strand }
 import ./stretches { stretch_is_plain }
 
-proof fn is_own_part(text: [u8]) {
-  claim is_part(text, text)
-
-  prove text[0..0 + text.size] == text
-}
-
 proof fn stays_part(part: [u8], before: [u8], text: [u8], after: [u8]) {
   require is_part(part, text)
   claim is_part(part, before + text + after)
@@ -28,20 +22,7 @@ proof fn counted_lone_is_flagged(page: Page, parent: u8, start: Int, end: Int, a
     counts_in(page.strand, parent, start, end).lones.flat_map(each => page.lone_line(each))
   claim is_part(page.lone_line(at), flags)
 
-  earlier =
-    counts_in(page.strand, parent, start, end - 1).lones.flat_map(each => page.lone_line(each))
-  if at == end - 1 {
-    is_own_part(page.lone_line(at))
-    stays_part(page.lone_line(at), earlier, page.lone_line(at), [])
-  } else {
-    counted_lone_is_flagged(page, parent, start, end - 1, at)
-    stays_part(
-      page.lone_line(at),
-      [],
-      earlier,
-      if page.strand.is_lone(end - 1) { page.lone_line(end - 1) } else { [] },
-    )
-  }
+  if at < end - 1 { counted_lone_is_flagged(page, parent, start, end - 1, at) }
 }
 
 proof fn line_flags_lone(page: Page, kind: [u8], parent: u8, first: Int, last: Int, at: Int) {
@@ -49,15 +30,7 @@ proof fn line_flags_lone(page: Page, kind: [u8], parent: u8, first: Int, last: I
   claim is_part(page.lone_line(at), page.lines(kind, parent, first, last))
 
   (start, end) = (page.start_of_count(kind, first), page.end_of_count(kind, last))
-  counts = counts_in(page.strand, parent, start, end)
   counted_lone_is_flagged(page, parent, start, end, at)
-  stays_part(
-    page.lone_line(at),
-    page.start_of_line(kind, first, last)
-      + counts_text(counts.agreeing, counts.unknown, counts.lones.size),
-    counts.lones.flat_map(each => page.lone_line(each)),
-    [],
-  )
 }
 
 pub proof fn lone_is_flagged_from(page: Page, first: Int, at: Int) {
@@ -78,6 +51,7 @@ pub proof fn lone_is_flagged_from(page: Page, first: Int, at: Int) {
     []
   }
 
+  // It's in this stretch, in the change after it or further on.
   if at <= last {
     line_flags_lone(page, kind_name(strand.at(first)), strand.at(first), first, last, at)
     stays_part(page.lone_line(at), [], stretch, change + page.lines_from(next))

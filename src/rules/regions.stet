@@ -82,8 +82,6 @@ pub proof fn lone_letters_are_flagged(page: Page, region: Region, at: Int) {
     + "-\t-\t-\n".bytes
   claim is_part(line, page.lines_from(0))
 
-  prove page.lone_line(at) == line
-  chromosome_starts_stretch(page.strand, 0)
   lone_is_flagged_from(page, 0, at)
 }
 
