@@ -35,6 +35,21 @@ readings on both sides, which agree, or is an `A` between a `B` and an `H`. It's
 probable error, and neither makes a segment nor splits one. `unknown` is a chromosome's end with no
 readings. The three counts include each letter once.
 
+`--region` lists only one window. It's written as a position or a range, and includes both its ends.
+It may lie beyond the tested positions, so `chr2:0-99999` can stand for all of a short chromosome.
+
+    $ head -1 example/seedlings.txt | tmp/segfind segments example/map.txt - --region chr1:4500-6500
+    seedling  chromosome  kind    from  to    agreeing  unknown  lone
+    p1        chr1        both    4500  6000  2         0        0
+    p1        chr1        change  6000  8000  0         1        0
+
+- Lines that share no base with the region are left out, so there may be none.
+- A segment or an `unknown` is cut off at the region's ends, tested or not, and only counts the
+  letters that are left.
+- A `change` is never cut, so it may reach outside the region, as above. It could have happened
+  anywhere between its two known positions.
+- Letters are still judged by the whole chromosome, and mistakes are found anywhere in a row.
+
 ## Ranking plants by their drag
     $ tmp/segfind rank example/map.txt example/seedlings.txt --target chr1:4000
     rank  seedling  verdict      drag_max  drag_min  elsewhere_max  left_change  right_change
@@ -109,6 +124,9 @@ cache and output to /dev/null. Without AVX-512 they take up to 60% longer.
 - Just reading the 5 GB takes 0.2 s. The panel's listing is 3 GB, and takes 1 to 2 s to send to a
   file or a pipe. Input from a pipe is only as fast as the pipe.
 - Those seedlings are numbered in order. Other names take up to 0.07 s and 40 MB more on the panel.
+- For all or part of one of 12 chromosomes, `segments --region` takes about 70% as long as the whole
+  listing on the 5 GB, and 45% on the panel. It still reads and scans every letter. So on a map of
+  one chromosome it takes about as long, or up to 6% longer if it cuts only a little off.
 - With one to three targets, `select` takes up to about twice as long as `rank`, or three times with
   `--top 20`. Without `--top` it holds its whole table in memory, which is 150 to 260 MB for the
   panel. Each target also holds a copy of its chromosome's positions.
@@ -129,6 +147,9 @@ Proved, for every input:
 - **Segments.** The lines that `segments` makes for a piece are the plain scan's, byte for byte,
   with their segments, changes, lone letters and counts. A lone letter never starts or ends a
   segment, and a segment holds no other reading but its own letter and lone ones.
+- **Regions.** With `--region`, a piece has just those of the plain scan's lines that share a base
+  with it. Each but a change is cut to the region, and counts just its letters that are inside. A
+  change keeps its two positions and its counts. Every lone letter inside the region has its line.
 - **Changes.** In `segments` and `rank`, a change of parent lies between two known readings on one
   chromosome. They differ and aren't lone, and only unknowns and lone letters lie between them.
 - **Who's ranked.** In `rank`'s full table, a seedling is ranked exactly when it's `recommended`,
@@ -168,5 +189,6 @@ Only tested, against plain versions written apart from src/rules/, or by example
   for a bad line.
 - `rank`'s lines for seedlings that aren't recommended, and the headers.
 - That selected seedlings which tie stay in order, and that `select --top N` keeps the first N.
-- Reading the options, the map and the targets, and refusing a file that changes while it's read.
+- Reading the options, the map, the targets and the region, and refusing a file that changes while
+  it's read.
 - All that the commands print, on generated files. The built program is compared too, on all cores.
