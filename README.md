@@ -134,61 +134,68 @@ cache and output to /dev/null. Without AVX-512 they take up to 60% longer.
   So if each row makes hundreds of MB of lines, use one core.
 
 ## What's proved, and what's tested
-src/rules/ defines the plain way to read a file, scan a row, measure it and rank it, one line or one
-letter at a time. That's what to read if you review the proofs. src/proofs/ only has their reasons.
+The proofs compare the program with a *plain scan*, which takes one line and one letter at a time.
+It's defined in src/rules/, so read that if you review them. src/proofs/ only has their reasons.
+
+All the rules below have the same two limits:
+- A file is read in *pieces* of whole lines. The proofs cover reading a piece, adding it to the
+  ranking and making the table's lines. The code that joins those steps is only tested.
+- They take the readings as given. If letters are misread, or a change of parent falls among
+  unknowns and is never seen, a plant's real drag and share can lie outside what's printed.
 
 Proved, for every input:
-- **Rows.** Given some of a file's lines, the commands accept just the rows that a plain reader
-  does, and stop at the same bad line. So every accepted row has a letter for each position, and
-  none is skipped or shifted. A row that's refused for its length has only letters, and one that's
-  refused for a letter is refused for its first bad one.
-- **Verdicts.** Given a chromosome's letters, `recommended` and `cultivated` are given exactly when
-  the table above says so. A plant with an `A` inside the target is never recommended.
-- **Segments.** The lines that `segments` makes for a piece are the plain scan's, byte for byte,
-  with their segments, changes, lone letters and counts. A lone letter never starts or ends a
-  segment, and a segment holds no other reading but its own letter and lone ones.
-- **Regions.** With `--region`, a piece has just those of the plain scan's lines that share a base
-  with it. Each but a change is cut to the region, and counts just its letters that are inside. A
-  change keeps its two positions and its counts. Every lone letter inside the region has its line.
+- **Rows.** Repeated names aside, a row is accepted exactly when it has a valid name and a letter
+  for each position. None in a piece is skipped or shifted, and reading stops at the first bad one.
+  A row that's refused for its length has only letters, and one that's refused for a letter is
+  refused for its first bad one.
+- **Verdicts.** `recommended` and `cultivated` are decided exactly as the table above says. A plant
+  with an `A` inside the target is never recommended.
+- **Segments.** The lines of `segments` are the plain scan's, byte for byte, with their segments,
+  changes, lone letters and counts. A segment holds only its own letter, unknowns and lone letters.
+  It never starts or ends at a lone letter, unless a region cuts it there.
+- **Regions.** `--region` lists just the lines that share a base with it. A change is listed whole.
+  Any other line is cut to the region, and counts just its letters that are inside. Every lone
+  letter inside the region has its line.
 - **Changes.** In `segments` and `rank`, a change of parent lies between two known readings on one
   chromosome. They differ and aren't lone, and only unknowns and lone letters lie between them.
 - **Who's ranked.** In `rank`'s full table, a seedling is ranked exactly when it's `recommended`,
   under its own name.
-- **Amounts.** Its `drag_max`, `drag_min`, `elsewhere_max` and two changes are the plain scan's,
-  down to the digits on its line. `drag_max` runs right up to the nearest cultivated reading that
-  isn't lone on each side, or else to the outermost tested position.
-- **Stray `A`s.** One whose nearest known readings are both `B` or `H` is lone, makes no segment and
-  is never where a drag ends. A drag never runs over two `A`s in a row, even with unknowns between.
-- **Order.** `rank`'s sort loses no seedling, and puts none above one with less `drag_max`. Ties go
-  by `elsewhere_max`, and then stay in the order of the input.
-- **`rank --top N`** gives the first N ranked lines of the full table and no others, whichever rows
-  were skipped unmeasured or dropped along the way.
-- **`select`'s lines** are the plain definition's, byte for byte, with their status, shares,
-  verdicts and drag. Without `--top`, each seedling has one, and it's numbered exactly when it's
-  selected. With `--top`, only selected ones have one.
-- **Limits.** A selected seedling is `recommended` at every target. Its drag meets the limits,
-  wherever that ends before the next cultivated reading that isn't lone, the next target or the end
-  of the tested positions.
-- **Shares.** Whatever each base really has, within what the segments allow, the true share lies
-  between the two that are printed. They're the plain totals, rounded outward exactly, on any map.
-- **`select`'s order.** No selected seedling is above one with a greater least share, and the others
-  stay in the order of the input.
-- Each chromosome's positions rise, and no two targets that are accepted share a base.
+- **Amounts.** A ranked seedling's `drag_max`, `drag_min`, `elsewhere_max` and two changes are the
+  plain scan's. On each side, `drag_max` runs right up to the nearest `A` that isn't lone, or else
+  to the outermost tested position.
+- **Stray `A`s.** An `A` whose nearest known readings are both wild (`B` or `H`) is lone. It makes
+  no segment, and never ends a drag. A drag never runs over two `A`s in a row, even with unknowns
+  between them.
+- **`rank`'s order.** The least `drag_max` comes first, and the sort loses no seedling. Ties go by
+  `elsewhere_max`, and then stay in the order of the input.
+- **`rank --top N`** gives the first N ranked lines of the full table, and no others.
+- **`select`'s lines.** A line's status, shares, verdicts and drag are the plain scan's, byte for
+  byte. Without `--top`, each seedling has a line, which is numbered exactly when it's selected.
+  With `--top`, every line is a selected seedling's, but that they're the best N is only tested.
+- **Limits.** A selected seedling is `recommended` at every target, and the most drag that its
+  segments allow meets the limits. That drag is only counted as far as the next target, or the
+  outermost tested position.
+- **Shares.** Every share that a seedling's segments allow lies between the two that are printed.
+  They're rounded outward exactly, on any map. A segment is taken to be the same all through,
+  whatever unknowns and lone letters it holds.
+- **`select`'s order.** Among selected seedlings, the highest `cultivated_min` comes first. Those
+  that aren't selected stay in the order of the input.
+- **The map and the targets.** A map is only accepted if each chromosome's positions rise, and
+  targets only if no two share a base.
 
-The proofs are about reading one piece, adding it to the ranking, and making the table's lines. They
-stop at the code that joins those steps: main.stet, population.stet, pieces.stet, spares.stet, and
-the line of each `read_piece` that passes on a piece's text. They assume the standard library's
-claims, such as that its sort of numbers sorts. They don't say that the program never panics:
-indexes and sums that aren't proved are checked at run time. So is that no piece was read with a
-lower limit on drag than `--top` has reached.
+The proofs assume the standard library's claims, such as that its sort sorts. They don't say that
+the program never panics: indexes and sums that aren't proved are checked at run time. So is one
+step of `rank --top`, that its limit for skipping rows was never too strict.
 
 Only tested, against plain versions written apart from src/rules/, or by examples:
-- That every line of a file goes into one piece and is read, that the pieces are added in order and
-  for the same targets, and that the lines which were made are printed in order.
+- The code that joins the steps: that every line of a file goes into one piece and is read, that the
+  pieces are added in order and for the same targets, and that the lines are printed in order. That
+  code is main.stet, population.stet, pieces.stet, spares.stet, and one line of each `read_piece`.
 - Refusing a repeated name or input with no seedlings, and the message, line number and exit code
   for a bad line.
-- `rank`'s lines for seedlings that aren't recommended, and the headers.
-- That selected seedlings which tie stay in order, and that `select --top N` keeps the first N.
-- Reading the options, the map, the targets and the region, and refusing a file that changes while
-  it's read.
+- The headers, and `rank`'s lines for seedlings that aren't recommended, including whether they say
+  `cultivated` or `unclear`.
+- That selected seedlings which tie stay in order.
+- Reading the options, the map, the targets and the region.
+- Refusing a file that changes while it's read. REVIEWS.md has two cases where that goes wrong.
 - All that the commands print, on generated files. The built program is compared too, on all cores.
