@@ -1,10 +1,7 @@
 # Notes
 
 ## Open questions
-- Should `--region` cut a `change`? The ticket cuts every line at the region's ends, "tested or
-  not". But a change that's cut would no longer lie between two known positions, as SPEC.md and rule
-  2 require, and would look better located than the readings allow. So a change that shares a base
-  with the region is listed whole, with all its counts, and may reach outside the region.
+None.
 
 ## Rules that must always hold
 1. A seedling is recommended only if known readings support the wild region at the target.
@@ -24,6 +21,8 @@
    segments allow meets the limits.
 9. The printed shares enclose every share that a seedling's segments allow.
 10. No selected seedling is above one with a greater least share.
+11. `--region` never cuts a `change`. One that shares a base with the region is listed whole, with
+    all its counts.
 
 ## Other rules
 - Any letter but `A`, `B`, `H` and `-` is refused, and not taken for unknown.

@@ -73,12 +73,16 @@ The *drag* is the unwanted wild stretch around the target, in bases. It ends som
 as a most and a least. Plants are ranked by `drag_max`, and then by `elsewhere_max`, which is how
 many other bases may be wild. NOTES.md has the finer rules.
 
-Look at a plant's segments before you cross it, since `rank` and `select` have two limits:
+Look at a plant's segments before you cross it, since `rank` and `select` have these limits:
 - One `A` among wild readings doesn't end the drag, but two in a row do. They could both be misread,
   and then the drag is longer than `drag_max` says. So could a single `A` that's its chromosome's
   first or last known reading, which ends the drag too.
 - The two readings that support a plant may be any distance from the target. So it may be
-  recommended across a long stretch of unknowns, as `AH--------HA` is.
+  recommended across a long stretch of unknowns, as `AH--------HA` is, or called `cultivated` across
+  one, as `A----------A` is.
+- Unknowns and lone letters inside a cultivated segment count as cultivated. So a poorly read plant
+  can score as well as a clean one.
+- A chromosome weighs only as much as its tested span. With one tested position, that's one base.
 
 ## Selecting plants for a backcross
 `select` keeps the plants that have every target and short enough drag, and puts the most cultivated

@@ -169,6 +169,18 @@ test "a region may have no tested position" with scenarios {
     == CommandResult { stdout: listing.header + tabbed(lines) }
 }
 
+test "a region never cuts a change" with scenarios {
+  lines = """
+    p1 c change 2000 11000 0 6 2
+    p1 c lone-cultivated 4000 4000 - - -
+    """
+  with_tool(() => {
+    write_file("map", even_map("c", 12, 1000))
+    expect run_command("segments map - --region c:3500-5000", input: "p1 AAHA------BB\n")
+      == CommandResult { stdout: listing.header + tabbed(lines) }
+  })
+}
+
 test "a region with no lines isn't a mistake, but input with no seedlings is" with scenarios {
   expect listed("p1 AAAHHHHAAAAAHH\n", "--region chr2:5000-6000")
     == CommandResult { stdout: listing.header }
