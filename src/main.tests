@@ -439,6 +439,7 @@ fn map_from_one(chromosome: Str, size: Size) -> Text {
 
 const two_chromosomes = map_from_one("chr1", 7) + map_from_one("chr2", 5)
 const one_chromosome = map_from_one("chr1", 11)
+const twelve_positions = even_map("c", 12, 1000)
 
 fn select_header(targets: Size) -> Text {
   columns = List.filled_by(targets, at => " verdict_{at + 1} left_{at + 1} right_{at + 1}")
@@ -544,6 +545,69 @@ test "select stops a side short of the next target" with scenarios {
     """
   expect selected(one_chromosome, rows, "--target chr1:700-800 --target chr1:200")
     == CommandResult { stdout: select_header(2) + tabbed(lines) }
+}
+
+test "a side that faces a target only meets a limit if that one's far side does" with scenarios {
+  rows = """
+    p1 HHHHHHHHHHHH
+    p2 AAAAAHHHHHHH
+    p3 HHHHHHHAAAAA
+    p4 AAAHHHHHHAAA
+    p5 HHHHHH------
+    p6 HHHHHHHAHHHH
+    """
+  lines = """
+    1 p2 selected 68.18 72.73 recommended 999 999 recommended 999 5000
+    2 p3 selected 68.18 72.73 recommended 5000 999 recommended 999 999
+    - p1 too-long 50.00 50.00 recommended 5000 999 recommended 999 5000
+    - p4 too-long 68.18 77.28 recommended 2999 999 recommended 999 2999
+    - p5 unclear 22.72 77.28 recommended 5000 999 unclear - -
+    - p6 too-long 50.00 50.00 recommended 5000 999 recommended 999 5000
+    """
+  expect selected(twelve_positions, rows, "--target c:6000 --target c:7000 --either-side 1000")
+    == CommandResult { stdout: select_header(2) + tabbed(lines) }
+}
+
+test "that holds along several targets, in whatever order they're given" with scenarios {
+  rows = """
+    p1 HHHHHHHHHAAA
+    p2 AAAHHHHHHHHH
+    p3 AAAHHHHHHAAA
+    p4 HHHHHAAHHAAA
+    p5 HHHHHAAHHHHH
+    """
+  lines = """
+    1 p3 selected 68.18 77.28 recommended 3999 999 recommended 999 999 recommended 999 3999
+    2 p4 selected 63.64 77.27 recommended 1999 999 recommended 3000 999 recommended 999 999
+    - p1 too-long 59.09 63.64 recommended 3999 999 recommended 3000 999 recommended 999 3999
+    - p2 too-long 59.09 63.64 recommended 3999 3000 recommended 999 999 recommended 999 3999
+    - p5 too-long 54.54 63.64 recommended 1999 3000 recommended 3000 999 recommended 999 999
+    """
+  expect selected(
+    twelve_positions,
+    rows,
+    "--target c:9000 --target c:4000 --target c:5000 --either-side 1000",
+  ) == CommandResult { stdout: select_header(3) + tabbed(lines) }
+}
+
+test "each limit is followed from target to target by itself" with scenarios {
+  rows = """
+    p1 AAAAHHHAAAAA
+    p2 AAAAHHHHAAAA
+    p3 AAAHHHHHAAAA
+    p4 HHHHHHHAAAAA
+    """
+  lines = """
+    1 p1 selected 81.82 90.91 recommended 999 1999 recommended 1999 999
+    - p2 too-long 77.27 86.37 recommended 999 1999 recommended 1999 1999
+    - p3 too-long 72.73 81.82 recommended 1999 1999 recommended 1999 1999
+    - p4 too-long 68.18 72.73 recommended 4000 1999 recommended 1999 999
+    """
+  expect selected(
+    twelve_positions,
+    rows,
+    "--target c:5000 --target c:7000 --both-sides 3000 --either-side 1000",
+  ) == CommandResult { stdout: select_header(2) + tabbed(lines) }
 }
 
 test "select says so if no seedling is selected" with scenarios {
