@@ -519,11 +519,11 @@ test "select gives the first status that fits any target" with scenarios {
     """
   lines = """
     1 p6 selected 70.15 89.90 recommended 198 99 recommended 149 149
-    2 p5 selected 65.10 79.90 recommended 198 200 recommended 149 149
     - p1 lacking 70.00 70.00 cultivated - - recommended 249 350
     - p2 too-long 70.00 70.00 unclear - - recommended 249 350
     - p3 unclear 85.05 94.95 unclear - - recommended 149 149
     - p4 lacking 60.00 100.00 unclear - - cultivated - -
+    - p5 too-long 65.10 79.90 recommended 198 200 recommended 149 149
     - p7 too-long 55.15 69.90 recommended 198 200 recommended 248 249
     """
   expect selected(two_chromosomes, rows, "--target chr2:200 --target chr1:250 --both-sides 200")
@@ -608,6 +608,66 @@ test "each limit is followed from target to target by itself" with scenarios {
     rows,
     "--target c:5000 --target c:7000 --both-sides 3000 --either-side 1000",
   ) == CommandResult { stdout: select_header(2) + tabbed(lines) }
+}
+
+test "a side that runs out of tested positions meets no limit" with scenarios {
+  rows = """
+    p1 HHHH
+    p2 AHHH
+    p3 HHHA
+    p4 AHHA
+    p5 -HHA
+    """
+  lines = """
+    1 p4 selected 50.02 97.49 recommended 1999 1999
+    - p1 too-long 50.00 50.00 recommended 2000 2000
+    - p2 too-long 50.01 73.75 recommended 1999 2000
+    - p3 too-long 50.01 73.75 recommended 2000 1999
+    - p5 too-long 26.26 97.49 recommended 2000 1999
+    """
+  expect selected("c 3000\nc 4900\nc 5100\nc 7000", rows, "--target c:5000 --both-sides 3000")
+    == CommandResult { stdout: select_header(1) + tabbed(lines) }
+}
+
+test "a target at a chromosome's end can't meet a limit on that side" with scenarios {
+  rows = """
+    p1 HHHHHHHHHHHH
+    p2 HHAAAAAAAAAA
+    """
+  lines = """
+    - p1 too-long 50.00 50.00 recommended 0 11000
+    - p2 too-long 90.90 95.46 recommended 0 1999
+    """
+  expect selected(twelve_positions, rows, "--target c:1000 --either-side 0") == CommandResult {
+    stdout: select_header(1) + tabbed(lines),
+    stderr: "segfind: no seedling is selected\n",
+  }
+}
+
+test "it can on its other side" with scenarios {
+  rows = """
+    p1 HHHHHHHHHHHH
+    p2 HHAAAAAAAAAA
+    p3 HHHAAAAAAAAA
+    """
+  lines = """
+    1 p2 selected 90.90 95.46 recommended 0 1999
+    """
+  expect selected(twelve_positions, rows, "--target c:1000 --either-side 2000 --top 5")
+    == CommandResult { stdout: select_header(1) + tabbed(lines) }
+}
+
+test "without limits, a drag needn't be seen to end" with scenarios {
+  rows = """
+    p1 HHHHHHHHHHHH
+    p2 HHAAAAAAAAAA
+    """
+  lines = """
+    1 p2 selected 90.90 95.46 recommended 0 999 recommended 999 999
+    2 p1 selected 50.00 50.00 recommended 0 999 recommended 999 10000
+    """
+  expect selected(twelve_positions, rows, "--target c:1000 --target c:2000")
+    == CommandResult { stdout: select_header(2) + tabbed(lines) }
 }
 
 test "select says so if no seedling is selected" with scenarios {
