@@ -23,6 +23,8 @@ None.
 10. No selected seedling is above one with a greater least share.
 11. `--region` never cuts a `change`. One that shares a base with the region is listed whole, with
     all its counts.
+12. A side meets a limit only if a cultivated segment, or a target that isn't `recommended`, is seen
+    to end the wild stretch in that direction.
 
 ## Other rules
 - Any letter but `A`, `B`, `H` and `-` is refused, and not taken for unknown.

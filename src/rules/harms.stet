@@ -256,6 +256,50 @@ proof fn room_covers(own: Target, targets: [Target], base: Int) {
   if targets.size > 0 { room_covers(own, targets[..targets.size - 1], base) }
 }
 
+// Nothing is seen to end the wild stretch between a target and this base, which may lie beyond the
+// tested positions: no cultivated reading that isn't lone, and no target that isn't recommended.
+spec fn may_reach(wishes: Wishes, letters: [u8], own: Target, base: Int) -> Bool {
+  trusted = Strand { letters, starts: starts_of(wishes.genome) }.trusted()
+  positions = own.chromosome.positions
+  (every i in 0..positions.size {
+    if base <= positions[i] < own.from or own.to < positions[i] <= base {
+      trusted.at(own.chromosome.offset + i) != 'A'
+    }
+  })
+    and every other in wishes.targets {
+      if other.number == own.number
+          and (base <= other.to < own.from or own.to < other.from <= base) {
+        is_recommended(letters, other)
+      }
+    }
+}
+
+// The base is among the tested positions, and is in a target or within the limit of one.
+spec fn is_tolerated(wishes: Wishes, own: Target, base: Int, limit: Int) -> Bool {
+  position_at(own, 0) <= base <= position_at(own, own.chromosome.positions.size - 1)
+    and any other in wishes.targets {
+      other.number == own.number and other.from - limit <= base <= other.to + limit
+    }
+}
+
+// Rule 12: unless a plant is turned down, its wild stretch is seen to end in each direction that a
+// limit calls for. It does so before the map ends, and before it gets too far from the targets.
+pub proof fn drag_is_seen_to_end(wishes: Wishes, letters: [u8], own: Target, low: Int, high: Int) {
+  require every each in wishes.targets { each.is_on(wishes.genome) }
+  require wishes.status(letters) is :selected | :unclear
+  require wishes.targets.has(own), is_recommended(letters, own)
+  require low <= own.from, may_reach(wishes, letters, own, low)
+  require own.to <= high, may_reach(wishes, letters, own, high)
+
+  claim if wishes.limits.both_sides is some(limit) {
+    is_tolerated(wishes, own, low, limit) and is_tolerated(wishes, own, high, limit)
+  }
+
+  claim if wishes.limits.either_side is some(limit) {
+    is_tolerated(wishes, own, low, limit) or is_tolerated(wishes, own, high, limit)
+  }
+}
+
 // `truth` has the cultivated copies of each base, in a list for each letter. That starts just after
 // the letter before, and ends at its own position.
 spec fn is_allowed(genome: Genome, strand: Strand, truth: [[Int]]) -> Bool {
