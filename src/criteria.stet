@@ -13,8 +13,21 @@ pub type Limit = Int where it >= 0
 // The most drag that's allowed at each target, in bases.
 pub data Limits { both_sides: Limit? = none, either_side: Limit? = none }
 
+pub type Side = left | right
+
 // The most bases that may be wild on each side of a target.
 pub data Sides { left: Int, right: Int }
+
+inline fn Sides.on(self, side: Side) -> Int {
+  if side == :left { @left } else { @right }
+}
+
+// The indexes of the next targets on the same chromosome.
+type Neighbors { left: Size?, right: Size? }
+
+inline fn Neighbors.on(self, side: Side) -> Size? {
+  if side == :left { @left } else { @right }
+}
 
 // What a seedling has at one target. Only a recommended one has drag.
 pub data Finding { verdict: Verdict, drag: Sides? }
@@ -33,6 +46,8 @@ pub type Criteria {
   pub readonly targets: List<Target>,
   pub readonly limits: Limits,
   rooms: List<Sides>,
+  neighbors: List<Neighbors>,
+  order: List<Size>,  // The targets' indexes, from left to right.
 }
   claim every each in @targets { each.is_on(@genome) }
   claim @rooms.size == @targets.size and every i in 0..@targets.size {
@@ -55,7 +70,20 @@ pub fn Criteria.new(genome: Genome, take targets: List<Target>, limits: Limits) 
   claim result.limits == limits
 
   rooms = targets.map(each => room_around(each, targets))
-  Criteria { genome, targets, limits, rooms }
+  neighbors = List.filled_by(targets.size, at => neighbors_of(targets[at], rooms[at], targets))
+  order = List.filled_by(targets.size, at => Size(at)).sorted_by(at => targets[at].from)
+  Criteria { genome, targets, limits, rooms, neighbors, order }
+}
+
+fn neighbors_of(own: Target, room: Sides, targets: [Target]) -> Neighbors {
+  Neighbors {
+    left: targets.find_where(
+      other => other.number == own.number and own.from - other.to - 1 == room.left
+    ),
+    right: targets.find_where(
+      other => other.number == own.number and other.from - own.to - 1 == room.right
+    ),
+  }
 }
 
 fn room_around(own: Target, targets: [Target]) -> Sides {
@@ -124,15 +152,51 @@ inline fn Criteria.drag_at(self, at: Size, scan: Scan, row: Size) -> Sides {
   }
 }
 
-inline fn Limits.allow(self, drag: Sides) -> Bool {
-  (if @both_sides is some(limit) { max(drag.left, drag.right) <= limit } else { true })
-    and (if @either_side is some(limit) { min(drag.left, drag.right) <= limit } else { true })
+// Room to note, for each target, whether a side lets it pass a limit.
+pub type Passes { left: List<Bool>, right: List<Bool> }
+
+pub fn Passes.new(targets: Size) -> Passes {
+  Passes { left: List.filled(targets, false), right: List.filled(targets, false) }
 }
 
-pub inline fn Limits.status(self, findings: [Finding]) -> Status {
-  claim result == choice.status_of(findings.map(each => each.plain()), self)
-
+pub inline fn Criteria.status(self, findings: [Finding], edit passes: Passes) -> Status {
   if findings.any(each => each.verdict == :cultivated) { return :lacking }
-  if findings.any(each => each.drag is some(sides) and not @allow(sides)) { return :too_long }
+  if @limits.both_sides is some(limit) {
+    @judge_sides(findings, :left, limit, edit passes.left)
+    @judge_sides(findings, :right, limit, edit passes.right)
+    for at in 0..findings.size {
+      if not (passes.left[at] and passes.right[at]) { return :too_long }
+    }
+  }
+
+  if @limits.either_side is some(limit) {
+    @judge_sides(findings, :left, limit, edit passes.left)
+    @judge_sides(findings, :right, limit, edit passes.right)
+    for at in 0..findings.size {
+      if not (passes.left[at] or passes.right[at]) { return :too_long }
+    }
+  }
+
   if findings.any(each => each.verdict == :unclear) { :unclear } else { :selected }
+}
+
+// A target passes if it isn't recommended, or if this side meets the limit. One that fills its room
+// only does if there's a next target and that passes, so the outermost are judged first.
+inline fn Criteria.judge_sides(
+  self,
+  findings: [Finding],
+  side: Side,
+  limit: Limit,
+  edit passes: [Bool],
+) {
+  for step in 0..@order.size {
+    at = @order[if side == :left { step } else { @order.size - 1 - step }]
+    passes[at] = if findings[at].drag is some(drag) {
+      drag.on(side) <= limit
+        and (drag.on(side) < @rooms[at].on(side)
+          or (@neighbors[at].on(side) is some(next) and passes[next]))
+    } else {
+      true
+    }
+  }
 }

@@ -1,9 +1,10 @@
 import ./samples
 import ./scan { Layout }
 
-// The row has nine letters for c, at 100 to 900, and then two for d.
+// A row has nine letters for c, at 100 to 900, and then two for d.
+const map = List.filled_by(9, index => "c {100 * (index + 1)}\n").join("") + "d 350\nd 650"
+
 fn found(row: Str, regions: [Text]) -> List<Finding> {
-  map = List.filled_by(9, index => "c {100 * (index + 1)}\n").join("") + "d 350\nd 650"
   genome = samples.genome_of(map)
   layout = Layout(genome)
   var scan = Scan(layout), findings = List<Finding>()
@@ -40,18 +41,52 @@ test "a target on another chromosome, or past a cultivated segment, stops nothin
   expect found("HHHAAAHHH" + "AA", ["c:200", "c:800"]) == [wild(100, 199), wild(199, 100)]
 }
 
+fn status_at(regions: [Text], limits: Limits, findings: [Finding]) -> Status {
+  genome = samples.genome_of(map)
+  var passes = Passes(regions.size)
+  Criteria(genome, target.parse_all(genome, regions), limits).status(findings, edit passes)
+}
+
+// No drag here is long enough to reach another target, or an end of the chromosome.
+fn status(limits: Limits, findings: [Finding]) -> Status {
+  status_at(List.filled_by(findings.size, at => "c:{200 * (at + 1)}"), limits, findings)
+}
+
 test "a limit may be met exactly, and by either side" {
   findings = [each(wild(10, 30), wild(30, 10))]
-  expect Limits {}.status(findings) == :selected
-  expect Limits { both_sides: 30, either_side: 10 }.status(findings) == :selected
-  expect Limits { both_sides: 29, either_side: 10 }.status(findings) == :too_long
-  expect Limits { both_sides: 30, either_side: 9 }.status(findings) == :too_long
+  expect status(Limits {}, findings) == :selected
+  expect status(Limits { both_sides: 30, either_side: 10 }, findings) == :selected
+  expect status(Limits { both_sides: 29, either_side: 10 }, findings) == :too_long
+  expect status(Limits { both_sides: 30, either_side: 9 }, findings) == :too_long
 }
 
 test "the status is the first that fits, at any target" {
   (limits, short, long) = (Limits { both_sides: 5 }, wild(0, 0), wild(0, 6))
-  expect limits.status([short, unclear, long, cultivated]) == :lacking
-  expect limits.status([short, unclear, long]) == :too_long
-  expect limits.status([short, unclear]) == :unclear
-  expect limits.status([short, short]) == :selected
+  expect status(limits, [short, unclear, long, cultivated]) == :lacking
+  expect status(limits, [short, unclear, long]) == :too_long
+  expect status(limits, [short, unclear]) == :unclear
+  expect status(limits, [short, short]) == :selected
+}
+
+fn status_of(row: Str, regions: [Text], limits: Limits) -> Status {
+  status_at(regions, limits, found(row, regions))
+}
+
+test "a side that ends at the outermost tested position only meets a limit if that's cultivated" {
+  limits = Limits { both_sides: Int.max_value() }
+  expect status_of("AHHHHHHHA" + "AA", ["c:500"], limits) == :selected
+  expect status_of(each("HHHHHHHHA", "AHHHHHHH-", "AHHHHHHAH") + "AA", ["c:500"], limits)
+    == :too_long
+}
+
+test "a target that isn't recommended ends a side, unless it's too far or on another chromosome" {
+  row = "HHHHHHAHH" + "--"
+  expect status_of(row, ["c:500", "c:700"], Limits { either_side: 199 }) == :unclear
+  expect status_of(row, ["c:500", "c:700"], Limits { either_side: 198 }) == :too_long
+  expect status_of(row, ["c:500", "d:600"], Limits { either_side: 999 }) == :too_long
+}
+
+test "a side may end at a cultivated segment and at a target at once" {
+  expect status_of("HHHHHHAAH" + "AA", ["c:500", "c:700-900"], Limits { either_side: 199 })
+    == :unclear
 }

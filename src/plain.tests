@@ -171,11 +171,12 @@ fn at_targets(genome: Genome, row: [u8], wanted: Wishes) -> (Text, Text) {
     if model.is_spanned(letters, positions, place.from, place.to, "BH") {
       (left, right) = sides(burden(genome, row, place), place, wanted.targets)
       fields += " recommended {left} {right}"
-      if wanted.both_sides is some(limit) and not (left <= limit and right <= limit) {
+      if wanted.both_sides is some(limit) and sides_meeting(genome, row, place, wanted, limit) < 2 {
         faults.push("too-long")
       }
 
-      if wanted.either_side is some(limit) and not (left <= limit or right <= limit) {
+      if wanted.either_side is some(limit)
+          and sides_meeting(genome, row, place, wanted, limit) < 1 {
         faults.push("too-long")
       }
     } else if model.is_spanned(letters, positions, place.from, place.to, "A") {
@@ -205,4 +206,33 @@ fn sides(found: Burden, place: Target, targets: [Target]) -> (Int, Int) {
   }
 
   (place.from - low, high - place.to)
+}
+
+fn sides_meeting(genome: Genome, row: [u8], place: Target, wanted: Wishes, limit: Int) -> Size {
+  [true, false].count(is_left => meets(genome, row, place, wanted.targets, is_left, limit))
+}
+
+// Follows the wild stretch in one direction, from target to target, until something ends it.
+fn meets(
+  genome: Genome,
+  row: [u8],
+  place: Target,
+  targets: [Target],
+  is_left: Bool,
+  limit: Int,
+) -> Bool {
+  (letters, positions) = (letters_of(place.chromosome, row), place.chromosome.positions)
+  if not model.is_spanned(letters, positions, place.from, place.to, "BH") { return true }
+  found = burden(genome, row, place)
+  (left, right) = sides(found, place, targets)
+  if (if is_left { left } else { right }) > limit { return false }
+
+  (low, high) = (place.from - left, place.to + right)
+  if is_left and found.left?.after == low - 1 { return true }
+  if not is_left and found.right is some(change) and change.before - 1 == high { return true }
+  targets.any(next => {
+    next.chromosome.name == place.chromosome.name
+      and (if is_left { next.to == low - 1 } else { next.from - 1 == high })
+      and meets(genome, row, next, targets, is_left, limit)
+  })
 }

@@ -1,7 +1,7 @@
 // Makes each seedling's line of the table that `select` prints, and puts the lines in order.
 import cpu/simd512
 import ./blocks
-import ./criteria { Criteria, Finding, Status }
+import ./criteria { Criteria, Finding, Passes, Status }
 import ./gauge { Gauge }
 import ./pieces { Piece }
 import ./ranking { Top }
@@ -136,7 +136,7 @@ simd fn Selector.enter_batch(
   claim lines.plants == before + plants and (if was_right { lines.are_right(self) })
 
   simd512.enable()
-  var findings = List<Finding>(), line = Sheet(0)
+  var findings = List<Finding>(), passes = Passes(@criteria.targets.size), line = Sheet(0)
   for row, own in share.measure(@gauge, edit scan) {
     invariant if was_right {
       @has_lines(lines.selected, lines.others, before + plants[..row])
@@ -147,7 +147,7 @@ simd fn Selector.enter_batch(
     if not lines.selected.admits(own.least) { continue }
     Seedling { name_start, name_end, row_start } = batch[row]
     @criteria.examine(text[row_start..row_start + @gauge.layout.tested], scan, row, edit findings)
-    status = @criteria.limits.status(findings)
+    status = @criteria.status(findings, edit passes)
     if status != :selected and @top is not none { continue }
     line.clear()
     percentages = own.percentages(@gauge.genome.bases)

@@ -283,6 +283,20 @@ def plain_finding(scan, letters, positions, start, end, targets):
     return "recommended", start - low, high - end
 
 
+def plain_meets(scan, findings, own, side, limit):
+    """Side 1 is the left, and 2 the right. `findings` has the chromosome's, by their ranges."""
+    drag = findings[own][side]
+    stop, near_end = (own[0] - drag - 1, 1) if side == 1 else (own[1] + drag + 1, 0)
+    return drag <= limit and (
+        any(line[0] == "cultivated" and line[1 + near_end] == stop for line in scan)
+        or any(
+            verdict != "recommended" or plain_meets(scan, findings, other, side, limit)
+            for other, (verdict, *_) in findings.items()
+            if other[near_end] == stop
+        )
+    )
+
+
 def check_selection(chromosomes, lines, targets, both, either):
     """Compares select's tables with the plain one, and returns that. No target is a single base."""
 
@@ -290,22 +304,28 @@ def check_selection(chromosomes, lines, targets, both, either):
     def examine(name, letters):
         positions, own = chromosomes[name], [each[1:] for each in targets if each[0] == name]
         scan = plain_scan(letters, positions)
-        found = {(name, *each): plain_finding(scan, letters, positions, *each, own) for each in own}
-        return *plain_copies(scan, positions), found
+        found = {each: plain_finding(scan, letters, positions, *each, own) for each in own}
+        is_long = any(
+            not combine(plain_meets(scan, found, each, side, limit) for side in (1, 2))
+            for combine, limit in [(all, both), (any, either)]
+            for each in own
+            if limit is not None and found[each][0] == "recommended"
+        )
+        return *plain_copies(scan, positions), {(name, *each): found[each] for each in own}, is_long
 
     copies = 2 * sum(each[-1] - each[0] + 1 for each in chromosomes.values())
     chosen, others = [], []
     for seedling, row in map(str.split, lines):
-        least, most, found = 0, 0, {}
+        least, most, found, is_too_long = 0, 0, {}, False
         for name, positions in chromosomes.items():
-            low, high, findings = examine(name, row[: len(positions)])
+            low, high, findings, is_long = examine(name, row[: len(positions)])
             least, most, row = least + low, most + high, row[len(positions) :]
             found.update(findings)
+            is_too_long |= is_long
         verdicts = [each[0] for each in found.values()]
-        drags = [each[1:] for each in found.values() if each[0] == "recommended"]
         if "cultivated" in verdicts:
             status = "lacking"
-        elif any(max(drag) > both or min(drag) > either for drag in drags):
+        elif is_too_long:
             status = "too-long"
         else:
             status = "unclear" if "unclear" in verdicts else "selected"
@@ -318,7 +338,8 @@ def check_selection(chromosomes, lines, targets, both, either):
     table = best + [["-", *line] for _, line in others]
 
     options = [f"--target={name}:{start}-{end}" for name, start, end in targets]
-    options += ["--both-sides", str(both), "--either-side", str(either)]
+    limits = {"--both-sides": both, "--either-side": either}
+    options += [f"{option}={limit}" for option, limit in limits.items() if limit is not None]
     assert run("select", "map", "rows", *options, rows="") == table
     assert run("select", "map", "-", *options, rows="".join(lines)) == table
     for top in [1, 20, 5000, 2**63 - 1]:
@@ -333,11 +354,19 @@ def test_select_matches_the_plain_version_on_all_cores():
     with open("rows", "w") as file:
         file.writelines(lines)
     one, two = chromosomes["c1"], chromosomes["c2"]
-    table = check_selection(chromosomes, lines, [("c1", one[9], one[9] + 1)], 10**8, 10**8)
+    table = check_selection(chromosomes, lines, [("c1", one[9], one[9] + 1)], None, None)
     assert table[40_000][2] == "selected"
 
     targets = [("c1", one[12] + 1, one[13]), ("c2", two[0], two[1] + 1), ("c1", one[8], one[9])]
     table = check_selection(chromosomes, lines, targets, 6 * 10**7, 2 * 10**7)
+    assert {line[2] for line in table} == {"lacking", "too-long", "unclear"}  # One is at c2's end.
+    targets[1] = ("c2", two[9], two[10] + 1)
+    table = check_selection(chromosomes, lines, targets, 6 * 10**7, 2 * 10**7)
+    assert {line[2] for line in table} == {"selected", "lacking", "too-long", "unclear"}
+
+    # Only the drag beyond these targets can break the limit.
+    targets = [("c1", one[at], one[at] + 1) for at in (9, 11, 10)]
+    table = check_selection(chromosomes, lines, targets, None, one[13] - one[11])
     assert {line[2] for line in table} == {"selected", "lacking", "too-long", "unclear"}
 
 

@@ -1,5 +1,5 @@
 // What `select` finds at each target, and the lines that follow. Only claims use this.
-import ../criteria { Limits, Status }
+import ../criteria { Limits, Side, Status }
 import ../genome { Genome }
 import ../target { Target }
 import ../verdict { Verdict, is_cultivated, is_recommended }
@@ -61,19 +61,53 @@ pub spec fn Wishes.findings(self, letters: [u8]) -> [Finding] {
   @targets.map(own => @finding(letters, own))
 }
 
-pub spec fn breaks_limit(finding: Finding, limits: Limits) -> Bool {
-  (left, right) = finding.drag else return false
-  (limits.both_sides is some(limit) and (left > limit or right > limit))
-    or (limits.either_side is some(limit) and left > limit and right > limit)
+// The first base past the drag on one side.
+pub spec fn Wishes.stop(self, letters: [u8], own: Target, side: Side) -> Int {
+  claim if side == :left { result < own.from } else { result > own.to }
+
+  (left, right) = @drag(letters, own)
+  if side == :left { own.from - left - 1 } else { own.to + right + 1 }
 }
 
-pub spec fn status_of(findings: [Finding], limits: Limits) -> Status {
+pub spec fn Wishes.ends_at_cultivated(self, letters: [u8], own: Target, side: Side) -> Bool {
+  reach = reach_in(Strand { letters, starts: starts_of(@genome) }, own)
+  nearest = if side == :left { reach.start - 1 } else { reach.end }
+  own.chromosome.positions.get(nearest) is some(position) and position == @stop(letters, own, side)
+}
+
+// The index of the target that one side runs into at this base.
+pub spec fn target_at(targets: [Target], own: Target, side: Side, base: Int) -> Int? {
+  targets.find_where(other => {
+    other.number == own.number and base == if side == :left { other.to } else { other.from }
+  })
+}
+
+// The side's drag is within the limit, and it ends at a cultivated segment, or else at a target
+// that isn't recommended or whose same side meets the limit.
+pub spec fn Wishes.meets(self, letters: [u8], own: Target, side: Side, limit: Int) -> Bool {
+  decreases if side == :left { own.from } else { Int.max_value() - own.to }
+
+  (left, right) = @drag(letters, own)
+  if (if side == :left { left } else { right }) > limit { return false }
+  if @ends_at_cultivated(letters, own, side) { return true }
+  next = target_at(@targets, own, side, @stop(letters, own, side)) else return false
+  not is_recommended(letters, @targets[next]) or @meets(letters, @targets[next], side, limit)
+}
+
+pub spec fn Wishes.breaks_limit(self, letters: [u8], own: Target) -> Bool {
+  is_recommended(letters, own)
+    and ((@limits.both_sides is some(limit)
+        and not (@meets(letters, own, :left, limit) and @meets(letters, own, :right, limit)))
+      or (@limits.either_side is some(limit)
+        and not (@meets(letters, own, :left, limit) or @meets(letters, own, :right, limit))))
+}
+
+pub spec fn Wishes.status(self, letters: [u8]) -> Status {
+  findings = @findings(letters)
   if any each in findings { each.verdict == :cultivated } { return :lacking }
-  if any each in findings { breaks_limit(each, limits) } { return :too_long }
+  if any own in @targets { @breaks_limit(letters, own) } { return :too_long }
   if any each in findings { each.verdict == :unclear } { :unclear } else { :selected }
 }
-
-pub spec fn Wishes.status(self, letters: [u8]) -> Status { status_of(@findings(letters), @limits) }
 
 // A seedling's fewest cultivated copies, and its line of the table without the rank.
 pub spec data Line { least: Int, text: [u8] }
