@@ -8,6 +8,8 @@ import ./scan { Scan }
 import ./target { Target }
 import ./verdict { Verdict, is_recommended }
 
+part proofs/criteria
+
 pub type Limit = Int where it >= 0
 
 // The most drag that's allowed at each target, in bases.
@@ -53,6 +55,9 @@ pub type Criteria {
   claim @rooms.size == @targets.size and every i in 0..@targets.size {
     @rooms[i].pair() == choice.room_around(@targets[i], @targets)
   }
+  claim @neighbors.size == @targets.size
+    and every i in 0..@targets.size { @neighbors[i].are_of(@targets[i], @rooms[i], @targets) }
+  claim is_in_order(@order, @targets)
 
 pub spec fn Sides.pair(self) -> (Int, Int) { (@left, @right) }
 
@@ -76,6 +81,8 @@ pub fn Criteria.new(genome: Genome, take targets: List<Target>, limits: Limits) 
 }
 
 fn neighbors_of(own: Target, room: Sides, targets: [Target]) -> Neighbors {
+  claim result.are_of(own, room, targets)
+
   Neighbors {
     left: targets.find_where(
       other => other.number == own.number and own.from - other.to - 1 == room.left
@@ -159,19 +166,27 @@ pub fn Passes.new(targets: Size) -> Passes {
   Passes { left: List.filled(targets, false), right: List.filled(targets, false) }
 }
 
-pub inline fn Criteria.status(self, findings: [Finding], edit passes: Passes) -> Status {
+// `letters` is the row that the findings are of, which only the claims use.
+pub inline fn Criteria.status(
+  self,
+  findings: [Finding],
+  edit passes: Passes,
+  letters: [u8],
+) -> Status {
+  claim if @has_findings(letters, findings) { result == @wishes().status(letters) }
+
   if findings.any(each => each.verdict == :cultivated) { return :lacking }
   if @limits.both_sides is some(limit) {
-    @judge_sides(findings, :left, limit, edit passes.left)
-    @judge_sides(findings, :right, limit, edit passes.right)
+    @judge_sides(findings, :left, limit, edit passes.left, letters)
+    @judge_sides(findings, :right, limit, edit passes.right, letters)
     for at in 0..findings.size {
       if not (passes.left[at] and passes.right[at]) { return :too_long }
     }
   }
 
   if @limits.either_side is some(limit) {
-    @judge_sides(findings, :left, limit, edit passes.left)
-    @judge_sides(findings, :right, limit, edit passes.right)
+    @judge_sides(findings, :left, limit, edit passes.left, letters)
+    @judge_sides(findings, :right, limit, edit passes.right, letters)
     for at in 0..findings.size {
       if not (passes.left[at] or passes.right[at]) { return :too_long }
     }
@@ -188,9 +203,27 @@ inline fn Criteria.judge_sides(
   side: Side,
   limit: Limit,
   edit passes: [Bool],
+  letters: [u8],
 ) {
+  require passes.size == @targets.size
+  claim if @has_findings(letters, findings) {
+    every i in 0..@targets.size { passes[i] == @should_pass(letters, i, side, limit) }
+  }
+
   for step in 0..@order.size {
+    invariant if @has_findings(letters, findings) {
+      every k in 0..@order.size {
+        if (if side == :left { k < step } else { k >= @order.size - step }) {
+          passes[@order[k]] == @should_pass(letters, @order[k], side, limit)
+        }
+      }
+    }
+
     at = @order[if side == :left { step } else { @order.size - 1 - step }]
+    proof if @has_findings(letters, findings) {
+      side_is_judged(self, letters, findings, at, side, limit)
+    }
+
     passes[at] = if findings[at].drag is some(drag) {
       drag.on(side) <= limit
         and (drag.on(side) < @rooms[at].on(side)

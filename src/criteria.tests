@@ -44,7 +44,7 @@ test "a target on another chromosome, or past a cultivated segment, stops nothin
 fn status_at(regions: [Text], limits: Limits, findings: [Finding]) -> Status {
   genome = samples.genome_of(map)
   var passes = Passes(regions.size)
-  Criteria(genome, target.parse_all(genome, regions), limits).status(findings, edit passes)
+  Criteria(genome, target.parse_all(genome, regions), limits).status(findings, edit passes, "")
 }
 
 // No drag here is long enough to reach another target, or an end of the chromosome.

@@ -146,8 +146,9 @@ simd fn Selector.enter_batch(
     prove before + plants[..row + 1] == before + plants[..row] + [plants[row]]
     if not lines.selected.admits(own.least) { continue }
     Seedling { name_start, name_end, row_start } = batch[row]
-    @criteria.examine(text[row_start..row_start + @gauge.layout.tested], scan, row, edit findings)
-    status = @criteria.status(findings, edit passes)
+    letters = text[row_start..row_start + @gauge.layout.tested]
+    @criteria.examine(letters, scan, row, edit findings)
+    status = @criteria.status(findings, edit passes, letters)
     if status != :selected and @top is not none { continue }
     line.clear()
     percentages = own.percentages(@gauge.genome.bases)

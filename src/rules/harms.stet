@@ -1,6 +1,7 @@
 // What must never happen to a breeder. These are about the plain definitions, which the program is
 // proved to follow, so they'd catch a mistake in those.
 import ../burden { chromosome_is_whole, reach_ends_at_segments }
+import ../criteria { Side }
 import ../genome { Genome }
 import ../target { Target }
 import ../verdict { is_recommended }
@@ -298,6 +299,47 @@ pub proof fn drag_is_seen_to_end(wishes: Wishes, letters: [u8], own: Target, low
   claim if wishes.limits.either_side is some(limit) {
     is_tolerated(wishes, own, low, limit) or is_tolerated(wishes, own, high, limit)
   }
+
+  prove not wishes.breaks_limit(letters, own)
+
+  if wishes.limits.both_sides is some(limit) {
+    side_is_seen_to_end(wishes, letters, own, :left, limit, low)
+    side_is_seen_to_end(wishes, letters, own, :right, limit, high)
+  }
+
+  if wishes.limits.either_side is some(limit) {
+    side_is_seen_to_end(wishes, letters, own, :left, limit, low)
+    side_is_seen_to_end(wishes, letters, own, :right, limit, high)
+  }
+}
+
+proof fn side_is_seen_to_end(
+  wishes: Wishes,
+  letters: [u8],
+  own: Target,
+  side: Side,
+  limit: Int,
+  base: Int,
+) {
+  require every each in wishes.targets { each.is_on(wishes.genome) }
+  require wishes.targets.has(own), may_reach(wishes, letters, own, base), limit >= 0
+  require if side == :left { base <= own.to } else { own.from <= base }
+  decreases if side == :left { own.from } else { Int.max_value() - own.to }
+  claim if wishes.meets(letters, own, side, limit) { is_tolerated(wishes, own, base, limit) }
+
+  if not wishes.meets(letters, own, side, limit) { return }
+  stop = wishes.stop(letters, own, side)
+  if (if side == :left { stop < base } else { base < stop }) {
+    prove own.from - limit <= base <= own.to + limit
+    return
+  }
+
+  prove not wishes.ends_at_cultivated(letters, own, side)
+  at = choice.target_at(wishes.targets, own, side, stop) else return
+  next = wishes.targets[at]
+  prove next.chromosome == own.chromosome and is_recommended(letters, next)
+  prove may_reach(wishes, letters, next, base)
+  side_is_seen_to_end(wishes, letters, next, side, limit, base)
 }
 
 // `truth` has the cultivated copies of each base, in a list for each letter. That starts just after
