@@ -91,17 +91,27 @@ first.
     $ tmp/segfind select example/map.txt example/seedlings.txt --target chr1:4000 --both-sides 3000
     rank  seedling  status    cultivated_min  cultivated_max  verdict_1    left_1  right_1
     1     p2        selected  75.00           90.00           recommended  999     1999
-    2     p5        selected  75.00           80.00           recommended  3000    1999
     -     p1        too-long  70.01           85.00           recommended  1999    3999
     -     p3        unclear   100.00          100.00          unclear      -       -
     -     p4        lacking   84.99           85.00           cultivated   -       -
+    -     p5        too-long  75.00           80.00           recommended  3000    1999
 
 - Give `--target` once for each region. No two may overlap. Each gets three columns, in the order
   given: its verdict, as in `rank`, and the most drag on its left and right. Those are the two parts
   of `drag_max`, except that a side also stops just short of the next target.
-- `--both-sides N` allows at most N bases of drag on each side of every target, and
-  `--either-side N` asks for that on at least one side. You can give both.
+- `--both-sides N` sets a limit of N bases that both sides of every target have to meet, and
+  `--either-side N` one that at least one side of each has to. You can give both.
 - `--top N` prints only the first N that are selected.
+
+A side meets a limit only if its drag is at most N, and one of these holds:
+- It ends at a cultivated segment.
+- It stops at the next target, whose side in the same direction meets that same limit.
+- It stops at the next target, which isn't `recommended`.
+
+So a side that runs to the outermost tested position never meets a limit, since the chromosome may
+go on. That's why `too-long` can appear beside a small drag: the wild stretch wasn't seen to end, as
+on p5's left above, or it goes on too far beyond the next target. For a target at a chromosome's
+end, use `--either-side`, since no plant can meet `--both-sides` there.
 
 | Status | The first of these that fits |
 |-|-|
@@ -178,7 +188,10 @@ Proved, for every input:
   With `--top`, every line is a selected seedling's, but that they're the best N is only tested.
 - **Limits.** A selected seedling is `recommended` at every target, and the most drag that its
   segments allow meets the limits. That drag is only counted as far as the next target, or the
-  outermost tested position.
+  outermost tested position. But in each direction that a limit calls for, the wild stretch is also
+  seen to end, at an `A` that isn't lone. Every base up to there is in a target, or within the limit
+  of one. The same goes for an `unclear` seedling's `recommended` targets, whose stretch may also
+  end at a target that isn't.
 - **Shares.** Every share that a seedling's segments allow lies between the two that are printed.
   They're rounded outward exactly, on any map. A segment is taken to be the same all through,
   whatever unknowns and lone letters it holds.
