@@ -25,6 +25,7 @@ None.
     all its counts.
 12. A side meets a limit only if a cultivated segment, or a target that isn't `recommended`, is seen
     to end the wild stretch in that direction.
+13. A file that changes while it's read is never passed as good, and never blamed for a mistake.
 
 ## Other rules
 - Any letter but `A`, `B`, `H` and `-` is refused, and not taken for unknown.
