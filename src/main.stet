@@ -7,7 +7,7 @@ import ./criteria { Criteria, Limit, Limits }
 import ./genome { Genome }
 import ./listing { Listing }
 import ./names { Roster }
-import ./pieces { Input, with_input }
+import ./pieces { Input, Source, with_input }
 import ./population
 import ./ranking { Contest, Ranking, Top, lines_in_section }
 import ./seedlings { BadLine }
@@ -62,32 +62,28 @@ fn bad_line(file: Str, line_number: Int, message: Str) -> BadInput {
   BadInput { message: "{file}, line {line_number}: {message}" }
 }
 
-fn read_map(file: cli.File) -> Genome {
+fn read_map(file: Source) -> Genome {
   var genome = Genome(), line_number = 0
-  with_input(file.path(), (take input) => input.into_reader().each_line(line => {
+  with_input(file, (take input) => input.into_reader().each_line(line => {
     line_number += 1
-    genome.add_line(line) catch problem { fail bad_line(file.text(), line_number, problem.message) }
+    genome.add_line(line) catch problem { fail bad_line(file.name, line_number, problem.message) }
   }))
 
-  if genome.tested == 0 {
-    fail BadInput { message: "{file.text()} lists no positions" }
-  }
+  if genome.tested == 0 { fail BadInput { message: "{file.name} lists no positions" } }
 
   genome
 }
 
 // An empty table would read as a verdict on the plants.
-fn refuse_if_empty(roster: Roster, file: cli.FileOrDash) {
-  if roster.is_empty() {
-    fail BadInput { message: "{file.text()} lists no seedlings" }
-  }
+fn refuse_if_empty(roster: Roster, file: Source) {
+  if roster.is_empty() { fail BadInput { message: "{file.name} lists no seedlings" } }
 }
 
 // A piece's lines wait in memory for their turn, and can be several times its size.
 const listing_piece = 32 << 10
 const ranking_piece = 1 << 20
 
-fn list_segments(genome: Genome, file: cli.FileOrDash, options: Segments) {
+fn list_segments(genome: Genome, file: Source, options: Segments) {
   shown = if options.region is some(text) {
     Window.of_region(genome, target.parse_region(genome, text))
   } else {
@@ -96,7 +92,7 @@ fn list_segments(genome: Genome, file: cli.FileOrDash, options: Segments) {
 
   io.write_stdout(listing.header)
   prepared = Listing(genome, shown)
-  (_, roster) = with_input(file.path(), (take input) => {
+  (_, roster) = with_input(file, (take input) => {
     population.fold(
       genome,
       input,
@@ -135,12 +131,11 @@ fn read_entries(genome: Genome, take input: Input, contest: Contest) -> (Ranking
 }
 
 // Prints nothing until every row is read, since a ranking of only some could pick the wrong plant.
-fn rank(genome: Genome, file: cli.FileOrDash, place: Target, top: Top?) {
+fn rank(genome: Genome, file: Source, place: Target, top: Top?) {
   proved require place.is_on(genome)
 
   contest = Contest(genome, place, top)
-  var (ranked, roster) =
-    with_input(file.path(), (take input) => read_entries(genome, input, contest))
+  var (ranked, roster) = with_input(file, (take input) => read_entries(genome, input, contest))
   refuse_if_empty(roster, file)
   sections = ranked.finish(contest)
   io.write_stdout(ranking.header)
@@ -159,11 +154,11 @@ fn rank(genome: Genome, file: cli.FileOrDash, place: Target, top: Top?) {
 }
 
 // Prints nothing until every row is read, as `rank` does.
-fn select(genome: Genome, file: cli.FileOrDash, options: Select) {
+fn select(genome: Genome, file: Source, options: Select) {
   limits = Limits { both_sides: options.both_sides, either_side: options.either_side }
   wanted = Criteria(genome, target.parse_all(genome, options.targets), limits)
   selector = Selector(wanted, options.top)
-  var (table, roster) = with_input(file.path(), (take input) => {
+  var (table, roster) = with_input(file, (take input) => {
     population.fold(
       genome,
       input,
@@ -194,14 +189,15 @@ fn select(genome: Genome, file: cli.FileOrDash, options: Select) {
 }
 
 fn run(command: Command) {
-  (:segments(map, file, _) | :rank(map, file, _) | :select(map, file, _)) = command
-  genome = read_map(map)
+  (:segments(map, rows, _) | :rank(map, rows, _) | :select(map, rows, _)) = command
+  file = Source(rows.path(), rows.text())
+  genome = read_map(Source(map.path(), map.text()))
   match command {
     :segments(_, _, options) => list_segments(genome, file, options)
     :rank(_, _, options) => rank(genome, file, target.parse(genome, options.target), options.top)
     :select(_, _, options) => select(genome, file, options)
   } catch BadLine(bad) {
-    fail bad_line(file.text(), bad.number, bad.problem.message())
+    fail bad_line(file.name, bad.number, bad.problem.message())
   }
 }
 

@@ -1,6 +1,7 @@
 // Opens a file of lines, and shares it among the cores in *pieces* of whole lines.
 import cores
 import io
+import system { Stat }
 
 const byte_order_mark = "\u{feff}"
 
@@ -16,13 +17,34 @@ pub type Input = file(read io.File, size: Size) | stream(io.Reader)
 // A small file is read as a stream. That also suits those in /proc and /sys, whose sizes are wrong.
 const largest_small_file = 32 << 10
 
-// Passes the input to `use`, or standard input if there's no path. Fails if a file is written to
-// meanwhile, since what was read could be partly old and partly new.
+// A file that's yet to be opened, or standard input if there's no path. A script may have read part
+// of that, so `first_seen` has how its file looked when the run began.
+pub type Source { path: Path?, pub readonly name: Text, first_seen: Stat? }
+
+pub fn Source.new(take path: Path?, name: Str) -> Source {
+  Source { first_seen: if path is none { file_behind(path) } else { none }, path, name }
+}
+
+// A stream may be an ordinary file, as standard input is if it's partly read or open for writing.
+fn file_behind(path: Path?) -> Stat? {
+  found = io.stat(path else "/dev/stdin") catch io.Error { reason: :denied, .. } { none }
+  if found?.kind == :file { found } else { none }
+}
+
+// Passes the input to `use`. Fails if a file is written to meanwhile, since what was read could be
+// partly old and partly new.
 pub inline fn with_input<T: Owned, E>(
-  path: Path?,
+  source: Source,
   use: fn(take Input) -> T fails E | io.Error,
 ) -> T {
-  file = open_file(path) else return use(:stream(io.reader_or_stdin(path)))
+  file = open_file(source.path) else {
+    reader = io.reader_or_stdin(source.path)
+    changed = io.Error { path: reader.name, reason: :changed }
+    found = use(:stream(reader))
+    if file_behind(source.path) != source.first_seen { fail changed }
+    return found
+  }
+
   file.fail_if_changed(() => {
     size = file.size()
     use(if size > largest_small_file { :file(file, size) } else { :stream(file.reader()) })
