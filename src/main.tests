@@ -830,6 +830,48 @@ test "a file that changes is read as it was or as it is, or else refused" with s
   })
 }
 
+// Runs the command once for each of its file operations, with the file rewritten just before that.
+// Returns how the runs ended, in order and without repeats. A listing that's refused is left out.
+fn endings(command: Str, path: Str, before: [u8], after: [u8]) -> List<CommandResult> {
+  var found = List<CommandResult>()
+  for operation in 1..=most_file_operations {
+    write_file(path, before)
+    var (ran, change) = sim.pause_at_file_operation(
+      operation,
+      1m,
+      () => run_command(command),
+      _ => write_file(path, after),
+    )
+
+    if change is none { return found }
+    if ran.exit_code == 2 and command.starts_with("segments") { ran.stdout = "" }
+    if found.last() != ran { found.push(ran) }
+  }
+
+  panic("some file operations were left out")
+}
+
+fn changed(path: Str) -> CommandResult {
+  CommandResult { exit_code: 2, stderr: "segfind: \"{path}\": it has changed since it was read\n" }
+}
+
+test "a file that's still being written, or is cut short, is only said to have changed"
+    with scenarios {
+  rows = padded("p31 HHHHHAA\np316 HHHHHAA", each(20, 20_000))
+  (path, before, after) = each(
+    ("rows", rows + "p316", rows + "p3160 HHHHHAA\n"),
+    ("map", map[..map.size - 2], map[..]),
+    ("rows", rows[..], "p31 HHHHHAA\n"),
+  )
+  command = "rank map rows --target c:30"
+  with_tool(() => {
+    write_file("rows", rows)
+    found = endings(command, path, before, after)
+    write_file(path, after)
+    expect found == [run_command(command), changed(path)]
+  })
+}
+
 // Changes one byte, or cuts the text off there.
 fn damaged(text: Str, at: u8, new_byte: u8?) -> List<u8> {
   var bytes = copy text.bytes
