@@ -819,7 +819,7 @@ test "a file that changes is read as it was or as it is, or else refused" with s
 
       if change is none { return }
       if is_in_place and ran.exit_code == 2 {
-        expect ran.stderr.starts_with("segfind: \"{path}\": ")
+        expect ran.stderr == changed(path).stderr
         expect ran.stdout == "" or command.starts_with("segments")
       } else {
         expect ran == answers[0] or ran == answers[1]
@@ -878,6 +878,38 @@ fn damaged(text: Str, at: u8, new_byte: u8?) -> List<u8> {
   index = Int(at) % bytes.size
   if new_byte is some(byte) { bytes[index] = byte } else { bytes.truncate(index) }
   bytes
+}
+
+// Either version may have any mistake, or none.
+test "a change during a read is all that's reported, whatever the file held" (
+  in_map: Bool,
+  is_large: Bool,
+  first: (u8, u8?),
+  second: (u8, u8?),
+) with scenarios {
+  rows = "a AHHH-AA\nb HAHHBB-\n"
+  (path, text) = if in_map { ("map", map[..]) } else { ("rows", rows[..]) }
+  padding = many_blank_lines.repeat(Int(is_large))
+  before = concat([padding, damaged(text, first.0, first.1)])
+  after = concat([damaged(text, second.0, second.1), padding.repeat(Sim.below(3))])
+  command = sim.one_of([
+    "segments map rows",
+    "rank map rows --target c:10",
+    "select map rows --target c:10",
+  ])
+  with_tool(() => {
+    write_file("rows", rows)
+    answers = [before, after].map(version => {
+      write_file(path, version)
+      run_command(command)
+    })
+
+    // A good map is done with before the rows are read, so a later change doesn't matter.
+    is_map_good = in_map and not answers[0].stderr.starts_with("segfind: map")
+    found = endings(command, path, before, after)
+    expect found == [answers[1], changed(path)]
+      or (is_map_good and found == [answers[1], changed(path), answers[0]])
+  })
 }
 
 test "damaged input is read or refused, and never crashes the program" (

@@ -78,7 +78,17 @@ def replace():
     os.replace("other", "rows")
 
 
-CHANGES = [rewrite, rewrite_and_remove, lambda: write("rows", "more AAAAAAAA\n", "a")]
+def shift():
+    """Neither version has a mistake, but a mix of the two does."""
+    with open("rows") as file:
+        write("rows", "new AAHHHHAA\n" + file.read(), "r+")
+
+
+def extend():
+    write("rows", "more AAAAAAAA\n", "a")
+
+
+CHANGES = [rewrite, rewrite_and_remove, shift, extend, lambda: os.truncate("rows", 0)]
 
 # These leave the file that's being read as it was.
 HARMLESS = [lambda: None, replace, lambda: os.remove("rows"), lambda: os.rename("rows", "moved")]
