@@ -69,6 +69,8 @@ None.
 - A file whose size or time changes while it's read is refused with exit code 2, even if it only
   grew. `segments` may have printed lines by then. One that's replaced by another is read to
   its end.
+- The map may change once it has been read. Standard input that's partly read, or open for writing
+  too, can't change from the start of the run, since its place in the file could then be wrong.
 - Two seedlings can't share a name. Names are compared byte for byte, so `chr1` and `Chr1` differ.
 - A seedling's or a chromosome's name is one word of UTF-8 with no invisible character, such as a
   no-break space or a zero-width joiner. A byte order mark is only allowed at the start of a file.

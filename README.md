@@ -18,6 +18,14 @@ Repeating any option but `select`'s `--target` is a wrong argument. Input with n
 mistake, since it usually means that an earlier step failed. A closed pipe, as after `| head`, ends
 them quietly with 141.
 
+If a file changes while it's read, they exit with 2 and say only that, even if it seemed to have a
+mistake. That includes a file on standard input, even after a script has read its header. A change
+can't be told in these cases:
+- The file comes through a pipe, as with `cat FILE |` or `<(cat FILE)`.
+- It keeps both its size and its modification time, or changes before the command starts.
+- It's on standard input, partly read or open for writing too, and the system doesn't let the
+  command look at /dev/stdin.
+
 ## Listing segments
     $ head -1 example/seedlings.txt | tmp/segfind segments example/map.txt -
     seedling  chromosome  kind        from  to    agreeing  unknown  lone
@@ -214,5 +222,5 @@ Only tested, against plain versions written apart from src/rules/, or by example
   `cultivated` or `unclear`.
 - That selected seedlings which tie stay in order.
 - Reading the options, the map, the targets and the region.
-- Refusing a file that changes while it's read. REVIEWS.md has two cases where that goes wrong.
+- Refusing a file that changes while it's read, and not blaming it for a mistake.
 - All that the commands print, on generated files. The built program is compared too, on all cores.

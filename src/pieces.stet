@@ -37,18 +37,39 @@ pub inline fn with_input<T: Owned, E>(
   source: Source,
   use: fn(take Input) -> T fails E | io.Error,
 ) -> T {
-  file = open_file(source.path) else {
-    reader = io.reader_or_stdin(source.path)
-    changed = io.Error { path: reader.name, reason: :changed }
-    found = use(:stream(reader))
-    if file_behind(source.path) != source.first_seen { fail changed }
-    return found
+  file = open_file(source.path) else return unless_changed(
+    if source.path is none { "standard input" } else { source.name },
+    () => file_behind(source.path) != source.first_seen,
+    () => use(:stream(io.reader_or_stdin(source.path))),
+  )
+
+  before = file.stat()
+  unless_changed(
+    file.name,
+    () => file.stat() != before,
+    () => {
+      size = Size(before.size)
+      use(if size > largest_small_file { :file(file, size) } else { :stream(file.reader()) })
+    },
+  )
+}
+
+// A change also takes the place of any failure that it could have caused: a mistake in what was
+// read, or the `busy` of a file that has become shorter.
+inline fn unless_changed<T: Owned, E>(
+  name: Str,
+  has_changed: fn() -> Bool fails io.Error,
+  read: fn() -> T fails E | io.Error,
+) -> T {
+  changed = io.Error { path: name, reason: :changed }
+  found = read() catch e {
+    if e is io.Error(problem) and problem.reason != :busy { fail problem }
+    if has_changed() { fail changed }
+    fail e
   }
 
-  file.fail_if_changed(() => {
-    size = file.size()
-    use(if size > largest_small_file { :file(file, size) } else { :stream(file.reader()) })
-  })
+  if has_changed() { fail changed }
+  found
 }
 
 // Returns none unless it's an ordinary file.
@@ -139,7 +160,7 @@ fn Range.read(self, visit: fn([u8])) {
 
     filled = min(min(wanted_end, at + buffer.size), @file_size)
     if @file.read_at(at + held, edit buffer[held..filled - at]) < filled - at - held {
-      fail @file.error(:busy)  // It has become shorter.
+      fail @file.error(:changed)  // It has become shorter.
     }
 
     text = buffer[..filled - at]

@@ -55,7 +55,7 @@ test "a file that shrinks isn't taken for a shorter one" {
   Fs.files["rows"] = copy "a\nb\n".bytes
   file = io.open("rows")
   expect texts(:file(file, 6), Sizes { piece: each(2, 9), buffer: 9, line: 0 }) fails io.Error {
-    reason: :busy,
+    reason: :changed,
     ..,
   }
 }
