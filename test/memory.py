@@ -1,12 +1,15 @@
 #!/usr/bin/env python3
 """Measures the built program's peak memory on four cores, while its listing is read slowly."""
 import os
+import random
 import subprocess
 import time
+import zlib
 
 PROGRAM = os.environ["PROGRAM"]
 SIZE = 50_400
 MOST_BYTES = 300e6
+rng = random.Random(1)
 
 
 def write_input(size, rows):
@@ -17,21 +20,45 @@ def write_input(size, rows):
         file.writelines(rows)
 
 
-def peak_of_listing():
-    command, cores = [PROGRAM, "segments", "map", "rows"], {**os.environ, "STET_CORES": "4"}
-    child = subprocess.Popen(command, stdout=subprocess.PIPE, env=cores)
-    time.sleep(1)
-    while child.stdout.read(1 << 16):
-        pass
+def listing(command, delay):
+    """Returns its checksum, and the peak memory."""
+    cores = {**os.environ, "STET_CORES": "4"}
+    child = subprocess.Popen(command, shell=True, stdout=subprocess.PIPE, env=cores)
+    time.sleep(delay)
+    checksum = 0
+    while text := child.stdout.read(1 << 16):
+        checksum = zlib.crc32(text, checksum)
     _, status, usage = os.wait4(child.pid, 0)
     assert status == 0
-    return usage.ru_maxrss * 1024
+    return checksum, usage.ru_maxrss * 1024
+
+
+def check(size, rows):
+    """A pipe is cut into pieces in another way, so it says what the lines have to be."""
+    write_input(size, rows)
+    checksum, peak = listing('"$PROGRAM" segments map rows', delay=1)
+    assert peak < MOST_BYTES, (size, peak)
+    assert checksum == listing('cat rows | "$PROGRAM" segments map -', delay=0)[0]
 
 
 def test_noisy_rows_take_little_memory():
-    write_input(SIZE, (f"p{number} {'AAHH' * (SIZE // 4)}\n" for number in range(1500)))
-    peak = peak_of_listing()
-    assert peak < MOST_BYTES, peak
+    check(SIZE, (f"p{number} {'AAHH' * (SIZE // 4)}\n" for number in range(1500)))
+
+
+def mixed_rows(size):
+    """Batches of clean and noisy rows take turns, so no part of the file foretells the next."""
+    for batch in range(16):
+        letters = "A" if batch % 2 == 0 else rng.choice(["AH", "ABH", "ABH-"])
+        row = "".join(rng.choices(letters, k=size))
+        stem = rng.choice(["p", "plate-12-well-"])
+        for number in range(rng.randrange(1, 5_000_000 // size)):
+            yield f"{stem}{batch}.{number} {row}\n"
+
+
+def test_so_does_any_mix_of_rows_of_any_length():
+    for size in [240, 2000, 15_000, SIZE, 150_000]:
+        check(size, mixed_rows(size))
 
 
 test_noisy_rows_take_little_memory()
+test_so_does_any_mix_of_rows_of_any_length()
