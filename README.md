@@ -152,8 +152,9 @@ cache and output to /dev/null. Without AVX-512 they take up to 60% longer.
 - With one to three targets, `select` takes up to about twice as long as `rank`, or three times with
   `--top 20`. Without `--top` it holds its whole table in memory, which is 150 to 260 MB for the
   panel. Each target also holds a copy of its chromosome's positions.
-- `segments` holds the lines of up to four pieces for each core, and a piece is at least one row.
-  So if each row makes hundreds of MB of lines, use one core.
+- `segments` holds the lines of up to four pieces for each core, and cuts a piece short at about
+  4 MB of them. So very noisy rows of 50,400 letters take about 100 MB, however slowly the listing
+  is read. But a piece is at least one row, so if each makes tens of MB of lines, use fewer cores.
 
 ## What's proved, and what's tested
 The proofs compare the program with a *plain scan*, which takes one line and one letter at a time.
@@ -223,4 +224,5 @@ Only tested, against plain versions written apart from src/rules/, or by example
 - That selected seedlings which tie stay in order.
 - Reading the options, the map, the targets and the region.
 - Refusing a file that changes while it's read, and not blaming it for a mistake.
+- `segments`' memory on noisy rows.
 - All that the commands print, on generated files. The built program is compared too, on all cores.

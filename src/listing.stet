@@ -272,13 +272,16 @@ pub spec fn Listing.is_ready(self, batch: Batch) -> Bool {
 }
 
 // The sheet has to be empty.
-pub fn Listing.read_piece(self, piece: Piece, take sheet: Sheet, edit roll: Roll) -> Lines {
+pub fn Listing.read_piece(self, edit piece: Piece, take sheet: Sheet, edit roll: Roll) -> Lines {
   require sheet.size == 0
   spec is_new = (old roll).plants.is_empty()
   claim if succeeds and is_new { result.are_of(@genome, @window, roll.plants) }
 
   var batch = @new_batch(), lines = Lines { sheet, ends: [0] }
-  piece.read(text => @read(text, edit roll, edit batch, edit lines))
+  piece.read_some(text => {
+    @read(text, edit roll, edit batch, edit lines)
+    lines.sheet.size
+  })
 
   lines
 }

@@ -98,7 +98,7 @@ fn list_segments(genome: Genome, file: Source, options: Segments) {
       input,
       listing_piece,
       (),
-      (piece, edit roll) => prepared.read_piece(piece, Spares.get(), edit roll),
+      (edit piece, edit roll) => prepared.read_piece(edit piece, Spares.get(), edit roll),
       (_, take lines, accepted) => spares.print(take lines.sheet, lines.ends[accepted]),
     )
   })
@@ -122,7 +122,7 @@ fn read_entries(genome: Genome, take input: Input, contest: Contest) -> (Ranking
       input,
       ranking_piece,
       Ranking(contest),
-      (piece, edit roll) => contest.read_piece(piece, Latest.get(), edit roll),
+      (edit piece, edit roll) => contest.read_piece(piece, Latest.get(), edit roll),
       (edit so_far, take entries, _) => if so_far.add(contest, entries) is some(sieve) {
         Latest.set(sieve)
       },
@@ -164,7 +164,7 @@ fn select(genome: Genome, file: Source, options: Select) {
       input,
       ranking_piece,
       Table(),
-      (piece, edit roll) => selector.read_piece(piece, edit roll),
+      (edit piece, edit roll) => selector.read_piece(piece, edit roll),
       (edit so_far, take lines, _) => so_far.add(selector, lines),
     )
   })

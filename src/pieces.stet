@@ -7,9 +7,12 @@ const byte_order_mark = "\u{feff}"
 
 // These are in bytes, and only affect speed and memory.
 pub data Sizes {
-  piece: Size where it > 0,
+  piece: Size where it > 0,   // The most that a file's piece has.
   buffer: Size where it > 0,  // How much is read at a time. It should fit in a core's own cache.
   line: Size,                 // A guess at a line's length.
+
+  // A piece is cut short once its result is this large. Up to four wait for each core.
+  result: Size where it > 1 = 4 << 20,
 }
 
 pub type Input = file(read io.File, size: Size) | stream(io.Reader)
@@ -94,62 +97,133 @@ pub fn Input.size(self) -> Size? {
 }
 
 // A file's piece has the lines that start in a range of its bytes. They aren't read until they're
-// needed, so each core reads its own.
-type Range { file: read io.File, file_size: Size, start: Size, end: Size, sizes: Sizes }
+// needed, so each core reads its own. `made` is the size of its result, if `read_some` was told.
+type Range {
+  file: read io.File,
+  file_size: Size,
+  start: Size,
+  end: Size,
+  sizes: Sizes,
+  made: Size = 0,
+}
 
 pub type Piece = range(Range) | lines([u8])
+
+// The cores share a guess at the best size for a file's next piece. It starts at a single read.
+locked port Pace = LatestPace
+
+port type LatestPace { piece: Size }
+
+pub fn LatestPace.get(self) -> Size { @piece }
+
+pub fn LatestPace.set(edit self, piece: Size) { @piece = piece }
+
+// The bytes of a file that are still to be read.
+data Span { start: Size, end: Size }
+
+fn Span.next_piece(edit self) -> Span? {
+  if @start == @end { return none }
+  piece = Span { start: @start, end: min(@start + Pace.get(), @end) }
+  @start = piece.end
+  piece
+}
 
 // Calls `work` on each piece, on any core, and passes the results to `add` in order.
 pub inline fn fold<S: Owned, R: Copy + Owned, E: Copy>(
   take input: Input,
   sizes: Sizes,
   take initial: S,
-  work: concurrent fn(Piece) -> R fails E | io.Error,
+  work: concurrent fn(edit Piece) -> R fails E | io.Error,
   add: concurrent fn(edit S, take R) fails E | io.Error,
 ) -> S {
   match take input {
-    :file(file, file_size) => cores.fold(
-      List.filled_by(file_size.ceil_div(sizes.piece), number => number * sizes.piece),
-      :in_order,
-      initial,
-      start => work(:range(Range {
-        file,
-        file_size,
-        start,
-        end: min(start + sizes.piece, file_size),
-        sizes,
-      })),
-      add,
-    )
+    :file(file, file_size) => with Pace = LatestPace { piece: min(sizes.buffer, sizes.piece) } {
+      cores.fold_stream(
+        Span { start: 0, end: file_size },
+        Span.next_piece,
+        :in_order,
+        initial,
+        span => work_on(file, file_size, span, sizes, work),
+        (edit so_far, take result) => {
+          var (found, rest) = take result
+          add(edit so_far, found)
+
+          // What was cut off a piece is only read now, so that its results needn't wait.
+          while rest.start < rest.end {
+            (found, rest) = work_on(file, file_size, rest, sizes, work)
+            add(edit so_far, found)
+          }
+        },
+      ).0
+    }
     :stream(reader) => cores.fold_stream(
       Stream { reader },
       Stream.next,
       :in_order,
       initial,
-      lines => work(:lines(lines)),
+      lines => {
+        var piece = Piece.lines(lines)
+        work(edit piece)
+      },
       add,
     ).0
   }
+}
+
+// Returns the result, and whatever was cut off the piece.
+inline fn work_on<R: Owned, E>(
+  file: io.File,
+  file_size: Size,
+  span: Span,
+  sizes: Sizes,
+  work: fn(edit Piece) -> R fails E | io.Error,
+) -> (R, Span) {
+  var piece = Piece.range(Range { file, file_size, start: span.start, end: span.end, sizes })
+  found = work(edit piece)
+  :range(done) = piece else panic("a piece is only cut short")
+  next_size = done.next_size()
+  if next_size != span.end - span.start { Pace.set(next_size) }
+  (found, Span { start: done.end, end: span.end })
+}
+
+// Only one core reads what's cut off, so this aims at half of the largest result. It no more than
+// doubles, since a few lines say little about the next.
+fn Range.next_size(self) -> Size {
+  size = (@end - @start) * @sizes.result / max(2 * @made, @sizes.result / 2)
+  min(max(size, max(@sizes.line, 1)), @sizes.piece)
 }
 
 // Passes the piece's lines to `visit`, several at a time, with their endings.
 pub fn Piece.read(self, visit: fn([u8])) {
   match self {
     :lines(lines) => visit(lines)
-    :range(range) => range.read(visit)
+    :range(range) => _ = range.read(text => {
+      visit(text)
+      0
+    })
+  }
+}
+
+// The same, for a result that can be far larger than the lines. `visit` returns its size so far. If
+// that gets too large, a file's piece is cut short. A stream's is already short.
+pub fn Piece.read_some(edit self, visit: fn([u8]) -> Size) {
+  match edit self {
+    :lines(lines) => _ = visit(lines)
+    :range(range) => (range.end, range.made) = range.read(visit)
   }
 }
 
 // How far past a line's guessed end to read.
 const margin = 256
 
-fn Range.read(self, visit: fn([u8])) {
+// Returns where it stopped, and what `visit` last returned.
+fn Range.read(self, visit: fn([u8]) -> Size) -> (Size, Size) {
   var buffer = List.filled(min(@sizes.buffer, @file_size), u8(0))
 
   // The buffer holds the file from `at` to `filled`. Only the byte before the range says whether
   // a line starts with it.
-  var at = max(@start - 1, 0), filled = at, is_at_line = @start == 0
-  while at < @end {
+  var at = max(@start - 1, 0), filled = at, is_at_line = @start == 0, made: Size = 0
+  while at < @end and made < @sizes.result {
     held = filled - at
     if 2 * held > buffer.size { buffer.grow_to(2 * held, 0) }
     wanted_end = if filled < @end {
@@ -173,12 +247,14 @@ fn Range.read(self, visit: fn([u8])) {
 
     to = if at + from < @end { max(from, @whole_lines(text, at, held)) } else { from }
     if from < to {
-      visit(if at + from == 0 { without_mark(text[..to]) } else { text[from..to] })
+      made = visit(if at + from == 0 { without_mark(text[..to]) } else { text[from..to] })
     }
 
     buffer.copy_items(to, 0, filled - at - to)
     at += to
   }
+
+  (min(at, @end), made)
 }
 
 // Returns where the last of the range's whole lines ends, or 0 if none does. The text starts at

@@ -6,20 +6,27 @@ with Fs, Disk, FileInfo, FileControl = FakeDisk.new()
 // Takes the file in ranges, however small it is.
 fn ranges(file: io.File) -> Input { :file(file, file.size()) }
 
-// Returns each text that was visited, in order.
-fn texts(take input: Input, sizes: Sizes) -> List<List<u8>> {
+// Returns the texts that were visited in each piece, in order. Each x counts as a byte of result.
+fn results(take input: Input, sizes: Sizes) -> List<List<List<u8>>> {
   fold(
     input,
     sizes,
-    List<List<u8>>(),
-    piece => {
-      var found = List<List<u8>>()
-      piece.read(text => found.push(text))
+    List<List<List<u8>>>(),
+    (edit piece) => {
+      var found = List<List<u8>>(), size: Size = 0
+      piece.read_some(text => {
+        found.push(text)
+        size += text.count(byte => byte == 'x')
+        size
+      })
+
       found
     },
-    (edit all, take found) => all.append(found),
+    (edit all, take found) => all.push(found),
   )
 }
+
+fn texts(take input: Input, sizes: Sizes) -> List<List<u8>> { results(input, sizes).flatten() }
 
 test "every line is read once, whole and in order, however the file is cut" (
   lines: List<u8>,
@@ -36,9 +43,16 @@ test "every line is read once, whole and in order, however the file is cut" (
     piece: 1 + text.size / 50 + Int(piece) % sim.one_of([4, 256]),
     buffer: 1 + Int(buffer),
     line: Sim.below(300),
+    result: 2 + text.size / 50 + Sim.below(sim.one_of([4, 256, 1 << 20])),
   }
 
-  found = texts(input, sizes)
+  pieces = results(input, sizes)
+  for parts in pieces {
+    expect parts.first_items(max(parts.size - 1, 0)).flatten().count(byte => byte == 'x')
+      < sizes.result
+  }
+
+  found = pieces.flatten()
   expect found.flatten() == text.bytes
   expect found.first_items(max(found.size - 1, 0)).all(part => part.ends_with("\n"))
 }
@@ -67,6 +81,21 @@ test "cores that work at the same time keep the lines in order" {
     file = io.open("rows") catch _ { return }
     found = texts(ranges(file), Sizes { piece: 5, buffer: 4, line: 4 }) catch _ { return }
     expect found.flatten() == text.bytes
+  })
+}
+
+test "pieces grow while their results are small, and are cut and shrink when those are large" {
+  text = "abc\n".repeat(1500) + "xxx\n".repeat(1500)
+  Fs.files["rows"] = copy text.bytes
+  sizes = Sizes { piece: 400, buffer: 80, line: 4, result: 120 }
+  simulate(() => {
+    file = io.open("rows") catch _ { return }
+    found = (results(ranges(file), sizes) catch _ { return }).map(parts => parts.flatten())
+    expect found.flatten() == text.bytes and found.any(lines => lines.size == 400)
+    expect found.all(lines => lines.count(byte => byte == 'x') < 120 + 80)
+
+    // By the end none is cut, so the cores share all the work again.
+    expect found.last_items(4).all(lines => lines.count(byte => byte == 'x') < 120)
   })
 }
 

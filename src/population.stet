@@ -28,7 +28,7 @@ pub inline fn fold<S: Owned, R: Copy + Owned>(
   take input: Input,
   smallest_piece: Size,
   take initial: S,
-  work: concurrent fn(Piece, edit Roll) -> R fails io.Error,
+  work: concurrent fn(edit Piece, edit Roll) -> R fails io.Error,
   add: concurrent fn(edit S, take R, Size) fails io.Error,
 ) -> (S, Roster) {
   line = genome.tested + name_size
@@ -44,9 +44,9 @@ pub inline fn fold<S: Owned, R: Copy + Owned>(
     input,
     Sizes { piece, buffer: max(min(buffer_size, piece) / line, 1) * line + spare_bytes, line },
     (initial, register),
-    lines => {
+    (edit lines) => {
       var roll = Roll(genome.tested)
-      found = work(lines, edit roll)
+      found = work(edit lines, edit roll)
       (found, roll.close(seed))
     },
     (edit so_far, take result) => {
