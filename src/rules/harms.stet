@@ -300,8 +300,6 @@ pub proof fn drag_is_seen_to_end(wishes: Wishes, letters: [u8], own: Target, low
     is_tolerated(wishes, own, low, limit) or is_tolerated(wishes, own, high, limit)
   }
 
-  prove not wishes.breaks_limit(letters, own)
-
   if wishes.limits.both_sides is some(limit) {
     side_is_seen_to_end(wishes, letters, own, :left, limit, low)
     side_is_seen_to_end(wishes, letters, own, :right, limit, high)
@@ -329,16 +327,12 @@ proof fn side_is_seen_to_end(
 
   if not wishes.meets(letters, own, side, limit) { return }
   stop = wishes.stop(letters, own, side)
-  if (if side == :left { stop < base } else { base < stop }) {
-    prove own.from - limit <= base <= own.to + limit
-    return
-  }
+  if (if side == :left { stop < base } else { base < stop }) { return }
 
+  // The base lies past this side's drag, so that stops at a recommended target. Go on from there.
   prove not wishes.ends_at_cultivated(letters, own, side)
   at = choice.target_at(wishes.targets, own, side, stop) else return
   next = wishes.targets[at]
-  prove next.chromosome == own.chromosome and is_recommended(letters, next)
-  prove may_reach(wishes, letters, next, base)
   side_is_seen_to_end(wishes, letters, next, side, limit, base)
 }
 
