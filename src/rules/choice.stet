@@ -167,7 +167,7 @@ pub spec fn Wishes.others(self, plants: [Plant]) -> [u8] {
     .flat_map(plant => "-\t".bytes + @line(plant).text)
 }
 
-// Rule 10: none is above one with a greater least share.
+// Rule 9: none is above one with a greater least share.
 pub spec fn is_in_order(lines: [Line]) -> Bool {
   every j in 0..lines.size {
     every i in 0..j { lines[i].least >= lines[j].least }

@@ -103,7 +103,7 @@ spec fn letter_at(target: Target, letters: [u8], i: Int) -> u8 {
   letters.get(target.chromosome.offset + i) else '-'
 }
 
-// Rule 7: a single A with wild readings on both sides never ends a plant's drag.
+// Rule 4: a single A with wild readings on both sides never ends a plant's drag.
 pub proof fn stray_never_ends_drag(
   genome: Genome,
   target: Target,
@@ -213,7 +213,7 @@ spec fn is_out_of_the_way(other: Target, own: Target, base: Int) -> Bool {
     or max(base, own.to) < other.from
 }
 
-// Rule 8: known readings support each of a selected plant's targets, and its drag meets the limits
+// Rule 7: known readings support each of a selected plant's targets, and its drag meets the limits
 // wherever it really ends.
 pub proof fn selected_meets_the_limits(
   wishes: Wishes,
@@ -283,7 +283,7 @@ spec fn is_tolerated(wishes: Wishes, own: Target, base: Int, limit: Int) -> Bool
     }
 }
 
-// Rule 12: unless a plant is turned down, its wild stretch is seen to end in each direction that a
+// Rule 7: unless a plant is turned down, its wild stretch is seen to end in each direction that a
 // limit calls for. It does so before the map ends, and before it gets too far from the targets.
 pub proof fn drag_is_seen_to_end(wishes: Wishes, letters: [u8], own: Target, low: Int, high: Int) {
   require every each in wishes.targets { each.is_on(wishes.genome) }
@@ -347,7 +347,7 @@ spec fn is_allowed(genome: Genome, strand: Strand, truth: [[Int]]) -> Bool {
   }
 }
 
-// Rule 9: whatever each base really has, the true share lies between the two that are printed.
+// Rule 8: whatever each base really has, the true share lies between the two that are printed.
 pub proof fn shares_enclose_the_truth(genome: Genome, letters: [u8], truth: [[Int]]) {
   spec strand = Strand { letters, starts: starts_of(genome) }
 
