@@ -6,6 +6,7 @@ import ./crosses
 import ./plain
 
 const map = "c 10\nc 20\nc 30\nc 40\nc 50\nd 10\nd 20\n"
+const eight_positions = even_map("c", 6, 100) + "d 10\nd 110\n"
 
 fn with_tool(scene: fn()) {
   scenarios.run(main, autostart: false, files: [("map", map)], scene)
@@ -36,6 +37,27 @@ test "segments reads a file or standard input, with any line ending" with scenar
   })
 }
 
+test "files may be untidy, and names are taken just as they're written" with scenarios {
+  rows = "\u{feff}#12\tAAHHAAHH\r\n\r\n  P1   AAHHAAAA \r\np1 AABBAAAA\n \t\n"
+    + "tomate-ü AHH-AAAA\nq AAHAAAAA"
+  lines = tabbed("""
+    1 P1 recommended 298 100 0 200-300 400-500
+    2 p1 recommended 298 100 0 200-300 400-500
+    3 #12 recommended 298 100 101 200-300 400-500
+    4 tomate-ü recommended 398 100 0 100-200 300-500
+    - q unclear - - - - -
+    """)
+  with_tool(() => {
+    write_file(
+      "map",
+      "\u{feff}{even_map("c", 6, 100).replace("\n", "\r\n")}\r\n d\t10\r\nd 110\r\n",
+    )
+    write_file("rows", rows)
+    expect run_command("rank map rows --target c:300")
+      == CommandResult { stdout: tabbed(rank_header) + lines }
+  })
+}
+
 test "a bad row ends the listing, with its line number" with scenarios {
   (rows, message) = each(
     ("\na AAA", "the row has 3 letters, but the map needs 7"),
@@ -51,9 +73,45 @@ test "a bad row ends the listing, with its line number" with scenarios {
   })
 }
 
+test "a repeated name ends the listing after the rows before it" with scenarios {
+  lines = tabbed("""
+    p1 c cultivated 100 200 2 0 0
+    p1 c change 200 300 0 0 0
+    p1 c both 300 400 2 0 0
+    p1 c change 400 500 0 0 0
+    p1 c cultivated 500 600 2 0 0
+    p1 d both 10 110 2 0 0
+    p2 c unknown 100 200 0 2 0
+    p2 c wild 300 600 4 0 0
+    p2 d unknown 10 10 0 1 0
+    p2 d cultivated 110 110 1 0 0
+    """)
+  with_tool(() => {
+    write_file("map", eight_positions)
+    write_file("rows", "p1 AAHHAAHH\np2 --BBBB-A\n\np1 AAAAAAAA\np3 AAAAAAAA\n")
+    expect run_command("segments map rows") == CommandResult {
+      exit_code: 1,
+      stdout: listing.header + lines,
+      stderr: "segfind: rows, line 4: there's already a seedling named p1\n",
+    }
+  })
+}
+
+test "of two rows with the wrong length, the first is reported" with scenarios {
+  input = "p1 AAHHAAAA\np2 AAAAAAAAA\np3 AAHHAAA\n"
+  with_tool(() => {
+    write_file("map", eight_positions)
+    expect run_command("select map - --target c:300 --top 1", input: input) == CommandResult {
+      exit_code: 1,
+      stderr: "segfind: -, line 2: the row has 9 letters, but the map needs 8\n",
+    }
+  })
+}
+
 test "a bad map is refused" with scenarios {
   (text, message) = each(
     ("c 2\nc 1", "map, line 2: the position isn't above the one before it"),
+    ("c 100\nd 100\nc 200", "map, line 3: a chromosome's positions have to be listed together"),
     ("\n", "map lists no positions"),
   )
   with_tool(() => {
@@ -181,6 +239,23 @@ test "a region never cuts a change" with scenarios {
   })
 }
 
+test "a region cuts lines that have long names and huge positions" with scenarios {
+  (chromosome, base) = ("scaffold:with_a_rather_long_name_7", 9_000_000_000_000_000_000)
+  name = "plate-12-well-A07-of-the-second-backcross"
+  lines = """
+    {name} {chromosome} cultivated {base + 250} {base + 600} 2 1 1
+    {name} {chromosome} lone-both {base + 300} {base + 300} - - -
+    {name} {chromosome} change {base + 600} {base + 700} 0 0 0
+    s {chromosome} both {base + 250} {base + 650} 4 0 0
+    """
+  with_tool(() => {
+    write_file("map", List.filled_by(8, at => "{chromosome} {base + 100 * (at + 1)}\n").join(""))
+    write_file("rows", "{name} AAHA-ABB\ns HHHHHHH-\n")
+    expect run_command("segments map rows --region {chromosome}:{base + 250}-{base + 650}")
+      == CommandResult { stdout: listing.header + tabbed(lines) }
+  })
+}
+
 test "a region with no lines isn't a mistake, but input with no seedlings is" with scenarios {
   expect listed("p1 AAAHHHHAAAAAHH\n", "--region chr2:5000-6000")
     == CommandResult { stdout: listing.header }
@@ -236,6 +311,21 @@ test "rank puts the best first, and gives the others' verdicts" with scenarios {
       == CommandResult { stdout: tabbed(best) + tabbed(rest) }
     expect run_command("rank map - --target c:30 --top 1", input: input)
       == CommandResult { stdout: tabbed(best) }
+  })
+}
+
+test "a top with room to spare has only the recommended, with ties in order" with scenarios {
+  input = "z AHHHAAAA\ngone AAAAAAHH\ny AAHHAA--\nx AABHAAAH\nw AAHHAAHH\n"
+  lines = tabbed("""
+    1 x recommended 198 0 100 200-300 400-500
+    2 y recommended 198 0 101 200-300 400-500
+    3 w recommended 198 0 101 200-300 400-500
+    4 z recommended 298 100 0 100-200 400-500
+    """)
+  with_tool(() => {
+    write_file("map", eight_positions)
+    expect run_command("rank map - --top 9 --target c:300-400", input: input)
+      == CommandResult { stdout: tabbed(rank_header) + lines }
   })
 }
 
@@ -610,6 +700,20 @@ test "each limit is followed from target to target by itself" with scenarios {
   ) == CommandResult { stdout: select_header(2) + tabbed(lines) }
 }
 
+test "adjacent targets have no drag between them, and are held to the limits" with scenarios {
+  rows = "both AAHHHHAA\ntight AAAHHAAA\nopen AAAHHHHH\nhalf AAHH-AAA\nnone AAAAAAHH\n"
+  lines = """
+    1 tight selected 78.67 92.80 recommended 0 99 recommended 99 0
+    - both too-long 64.40 78.54 recommended 0 199 recommended 199 0
+    - open too-long 64.33 71.40 recommended 0 300 recommended 99 0
+    - half unclear 71.54 92.80 unclear - - recommended 199 0
+    - none lacking 85.73 92.80 cultivated - - cultivated - -
+    """
+  options = "--target c:401-500 --target c:400 --both-sides 199 --either-side 99"
+  expect selected(even_map("c", 8, 100), rows, options)
+    == CommandResult { stdout: select_header(2) + tabbed(lines) }
+}
+
 test "a side that runs out of tested positions meets no limit" with scenarios {
   rows = """
     p1 HHHH
@@ -730,6 +834,14 @@ test "select refuses targets that overlap" with scenarios {
   options = "--target chr1:300-400 --target chr2:300 --target chr1:100-300"
   expect selected(two_chromosomes, "p1 AAAAAAAHHHHH", options)
     == CommandResult { exit_code: 2, stderr: "segfind: two targets overlap\n" }
+}
+
+test "select refuses a target that ends past the tested positions" with scenarios {
+  expect selected(eight_positions, "p1 AAHHAAHH\n", "--target c:300 --target d:100-111")
+    == CommandResult {
+      exit_code: 2,
+      stderr: "segfind: --target has to lie within its chromosome's tested positions\n",
+    }
 }
 
 test "select refuses a wrong or repeated option" with scenarios {
