@@ -3,6 +3,7 @@
 // Most of a line's text is made once for all the seedlings, in cells that take one store each.
 import masks
 import cpu/simd512
+import ./batch { Batch }
 import ./blocks {
   bit_before, bits_below, count_bits, is_set, ones_are_counted, ones_below, set_below,
 }
@@ -20,7 +21,7 @@ import ./rules/strand { Strand, starts_of }
 import ./scan {
   Layout, Scan, letter_is_in_chromosome, list_skips, list_starts_at, lists_bits, rows_are_apart,
 }
-import ./seedlings { Roll, Seedling }
+import ./seedlings { Roll }
 import ./sheet { Cell, Sheet, cell_of, is_put, put, put_number }
 import ./window { Window }
 
@@ -253,22 +254,10 @@ pub spec fn Lines.are_of(self, genome: Genome, window: Window, plants: [Plant]) 
     }
 }
 
-// The seedlings that are waiting to be listed together, and room for what's found in them.
-pub type Batch {
-  scan: Scan,
-  seedlings: List<Seedling> = [],
+// What a batch's scan has found, as lists of bits. They're used again for each batch.
+type Marks {
   firsts: List<Size> = [],  // The bit of each stretch's first letter, and of each row's end.
   lones: List<Size> = [],
-}
-
-pub fn Listing.new_batch(self) -> Batch {
-  claim @is_ready(result)
-
-  Batch { scan: Scan(@layout) }
-}
-
-pub spec fn Listing.is_ready(self, batch: Batch) -> Bool {
-  batch.scan.layout == @layout and batch.scan.rows == 0 and batch.seedlings.is_empty()
 }
 
 // The sheet has to be empty.
@@ -277,9 +266,9 @@ pub fn Listing.read_piece(self, edit piece: Piece, take sheet: Sheet, edit roll:
   spec is_new = (old roll).plants.is_empty()
   claim if succeeds and is_new { result.are_of(@genome, @window, roll.plants) }
 
-  var batch = @new_batch(), lines = Lines { sheet, ends: [0] }
+  var batch = Batch(@layout), marks = Marks {}, lines = Lines { sheet, ends: [0] }
   piece.read_some(text => {
-    @read(text, edit roll, edit batch, edit lines)
+    @read(text, edit roll, edit batch, edit marks, edit lines)
     lines.sheet.size
   })
 
@@ -287,11 +276,18 @@ pub fn Listing.read_piece(self, edit piece: Piece, take sheet: Sheet, edit roll:
 }
 
 // Reads whole lines of seedlings, and lists them.
-pub simd fn Listing.read(self, text: [u8], edit roll: Roll, edit batch: Batch, edit lines: Lines) {
+simd fn Listing.read(
+  self,
+  text: [u8],
+  edit roll: Roll,
+  edit batch: Batch,
+  edit marks: Marks,
+  edit lines: Lines,
+) {
   require roll.tested == @layout.tested
-  proved require @is_ready(batch)
+  proved require batch.is_ready(@layout)
   spec was_right = (old lines).are_of(@genome, @window, (old roll).plants)
-  claim @is_ready(batch)
+  claim batch.is_ready(@layout)
 
   // The roll gets just the seedlings that a plain reader would, and the same bad line.
   claim roll.contents() == (old roll).outcome(text, 0)
@@ -305,25 +301,24 @@ pub simd fn Listing.read(self, text: [u8], edit roll: Roll, edit batch: Batch, e
   while roll.next(text, edit at) is some(line) {
     invariant roll.outcome(text, at) == (old roll).outcome(text, 0)
       and roll.tested == @layout.tested
-    invariant @has_batch(text, batch) and roll.plants == listed + @waiting(text, batch.seedlings)
+    invariant batch.is_from(text, @layout) and roll.plants == listed + batch.plants(text)
     invariant if was_right { lines.are_of(@genome, @window, listed) }
 
-    if not batch.scan.add(text[line.seedling.row_start..]) {
+    if not batch.add(text, line.seedling) {
       roll.refuse(text, at)
       continue
     }
 
     roll.accept(text, edit at, line)
-    batch.seedlings.push(line.seedling)
-    prove roll.plants == listed + @waiting(text, batch.seedlings)
-    if batch.scan.is_full() {
-      @write_batch(text, edit batch, edit lines, proof_only(listed))
+    prove roll.plants == listed + batch.plants(text)
+    if batch.is_full() {
+      @write_batch(text, edit batch, edit marks, edit lines, proof_only(listed))
       spec listed = roll.plants
     }
   }
 
-  if batch.scan.rows > 0 {
-    @write_batch(text, edit batch, edit lines, proof_only(listed))
+  if not batch.is_empty() {
+    @write_batch(text, edit batch, edit marks, edit lines, proof_only(listed))
   }
 }
 
@@ -334,30 +329,32 @@ simd fn Listing.write_batch(
   self,
   text: [u8],
   edit batch: Batch,
+  edit marks: Marks,
   edit lines: Lines,
   listed: ProofOnly<List<Plant>>,
 ) {
-  proved require @has_batch(text, batch)
-  spec plants = @waiting(text, (old batch).seedlings)
+  proved require batch.is_from(text, @layout)
+  spec plants = (old batch).plants(text)
   spec was_right = (old lines).are_of(@genome, @window, listed)
-  claim @is_ready(batch)
+  claim batch.is_ready(@layout)
   claim if was_right { lines.are_of(@genome, @window, listed + plants) }
 
   simd512.enable()
   batch.scan.find_stretches()
-  batch.scan.list_bits(batch.scan.firsts, 8, edit batch.firsts)
-  batch.scan.list_bits(batch.scan.lones, 2, edit batch.lones)
+  batch.scan.list_bits(batch.scan.firsts, 8, edit marks.firsts)
+  batch.scan.list_bits(batch.scan.lones, 2, edit marks.lones)
 
   var done = Progress {}
   for at, seedling in batch.seedlings {
-    invariant batch.is_before(done, @layout.origin(at))
+    invariant marks.is_before(batch.scan, done, @layout.origin(at))
     invariant if was_right { lines.are_of(@genome, @window, listed + plants[..at]) }
 
     name_size = seedling.name_end - seedling.name_start
     proof row_has_masks(batch.scan, at)
     row = Row {
       listing: self,
-      batch,
+      scan: batch.scan,
+      marks,
       name: text[seedling.name_start..],
       name_size,
       has_cells: name_size <= name_room <= text.size - seedling.name_start
@@ -380,14 +377,14 @@ simd fn Listing.write_batch(
     }
   }
 
-  batch.seedlings.clear()
-  batch.scan.clear()
+  batch.clear()
 }
 
 // `name` and `letters` run on to the end of the text.
 type Row {
   listing: read Listing,
-  batch: read Batch,
+  scan: read Scan,
+  marks: read Marks,
   name: [u8],
   name_size: Size,
   has_cells: Bool,  // Whether its name, labels and positions each take one store.
@@ -402,17 +399,17 @@ type Row {
   claim @page.window == @listing.window
   claim @listing.layout.tested <= @letters.size
     and @page.strand.letters == @letters[..@listing.layout.tested]
-  claim @page.strand.is_of_letters() and has_masks(@batch.scan, @first_bit, @page.strand)
+  claim @page.strand.is_of_letters() and has_masks(@scan, @first_bit, @page.strand)
 
 inline fn Row.write(self, edit out: Sheet, start: Progress) -> Progress {
-  proved require @batch.is_before(start, @first_bit)
-  claim @batch.is_before(result, @first_bit + 64 * @batch.scan.layout.row_words)
+  proved require @marks.is_before(@scan, start, @first_bit)
+  claim @marks.is_before(@scan, result, @first_bit + 64 * @scan.layout.row_words)
   claim out.text() == (old out).text() + @page.lines_from(0)
 
   var done = @skip_to_window(start)
   if @listing.places.is_empty() {
-    @prefetch_positions(@batch.firsts[done.firsts..])
-    @prefetch_positions(@batch.lones[done.lones..])
+    @prefetch_positions(@marks.firsts[done.firsts..])
+    @prefetch_positions(@marks.lones[done.lones..])
   }
 
   loop {
@@ -422,7 +419,7 @@ inline fn Row.write(self, edit out: Sheet, start: Progress) -> Progress {
       == (old out).text() + @page.lines_from(0)
 
     done.firsts = @write_short_stretches(edit out, done)
-    if @batch.firsts[done.firsts] >= @first_bit + @listing.window.end { break }
+    if @marks.firsts[done.firsts] >= @first_bit + @listing.window.end { break }
     done = @write_stretch(edit out, done)
   }
 
@@ -433,24 +430,24 @@ inline fn Row.write(self, edit out: Sheet, start: Progress) -> Progress {
 // Passes over what's left of the row before, and goes on to the stretch that has the last letter
 // before the window, or else to the row's first. No earlier one has a line in the window.
 inline fn Row.skip_to_window(self, start: Progress) -> Progress {
-  proved require @batch.is_before(start, @first_bit)
+  proved require @marks.is_before(@scan, start, @first_bit)
   claim @is_at(result) and @page.lines_from(@letter_at(result)) == @page.lines_from(0)
 
   bit = @first_bit + max(@listing.window.start, 1)
-  firsts = index_from(@batch.firsts, start.firsts, bit) - 1
-  done = Progress { firsts, lones: index_from(@batch.lones, start.lones, @batch.firsts[firsts]) }
+  firsts = index_from(@marks.firsts, start.firsts, bit) - 1
+  done = Progress { firsts, lones: index_from(@marks.lones, start.lones, @marks.firsts[firsts]) }
   proof {
-    (scan, from) = (@batch.scan, min(@first_bit, @batch.firsts[start.firsts]))
+    (scan, from) = (@scan, min(@first_bit, @marks.firsts[start.firsts]))
     chromosome_starts_stretch(@page.strand, 0)
     prove is_set(scan.firsts, @first_bit)
-    list_skips(@batch.firsts, start.firsts, firsts + 1, scan.firsts, from, bit, end_of(scan))
+    list_skips(@marks.firsts, start.firsts, firsts + 1, scan.firsts, from, bit, end_of(scan))
     list_skips(
-      @batch.lones,
+      @marks.lones,
       start.lones,
       done.lones,
       scan.lones,
       from,
-      @batch.firsts[firsts],
+      @marks.firsts[firsts],
       end_of(scan),
     )
     nothing_before_window(@page, 0, @letter_at(done))
@@ -506,9 +503,9 @@ inline fn Row.write_shorts(self, edit out: Sheet, done: Progress, may_cut: Bool)
     == (old out).text() + @page.lines_from(@letter_at(done))
 
   (places, window) = (@listing.places[..], @listing.window)
-  (firsts, changes) = (@batch.firsts[..], @batch.scan.changes[..])
+  (firsts, changes) = (@marks.firsts[..], @scan.changes[..])
   (row, first_bit, name_size) = (@letters, @first_bit, @name_size)
-  limit = min(@listing.layout.tested, @batch.lones[done.lones] - first_bit)
+  limit = min(@listing.layout.tested, @marks.lones[done.lones] - first_bit)
   if not @has_cells or name_size > name_room or limit + few > min(row.size, places.size) {
     return done.firsts
   }
@@ -638,16 +635,15 @@ simd fn Row.write_stretch(self, edit out: Sheet, done: Progress) -> Progress {
     == (old out).text() + @page.lines_from(@letter_at(done))
 
   simd512.enable()
-  scan = @batch.scan
   spec strand = @page.strand
-  (first_bit, next_bit) = (@batch.firsts[done.firsts], @batch.firsts[done.firsts + 1])
+  (first_bit, next_bit) = (@marks.firsts[done.firsts], @marks.firsts[done.firsts + 1])
   (first, next) = (first_bit - @first_bit, next_bit - @first_bit)
   proof {
     next_is_listed(self, done)
     stretch_is_plain(strand, first)
   }
 
-  last = bit_before(scan.members, first_bit, next_bit) - @first_bit
+  last = bit_before(@scan.members, first_bit, next_bit) - @first_bit
   proof last_is_found(self, first, last)
   chromosome = @listing.layout.chromosome_of(first)
   kind = kind_of(@letters[first])
@@ -667,8 +663,8 @@ simd fn Row.write_stretch(self, edit out: Sheet, done: Progress) -> Progress {
   spec with_stretch = out.text()
   prove with_stretch
     == (old out).text() + @page.lines(kind_name(strand.at(first)), strand.at(first), first, last)
-  prove is_set(scan.changes, next_bit) == strand.follows_change(next)
-  if scan.changes[next_bit / 64] >> (next_bit % 64) & 1 != 0 {
+  prove is_set(@scan.changes, next_bit) == strand.follows_change(next)
+  if @scan.changes[next_bit / 64] >> (next_bit % 64) & 1 != 0 {
     // The readings at both ends of a change are counted in their segments.
     between = Line { chromosome, kind: change, first: last, last: next }
     proof {
@@ -716,15 +712,15 @@ inline fn Row.skip_lones(self, done: Size, start: Size, end: Size) -> Size {
   proved require @lists_lones(done, start) and start <= end <= @page.strand.letters.size
   claim @lists_lones(result, end)
 
-  after = index_from(@batch.lones, done, @first_bit + end)
+  after = index_from(@marks.lones, done, @first_bit + end)
   proof list_skips(
-    @batch.lones,
+    @marks.lones,
     done,
     after,
-    @batch.scan.lones,
+    @scan.lones,
     @first_bit + start,
     @first_bit + end,
-    end_of(@batch.scan),
+    end_of(@scan),
   )
   after
 }
@@ -758,7 +754,7 @@ inline fn Row.write_members(self, edit out: Sheet, line: Line, done: Size) -> Si
   claim out.text() == (old out).text() + @stretch_lines(line)
 
   (start, end) = @counted(line)
-  members = count_bits(@batch.scan.members, @first_bit + start, @first_bit + end)
+  members = count_bits(@scan.members, @first_bit + start, @first_bit + end)
   agreeing = members * Int(line.kind != unknown)
   proof members_are_counted(self, line.first, start, end)
   @write_line(edit out, line, proof_only(@page.strand.at(line.first)), agreeing, end - start, done)
@@ -784,8 +780,8 @@ inline fn Row.write_line(
     == (old out).text() + @page.lines(word_for(line.kind), parent, line.first, line.last)
 
   (start, end) = @counted(line)
-  after = index_from(@batch.lones, done, @first_bit + end)
-  lones = @batch.lones[done..after]
+  after = index_from(@marks.lones, done, @first_bit + end)
+  lones = @marks.lones[done..after]
   proof lones_are_listed(self, parent, start, end, done, after)
   @write_counted(edit out, line, agreeing, size - agreeing - lones.size, lones.size)
   spec with_counts = out.text()

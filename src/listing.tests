@@ -9,10 +9,10 @@ fn listing_of(genome: Genome, text: [u8], region: Region? = none) -> Text {
   shown = region.map(only => Window.of_region(genome, only)) else Window.whole(genome)
   listing = Listing(genome, shown)
   var roll = Roll(genome.tested)
-  var batch = listing.new_batch()
+  var batch = Batch(listing.layout), marks = Marks {}
   var lines = Lines { sheet: Sheet(0), ends: [0] }
   lines.sheet.write(room_size, _ => 0)
-  listing.read(text, edit roll, edit batch, edit lines)
+  listing.read(text, edit roll, edit batch, edit marks, edit lines)
   lines.sheet.text().utf8_lossy()
 }
 

@@ -1,5 +1,6 @@
 // Ranks the recommended seedlings, and sets the others aside.
 import cpu/simd512
+import ./batch { Batch }
 import ./blocks
 import ./burden { Burden, Change }
 import ./candidates { Candidate, Candidates, Format }
@@ -12,7 +13,6 @@ import ./proofs/top { is_full, limit_is_safe, piece_is_added, top_of_top }
 import ./rules/drag { amounts_of }
 import ./rules/file { Plant }
 import ./rules/order { Entry, best, change_field, entries_of, entry_of, lines_of, up_to }
-import ./scan { Scan }
 import ./seedlings { Roll, Seedling }
 import ./sheet { Sheet, cell_of, is_put, put, put_number, put_start }
 import ./sieve { Sieve }
@@ -35,16 +35,6 @@ pub fn Contest.new(genome: Genome, target: Target, top: Top?) -> Contest {
   claim result.target == target and result.top == top and identical(result.gauge.genome, genome)
 
   Contest { target, gauge: Gauge(genome), format: Format(genome, target), top }
-}
-
-pub fn Contest.new_scan(self) -> Scan {
-  claim @is_ready(result)
-
-  Scan(@gauge.layout)
-}
-
-pub spec fn Contest.is_ready(self, scan: Scan) -> Bool {
-  scan.layout == @gauge.layout and scan.rows == 0
 }
 
 // One piece's seedlings. It has a verdict for each, unless only the top is wanted.
@@ -92,8 +82,8 @@ pub fn Contest.read_piece(self, piece: Piece, sieve: Sieve?, edit roll: Roll) ->
   spec is_new = @takes(sieve) and (old roll).plants.is_empty()
   claim if succeeds and is_new { result.are_right(self) and result.plants == roll.plants }
 
-  var entries = Entries(self, sieve), scan = @new_scan()
-  piece.read(text => @read(text, edit roll, edit scan, edit entries))
+  var entries = Entries(self, sieve), batch = Batch(@gauge.layout)
+  piece.read(text => @read(text, edit roll, edit batch, edit entries))
 
   entries
 }
@@ -104,13 +94,13 @@ pub simd fn Contest.read(
   self,
   text: [u8],
   edit roll: Roll,
-  edit scan: Scan,
+  edit batch: Batch,
   edit entries: Entries,
 ) {
   require roll.tested == @gauge.layout.tested, entries.candidates.format == @format
-  proved require @is_ready(scan)
+  proved require batch.is_ready(@gauge.layout)
   spec was_right = (old entries).are_right(self) and (old entries).plants == (old roll).plants
-  claim @is_ready(scan) and roll.tested == (old roll).tested
+  claim batch.is_ready(@gauge.layout) and roll.tested == (old roll).tested
 
   // The roll gets just the seedlings that a plain reader would, and the same bad line.
   claim roll.contents() == (old roll).outcome(text, 0)
@@ -120,26 +110,32 @@ pub simd fn Contest.read(
   claim entries.plants == roll.plants
 
   simd512.enable()
-  var batch = List<Seedling>(), at: Size = 0
+  var at: Size = 0
   (tested, sieve) = (roll.tested, entries.sieve)
   while roll.next(text, edit at) is some(line) {
     invariant roll.outcome(text, at) == (old roll).outcome(text, 0)
     invariant roll.tested == tested
       and entries.candidates.format == @format
       and entries.sieve == sieve
-    invariant @has_batch(text, batch, scan)
+    invariant batch.is_from(text, @gauge.layout) and @may_enter(batch.plants(text))
     invariant if was_right {
       entries.candidates.is_unsorted() and @has_verdicts(entries.verdicts, roll.plants)
     }
 
     invariant if was_right {
-      up_to(entries.candidates.listed(@target) + @waiting(text, batch), sieve?.limit)
+      up_to(entries.candidates.listed(@target) + @entry_for_each(batch.plants(text)), sieve?.limit)
         == up_to(@entries(roll.plants), sieve?.limit)
     }
 
+    spec waiting = batch.plants(text)
     row = text[line.seedling.row_start..]
     judged = @judge(sieve, row)
-    is_valid = if judged == :recommended { scan.add(row) } else { blocks.are_letters(row, tested) }
+    is_valid = if judged == :recommended {
+      batch.add(text, line.seedling)
+    } else {
+      blocks.are_letters(row, tested)
+    }
+
     if not is_valid {
       roll.refuse(text, at)
       continue
@@ -152,28 +148,20 @@ pub simd fn Contest.read(
         self,
         sieve?.limit,
         entries.candidates.listed(@target),
-        text,
-        batch,
+        waiting,
         roll.plants,
-        line.seedling,
+        plant,
         judged == :recommended,
       )
     }
 
     roll.accept(text, edit at, line)
     if @top is none and judged is some(found) { entries.verdicts.push(found) }
-    if judged == :recommended {
-      batch.push(line.seedling)
-      if scan.is_full() {
-        @enter_batch(text, edit batch, edit scan, edit entries.candidates)
-      }
-    }
+    if batch.is_full() { @enter_batch(text, edit batch, edit entries.candidates) }
   }
 
   entries.plants = proof_only(roll.plants)
-  if not batch.is_empty() {
-    @enter_batch(text, edit batch, edit scan, edit entries.candidates)
-  }
+  if not batch.is_empty() { @enter_batch(text, edit batch, edit entries.candidates) }
 }
 
 // Returns none if the sieve holds the row back.
@@ -198,34 +186,30 @@ inline fn Contest.judge(self, sieve: Sieve?, row: [u8]) -> Verdict? {
   verdict.judge(@target.chromosome.letters(row), @target)
 }
 
-simd fn Contest.enter_batch(
-  self,
-  text: [u8],
-  edit batch: List<Seedling>,
-  edit scan: Scan,
-  edit entered: Candidates,
-) {
-  proved require @has_batch(text, batch, scan) and entered.format == @format
-  claim @is_ready(scan) and batch.is_empty() and entered.format == @format
-  claim entered.listed(@target) == (old entered).listed(@target) + @waiting(text, old batch)
+simd fn Contest.enter_batch(self, text: [u8], edit batch: Batch, edit entered: Candidates) {
+  proved require batch.is_from(text, @gauge.layout)
+    and @may_enter(batch.plants(text))
+    and entered.format == @format
+  spec waiting = @entry_for_each((old batch).plants(text))
+  claim batch.is_ready(@gauge.layout) and entered.format == @format
+  claim entered.listed(@target) == (old entered).listed(@target) + waiting
   claim if (old entered).is_unsorted() { entered.is_unsorted() }
 
   simd512.enable()
-  for at, measure in burden.measure(@gauge, @target, edit scan) {
+  for at, measure in burden.measure(@gauge, @target, edit batch.scan) {
     invariant entered.format == @format
       and (entered.is_unsorted() or not (old entered).is_unsorted())
-    invariant entered.listed(@target) == (old entered).listed(@target) + @waiting(text, batch)[..at]
+    invariant entered.listed(@target) == (old entered).listed(@target) + waiting[..at]
 
-    Seedling { name_start, name_end, .. } = batch[at]
+    Seedling { name_start, name_end, .. } = batch.seedlings[at]
     candidate = Candidate(measure, text[name_start..], name_end - name_start)
-    prove candidate.record().entry(@target) == @waiting(text, batch)[at]
+    prove candidate.record().entry(@target) == waiting[at]
     spec before = entered.listed(@target)
     entered.add(candidate)
     prove entered.listed(@target) == before + [candidate.record().entry(@target)]
   }
 
   batch.clear()
-  scan.clear()
 }
 
 pub type Ranking {

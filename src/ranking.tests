@@ -12,8 +12,10 @@ fn report_of(genome: Genome, pieces: [Text], place: Target, top: Top?, lag: Size
   var sieves: List<Sieve?> = [none]
   for at, piece in pieces {
     sieve = sieves[max(at - at * at % (lag + 1), 0)]
-    var entries = Entries(contest, sieve), roll = Roll(genome.tested), scan = contest.new_scan()
-    contest.read(piece, edit roll, edit scan, edit entries)
+    var entries = Entries(contest, sieve)
+    var roll = Roll(genome.tested)
+    var batch = Batch(contest.gauge.layout)
+    contest.read(piece, edit roll, edit batch, edit entries)
     expect register.add(roll.close(1)) is none
     sieves.push(ranking.add(contest, entries) else sieves[at])
   }
@@ -70,9 +72,9 @@ test "a row that the sieve holds back still has its letters checked" {
   contest = Contest(genome, place, 1)
   var entries = Entries(contest, Sieve(place, 28))
   var roll = Roll(genome.tested)
-  var scan = contest.new_scan()
+  var batch = Batch(contest.gauge.layout)
   var register = Register(1, 0)
-  contest.read("a AAA?\n", edit roll, edit scan, edit entries)
+  contest.read("a AAA?\n", edit roll, edit batch, edit entries)
   expect register.add(roll.close(1))?.problem == :bad_letter(3)
 }
 

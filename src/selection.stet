@@ -1,5 +1,6 @@
 // Makes each seedling's line of the table that `select` prints, and puts the lines in order.
 import cpu/simd512
+import ./batch { Batch }
 import ./blocks
 import ./criteria { Criteria, Finding, Passes, Status }
 import ./gauge { Gauge }
@@ -7,7 +8,6 @@ import ./pieces { Piece }
 import ./ranking { Top }
 import ./rules/choice { Line, Wishes, finding_fields, is_in_order, line_text, percentage_field }
 import ./rules/file { Plant }
-import ./scan { Scan }
 import ./seedlings { Roll, Seedling }
 import ./share
 import ./sheet { Cell, Sheet, cell_of, is_put, put, put_number, put_start }
@@ -65,14 +65,14 @@ pub fn Selector.read_piece(self, piece: Piece, edit roll: Roll) -> Lines {
     result.are_right(self) and @has_entered(result.plants, roll.plants)
   }
 
-  var lines = Lines {}, scan = Scan(@gauge.layout)
+  var lines = Lines {}, batch = Batch(@gauge.layout)
   piece.read(text => {
     // The prover can find this, but only by a long search.
     invariant if is_new {
       lines.are_right(self) and @has_entered(lines.plants, roll.plants)
     }
 
-    @read(text, edit roll, edit scan, edit lines)
+    @read(text, edit roll, edit batch, edit lines)
   })
 
   lines.others.shrink_to_fit()
@@ -81,12 +81,12 @@ pub fn Selector.read_piece(self, piece: Piece, edit roll: Roll) -> Lines {
 
 // Reads whole lines of seedlings. If only the top is wanted, a row that isn't recommended at every
 // target just has its letters checked.
-simd fn Selector.read(self, text: [u8], edit roll: Roll, edit scan: Scan, edit lines: Lines) {
+simd fn Selector.read(self, text: [u8], edit roll: Roll, edit batch: Batch, edit lines: Lines) {
   require roll.tested == @gauge.layout.tested
-  proved require scan.layout == @gauge.layout and scan.rows == 0
+  proved require batch.is_ready(@gauge.layout)
   spec was_right =
     (old lines).are_right(self) and @has_entered((old lines).plants, (old roll).plants)
-  claim scan.layout == @gauge.layout and scan.rows == 0 and roll.tested == (old roll).tested
+  claim batch.is_ready(@gauge.layout) and roll.tested == (old roll).tested
 
   // The roll gets just the seedlings that a plain reader would, and the same bad line.
   claim roll.contents() == (old roll).outcome(text, 0)
@@ -97,47 +97,45 @@ simd fn Selector.read(self, text: [u8], edit roll: Roll, edit scan: Scan, edit l
   }
 
   simd512.enable()
-  var batch = List<Seedling>(), at: Size = 0
+  var at: Size = 0
   while roll.next(text, edit at) is some(line) {
     invariant roll.outcome(text, at) == (old roll).outcome(text, 0)
-    invariant roll.tested == @gauge.layout.tested and @has_batch(text, batch, scan)
+    invariant roll.tested == @gauge.layout.tested and batch.is_from(text, @gauge.layout)
     invariant if was_right {
-      lines.are_right(self) and @has_entered(lines.plants + @waiting(text, batch), roll.plants)
+      lines.are_right(self) and @has_entered(lines.plants + batch.plants(text), roll.plants)
     }
 
     row = text[line.seedling.row_start..]
     is_wanted = @top is none or @criteria.are_all_recommended(row)
-    is_valid = if is_wanted { scan.add(row) } else { blocks.are_letters(row, roll.tested) }
+    is_valid = if is_wanted {
+      batch.add(text, line.seedling)
+    } else {
+      blocks.are_letters(row, roll.tested)
+    }
+
     if not is_valid {
       roll.refuse(text, at)
       continue
     }
 
     roll.accept(text, edit at, line)
-    if is_wanted { batch.push(line.seedling) }
-    if scan.is_full() { @enter_batch(text, edit batch, edit scan, edit lines) }
+    if batch.is_full() { @enter_batch(text, edit batch, edit lines) }
   }
 
-  if not batch.is_empty() { @enter_batch(text, edit batch, edit scan, edit lines) }
+  if not batch.is_empty() { @enter_batch(text, edit batch, edit lines) }
 }
 
-simd fn Selector.enter_batch(
-  self,
-  text: [u8],
-  edit batch: List<Seedling>,
-  edit scan: Scan,
-  edit lines: Lines,
-) {
-  proved require @has_batch(text, batch, scan)
+simd fn Selector.enter_batch(self, text: [u8], edit batch: Batch, edit lines: Lines) {
+  proved require batch.is_from(text, @gauge.layout)
   spec before = (old lines).plants
-  spec plants = @waiting(text, old batch)
+  spec plants = (old batch).plants(text)
   spec was_right = (old lines).are_right(self)
-  claim scan.layout == @gauge.layout and scan.rows == 0 and batch.is_empty()
+  claim batch.is_ready(@gauge.layout)
   claim lines.plants == before + plants and (if was_right { lines.are_right(self) })
 
   simd512.enable()
   var findings = List<Finding>(), passes = Passes(@criteria.targets.size), line = Sheet(0)
-  for row, own in share.measure(@gauge, edit scan) {
+  for row, own in share.measure(@gauge, edit batch.scan) {
     invariant if was_right {
       @has_lines(lines.selected, lines.others, before + plants[..row])
     }
@@ -145,15 +143,15 @@ simd fn Selector.enter_batch(
     proof one_more_plant(@criteria.wishes(), before + plants[..row], plants[row])
     prove before + plants[..row + 1] == before + plants[..row] + [plants[row]]
     if not lines.selected.admits(own.least) { continue }
-    Seedling { name_start, name_end, row_start } = batch[row]
+    Seedling { name_start, name_end, row_start } = batch.seedlings[row]
     letters = text[row_start..row_start + @gauge.layout.tested]
-    @criteria.examine(letters, scan, row, edit findings)
+    @criteria.examine(letters, batch.scan, row, edit findings)
     status = @criteria.status(findings, edit passes, letters)
     if status != :selected and @top is not none { continue }
     line.clear()
     percentages = own.percentages(@gauge.genome.bases)
     write_line(edit line, text[name_start..name_end], status, percentages, findings)
-    prove plants[row] == Plant { name: text[name_start..name_end], letters: scan.added[row] }
+    prove plants[row] == Plant { name: text[name_start..name_end], letters: batch.scan.added[row] }
     prove status == @criteria.wishes().status(plants[row].letters)
     prove @criteria.wishes().line(plants[row]) == Line { least: own.least, text: line.text() } by {
       unfold @criteria.wishes().line(plants[row])
@@ -170,7 +168,6 @@ simd fn Selector.enter_batch(
   lines.plants = proof_only(before + plants)
   lines.selected.trim(@top)
   batch.clear()
-  scan.clear()
 }
 
 const status_cells: List<Cell<16>> = Status.all.map(each => cell_of<16>("\t{each.label}\t"))

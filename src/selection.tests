@@ -16,9 +16,9 @@ test "the table is the plain version's, however the file is cut" (count: u8, siz
   rows = found.map(seedling => "{seedling.name} {seedling.row.utf8_lossy()}\n")
   var table = Table()
   for piece in rows.chunks(1 + size % 32) {
-    var lines = Lines {}, roll = Roll(cross.genome.tested), scan = Scan(selector.gauge.layout)
+    var lines = Lines {}, roll = Roll(cross.genome.tested), batch = Batch(selector.gauge.layout)
     for text in piece.chunks(1 + reads % 4) {
-      selector.read(text.join(""), edit roll, edit scan, edit lines)
+      selector.read(text.join(""), edit roll, edit batch, edit lines)
     }
 
     table.add(selector, lines)

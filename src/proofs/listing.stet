@@ -1,27 +1,6 @@
 // Why walking a batch's lists of bits gives each row the plain scan's lines.
 part of listing
 
-spec fn Listing.has_batch(self, text: [u8], batch: Batch) -> Bool {
-  batch.scan.layout == @layout
-    and batch.scan.rows == batch.seedlings.size
-    and every i, seedling in batch.seedlings {
-      seedling.is_in(text, @layout.tested)
-        and batch.scan.added[i] == seedling.plant(text, @layout.tested).letters
-    }
-}
-
-spec fn Listing.plant_at(self, text: [u8], seedling: Seedling) -> Plant {
-  if seedling.is_in(text, @layout.tested) {
-    seedling.plant(text, @layout.tested)
-  } else {
-    Plant { name: [], letters: [] }
-  }
-}
-
-spec fn Listing.waiting(self, text: [u8], seedlings: [Seedling]) -> [Plant] {
-  seedlings.map(seedling => @plant_at(text, seedling))
-}
-
 spec fn end_of(scan: Scan) -> Int { scan.layout.origin(scan.rows) }
 
 // The scan's masks have the strand, from `origin` on.
@@ -40,18 +19,18 @@ proof fn row_has_masks(scan: Scan, row: Int) {
   claim has_masks(scan, scan.layout.origin(row), scan.strand(row))
 }
 
-spec fn Batch.is_at(self, done: Progress, bit: Int) -> Bool {
-  lists_bits(@firsts, done.firsts, @scan.firsts, bit, end_of(@scan))
-    and lists_bits(@lones, done.lones, @scan.lones, bit, end_of(@scan))
+spec fn Marks.is_at(self, scan: Scan, done: Progress, bit: Int) -> Bool {
+  lists_bits(@firsts, done.firsts, scan.firsts, bit, end_of(scan))
+    and lists_bits(@lones, done.lones, scan.lones, bit, end_of(scan))
 }
 
 // Both lists have got as far as the same bit, and no further than this one.
-spec fn Batch.is_before(self, done: Progress, bit: Int) -> Bool {
-  @is_at(done, min(bit, @firsts.get(done.firsts) else 0))
+spec fn Marks.is_before(self, scan: Scan, done: Progress, bit: Int) -> Bool {
+  @is_at(scan, done, min(bit, @firsts.get(done.firsts) else 0))
 }
 
 spec fn Row.letter_at(self, done: Progress) -> Int {
-  (@batch.firsts.get(done.firsts) else 0) - @first_bit
+  (@marks.firsts.get(done.firsts) else 0) - @first_bit
 }
 
 // All that comes before a stretch, or before the row's end, has been dealt with. The next stretch
@@ -61,11 +40,11 @@ spec fn Row.is_at(self, done: Progress) -> Bool {
   0 <= first <= @page.strand.letters.size
     and @page.strand.starts_stretch(first)
     and @page.window.start <= next_stretch(@page.strand, first + 1)
-    and @batch.is_at(done, @first_bit + first)
+    and @marks.is_at(@scan, done, @first_bit + first)
 }
 
 spec fn Row.lists_lones(self, index: Int, letter: Int) -> Bool {
-  lists_bits(@batch.lones, index, @batch.scan.lones, @first_bit + letter, end_of(@batch.scan))
+  lists_bits(@marks.lones, index, @scan.lones, @first_bit + letter, end_of(@scan))
 }
 
 // The window shows the line, and it's marked as cut if it has to be.
@@ -129,18 +108,12 @@ proof fn next_is_listed(row: Row, done: Progress) {
   require row.is_at(done), row.letter_at(done) < row.page.strand.letters.size
 
   spec next = row.first_bit + next_stretch(row.page.strand, row.letter_at(done) + 1)
-  claim row.batch.firsts.get(done.firsts + 1) == next
-  claim lists_bits(
-    row.batch.firsts,
-    done.firsts + 1,
-    row.batch.scan.firsts,
-    next,
-    end_of(row.batch.scan),
-  )
+  claim row.marks.firsts.get(done.firsts + 1) == next
+  claim lists_bits(row.marks.firsts, done.firsts + 1, row.scan.firsts, next, end_of(row.scan))
 
-  (scan, bit) = (row.batch.scan, row.first_bit + row.letter_at(done))
+  (scan, bit) = (row.scan, row.first_bit + row.letter_at(done))
   stretch_is_plain(row.page.strand, row.letter_at(done))
-  list_starts_at(row.batch.firsts, done.firsts + 1, scan.firsts, bit + 1, next, end_of(scan))
+  list_starts_at(row.marks.firsts, done.firsts + 1, scan.firsts, bit + 1, next, end_of(scan))
 }
 
 proof fn lones_start_at(row: Row, index: Int, from: Int, to: Int) {
@@ -150,9 +123,9 @@ proof fn lones_start_at(row: Row, index: Int, from: Int, to: Int) {
   require every i in min(from, to)..max(from, to) { not row.page.strand.is_lone(i) }
   claim row.lists_lones(index, to)
 
-  scan = row.batch.scan
+  scan = row.scan
   list_starts_at(
-    row.batch.lones,
+    row.marks.lones,
     index,
     scan.lones,
     row.first_bit + from,
@@ -166,9 +139,9 @@ proof fn last_is_found(row: Row, first: Int, last: Int) {
   spec next = next_stretch(strand, first + 1)
 
   require 0 <= first < strand.letters.size, strand.starts_stretch(first), first - 1 <= last < next
-  require last < first or is_set(row.batch.scan.members, row.first_bit + last)
+  require last < first or is_set(row.scan.members, row.first_bit + last)
   require every bit in row.first_bit + last + 1..row.first_bit + next {
-    not is_set(row.batch.scan.members, bit)
+    not is_set(row.scan.members, bit)
   }
 
   claim last == last_member(strand, first, next)
@@ -184,8 +157,8 @@ proof fn members_are_counted(row: Row, first: Int, start: Int, end: Int) {
   decreases end - start
 
   spec counts = counts_in(strand, strand.at(first), start, end)
-  spec members = set_below(row.batch.scan.members, row.first_bit + end)
-    - set_below(row.batch.scan.members, row.first_bit + start)
+  spec members = set_below(row.scan.members, row.first_bit + end)
+    - set_below(row.scan.members, row.first_bit + start)
   claim counts.agreeing == if strand.at(first) == '-' { 0 } else { members }
   claim counts.agreeing + counts.unknown + counts.lones.size == end - start
 
@@ -243,7 +216,7 @@ proof fn lones_so_far(row: Row, parent: u8, first: Int, end: Int, done: Int) {
   spec lones = counts_in(row.page.strand, parent, first, end).lones
   claim row.lists_lones(done + lones.size, end) and done >= 0
   claim every i in 0..lones.size {
-    row.batch.lones[done + i] == row.first_bit + lones[i]
+    row.marks.lones[done + i] == row.first_bit + lones[i]
       and first <= lones[i] < end
       and row.page.strand.is_lone(lones[i])
   }
@@ -253,13 +226,13 @@ proof fn lones_so_far(row: Row, parent: u8, first: Int, end: Int, done: Int) {
 
 proof fn lones_are_listed(row: Row, parent: u8, first: Int, end: Int, done: Int, after: Int) {
   require 0 <= first <= end <= row.page.strand.letters.size, row.lists_lones(done, first)
-  require 0 <= done <= after < row.batch.lones.size, row.batch.lones[after] >= row.first_bit + end
-  require every i in done..after { row.batch.lones[i] < row.first_bit + end }
+  require 0 <= done <= after < row.marks.lones.size, row.marks.lones[after] >= row.first_bit + end
+  require every i in done..after { row.marks.lones[i] < row.first_bit + end }
 
   spec lones = counts_in(row.page.strand, parent, first, end).lones
   claim after == done + lones.size and row.lists_lones(after, end)
   claim every i in 0..lones.size {
-    row.batch.lones[done + i] == row.first_bit + lones[i]
+    row.marks.lones[done + i] == row.first_bit + lones[i]
       and first <= lones[i] < end
       and row.page.strand.is_lone(lones[i])
   }
@@ -296,22 +269,22 @@ spec fn Short.is_in(self, page: Page) -> Bool {
 proof fn short_is_next(row: Row, done: Progress) {
   spec first = row.letter_at(done)
 
-  require row.is_at(done), done.firsts + 1 < row.batch.firsts.size
+  require row.is_at(done), done.firsts + 1 < row.marks.firsts.size
 
-  spec next = row.batch.firsts[done.firsts + 1] - row.first_bit
+  spec next = row.marks.firsts[done.firsts + 1] - row.first_bit
 
   require first < next < first + few,
     next <= row.page.strand.letters.size,
-    row.first_bit + next <= row.batch.lones[done.lones]
+    row.first_bit + next <= row.marks.lones[done.lones]
 
   claim is_short(row.page.strand, first, next)
     and row.is_at(Progress { ..done, firsts: done.firsts + 1 })
-  claim is_set(row.batch.scan.changes, row.first_bit + next) == row.page.strand.follows_change(next)
+  claim is_set(row.scan.changes, row.first_bit + next) == row.page.strand.follows_change(next)
 
   next_is_listed(row, done)
   stretch_is_plain(row.page.strand, first)
   prove every i in first..next { not row.page.strand.is_lone(i) } by {
-    prove not is_set(row.batch.scan.lones, row.first_bit + i)
+    prove not is_set(row.scan.lones, row.first_bit + i)
   }
 }
 

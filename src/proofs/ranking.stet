@@ -1,61 +1,43 @@
 // Follows each seedling from its line, through a batch, to the candidates.
 part of ranking
 
-// The scan has these seedlings' rows, and they're all recommended.
-spec fn Contest.has_batch(self, text: [u8], batch: [Seedling], scan: Scan) -> Bool {
-  tested = @gauge.layout.tested
-  scan.layout == @gauge.layout and scan.rows == batch.size and every i in 0..batch.size {
-    batch[i].is_in(text, tested)
-      and batch[i].is_named(text)
-      and scan.added[i] == batch[i].plant(text, tested).letters
-      and is_recommended(scan.added[i], @target)
+// They're all recommended, and their names fit in a record.
+spec fn Contest.may_enter(self, plants: [Plant]) -> Bool {
+  every plant in plants {
+    is_recommended(plant.letters, @target) and not plant.name.has(0)
   }
 }
 
-spec fn Contest.entry_at(self, text: [u8], seedling: Seedling) -> Entry {
-  tested = @gauge.layout.tested
-  plant = if seedling.is_in(text, tested) {
-    seedling.plant(text, tested)
-  } else {
-    Plant { name: [], letters: [] }
-  }
-
-  entry_of(@gauge.genome, @target, plant)
-}
-
-spec fn Contest.waiting(self, text: [u8], batch: [Seedling]) -> [Entry] {
-  batch.map(seedling => @entry_at(text, seedling))
+spec fn Contest.entry_for_each(self, plants: [Plant]) -> [Entry] {
+  plants.map(plant => entry_of(@gauge.genome, @target, plant))
 }
 
 proof fn plant_is_entered(
   contest: Contest,
   limit: Int?,
   listed: [Entry],
-  text: [u8],
-  batch: [Seedling],
+  waiting: [Plant],
   plants: [Plant],
-  seedling: Seedling,
+  plant: Plant,
   is_entered: Bool,
 ) {
-  require seedling.is_in(text, contest.gauge.layout.tested)
-  require up_to(listed + contest.waiting(text, batch), limit)
+  require up_to(listed + contest.entry_for_each(waiting), limit)
     == up_to(contest.entries(plants), limit)
 
-  spec plant = seedling.plant(text, contest.gauge.layout.tested)
+  spec entry = entry_of(contest.gauge.genome, contest.target, plant)
 
   require if is_recommended(plant.letters, contest.target) {
-    is_entered or not contest.entry_at(text, seedling).is_within(limit)
+    is_entered or not entry.is_within(limit)
   } else {
     not is_entered
   }
 
   claim up_to(
-    listed + contest.waiting(text, if is_entered { batch + [seedling] } else { batch }),
+    listed + contest.entry_for_each(if is_entered { waiting + [plant] } else { waiting }),
     limit,
   ) == up_to(contest.entries(plants + [plant]), limit)
 
-  entry = contest.entry_at(text, seedling)
-  prove contest.waiting(text, batch + [seedling]) == contest.waiting(text, batch) + [entry]
+  prove contest.entry_for_each(waiting + [plant]) == contest.entry_for_each(waiting) + [entry]
   prove contest.entries(plants + [plant])
     == contest.entries(plants)
       + if is_recommended(plant.letters, contest.target) { [entry] } else { [] }
