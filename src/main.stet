@@ -7,12 +7,12 @@ import ./criteria { Criteria, Limit, Limits }
 import ./genome { Genome }
 import ./listing { Listing }
 import ./names { Roster }
-import ./pieces { Input, Source, with_input }
 import ./population
 import ./ranking { Contest, Ranking, Top, lines_in_section }
 import ./seedlings { BadLine }
 import ./selection { Selector, Table }
 import ./sieve { Sieve }
+import ./source { Input, Source, with_input }
 import ./spares { Pile, Spares }
 import ./target { Target }
 import ./window { Window }

@@ -98,11 +98,3 @@ test "pieces grow while their results are small, and are cut and shrink when tho
     expect found.last_items(4).all(lines => lines.count(byte => byte == 'x') < 120)
   })
 }
-
-test "a large file is read in ranges, and a small one in order" {
-  size = largest_small_file + each(0, 1)
-  Fs.files["rows"] = List.filled(size, u8('\n'))
-  with_input(Source("rows", "rows"), (take input) => {
-    expect input.size() == size and (input is :file(_, _)) == (size > largest_small_file)
-  })
-}

@@ -3,8 +3,9 @@ import cores
 import io
 import ./genome { Genome }
 import ./names { Roster }
-import ./pieces { Input, Piece, Sizes }
+import ./pieces { Piece, Sizes }
 import ./seedlings { Register, Roll }
+import ./source { Input }
 
 // A piece is long enough that few of its lines cross its ends, which two cores have to read.
 const rows_in_piece = 64
