@@ -1,19 +1,10 @@
 // Shares a file among the cores in *pieces* of whole lines.
 import cores
 import io
+import ./pace { Pace, Sizes }
 import ./source { Input }
 
 const byte_order_mark = "\u{feff}"
-
-// These are in bytes, and only affect speed and memory.
-pub data Sizes {
-  piece: Size where it > 0,   // The most that a file's piece has.
-  buffer: Size where it > 0,  // How much is read at a time. It should fit in a core's own cache.
-  line: Size,                 // A guess at a line's length.
-
-  // A piece is cut short once its result is this large. Up to four wait for each core.
-  result: Size where it > 1 = 4 << 20,
-}
 
 // A file's piece has the lines that start in a range of its bytes. They aren't read until they're
 // needed, so each core reads its own. `made` is the size of its result, if `read_some` was told.
@@ -27,15 +18,6 @@ type Range {
 }
 
 pub type Piece = range(Range) | lines([u8])
-
-// The cores share a guess at the best size for a file's next piece. It starts at a single read.
-locked port Pace = LatestPace
-
-port type LatestPace { piece: Size }
-
-pub fn LatestPace.get(self) -> Size { @piece }
-
-pub fn LatestPace.set(edit self, piece: Size) { @piece = piece }
 
 // The bytes of a file that are still to be read.
 data Span { start: Size, end: Size }
@@ -56,7 +38,7 @@ pub inline fn fold<S: Owned, R: Copy + Owned, E: Copy>(
   add: concurrent fn(edit S, take R) fails E | io.Error,
 ) -> S {
   match take input {
-    :file(file, file_size) => with Pace = LatestPace { piece: min(sizes.buffer, sizes.piece) } {
+    :file(file, file_size) => with Pace = pace.Guess(sizes) {
       cores.fold_stream(
         Span { start: 0, end: file_size },
         Span.next_piece,
@@ -100,16 +82,9 @@ inline fn work_on<R: Owned, E>(
   var piece = Piece.range(Range { file, file_size, start: span.start, end: span.end, sizes })
   found = work(edit piece)
   :range(done) = piece else panic("a piece is only cut short")
-  next_size = done.next_size()
+  next_size = sizes.next_piece(done.end - done.start, done.made)
   if next_size != span.end - span.start { Pace.set(next_size) }
   (found, Span { start: done.end, end: span.end })
-}
-
-// Only one core reads what's cut off, so this aims at half of the largest result. It no more than
-// doubles, since a few lines say little about the next.
-fn Range.next_size(self) -> Size {
-  size = (@end - @start) * @sizes.result / max(2 * @made, @sizes.result / 2)
-  min(max(size, max(@sizes.line, 1)), @sizes.piece)
 }
 
 // Passes the piece's lines to `visit`, several at a time, with their endings.

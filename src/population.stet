@@ -3,7 +3,8 @@ import cores
 import io
 import ./genome { Genome }
 import ./names { Roster }
-import ./pieces { Piece, Sizes }
+import ./pace { Sizes }
+import ./pieces { Piece }
 import ./seedlings { Register, Roll }
 import ./source { Input }
 
