@@ -267,10 +267,10 @@ pub fn Listing.read_piece(self, edit piece: Piece, take sheet: Sheet, edit roll:
   claim if succeeds and is_new { result.are_of(@genome, @window, roll.plants) }
 
   var batch = Batch(@layout), marks = Marks {}, lines = Lines { sheet, ends: [0] }
-  piece.read_some(text => {
-    @read(text, edit roll, edit batch, edit marks, edit lines)
-    lines.sheet.size
-  })
+  while piece.advance() {
+    @read(piece.lines(), edit roll, edit batch, edit marks, edit lines)
+    piece.report_result(lines.sheet.size)
+  }
 
   lines
 }

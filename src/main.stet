@@ -122,7 +122,7 @@ fn read_entries(genome: Genome, take input: Input, contest: Contest) -> (Ranking
       input,
       ranking_piece,
       Ranking(contest),
-      (edit piece, edit roll) => contest.read_piece(piece, Latest.get(), edit roll),
+      (edit piece, edit roll) => contest.read_piece(edit piece, Latest.get(), edit roll),
       (edit so_far, take entries, _) => if so_far.add(contest, entries) is some(sieve) {
         Latest.set(sieve)
       },
@@ -164,7 +164,7 @@ fn select(genome: Genome, file: Source, options: Select) {
       input,
       ranking_piece,
       Table(),
-      (edit piece, edit roll) => selector.read_piece(piece, edit roll),
+      (edit piece, edit roll) => selector.read_piece(edit piece, edit roll),
       (edit so_far, take lines, _) => so_far.add(selector, lines),
     )
   })

@@ -14,11 +14,11 @@ fn results(take input: Input, sizes: Sizes) -> List<List<List<u8>>> {
     List<List<List<u8>>>(),
     (edit piece) => {
       var found = List<List<u8>>(), size: Size = 0
-      piece.read_some(text => {
-        found.push(text)
-        size += text.count(byte => byte == 'x')
-        size
-      })
+      while piece.advance() {
+        found.push(piece.lines())
+        size += piece.lines().count(byte => byte == 'x')
+        piece.report_result(size)
+      }
 
       found
     },

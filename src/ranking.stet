@@ -78,12 +78,12 @@ pub spec fn Contest.has_verdicts(self, verdicts: [Verdict], plants: [Plant]) -> 
   }
 }
 
-pub fn Contest.read_piece(self, piece: Piece, sieve: Sieve?, edit roll: Roll) -> Entries {
+pub fn Contest.read_piece(self, edit piece: Piece, sieve: Sieve?, edit roll: Roll) -> Entries {
   spec is_new = @takes(sieve) and (old roll).plants.is_empty()
   claim if succeeds and is_new { result.are_right(self) and result.plants == roll.plants }
 
   var entries = Entries(self, sieve), batch = Batch(@gauge.layout)
-  piece.read(text => @read(text, edit roll, edit batch, edit entries))
+  while piece.advance() { @read(piece.lines(), edit roll, edit batch, edit entries) }
 
   entries
 }

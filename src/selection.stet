@@ -59,21 +59,21 @@ pub spec fn Lines.are_right(self, selector: Selector) -> Bool {
   selector.has_lines(@selected, @others, @plants)
 }
 
-pub fn Selector.read_piece(self, piece: Piece, edit roll: Roll) -> Lines {
+pub fn Selector.read_piece(self, edit piece: Piece, edit roll: Roll) -> Lines {
   spec is_new = (old roll).plants.is_empty()
   claim if succeeds and is_new {
     result.are_right(self) and @has_entered(result.plants, roll.plants)
   }
 
   var lines = Lines {}, batch = Batch(@gauge.layout)
-  piece.read(text => {
+  while piece.advance() {
     // The prover can find this, but only by a long search.
     invariant if is_new {
       lines.are_right(self) and @has_entered(lines.plants, roll.plants)
     }
 
-    @read(text, edit roll, edit batch, edit lines)
-  })
+    @read(piece.lines(), edit roll, edit batch, edit lines)
+  }
 
   lines.others.shrink_to_fit()
   lines
