@@ -81,7 +81,7 @@ inline fn Format.put(self, edit record: [u8], candidate: Candidate) -> Size {
   spec with_last = record
   @elsewhere.write(edit record, 4 * step, measure.elsewhere_max)
   spec with_elsewhere = record
-  end = sheet.put_start(edit record, @name_start(), candidate.text, candidate.name_size)
+  end = sheet.put_prefix(edit record, @name_start(), candidate.text, candidate.name_size)
   record[end] = 0
   proof {
     same_value(@index, with_start, 0, record, 0)

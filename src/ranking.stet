@@ -14,7 +14,7 @@ import ./rules/drag { amounts_of }
 import ./rules/file { Plant }
 import ./rules/order { Entry, best, change_field, entries_of, entry_of, lines_of, up_to }
 import ./seedlings { Roll, Seedling }
-import ./sheet { Sheet, cell_of, is_put, put, put_number, put_start }
+import ./sheet { Sheet, cell_of, is_put, put, put_number, put_prefix }
 import ./sieve { Sieve }
 import ./target { Target }
 import ./verdict { Verdict, is_recommended }
@@ -398,7 +398,7 @@ inline fn write_line(edit out: Sheet, rank: Int, candidate: Candidate, burden: B
 
   out.write(line_room + candidate.name_size, (edit room) => {
     var at = put_number(edit room, 0, rank, '\t')
-    at = put(edit room, put_start(edit room, at, candidate.text, candidate.name_size), recommended)
+    at = put(edit room, put_prefix(edit room, at, candidate.text, candidate.name_size), recommended)
     at = put_number(edit room, at, burden.drag_max, '\t')
     at = put_number(edit room, at, burden.drag_min, '\t')
     at = put_number(edit room, at, burden.elsewhere_max, '\t')
@@ -425,7 +425,7 @@ const line_ends: List<sheet.Cell<32>> =
 simd fn write_set_aside(edit out: Sheet, names: Names, verdicts: [Verdict]) {
   names.each((index, stem, stem_size, last) => out.write(line_room + stem_size, (edit room) => {
     room[..2].copy_from("-\t")
-    at = put_start(edit room, 2, stem, stem_size)
+    at = put_prefix(edit room, 2, stem, stem_size)
     room[at] = last
 
     // The verdict is hard to predict, so every line is written, and then kept or not.

@@ -10,7 +10,7 @@ import ./rules/choice { Line, Wishes, finding_fields, is_in_order, line_text, pe
 import ./rules/file { Plant }
 import ./seedlings { Roll, Seedling }
 import ./share
-import ./sheet { Cell, Sheet, cell_of, is_put, put, put_number, put_start }
+import ./sheet { Cell, Sheet, cell_of, is_put, put, put_number, put_prefix }
 import ./shortlist { Shortlist }
 import ./verdict { Verdict }
 
@@ -188,7 +188,7 @@ inline fn write_line(
   claim out.text() == (old out).text() + line_text(name, status, percentages, plain)
 
   out.write(name.size + field_room * (1 + findings.size), (edit room) => {
-    var at = put(edit room, put_start(edit room, 0, name, name.size), status_cells[Int(status)])
+    var at = put(edit room, put_prefix(edit room, 0, name, name.size), status_cells[Int(status)])
     at = put_percentage(edit room, put_percentage(edit room, at, percentages.0), percentages.1)
     spec start = room[..at]
     for done, finding in findings {

@@ -95,7 +95,7 @@ pub inline fn put<n>(edit room: [u8], at: Size, cell: Cell<n>) -> Size {
 }
 
 // Writes the first `size` bytes of the text.
-pub inline fn put_start(edit room: [u8], at: Size, text: [u8], size: Size) -> Size {
+pub inline fn put_prefix(edit room: [u8], at: Size, text: [u8], size: Size) -> Size {
   claim size <= text.size and is_put(old room, at, text[..size], room, result)
 
   if size <= 32 <= text.size {
