@@ -7,13 +7,15 @@
 //   and positions fit the cells that listing/cells.stet prepares.
 // - listing/general.stet takes any other. It uses the cells too if the names and positions fit, and
 //   otherwise writes those slowly.
+//
+// Both find a stretch whole. If there's a region, listing/cutting.stet cuts it before it's written.
 import masks
 import cpu/simd512
 import ./batch { Batch }
 import ./blocks {
   bit_before, bits_below, count_bits, is_set, ones_are_counted, ones_below, set_below,
 }
-import ./genome { Chromosome, Genome }
+import ./genome { Chromosome, Genome, Position }
 import ./letters
 import ./pieces { Piece }
 import ./proofs/stretches { chromosome_starts_stretch, stretch_is_plain }
@@ -31,7 +33,7 @@ import ./seedlings { Roll }
 import ./sheet { Cell, Sheet, cell_of, is_put, put, put_number }
 import ./window { Window }
 
-part listing/cells, listing/row, listing/quick, listing/general
+part listing/cells, listing/row, listing/quick, listing/general, listing/cutting
 part proofs/cells, proofs/listing
 
 pub const header = "seedling\tchromosome\tkind\tfrom\tto\tagreeing\tunknown\tlone\n"

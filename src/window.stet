@@ -2,14 +2,14 @@
 import ./genome { Genome, Position }
 import ./target { Region }
 
-// It has a row's letters in start..end, which may be none. A segment that goes on past those is cut
-// off at `from` or `to`. Those are no greater than the chromosome's last position, so they fit
-// wherever a position does.
+// It has a row's letters in start..end, which may be none. Only a region's window has `from` and
+// `to`, where a segment that goes on past those letters is cut off. They're no greater than the
+// chromosome's last position, so they fit wherever a position does.
 pub type Window {
   pub readonly start: Size,
   pub readonly end: Size,
-  pub readonly from: Position,
-  pub readonly to: Position,
+  pub readonly from: Position? = none,
+  pub readonly to: Position? = none,
 }
   claim @start <= @end
 
@@ -17,11 +17,20 @@ pub inline fn Window.has(self, letter: Int) -> Bool { @start <= letter < @end }
 
 pub inline fn Window.is_whole(self, tested: Size) -> Bool { @start == 0 and @end == tested }
 
-// It cuts nothing off, so it has no use for `from` and `to`.
+// Returns where a segment that starts at this letter is cut off, or none if it keeps its start.
+pub inline fn Window.cut_from(self, first: Int) -> Position? {
+  if first < @start { @from } else { none }
+}
+
+// The same for the end of a segment that ends at this letter.
+pub inline fn Window.cut_to(self, last: Int) -> Position? {
+  if last >= @end { @to } else { none }
+}
+
 pub fn Window.whole(genome: Genome) -> Window {
   claim result.is_whole(genome.tested)
 
-  Window { start: 0, end: genome.tested, from: 0, to: 0 }
+  Window { start: 0, end: genome.tested }
 }
 
 // The letters before the window are those of earlier chromosomes and those before the region, and

@@ -130,19 +130,20 @@ fn places_of(genome: Genome, window: Window) -> List<Place> {
   places
 }
 
-fn place_at(chromosome: Chromosome, position: Int, letter: Size, window: Window) -> Place {
+fn place_at(chromosome: Chromosome, position: Position, letter: Size, window: Window) -> Place {
   claim is_place(result, chromosome.name.bytes, field(position, '\t'), letter, window)
 
+  (from, to) = (window.cut_from(letter) else position, window.cut_to(letter) else position)
   var heads = [cell_of<32>(""); change + 1]
   for kind in unknown..change + 1 {
-    from = if kind != change and letter < window.start { window.from } else { position }
-    heads[kind] = cell_of<32>("\t{chromosome.name}\t{kinds[kind]}\t{from}\t")
+    first = if kind == change { position } else { from }
+    heads[kind] = cell_of<32>("\t{chromosome.name}\t{kinds[kind]}\t{first}\t")
   }
 
   Place {
     heads,
     position: sheet.number_cell(position, '\t'),
-    to: sheet.number_cell(if letter >= window.end { window.to } else { position }, '\t'),
+    to: sheet.number_cell(to, '\t'),
     inside: masks.bitmask_x32(k => window.has(letter + k)),
   }
 }

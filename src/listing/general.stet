@@ -28,7 +28,7 @@ simd fn Row.write_stretch(self, edit out: Sheet, done: Progress) -> Progress {
   }
 
   window = @listing.window
-  line = Line { chromosome, kind, first, last }
+  line = Line.whole(chromosome, kind, first, last)
   var lones = if first >= window.start and last < window.end {
     @write_members(edit out, line, done.lones)
   } else {
@@ -41,7 +41,7 @@ simd fn Row.write_stretch(self, edit out: Sheet, done: Progress) -> Progress {
   prove is_set(@scan.changes, next_bit) == strand.follows_change(next)
   if @scan.changes[next_bit / 64] >> (next_bit % 64) & 1 != 0 {
     // The readings at both ends of a change are counted in their segments.
-    between = Line { chromosome, kind: change, first: last, last: next }
+    between = Line.whole(chromosome, change, last, next)
     proof {
       change_is_counted(strand, first)
       one_chromosome(self, chromosome, first, next)
@@ -62,26 +62,23 @@ simd fn Row.write_stretch(self, edit out: Sheet, done: Progress) -> Progress {
   Progress { firsts: done.firsts + 1, lones }
 }
 
-// Only a stretch is ever cut, since a change has to lie between two known positions.
-type Line { chromosome: Size, kind: Kind, first: Size, last: Size, is_cut: Bool = false }
-
-inline fn Row.cuts_start(self, line: Line) -> Bool {
-  line.is_cut and line.first < @listing.window.start
+// The line for the letters from `first` to `last`.
+type Line {
+  chromosome: Size,
+  kind: Kind,
+  first: Size,
+  last: Size,
+  start: Size,  // It counts the letters in start..end.
+  end: Size,
+  cut_from: Position? = none,  // These are printed in place of its letters' positions.
+  cut_to: Position? = none,
 }
 
-inline fn Row.cuts_end(self, line: Line) -> Bool {
-  line.is_cut and line.last >= @listing.window.end
+inline fn Line.whole(chromosome: Size, kind: Kind, first: Size, last: Size) -> Line {
+  Line { chromosome, kind, first, last, start: first, end: last + 1 }
 }
 
-// Returns where the letters that a line counts start and end.
-inline fn Row.counted(self, line: Line) -> (Size, Size) {
-  (
-    if @cuts_start(line) { @listing.window.start } else { line.first },
-    if @cuts_end(line) { @listing.window.end } else { line.last + 1 },
-  )
-}
-
-// In these four, `done` counts the batch's lone letters that have been dealt with, and the result
+// In these three, `done` counts the batch's lone letters that have been dealt with, and the result
 // is its new value.
 inline fn Row.skip_lones(self, done: Size, start: Size, end: Size) -> Size {
   proved require @lists_lones(done, start) and start <= end <= @page.strand.letters.size
@@ -100,35 +97,13 @@ inline fn Row.skip_lones(self, done: Size, start: Size, end: Size) -> Size {
   after
 }
 
-// Writes what's in the window of a stretch that isn't all there.
-inline fn Row.write_cut(self, edit out: Sheet, whole: Line, done: Size) -> Size {
-  proved require @is_stretch(whole)
-    and whole.first < @listing.window.end
-    and @lists_lones(done, whole.first)
-  claim @lists_lones(result, whole.last + 1)
-  claim out.text() == (old out).text() + @stretch_lines(whole)
-
-  proof hidden_has_no_lines(
-    @page,
-    word_for(whole.kind),
-    @page.strand.at(whole.first),
-    whole.first,
-    whole.last,
-  )
-  if whole.last < @listing.window.start { return @skip_lones(done, whole.first, whole.last + 1) }
-  line = Line { ..whole, is_cut: true }
-  (start, end) = @counted(line)
-  lones = @write_members(edit out, line, @skip_lones(done, line.first, start))
-  @skip_lones(lones, end, line.last + 1)
-}
-
 // Writes a stretch's line, and flags its lone letters.
 inline fn Row.write_members(self, edit out: Sheet, line: Line, done: Size) -> Size {
-  proved require @is_stretch(line) and @has_line(line) and @lists_lones(done, @counted(line).0)
-  claim @lists_lones(result, @counted(line).1)
+  proved require @is_stretch(line) and @has_line(line) and @lists_lones(done, line.start)
+  claim @lists_lones(result, line.end)
   claim out.text() == (old out).text() + @stretch_lines(line)
 
-  (start, end) = @counted(line)
+  Line { start, end, .. } = line
   members = count_bits(@scan.members, @first_bit + start, @first_bit + end)
   agreeing = members * Int(line.kind != unknown)
   proof members_are_counted(self, line.first, start, end)
@@ -146,15 +121,15 @@ inline fn Row.write_line(
   size: Int,
   done: Size,
 ) -> Size {
-  spec counts = counts_in(@page.strand, parent, @counted(line).0, @counted(line).1)
-  proved require @has_line(line) and @lists_lones(done, @counted(line).0)
+  spec counts = counts_in(@page.strand, parent, line.start, line.end)
+  proved require @has_line(line) and @lists_lones(done, line.start)
   proved require agreeing == counts.agreeing
     and size == agreeing + counts.unknown + counts.lones.size
-  claim @lists_lones(result, @counted(line).1)
+  claim @lists_lones(result, line.end)
   claim out.text()
     == (old out).text() + @page.lines(word_for(line.kind), parent, line.first, line.last)
 
-  (start, end) = @counted(line)
+  Line { start, end, .. } = line
   after = index_from(@marks.lones, done, @first_bit + end)
   lones = @marks.lones[done..after]
   proof lones_are_listed(self, parent, start, end, done, after)
@@ -166,12 +141,7 @@ inline fn Row.write_line(
     at = bit - @first_bit
     prove at == counts.lones[number] and line.first <= at <= line.last and @page.strand.is_lone(at)
     if not @listing.window.has(at) { continue }
-    @write_lone(edit out, Line {
-      chromosome: line.chromosome,
-      kind: change + kind_of(@letters[at]),
-      first: at,
-      last: at,
-    })
+    @write_lone(edit out, Line.whole(line.chromosome, change + kind_of(@letters[at]), at, at))
   }
 
   after
@@ -220,25 +190,19 @@ inline fn Row.put_first_fields(self, edit room: [u8], line: Line) -> Size {
   claim result <= room.size
   claim if @has_cells and @has_line(line) { room[..result] == @start_of(line) }
 
-  positions = @listing.positions
   proof if @has_line(line) {
     chromosome_is_named(@listing.genome, line.chromosome, line.first)
   }
 
   room[..name_room].copy_from(@name[..name_room])
   at = put(edit room, u8(@name_size), @listing.labels[8 * line.chromosome + line.kind])
-  window = @listing.window
-  after = if @cuts_start(line) {
-    put_number(edit room, at, window.from, '\t')
-  } else {
-    put(edit room, at, positions[line.first])
-  }
+  after = @put_position(edit room, at, line.first, line.cut_from)
+  @put_position(edit room, after, line.last, line.cut_to)
+}
 
-  if @cuts_end(line) {
-    put_number(edit room, after, window.to, '\t')
-  } else {
-    put(edit room, after, positions[line.last])
-  }
+inline fn Row.put_position(self, edit room: [u8], at: Size, letter: Size, cut: Position?) -> Size {
+  if cut is some(position) { return put_number(edit room, at, position, '\t') }
+  put(edit room, at, @listing.positions[letter])
 }
 
 fn Row.write_first_fields_slowly(self, edit out: Sheet, line: Line) {
@@ -254,9 +218,9 @@ fn Row.write_first_fields_slowly(self, edit out: Sheet, line: Line) {
     out.add("\t")
   }
 
-  window = @listing.window
-  from = chromosome.positions[line.first - chromosome.offset]
-  to = chromosome.positions[line.last - chromosome.offset]
-  out.add_number(if @cuts_start(line) { window.from } else { from }, '\t')
-  out.add_number(if @cuts_end(line) { window.to } else { to }, '\t')
+  from = line.cut_from else chromosome.positions[line.first - chromosome.offset]
+  to = line.cut_to else chromosome.positions[line.last - chromosome.offset]
+  out.write(room_size, (edit room) => {
+    put_number(edit room, put_number(edit room, 0, from, '\t'), to, '\t')
+  })
 }

@@ -54,7 +54,8 @@ inline fn Row.write_shorts(self, edit out: Sheet, done: Progress, may_cut: Bool)
 
       proof short_is_next(self, Progress { ..done, firsts: index })
       is_changing = changes[next_bit / 64] >> (next_bit % 64) & 1 != 0
-      short = measure_short(row, first, next, places, may_cut, @page)
+      whole = measure_short(row, first, next, is_changing, @page)
+      short = if may_cut { whole.within(window, places, @page) } else { whole }
       spec before = all_room[..size]
       size += put_short(
         edit all_room[size..size + room_size],
@@ -62,8 +63,6 @@ inline fn Row.write_shorts(self, edit out: Sheet, done: Progress, may_cut: Bool)
         name_size,
         places,
         short,
-        not may_cut or first + short.span >= window.start,
-        is_changing & (not may_cut or first + short.span < window.end),
         @page,
       )
       prove all_room[..size] + @page.lines_from(next) == before + @page.lines_from(first)
@@ -76,37 +75,49 @@ inline fn Row.write_shorts(self, edit out: Sheet, done: Progress, may_cut: Bool)
   index
 }
 
-// `span` counts a stretch's letters after the first, and `next` is where the next stretch starts.
-// `size` and `agreeing` only count those in the window.
-type Short { kind: LetterKind, first: Size, span: Int, size: Int, agreeing: Int, next: Size }
+// A short stretch, and the change after it.
+type Short {
+  kind: LetterKind,
+  first: Size,
+  span: Int,   // How many letters it has after the first.
+  next: Size,  // Where the next stretch starts.
+  same: u32,   // Which of its letters are the same as the first.
+  size: Int,   // How many letters its line counts.
+  agreeing: Int,
+  has_stretch: Bool,  // Whether each of the two lines is listed.
+  has_change: Bool,
+}
+
+inline fn count_agreeing(kind: LetterKind, same: u32) -> Int {
+  if kind == unknown { 0 } else { same.count_ones() }
+}
 
 inline fn measure_short(
   row: [u8],
   first: Size,
   next: Size,
-  places: [Place],
-  may_cut: Bool,
+  has_change: Bool,
   page: ProofOnly<Page>,
 ) -> Short {
   spec strand = page.strand
   spec is_row = strand.letters.is_prefix_of(row)
     and is_short(strand, first, next)
-    and are_places(page.genome, page.window, places, strand.letters.size)
-    and (may_cut or (page.window.start <= first and next <= page.window.end))
-  claim if is_row {
-    result.first == first and result.next == next and result.is_in(page)
-  }
+    and has_change == strand.follows_change(next)
+  claim result.first == first and result.next == next
+  claim if is_row { result.is_whole_in(strand) }
+  claim if is_row and page.window.is_whole(strand.letters.size) { result.is_in(page) }
 
   letter = row[first]
   kind = kind_of(letter)
   same = masks.bitmask_x32(k => row[first + k] == letter) & u32.wrap(bits_below(next - first))
   span = (same | 1).bit_width() - 1
-  inside = if may_cut { places[first].inside } else { u32.max_value() }
-  size = if may_cut { (inside & u32.wrap(bits_below(span + 1))).count_ones() } else { span + 1 }
-  agreeing = if kind == unknown { 0 } else { (same & inside).count_ones() }
-  proof if is_row { same_letters_are_members(page, first, next, same, inside) }
+  agreeing = count_agreeing(kind, same)
+  proof if is_row {
+    same_letters_are_members(strand, 0, strand.letters.size, first, next, same, u32.max_value())
+    stretch_is_plain(strand, first)
+  }
 
-  Short { kind, first, span, size, agreeing, next }
+  Short { kind, first, span, next, same, size: span + 1, agreeing, has_stretch: true, has_change }
 }
 
 inline fn put_short(
@@ -115,24 +126,18 @@ inline fn put_short(
   name_size: Size,
   places: [Place],
   short: Short,
-  has_stretch: Bool,
-  has_change: Bool,
   page: ProofOnly<Page>,
 ) -> Size {
   spec is_right = name_size <= name_room
     and page.name == name[..name_size]
     and are_places(page.genome, page.window, places, page.strand.letters.size)
     and short.is_in(page)
-    and has_stretch == page.shows(short.first, short.first + short.span)
-    and has_change
-      == (page.strand.follows_change(short.next)
-        and page.shows(short.first + short.span, short.next))
   claim result <= room.size
   claim if is_right {
     room[..result] + page.lines_from(short.next) == page.lines_from(short.first)
   }
 
-  Short { kind, first, span, size, agreeing, next } = short
+  Short { kind, first, span, next, size, agreeing, has_stretch, has_change, .. } = short
   last = places[first + span]
   room[..name_room].copy_from(name)
   var at = put(edit room, put(edit room, name_size, places[first].heads[kind]), last.to)

@@ -23,15 +23,16 @@ spec fn is_place(
   window: Window,
 ) -> Bool {
   place.position.text() == position
-    and place.to.text() == (if letter >= window.end { field(window.to, '\t') } else { position })
+    and place.to.text()
+      == (if letter >= window.end and window.to is some(to) { field(to, '\t') } else { position })
     and (every k in 0..32 {
       has_bit(place.inside, k) == (window.start <= letter + k < window.end)
     })
     and every kind in 0..change + 1 {
       place.heads[kind].text()
         == label(chromosome, word_for(kind))
-          + if kind != change and letter < window.start {
-            field(window.from, '\t')
+          + if kind != change and letter < window.start and window.from is some(from) {
+            field(from, '\t')
           } else {
             position
           }

@@ -47,12 +47,15 @@ spec fn Row.lists_lones(self, index: Int, letter: Int) -> Bool {
   lists_bits(@marks.lones, index, @scan.lones, @first_bit + letter, end_of(@scan))
 }
 
-// The window shows the line, and it's marked as cut if it has to be.
+// The window shows the line, and it's cut wherever it has to be.
 spec fn Row.has_line(self, line: Line) -> Bool {
+  kind = word_for(line.kind)
   @is_on_chromosome(line)
     and @page.shows(line.first, line.last)
-    and @cuts_start(line) == @page.cuts_start(word_for(line.kind), line.first)
-    and @cuts_end(line) == @page.cuts_end(word_for(line.kind), line.last)
+    and line.start == @page.start_of_count(kind, line.first)
+    and line.end == @page.end_of_count(kind, line.last)
+    and line.cut_from == (if @page.cuts_start(kind, line.first) { @page.window.from } else { none })
+    and line.cut_to == (if @page.cuts_end(kind, line.last) { @page.window.to } else { none })
 }
 
 spec fn Row.is_stretch(self, line: Line) -> Bool {
@@ -249,6 +252,23 @@ spec fn is_short(strand: Strand, first: Int, next: Int) -> Bool {
     and every i in first..next { not strand.is_lone(i) }
 }
 
+// It's as it was measured, before any cut.
+spec fn Short.is_whole_in(self, strand: Strand) -> Bool {
+  is_short(strand, @first, @next)
+    and word_for(@kind) == kind_name(strand.at(@first))
+    and (@kind == unknown) == (strand.at(@first) == '-')
+    and are_same_letters(strand, @first, @next, @same)
+    and @span == (@same | 1).bit_width() - 1
+    and @has_change == strand.follows_change(@next)
+}
+
+spec fn are_same_letters(strand: Strand, first: Int, next: Int, same: u32) -> Bool {
+  every k in 0..32 {
+    has_bit(same, k) == (k < next - first and strand.at(first + k) == strand.at(first))
+  }
+}
+
+// It has just the lines and the counts that the page's window leaves.
 spec fn Short.is_in(self, page: Page) -> Bool {
   (strand, last) = (page.strand, @first + @span)
   counts = counts_in(
@@ -264,6 +284,8 @@ spec fn Short.is_in(self, page: Page) -> Bool {
     and @agreeing <= @size
     and counts.unknown == @size - @agreeing
     and counts.lones.is_empty()
+    and @has_stretch == page.shows(@first, last)
+    and @has_change == (strand.follows_change(@next) and page.shows(last, @next))
 }
 
 proof fn short_is_next(row: Row, done: Progress) {
@@ -288,53 +310,55 @@ proof fn short_is_next(row: Row, done: Progress) {
   }
 }
 
-// `counted` has the stretch's letters that are in the window, and `members` those that agree.
+// `counted` has the stretch's letters that are in low..high, and `members` those that agree.
 proof fn short_is_counted(
-  page: Page,
+  strand: Strand,
+  low: Int,
+  high: Int,
   first: Int,
   next: Int,
   counted: u64,
   members: u64,
   count: Int,
 ) {
-  spec (strand, window) = (page.strand, page.window)
   spec last = last_member(strand, first, next)
 
   require is_short(strand, first, next), 0 <= count <= 64
   require every k in 0..64 {
-    has_bit(counted, k) == (first + k <= last and window.start <= first + k < window.end)
+    has_bit(counted, k) == (first + k <= last and low <= first + k < high)
       and has_bit(members, k) == (has_bit(counted, k) and strand.is_member(first + k))
   }
 
   decreases count
 
-  spec end = min(min(first + count, last + 1), window.end)
-  spec counts = counts_in(strand, strand.at(first), max(first, window.start), end)
+  spec end = min(min(first + count, last + 1), high)
+  spec counts = counts_in(strand, strand.at(first), max(first, low), end)
   claim counts.agreeing == if strand.at(first) == '-' { 0 } else { ones_below(members, count) }
   claim counts.agreeing + counts.unknown == ones_below(counted, count)
   claim counts.agreeing >= 0 and counts.unknown >= 0 and counts.lones.is_empty()
-  claim ones_below(counted, count) == max(end - max(first, window.start), 0)
+  claim ones_below(counted, count) == max(end - max(first, low), 0)
 
   stretch_is_plain(strand, first)
   if count > 0 {
-    short_is_counted(page, first, next, counted, members, count - 1)
+    short_is_counted(strand, low, high, first, next, counted, members, count - 1)
   }
 }
 
-proof fn same_letters_are_members(page: Page, first: Int, next: Int, same: u32, inside: u32) {
-  spec (strand, window) = (page.strand, page.window)
-
-  require is_short(strand, first, next)
-  require every k in 0..32 {
-    has_bit(same, k) == (k < next - first and strand.at(first + k) == strand.at(first))
-  }
-
-  require every k in 0..next - first {
-    has_bit(inside, k) == (window.start <= first + k < window.end)
-  }
+// The window has the letters in low..high.
+proof fn same_letters_are_members(
+  strand: Strand,
+  low: Int,
+  high: Int,
+  first: Int,
+  next: Int,
+  same: u32,
+  inside: u32,
+) {
+  require is_short(strand, first, next), are_same_letters(strand, first, next, same)
+  require every k in 0..next - first { has_bit(inside, k) == (low <= first + k < high) }
 
   spec span = (same | 1).bit_width() - 1
-  spec (start, end) = (max(first, window.start), min(first + span + 1, window.end))
+  spec (start, end) = (max(first, low), min(first + span + 1, high))
   spec counts = counts_in(strand, strand.at(first), start, end)
   spec counted = inside & u32.wrap(bits_below(span + 1))
   claim first + span == last_member(strand, first, next)
@@ -347,7 +371,7 @@ proof fn same_letters_are_members(page: Page, first: Int, next: Int, same: u32, 
   prove has_bit(same, span) by bits
   prove every k in 0..64 { k <= span or not has_bit(same, k) } by bits
   prove first + span == last_member(strand, first, next)
-  short_is_counted(page, first, next, counted, same & inside, 64)
+  short_is_counted(strand, low, high, first, next, counted, same & inside, 64)
   ones_are_counted(counted, 64)
   ones_are_counted(same & inside, 64)
 }

@@ -112,12 +112,16 @@ pub spec fn Page.lone_line(self, at: Int) -> [u8] {
 pub spec fn Page.start_of_line(self, kind: [u8], first: Int, last: Int) -> [u8] {
   @name
     + label(chromosome_name(@genome, first), kind)
-    + (if @cuts_start(kind, first) {
-      field(@window.from, '\t')
+    + (if @cuts_start(kind, first) and @window.from is some(from) {
+      field(from, '\t')
     } else {
       position_field(@genome, first)
     })
-    + (if @cuts_end(kind, last) { field(@window.to, '\t') } else { position_field(@genome, last) })
+    + (if @cuts_end(kind, last) and @window.to is some(to) {
+      field(to, '\t')
+    } else {
+      position_field(@genome, last)
+    })
 }
 
 pub spec fn label(chromosome: [u8], kind: [u8]) -> [u8] {
