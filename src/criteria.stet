@@ -17,22 +17,19 @@ pub data Limits { both_sides: Limit? = none, either_side: Limit? = none }
 
 pub type Side = left | right
 
-// The most bases that may be wild on each side of a target.
-pub data Sides { left: Int, right: Int }
+pub data Sides<T> { left: T, right: T }
 
-inline fn Sides.on(self, side: Side) -> Int {
+inline fn Sides.on(self, side: Side) -> read T {
   if side == :left { @left } else { @right }
 }
 
-// The indexes of the next targets on the same chromosome.
-type Neighbors { left: Size?, right: Size? }
+// The bases on one side of a target, up to the next target on its chromosome, whose index is
+// `neighbor`, or else up to the outermost tested position.
+type Room { bases: Int, neighbor: Size? }
 
-inline fn Neighbors.on(self, side: Side) -> Size? {
-  if side == :left { @left } else { @right }
-}
-
-// What a seedling has at one target. Only a recommended one has drag.
-pub data Finding { verdict: Verdict, drag: Sides? }
+// What a seedling has at one target. Only a recommended one has drag, which is the most bases that
+// may be wild on each side.
+pub data Finding { verdict: Verdict, drag: Sides<Int>? }
 
 pub table Status | label: Str {
   lacking        | "lacking"
@@ -41,28 +38,25 @@ pub table Status | label: Str {
   selected       | "selected"
 }
 
-// `rooms` has how far each target is from the next on each side, or else from the outermost tested
-// position.
 pub type Criteria {
   pub readonly genome: read Genome,
   pub readonly targets: List<Target>,
   pub readonly limits: Limits,
-  rooms: List<Sides>,
-  neighbors: List<Neighbors>,
-  order: List<Size>,  // The targets' indexes, from left to right.
+  rooms: List<Sides<Room>>,  // For each target.
+  order: List<Size>,         // The targets' indexes, from left to right.
 }
   claim every each in @targets { each.is_on(@genome) }
-  claim @rooms.size == @targets.size and every i in 0..@targets.size {
-    @rooms[i].pair() == choice.room_around(@targets[i], @targets)
-  }
-  claim @neighbors.size == @targets.size
-    and every i in 0..@targets.size { @neighbors[i].are_of(@targets[i], @rooms[i], @targets) }
+  claim @rooms.size == @targets.size
+    and every i in 0..@targets.size { are_rooms_of(@rooms[i], @targets[i], @targets) }
   claim is_in_order(@order, @targets)
 
-pub spec fn Sides.pair(self) -> (Int, Int) { (@left, @right) }
+spec fn pair_of(sides: Sides<Int>) -> (Int, Int) { (sides.left, sides.right) }
 
 pub spec fn Finding.plain(self) -> choice.Finding {
-  choice.Finding { verdict: @verdict, drag: if @drag is some(sides) { sides.pair() } else { none } }
+  choice.Finding {
+    verdict: @verdict,
+    drag: if @drag is some(sides) { pair_of(sides) } else { none },
+  }
 }
 
 pub spec fn Criteria.wishes(self) -> Wishes {
@@ -74,27 +68,27 @@ pub fn Criteria.new(genome: Genome, take targets: List<Target>, limits: Limits) 
   claim identical(result.genome, genome) and result.targets == old targets
   claim result.limits == limits
 
-  rooms = targets.map(each => room_around(each, targets))
-  neighbors = List.filled_by(targets.size, at => neighbors_of(targets[at], rooms[at], targets))
+  rooms = targets.map(each => rooms_around(each, targets))
   order = List.filled_by(targets.size, at => Size(at)).sorted_by(at => targets[at].from)
-  Criteria { genome, targets, limits, rooms, neighbors, order }
+  Criteria { genome, targets, limits, rooms, order }
 }
 
-fn neighbors_of(own: Target, room: Sides, targets: [Target]) -> Neighbors {
-  claim result.are_of(own, room, targets)
+fn rooms_around(own: Target, targets: [Target]) -> Sides<Room> {
+  claim are_rooms_of(result, own, targets)
 
-  Neighbors {
-    left: targets.find_where(
-      other => other.number == own.number and own.from - other.to - 1 == room.left
-    ),
-    right: targets.find_where(
-      other => other.number == own.number and other.from - own.to - 1 == room.right
-    ),
+  Sides { left, right } = bases_around(own, targets)
+  before =
+    targets.find_where(other => other.number == own.number and own.from - other.to - 1 == left)
+  after =
+    targets.find_where(other => other.number == own.number and other.from - own.to - 1 == right)
+  Sides {
+    left: Room { bases: left, neighbor: before },
+    right: Room { bases: right, neighbor: after },
   }
 }
 
-fn room_around(own: Target, targets: [Target]) -> Sides {
-  claim result.pair() == choice.room_around(own, targets)
+fn bases_around(own: Target, targets: [Target]) -> Sides<Int> {
+  claim pair_of(result) == choice.room_around(own, targets)
 
   positions = own.chromosome.positions
   var room = Sides { left: own.from - positions[0], right: positions[positions.size - 1] - own.to }
@@ -139,21 +133,21 @@ pub inline fn Criteria.examine(
   }
 }
 
-inline fn Criteria.drag_at(self, at: Size, scan: Scan, row: Size) -> Sides {
+inline fn Criteria.drag_at(self, at: Size, scan: Scan, row: Size) -> Sides<Int> {
   require at < @targets.size
   proved require scan.layout.tested == @genome.tested and scan.layout.map == starts_of(@genome)
   proved require row < scan.rows and scan.has_runs(row, :cultivated)
   proved require is_recommended(scan.added[row], @targets[at])
-  claim result.pair() == @wishes().drag(scan.added[row], @targets[at])
+  claim pair_of(result) == @wishes().drag(scan.added[row], @targets[at])
 
-  (place, room) = (@targets[at], @rooms[at])
+  (place, rooms) = (@targets[at], @rooms[at])
   positions = place.chromosome.positions
   proof burden.reach_ends_at_segments(@genome, place, scan.strand(row))
   (start, end) = burden.between_cultivated(place, scan, row)
   Sides {
-    left: min(room.left, place.from - positions[max(start - 1, 0)] - Int(start > 0)),
+    left: min(rooms.left.bases, place.from - positions[max(start - 1, 0)] - Int(start > 0)),
     right: min(
-      room.right,
+      rooms.right.bases,
       positions[min(end, positions.size - 1)] - Int(end < positions.size) - place.to,
     ),
   }
@@ -225,9 +219,9 @@ inline fn Criteria.judge_sides(
     }
 
     passes[at] = if findings[at].drag is some(drag) {
+      room = @rooms[at].on(side)
       drag.on(side) <= limit
-        and (drag.on(side) < @rooms[at].on(side)
-          or (@neighbors[at].on(side) is some(next) and passes[next]))
+        and (drag.on(side) < room.bases or (room.neighbor is some(next) and passes[next]))
     } else {
       true
     }

@@ -1,9 +1,11 @@
 // Why comparing a side's drag with its room tells what ends it.
 part of criteria
 
-spec fn Neighbors.are_of(self, own: Target, room: Sides, targets: [Target]) -> Bool {
-  @left == choice.target_at(targets, own, :left, own.from - room.left - 1)
-    and @right == choice.target_at(targets, own, :right, own.to + room.right + 1)
+spec fn are_rooms_of(rooms: Sides<Room>, own: Target, targets: [Target]) -> Bool {
+  Sides { left, right } = rooms
+  (left.bases, right.bases) == choice.room_around(own, targets)
+    and left.neighbor == choice.target_at(targets, own, :left, own.from - left.bases - 1)
+    and right.neighbor == choice.target_at(targets, own, :right, own.to + right.bases + 1)
 }
 
 spec fn is_in_order(order: [Size], targets: [Target]) -> Bool {
@@ -37,17 +39,16 @@ proof fn side_is_judged(
   require criteria.has_findings(letters, findings), 0 <= at < criteria.targets.size
 
   spec (own, room) = (criteria.targets[at], criteria.rooms[at].on(side))
-  spec neighbor = criteria.neighbors[at].on(side)
   claim criteria.should_pass(letters, at, side, limit)
     == if findings[at].drag is some(drag) {
       drag.on(side) <= limit
-        and (drag.on(side) < room
-          or (neighbor is some(next) and criteria.should_pass(letters, next, side, limit)))
+        and (drag.on(side) < room.bases
+          or (room.neighbor is some(next) and criteria.should_pass(letters, next, side, limit)))
     } else {
       true
     }
 
-  claim if neighbor is some(next) {
+  claim if room.neighbor is some(next) {
     next < criteria.targets.size
       and if side == :left {
         criteria.targets[next].from < own.from
@@ -59,7 +60,7 @@ proof fn side_is_judged(
   wishes = criteria.wishes()
   prove findings[at].plain() == wishes.finding(letters, own)
   room_ends_at_target(own, criteria.targets)
-  if neighbor is some(next) and wishes.ends_at_cultivated(letters, own, side) {
+  if room.neighbor is some(next) and wishes.ends_at_cultivated(letters, own, side) {
     other = criteria.targets[next]
     prove other.chromosome == own.chromosome
     reach = reach_in(strand.Strand { letters, starts: starts_of(criteria.genome) }, own)
