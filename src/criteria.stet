@@ -109,30 +109,6 @@ pub inline fn Criteria.are_all_recommended(self, text: [u8]) -> Bool {
   @targets.all(place => verdict.judge(place.chromosome.letters(text), place) == :recommended)
 }
 
-// Replaces `findings` with one for each target. `letters` is that row of the scan.
-pub inline fn Criteria.examine(
-  self,
-  letters: [u8],
-  scan: Scan,
-  row: Size,
-  edit findings: List<Finding>,
-) {
-  proved require scan.layout.tested == @genome.tested and scan.layout.map == starts_of(@genome)
-  proved require row < scan.rows and scan.has_runs(row, :cultivated) and scan.added[row] == letters
-  claim findings.map(each => each.plain()) == @wishes().findings(letters)
-
-  findings.clear()
-  for at, place in @targets {
-    invariant findings.size == at and every i in 0..at {
-      findings[i].plain() == @wishes().finding(letters, @targets[i])
-    }
-
-    judged = verdict.judge(place.chromosome.letters(letters), place)
-    drag = if judged == :recommended { some(@drag_at(at, scan, row)) } else { none }
-    findings.push(Finding { verdict: judged, drag })
-  }
-}
-
 inline fn Criteria.drag_at(self, at: Size, scan: Scan, row: Size) -> Sides<Int> {
   require at < @targets.size
   proved require scan.layout.tested == @genome.tested and scan.layout.map == starts_of(@genome)
@@ -153,40 +129,64 @@ inline fn Criteria.drag_at(self, at: Size, scan: Scan, row: Size) -> Sides<Int> 
   }
 }
 
-// Room to note, for each target, whether a side lets it pass a limit.
-pub type Passes { left: List<Bool>, right: List<Bool> }
-
-pub fn Passes.new(targets: Size) -> Passes {
-  Passes { left: List.filled(targets, false), right: List.filled(targets, false) }
+// Holds one seedling after another to the criteria, and uses the same lists for each.
+pub type Examiner {
+  pub readonly criteria: read Criteria,
+  pub readonly findings: List<Finding> = [],  // The latest seedling's, for each target.
+  pub readonly letters: ProofOnly<List<u8>> = proof_only([]),  // Its row.
+  passes: Sides<List<Bool>>,  // Whether that side lets each target pass the limit in hand.
 }
 
-// `letters` is the row that the findings are of, which only the claims use.
-pub inline fn Criteria.status(
-  self,
-  findings: [Finding],
-  edit passes: Passes,
-  letters: [u8],
-) -> Status {
-  claim if @has_findings(letters, findings) { result == @wishes().status(letters) }
+pub fn Examiner.new(criteria: Criteria) -> Examiner {
+  claim identical(result.criteria, criteria)
 
-  if findings.any(each => each.verdict == :cultivated) { return :lacking }
-  if @limits.both_sides is some(limit) {
-    @judge_sides(findings, :left, limit, edit passes.left, letters)
-    @judge_sides(findings, :right, limit, edit passes.right, letters)
-    for at in 0..findings.size {
-      if not (passes.left[at] and passes.right[at]) { return :too_long }
+  passes = List.filled(criteria.targets.size, false)
+  Examiner { criteria, passes: Sides { left: passes, right: passes } }
+}
+
+// Moves on to the seedling in this row of the scan, whose letters these are.
+pub inline fn Examiner.examine(edit self, letters: [u8], scan: Scan, row: Size) {
+  proved require scan.layout.tested == @criteria.genome.tested
+    and scan.layout.map == starts_of(@criteria.genome)
+  proved require row < scan.rows and scan.has_runs(row, :cultivated) and scan.added[row] == letters
+  claim identical(@criteria, old @criteria) and @letters == letters
+  claim @findings.map(each => each.plain()) == @criteria.wishes().findings(letters)
+
+  @letters = proof_only(letters)
+  @findings.clear()
+  for at, place in @criteria.targets {
+    invariant @findings.size == at and every i in 0..at {
+      @findings[i].plain() == @criteria.wishes().finding(letters, @criteria.targets[i])
     }
+
+    judged = verdict.judge(place.chromosome.letters(letters), place)
+    drag = if judged == :recommended { some(@criteria.drag_at(at, scan, row)) } else { none }
+    @findings.push(Finding { verdict: judged, drag })
+  }
+}
+
+pub inline fn Examiner.status(edit self) -> Status {
+  claim if @criteria.has_findings(@letters, @findings) {
+    result == @criteria.wishes().status(@letters)
   }
 
-  if @limits.either_side is some(limit) {
-    @judge_sides(findings, :left, limit, edit passes.left, letters)
-    @judge_sides(findings, :right, limit, edit passes.right, letters)
-    for at in 0..findings.size {
-      if not (passes.left[at] or passes.right[at]) { return :too_long }
-    }
+  if @findings.any(each => each.verdict == :cultivated) { return :lacking }
+  limits = @criteria.limits
+  if limits.both_sides is some(limit) and @breaks(limit, needs_both: true) { return :too_long }
+  if limits.either_side is some(limit) and @breaks(limit, needs_both: false) { return :too_long }
+  if @findings.any(each => each.verdict == :unclear) { :unclear } else { :selected }
+}
+
+// Returns whether some target has too few sides that pass.
+inline fn Examiner.breaks(edit self, limit: Limit, needs_both: Bool) -> Bool {
+  @criteria.judge_sides(@findings, :left, limit, edit @passes.left, @letters)
+  @criteria.judge_sides(@findings, :right, limit, edit @passes.right, @letters)
+  for at, left in @passes.left {
+    right = @passes.right[at]
+    if not (if needs_both { left and right } else { left or right }) { return true }
   }
 
-  if findings.any(each => each.verdict == :unclear) { :unclear } else { :selected }
+  false
 }
 
 // A target passes if it isn't recommended, or if this side meets the limit. One that fills its room
@@ -197,7 +197,7 @@ inline fn Criteria.judge_sides(
   side: Side,
   limit: Limit,
   edit passes: [Bool],
-  letters: [u8],
+  letters: ProofOnly<List<u8>>,
 ) {
   require passes.size == @targets.size
   claim if @has_findings(letters, findings) {

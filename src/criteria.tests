@@ -4,16 +4,17 @@ import ./scan { Layout }
 // A row has nine letters for c, at 100 to 900, and then two for d.
 const map = List.filled_by(9, index => "c {100 * (index + 1)}\n").join("") + "d 350\nd 650"
 
-fn found(row: Str, regions: [Text]) -> List<Finding> {
+fn found(row: Str, targets: [Text]) -> List<Finding> {
   genome = samples.genome_of(map)
   layout = Layout(genome)
-  var scan = Scan(layout), findings = List<Finding>()
+  var scan = Scan(layout)
   expect scan.add(row)
   scan.find_lones()
   scan.find_runs(:cultivated)
-  Criteria(genome, target.parse_all(genome, regions), Limits {})
-    .examine(row, scan, 0, edit findings)
-  findings
+  criteria = Criteria(genome, target.parse_all(genome, targets), Limits {})
+  var examiner = Examiner(criteria)
+  examiner.examine(row, scan, 0)
+  examiner.findings
 }
 
 fn wild(left: Int, right: Int) -> Finding {
@@ -41,10 +42,11 @@ test "a target on another chromosome, or past a cultivated segment, stops nothin
   expect found("HHHAAAHHH" + "AA", ["c:200", "c:800"]) == [wild(100, 199), wild(199, 100)]
 }
 
-fn status_at(regions: [Text], limits: Limits, findings: [Finding]) -> Status {
+fn status_at(targets: [Text], limits: Limits, findings: [Finding]) -> Status {
   genome = samples.genome_of(map)
-  var passes = Passes(regions.size)
-  Criteria(genome, target.parse_all(genome, regions), limits).status(findings, edit passes, "")
+  criteria = Criteria(genome, target.parse_all(genome, targets), limits)
+  var examiner = Examiner { ..Examiner(criteria), findings }
+  examiner.status()
 }
 
 // No drag here is long enough to reach another target, or an end of the chromosome.
@@ -68,8 +70,8 @@ test "the status is the first that fits, at any target" {
   expect status(limits, [short, short]) == :selected
 }
 
-fn status_of(row: Str, regions: [Text], limits: Limits) -> Status {
-  status_at(regions, limits, found(row, regions))
+fn status_of(row: Str, targets: [Text], limits: Limits) -> Status {
+  status_at(targets, limits, found(row, targets))
 }
 
 test "a side that ends at the outermost tested position only meets a limit if that's cultivated" {

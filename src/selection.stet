@@ -2,7 +2,7 @@
 import cpu/simd512
 import ./batch { Batch }
 import ./blocks
-import ./criteria { Criteria, Finding, Passes, Status }
+import ./criteria { Criteria, Examiner, Finding, Status }
 import ./gauge { Gauge }
 import ./pieces { Piece }
 import ./ranking { Top }
@@ -134,8 +134,9 @@ simd fn Selector.enter_batch(self, text: [u8], edit batch: Batch, edit lines: Li
   claim lines.plants == before + plants and (if was_right { lines.are_right(self) })
 
   simd512.enable()
-  var findings = List<Finding>(), passes = Passes(@criteria.targets.size), line = Sheet(0)
+  var examiner = Examiner(@criteria), line = Sheet(0)
   for row, own in share.measure(@gauge, edit batch.scan) {
+    invariant identical(examiner.criteria, @criteria)
     invariant if was_right {
       @has_lines(lines.selected, lines.others, before + plants[..row])
     }
@@ -145,12 +146,12 @@ simd fn Selector.enter_batch(self, text: [u8], edit batch: Batch, edit lines: Li
     if not lines.selected.admits(own.least) { continue }
     Seedling { name_start, name_end, row_start } = batch.seedlings[row]
     letters = text[row_start..row_start + @gauge.layout.tested]
-    @criteria.examine(letters, batch.scan, row, edit findings)
-    status = @criteria.status(findings, edit passes, letters)
+    examiner.examine(letters, batch.scan, row)
+    status = examiner.status()
     if status != :selected and @top is not none { continue }
     line.clear()
     percentages = own.percentages(@gauge.genome.bases)
-    write_line(edit line, text[name_start..name_end], status, percentages, findings)
+    write_line(edit line, text[name_start..name_end], status, percentages, examiner.findings)
     prove plants[row] == Plant { name: text[name_start..name_end], letters: batch.scan.added[row] }
     prove status == @criteria.wishes().status(plants[row].letters)
     prove @criteria.wishes().line(plants[row]) == Line { least: own.least, text: line.text() } by {
