@@ -1,6 +1,5 @@
 // The command line, the map's file and the output.
 import cli
-import cores
 import io
 import system
 import ./criteria { Criteria, Limit, Limits }
@@ -8,12 +7,13 @@ import ./genome { Genome }
 import ./listing { Listing }
 import ./names { Roster }
 import ./population
-import ./ranking { Contest, Ranking, Top, lines_in_section }
+import ./ranking { Contest, Ranking }
 import ./seedlings { BadLine }
 import ./selection { Selector, Table }
 import ./sieve { Sieve }
 import ./source { Input, Source, with_input }
 import ./spares { Pile, Spares }
+import ./tables { Top }
 import ./target { Target }
 import ./window { Window }
 
@@ -36,13 +36,13 @@ data Rank {
 }
 
 data Select {
-  targets: Regions,     // a wild region to keep, as in rank; give one or more
-  both_sides: Limit?,   // allow at most N bases of drag on each side of every target
-  either_side: Limit?,  // ask for at most N on at least one side of every target
-  top: Top?,            // print only the best N that are selected
+  targets: TargetTexts,  // a wild region to keep, as in rank; give one or more
+  both_sides: Limit?,    // allow at most N bases of drag on each side of every target
+  either_side: Limit?,   // ask for at most N on at least one side of every target
+  top: Top?,             // print only the best N that are selected
 }
 
-type Regions = List<Text> where it.size > 0
+type TargetTexts = List<Text> where it.size > 0
 
 Command is cli.Cli
 Segments is cli.Cli { region as "--region REGION" }
@@ -79,9 +79,10 @@ fn refuse_if_empty(roster: Roster, file: Source) {
   if roster.is_empty() { fail BadInput { message: "{file.name} lists no seedlings" } }
 }
 
-// A piece's lines wait in memory for their turn, and can be several times its size.
+// A piece's listing waits in memory for its turn, and can be several times its size. So it's
+// smaller than a piece that's read for the table of `rank` or `select`.
 const listing_piece = 32 << 10
-const ranking_piece = 1 << 20
+const table_piece = 1 << 20
 
 fn list_segments(genome: Genome, file: Source, options: Segments) {
   shown = if options.region is some(text) {
@@ -120,7 +121,7 @@ fn read_entries(genome: Genome, take input: Input, contest: Contest) -> (Ranking
     population.fold(
       genome,
       input,
-      ranking_piece,
+      table_piece,
       Ranking(contest),
       (edit piece, edit roll) => contest.read_piece(edit piece, Latest.get(), edit roll),
       (edit so_far, take entries, _) => if so_far.add(contest, entries) is some(sieve) {
@@ -139,17 +140,7 @@ fn rank(genome: Genome, file: Source, place: Target, top: Top?) {
   refuse_if_empty(roster, file)
   sections = ranked.finish(contest)
   io.write_stdout(ranking.header)
-  cores.fold(
-    sections,
-    :in_order,
-    (),
-    section => ranked.write(contest, roster.groups, section, Spares.get()),
-    (_, take lines) => {
-      size = lines.size
-      spares.print(lines, size)
-    },
-  )
-
+  tables.print(sections, (section, take out) => ranked.write(contest, roster.groups, section, out))
   if not ranked.has_candidates() { Log.line("segfind: no seedling is recommended") }
 }
 
@@ -162,7 +153,7 @@ fn select(genome: Genome, file: Source, options: Select) {
     population.fold(
       genome,
       input,
-      ranking_piece,
+      table_piece,
       Table(),
       (edit piece, edit roll) => selector.read_piece(edit piece, edit roll),
       (edit so_far, take lines, _) => so_far.add(selector, lines),
@@ -172,20 +163,9 @@ fn select(genome: Genome, file: Source, options: Select) {
   refuse_if_empty(roster, file)
   table.finish(selector)
   io.write_stdout(selection.header(wanted.targets.size))
-  count = table.selected.size()
-  cores.fold(
-    List.filled_by(count.ceil_div(lines_in_section), number => number * lines_in_section),
-    :in_order,
-    (),
-    start => table.selected.write(start, min(start + lines_in_section, count), Spares.get()),
-    (_, take lines) => {
-      size = lines.size
-      spares.print(lines, size)
-    },
-  )
-
+  tables.print(table.sections(), ((start, end), take out) => table.selected.write(start, end, out))
   for lines in table.others { io.write_stdout(lines) }
-  if count == 0 { Log.line("segfind: no seedling is selected") }
+  if table.selected.size() == 0 { Log.line("segfind: no seedling is selected") }
 }
 
 fn run(command: Command) {

@@ -16,6 +16,7 @@ import ./rules/order { Entry, best, change_field, entries_of, entry_of, lines_of
 import ./seedlings { Roll, Seedling }
 import ./sheet { Sheet, cell_of, is_put, put, put_number, put_prefix }
 import ./sieve { Sieve }
+import ./tables { Top, lines_in_section }
 import ./target { Target }
 import ./verdict { Verdict, is_recommended }
 
@@ -23,8 +24,6 @@ part proofs/ranking
 
 pub const header =
   "rank\tseedling\tverdict\tdrag_max\tdrag_min\telsewhere_max\tleft_change\tright_change\n"
-
-pub type Top = Int where it >= 1
 
 // What's being asked for, and all that's prepared for it.
 pub type Contest { target: read Target, gauge: Gauge, format: Format, top: Top? }
@@ -286,10 +285,8 @@ pub fn Ranking.add(edit self, contest: Contest, take entries: Entries) -> Sieve?
 
 pub fn Ranking.has_candidates(self) -> Bool { @candidates.size() > 0 }
 
-// Some of the table's lines, which a core can write by itself.
+// Some of the ranked lines, or those of the other seedlings in one of the roster's groups.
 pub type Section = ranked(start: Size, end: Size) | set_aside(group: Size)
-
-pub const lines_in_section = 2048
 
 // Sorts the candidates, and returns the sections of a table of every seedling, or of just the `top`
 // best that are recommended.

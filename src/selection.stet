@@ -5,13 +5,13 @@ import ./blocks
 import ./criteria { Criteria, Examiner, Finding, Status }
 import ./gauge { Gauge }
 import ./pieces { Piece }
-import ./ranking { Top }
 import ./rules/choice { Line, Wishes, finding_fields, is_in_order, line_text, percentage_field }
 import ./rules/file { Plant }
 import ./seedlings { Roll, Seedling }
 import ./share
 import ./sheet { Cell, Sheet, cell_of, is_put, put, put_number, put_prefix }
 import ./shortlist { Shortlist }
+import ./tables { Top, lines_in_section }
 import ./verdict { Verdict }
 
 part proofs/selection
@@ -261,4 +261,13 @@ pub fn Table.finish(edit self, selector: Selector) {
   }
 
   @selected.keep_best(selector.top)
+}
+
+// Returns where each section of the selected seedlings' lines starts and ends.
+pub fn Table.sections(self) -> List<(Size, Size)> {
+  count = @selected.size()
+  List.filled_by(count.ceil_div(lines_in_section), number => {
+    start = number * lines_in_section
+    (start, min(start + lines_in_section, count))
+  })
 }

@@ -1,8 +1,8 @@
 // Keeps the selected seedlings' lines end to end, and puts them in order.
 import parallel
-import ./ranking { Top }
 import ./rules/choice { Line, is_in_order, ranked_text }
 import ./sheet { Sheet }
+import ./tables { Top }
 
 // A seedling's fewest cultivated copies, and where its line is. The line has no rank yet.
 type Key { least: u64, start: Size, end: Size }
