@@ -2,8 +2,8 @@ import sim
 import ./crosses
 import ./model
 import ./plain
+import ./region { Region }
 import ./samples { Repeat }
-import ./target { Region }
 
 fn listing_of(genome: Genome, text: [u8], region: Region? = none) -> Text {
   shown = region.map(only => Window.of_region(genome, only)) else Window.whole(genome)
@@ -87,21 +87,20 @@ test "names and positions may just fit their cells, or just not" {
   line = "{"s".repeat(each(32, 33))} {each("HAH", "AAH")}\n{each("", padding)}"
   expect listing_of(genome, line) == plain.listing(genome, plain.read(genome, line).seedlings)
   for to in [position - 1, Int.max_value()] {
-    expect_plain_listing(genome, line, target.parse_region(genome, "{chromosome}:3-{to}"))
+    expect_plain_listing(genome, line, region.parse(genome, "{chromosome}:3-{to}"))
   }
 }
 
 test "a region's ends may have more digits than any position" {
   genome = samples.genome_of("b 1\nc 1\nc 2\nd 1")
-  region = target.parse_region(genome, "c:{each(2, Int.max_value())}-{Int.max_value()}")
-  expect_plain_listing(genome, "s AHHA\n{padding}", region)
+  huge = region.parse(genome, "c:{each(2, Int.max_value())}-{Int.max_value()}")
+  expect_plain_listing(genome, "s AHHA\n{padding}", huge)
 }
 
 // The positions are 10, 20 and so on.
 fn listed_in(row: Str, range: Str) -> Text {
   genome = samples.genome_of(List.filled_by(row.size, index => "c {10 * index + 10}\n").join(""))
-  listing_of(genome, "s {row}\n{padding}", target.parse_region(genome, "c:{range}"))
-    .replace("\t", " ")
+  listing_of(genome, "s {row}\n{padding}", region.parse(genome, "c:{range}")).replace("\t", " ")
 }
 
 test "a change keeps its known positions and its counts, however little of it is in the region" {
@@ -131,7 +130,7 @@ test "every region of every short row has the plain scan's lines, cut to it" {
   ends = [0] + List.filled_by(2 * size, half => samples.position(half / 2) + half % 2)
   from = each(0..ends.size)
   to = each(from..ends.size)
-  expect_plain_listing(genome, rows, target.parse_region(genome, "c:{ends[from]}-{ends[to]}"))
+  expect_plain_listing(genome, rows, region.parse(genome, "c:{ends[from]}-{ends[to]}"))
 }
 
 test "so does any region of longer rows, on several chromosomes" (size: u8, count: u8) {
@@ -139,5 +138,5 @@ test "so does any region of longer rows, on several chromosomes" (size: u8, coun
     List.filled_by(1 + count % 3, number => samples.map_of("c{number}", 1 + Int(size))).join("")
   )
   rows = List.filled_by(6, at => "s{at} {crosses.any_letters(genome.tested)}\n").join("")
-  expect_plain_listing(genome, rows, target.parse_region(genome, crosses.any_region(genome)))
+  expect_plain_listing(genome, rows, region.parse(genome, crosses.any_region(genome)))
 }

@@ -8,6 +8,7 @@ import ./listing { Listing }
 import ./names { Roster }
 import ./population
 import ./ranking { Contest, Ranking }
+import ./region
 import ./seedlings { BadLine }
 import ./selection { Selector, Table }
 import ./sieve { Sieve }
@@ -86,7 +87,7 @@ const table_piece = 1 << 20
 
 fn list_segments(genome: Genome, file: Source, options: Segments) {
   shown = if options.region is some(text) {
-    Window.of_region(genome, target.parse_region(genome, text))
+    Window.of_region(genome, region.parse(genome, text))
   } else {
     Window.whole(genome)
   }
@@ -190,7 +191,8 @@ fn main() -> u8 {
   with Spares = Pile() { run(command) } catch e {
     return match e {
       BadInput(bad) => io.report(1, "segfind: {system.unquoted_line(bad.message)}")
-      target.Problem(problem) => io.report(2, "segfind: {problem.message(option)}")
+      region.Problem(problem) => io.report(2, "segfind: {problem.message(option)}")
+      target.Problem(problem) => io.report(2, "segfind: {problem.message}")
       io.Error { reason: :closed, .. } => closed_pipe
       io.Error(reason) => io.report(2, "segfind: {reason}")
     }

@@ -1061,12 +1061,12 @@ test "segments prints what the plain version does" (count: u8) with scenarios {
 test "so does segments with a region" (count: u8) with scenarios {
   cross = crosses.any_cross(count % 16)
   found = plain.read(cross.genome, cross.rows)
-  region = crosses.any_region(cross.genome)
-  lines = plain.listing(cross.genome, found.seedlings, target.parse_region(cross.genome, region))
+  text = crosses.any_region(cross.genome)
+  lines = plain.listing(cross.genome, found.seedlings, region.parse(cross.genome, text))
   with_tool(() => {
     write_file("map", cross.map)
     write_file("rows", cross.rows)
-    expect run_command("segments map rows --region {region}") == CommandResult {
+    expect run_command("segments map rows --region {text}") == CommandResult {
       exit_code: if found.complaint("rows") is none { 0 } else { 1 },
       stdout: listing.header + lines,
       stderr: found.complaint("rows") else "",

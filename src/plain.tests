@@ -6,7 +6,8 @@ import ./burden { Burden, Change }
 import ./crosses { Wishes }
 import ./genome { Chromosome, Genome }
 import ./model
-import ./target { Region, Target }
+import ./region { Region }
+import ./target { Target }
 
 pub data Seedling { name: Text, row: List<u8> }
 

@@ -1,5 +1,6 @@
 // The region that the breeder wants from the wild parent, and its place on the map.
-import ./genome { Chromosome, Genome, Position, parse_position }
+import ./genome { Chromosome, Genome, Position }
+import ./region { Region }
 
 pub type Target {
   pub readonly chromosome: Chromosome,
@@ -15,43 +16,19 @@ pub type Target {
       and (i >= @right) == (@chromosome.positions[i] >= @to)
   }
 
-pub type Problem = bad_form | backward | not_in_map | untested | overlap
-
-pub fn Problem.message(self, option: LogLine) -> LogLine {
-  match self {
-    :bad_form => "{option} has to be CHROMOSOME:POSITION or CHROMOSOME:FROM-TO"
-    :backward => "{option} ends before it starts"
-    :not_in_map => "{option} names a chromosome that isn't in the map"
-    :untested => "{option} has to lie within its chromosome's tested positions"
-    :overlap => "two targets overlap"
-  }
+pub table Problem | message: LogLine {
+  untested        | "--target has to lie within its chromosome's tested positions"
+  overlap         | "two targets overlap"
 }
 
 pub spec fn Target.is_on(self, genome: Genome) -> Bool {
   genome.chromosomes.get(@number) == @chromosome
 }
 
-// Some bases of the chromosome that has this index in the map. Both ends are part of it.
-pub data Region { number: Size, from: Position, to: Position } where from <= to
-
-// Reads a region such as "chr3:1500" or "chr3:1500-1900".
-pub fn parse_region(genome: Genome, text: Str) -> Region {
-  claim if succeeds { result.number < genome.chromosomes.size }
-
-  (name, some(range)) = text.cut_last(':') else fail Problem.bad_form
-  (start, end) = range.cut('-')
-  from = parse_position(start) else fail Problem.bad_form
-  to = parse_position(end else start) else fail Problem.bad_form
-  if from > to { fail Problem.backward }
-
-  number = genome.chromosomes.find_where(each => each.name == name) else fail Problem.not_in_map
-  Region { number, from, to }
-}
-
 pub fn parse(genome: Genome, text: Str) -> Target {
   claim if succeeds { result.is_on(genome) }
 
-  Region { number, from, to } = parse_region(genome, text)
+  Region { number, from, to } = region.parse(genome, text)
   locate(genome.chromosomes[number], number, from, to) else fail Problem.untested
 }
 

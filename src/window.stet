@@ -1,6 +1,6 @@
 // The part of each row that's listed.
 import ./genome { Genome, Position }
-import ./target { Region }
+import ./region { Region }
 
 // It has a row's letters in start..end, which may be none. Only a region's window has `from` and
 // `to`, where a segment that goes on past those letters is cut off. They're no greater than the

@@ -1,9 +1,8 @@
 import ./samples
-import ./target
 
 fn letters_in(text: Str) -> (Int, Int) {
   genome = samples.genome_of("1 5\nun:2 10\nun:2 20\nun:2 30\nun:2 40\n3 5")
-  window = Window.of_region(genome, target.parse_region(genome, text))
+  window = Window.of_region(genome, region.parse(genome, text))
   (window.start, window.end)
 }
 

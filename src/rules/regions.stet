@@ -2,7 +2,7 @@
 // letters, so these would catch a mistake there or in a Window.
 import ../proofs/regions { lone_is_flagged_from }
 import ../proofs/stretches { chromosome_starts_stretch }
-import ../target { Region }
+import ../region { Region }
 import ./lines { Page, chromosome_name, label, kind_name, position_field }
 import ./order { field }
 
