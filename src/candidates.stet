@@ -10,7 +10,7 @@ import ./blocks { bits_below }
 import ./burden { Measure }
 import ./genome { Genome }
 import ./rules/drag { Reach, widest_drag }
-import ./rules/order { Entry, entry_goes_at, ranked }
+import ./rules/rank_table { Entry, entry_goes_at, ranked }
 import ./sheet { Sheet }
 import ./target { Target }
 
@@ -281,7 +281,7 @@ pub simd fn Candidates.keep_best(edit self, target: Target, count: Size) {
   require count <= @size()
   claim @is_unsorted() and @format == old @format and @size() == count
   claim if (old self).is_unsorted() {
-    @listed(target) == order.best((old self).listed(target), count)
+    @listed(target) == rank_table.best((old self).listed(target), count)
   }
 
   @sort(target)

@@ -24,7 +24,7 @@ import ./rules/lines as rules {
   Page, chromosome_name, counts_in, counts_text, kind_name, label, last_member, next_stretch,
   page_of, position_field,
 }
-import ./rules/order { field }
+import ./rules/numbers { field }
 import ./rules/strand { Strand, starts_of }
 import ./scan {
   Layout, Scan, letter_is_in_chromosome, list_skips, list_starts_at, lists_bits, rows_are_apart,

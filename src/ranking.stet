@@ -12,7 +12,7 @@ import ./pieces { Piece }
 import ./proofs/top { is_full, limit_is_safe, piece_is_added, top_of_top }
 import ./rules/drag { amounts_of }
 import ./rules/file { Plant }
-import ./rules/order { Entry, best, change_field, entries_of, entry_of, lines_of, up_to }
+import ./rules/rank_table { Entry, best, change_field, entries_of, entry_of, lines_of, up_to }
 import ./seedlings { Roll, Seedling }
 import ./sheet { Sheet, cell_of, is_put, put, put_number, put_prefix }
 import ./sieve { Sieve }

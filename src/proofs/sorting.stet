@@ -313,7 +313,7 @@ proof fn sorted_keys_rank_entries(sorter: Sorter, before: [u64], after: [u64]) {
   require is_permutation(after, before), sorter.is_sorted(after)
   require every key in after { key <= sorter.offset.mask }
   claim is_permutation(sorter.entries(after), sorter.entries(before))
-  claim order.is_in_order(sorter.entries(after))
+  claim rank_table.is_in_order(sorter.entries(after))
   claim if rises(before) { sorter.entries(after) == ranked(sorter.entries(before)) }
 
   prove every j in 0..after.size {

@@ -1,5 +1,5 @@
 // Why the top doesn't change when the rest are dropped, or are never entered.
-import ../rules/order { Entry, best, is_in_order, ranked, start_of, up_to, with_entry }
+import ../rules/rank_table { Entry, best, is_in_order, ranked, start_of, up_to, with_entry }
 
 // The top is full, and none of it has more drag than the limit.
 pub spec fn is_full(table: [Entry], top: Int?, limit: Int) -> Bool {

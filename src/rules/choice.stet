@@ -4,9 +4,9 @@ import ../genome { Genome }
 import ../target { Target }
 import ../verdict { Verdict, is_cultivated, is_recommended }
 import ./copies { copies_of }
-import ./file { Plant }
-import ./order { field }
 import ./drag { position_at, reach_in }
+import ./file { Plant }
+import ./numbers { field }
 import ./strand { Strand, starts_of }
 
 pub spec data Wishes { genome: Genome, targets: [Target], limits: Limits }

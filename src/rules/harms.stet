@@ -9,7 +9,7 @@ import ./choice { Wishes, percentages, room_around }
 import ./copies { copies_at, copies_before, copies_of, copies_up_to }
 import ./drag { amounts_of, position_at, reach_in }
 import ./file { Plant }
-import ./order { best, entries_of, entry_of, ranked }
+import ./rank_table { best, entries_of, entry_of, ranked }
 import ./strand { Strand, starts_of }
 
 // No line is made up, or has another plant's name or amounts.

@@ -1,10 +1,10 @@
 // The lines that `segments` prints, by the plain scan. Only claims use this.
 import ../genome { Genome }
+import ../proofs/stretches { stretch_is_plain }
 import ../window { Window }
 import ./file { Plant }
-import ./order { field }
+import ./numbers { field }
 import ./strand { Strand, starts_of }
-import ../proofs/stretches { stretch_is_plain }
 
 pub spec fn listing_of(genome: Genome, window: Window, plants: [Plant]) -> [u8] {
   last = plants.last() else return []

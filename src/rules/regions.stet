@@ -4,7 +4,7 @@ import ../proofs/regions { lone_is_flagged_from }
 import ../proofs/stretches { chromosome_starts_stretch }
 import ../region { Region }
 import ./lines { Page, chromosome_name, label, kind_name, position_field }
-import ./order { field }
+import ./numbers { field }
 
 // The line from letter `first` to letter `last` of a chromosome is listed exactly when it shares a
 // base with the region. Unless it's a change, it's then cut to the region, and counts just the

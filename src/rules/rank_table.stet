@@ -1,9 +1,10 @@
-// The order of the table. Only claims use this.
+// The ranked lines of `rank`'s table, and their order. Only claims use this.
 import ../genome { Genome }
 import ../target { Target }
 import ../verdict { is_recommended }
 import ./drag { Amounts, amounts_of }
 import ./file { Plant }
+import ./numbers { field }
 
 // A recommended seedling's line of the table.
 pub spec data Entry { name: [u8], amounts: Amounts }
@@ -89,8 +90,6 @@ pub spec fn Entry.line(self, rank: Int) -> [u8] {
     + change_field(left, '\t')
     + change_field(right, '\n')
 }
-
-pub spec fn field(number: Int, then: u8) -> [u8] { signed_decimal(number) + [then] }
 
 pub spec fn change_field(change: (Int, Int)?, then: u8) -> [u8] {
   if change is some((after, before)) {
