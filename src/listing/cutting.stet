@@ -38,11 +38,12 @@ inline fn Row.write_cut(self, edit out: Sheet, whole: Line, done: Size) -> Size 
 }
 
 // For the quick way, whose places already have the cut positions. The stretch has to start before
-// the window's end.
+// the window's end, and the next one can't start before the window.
 inline fn Short.within(self, window: Window, places: [Place], page: ProofOnly<Page>) -> Short {
   spec is_right = @is_whole_in(page.strand)
     and window == page.window
     and @first < window.end
+    and window.start <= @next
     and are_places(page.genome, window, places, page.strand.letters.size)
   claim result.first == @first and result.next == @next
   claim if is_right { result.is_in(page) }

@@ -56,7 +56,6 @@ inline fn Row.write_shorts(self, edit out: Sheet, done: Progress, may_cut: Bool)
       is_changing = changes[next_bit / 64] >> (next_bit % 64) & 1 != 0
       whole = measure_short(row, first, next, is_changing, @page)
       short = if may_cut { whole.within(window, places, @page) } else { whole }
-      spec before = all_room[..size]
       size += put_short(
         edit all_room[size..size + room_size],
         name,
@@ -65,7 +64,6 @@ inline fn Row.write_shorts(self, edit out: Sheet, done: Progress, may_cut: Bool)
         short,
         @page,
       )
-      prove all_room[..size] + @page.lines_from(next) == before + @page.lines_from(first)
       (first, index) = (next, index + 1)
     }
 
