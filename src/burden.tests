@@ -11,7 +11,7 @@ fn measured(genome: Genome, row: Str, place: Target) -> Burden {
 
 // The row has two letters for b, and then seven for c, whose fourth is at the target.
 fn at_400(row: Str) -> Burden {
-  map = "b 1\nb 1000\n" + List.filled_by(7, index => "c {100 * (index + 1)}\n").join("")
+  map = "b 1\nb 1000\n" + samples.even_map("c", 7, 100)
   genome = samples.genome_of(map)
   measured(genome, row, target.parse(genome, "c:400"))
 }

@@ -2,7 +2,7 @@ import ./samples
 import ./scan { Layout }
 
 // A row has nine letters for c, at 100 to 900, and then two for d.
-const map = List.filled_by(9, index => "c {100 * (index + 1)}\n").join("") + "d 350\nd 650"
+const map = samples.even_map("c", 9, 100) + "d 350\nd 650"
 
 fn found(row: Str, targets: [Text]) -> List<Finding> {
   genome = samples.genome_of(map)

@@ -36,7 +36,7 @@ test "each chromosome is scanned by itself" {
 }
 
 test "a listing has segments, changes, lone letters and unknown ends" {
-  map = List.filled_by(13, index => "c {index + 1}\n").join("") + "d 7\nd 9"
+  map = samples.even_map("c", 13, 1) + "d 7\nd 9"
   expect listed(map, "-AAB-AA-HAHH---") == """
     s c unknown 1 1 0 1 0
     s c cultivated 2 7 4 1 1
@@ -99,7 +99,7 @@ test "a region's ends may have more digits than any position" {
 
 // The positions are 10, 20 and so on.
 fn listed_in(row: Str, range: Str) -> Text {
-  genome = samples.genome_of(List.filled_by(row.size, index => "c {10 * index + 10}\n").join(""))
+  genome = samples.genome_of(samples.even_map("c", row.size, 10))
   listing_of(genome, "s {row}\n{padding}", region.parse(genome, "c:{range}")).replace("\t", " ")
 }
 

@@ -4,6 +4,7 @@ import sim
 import server/scenarios { CommandResult, main_host, run_command, write_file }
 import ./crosses
 import ./plain
+import ./samples { even_map }
 
 const map = "c 10\nc 20\nc 30\nc 40\nc 50\nd 10\nd 20\n"
 const eight_positions = even_map("c", 6, 100) + "d 10\nd 110\n"
@@ -14,10 +15,6 @@ fn with_tool(scene: fn()) {
 
 // Tables are written here with spaces, and printed with tabs.
 fn tabbed(lines: Str) -> Text { lines.replace(" ", "\t") + "\n" }
-
-fn even_map(chromosome: Str, size: Size, step: Int) -> Text {
-  List.filled_by(size, index => "{chromosome} {step * (index + 1)}\n").join("")
-}
 
 test "segments reads a file or standard input, with any line ending" with scenarios {
   rows = each("a AAAHHAA\nb -------\n", "a AAAHHAA\r\n\r\nb -------")
@@ -149,14 +146,15 @@ test "a missing file or operand exits with 2" with scenarios {
 
 const small_map = even_map("chr1", 10, 1000) + even_map("chr2", 4, 1000)
 
-// Runs segments on a file and on standard input, which have to print the same.
-fn listed(rows: Str, options: Str) -> CommandResult {
+// Runs a command on a file and on standard input, which have to agree apart from the file's name.
+fn run_both_ways(command: Str, map_text: Str, rows: Str, options: Str) -> CommandResult {
   var ran = CommandResult {}
   with_tool(() => {
-    write_file("map", small_map)
+    write_file("map", map_text)
     write_file("rows", rows)
-    ran = run_command("segments map rows {options}")
-    expect run_command("segments map - {options}", input: rows).stdout == ran.stdout
+    ran = run_command("{command} map rows {options}")
+    expect run_command("{command} map - {options}", input: rows)
+      == CommandResult { ..ran, stderr: ran.stderr.replace("segfind: rows", "segfind: -") }
   })
 
   ran
@@ -175,7 +173,7 @@ test "a region cuts the segments at its ends, and leaves out the other lines" wi
     p2 chr1 cultivated 6000 8500 3 0 0
     p3 chr1 cultivated 1500 8500 7 0 0
     """
-  expect listed(rows, "--region chr1:1500-8500")
+  expect run_both_ways("segments", small_map, rows, "--region chr1:1500-8500")
     == CommandResult { stdout: listing.header + tabbed(lines) }
 }
 
@@ -186,7 +184,7 @@ test "a letter at a region's end is still lone" with scenarios {
     p1 chr1 lone-both 2000 2000 - - -
     p2 chr1 both 2000 6000 4 1 0
     """
-  expect listed(rows, "--region chr1:2000-6000")
+  expect run_both_ways("segments", small_map, rows, "--region chr1:2000-6000")
     == CommandResult { stdout: listing.header + tabbed(lines) }
 }
 
@@ -198,7 +196,7 @@ test "a region may be one position" with scenarios {
     p2 chr1 wild 4000 4000 1 0 0
     p3 chr1 both 4000 4000 0 1 0
     """
-  expect listed(rows, "--region chr1:4000")
+  expect run_both_ways("segments", small_map, rows, "--region chr1:4000")
     == CommandResult { stdout: listing.header + tabbed(lines) }
 }
 
@@ -213,7 +211,7 @@ test "a region may reach past its chromosome's tested positions" with scenarios 
     p3 chr2 wild 2000 3000 2 0 0
     p3 chr2 unknown 4000 4000 0 1 0
     """
-  expect listed(rows, "--region chr2:0-99999")
+  expect run_both_ways("segments", small_map, rows, "--region chr2:0-99999")
     == CommandResult { stdout: listing.header + tabbed(lines) }
 }
 
@@ -223,7 +221,7 @@ test "a region may have no tested position" with scenarios {
     p1 chr1 unknown 2200 2800 0 0 0
     p3 chr1 cultivated 2200 2800 0 0 0
     """
-  expect listed(rows, "--region chr1:2200-2800")
+  expect run_both_ways("segments", small_map, rows, "--region chr1:2200-2800")
     == CommandResult { stdout: listing.header + tabbed(lines) }
 }
 
@@ -257,9 +255,9 @@ test "a region cuts lines that have long names and huge positions" with scenario
 }
 
 test "a region with no lines isn't a mistake, but input with no seedlings is" with scenarios {
-  expect listed("p1 AAAHHHHAAAAAHH\n", "--region chr2:5000-6000")
+  expect run_both_ways("segments", small_map, "p1 AAAHHHHAAAAAHH\n", "--region chr2:5000-6000")
     == CommandResult { stdout: listing.header }
-  expect listed("", "--region chr2:5000-6000") == CommandResult {
+  expect run_both_ways("segments", small_map, "", "--region chr2:5000-6000") == CommandResult {
     exit_code: 1,
     stdout: listing.header,
     stderr: "segfind: rows lists no seedlings\n",
@@ -267,7 +265,12 @@ test "a region with no lines isn't a mistake, but input with no seedlings is" wi
 }
 
 test "a bad letter outside the region still ends the listing" with scenarios {
-  expect listed("p1 AAAHHHHAAAAAHH\np2 AAAAAAAAAAAANA\n", "--region chr1:4500-6500")
+  expect run_both_ways(
+    "segments",
+    small_map,
+    "p1 AAAHHHHAAAAAHH\np2 AAAAAAAAAAAANA\n",
+    "--region chr1:4500-6500",
+  )
     == CommandResult {
       exit_code: 1,
       stdout: listing.header + tabbed("p1 chr1 both 4500 6500 2 0 0"),
@@ -284,7 +287,7 @@ test "a wrong or repeated region exits with 2, and lists nothing" with scenarios
     ("--region", "--region"),
     ("--region chr1:1000 --region chr1:1000", "--region was given twice"),
   )
-  ran = listed("p1 AAAHHHHAAAAAHH\n", options)
+  ran = run_both_ways("segments", small_map, "p1 AAAHHHHAAAAAHH\n", options)
   expect ran.exit_code == 2 and ran.stdout == "" and ran.stderr.contains(complaint)
 }
 
@@ -536,19 +539,6 @@ fn select_header(targets: Size) -> Text {
   tabbed("rank seedling status cultivated_min cultivated_max{columns.join("")}")
 }
 
-// Runs select on a file and on standard input, which have to agree.
-fn selected(map_text: Str, rows: Str, options: Str) -> CommandResult {
-  var ran = CommandResult {}
-  with_tool(() => {
-    write_file("map", map_text)
-    write_file("rows", rows)
-    ran = run_command("select map rows {options}")
-    expect run_command("select map - {options}", input: rows) == ran
-  })
-
-  ran
-}
-
 test "select puts the most cultivated first, and gives everyone's shares" with scenarios {
   rows = """
     none AAAAAAAAAAAA
@@ -570,7 +560,7 @@ test "select puts the most cultivated first, and gives everyone's shares" with s
     - none lacking 100.00 100.00 cultivated - -
     - blank unclear 0.00 100.00 unclear - -
     """
-  expect selected(two_chromosomes, rows, "--target chr1:200-300")
+  expect run_both_ways("select", two_chromosomes, rows, "--target chr1:200-300")
     == CommandResult { stdout: select_header(1) + tabbed(lines) }
 }
 
@@ -593,8 +583,12 @@ test "select holds the drag to both limits" with scenarios {
     - stray too-long 55.00 64.90 recommended 99 500
     - gap too-long 75.05 89.95 recommended 199 199
     """
-  expect selected(one_chromosome, rows, "--target chr1:400-500 --both-sides 299 --either-side 99")
-    == CommandResult { stdout: select_header(1) + tabbed(lines) }
+  expect run_both_ways(
+    "select",
+    one_chromosome,
+    rows,
+    "--target chr1:400-500 --both-sides 299 --either-side 99",
+  ) == CommandResult { stdout: select_header(1) + tabbed(lines) }
 }
 
 test "select gives the first status that fits any target" with scenarios {
@@ -616,8 +610,12 @@ test "select gives the first status that fits any target" with scenarios {
     - p5 too-long 65.10 79.90 recommended 198 200 recommended 149 149
     - p7 too-long 55.15 69.90 recommended 198 200 recommended 248 249
     """
-  expect selected(two_chromosomes, rows, "--target chr2:200 --target chr1:250 --both-sides 200")
-    == CommandResult { stdout: select_header(2) + tabbed(lines) }
+  expect run_both_ways(
+    "select",
+    two_chromosomes,
+    rows,
+    "--target chr2:200 --target chr1:250 --both-sides 200",
+  ) == CommandResult { stdout: select_header(2) + tabbed(lines) }
 }
 
 test "select stops a side short of the next target" with scenarios {
@@ -633,7 +631,7 @@ test "select stops a side short of the next target" with scenarios {
     3 joined selected 55.10 64.95 recommended 499 99 recommended 198 499
     - one unclear 55.00 59.95 unclear - - recommended 99 499
     """
-  expect selected(one_chromosome, rows, "--target chr1:700-800 --target chr1:200")
+  expect run_both_ways("select", one_chromosome, rows, "--target chr1:700-800 --target chr1:200")
     == CommandResult { stdout: select_header(2) + tabbed(lines) }
 }
 
@@ -654,8 +652,12 @@ test "a side that faces a target only meets a limit if that one's far side does"
     - p5 unclear 22.72 77.28 recommended 5000 999 unclear - -
     - p6 too-long 50.00 50.00 recommended 5000 999 recommended 999 5000
     """
-  expect selected(twelve_positions, rows, "--target c:6000 --target c:7000 --either-side 1000")
-    == CommandResult { stdout: select_header(2) + tabbed(lines) }
+  expect run_both_ways(
+    "select",
+    twelve_positions,
+    rows,
+    "--target c:6000 --target c:7000 --either-side 1000",
+  ) == CommandResult { stdout: select_header(2) + tabbed(lines) }
 }
 
 test "that holds along several targets, in whatever order they're given" with scenarios {
@@ -673,7 +675,8 @@ test "that holds along several targets, in whatever order they're given" with sc
     - p2 too-long 59.09 63.64 recommended 3999 3000 recommended 999 999 recommended 999 3999
     - p5 too-long 54.54 63.64 recommended 1999 3000 recommended 3000 999 recommended 999 999
     """
-  expect selected(
+  expect run_both_ways(
+    "select",
     twelve_positions,
     rows,
     "--target c:9000 --target c:4000 --target c:5000 --either-side 1000",
@@ -693,7 +696,8 @@ test "each limit is followed from target to target by itself" with scenarios {
     - p3 too-long 72.73 81.82 recommended 1999 1999 recommended 1999 1999
     - p4 too-long 68.18 72.73 recommended 4000 1999 recommended 1999 999
     """
-  expect selected(
+  expect run_both_ways(
+    "select",
     twelve_positions,
     rows,
     "--target c:5000 --target c:7000 --both-sides 3000 --either-side 1000",
@@ -710,7 +714,7 @@ test "adjacent targets have no drag between them, and are held to the limits" wi
     - none lacking 85.73 92.80 cultivated - - cultivated - -
     """
   options = "--target c:401-500 --target c:400 --both-sides 199 --either-side 99"
-  expect selected(even_map("c", 8, 100), rows, options)
+  expect run_both_ways("select", even_map("c", 8, 100), rows, options)
     == CommandResult { stdout: select_header(2) + tabbed(lines) }
 }
 
@@ -729,8 +733,12 @@ test "a side that runs out of tested positions meets no limit" with scenarios {
     - p3 too-long 50.01 73.75 recommended 2000 1999
     - p5 too-long 26.26 97.49 recommended 2000 1999
     """
-  expect selected("c 3000\nc 4900\nc 5100\nc 7000", rows, "--target c:5000 --both-sides 3000")
-    == CommandResult { stdout: select_header(1) + tabbed(lines) }
+  expect run_both_ways(
+    "select",
+    "c 3000\nc 4900\nc 5100\nc 7000",
+    rows,
+    "--target c:5000 --both-sides 3000",
+  ) == CommandResult { stdout: select_header(1) + tabbed(lines) }
 }
 
 test "a target at a chromosome's end can't meet a limit on that side" with scenarios {
@@ -742,10 +750,11 @@ test "a target at a chromosome's end can't meet a limit on that side" with scena
     - p1 too-long 50.00 50.00 recommended 0 11000
     - p2 too-long 90.90 95.46 recommended 0 1999
     """
-  expect selected(twelve_positions, rows, "--target c:1000 --either-side 0") == CommandResult {
-    stdout: select_header(1) + tabbed(lines),
-    stderr: "segfind: no seedling is selected\n",
-  }
+  expect run_both_ways("select", twelve_positions, rows, "--target c:1000 --either-side 0")
+    == CommandResult {
+      stdout: select_header(1) + tabbed(lines),
+      stderr: "segfind: no seedling is selected\n",
+    }
 }
 
 test "it can on its other side" with scenarios {
@@ -757,8 +766,12 @@ test "it can on its other side" with scenarios {
   lines = """
     1 p2 selected 90.90 95.46 recommended 0 1999
     """
-  expect selected(twelve_positions, rows, "--target c:1000 --either-side 2000 --top 5")
-    == CommandResult { stdout: select_header(1) + tabbed(lines) }
+  expect run_both_ways(
+    "select",
+    twelve_positions,
+    rows,
+    "--target c:1000 --either-side 2000 --top 5",
+  ) == CommandResult { stdout: select_header(1) + tabbed(lines) }
 }
 
 test "without limits, a drag needn't be seen to end" with scenarios {
@@ -770,7 +783,7 @@ test "without limits, a drag needn't be seen to end" with scenarios {
     1 p2 selected 90.90 95.46 recommended 0 999 recommended 999 999
     2 p1 selected 50.00 50.00 recommended 0 999 recommended 999 10000
     """
-  expect selected(twelve_positions, rows, "--target c:1000 --target c:2000")
+  expect run_both_ways("select", twelve_positions, rows, "--target c:1000 --target c:2000")
     == CommandResult { stdout: select_header(2) + tabbed(lines) }
 }
 
@@ -785,10 +798,11 @@ test "select says so if no seedling is selected" with scenarios {
     - p2 unclear 100.00 100.00 unclear - -
     - p3 lacking 55.10 69.95 cultivated - -
     """
-  expect selected(two_chromosomes, rows, "--target chr1:200 --either-side 0") == CommandResult {
-    stdout: select_header(1) + tabbed(lines),
-    stderr: "segfind: no seedling is selected\n",
-  }
+  expect run_both_ways("select", two_chromosomes, rows, "--target chr1:200 --either-side 0")
+    == CommandResult {
+      stdout: select_header(1) + tabbed(lines),
+      stderr: "segfind: no seedling is selected\n",
+    }
 }
 
 test "select goes by the least share before it's rounded" with scenarios {
@@ -807,17 +821,18 @@ test "select goes by the least share before it's rounded" with scenarios {
     3 d selected 99.95 99.99 recommended 998 999
     4 b selected 99.95 99.99 recommended 998 999
     """
-  expect selected(map_text, rows, "--target chr1:1000-2000 --top 4")
+  expect run_both_ways("select", map_text, rows, "--target chr1:1000-2000 --top 4")
     == CommandResult { stdout: select_header(1) + tabbed(lines) }
 }
 
 test "only selected seedlings fill the top" with scenarios {
   rows = "none AAAAAAA\nlone AAHAAAA\nlong AHHHAAA\nshort AAHHABB"
-  expect selected(map, rows, "--target c:30 --either-side 9 --top 3") == CommandResult {
-    stdout: select_header(1) + tabbed("1 short selected 50.96 68.27 recommended 9 19"),
-  }
+  expect run_both_ways("select", map, rows, "--target c:30 --either-side 9 --top 3")
+    == CommandResult {
+      stdout: select_header(1) + tabbed("1 short selected 50.96 68.27 recommended 9 19"),
+    }
 
-  expect selected(map, rows, "--target c:30 --either-side 8 --top 3")
+  expect run_both_ways("select", map, rows, "--target c:30 --either-side 8 --top 3")
     == CommandResult { stdout: select_header(1), stderr: "segfind: no seedling is selected\n" }
 }
 
@@ -832,12 +847,17 @@ test "select prints nothing if a later row is bad, even one that couldn't be sel
 
 test "select refuses targets that overlap" with scenarios {
   options = "--target chr1:300-400 --target chr2:300 --target chr1:100-300"
-  expect selected(two_chromosomes, "p1 AAAAAAAHHHHH", options)
+  expect run_both_ways("select", two_chromosomes, "p1 AAAAAAAHHHHH", options)
     == CommandResult { exit_code: 2, stderr: "segfind: two targets overlap\n" }
 }
 
 test "select refuses a target that ends past the tested positions" with scenarios {
-  expect selected(eight_positions, "p1 AAHHAAHH\n", "--target c:300 --target d:100-111")
+  expect run_both_ways(
+    "select",
+    eight_positions,
+    "p1 AAHHAAHH\n",
+    "--target c:300 --target d:100-111",
+  )
     == CommandResult {
       exit_code: 2,
       stderr: "segfind: --target has to lie within its chromosome's tested positions\n",
@@ -855,7 +875,7 @@ test "select refuses a wrong or repeated option" with scenarios {
     ("--target c:30 --both-sides 5 --both-sides 5", "--both-sides was given twice"),
     ("--either-side 5 --target c:30 --either-side 6", "--either-side was given twice"),
   )
-  ran = selected(map, "a HHHHHHH", options)
+  ran = run_both_ways("select", map, "a HHHHHHH", options)
   expect ran.exit_code == 2 and ran.stdout == "" and ran.stderr.contains(complaint)
 }
 
@@ -914,22 +934,15 @@ test "a file that changes is read as it was or as it is, or else refused" with s
       run_command(command)
     })
 
-    for operation in 1..=most_file_operations {
-      write_file(path, padded(before, width))
-      (ran, change) = sim.pause_at_file_operation(
-        operation,
-        1m,
-        () => run_command(command),
-        _ => {
-          if is_in_place {
-            write_file(path, padded(after, width))
-          } else {
-            replace_file("./{path}", padded(after, width))
-          }
-        },
-      )
+    runs = runs_with_change(command, path, padded(before, width), () => {
+      if is_in_place {
+        write_file(path, padded(after, width))
+      } else {
+        replace_file("./{path}", padded(after, width))
+      }
+    })
 
-      if change is none { return }
+    for ran in runs {
       if is_in_place and ran.exit_code == 2 {
         expect ran.stderr == changed(path).stderr
         expect ran.stdout == "" or command.starts_with("segments")
@@ -937,30 +950,39 @@ test "a file that changes is read as it was or as it is, or else refused" with s
         expect ran == answers[0] or ran == answers[1]
       }
     }
-
-    panic("some file operations were left out")
   })
 }
 
-// Runs the command once for each of its file operations, with the file rewritten just before that.
-// Returns how the runs ended, in order and without repeats. A listing that's refused is left out.
-fn endings(command: Str, path: Str, before: [u8], after: [u8]) -> List<CommandResult> {
-  var found = List<CommandResult>()
+// Runs the command once for each of its file operations, and calls `change` just before that one.
+// The file at `path` starts as `before` each time.
+fn runs_with_change(
+  command: Str,
+  path: Str,
+  before: [u8],
+  change: concurrent fn(),
+) -> List<CommandResult> {
+  var runs = List<CommandResult>()
   for operation in 1..=most_file_operations {
     write_file(path, before)
-    var (ran, change) = sim.pause_at_file_operation(
-      operation,
-      1m,
-      () => run_command(command),
-      _ => write_file(path, after),
-    )
-
-    if change is none { return found }
-    if ran.exit_code == 2 and command.starts_with("segments") { ran.stdout = "" }
-    if found.last() != ran { found.push(ran) }
+    (ran, pause) =
+      sim.pause_at_file_operation(operation, 1m, () => run_command(command), _ => change())
+    if pause is none { return runs }
+    runs.push(ran)
   }
 
   panic("some file operations were left out")
+}
+
+// Returns how the runs end when the file is rewritten, in order and without repeats. A listing
+// that's refused is left out.
+fn endings(command: Str, path: Str, before: [u8], after: [u8]) -> List<CommandResult> {
+  var runs = runs_with_change(command, path, before, () => write_file(path, after))
+  for edit ran in runs {
+    if ran.exit_code == 2 and command.starts_with("segments") { ran.stdout = "" }
+  }
+
+  runs.dedup()
+  runs
 }
 
 fn changed(path: Str) -> CommandResult {

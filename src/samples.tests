@@ -41,6 +41,11 @@ pub fn genome_of(map: Str) -> Genome {
   genome
 }
 
+// Returns the lines of a map for one chromosome, with positions at `step`, twice that and so on.
+pub fn even_map(chromosome: Str, size: Size, step: Int) -> Text {
+  List.filled_by(size, index => "{chromosome} {step * (index + 1)}\n").join("")
+}
+
 // Returns the lines of a map for one chromosome, with uneven gaps between its positions.
 pub fn map_of(chromosome: Str, size: Size) -> Text {
   List.filled_by(size, index => "{chromosome} {position(index)}\n").join("")
