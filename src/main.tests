@@ -1,20 +1,51 @@
-// These tests run the real main on a simulated machine.
-import io
-import sim
-import server/scenarios { CommandResult, main_host, run_command, write_file }
+// Runs the real main on a simulated machine, for the tests in end_to_end/.
+import server/scenarios { CommandResult, run_command, write_file }
 import ./crosses
 import ./plain
 import ./samples { even_map }
 
-const map = "c 10\nc 20\nc 30\nc 40\nc 50\nd 10\nd 20\n"
-const eight_positions = even_map("c", 6, 100) + "d 10\nd 110\n"
+pub const map = "c 10\nc 20\nc 30\nc 40\nc 50\nd 10\nd 20\n"
+pub const eight_positions = even_map("c", 6, 100) + "d 10\nd 110\n"
 
-fn with_tool(scene: fn()) {
-  scenarios.run(main, autostart: false, files: [("map", map)], scene)
+// A file of these is long enough to be read in ranges, and to be listed in several pieces.
+pub const many_blank_lines = "{" ".repeat(999)}\n".repeat(70)
+
+pub const rank_header =
+  "rank seedling verdict drag_max drag_min elsewhere_max left_change right_change"
+
+pub fn select_header(targets: Size) -> Text {
+  columns = List.filled_by(targets, at => " verdict_{at + 1} left_{at + 1} right_{at + 1}")
+  tabbed("rank seedling status cultivated_min cultivated_max{columns.join("")}")
 }
 
 // Tables are written here with spaces, and printed with tabs.
-fn tabbed(lines: Str) -> Text { lines.replace(" ", "\t") + "\n" }
+pub fn tabbed(lines: Str) -> Text { lines.replace(" ", "\t") + "\n" }
+
+pub fn with_tool(scene: fn()) {
+  scenarios.run(main, autostart: false, files: [("map", map)], scene)
+}
+
+// Runs a command on a file and on standard input, which have to agree apart from the file's name.
+pub fn run_both_ways(command: Str, map_text: Str, rows: Str, options: Str) -> CommandResult {
+  var ran = CommandResult {}
+  with_tool(() => {
+    write_file("map", map_text)
+    write_file("rows", rows)
+    ran = run_command("{command} map rows {options}")
+    expect run_command("{command} map - {options}", input: rows)
+      == CommandResult { ..ran, stderr: ran.stderr.replace("segfind: rows", "segfind: -") }
+  })
+
+  ran
+}
+
+// Changes one byte, or cuts the text off there.
+pub fn damaged(text: Str, at: u8, new_byte: u8?) -> List<u8> {
+  var bytes = copy text.bytes
+  index = Int(at) % bytes.size
+  if new_byte is some(byte) { bytes[index] = byte } else { bytes.truncate(index) }
+  bytes
+}
 
 test "segments reads a file or standard input, with any line ending" with scenarios {
   rows = each("a AAAHHAA\nb -------\n", "a AAAHHAA\r\n\r\nb -------")
@@ -34,131 +65,7 @@ test "segments reads a file or standard input, with any line ending" with scenar
   })
 }
 
-test "files may be untidy, and names are taken just as they're written" with scenarios {
-  rows = "\u{feff}#12\tAAHHAAHH\r\n\r\n  P1   AAHHAAAA \r\np1 AABBAAAA\n \t\n"
-    + "tomate-ü AHH-AAAA\nq AAHAAAAA"
-  lines = tabbed("""
-    1 P1 recommended 298 100 0 200-300 400-500
-    2 p1 recommended 298 100 0 200-300 400-500
-    3 #12 recommended 298 100 101 200-300 400-500
-    4 tomate-ü recommended 398 100 0 100-200 300-500
-    - q unclear - - - - -
-    """)
-  with_tool(() => {
-    write_file(
-      "map",
-      "\u{feff}{even_map("c", 6, 100).replace("\n", "\r\n")}\r\n d\t10\r\nd 110\r\n",
-    )
-    write_file("rows", rows)
-    expect run_command("rank map rows --target c:300")
-      == CommandResult { stdout: tabbed(rank_header) + lines }
-  })
-}
-
-test "a bad row ends the listing, with its line number" with scenarios {
-  (rows, message) = each(
-    ("\na AAA", "the row has 3 letters, but the map needs 7"),
-    ("\na AAAAAAN", "letter 7 isn't A, B, H or -"),
-  )
-  with_tool(() => {
-    write_file("rows", rows)
-    expect run_command("segments map rows") == CommandResult {
-      exit_code: 1,
-      stdout: listing.header,
-      stderr: "segfind: rows, line 2: {message}\n",
-    }
-  })
-}
-
-test "a repeated name ends the listing after the rows before it" with scenarios {
-  lines = tabbed("""
-    p1 c cultivated 100 200 2 0 0
-    p1 c change 200 300 0 0 0
-    p1 c both 300 400 2 0 0
-    p1 c change 400 500 0 0 0
-    p1 c cultivated 500 600 2 0 0
-    p1 d both 10 110 2 0 0
-    p2 c unknown 100 200 0 2 0
-    p2 c wild 300 600 4 0 0
-    p2 d unknown 10 10 0 1 0
-    p2 d cultivated 110 110 1 0 0
-    """)
-  with_tool(() => {
-    write_file("map", eight_positions)
-    write_file("rows", "p1 AAHHAAHH\np2 --BBBB-A\n\np1 AAAAAAAA\np3 AAAAAAAA\n")
-    expect run_command("segments map rows") == CommandResult {
-      exit_code: 1,
-      stdout: listing.header + lines,
-      stderr: "segfind: rows, line 4: there's already a seedling named p1\n",
-    }
-  })
-}
-
-test "of two rows with the wrong length, the first is reported" with scenarios {
-  input = "p1 AAHHAAAA\np2 AAAAAAAAA\np3 AAHHAAA\n"
-  with_tool(() => {
-    write_file("map", eight_positions)
-    expect run_command("select map - --target c:300 --top 1", input: input) == CommandResult {
-      exit_code: 1,
-      stderr: "segfind: -, line 2: the row has 9 letters, but the map needs 8\n",
-    }
-  })
-}
-
-test "a bad map is refused" with scenarios {
-  (text, message) = each(
-    ("c 2\nc 1", "map, line 2: the position isn't above the one before it"),
-    ("c 100\nd 100\nc 200", "map, line 3: a chromosome's positions have to be listed together"),
-    ("\n", "map lists no positions"),
-  )
-  with_tool(() => {
-    write_file("map", text)
-    expect run_command("segments map -")
-      == CommandResult { exit_code: 1, stderr: "segfind: {message}\n" }
-  })
-}
-
-// Spreadsheets start a file with a byte order mark, so `cat` can leave one in the middle.
-test "a byte order mark between joined maps doesn't split a chromosome" with scenarios {
-  with_tool(() => {
-    write_file("map", "\u{feff}c 10\nc 20\n" + "\u{feff}d 10\nd 20\nd 30\nd 40\nd 50\n")
-    ran = run_command("rank map - --target d:30", input: "p AAAHHAA")
-    expect ran.exit_code == 1 and ran.stdout == ""
-    expect ran.stderr.starts_with("segfind: map, line 3: the chromosome's name ")
-  })
-}
-
-test "a byte order mark between joined files doesn't hide a repeated name" with scenarios {
-  with_tool(() => {
-    ran = run_command("rank map - --target c:30", input: "\u{feff}a AAAAAAA\n\u{feff}a AAHHAAA\n")
-    expect ran.exit_code == 1 and ran.stdout == ""
-    expect ran.stderr.starts_with("segfind: -, line 2: the seedling's name ")
-  })
-}
-
-test "a missing file or operand exits with 2" with scenarios {
-  with_tool(() => {
-    expect run_command("segments x -")
-      == CommandResult { exit_code: 2, stderr: "segfind: \"x\": no such file or folder\n" }
-    expect run_command("segments map").exit_code == 2
-  })
-}
-
 const small_map = even_map("chr1", 10, 1000) + even_map("chr2", 4, 1000)
-
-// Runs a command on a file and on standard input, which have to agree apart from the file's name.
-fn run_both_ways(command: Str, map_text: Str, rows: Str, options: Str) -> CommandResult {
-  var ran = CommandResult {}
-  with_tool(() => {
-    write_file("map", map_text)
-    write_file("rows", rows)
-    ran = run_command("{command} map rows {options}")
-    expect run_command("{command} map - {options}", input: rows)
-      == CommandResult { ..ran, stderr: ran.stderr.replace("segfind: rows", "segfind: -") }
-  })
-
-  ran
-}
 
 test "a region cuts the segments at its ends, and leaves out the other lines" with scenarios {
   rows = "p1 AAAHHHHAAAAAHH\np2 HHHH-AAAAAAAAA\np3 AAAAAAAAAAHHHH\n"
@@ -298,8 +205,6 @@ test "rank and select take no region" with scenarios {
     expect ran.exit_code == 2 and ran.stdout == "" and ran.stderr.contains("--region")
   })
 }
-
-const rank_header = "rank seedling verdict drag_max drag_min elsewhere_max left_change right_change"
 
 test "rank puts the best first, and gives the others' verdicts" with scenarios {
   input = "lone AAHAAAA\nlong HHHHAAA\nnone AAAAAHH\nbest AAHHA-A\n"
@@ -459,48 +364,6 @@ test "rank says so if no seedling is recommended" with scenarios {
   })
 }
 
-// A file of these is long enough to be read in ranges, and to be listed in several pieces.
-const many_blank_lines = "{" ".repeat(999)}\n".repeat(70)
-
-test "input with no seedlings is a mistake" with scenarios {
-  rows = each("", "\u{feff}") + each("", "\n\n", " \t\r\n ", many_blank_lines)
-  (file, input) = each(("rows", ""), ("-", rows[..]))
-  stderr = "segfind: {file} lists no seedlings\n"
-  with_tool(() => {
-    write_file("rows", rows)
-    expect run_command("segments map {file}", input: input)
-      == CommandResult { exit_code: 1, stdout: listing.header, stderr }
-    expect run_command("select map {file} --target c:30", input: input)
-      == CommandResult { exit_code: 1, stderr }
-    for option in ["", " --top 1"] {
-      expect run_command("rank map {file} --target c:30{option}", input: input)
-        == CommandResult { exit_code: 1, stderr }
-    }
-  })
-}
-
-test "one seedling is enough, among any number of blank lines" with scenarios {
-  (before, after) = (many_blank_lines.repeat(each(0, 1)), many_blank_lines.repeat(each(0, 1)))
-  with_tool(() => {
-    write_file("rows", "{before}a HHHHHHH\n{after}")
-    expect run_command("segments map rows") == CommandResult {
-      stdout: listing.header + tabbed("a c both 10 50 5 0 0\na d both 10 20 2 0 0"),
-    }
-
-    expect run_command("rank map rows --target c:30")
-      == CommandResult { stdout: tabbed("{rank_header}\n1 a recommended 40 40 11 - -") }
-  })
-}
-
-test "rank prints nothing if a later row is bad" with scenarios {
-  with_tool(() => {
-    expect run_command("rank map - --target c:30", input: "a HHHHHHH\na AAAAAAA") == CommandResult {
-      exit_code: 1,
-      stderr: "segfind: -, line 2: there's already a seedling named a\n",
-    }
-  })
-}
-
 test "a bad target or option exits with 2" with scenarios {
   with_tool(() => {
     expect run_command("rank map - --target c:51") == CommandResult {
@@ -533,11 +396,6 @@ fn map_from_one(chromosome: Str, size: Size) -> Text {
 const two_chromosomes = map_from_one("chr1", 7) + map_from_one("chr2", 5)
 const one_chromosome = map_from_one("chr1", 11)
 const twelve_positions = even_map("c", 12, 1000)
-
-fn select_header(targets: Size) -> Text {
-  columns = List.filled_by(targets, at => " verdict_{at + 1} left_{at + 1} right_{at + 1}")
-  tabbed("rank seedling status cultivated_min cultivated_max{columns.join("")}")
-}
 
 test "select puts the most cultivated first, and gives everyone's shares" with scenarios {
   rows = """
@@ -836,15 +694,6 @@ test "only selected seedlings fill the top" with scenarios {
     == CommandResult { stdout: select_header(1), stderr: "segfind: no seedling is selected\n" }
 }
 
-test "select prints nothing if a later row is bad, even one that couldn't be selected"
-    with scenarios {
-  option = each("", " --top 1")
-  with_tool(() => {
-    expect run_command("select map - --target c:30{option}", input: "a HHHHHHH\nb AAAAAA?\n")
-      == CommandResult { exit_code: 1, stderr: "segfind: -, line 2: letter 7 isn't A, B, H or -\n" }
-  })
-}
-
 test "select refuses targets that overlap" with scenarios {
   options = "--target chr1:300-400 --target chr2:300 --target chr1:100-300"
   expect run_both_ways("select", two_chromosomes, "p1 AAAAAAAHHHHH", options)
@@ -877,193 +726,6 @@ test "select refuses a wrong or repeated option" with scenarios {
   )
   ran = run_both_ways("select", map, "a HHHHHHH", options)
   expect ran.exit_code == 2 and ran.stdout == "" and ran.stderr.contains(complaint)
-}
-
-// Spaces at the ends of its lines make a file take several reads.
-fn padded(lines: Str, width: Size) -> Text {
-  lines.lines().map(line => line.pad_end(width) + "\n").join("")
-}
-
-// Puts a new file in the old one's place, as an editor or rsync does.
-fn replace_file(path: Path, text: Str) {
-  main_host().run_function(() => io.save(path, text, durable: false))
-}
-
-const most_file_operations = 20
-
-test "a file that's replaced by a longer one isn't ranked in part" with scenarios {
-  operation = each(1..=most_file_operations)
-  with_tool(() => {
-    write_file("rows", padded("a HHHHHAA\nb HHHHHAA", 20_000))
-    (ran, _) = sim.pause_at_file_operation(
-      operation,
-      1m,
-      () => run_command("rank map rows --target c:30 --top 1"),
-      _ => replace_file("rows", padded("c HHHHHAA\nd HHHHHAA\nbest AAHHAAA", 20_000)),
-    )
-
-    expect ran.stdout.contains("1\ta\t") or ran.stdout.contains("1\tbest\t")
-  })
-}
-
-// Each file has an old version, and new ones that are shorter, as long and longer. A mix of two, or
-// a part of one, would give a table that neither does.
-fn versions_of(path: Str) -> (Str, Str) {
-  if path == "map" {
-    return (
-      "c 10\nc 20\nc 30\nc 40",
-      each("c 5\nc 25\nc 45", "c 5\nc 25\nc 35\nc 45", "c 5\nc 25\nc 35\nc 45\nc 55"),
-    )
-  }
-
-  ("a HHHH\nb AHHA", each("c AHHH", "c AHHH\nd HHHA", "c AHHH\nd HHHA\ne AAHH"))
-}
-
-test "a file that changes is read as it was or as it is, or else refused" with scenarios {
-  path = each("map", "rows")
-  (before, after) = versions_of(path)
-  width = each(3000, 20_000)
-  is_in_place = each(false, true)
-  command =
-    each("segments map rows", "rank map rows --target c:30", "select map rows --target c:30")
-  with_tool(() => {
-    write_file("map", "c 10\nc 20\nc 30\nc 40")
-    write_file("rows", "a HHHH\nb AHHA")
-    answers = [before, after].map(text => {
-      write_file(path, text)
-      run_command(command)
-    })
-
-    runs = runs_with_change(command, path, padded(before, width), () => {
-      if is_in_place {
-        write_file(path, padded(after, width))
-      } else {
-        replace_file("./{path}", padded(after, width))
-      }
-    })
-
-    for ran in runs {
-      if is_in_place and ran.exit_code == 2 {
-        expect ran.stderr == changed(path).stderr
-        expect ran.stdout == "" or command.starts_with("segments")
-      } else {
-        expect ran == answers[0] or ran == answers[1]
-      }
-    }
-  })
-}
-
-// Runs the command once for each of its file operations, and calls `change` just before that one.
-// The file at `path` starts as `before` each time.
-fn runs_with_change(
-  command: Str,
-  path: Str,
-  before: [u8],
-  change: concurrent fn(),
-) -> List<CommandResult> {
-  var runs = List<CommandResult>()
-  for operation in 1..=most_file_operations {
-    write_file(path, before)
-    (ran, pause) =
-      sim.pause_at_file_operation(operation, 1m, () => run_command(command), _ => change())
-    if pause is none { return runs }
-    runs.push(ran)
-  }
-
-  panic("some file operations were left out")
-}
-
-// Returns how the runs end when the file is rewritten, in order and without repeats. A listing
-// that's refused is left out.
-fn endings(command: Str, path: Str, before: [u8], after: [u8]) -> List<CommandResult> {
-  var runs = runs_with_change(command, path, before, () => write_file(path, after))
-  for edit ran in runs {
-    if ran.exit_code == 2 and command.starts_with("segments") { ran.stdout = "" }
-  }
-
-  runs.dedup()
-  runs
-}
-
-fn changed(path: Str) -> CommandResult {
-  CommandResult { exit_code: 2, stderr: "segfind: \"{path}\": it has changed since it was read\n" }
-}
-
-test "a file that's still being written, or is cut short, is only said to have changed"
-    with scenarios {
-  rows = padded("p31 HHHHHAA\np316 HHHHHAA", each(20, 20_000))
-  (path, before, after) = each(
-    ("rows", rows + "p316", rows + "p3160 HHHHHAA\n"),
-    ("map", map[..map.size - 2], map[..]),
-    ("rows", rows[..], "p31 HHHHHAA\n"),
-  )
-  command = "rank map rows --target c:30"
-  with_tool(() => {
-    write_file("rows", rows)
-    found = endings(command, path, before, after)
-    write_file(path, after)
-    expect found == [run_command(command), changed(path)]
-  })
-}
-
-// Changes one byte, or cuts the text off there.
-fn damaged(text: Str, at: u8, new_byte: u8?) -> List<u8> {
-  var bytes = copy text.bytes
-  index = Int(at) % bytes.size
-  if new_byte is some(byte) { bytes[index] = byte } else { bytes.truncate(index) }
-  bytes
-}
-
-// Either version may have any mistake, or none.
-test "a change during a read is all that's reported, whatever the file held" (
-  in_map: Bool,
-  is_large: Bool,
-  first: (u8, u8?),
-  second: (u8, u8?),
-) with scenarios {
-  rows = "a AHHH-AA\nb HAHHBB-\n"
-  (path, text) = if in_map { ("map", map[..]) } else { ("rows", rows[..]) }
-  padding = many_blank_lines.repeat(Int(is_large))
-  before = concat([padding, damaged(text, first.0, first.1)])
-  after = concat([damaged(text, second.0, second.1), padding.repeat(Sim.below(3))])
-  command = sim.one_of([
-    "segments map rows",
-    "rank map rows --target c:10",
-    "select map rows --target c:10",
-  ])
-  with_tool(() => {
-    write_file("rows", rows)
-    answers = [before, after].map(version => {
-      write_file(path, version)
-      run_command(command)
-    })
-
-    // A good map is done with before the rows are read, so a later change doesn't matter.
-    is_map_good = in_map and not answers[0].stderr.starts_with("segfind: map")
-    found = endings(command, path, before, after)
-    expect found == [answers[1], changed(path)]
-      or (is_map_good and found == [answers[1], changed(path), answers[0]])
-  })
-}
-
-test "damaged input is read or refused, and never crashes the program" (
-  in_map: Bool,
-  at: u8,
-  new_byte: u8?,
-  ranks: Bool,
-) with scenarios {
-  rows = "a AHHH-AA\nb HAHHBB-\n"
-  with_tool(() => {
-    write_file("rows", rows)
-    if in_map {
-      write_file("map", damaged(map, at, new_byte))
-    } else {
-      write_file("rows", damaged(rows, at, new_byte))
-    }
-
-    ran = run_command(if ranks { "rank map rows --target c:30" } else { "segments map rows" })
-    expect ran.exit_code == 0 or (ran.exit_code <= 2 and ran.stderr.starts_with("segfind: "))
-  })
 }
 
 test "segments prints what the plain version does" (count: u8) with scenarios {
