@@ -1,4 +1,4 @@
-import ./model
+import ./plain_scan
 import ./samples { Repeat }
 import ./verdict
 
@@ -52,7 +52,7 @@ test "every short row that's recommended gets the plain measure" {
   for place in samples.all_targets(size) {
     for row in samples.all_rows(size) {
       if verdict.judge(row, place) != :recommended { continue }
-      expect measured(genome, row, place) == model.burden(row, place.from, place.to)
+      expect measured(genome, row, place) == plain_scan.burden(row, place.from, place.to)
     }
   }
 }
@@ -63,5 +63,5 @@ test "long rows get the plain measure" (left: List<Repeat>, right: List<Repeat>,
   genome = samples.genome_of(samples.map_of("c", row.size))
   from = samples.position(before.size) + Int(not on_first)
   place = target.parse(genome, "c:{from}-{from + 3}")
-  expect measured(genome, row, place) == model.burden(row, from, from + 3)
+  expect measured(genome, row, place) == plain_scan.burden(row, from, from + 3)
 }

@@ -1,7 +1,7 @@
 import sim
 import ./crosses
-import ./model
-import ./plain
+import ./plain_commands
+import ./plain_scan
 import ./region { Region }
 import ./samples { Repeat }
 
@@ -55,13 +55,13 @@ test "each line says what a plain count of its letters does" (repeats: List<Repe
   row = samples.row_of(repeats)
   if row.is_empty() { return }  // A chromosome has at least one position.
   expect listed(samples.map_of("c", row.size), row)
-    == model.listing(row, "s c", samples.positions(row.size))
+    == plain_scan.listing(row, "s c", samples.positions(row.size))
 }
 
 test "so does each line for every short row" {
   for row in samples.all_rows(each(1..=5)) {
     expect listed(samples.map_of("c", row.size), row)
-      == model.listing(row, "s c", samples.positions(row.size))
+      == plain_scan.listing(row, "s c", samples.positions(row.size))
   }
 }
 
@@ -70,14 +70,15 @@ test "every letter of a word can start a segment" {
   line = "s {"ABH".repeat(50)}\n{padding}"
   lines = listing_of(genome, line)
   expect lines.lines().size == 150
-  expect lines == plain.listing(genome, plain.read(genome, line).seedlings)
+  expect lines == plain_commands.listing(genome, plain_commands.read(genome, line).seedlings)
 }
 
 test "rows that share a batch, or fill several, don't affect each other" (size: u8) {
   genome = samples.genome_of(samples.map_of("c", 1 + size % 70))
   rows = List.filled_by(5, _ => crosses.any_letters(genome.tested))
   lines = List.filled_by(530, at => "s{at} {rows[Sim.below(rows.size)]}\n").join("")
-  expect listing_of(genome, lines) == plain.listing(genome, plain.read(genome, lines).seedlings)
+  expect listing_of(genome, lines)
+    == plain_commands.listing(genome, plain_commands.read(genome, lines).seedlings)
 }
 
 test "names and positions may just fit their cells, or just not" {
@@ -85,7 +86,8 @@ test "names and positions may just fit their cells, or just not" {
   chromosome = "c".repeat(each(10, 14, 15))
   genome = samples.genome_of("{chromosome} 1\n{chromosome} 2\n{chromosome} {position}")
   line = "{"s".repeat(each(32, 33))} {each("HAH", "AAH")}\n{each("", padding)}"
-  expect listing_of(genome, line) == plain.listing(genome, plain.read(genome, line).seedlings)
+  expect listing_of(genome, line)
+    == plain_commands.listing(genome, plain_commands.read(genome, line).seedlings)
   for to in [position - 1, Int.max_value()] {
     expect_plain_listing(genome, line, region.parse(genome, "{chromosome}:3-{to}"))
   }
@@ -118,7 +120,7 @@ test "of a change's lone letters, those in the region are flagged" {
 
 fn expect_plain_listing(genome: Genome, lines: Str, region: Region) {
   expect listing_of(genome, lines, region)
-    == plain.listing(genome, plain.read(genome, lines).seedlings, region)
+    == plain_commands.listing(genome, plain_commands.read(genome, lines).seedlings, region)
 }
 
 test "every region of every short row has the plain scan's lines, cut to it" {

@@ -1,5 +1,5 @@
 import ./crosses
-import ./plain
+import ./plain_commands
 import ./samples
 import ./seedlings { Register }
 import ./target
@@ -80,23 +80,23 @@ test "a row that the sieve holds back still has its letters checked" {
 
 test "the table is the plain version's, however the file is cut" (count: u8, size: u8, few: u8?) {
   cross = crosses.any_cross(count % 64)
-  found = plain.read(cross.genome, cross.rows).seedlings
+  found = plain_commands.read(cross.genome, cross.rows).seedlings
   lines = found.map(seedling => "{seedling.name} {seedling.row.utf8_lossy()}\n\n")
   pieces = lines.chunks(1 + size % 16).map(piece => piece.join("")) + ["\n"]
   place = target.parse(cross.genome, cross.target)
   top = few.map(number => Top(1 + number % 4))
   expect report_of(cross.genome, pieces, place, top)
-    == plain.ranking(cross.genome, found, place, top)
+    == plain_commands.ranking(cross.genome, found, place, top)
 }
 
 test "so is the top, from sieves that are out of date" (count: u8, lag: u8, few: u8) {
   cross = crosses.any_cross(count % 64)
-  found = plain.read(cross.genome, cross.rows).seedlings
+  found = plain_commands.read(cross.genome, cross.rows).seedlings
   pieces = found.map(seedling => "{seedling.name} {seedling.row.utf8_lossy()}\n")
   place = target.parse(cross.genome, cross.target)
   top = Top(1 + few % 4)
   expect report_of(cross.genome, pieces, place, top, lag: lag % 16)
-    == plain.ranking(cross.genome, found, place, top)
+    == plain_commands.ranking(cross.genome, found, place, top)
 }
 
 test "so is one that takes several batches and sections" {
@@ -111,5 +111,5 @@ test "so is one that takes several batches and sections" {
     })
     .join("")
   expect report_of(genome, [text], place, none)
-    == plain.ranking(genome, plain.read(genome, text).seedlings, place, none)
+    == plain_commands.ranking(genome, plain_commands.read(genome, text).seedlings, place, none)
 }

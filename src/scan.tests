@@ -1,4 +1,4 @@
-import ./model { Found, Lone, Segment }
+import ./plain_scan { Found, Lone, Segment }
 import ./samples { Repeat }
 
 // Scans one chromosome, and returns what the masks say in the plain scan's terms.
@@ -19,7 +19,7 @@ fn scan(row: Str) -> Found {
     is_changing = blocks.count_bits(batch.changes, origin + next, origin + next + 1) == 1
     if row[first] == '-' { continue }
     found.segments.push(Segment {
-      parent: model.parent(row[first]),
+      parent: plain_scan.parent(row[first]),
       first,
       last,
       readings: members,
@@ -34,7 +34,7 @@ fn scan(row: Str) -> Found {
 
   for index in 0..row.size {
     if batch.lones[lanes + index / 64] >> (index % 64) & 1 != 0 {
-      found.lones.push(Lone { parent: model.parent(row[index]), index })
+      found.lones.push(Lone { parent: plain_scan.parent(row[index]), index })
     }
   }
 
@@ -79,12 +79,12 @@ test "lone letters side by side widen the change of parent" {
 }
 
 test "every short row matches the plain scan" {
-  for row in samples.all_rows(each(0..=6)) { expect scan(row) == model.scan(row) }
+  for row in samples.all_rows(each(0..=6)) { expect scan(row) == plain_scan.scan(row) }
 }
 
 test "long rows match the plain scan" (repeats: List<Repeat>) {
   row = samples.row_of(repeats)
-  expect scan(row) == model.scan(row)
+  expect scan(row) == plain_scan.scan(row)
 }
 
 test "each known reading is counted once" (repeats: List<Repeat>) {
@@ -128,13 +128,13 @@ test "every short row matches the plain scan, wherever a word ends in it" {
   padding = "-".repeat(each(60..=64))
   for short in samples.all_rows(4) {
     row = padding + short
-    expect scan(row) == model.scan(row)
+    expect scan(row) == plain_scan.scan(row)
   }
 }
 
 test "a word can be all segments of one reading and stray As" {
   row = "ABH".repeat(50)
-  expect scan(row) == model.scan(row)
+  expect scan(row) == plain_scan.scan(row)
 }
 
 test "a row with a byte that isn't a letter isn't added" {

@@ -1,10 +1,10 @@
 import ./criteria { Limits }
 import ./crosses
-import ./plain
+import ./plain_commands
 
 test "the table is the plain version's, however the file is cut" (count: u8, size: u8, reads: u8) {
   cross = crosses.any_cross(count % 64)
-  found = plain.read(cross.genome, cross.rows).seedlings
+  found = plain_commands.read(cross.genome, cross.rows).seedlings
   wanted = crosses.any_wishes(cross.genome)
   limits = Limits {
     both_sides: wanted.both_sides.map(limit => criteria.Limit(limit)),
@@ -27,5 +27,5 @@ test "the table is the plain version's, however the file is cut" (count: u8, siz
   table.finish(selector)
   ranked = table.selected.write(0, table.selected.size(), Sheet(0))
   expect concat([ranked.text(), table.others.flat_map(lines => lines)]).utf8_lossy()
-    == plain.selection(cross.genome, found, wanted)
+    == plain_commands.selection(cross.genome, found, wanted)
 }

@@ -1,5 +1,5 @@
 import ./genome { Genome }
-import ./model
+import ./plain_scan
 import ./samples { Repeat }
 
 fn measured(genome: Genome, row: Str) -> Share {
@@ -51,7 +51,8 @@ test "one copy makes a difference on the widest map" {
 
 fn check_row(genome: Genome, row: Str) {
   found = measured(genome, row)
-  expect (i128(found.least), i128(found.most)) == model.copies(row, samples.positions(row.size))
+  expect (i128(found.least), i128(found.most))
+    == plain_scan.copies(row, samples.positions(row.size))
 }
 
 test "every short row gets the plain share" {

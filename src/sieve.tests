@@ -1,11 +1,14 @@
 import ./genome { Genome }
-import ./model
-import ./plain
+import ./plain_commands
+import ./plain_scan
 import ./samples { Repeat }
 
 fn expect_passes(row: Str, genome: Genome, place: Target) {
-  if not model.is_spanned(row, place.chromosome.positions, place.from, place.to, "BH") { return }
-  drag = plain.burden(genome, row, place).drag_max
+  if not plain_scan.is_spanned(row, place.chromosome.positions, place.from, place.to, "BH") {
+    return
+  }
+
+  drag = plain_commands.burden(genome, row, place).drag_max
   for limit in [drag, drag + 10, Int.max_value()] { expect Sieve(place, limit).passes(row) }
 }
 

@@ -1,4 +1,4 @@
-import ./model
+import ./plain_scan
 import ./samples
 
 // Judges a row of five letters, at 10, 20, 30, 40 and 50.
@@ -37,8 +37,10 @@ test "every short row and target gets the plain verdict" {
   for row in samples.all_rows(size) {
     for place in targets {
       found = judge(row, place)
-      expect (found == :recommended) == model.is_spanned(row, positions, place.from, place.to, "BH")
-      expect (found == :cultivated) == model.is_spanned(row, positions, place.from, place.to, "A")
+      expect (found == :recommended)
+        == plain_scan.is_spanned(row, positions, place.from, place.to, "BH")
+      expect (found == :cultivated)
+        == plain_scan.is_spanned(row, positions, place.from, place.to, "A")
     }
   }
 }

@@ -2,7 +2,7 @@
 import server/scenarios { CommandResult, run_command, write_file }
 import ../crosses
 import ../main { eight_positions, rank_header, tabbed, with_tool }
-import ../plain
+import ../plain_commands
 import ../samples { even_map }
 import ../target
 
@@ -122,7 +122,7 @@ test "rank refuses an option that's given twice" with scenarios {
 
 test "rank prints what the plain version does" (count: u8, few: u8?) with scenarios {
   cross = crosses.any_cross(count % 32)
-  found = plain.read(cross.genome, cross.rows)
+  found = plain_commands.read(cross.genome, cross.rows)
   top = few.map(number => 1 + Int(number) % 4)
   option = top.map(number => " --top {number}") else ""
   with_tool(() => {
@@ -133,7 +133,7 @@ test "rank prints what the plain version does" (count: u8, few: u8?) with scenar
       expect ran == CommandResult { exit_code: 1, stderr }
     } else {
       place = target.parse(cross.genome, cross.target)
-      lines = plain.ranking(cross.genome, found.seedlings, place, top)
+      lines = plain_commands.ranking(cross.genome, found.seedlings, place, top)
       expect ran == CommandResult {
         stdout: tabbed(rank_header) + lines,
         stderr: if lines.starts_with("1\t") { "" } else { "segfind: no seedling is recommended\n" },

@@ -3,9 +3,9 @@ import server/scenarios { CommandResult, run_command, write_file }
 import ../crosses
 import ../listing
 import ../main { run_both_ways, tabbed, with_tool }
-import ../plain
-import ../samples { even_map }
+import ../plain_commands
 import ../region
+import ../samples { even_map }
 
 const small_map = even_map("chr1", 10, 1000) + even_map("chr2", 4, 1000)
 
@@ -236,13 +236,13 @@ test "rank and select take no region" with scenarios {
 
 test "segments prints what the plain version does" (count: u8) with scenarios {
   cross = crosses.any_cross(count % 16)
-  found = plain.read(cross.genome, cross.rows)
+  found = plain_commands.read(cross.genome, cross.rows)
   with_tool(() => {
     write_file("map", cross.map)
     write_file("rows", cross.rows)
     expect run_command("segments map rows") == CommandResult {
       exit_code: if found.complaint("rows") is none { 0 } else { 1 },
-      stdout: listing.header + plain.listing(cross.genome, found.seedlings),
+      stdout: listing.header + plain_commands.listing(cross.genome, found.seedlings),
       stderr: found.complaint("rows") else "",
     }
   })
@@ -250,9 +250,9 @@ test "segments prints what the plain version does" (count: u8) with scenarios {
 
 test "so does segments with a region" (count: u8) with scenarios {
   cross = crosses.any_cross(count % 16)
-  found = plain.read(cross.genome, cross.rows)
+  found = plain_commands.read(cross.genome, cross.rows)
   text = crosses.any_region(cross.genome)
-  lines = plain.listing(cross.genome, found.seedlings, region.parse(cross.genome, text))
+  lines = plain_commands.listing(cross.genome, found.seedlings, region.parse(cross.genome, text))
   with_tool(() => {
     write_file("map", cross.map)
     write_file("rows", cross.rows)

@@ -2,7 +2,7 @@
 import server/scenarios { CommandResult, run_command, write_file }
 import ../crosses
 import ../main { eight_positions, map, run_both_ways, select_header, tabbed, with_tool }
-import ../plain
+import ../plain_commands
 import ../samples { even_map }
 
 // Each position after the first is a multiple of 100.
@@ -347,7 +347,7 @@ test "select refuses a wrong or repeated option" with scenarios {
 
 test "select prints what the plain version does" (count: u8) with scenarios {
   cross = crosses.any_cross(count % 32)
-  found = plain.read(cross.genome, cross.rows)
+  found = plain_commands.read(cross.genome, cross.rows)
   wanted = crosses.any_wishes(cross.genome)
   with_tool(() => {
     write_file("map", cross.map)
@@ -356,7 +356,7 @@ test "select prints what the plain version does" (count: u8) with scenarios {
     if found.complaint("rows") is some(stderr) {
       expect ran == CommandResult { exit_code: 1, stderr }
     } else {
-      lines = plain.selection(cross.genome, found.seedlings, wanted)
+      lines = plain_commands.selection(cross.genome, found.seedlings, wanted)
       expect ran == CommandResult {
         stdout: select_header(wanted.targets.size) + lines,
         stderr: if lines.starts_with("1\t") { "" } else { "segfind: no seedling is selected\n" },

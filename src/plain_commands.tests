@@ -5,7 +5,7 @@ import unicode
 import ./burden { Burden, Change }
 import ./crosses { Wishes }
 import ./genome { Chromosome, Genome }
-import ./model
+import ./plain_scan
 import ./region { Region }
 import ./target { Target }
 
@@ -67,9 +67,9 @@ pub fn listing(genome: Genome, seedlings: [Seedling], region: Region? = none) ->
       letters = letters_of(chromosome, seedling.row)
       if region is some(only) {
         if only.number != number { continue }
-        out += model.listing(letters, label, chromosome.positions, only.from, only.to)
+        out += plain_scan.listing(letters, label, chromosome.positions, only.from, only.to)
       } else {
-        out += model.listing(letters, label, chromosome.positions)
+        out += plain_scan.listing(letters, label, chromosome.positions)
       }
     }
   }
@@ -80,7 +80,7 @@ pub fn listing(genome: Genome, seedlings: [Seedling], region: Region? = none) ->
 // Measures a recommended seedling from its segments.
 pub fn burden(genome: Genome, row: [u8], place: Target) -> Burden {
   positions = place.chromosome.positions
-  segments = model.scan(letters_of(place.chromosome, row)).segments
+  segments = plain_scan.scan(letters_of(place.chromosome, row)).segments
   before = segments.find_last_where(each => each.parent == :cultivated and each.last < place.left)
   after = segments.find_where(each => each.parent == :cultivated and each.first > place.right)
   wild_from = positions[segments[if before is some(at) { at + 1 } else { 0 }].first]
@@ -92,7 +92,7 @@ pub fn burden(genome: Genome, row: [u8], place: Target) -> Burden {
 
   var elsewhere_max = genome.bases - (widest_to - widest_from + 1)
   for chromosome in genome.chromosomes {
-    for segment in model.scan(letters_of(chromosome, row)).segments {
+    for segment in plain_scan.scan(letters_of(chromosome, row)).segments {
       if segment.parent != :cultivated { continue }
       elsewhere_max -= chromosome.positions[segment.last] - chromosome.positions[segment.first] + 1
     }
@@ -113,10 +113,10 @@ pub fn ranking(genome: Genome, seedlings: [Seedling], place: Target, top: Int?) 
   var ranked = List<(Text, Burden)>(), others = ""
   for seedling in seedlings {
     letters = letters_of(place.chromosome, seedling.row)
-    if model.is_spanned(letters, positions, place.from, place.to, "BH") {
+    if plain_scan.is_spanned(letters, positions, place.from, place.to, "BH") {
       ranked.push((seedling.name, burden(genome, seedling.row, place)))
     } else if top is none {
-      is_cultivated = model.is_spanned(letters, positions, place.from, place.to, "A")
+      is_cultivated = plain_scan.is_spanned(letters, positions, place.from, place.to, "A")
       others += "- {seedling.name} {if is_cultivated { "cultivated" } else { "unclear" }} - - - - -\n"
     }
   }
@@ -142,7 +142,7 @@ pub fn selection(genome: Genome, seedlings: [Seedling], wanted: Wishes) -> Text 
     var least: i128 = 0, most: i128 = 0, all: i128 = 0
     for chromosome in genome.chromosomes {
       positions = chromosome.positions
-      (low, high) = model.copies(letters_of(chromosome, seedling.row), positions)
+      (low, high) = plain_scan.copies(letters_of(chromosome, seedling.row), positions)
       (least, most) = (least + low, most + high)
       all += 2 * i128(positions[positions.size - 1] - positions[0] + 1)
     }
@@ -169,7 +169,7 @@ fn at_targets(genome: Genome, row: [u8], wanted: Wishes) -> (Text, Text) {
   var faults = List<Text>(), fields = ""
   for place in wanted.targets {
     (letters, positions) = (letters_of(place.chromosome, row), place.chromosome.positions)
-    if model.is_spanned(letters, positions, place.from, place.to, "BH") {
+    if plain_scan.is_spanned(letters, positions, place.from, place.to, "BH") {
       (left, right) = sides(burden(genome, row, place), place, wanted.targets)
       fields += " recommended {left} {right}"
       if wanted.both_sides is some(limit) and sides_meeting(genome, row, place, wanted, limit) < 2 {
@@ -180,7 +180,7 @@ fn at_targets(genome: Genome, row: [u8], wanted: Wishes) -> (Text, Text) {
           and sides_meeting(genome, row, place, wanted, limit) < 1 {
         faults.push("too-long")
       }
-    } else if model.is_spanned(letters, positions, place.from, place.to, "A") {
+    } else if plain_scan.is_spanned(letters, positions, place.from, place.to, "A") {
       fields += " cultivated - -"
       faults.push("lacking")
     } else {
@@ -223,7 +223,7 @@ fn meets(
   limit: Int,
 ) -> Bool {
   (letters, positions) = (letters_of(place.chromosome, row), place.chromosome.positions)
-  if not model.is_spanned(letters, positions, place.from, place.to, "BH") { return true }
+  if not plain_scan.is_spanned(letters, positions, place.from, place.to, "BH") { return true }
   found = burden(genome, row, place)
   (left, right) = sides(found, place, targets)
   if (if is_left { left } else { right }) > limit { return false }
