@@ -58,7 +58,7 @@ test "each line says what a plain count of its letters does" (repeats: List<Repe
     == plain_scan.listing(row, "s c", samples.positions(row.size))
 }
 
-test "so does each line for every short row" {
+test "every short row is listed as the plain scan lists it" {
   for row in samples.all_rows(each(1..=5)) {
     expect listed(samples.map_of("c", row.size), row)
       == plain_scan.listing(row, "s c", samples.positions(row.size))
@@ -135,7 +135,7 @@ test "every region of every short row has the plain scan's lines, cut to it" {
   expect_plain_listing(genome, rows, region.parse(genome, "c:{ends[from]}-{ends[to]}"))
 }
 
-test "so does any region of longer rows, on several chromosomes" (size: u8, count: u8) {
+test "any region of longer rows has the plain scan's lines, cut to it" (size: u8, count: u8) {
   genome = samples.genome_of(
     List.filled_by(1 + count % 3, number => samples.map_of("c{number}", 1 + Int(size))).join("")
   )

@@ -89,7 +89,7 @@ test "the table is the plain version's, however the file is cut" (count: u8, siz
     == plain_commands.ranking(cross.genome, found, place, top)
 }
 
-test "so is the top, from sieves that are out of date" (count: u8, lag: u8, few: u8) {
+test "the top is the plain version's, even from old sieves" (count: u8, lag: u8, few: u8) {
   cross = crosses.any_cross(count % 64)
   found = plain_commands.read(cross.genome, cross.rows).seedlings
   pieces = found.map(seedling => "{seedling.name} {seedling.row.utf8_lossy()}\n")
@@ -99,7 +99,7 @@ test "so is the top, from sieves that are out of date" (count: u8, lag: u8, few:
     == plain_commands.ranking(cross.genome, found, place, top)
 }
 
-test "so is one that takes several batches and sections" {
+test "a table that takes several batches and sections is the plain version's" {
   set_max_claim_steps(20_000_000)
   genome = samples.genome_of(samples.map_of("c", 6) + samples.map_of("d", 2))
   place = target.parse(genome, "c:{samples.position(2)}")

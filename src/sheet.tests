@@ -9,7 +9,7 @@ test "a number is written in decimal" (bits: u64, shift: u8) {
   expect written(number) == "{number} "
 }
 
-test "so is each number next to a power of ten, and the largest" {
+test "each number next to a power of ten, and the largest, is written in decimal" {
   number = each(10.pow(each(0..=18)), Int.max_value()) - each(0, 1)
   expect written(number) == "{number} "
 }

@@ -20,7 +20,10 @@ test "no short row is held back at its own drag, or a larger limit" {
   }
 }
 
-test "nor is a long one" (left: List<Repeat>, right: List<Repeat>) {
+test "no long row is held back at its own drag, or a larger limit" (
+  left: List<Repeat>,
+  right: List<Repeat>,
+) {
   before = samples.row_of(left)
   row = before + "HH" + samples.row_of(right)
   genome = samples.genome_of(samples.map_of("c", row.size))

@@ -55,10 +55,10 @@ def mixed_rows(size):
             yield f"{stem}{batch}.{number} {row}\n"
 
 
-def test_so_does_any_mix_of_rows_of_any_length():
+def test_any_mix_of_rows_of_any_length_takes_little_memory():
     for size in [240, 2000, 15_000, SIZE, 150_000]:
         check(size, mixed_rows(size))
 
 
 test_noisy_rows_take_little_memory()
-test_so_does_any_mix_of_rows_of_any_length()
+test_any_mix_of_rows_of_any_length_takes_little_memory()

@@ -65,8 +65,7 @@ test "a stray A doesn't get a plant into the top" with scenarios {
   })
 }
 
-test "a stray A is ignored elsewhere too, but at the target it stops a recommendation"
-    with scenarios {
+test "a stray A is ignored away from the target, but at it stops a recommendation" with scenarios {
   input = "p1 HHABBBAAAAA\np2 AHHHAAHHABB\np3 AHHHAAHAABB\np4 AHHHABAAAAA\n"
   lines = tabbed("""
     1 p3 recommended 398 200 300 100-200 400-500

@@ -60,7 +60,7 @@ test "a stray A is flagged, and counted in the change that holds it" with scenar
   })
 }
 
-test "other single readings, and As at a chromosome's ends, still make segments" with scenarios {
+test "a single reading that isn't lone makes a segment, even at a chromosome's end" with scenarios {
   input = "p1 HHHHA-BBBBB\np2 AAHBBB-AHHH\np3 HHAABBAABHH\n"
   lines = tabbed("""
     p1 chr1 both 100 400 4 0 0
@@ -248,7 +248,7 @@ test "segments prints what the plain version does" (count: u8) with scenarios {
   })
 }
 
-test "so does segments with a region" (count: u8) with scenarios {
+test "segments with a region prints what the plain version does" (count: u8) with scenarios {
   cross = crosses.any_cross(count % 16)
   found = plain_commands.read(cross.genome, cross.rows)
   text = crosses.any_region(cross.genome)

@@ -135,7 +135,7 @@ test "a side that faces a target only meets a limit if that one's far side does"
   ) == CommandResult { stdout: select_header(2) + tabbed(lines) }
 }
 
-test "that holds along several targets, in whatever order they're given" with scenarios {
+test "a limit is followed along several targets, in whatever order they're given" with scenarios {
   rows = """
     p1 HHHHHHHHHAAA
     p2 AAAHHHHHHHHH
@@ -232,7 +232,7 @@ test "a target at a chromosome's end can't meet a limit on that side" with scena
     }
 }
 
-test "it can on its other side" with scenarios {
+test "a target at a chromosome's end can meet a limit on its inner side" with scenarios {
   rows = """
     p1 HHHHHHHHHHHH
     p2 HHAAAAAAAAAA
