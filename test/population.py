@@ -26,6 +26,11 @@ def write_map(chromosomes):
             file.writelines(f"{name} {position}\n" for position in positions)
 
 
+def write_rows(lines):
+    with open("rows", "w") as file:
+        file.writelines(lines)
+
+
 def simulate(size, errors, unknowns):
     """Returns one chromosome's letters, with a few crossovers."""
     letters = []
@@ -134,8 +139,7 @@ def write_panel(count, name):
     write_map(chromosomes)
     pools = [[simulate(20, 0.02, 0.05) for _ in range(200)] for _ in chromosomes]
     lines = [f"{name(at)} {''.join(map(rng.choice, pools))}\n" for at in range(count)]
-    with open("rows", "w") as file:
-        file.writelines(lines)
+    write_rows(lines)
     return chromosomes, lines
 
 
@@ -168,8 +172,7 @@ def test_regions_match_a_plain_scan():
     for number in range(100):
         errors, unknowns = rng.choice([0, 0.01, 0.5]), rng.choice([0, 0.05, 0.6, 0.99])
         lines.append(f"s{number} {''.join(simulate(size, errors, unknowns) for size in sizes)}\n")
-    with open("rows", "w") as file:
-        file.writelines(lines)
+    write_rows(lines)
     check_regions(chromosomes, lines)
     check_regions(*write_panel(10_000, lambda at: f"p{at}"))
 
@@ -236,12 +239,13 @@ def test_the_top_is_found_while_the_cores_sieves_narrow():
     """
     size, count = 2000, 20_000
     write_map({"1": range(10, 10 * size + 1, 10)})
-    with open("rows", "w") as file:
-        for number in range(count // 2):
-            reach = 900 - number * 898 // (count // 2) + rng.randrange(3)
-            wild = "H" * reach + rng.choice(["HHH", "HAH", "HAB", "BAH", "H--"]) + "HHHH" + "H" * reach
-            row = ("A" * (995 - reach) + wild).ljust(size, "A")
-            file.write(f"s{2 * number} {row}\ns{2 * number + 1} {row}\n")
+    lines = []
+    for number in range(count // 2):
+        reach = 900 - number * 898 // (count // 2) + rng.randrange(3)
+        wild = "H" * reach + rng.choice(["HHH", "HAH", "HAB", "BAH", "H--"]) + "HHHH" + "H" * reach
+        row = ("A" * (995 - reach) + wild).ljust(size, "A")
+        lines += [f"s{2 * number} {row}\n", f"s{2 * number + 1} {row}\n"]
+    write_rows(lines)
 
     rank = ["rank", "map", "rows", "--target", "1:10005"]
     table = run(*rank, rows="")
@@ -351,8 +355,7 @@ def test_select_matches_the_plain_version_on_all_cores():
     """Each plant has a twin far away in the file, so ties cross the pieces and the sort's parts."""
     chromosomes, lines = write_panel(50_000, lambda at: f"p{at}")
     lines += ["twin-" + line for line in lines]
-    with open("rows", "w") as file:
-        file.writelines(lines)
+    write_rows(lines)
     one, two = chromosomes["c1"], chromosomes["c2"]
     table = check_selection(chromosomes, lines, [("c1", one[9], one[9] + 1)], None, None)
     assert table[40_000][2] == "selected"
@@ -381,8 +384,7 @@ def test_select_is_exact_on_long_rows_of_the_widest_map():
         errors, unknowns = rng.choice([0, 0.01, 0.5]), rng.choice([0, 0.05, 0.6, 0.99])
         row = "".join(simulate(len(each), errors, unknowns) for each in chromosomes.values())
         lines.append(f"s{number} {row}\n")
-    with open("rows", "w") as file:
-        file.writelines(lines)
+    write_rows(lines)
     positions = chromosomes["c4200"]
     targets = [("c4200", positions[at], positions[at + 1]) for at in (2047, 1900)]
     assert check_selection(chromosomes, lines, targets, 2**63 - 1, 2**58)[20][2] == "selected"
@@ -392,8 +394,7 @@ def test_the_first_bad_line_ends_a_listing_that_cores_share():
     _, lines = write_panel(20_000, lambda at: f"p{at}")
     lines[15_000], lines[15_900] = lines[3], "worse\n"
     before = run("segments", "map", "-", rows="".join(lines[:15_000]))
-    with open("rows", "w") as file:
-        file.writelines(lines)
+    write_rows(lines)
     done = subprocess.run([PROGRAM, "segments", "map", "rows"], text=True, capture_output=True)
     assert done.returncode == 1
     assert done.stderr == "segfind: rows, line 15001: there's already a seedling named p3\n"
