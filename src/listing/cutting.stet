@@ -24,13 +24,6 @@ inline fn Row.write_cut(self, edit out: Sheet, whole: Line, done: Size) -> Size 
   claim @lists_lones(result, whole.last + 1)
   claim out.text() == (old out).text() + @stretch_lines(whole)
 
-  proof hidden_has_no_lines(
-    @page,
-    word_for(whole.kind),
-    @page.strand.at(whole.first),
-    whole.first,
-    whole.last,
-  )
   if whole.last < @listing.window.start { return @skip_lones(done, whole.first, whole.last + 1) }
   line = whole.within(@listing.window)
   lones = @write_members(edit out, line, @skip_lones(done, line.first, line.start))

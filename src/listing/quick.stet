@@ -112,7 +112,6 @@ inline fn measure_short(
   agreeing = count_agreeing(kind, same)
   proof if is_row {
     same_letters_are_members(strand, 0, strand.letters.size, first, next, same, u32.max_value())
-    stretch_is_plain(strand, first)
   }
 
   Short { kind, first, span, next, same, size: span + 1, agreeing, has_stretch: true, has_change }
@@ -150,7 +149,6 @@ inline fn put_short(
   room[end..end + name_room].copy_from(name)
   at = put(edit room, put(edit room, end + name_size, last.heads[change]), places[next].position)
   at = put(edit room, at, counts_of_change(next - first - span - 1))
-  prove room[..end] == stretch
   prove if is_right and has_change {
     room[..at] == stretch + page.lines("change", '-', first + span, next)
   }

@@ -66,6 +66,9 @@ proof fn side_is_judged(
     reach = reach_in(strand.Strand { letters, starts: starts_of(criteria.genome) }, own)
     nearest = if side == :left { reach.start - 1 } else { reach.end }
     prove letters.get(own.chromosome.offset + nearest) == 'A'
+
+    // A side may end at an A and at a target at once. That target then isn't recommended, so the
+    // side passes either way.
     if other.from <= own.chromosome.positions[nearest] <= other.to {
       cultivated_is_not_recommended(letters, other, nearest)
     }

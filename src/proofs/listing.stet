@@ -125,16 +125,6 @@ proof fn lones_start_at(row: Row, index: Int, from: Int, to: Int) {
     max(from, to) <= row.page.strand.letters.size
   require every i in min(from, to)..max(from, to) { not row.page.strand.is_lone(i) }
   claim row.lists_lones(index, to)
-
-  scan = row.scan
-  list_starts_at(
-    row.marks.lones,
-    index,
-    scan.lones,
-    row.first_bit + from,
-    row.first_bit + to,
-    end_of(scan),
-  )
 }
 
 proof fn last_is_found(row: Row, first: Int, last: Int) {
